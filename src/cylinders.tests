@@ -1,0 +1,30 @@
+test allowed_net {
+  21_600, :r410a      => 18_144
+  21_600, :r22        => 20_563  // 20,563.2
+  11_901, :r32        => 9_139   // 9,139.968
+  1, :r410a           => 0
+  1_000_000_000, :r11 => 1_176_000_000
+}
+
+test "a label has an id, a tare and a water capacity, and may name the contents" {
+  expect parse_label("C-17 12700 21600")
+    == Label { id: "C-17", tare: 12_700, water_capacity: 21_600 }
+  expect parse_label(" c-17\t12700  21600 R-22 ")
+    == Label { id: "C-17", tare: 12_700, water_capacity: 21_600, contents: "R-22" }
+}
+
+test "anything else isn't a label" {
+  scan = each(
+    "",
+    "C1 12700",
+    "C1 12700 21600 R-22 more",
+    "C1 12.7 21.6",
+    "C1 -5 21600",
+    "C1 0 21600",
+    "C1 12700 0",
+    "C1 12700 1000000001",
+    "C1 12700 99999999999999999999",
+    "Ç1 12700 21600",
+  )
+  expect parse_label(scan) is none
+}

@@ -1,0 +1,60 @@
+// The person at the terminal, and their barcode scanner, which types a line for each label.
+import io
+import sockets
+import tasks
+import unix
+
+pub port Technician {
+  say(text: Str)
+  listen(wait: Duration) within forever -> scan(Text) | done | interrupted | quiet
+}
+
+// Messages go to standard error, which leaves standard output for the job record.
+pub type Keyboard { typed: List<u8> = [], has_ended: Bool = false }
+
+pub fn Keyboard.new() -> Keyboard { Keyboard {} }
+
+pub Keyboard is Technician {
+  fn say(self, text: Str) { io.print_error(text) }
+
+  fn listen(edit self, wait: Duration) -> Technician.listen {
+    tasks.limit_waits(wait, () => @next_line())
+  }
+}
+
+// A line counts only once it has ended, since half a label can look like a whole one.
+fn Keyboard.next_line(edit self) -> Technician.listen {
+  while not @has_ended {
+    if @typed.find('\n') is some(end) {
+      line = @typed[..end].trim().utf8_lossy()
+      @typed.remove_range(0, end + 1)
+      if line.equals_no_case_ascii("done") { return :done }
+      if not line.is_empty() { return :scan(line) }
+      continue
+    }
+
+    match Stdin.read(4096) {
+      :ok(bytes) => @typed.append(bytes)
+      :closed => @has_ended = true
+      :timed_out | :canceled => return :quiet
+      :failed(_) | :malformed => return :interrupted
+    }
+  }
+
+  :done
+}
+
+// Wraps the keyboard, so that a signal is heard as an interruption and doesn't end the program.
+pub data Interruptible { signals: read sockets.SignalQueue }
+
+pub Interruptible is Technician {
+  forward say
+
+  fn listen(self, wait: Duration) -> Technician.listen {
+    (heard, signal) = tasks.race(() => Technician.listen(wait), () => @signals.next())
+    if signal is none { heard } else { :interrupted }
+  }
+}
+
+// Ctrl-Z is among these, since a suspended logger would leave the inlet open.
+pub const interrupting_signals: [unix.SignalKind] = [:int, :term, :hup, :quit, :tstp]

@@ -1,0 +1,80 @@
+// The shop's pump controller, which works the inlet valve.
+import tasks
+import ./serial_line { Line }
+import ./technician { Technician }
+
+const retry_interval = 100ms
+const alarm_after = 3s
+const give_up_after = 30s
+
+// The controller answers every request with the state of the valve.
+pub type Valve = open | moving | closed
+
+pub port Pump {
+  open_inlet(device: Path) reads device, writes device within 500ms -> valve(Valve) | no_answer
+  close_inlet(device: Path) reads device, writes device within 500ms -> valve(Valve) | no_answer
+  status(device: Path) reads device, writes device within 500ms -> valve(Valve) | no_answer
+}
+
+pub data SerialPump { line: Line }
+
+pub SerialPump is Pump {
+  fn open_inlet(edit self, device: Path) -> Pump.open_inlet {
+    :valve(@ask(device, "OPEN") else return :no_answer)
+  }
+
+  fn close_inlet(edit self, device: Path) -> Pump.close_inlet {
+    :valve(@ask(device, "CLOSE") else return :no_answer)
+  }
+
+  fn status(edit self, device: Path) -> Pump.status {
+    :valve(@ask(device, "STATUS") else return :no_answer)
+  }
+}
+
+fn SerialPump.ask(edit self, device: Path, request: Str) -> Valve? {
+  parse_valve(try @line.ask(device, request))
+}
+
+table parse_valve(answer: Str) -> Valve? {
+  "VALVE OPEN"   => :open
+  "VALVE MOVING" => :moving
+  "VALVE CLOSED" => :closed
+  else           => none
+}
+
+// Asks twice if need be, so that one line lost to a motor's noise doesn't stop a job.
+pub fn read_valve(device: Path) -> Valve? {
+  for _ in 0..2 {
+    if Pump.status(device) is :valve(valve) { return valve }
+  }
+
+  none
+}
+
+// Tells the valve to close, and returns whether it reported closed. The command is repeated for as
+// long as we wait, in case one was lost.
+pub fn close_and_wait(device: Path) -> Bool {
+  claim Pump.close_inlet called
+  claim result == last Pump.close_inlet returned :valve(:closed)
+  claim result or raise_alarm called
+
+  started = Clock.monotonic()
+  if closes_by(device, started + alarm_after) { return true }
+  raise_alarm()
+  closes_by(device, started + give_up_after)
+}
+
+fn closes_by(device: Path, deadline: MonotonicTime) -> Bool {
+  loop {
+    if Pump.close_inlet(device) is :valve(:closed) { return true }
+    if Clock.monotonic() >= deadline { return false }
+    _ = tasks.sleep(retry_interval)
+  }
+}
+
+fn raise_alarm() {
+  Technician.say(
+    "ALARM: the inlet hasn't reported closed. Stop the pump and shut the cylinder's valve."
+  )
+}

@@ -1,0 +1,45 @@
+import ./rig { Rig }
+import ./scale { Scale }
+
+with Scale, Pump, Technician = Rig.new(:open)
+
+test parse_valve {
+  "VALVE CLOSED"  => some(:closed)
+  "VALVE MOVING"  => some(:moving)
+  "VALVE OPEN"    => some(:open)
+  "VALVE CLOSE"   => none
+  "VALVE CLOSED?" => none
+  "CLOSE"         => none
+}
+
+test "closing waits until the valve reports closed" {
+  expect close_and_wait("pump")
+  expect Pump.close_inlet returned :valve(:moving)
+  expect Pump.valve is :closed and Pump.said.is_empty()
+}
+
+test "a command that's lost is sent again" {
+  Pump.close_inlet.answer_next(each(:timed_out, :no_answer, :valve(:open)))
+  expect close_and_wait("pump")
+  expect Pump.valve is :closed
+}
+
+test "a slow valve raises the alarm, and is still waited for" {
+  Pump.closing_ticks = 100
+  expect close_and_wait("pump")
+  expect Pump.said.size == 1 and Pump.said[0].starts_with("ALARM")
+}
+
+test "a valve that sticks, or a silent controller, is given up on after the alarm" {
+  if each(true, false) { Pump.closing_ticks = 1000 } else { Pump.pump_dies_at = 0 }
+  expect not close_and_wait("pump")
+  expect Pump.said.size == 1 and Pump.said[0].starts_with("ALARM")
+}
+
+test "one lost status is made up for, but two aren't" {
+  Pump.status.answer_next(:timed_out)
+  expect read_valve("pump") == :open
+
+  for _ in 0..2 { Pump.status.answer_next(:no_answer) }
+  expect read_valve("pump") is none
+}

@@ -1,0 +1,117 @@
+// A simulated rig for tests: a scale, a pump and a technician, who all see the same cylinders.
+import tasks
+import ./pump { Pump, Valve }
+import ./scale { Reading, Scale }
+import ./technician { Technician }
+
+// What the technician puts on the scale at a prompt, and then scans.
+pub data Swap { scan: Text, gross: Int }
+
+pub shared type Rig {
+  pub swaps: List<Swap> = [],  // Once these run out, the technician answers a prompt with "done".
+  pub unit_grams: Int = 1_000_000_000,  // The technician also types "done" when these run out.
+  pub grams_per_tick: Int = 10,
+  pub closing_ticks: Int = 5,
+  pub gross: Int = 0,
+  pub valve: Valve = :closed,
+  pub removed: List<Int> = [],  // The gross weight of each cylinder as it left the scale.
+  pub said: List<Text> = [],
+
+  // Each of these happens once the scale has reached that weight.
+  pub scale_dies_at: Int? = none,
+  pub pump_dies_at: Int? = none,
+  pub lifted_at: Int? = none,
+  pub heard_at: List<(Int, Technician.listen)> = [],
+
+  ticks_to_close: Int = 0,
+  now: MonotonicTime? = none,
+}
+
+pub fn Rig.new(valve: Valve = :closed) -> Rig { Rig { valve } }
+
+const tick = 100ms
+
+// Lets refrigerant flow for the time that has passed.
+fn Rig.catch_up(edit self) {
+  var now = @now else Clock.monotonic()
+  while now + tick <= Clock.monotonic() {
+    now = now + tick
+    if @valve is not :closed {
+      flow = min(@grams_per_tick, @unit_grams)
+      @gross += flow
+      @unit_grams -= flow
+    }
+
+    if @valve is :moving {
+      @ticks_to_close -= 1
+      if @ticks_to_close <= 0 { @valve = :closed }
+    }
+  }
+
+  @now = now
+}
+
+fn Rig.has_reached(self, gross: Int?) -> Bool { gross is some(grams) and @gross >= grams }
+
+pub Rig is Scale {
+  fn weigh(edit self, _device: Path) -> Scale.weigh {
+    @catch_up()
+    if @has_reached(@scale_dies_at) { return :no_weight }
+    gross = if @has_reached(@lifted_at) { 0 } else { @gross }
+    :weight(Reading { gross, is_steady: @valve is :closed })
+  }
+}
+
+pub Rig is Pump {
+  fn open_inlet(edit self, _device: Path) -> Pump.open_inlet {
+    @catch_up()
+    if @has_reached(@pump_dies_at) { return :no_answer }
+    @valve = :open
+    :valve(@valve)
+  }
+
+  fn close_inlet(edit self, _device: Path) -> Pump.close_inlet {
+    @catch_up()
+    if @has_reached(@pump_dies_at) { return :no_answer }
+    if @valve is :open { (@valve, @ticks_to_close) = (:moving, @closing_ticks) }
+    :valve(@valve)
+  }
+
+  fn status(edit self, _device: Path) -> Pump.status {
+    @catch_up()
+    if @has_reached(@pump_dies_at) { :no_answer } else { :valve(@valve) }
+  }
+}
+
+pub Rig is Technician {
+  fn say(edit self, text: Str) { @said.push(text) }
+
+  fn listen(edit self, wait: Duration) -> Technician.listen {
+    @catch_up()
+    if wait == forever { return @answer_prompt() }
+    if @heard_at.first() is some((gross, _)) and @gross >= gross { return @heard_at.remove(0).1 }
+    if @unit_grams == 0 and @valve is :open { :done } else { :quiet }
+  }
+}
+
+fn Rig.answer_prompt(edit self) -> Technician.listen {
+  expect @valve is :closed  // Nobody is asked to disconnect a cylinder while refrigerant flows.
+  if @swaps.is_empty() { return :done }
+  swap = @swaps.remove(0)
+  if @gross > 0 { @removed.push(@gross) }
+  @gross = swap.gross
+  :scan(swap.scan)
+}
+
+// A shared provider can't wait, so this wraps the rig to make its silences take time.
+pub data Unhurried {}
+
+pub Unhurried is Technician {
+  forward say
+
+  fn listen(self, wait: Duration) -> Technician.listen {
+    heard = Technician.listen(wait)
+    if heard is :quiet { _ = tasks.sleep(wait) }
+    heard
+  }
+}

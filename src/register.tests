@@ -1,0 +1,48 @@
+import sim
+import system { FakeDisk }
+import tasks
+
+with Fs, Disk, FileInfo, FileControl = FakeDisk.new()
+
+test "a cylinder keeps the first refrigerant that it's assigned" {
+  prepare("shop")
+  expect look_up("shop", "C1") is none
+  expect assign("shop", "C1", :r22) == :r22
+  expect assign("shop", "C2", :r410a) == :r410a
+  expect assign("shop", "C1", :r410a) == :r22
+  expect look_up("shop", "C1") == :r22
+}
+
+test "a damaged register is refused, and left as it is" {
+  damaged = each(
+    "",
+    `{}`,
+    `{"cylinders":{"C1":"r22"`,
+    `{"cylinders":{"c1":"r22"}}`,
+    `{"cylinders":{"C1":"r999"}}`,
+    `{"cylinders":{"C1":"r22","C1":"r410a"}}`,
+  )
+  Fs.write_file("shop/cylinders.json", damaged)
+  expect prepare("shop") fails Unusable { .. }
+  expect assign("shop", "C1", :r410a) fails Unusable { .. }
+  expect io.read_text("shop/cylinders.json") == damaged
+}
+
+test "jobs that assign cylinders at once agree, and lose nothing" {
+  prepare("shop")
+  wanted: [(CylinderId, Refrigerant)] = [("C1", :r22), ("C1", :r410a), ("C2", :r32)]
+  answers = simulate(only: [], () => tasks.map(wanted, ((id, kind)) => assign("shop", id, kind)))
+  expect answers[0] == answers[1]
+  expect look_up("shop", "C1") == answers[0]
+  expect look_up("shop", "C2") == :r32
+}
+
+test "no failing disk, crash or power cut loses an assignment that was confirmed" {
+  prepare("shop")
+  _ = assign("shop", "C1", :r22)
+  is_confirmed = simulate(() => sim.with_crashes(() => { assign("shop", "C2", :r410a) succeeds }))
+
+  Disk.restart(Sim.below(9))
+  expect look_up("shop", "C1") == :r22
+  expect if is_confirmed { look_up("shop", "C2") == :r410a }
+}

@@ -49,3 +49,35 @@ pub fn allowed_net(water_capacity: Grams, refrigerant: Refrigerant) -> Size {
 
   water_capacity * refrigerant.density_percent * 4 / 500
 }
+
+// How far below the limit the inlet is told to close, as a percentage of the limit. It has to cover
+// what flows between the last reading and the valve's closing.
+pub type Margin = Int where 1 <= it <= 50
+
+// How far a weight may be from the one that we expect, because of the hose or a rounded tare.
+pub const tolerance = 200
+
+// A cylinder on the scale, with the gross weight that it had before this job put anything in.
+pub data Cylinder { label: Label, refrigerant: Refrigerant, start: Grams }
+
+pub fn Cylinder.allowed(self) -> Size { allowed_net(@label.water_capacity, @refrigerant) }
+
+// A cylinder that started lighter than its label's tare holds more than the label would suggest.
+fn Cylinder.empty_weight(self) -> Grams { min(@label.tare, @start) }
+
+// All that it holds at this gross weight, including what it came with.
+pub fn Cylinder.held(self, gross: Grams) -> Int { gross - @empty_weight() }
+
+pub fn Cylinder.is_overfilled(self, gross: Grams) -> Bool { @held(gross) > @allowed() }
+
+// The gross weight at which the inlet is told to close.
+pub fn Cylinder.cutoff(self, margin: Margin) -> Size {
+  // The whole margin is still free there, whether we go by the label's tare or by the scale.
+  claim (result - @label.tare) * 100 <= @allowed() * (100 - margin)
+  claim (result - @start) * 100 <= @allowed() * (100 - margin)
+
+  @empty_weight() + @allowed() * (100 - margin) / 100
+}
+
+// Recovery only adds weight, so this means that the cylinder was lifted or the scale was zeroed.
+pub fn Cylinder.has_lost_weight(self, gross: Grams) -> Bool { gross < @start - tolerance }

@@ -28,3 +28,17 @@ test "anything else isn't a label" {
   )
   expect parse_label(scan) is none
 }
+
+test "the cutoff counts what a cylinder came with, and trusts the lower empty weight" {
+  label = Label { id: "C1", tare: 12_700, water_capacity: 21_600 }
+  expect Cylinder { label, refrigerant: :r410a, start: 12_700 }.cutoff(5) == 29_936
+  expect Cylinder { label, refrigerant: :r410a, start: 20_000 }.cutoff(5) == 29_936
+  expect Cylinder { label, refrigerant: :r410a, start: 12_600 }.cutoff(5) == 29_836
+}
+
+test "a cylinder may hold exactly its limit" {
+  label = Label { id: "C1", tare: 12_700, water_capacity: 21_600 }
+  cylinder = Cylinder { label, refrigerant: :r410a, start: 20_000 }
+  expect not cylinder.is_overfilled(12_700 + 18_144)
+  expect cylinder.is_overfilled(12_700 + 18_145)
+}

@@ -1,0 +1,92 @@
+// Fills one cylinder: opens the inlet, watches the scale, closes the inlet and weighs the result.
+import ./cylinders { Cylinder, Grams, Margin }
+import ./pump { Pump }
+import ./scale
+import ./technician { Technician }
+
+// The serial devices.
+pub data Devices { scale: Path, pump: Path }
+
+// Why a job ended.
+pub table Ending  | explanation: Str {
+  done            | "finished by the technician"
+  interrupted     | "interrupted"
+  scale_lost      | "the scale stopped giving weights"
+  weight_fell     | "the weight fell, as if the cylinder was lifted or the scale was zeroed"
+  unsettled       | "the scale gave no steady final weight"
+  controller_lost | "the pump controller stopped answering"
+  inlet_shut      | "the inlet was closed when it should have been open"
+  inlet_stuck     | "THE INLET DID NOT REPORT CLOSED, and may still be open"
+  overfilled      | "A CYLINDER IS OVER ITS LIMIT. Transfer the excess, and use a larger --margin"
+}
+
+// `end` is the final gross weight. It's confirmed if it was steady, with the inlet closed.
+// Otherwise it's the last reading that could be trusted.
+pub data Fill { cylinder: Cylinder, end: Grams, is_confirmed: Bool }
+
+// Call this with the inlet closed. Returns an ending too, unless the job can go on to the next
+// cylinder.
+pub fn fill(devices: Devices, cylinder: Cylinder, margin: Margin) -> (Fill, Ending?) {
+  // However the fill ends, the valve is told to close.
+  claim after Pump.open_inlet returned _ { pump.close_and_wait called }
+
+  // The job goes on only if it reported closed, and the cylinder is within its limit.
+  claim if result.1 is none {
+    after Pump.open_inlet returned _ { pump.close_and_wait returned true }
+  }
+
+  claim if result.1 is none { result.0.end - cylinder.label.tare <= cylinder.allowed() }
+
+  // The answer doesn't matter. Even without one the valve may have opened, so it has to be watched.
+  _ = Pump.open_inlet(devices.pump)
+  var end: Grams = cylinder.start
+  stop = watch(devices, cylinder, cylinder.cutoff(margin), edit end)
+  is_closed = pump.close_and_wait(devices.pump)
+
+  var is_settled = false
+  if scale.read_steady(devices.scale) is some(gross) and not cylinder.has_lost_weight(gross) {
+    (end, is_settled) = (gross, true)
+  }
+
+  ending = worst_ending(is_closed, cylinder.is_overfilled(end), is_settled, stop)
+  (Fill { cylinder, end, is_confirmed: is_closed and is_settled }, ending)
+}
+
+table worst_ending(
+  is_closed: Bool,
+  is_overfilled: Bool,
+  is_settled: Bool,
+  stop: Ending?,
+) -> Ending? {
+  false | _    | _     | _                   => :inlet_stuck
+  _     | true | _     | _                   => :overfilled
+  _     | _    | false | none or some(:done) => :unsettled
+  _     | _    | _     | _                   => stop
+}
+
+// Returns as soon as the inlet should close, with none if that's because the cutoff was reached.
+fn watch(devices: Devices, cylinder: Cylinder, cutoff: Int, edit latest: Grams) -> Ending? {
+  // It waits for something else only while the latest weight is below the cutoff.
+  claim before pump.read_valve(_) { last scale.read returned some(seen) and seen.gross < cutoff }
+  claim before Technician.listen(_) { last scale.read returned some(seen) and seen.gross < cutoff }
+
+  // A print blocks while the terminal is paused, which would leave the inlet open and unwatched.
+  claim never uses Technician.say
+
+  loop {
+    reading = scale.read(devices.scale) else return :scale_lost
+    if cylinder.has_lost_weight(reading.gross) { return :weight_fell }
+    latest = reading.gross
+    if latest >= cutoff { return none }
+
+    // A dead controller is better found now than when the cylinder is nearly full.
+    valve = pump.read_valve(devices.pump) else return :controller_lost
+    if valve is :closed { return :inlet_shut }
+
+    match Technician.listen(scale.poll_interval) {
+      :quiet | :scan(_) => {}
+      :done => return :done
+      :interrupted | :timed_out | :canceled | :malformed => return :interrupted
+    }
+  }
+}

@@ -1,0 +1,72 @@
+import sim
+import ./cylinders { Label }
+import ./rig { Rig, Unhurried }
+import ./scale { Reading, Scale }
+
+with Scale, Pump, Technician = Rig.new()
+
+// Fills a cylinder that may hold 8,400 g. Its tare is 5,000 g, so the cutoff is at 12,980 g.
+fn fill_one() -> (Fill, Ending?) {
+  sim.set_max_delay(0ms)  // The tests count the grams that flow in an exact time.
+  Scale.gross = 5000
+  label = Label { id: "C1", tare: 5000, water_capacity: 10_000 }
+  with Technician = (Unhurried {}) {
+    fill(
+      Devices { scale: "scale", pump: "pump" },
+      Cylinder { label, refrigerant: :r410a, start: 5000 },
+      5,
+    )
+  }
+}
+
+test "the inlet closes at the cutoff, and what flows while it closes is counted" {
+  (filled, ending) = fill_one()
+  expect ending is none and Pump.valve is :closed
+  expect filled.is_confirmed and filled.end == 12_980 + 5 * 10
+}
+
+test "the technician can stop a fill" {
+  (heard, expected) =
+    each<(Technician.listen, Ending)>((:done, :done), (:interrupted, :interrupted))
+  Pump.heard_at = [(6000, heard)]
+  (filled, ending) = fill_one()
+  expect ending == expected and Pump.valve is :closed
+  expect filled.is_confirmed and filled.end == 6050
+}
+
+test "without a weight to trust, the inlet closes and the last good reading is kept" {
+  expected = each<Ending>(:scale_lost, :weight_fell)
+  if expected is :scale_lost { Scale.scale_dies_at = 6000 } else { Scale.lifted_at = 6000 }
+  (filled, ending) = fill_one()
+  expect ending == expected and Pump.valve is :closed
+  expect not filled.is_confirmed and filled.end == 5980
+}
+
+test "a scale that dies as the valve closes leaves the weight unconfirmed" {
+  Scale.scale_dies_at = 13_000
+  (filled, ending) = fill_one()
+  expect ending == :unsettled and not filled.is_confirmed and filled.end == 12_980
+}
+
+test "a dead controller raises the alarm long before the cylinder is full" {
+  Pump.pump_dies_at = 6000
+  (filled, ending) = fill_one()
+  expect ending == :inlet_stuck and not filled.is_confirmed
+  expect Pump.said[0].starts_with("ALARM") and Pump.gross < 12_980
+}
+
+test "a controller that falls silent for a moment ends the job with the inlet closed" {
+  for _ in 0..2 { Pump.status.answer_next(:timed_out) }
+  expect fill_one().1 == :controller_lost and Pump.valve is :closed
+}
+
+test "an inlet that didn't open ends the job" {
+  Pump.open_inlet.answer_next(:timed_out)
+  expect fill_one().1 == :inlet_shut
+}
+
+test "a flow that outruns the margin is reported as an overfill" {
+  Pump.grams_per_tick = 200
+  (filled, ending) = fill_one()
+  expect ending == :overfilled and filled.end == 14_000
+}

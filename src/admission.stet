@@ -1,0 +1,72 @@
+// Decides whether a scanned cylinder may be filled.
+import ./cylinders { Cylinder, Grams, Label, Margin, tolerance }
+import ./record { Record, grams }
+import ./refrigerants { Refrigerant }
+
+pub type Refusal =
+  | not_a_label
+  | holds_other(refrigerant: Text)
+  | already_filled
+  | no_weight
+  | too_light(gross: Grams)
+  | not_swapped
+  | unknown_contents(held: Int)
+  | no_room(held: Int, allowed: Int)
+
+pub fn Refusal.explanation(self) -> Text {
+  match self {
+    :not_a_label => "a label is an id, a tare and a water capacity in grams, as in C-17 12700 21600"
+    :holds_other(refrigerant) => "it already holds {refrigerant}, and has been flagged"
+    :already_filled => "it has been filled in this job"
+    :no_weight => "the scale gives no steady weight. Check it, and scan again"
+    :too_light(gross) => "the scale reads {grams(gross)}, which is less than the cylinder's tare"
+    :not_swapped => "the scale still reads the last cylinder's weight"
+    :unknown_contents(held) =>
+      "it holds {grams(held)} of something unknown. If you know what, add that to the label"
+    :no_room(held, allowed) => "it holds {grams(held)}, and its limit is {grams(allowed)}"
+  }
+}
+
+// What's wrong with a cylinder, going by its label and by what the register says that it holds.
+pub fn label_refusal(job: Record, label: Label, registered: Refrigerant?) -> Refusal? {
+  // A cylinder that's known, or said, to hold anything else is flagged.
+  claim if registered is some(held) and held != job.refrigerant { result is some(:holds_other(_)) }
+  claim if label.contents is some(name) and refrigerants.parse(name) != job.refrigerant {
+    result is some(:holds_other(_))
+  }
+
+  if registered is some(held) and held != job.refrigerant { return :holds_other(held.number) }
+  if label.contents is some(name) {
+    held = refrigerants.parse(name) else return :holds_other(name)
+    if held != job.refrigerant { return :holds_other(held.number) }
+  }
+
+  // Scanning it again without the name doesn't clear a flag.
+  if job.flagged.get(label.id) is some(name) { return :holds_other(name) }
+  if job.fills.any(fill => fill.cylinder.label.id == label.id) { :already_filled } else { none }
+}
+
+// What's wrong with a cylinder, going by the weight that it starts with.
+pub fn weight_refusal(
+  job: Record,
+  cylinder: Cylinder,
+  is_registered: Bool,
+  margin: Margin,
+) -> Refusal? {
+  // A cylinder that's already at its limit is never filled.
+  claim if result is none { cylinder.start - cylinder.label.tare < cylinder.allowed() }
+
+  (gross, held) = (cylinder.start, cylinder.held(cylinder.start))
+  if gross < cylinder.label.tare - tolerance { return :too_light(gross) }
+
+  // The full cylinder would go on filling, up to the new one's limit.
+  if job.fills.last() is some(previous) and (gross - previous.end).abs() <= tolerance {
+    return :not_swapped
+  }
+
+  if held > tolerance and not is_registered and cylinder.label.contents is none {
+    return :unknown_contents(held)
+  }
+
+  if gross >= cylinder.cutoff(margin) { :no_room(held, cylinder.allowed()) } else { none }
+}

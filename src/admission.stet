@@ -4,7 +4,6 @@ import ./record { Record, grams }
 import ./refrigerants { Refrigerant }
 
 pub type Refusal =
-  | not_a_label
   | holds_other(refrigerant: Text)
   | already_filled
   | no_weight
@@ -15,7 +14,6 @@ pub type Refusal =
 
 pub fn Refusal.explanation(self) -> Text {
   match self {
-    :not_a_label => "a label is an id, a tare and a water capacity in grams, as in C-17 12700 21600"
     :holds_other(refrigerant) => "it already holds {refrigerant}, and has been flagged"
     :already_filled => "it has been filled in this job"
     :no_weight => "the scale gives no steady weight. Check it, and scan again"

@@ -16,6 +16,7 @@ pub table Ending  | explanation: Str {
   unsettled       | "the scale gave no steady final weight"
   controller_lost | "the pump controller stopped answering"
   inlet_shut      | "the inlet was closed when it should have been open"
+  no_register     | "the cylinder register couldn't be used"
   inlet_stuck     | "THE INLET DID NOT REPORT CLOSED, and may still be open"
   overfilled      | "A CYLINDER IS OVER ITS LIMIT. Transfer the excess, and use a larger --margin"
 }

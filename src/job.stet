@@ -1,0 +1,107 @@
+// Runs a job: asks for a cylinder, fills it, and asks for the next, until the job ends.
+import ./admission { Refusal }
+import ./cylinders { Cylinder, Margin }
+import ./filling { Devices, Ending }
+import ./pump { Pump }
+import ./record { Record, grams }
+import ./register
+import ./scale
+import ./technician { Technician }
+
+// `register` is the folder that the cylinder register is kept in.
+pub data Setup { devices: Devices, register: Path, margin: Margin }
+
+pub fn run(setup: Setup, edit job: Record) -> Ending {
+  // An inlet opens only once the valve has reported closed, and has done so since it last opened.
+  claim before Pump.open_inlet(_) { last Pump.close_inlet returned :valve(:closed) }
+  claim before Pump.open_inlet(_) {
+    after Pump.open_inlet returned _ { pump.close_and_wait returned true }
+  }
+
+  // A cylinder is filled only once the register has it down for the job's refrigerant.
+  claim before filling.fill(_, cylinder, _) {
+    last register.assign(_, id, _) returned assigned
+      and id == cylinder.label.id
+      and assigned == (old job).refrigerant
+  }
+
+  // An earlier run may have been killed with the inlet open.
+  if not pump.close_and_wait(setup.devices.pump) { return :inlet_stuck }
+
+  loop {
+    Technician.say("Connect a cylinder on the scale and scan its label, or type done.")
+    scan = match Technician.listen(forever) {
+      :scan(text) => text
+      :quiet => continue
+      :done => return :done
+      :interrupted | :timed_out | :canceled | :malformed => return :interrupted
+    }
+
+    label = cylinders.parse_label(scan) else {
+      Technician.say(
+        "That isn't a label. Expected ID TARE CAPACITY in grams, as in C-17 12700 21600."
+      )
+      continue
+    }
+
+    cylinder = admit(setup, job, label) catch e {
+      match e {
+        Refusal(refusal) => refuse(edit job, label.id, refusal)
+        register.Unusable(problem) => {
+          Technician.say("The cylinder register can't be used: {problem.reason}")
+          return :no_register
+        }
+      }
+
+      continue
+    }
+
+    Technician.say(announcement(cylinder, setup.margin))
+    if skip_early_scans() is some(ending) { return ending }
+    (fill, stop) = filling.fill(setup.devices, cylinder, setup.margin)
+    Technician.say(record.summary(fill))
+    job.add(fill)
+    if (stop else skip_early_scans()) is some(ending) { return ending }
+  }
+}
+
+// Weighs a cylinder and assigns it the job's refrigerant, or fails with the reason not to.
+fn admit(setup: Setup, job: Record, label: cylinders.Label) -> Cylinder {
+  registered = register.look_up(setup.register, label.id)
+  if admission.label_refusal(job, label, registered) is some(refusal) { fail refusal }
+
+  start = scale.read_steady(setup.devices.scale) else fail Refusal.no_weight
+  cylinder = Cylinder { label, refrigerant: job.refrigerant, start }
+  if admission.weight_refusal(job, cylinder, registered is not none, setup.margin)
+      is some(refusal) {
+    fail refusal
+  }
+
+  // Another job may have taken the cylinder since it was looked up.
+  assigned = register.assign(setup.register, label.id, job.refrigerant)
+  if assigned != job.refrigerant { fail Refusal.holds_other(assigned.number) }
+  cylinder
+}
+
+fn refuse(edit job: Record, id: cylinders.CylinderId, refusal: Refusal) {
+  if refusal is :holds_other(name) { job.flag(id, name) }
+  Technician.say("{id} can't be filled: {refusal.explanation()}.")
+}
+
+fn announcement(cylinder: Cylinder, margin: Margin) -> Text {
+  "{cylinder.label.id} may hold {grams(cylinder.allowed())}. Filling until the scale reads "
+    + "{grams(cylinder.cutoff(margin))}. Type done to end the job."
+}
+
+// Drops the labels that were scanned before they were asked for, since nothing says that such a
+// cylinder is the one on the scale. Returns an ending if the technician has asked for one.
+fn skip_early_scans() -> Ending? {
+  loop {
+    match Technician.listen(20ms) {
+      :scan(_) => {}
+      :quiet => return none
+      :done => return :done
+      :interrupted | :timed_out | :canceled | :malformed => return :interrupted
+    }
+  }
+}

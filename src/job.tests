@@ -1,0 +1,95 @@
+import io
+import system { FakeDisk }
+import ./refrigerants { Refrigerant }
+import ./rig { Rig, Swap, Unhurried }
+import ./scale { Scale }
+
+with Scale, Pump, Technician = Rig.new(), Fs, Disk, FileInfo, FileControl = FakeDisk.new()
+
+fn run_job(refrigerant: Refrigerant = :r410a) -> (Record, Ending) {
+  register.prepare("shop")
+  setup = Setup { devices: Devices { scale: "scale", pump: "pump" }, register: "shop", margin: 5 }
+  var job = Record.new("RTU-4", refrigerant, Clock.now())
+  ending = with Technician = (Unhurried {}) { run(setup, edit job) }
+  (job, ending)
+}
+
+// An empty cylinder that may hold 8,400 g of R-410A.
+fn empty(id: Str) -> Swap { Swap { scan: "{id} 5000 10000", gross: 5000 } }
+
+fn filled_ids(job: Record) -> List<Text> { job.fills.map(fill => fill.cylinder.label.id) }
+
+fn expect_closed_before_each_opening() {
+  expect before Pump.open_inlet(_) { last Pump.close_inlet returned :valve(:closed) }
+  expect before Pump.open_inlet(_) {
+    after Pump.open_inlet returned _ { Pump.close_inlet returned :valve(:closed) }
+  }
+}
+
+test "a charge is spread over three cylinders, each closed before the next opens" {
+  Pump.unit_grams = 20_000
+  Pump.swaps = [empty("C1"), empty("C2"), empty("C3")]
+  (job, ending) = run_job()
+  expect ending == :done and filled_ids(job) == ["C1", "C2", "C3"]
+  expect job.fills.sum(fill => fill.end - 5000) == 20_000
+  expect Pump.open_inlet.calls.size == 3
+  expect_closed_before_each_opening()
+}
+
+test "an inlet that was left open is closed before the first prompt" {
+  Pump.valve = :open
+  expect run_job().1 == :done and Pump.valve is :closed
+}
+
+test "a valve that sticks open ends the job, and the next cylinder is never asked for" {
+  Pump.closing_ticks = 1000
+  Pump.swaps = [empty("C1"), empty("C2")]
+  (job, ending) = run_job()
+  expect ending == :inlet_stuck and filled_ids(job) == ["C1"]
+  expect Pump.open_inlet.calls.size == 1 and Pump.swaps.size == 1
+}
+
+test "a cylinder that an earlier job gave another refrigerant is flagged, even when it's empty" {
+  Pump.swaps = [empty("C1")]
+  _ = run_job(:r22)
+  Pump.swaps = [empty("c1"), empty("C2")]
+  (job, _) = run_job(:r410a)
+  expect job.flagged.get("C1") == "R-22" and filled_ids(job) == ["C2"]
+  expect register.look_up("shop", "C1") == :r22
+}
+
+test "a refused cylinder isn't filled or assigned, and the job goes on" {
+  (refused, reason) = each(
+    (Swap { scan: "C1 5000", gross: 5000 }, "That isn't a label."),
+    (Swap { scan: "C1 5000 10000 R-22", gross: 6000 }, "it already holds R-22"),
+    (Swap { scan: "C1 5000 10000", gross: 6000 }, "1,000 g of something unknown"),
+    (Swap { scan: "C1 5000 10000 R-410A", gross: 13_000 }, "its limit is 8,400 g"),
+    (Swap { scan: "C1 5000 10000", gross: 0 }, "less than the cylinder's tare"),
+  )
+  Pump.swaps = [refused, empty("C2")]
+  expect filled_ids(run_job().0) == ["C2"]
+  expect Pump.said[1].contains(reason)
+  expect register.look_up("shop", "C1") is none
+}
+
+test "a label that's scanned before the prompt doesn't open the inlet" {
+  Pump.swaps = [empty("C1")]
+  Pump.heard_at = [(6000, :scan("C2 5000 90000 R-410A")), (13_000, :scan("C3 5000 90000 R-410A"))]
+  expect filled_ids(run_job().0) == ["C1"]
+  expect Pump.heard_at.is_empty()
+}
+
+test "an interruption while a cylinder is first weighed keeps the inlet closed" {
+  Pump.swaps = [empty("C1")]
+  Pump.heard_at = [(5000, :interrupted)]
+  expect run_job().1 == :interrupted
+  expect Pump.open_inlet never called
+}
+
+test "the inlet stays closed if the assignment can't be saved" {
+  io.make_folders("shop")
+  Fs.free_bytes = 0
+  Pump.swaps = [empty("C1")]
+  expect run_job().1 == :no_register
+  expect Pump.open_inlet never called
+}

@@ -1,37 +1,107 @@
-// Reads the command line, and says how much each scanned cylinder may hold.
+// Reads the command line, connects the real devices, runs the job and prints its record.
 import cli
 import io
+import settings
+import sockets
 import system
-import ./cylinders
+import ./cylinders { Margin }
+import ./filling { Devices }
+import ./job { Setup }
+import ./pump { Pump, SerialPump }
+import ./record { Record }
 import ./refrigerants { Refrigerant }
+import ./register
+import ./scale { Scale, SerialScale }
+import ./serial_line { Baud, Line }
+import ./technician { Interruptible, Keyboard, Technician }
 
 // Logs the recovery of one unit's refrigerant into cylinders.
 data Options {
-  refrigerant: Text,  // what the unit holds, such as R-410A
+  unit: UnitName,           // the chiller or rooftop unit, such as RTU-4
+  refrigerant: Text,        // what it holds, such as R-410A
+  scale: cli.File,          // the scale's serial device
+  pump: cli.File,           // the pump controller's serial device
+  scale_baud: Baud = 9600,  // the speed of the scale's line
+  pump_baud: Baud = 9600,   // the speed of the controller's line
+  margin: Margin = 5,       // close the inlet this far below a cylinder's limit
 }
 
-Options is cli.Cli { refrigerant as "REFRIGERANT" }
+type UnitName = Text where not it.is_blank(), "can't be blank"
 
-fn report(exit_code: u8, message: Str) -> u8 {
-  io.report(exit_code, "recovery-logger: {system.unquoted_line(message)}")
+Options is cli.Cli {
+  unit as "UNIT"
+  refrigerant as "REFRIGERANT"
+  scale as "--scale DEVICE"
+  pump as "--pump DEVICE"
+  margin as "--margin PERCENT"
 }
+
+data CannotStart { reason: Text }
 
 fn main() -> u8 {
   options = cli.read<Options>("recovery-logger") catch e { return cli.report(e) }
-  refrigerant = refrigerants.parse(options.refrigerant) else {
+  run(options) catch e {
+    io.report(2, "recovery-logger: {system.unquoted_line(e.reason)}")
+  }
+}
+
+fn run(options: Options) -> u8 {
+  refrigerant = parse_refrigerant(options.refrigerant)
+  devices = Devices { scale: options.scale.path(), pump: options.pump.path() }
+  setup = Setup { devices, register: open_register(), margin: options.margin }
+  scale_line = open_line("scale", devices.scale, options.scale_baud)
+  pump_line = open_line("pump controller", devices.pump, options.pump_baud)
+
+  with Scale = (SerialScale { line: scale_line }), Pump = (SerialPump { line: pump_line }) {
+    sockets.receive_signals(technician.interrupting_signals, signals => {
+      with Technician = Keyboard.new(), Technician = (Interruptible { signals }) {
+        var log = Record.new(options.unit, refrigerant, Clock.now())
+        ending = job.run(setup, edit log)
+        print_record(log, ending)
+      }
+    })
+  }
+}
+
+fn parse_refrigerant(name: Str) -> Refrigerant {
+  refrigerants.parse(name) else {
     known = Refrigerant.all.map(listed => listed.number).join(", ")
-    return report(2, "{options.refrigerant} isn't one of these refrigerants: {known}")
+    fail CannotStart { reason: "{name} isn't one of these refrigerants: {known}" }
+  }
+}
+
+// Returns the register's folder. It doesn't depend on the working folder, so that every job finds
+// the same one.
+fn open_register() -> Path {
+  chosen = (settings.path("XDG_DATA_HOME/recovery-logger")
+      else settings.path("HOME/.local/share/recovery-logger")) catch e {
+    fail CannotStart { reason: "{e}" }
   }
 
-  io.each_stdin_line(line => {
-    if cylinders.parse_label(line.utf8_lossy()) is some(label) {
-      Console.print(
-        "{label.id} may hold {cylinders.allowed_net(label.water_capacity, refrigerant)} g"
-      )
-    } else {
-      io.print_error("That isn't a label.")
-    }
-  })
+  folder = chosen
+    else fail CannotStart { reason: "set HOME, to say where the cylinder register is" }
+  register.prepare(folder) catch e {
+    fail CannotStart { reason: "the cylinder register can't be used: {e.reason}" }
+  }
 
-  0
+  folder
+}
+
+fn open_line(name: Str, device: Path, baud: Baud) -> Line {
+  Line.open(device, baud) catch e {
+    fail CannotStart { reason: "can't open the {name} at {device}: {e.reason}" }
+  }
+}
+
+// Returns the exit code.
+fn print_record(log: Record, ending: filling.Ending) -> u8 {
+  if ending is not :done { io.print_error("The job was stopped: {ending.explanation}.") }
+  text = log.text(Clock.now(), ending)
+  io.write_stdout(text) catch e {
+    // There's no other copy, and the job can't be run again.
+    io.print_error("The record couldn't be written ({e}), so here it is:\n{text}")
+    return 3
+  }
+
+  if ending is :done { 0 } else { 1 }
 }

@@ -1,17 +1,26 @@
-// These tests run the real main on a simulated machine.
-import server/scenarios { CommandResult, run_command }
+// These tests run the real main on a simulated machine, which has no serial devices. Whole jobs
+// are in job.tests and test/jobs.py.
+import server/scenarios { run_command, write_file }
 
-test "a scanned cylinder's limit is printed" with scenarios {
-  scenarios.run(main, autostart: false, () => {
-    expect run_command("R-410A", input: "C1 12700 21600\n")
-      == CommandResult { stdout: "C1 may hold 18144 g\n" }
+fn expect_no_start(arguments: Str, message: Str) {
+  result = run_command("{arguments} --scale scale --pump pump")
+  expect result.exit_code == 2 and result.stdout == ""
+  expect result.stderr.contains(message)
+}
+
+test "a job doesn't start with a wrong command line" with scenarios {
+  scenarios.run(main, autostart: false, settings: ["HOME=home"], () => {
+    expect_no_start("RTU-4 R-999", "R-999 isn't one of these refrigerants: R-11, R-12, ")
+    expect_no_start("' ' R-22", "can't be blank")
+    expect_no_start("RTU-4 R-22 --margin 0", "--margin")
+    expect_no_start("RTU-4 R-22", "can't open the scale at scale: ")
   })
 }
 
-test "a refrigerant without a density factor is refused" with scenarios {
+test "a job doesn't start without the register" with scenarios {
   scenarios.run(main, autostart: false, () => {
-    refused = run_command("R-999")
-    expect refused.exit_code == 2
-    expect refused.stderr.contains("R-999 isn't one of these refrigerants: R-11, R-12, ")
+    expect_no_start("RTU-4 R-22", "set HOME")
+    write_file("data/recovery-logger/cylinders.json", "nonsense")
+    expect_no_start("XDG_DATA_HOME=data RTU-4 R-22", "cylinders.json is damaged")
   })
 }

@@ -1,0 +1,76 @@
+#!/usr/bin/env python3
+"""Runs whole jobs through the built program, over real serial lines."""
+import signal
+import sys
+
+sys.dont_write_bytecode = True
+from rig import Job, Rig
+
+
+def the_job_in_the_readme():
+    rig = Rig(unit_grams=21_500, grams_per_request=700)
+    job = Job(rig, "RTU-4", "R-410A")
+    job.swap("C-17 12700 21600", 12_700)
+    job.swap("C-9 12700 21600 R-22", 19_000)
+    job.swap("C-18 12700 21600 R-410A", 15_000)
+    assert rig.is_unit_empty.wait(60)
+    job.type("done")
+    code, record, said = job.finish()
+    assert code == 0, said
+    assert record.endswith("""finished by the technician
+
+Cylinder      Tare  Water capacity     Limit     Holds  Recovered
+C-17      12,700 g        21,600 g  18,144 g  17,500 g   17,500 g
+C-18      12,700 g        21,600 g  18,144 g   6,300 g    4,000 g
+Total                                                    21,500 g
+
+FLAGGED: C-9 already holds R-22.
+"""), record
+
+    # A later job remembers what C-17 was given.
+    later_rig = Rig()
+    later_rig.home = rig.home
+    job = Job(later_rig, "CH-1", "R-134a")
+    job.swap("C-17 12700 21600", 12_700)
+    job.wait_for_prompt()
+    job.type("done")
+    code, record, said = job.finish()
+    assert code == 0 and record.endswith("FLAGGED: C-17 already holds R-410A.\n"), record
+    assert not later_rig.has_flowed.is_set()
+
+
+def start_filling(**options):
+    job = Job(Rig(unit_grams=400), "RTU-4", "R-410A", **options)
+    job.swap("C1 12700 21600", 12_700)
+    assert job.rig.has_flowed.wait(60)
+    return job
+
+
+def a_signal_closes_the_inlet_and_prints_the_record():
+    for kind in [signal.SIGINT, signal.SIGTERM, signal.SIGHUP, signal.SIGQUIT, signal.SIGTSTP]:
+        job = start_filling()
+        job.process.send_signal(kind)
+        code, record, said = job.finish()
+        assert code == 1 and ", interrupted\n" in record and record.endswith(" 400 g\n"), record
+
+
+def a_silent_scale_closes_the_inlet():
+    job = start_filling()
+    job.rig.is_scale_dead = True
+    code, record, said = job.finish()
+    assert code == 1 and "the scale stopped giving weights" in said, said
+    assert "UNCONFIRMED" in record, record
+
+
+def a_record_that_cannot_be_written_goes_to_the_terminal():
+    with open("/dev/full", "w") as full:
+        job = start_filling(stdout=full)
+    job.type("done")
+    code, _, said = job.finish()
+    assert code == 3 and "Refrigerant recovery record" in said, said
+
+
+the_job_in_the_readme()
+a_signal_closes_the_inlet_and_prints_the_record()
+a_silent_scale_closes_the_inlet()
+a_record_that_cannot_be_written_goes_to_the_terminal()

@@ -93,3 +93,63 @@ test "the inlet stays closed if the assignment can't be saved" {
   expect run_job().1 == :no_register
   expect Pump.open_inlet never called
 }
+
+// A cylinder that's brought to a job. There are few ids, so that they often come back.
+data Brought { number: Small, size: Small, quarters_full: Small, label_says: Contents? }
+type Small = Int where 0 <= it <= 3
+data Visit { contents: Contents, charge_steps: u8, cylinders: List<Brought> }
+
+// The limits were worked out by hand, for each 10 kg of water capacity.
+table Contents | refrigerant: Refrigerant | limit: Int {
+  dense        | :r22                     | 9520
+  light        | :r32                     | 7680
+}
+
+fn Brought.swap(self) -> Swap {
+  water_capacity = 10_000 * (@size + 1)
+  said = @label_says.map(contents => contents.refrigerant.number) else ""
+  Swap {
+    scan: "C{@number} 5000 {water_capacity} {said}",
+    gross: 5000 + water_capacity * @quarters_full / 4,
+  }
+}
+
+test "over any run of jobs, nothing is overfilled, mixed or lost" (visits: List<Visit>) {
+  set_time_limit(120s)
+  Pump.grams_per_tick = 40
+  var given = Map<Text, Refrigerant>()
+  for visit in visits.first_items(3) {
+    charge = 200 * Int(visit.charge_steps)
+    Pump.unit_grams = charge
+    Pump.swaps = visit.cylinders.first_items(5).map(brought => brought.swap())
+    (job, ending) = run_job(visit.contents.refrigerant)
+    expect ending == :done and Pump.valve is :closed
+    expect job.fills.sum(fill => fill.end - fill.cylinder.start) == charge - Pump.unit_grams
+    for fill in job.fills {
+      label = fill.cylinder.label
+      expect fill.end - 5000 <= label.water_capacity / 10_000 * visit.contents.limit
+      expect given.get_or_insert(label.id, job.refrigerant) == job.refrigerant
+      expect label.contents is none or label.contents == job.refrigerant.number
+    }
+  }
+
+  expect_closed_before_each_opening()
+}
+
+test "whatever fails, no inlet opens early, and none is left open without an alarm" {
+  register.prepare("shop")
+  Pump.unit_grams = 1000
+  Pump.closing_ticks = 2
+  Pump.grams_per_tick = 100
+  Pump.swaps = ["C1", "C2"].map(id => Swap { scan: "{id} 5000 1000", gross: 5000 })
+  setup = Setup { devices: Devices { scale: "scale", pump: "pump" }, register: "shop", margin: 50 }
+  var job = Record.new("RTU-4", :r410a, Clock.now())
+
+  // A serial line keeps its order, so an OPEN can't arrive after the CLOSE that followed it.
+  simulate(except: [:late_request], () => {
+    _ = with Technician = (Unhurried {}) { run(setup, edit job) }
+  })
+
+  expect_closed_before_each_opening()
+  expect Pump.valve is :closed or Pump.said.any(line => line.starts_with("ALARM"))
+}

@@ -60,7 +60,11 @@ pub const tolerance = 200
 // A cylinder on the scale, with the gross weight that it had before this job put anything in.
 pub data Cylinder { label: Label, refrigerant: Refrigerant, start: Grams }
 
-pub fn Cylinder.allowed(self) -> Size { allowed_net(@label.water_capacity, @refrigerant) }
+pub fn Cylinder.allowed(self) -> Size {
+  claim result == 80 * @label.water_capacity * @refrigerant.density_percent / (100 * 100)
+
+  allowed_net(@label.water_capacity, @refrigerant)
+}
 
 // A cylinder that started lighter than its label's tare holds more than the label would suggest.
 fn Cylinder.empty_weight(self) -> Grams { min(@label.tare, @start) }
@@ -75,6 +79,9 @@ pub fn Cylinder.cutoff(self, margin: Margin) -> Size {
   // The whole margin is still free there, whether we go by the label's tare or by the scale.
   claim (result - @label.tare) * 100 <= @allowed() * (100 - margin)
   claim (result - @start) * 100 <= @allowed() * (100 - margin)
+
+  // No more than the margin is given up.
+  claim (result + 1 - min(@label.tare, @start)) * 100 > @allowed() * (100 - margin)
 
   @empty_weight() + @allowed() * (100 - margin) / 100
 }

@@ -30,6 +30,7 @@ pub data Fill { cylinder: Cylinder, end: Grams, is_confirmed: Bool }
 pub fn fill(devices: Devices, cylinder: Cylinder, margin: Margin) -> (Fill, Ending?) {
   // However the fill ends, the valve is told to close.
   claim after Pump.open_inlet returned _ { pump.close_and_wait called }
+  claim never panics  // A panic would leave the inlet open.
 
   // The job goes on only if it reported closed, and the cylinder is within its limit.
   claim if result.1 is none {

@@ -18,11 +18,19 @@ pub fn run(setup: Setup, edit job: Record) -> Ending {
     after Pump.open_inlet returned _ { pump.close_and_wait returned true }
   }
 
+  claim never uses Pump.open_inlet except [filling.fill]
+
+  // The inlet opens only for a cylinder that's below its limit.
+  claim before filling.fill(_, cylinder, _) {
+    cylinder.start - cylinder.label.tare < cylinder.allowed()
+  }
+
   // A cylinder is filled only once the register has it down for the job's refrigerant.
   claim before filling.fill(_, cylinder, _) {
     last register.assign(_, id, _) returned assigned
       and id == cylinder.label.id
       and assigned == (old job).refrigerant
+      and assigned == cylinder.refrigerant
   }
 
   // An earlier run may have been killed with the inlet open.

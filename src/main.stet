@@ -15,6 +15,19 @@ import ./scale { Scale, SerialScale }
 import ./serial_line { Baud, Line }
 import ./technician { Interruptible, Keyboard, Technician }
 
+// The claims on job.run and register.assign cover the whole program, as there's no way around them.
+claim never uses Pump.open_inlet except [job.run]
+claim never uses filling.fill except [job.run]
+claim never uses register.save except [register.assign]
+
+claim never uses files except [
+  files.read,
+  register.save,
+  io.make_folders,
+  io.lock,
+  Exec.open_stream,
+]
+
 // Logs the recovery of one unit's refrigerant into cylinders.
 data Options {
   unit: UnitName,           // the chiller or rooftop unit, such as RTU-4

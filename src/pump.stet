@@ -57,7 +57,7 @@ pub fn read_valve(device: Path) -> Valve? {
 pub fn close_and_wait(device: Path) -> Bool {
   claim Pump.close_inlet called
   claim result == last Pump.close_inlet returned :valve(:closed)
-  claim result or raise_alarm called
+  claim result or Technician.say called  // The alarm.
 
   started = Clock.monotonic()
   if closes_by(device, started + alarm_after) { return true }

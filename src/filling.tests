@@ -65,6 +65,13 @@ test "an inlet that didn't open ends the job" {
   expect fill_one().1 == :inlet_shut
 }
 
+test "a valve that's still opening is watched like an open one" {
+  Pump.open_inlet.answer_next(:valve(:moving))
+  Pump.valve = :open
+  for _ in 0..5 { Pump.status.answer_next(:valve(:moving)) }
+  expect fill_one().1 is none and Pump.valve is :closed
+}
+
 test "a flow that outruns the margin is reported as an overfill" {
   Pump.grams_per_tick = 200
   (filled, ending) = fill_one()

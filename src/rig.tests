@@ -1,4 +1,5 @@
 // A simulated rig for tests: a scale, a pump and a technician, who all see the same cylinders.
+import sim
 import tasks
 import ./pump { Pump, Valve }
 import ./scale { Reading, Scale }
@@ -53,10 +54,18 @@ fn Rig.catch_up(edit self) {
 
 fn Rig.has_reached(self, gross: Int?) -> Bool { gross is some(grams) and @gross >= grams }
 
+fn Rig.pump_misses_request(self) -> Bool {
+  @has_reached(@pump_dies_at) or sim.should_fail("garbled request")
+}
+
+fn Rig.reported_valve(self) -> Valve {
+  if @valve is :open and sim.should_fail("valve still opening") { :moving } else { @valve }
+}
+
 pub Rig is Scale {
   fn weigh(edit self, _device: Path) -> Scale.weigh {
     @catch_up()
-    if @has_reached(@scale_dies_at) { return :no_weight }
+    if @has_reached(@scale_dies_at) or sim.should_fail("garbled weight") { return :no_weight }
     gross = if @has_reached(@lifted_at) { 0 } else { @gross }
     :weight(Reading { gross, is_steady: @valve is :closed })
   }
@@ -65,21 +74,24 @@ pub Rig is Scale {
 pub Rig is Pump {
   fn open_inlet(edit self, _device: Path) -> Pump.open_inlet {
     @catch_up()
-    if @has_reached(@pump_dies_at) { return :no_answer }
-    @valve = :open
-    :valve(@valve)
+    if @pump_misses_request() { return :no_answer }
+    if not sim.should_fail("valve won't open") { @valve = :open }
+    :valve(@reported_valve())
   }
 
   fn close_inlet(edit self, _device: Path) -> Pump.close_inlet {
     @catch_up()
-    if @has_reached(@pump_dies_at) { return :no_answer }
-    if @valve is :open { (@valve, @ticks_to_close) = (:moving, @closing_ticks) }
+    if @pump_misses_request() { return :no_answer }
+    if @valve is :open and not sim.should_fail("valve won't close") {
+      (@valve, @ticks_to_close) = (:moving, @closing_ticks)
+    }
+
     :valve(@valve)
   }
 
   fn status(edit self, _device: Path) -> Pump.status {
     @catch_up()
-    if @has_reached(@pump_dies_at) { :no_answer } else { :valve(@valve) }
+    if @pump_misses_request() { :no_answer } else { :valve(@reported_valve()) }
   }
 }
 

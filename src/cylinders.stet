@@ -25,6 +25,9 @@ pub data Label {
 pub fn parse_label(scan: Str) -> Label? {
   words = scan.words().list()
   if words.size is not 3 | 4 { return none }
+
+  // The words end up in the job record, where a control character could hide or fake a line.
+  if not words.all(word => word.bytes.all(byte => byte is '!'..='~')) { return none }
   Label {
     id: try CylinderId.of(words[0].upper_ascii()),
     tare: try parse_weight(words[1]),

@@ -24,6 +24,7 @@ test "anything else isn't a label" {
     "C1 12700 0",
     "C1 12700 1000000001",
     "C1 12700 99999999999999999999",
+    "C1 12700 21600 R-22\u{1b}[2J",
     "Ç1 12700 21600",
   )
   expect parse_label(scan) is none

@@ -18,6 +18,7 @@ pub fn Line.open(device: Path, baud: Baud) -> Line {
 fn connect(device: Path, baud: Baud) -> net.Conn {
   connection = match Exec.open_stream(device, :both) {
     :ok(opened) => opened
+    :failed(:invalid) => fail CannotOpen { reason: "it isn't a serial port" }
     :failed(reason) => fail CannotOpen { reason: "{reason}" }
   }
 

@@ -70,7 +70,15 @@ def a_record_that_cannot_be_written_goes_to_the_terminal():
     assert code == 3 and "Refrigerant recovery record" in said, said
 
 
+def only_a_serial_port_will_do():
+    rig = Rig()
+    rig.pump = "/dev/null"
+    code, record, said = Job(rig, "RTU-4", "R-410A").finish()
+    assert code == 2 and record == "" and "/dev/null: it isn't a serial port" in said, said
+
+
 the_job_in_the_readme()
+only_a_serial_port_will_do()
 a_signal_closes_the_inlet_and_prints_the_record()
 a_silent_scale_closes_the_inlet()
 a_record_that_cannot_be_written_goes_to_the_terminal()

@@ -1,5 +1,7 @@
 #!/usr/bin/env python3
 """Runs whole jobs through the built program, over real serial lines."""
+import json
+import pathlib
 import signal
 import sys
 
@@ -37,6 +39,22 @@ FLAGGED: C-9 already holds R-22.
     code, record, said = job.finish()
     assert code == 0 and record.endswith("FLAGGED: C-17 already holds R-410A.\n"), record
     assert not later_rig.has_flowed.is_set()
+
+
+def the_largest_cylinders_and_a_large_register():
+    rig = Rig(unit_grams=10**12, grams_per_request=730_000_000)
+    folder = pathlib.Path(rig.home, ".local/share/recovery-logger")
+    folder.mkdir(parents=True)
+    cylinders = {f"K{number}": "r22" for number in range(100_000)}
+    (folder / "cylinders.json").write_text(json.dumps({"cylinders": cylinders}))
+    job = Job(rig, "CH-1", "R-32")
+    for number in range(10):
+        job.swap(f"C{number} 1000 1000000000", 1000)
+    job.wait_for_prompt()
+    job.type("done")
+    code, record, said = job.finish()
+    assert code == 0 and record.endswith(" 7,300,000,000 g\n"), record
+    assert len(json.loads((folder / "cylinders.json").read_text())["cylinders"]) == 100_010
 
 
 def start_filling(**options):
@@ -78,6 +96,7 @@ def only_a_serial_port_will_do():
 
 
 the_job_in_the_readme()
+the_largest_cylinders_and_a_large_register()
 only_a_serial_port_will_do()
 a_signal_closes_the_inlet_and_prints_the_record()
 a_silent_scale_closes_the_inlet()

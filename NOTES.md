@@ -23,3 +23,31 @@
 4. No cylinder is ever assigned two refrigerants, in one job or across jobs.
 5. The inlet is never left open unwatched. However a fill ends, the logger tells the valve to close,
    and raises the alarm if it doesn't.
+
+## Other rules
+- A job starts by closing the inlet, in case an earlier run left it open.
+- The alarm is raised if the valve hasn't reported closed after 3 s. After 30 s the job ends.
+- A fill is stopped, and the job with it, if the scale or the controller misses two requests in a
+  row, if the valve reports closed by itself, or if the weight falls over 200 g below its start.
+- A cylinder that ends over its limit stops the job, and is marked OVER LIMIT in the record.
+- A first or final weight has to be steady within 10 s. Without a first one, the cylinder has to be
+  scanned again. Without a final one the job ends, and the last good reading is marked UNCONFIRMED.
+  So is the weight of a cylinder whose inlet never reported closed.
+- A cylinder is refused, and the job goes on, if it:
+  - holds another refrigerant, by its label or the register. It's flagged for the rest of the job.
+  - is over 200 g above its tare, and neither its label nor the register says what it holds.
+  - is over 200 g below its tare.
+  - is within 200 g of the last cylinder's final weight, since that one may still be on the scale.
+  - is already within the margin of its limit.
+  - has been filled in this job.
+- A cylinder that starts below its tare has its limit counted from that lower weight.
+- A cylinder is assigned its refrigerant once it's accepted, even if nothing then flows.
+- If the register is damaged or can't be saved, nothing is filled.
+- A label that's scanned during a fill, or before the prompt that follows it, is ignored.
+- Nothing is printed during a fill, since a paused terminal would hold up the watch on the scale.
+- The end of the input counts as `done`. Ctrl-C, Ctrl-Z, Ctrl-\, SIGTERM and a hangup stop the job:
+  the inlet is closed, the cylinder is weighed, and the record is printed.
+- The record is only printed, and not kept. Its times are in UTC.
+- Ids are printable ASCII, and are read in upper case. A weight is at most a thousand tonnes, and a
+  scale's fraction of a gram is rounded up.
+- A job can only be for a refrigerant in src/refrigerants.stet.

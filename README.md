@@ -1,2 +1,75 @@
 # Refrigerant Recovery Logger
-Tracks the fill of recovery cylinders against each refrigerant's 80% limit. SPEC.md describes it.
+Watches the scale while refrigerant is recovered, closes the inlet as each cylinder nears its 80%
+limit, asks for the next cylinder, and prints a record of the job.
+
+**It hasn't met real hardware.** Read the open questions in NOTES.md before you use it.
+
+## Running a job
+`stet build` writes the program to tmp/main. Name the unit, its refrigerant and the two devices:
+
+    tmp/main RTU-4 R-410A --scale /dev/ttyUSB0 --pump /dev/ttyUSB1 > record.txt
+
+At each prompt, put a cylinder on the zeroed scale, connect it, and scan or type its label. A label
+has an id, the tare and the water capacity in grams, and then the refrigerant if it holds any. Type
+`done` when the unit is empty.
+
+    Connect a cylinder on the scale and scan its label, or type done.
+    C-17 12700 21600
+    C-17 may hold 18,144 g. Filling until the scale reads 29,936 g. Type done to end the job.
+    C-17: 17,500 g recovered.
+    Connect a cylinder on the scale and scan its label, or type done.
+    C-9 12700 21600 R-22
+    C-9 can't be filled: it already holds R-22, and has been flagged.
+    Connect a cylinder on the scale and scan its label, or type done.
+    C-18 12700 21600 R-410A
+    C-18 may hold 18,144 g. Filling until the scale reads 29,936 g. Type done to end the job.
+    done
+    C-18: 4,000 g recovered.
+
+The record goes to standard output. After the unit, the refrigerant and the times, it has:
+
+    Cylinder      Tare  Water capacity     Limit     Holds  Recovered
+    C-17      12,700 g        21,600 g  18,144 g  17,500 g   17,500 g
+    C-18      12,700 g        21,600 g  18,144 g   6,300 g    4,000 g
+    Total                                                    21,500 g
+
+    FLAGGED: C-9 already holds R-22.
+
+The inlet is told to close 5% below the limit. For a fast pump or a slow valve, raise that with
+`--margin PERCENT`. Each cylinder's refrigerant is remembered in recovery-logger/cylinders.json,
+under `$XDG_DATA_HOME` or ~/.local/share.
+
+It exits with 0 after `done`, 1 if the job was stopped early, 2 if it couldn't start, and 3 if the
+record couldn't be written, in which case that goes to standard error.
+
+## The devices
+Both lines are 8N1 at 9600 baud (`--scale-baud`, `--pump-baud`), and lines end with CR LF. A device
+has to handle requests in order, and answer each within half a second.
+
+| Device | Is sent | Answers |
+|-|-|-|
+| Scale (MT-SICS) | `SI` | `S S 12.700 kg` if steady, or `S D 12700 g` if not, in either unit |
+| Pump controller | `OPEN`, `CLOSE`, `STATUS` | `VALVE OPEN`, `VALVE MOVING` or `VALVE CLOSED` |
+
+The logger can't close the inlet if it's killed, loses power or loses the line, and can't tell a
+frozen scale from an empty unit. So keep the cylinder's own overfill switch. While the inlet is open
+the controller is asked something at least every two seconds, so it can close when that stops.
+
+## What's proved
+- A cylinder's limit is exactly 80% of its water capacity times the density factor, rounded down.
+  The inlet opens only for a cylinder that's below its limit.
+- An inlet opens only after the valve has reported closed, and has done so since it last opened.
+- However a fill ends, the valve is told to close, and the technician is told if it doesn't report
+  closed. The job goes on only if it did, and the cylinder's final weight is within its limit.
+- The job total is the sum of the weights recovered into each cylinder.
+- A cylinder is filled only after it has been saved in the register with the job's refrigerant, and
+  no save changes or drops an assignment that was read from the register.
+
+## What's only tested
+- Reading labels, the scale's weights and the controller's answers, and printing the record.
+- That a cylinder really stays under its limit, which depends on the flow and the valve. Its final
+  weight is checked after every fill.
+- Flagging, and the other reasons to refuse a cylinder.
+- That the register survives crashes, power cuts and jobs that run at once.
+- Signals, failing devices and lost messages, on a simulated rig. test/jobs.py runs whole jobs over
+  pseudo-terminals, and needs Python 3.

@@ -25,6 +25,12 @@ pub table Ending  | explanation: Str {
 // Otherwise it's the last reading that could be trusted.
 pub data Fill { cylinder: Cylinder, end: Grams, is_confirmed: Bool }
 
+// Whether it holds too much, going by its label's tare or by the weight that it started with.
+pub spec fn is_over_limit(fill: Fill) -> Bool {
+  limit = fill.cylinder.allowed()
+  fill.end - fill.cylinder.label.tare > limit or fill.end - fill.cylinder.start > limit
+}
+
 // Call this with the inlet closed. Returns an ending too, unless the job can go on to the next
 // cylinder.
 pub fn fill(devices: Devices, cylinder: Cylinder, margin: Margin) -> (Fill, Ending?) {
@@ -37,7 +43,11 @@ pub fn fill(devices: Devices, cylinder: Cylinder, margin: Margin) -> (Fill, Endi
     after Pump.open_inlet returned _ { pump.close_and_wait returned true }
   }
 
-  claim if result.1 is none { result.0.end - cylinder.label.tare <= cylinder.allowed() }
+  claim if result.1 is none { result.0.is_confirmed and not is_over_limit(result.0) }
+
+  // An open inlet is reported ahead of anything else, and then an overfill.
+  claim (result.1 == :inlet_stuck) == last pump.close_and_wait returned false
+  claim if result.1 != :inlet_stuck { (result.1 == :overfilled) == is_over_limit(result.0) }
 
   // The answer doesn't matter. Even without one the valve may have opened, so it has to be watched.
   _ = Pump.open_inlet(devices.pump)

@@ -33,6 +33,18 @@ pub fn run(setup: Setup, edit job: Record) -> Ending {
       and assigned == cylinder.refrigerant
   }
 
+  // The job goes on only if every cylinder so far was weighed with its inlet closed, and was within
+  // its limit.
+  claim before filling.fill(_, _, _) {
+    every filling.fill(_, _, _) returned earlier {
+      earlier.0.is_confirmed and not filling.is_over_limit(earlier.0)
+    }
+  }
+
+  // Whatever stops a fill ends the job, and is the reason that's given.
+  claim after filling.fill returned (_, some(_)) { Technician.listen never called }
+  claim every filling.fill(_, _, _) returned outcome { outcome.1 is none or outcome.1 == result }
+
   // An earlier run may have been killed with the inlet open.
   if not pump.close_and_wait(setup.devices.pump) { return :inlet_stuck }
 

@@ -1,4 +1,5 @@
 import io
+import sim
 import system { FakeDisk }
 import ./refrigerants { Refrigerant }
 import ./rig { Rig, Swap, Unhurried }
@@ -47,6 +48,35 @@ test "a valve that sticks open ends the job, and the next cylinder is never aske
   (job, ending) = run_job()
   expect ending == :inlet_stuck and filled_ids(job) == ["C1"]
   expect Pump.open_inlet.calls.size == 1 and Pump.swaps.size == 1
+}
+
+// Arranges for the second cylinder's fill to end this way. It's the only one to pass 20,000 g.
+fn arrange(ending: Ending) {
+  match ending {
+    :done => Pump.heard_at = [(21_000, :done)]
+    :interrupted => Pump.heard_at = [(21_000, :interrupted)]
+    :scale_lost => Pump.scale_dies_at = 21_000
+    :weight_fell => Pump.lifted_at = 21_000
+    :unsettled => Pump.scale_dies_at = 28_000
+    :controller_lost => Pump.status_dies_at = 21_000
+    :inlet_shut => Pump.valve_trips_at = 21_000
+    :inlet_stuck => Pump.pump_dies_at = 21_000
+    :overfilled => Pump.surges_at = 27_000
+    :no_register => panic("a fill doesn't use the register")
+  }
+}
+
+test "however a fill is stopped, the job ends with that cylinder in the record" {
+  sim.set_max_delay(0ms)  // For :unsettled, the scale has to die just after the cutoff.
+  expected = each(Ending.all.filter(ending => ending is not :no_register))
+  arrange(expected)
+  Pump.swaps = [empty("C1"), Swap { scan: "C2 20000 10000", gross: 20_000 }, empty("C3")]
+  (job, ending) = run_job()
+  expect ending == expected and filled_ids(job) == ["C1", "C2"]
+  expect job.fills[1].end >= 20_980
+  expect Pump.open_inlet.calls.size == 2 and Pump.swaps.size == 1
+  expect (Pump.valve is :closed) == (expected is not :inlet_stuck)
+  expect_closed_before_each_opening()
 }
 
 test "a cylinder that an earlier job gave another refrigerant is flagged, even when it's empty" {

@@ -21,6 +21,9 @@ pub shared type Rig {
   // Each of these happens once the scale has reached that weight.
   pub scale_dies_at: Int? = none,
   pub pump_dies_at: Int? = none,
+  pub status_dies_at: Int? = none,  // The controller still obeys commands.
+  pub valve_trips_at: Int? = none,  // The valve closes by itself.
+  pub surges_at: Int? = none,       // The flow becomes twenty times as fast.
   pub lifted_at: Int? = none,
   pub heard_at: List<(Int, Technician.listen)> = [],
 
@@ -37,8 +40,9 @@ fn Rig.catch_up(edit self) {
   var now = @now else Clock.monotonic()
   while now + tick <= Clock.monotonic() {
     now = now + tick
+    if @has_reached(@valve_trips_at) { @valve = :closed }
     if @valve is not :closed {
-      flow = min(@grams_per_tick, @unit_grams)
+      flow = min(@grams_per_tick * if @has_reached(@surges_at) { 20 } else { 1 }, @unit_grams)
       @gross += flow
       @unit_grams -= flow
     }
@@ -91,7 +95,8 @@ pub Rig is Pump {
 
   fn status(edit self, _device: Path) -> Pump.status {
     @catch_up()
-    if @pump_misses_request() { :no_answer } else { :valve(@reported_valve()) }
+    if @pump_misses_request() or @has_reached(@status_dies_at) { return :no_answer }
+    :valve(@reported_valve())
   }
 }
 

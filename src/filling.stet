@@ -1,7 +1,7 @@
 // Fills one cylinder: opens the inlet, watches the scale, closes the inlet and weighs the result.
 import ./cylinders { Cylinder, Grams, Margin }
 import ./pump { Pump }
-import ./scale
+import ./scale { Scale }
 import ./technician { Technician }
 
 // The serial devices.
@@ -34,6 +34,25 @@ pub spec fn is_over_limit(fill: Fill) -> Bool {
 // Call this with the inlet closed. Returns an ending too, unless the job can go on to the next
 // cylinder.
 pub fn fill(devices: Devices, cylinder: Cylinder, margin: Margin) -> (Fill, Ending?) {
+  // The inlet is opened once, and the fill that's returned is this cylinder's.
+  claim Pump.open_inlet.calls.size == 1
+  claim result.0.cylinder == cylinder
+
+  // Its final weight came from the scale. A confirmed one is the last, and was steady.
+  claim result.0.end == cylinder.start
+    or any Scale.weigh(_) returned :weight(reading) { reading.gross == result.0.end }
+  claim if result.0.is_confirmed {
+    last Scale.weigh returned :weight(reading)
+      and reading.is_steady
+      and reading.gross == result.0.end
+  }
+
+  // It was taken after the valve had reported closed, so it counts all that flowed.
+  claim if result.0.is_confirmed {
+    last pump.close_and_wait returned true
+      and after pump.close_and_wait returned _ { Scale.weigh called }
+  }
+
   // However the fill ends, the valve is told to close.
   claim after Pump.open_inlet returned _ { pump.close_and_wait called }
   claim never panics  // A panic would leave the inlet open.

@@ -45,6 +45,13 @@ pub fn run(setup: Setup, edit job: Record) -> Ending {
   claim after filling.fill returned (_, some(_)) { Technician.listen never called }
   claim every filling.fill(_, _, _) returned outcome { outcome.1 is none or outcome.1 == result }
 
+  // Each fill is added to the record once, in order and as it was weighed, and nothing else is.
+  claim job.fills.size == (old job).fills.size + filling.fill.calls.size
+  claim job.fills[..(old job).fills.size] == (old job).fills
+  claim every at, call in filling.fill.calls {
+    call.result is some((fill, _)) and job.fills[(old job).fills.size + at] == fill
+  }
+
   // An earlier run may have been killed with the inlet open.
   if not pump.close_and_wait(setup.devices.pump) { return :inlet_stuck }
 

@@ -166,7 +166,7 @@ test "over any run of jobs, nothing is overfilled, mixed or lost" (visits: List<
   expect_closed_before_each_opening()
 }
 
-test "whatever fails, no inlet opens early, and none is left open without an alarm" {
+test "whatever fails, no inlet opens early, is left open without an alarm, or goes unrecorded" {
   register.prepare("shop")
   Pump.unit_grams = 1000
   Pump.closing_ticks = 2
@@ -182,4 +182,10 @@ test "whatever fails, no inlet opens early, and none is left open without an ala
 
   expect_closed_before_each_opening()
   expect Pump.valve is :closed or Pump.said.any(line => line.starts_with("ALARM"))
+
+  // An OPEN that got no answer may have been obeyed, so its cylinder is in the record too.
+  expect job.fills.size == Pump.open_inlet.calls.size
+  if job.fills.all(fill => fill.is_confirmed) {
+    expect job.fills.sum(fill => fill.end - fill.cylinder.start) == 1000 - Pump.unit_grams
+  }
 }

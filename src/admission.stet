@@ -33,6 +33,13 @@ pub fn label_refusal(job: Record, label: Label, registered: Refrigerant?) -> Ref
     result is some(:holds_other(_))
   }
 
+  // Nothing but that, an earlier flag or an earlier fill gets it refused.
+  claim (result is none)
+    == ((registered is none or registered == job.refrigerant)
+      and (if label.contents is some(name) { refrigerants.parse(name) == job.refrigerant })
+      and not job.flagged.has(label.id)
+      and every fill in job.fills { fill.cylinder.label.id != label.id })
+
   if registered is some(held) and held != job.refrigerant { return :holds_other(held.number) }
   if label.contents is some(name) {
     held = refrigerants.parse(name) else return :holds_other(name)

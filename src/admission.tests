@@ -51,8 +51,10 @@ test judge_weight {
   5201, none, false     => some(:unknown_contents(201))
   5201, "R-410A", false => none
   5201, none, true      => none
+  8799, none, true      => none
   8800, none, true      => some(:not_swapped)
   9200, none, true      => some(:not_swapped)
+  9201, none, true      => none
   12_979, none, true    => none
   12_980, none, true    => some(:no_room(7980, 8400))
 }

@@ -4,8 +4,9 @@ import ./cylinders { Cylinder, Margin }
 import ./filling { Devices, Ending }
 import ./pump { Pump }
 import ./record { Record, grams }
+import ./refrigerants
 import ./register
-import ./scale
+import ./scale { Scale }
 import ./technician { Technician }
 
 // `register` is the folder that the cylinder register is kept in.
@@ -33,6 +34,41 @@ pub fn run(setup: Setup, edit job: Record) -> Ending {
       and assigned == cylinder.refrigerant
   }
 
+  // What's filled is the cylinder that was last scanned at a prompt, from its last steady weight.
+  claim before filling.fill(_, cylinder, _) {
+    last cylinders.parse_label(_) returned some(label) and label == cylinder.label
+  }
+
+  claim before cylinders.parse_label(scan) {
+    last Technician.listen(wait) returned :scan(heard) and heard == scan and wait == forever
+  }
+
+  claim before filling.fill(_, cylinder, _) {
+    last Scale.weigh returned :weight(reading)
+      and reading.is_steady
+      and reading.gross == cylinder.start
+  }
+
+  // Its label names no other refrigerant, it isn't flagged, and this job hasn't filled it already.
+  claim before filling.fill(_, cylinder, _) {
+    if cylinder.label.contents is some(name) { refrigerants.parse(name) == cylinder.refrigerant }
+  }
+
+  claim before filling.fill(_, cylinder, _) {
+    every Record.flag(_, id, _) returned _ { id != cylinder.label.id }
+  }
+
+  claim before filling.fill(_, cylinder, _) {
+    every filling.fill(_, earlier, _) returned _ { earlier.label.id != cylinder.label.id }
+  }
+
+  // It's empty, or else its label or the register said what it holds.
+  claim before filling.fill(_, cylinder, _) {
+    cylinder.start - cylinder.label.tare <= 200
+      or cylinder.label.contents is not none
+      or (last register.look_up(_, id) returned some(_) and id == cylinder.label.id)
+  }
+
   // The job goes on only if every cylinder so far was weighed with its inlet closed, and was within
   // its limit.
   claim before filling.fill(_, _, _) {
@@ -56,6 +92,11 @@ pub fn run(setup: Setup, edit job: Record) -> Ending {
   if not pump.close_and_wait(setup.devices.pump) { return :inlet_stuck }
 
   loop {
+    invariant every Record.flag(_, id, _) returned _ { job.flagged.has(id) }
+    invariant every filling.fill(_, earlier, _) returned _ {
+      any fill in job.fills { fill.cylinder.label.id == earlier.label.id }
+    }
+
     Technician.say("Connect a cylinder on the scale and scan its label, or type done.")
     scan = match Technician.listen(forever) {
       :scan(text) => text

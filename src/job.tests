@@ -102,6 +102,27 @@ test "a refused cylinder isn't filled or assigned, and the job goes on" {
   expect register.look_up("shop", "C1") is none
 }
 
+test "the full cylinder is refused if it's still on the scale when the next label is scanned" {
+  sim.set_max_delay(0ms)  // The first cylinder then ends at 13,030 g.
+  Pump.swaps = [empty("C1"), Swap { scan: "C2 5000 90000 R-410A", gross: 13_030 }]
+  expect filled_ids(run_job().0) == ["C1"]
+  expect Pump.said.has("C2 can't be filled: the scale still reads the last cylinder's weight.")
+}
+
+test "a flagged cylinder isn't filled when it's scanned again without its contents" {
+  Pump.swaps = [Swap { scan: "C1 5000 10000 R-22", gross: 5000 }, empty("C1"), empty("C2")]
+  (job, _) = run_job()
+  expect filled_ids(job) == ["C2"] and job.flagged.get("C1") == "R-22"
+}
+
+test "a cylinder with no steady first weight can be scanned again" {
+  sim.set_max_delay(0ms)  // The scale is then asked 100 times in its 10 s.
+  for _ in 0..100 { Scale.weigh.answer_next(:no_weight) }
+  Pump.swaps = [empty("C1"), empty("C1")]
+  expect filled_ids(run_job().0) == ["C1"]
+  expect Pump.said[1].contains("no steady weight")
+}
+
 test "a label that's scanned before the prompt doesn't open the inlet" {
   Pump.swaps = [empty("C1")]
   Pump.heard_at = [(6000, :scan("C2 5000 90000 R-410A")), (13_000, :scan("C3 5000 90000 R-410A"))]

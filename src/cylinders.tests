@@ -6,6 +6,38 @@ test allowed_net {
   1_000_000_000, :r11 => 1_176_000_000
 }
 
+// What a cylinder may hold for each 10 kg of water capacity. These keep a factor from changing by
+// accident. They weren't taken from data sheets, so they don't show that it's right (see NOTES.md).
+const limits: List<(Text, Int)> = [
+  ("R-11", 11_760),
+  ("R-12", 10_480),
+  ("R-22", 9_520),
+  ("R-32", 7_680),
+  ("R-123", 11_680),
+  ("R-134a", 9_600),
+  ("R-404A", 8_320),
+  ("R-407C", 9_040),
+  ("R-410A", 8_400),
+  ("R-454B", 7_840),
+  ("R-500", 9_200),
+  ("R-502", 9_680),
+  ("R-507A", 8_320),
+  ("R-513A", 9_040),
+  ("R-1233zd", 10_080),
+  ("R-1234yf", 8_720),
+  ("R-1234ze", 9_280),
+]
+
+test "each refrigerant has its own limit" {
+  (number, limit) = each(limits)
+  refrigerant = refrigerants.parse(number) else panic("{number} is no longer known")
+  expect allowed_net(10_000, refrigerant) == limit
+}
+
+test "no refrigerant is added without its limit" {
+  expect Refrigerant.all.map(listed => copy listed.number) == limits.map(((number, _)) => number)
+}
+
 test "a label has an id, a tare and a water capacity, and may name the contents" {
   expect parse_label("C-17 12700 21600")
     == Label { id: "C-17", tare: 12_700, water_capacity: 21_600 }

@@ -3,7 +3,8 @@
 // A liquid's density as a percentage of water's, so 119 is a density factor of 1.19.
 pub type DensityPercent = Int where 1 <= it <= 200
 
-// The densities are those of the saturated liquids at 25 °C, rounded down.
+// The densities are those of the saturated liquids at 25 °C, rounded down. cylinders.tests has the
+// limit that each one gives.
 pub table Refrigerant | number: Str | density_percent: DensityPercent {
   r11                 | "R-11"      | 147
   r12                 | "R-12"      | 131

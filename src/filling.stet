@@ -31,6 +31,16 @@ pub spec fn is_over_limit(fill: Fill) -> Bool {
   fill.end - fill.cylinder.label.tare > limit or fill.end - fill.cylinder.start > limit
 }
 
+// Whether every weight so far has left the whole margin free.
+spec fn has_had_room(cylinder: Cylinder, margin: Int) -> Bool {
+  empty = min(cylinder.label.tare, cylinder.start)
+  every Scale.weigh(_) returned answer {
+    if answer is :weight(seen) {
+      (seen.gross - empty) * 100 < cylinder.allowed() * (100 - margin)
+    }
+  }
+}
+
 // Call this with the inlet closed. Returns an ending too, unless the job can go on to the next
 // cylinder.
 pub fn fill(devices: Devices, cylinder: Cylinder, margin: Margin) -> (Fill, Ending?) {
@@ -51,6 +61,19 @@ pub fn fill(devices: Devices, cylinder: Cylinder, margin: Margin) -> (Fill, Endi
   claim if result.0.is_confirmed {
     last pump.close_and_wait returned true
       and after pump.close_and_wait returned _ { Scale.weigh called }
+  }
+
+  // Once a weight reaches the margin, nothing more is asked before the valve is told to close.
+  claim before Scale.weigh(_) { Pump.close_inlet called or has_had_room(cylinder, margin) }
+  claim before Pump.status(_) { has_had_room(cylinder, margin) }
+  claim before Technician.listen(_) { has_had_room(cylinder, margin) }
+
+  // Until then it doesn't print, and listens for at most 200 ms after each new weight.
+  claim before Technician.say(_) { Pump.close_inlet called }
+  claim before Technician.listen(wait) {
+    wait <= 200ms
+      and last Scale.weigh returned :weight(_)
+      and after Technician.listen returned _ { Scale.weigh called }
   }
 
   // However the fill ends, the valve is told to close.

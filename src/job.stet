@@ -21,6 +21,9 @@ pub fn run(setup: Setup, edit job: Record) -> Ending {
 
   claim never uses Pump.open_inlet except [filling.fill]
 
+  // Each fill has the margin that the job was given.
+  claim before filling.fill(_, _, margin) { margin == setup.margin }
+
   // The inlet opens only for a cylinder that's below its limit.
   claim before filling.fill(_, cylinder, _) {
     cylinder.start - cylinder.label.tare < cylinder.allowed()
@@ -92,6 +95,13 @@ pub fn run(setup: Setup, edit job: Record) -> Ending {
   if not pump.close_and_wait(setup.devices.pump) { return :inlet_stuck }
 
   loop {
+    // The record has each fill and each flag so far.
+    invariant job.fills.size == (old job).fills.size + filling.fill.calls.size
+    invariant job.fills[..(old job).fills.size] == (old job).fills
+    invariant every at, call in filling.fill.calls {
+      call.result is some((fill, _)) and job.fills[(old job).fills.size + at] == fill
+    }
+
     invariant every Record.flag(_, id, _) returned _ { job.flagged.has(id) }
     invariant every filling.fill(_, earlier, _) returned _ {
       any fill in job.fills { fill.cylinder.label.id == earlier.label.id }

@@ -52,6 +52,10 @@ Options is cli.Cli {
 data CannotStart { reason: Text }
 
 fn main() -> u8 {
+  claim before run(options) {
+    last cli.read<Options>(_, _, _, _, _) returned given and identical(given, options)
+  }
+
   options = cli.read<Options>("recovery-logger") catch e { return cli.report(e) }
   run(options) catch e {
     io.report(2, "recovery-logger: {system.unquoted_line(e.reason)}")
@@ -59,6 +63,14 @@ fn main() -> u8 {
 }
 
 fn run(options: Options) -> u8 {
+  // The job is run once, with what the command line asked for, and starts with an empty record.
+  claim job.run.calls.size <= 1
+  claim before job.run(setup, log) {
+    setup.margin == options.margin
+      and refrigerants.parse(options.refrigerant) == log.refrigerant
+      and log.fills.is_empty()
+  }
+
   refrigerant = parse_refrigerant(options.refrigerant)
   devices = Devices { scale: options.scale.path(), pump: options.pump.path() }
   setup = Setup { devices, register: open_register(), margin: options.margin }

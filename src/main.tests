@@ -13,6 +13,7 @@ test "a job doesn't start with a wrong command line" with scenarios {
     expect_no_start("RTU-4 R-999", "R-999 isn't one of these refrigerants: R-11, R-12, ")
     expect_no_start("' ' R-22", "can't be blank")
     expect_no_start("RTU-4 R-22 --margin 0", "--margin")
+    expect_no_start("RTU-4 R-22 --margin 51", "--margin")
     expect_no_start("RTU-4 R-22", "can't open the scale at scale: ")
   })
 }

@@ -57,6 +57,32 @@ def the_largest_cylinders_and_a_large_register():
     assert len(json.loads((folder / "cylinders.json").read_text())["cylinders"]) == 100_010
 
 
+def the_margin_sets_where_the_inlet_closes():
+    # The limit is 8,400 g, and the inlet closes at the first weight that reaches the cutoff.
+    for options, cutoff, recovered in [
+        ([], "12,980", "8,400"),
+        (["--margin", "1"], "13,316", "8,400"),
+        (["--margin", "20"], "11,720", "6,720"),
+        (["--margin", "50"], "9,200", "4,200"),
+    ]:
+        job = Job(Rig(grams_per_request=840), "RTU-4", "R-410A", *options)
+        job.swap("C1 5000 10000", 5000)
+        job.wait_for_prompt()
+        job.type("done")
+        code, record, said = job.finish()
+        assert code == 0 and f"until the scale reads {cutoff} g." in said, said
+        assert record.endswith(f" {recovered} g\n"), record
+
+
+def an_overfill_stops_the_job():
+    job = Job(Rig(grams_per_request=3000), "RTU-4", "R-410A")
+    job.swap("C1 5000 10000", 5000)
+    code, record, said = job.finish()
+    assert code == 1 and "A CYLINDER IS OVER ITS LIMIT" in said, said
+    assert said.count("Connect a cylinder") == 1, said
+    assert "9,000 g  OVER LIMIT\n" in record, record
+
+
 def start_filling(**options):
     job = Job(Rig(unit_grams=400), "RTU-4", "R-410A", **options)
     job.swap("C1 12700 21600", 12_700)
@@ -97,6 +123,8 @@ def only_a_serial_port_will_do():
 
 the_job_in_the_readme()
 the_largest_cylinders_and_a_large_register()
+the_margin_sets_where_the_inlet_closes()
+an_overfill_stops_the_job()
 only_a_serial_port_will_do()
 a_signal_closes_the_inlet_and_prints_the_record()
 a_silent_scale_closes_the_inlet()

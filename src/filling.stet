@@ -85,6 +85,7 @@ pub fn fill(devices: Devices, cylinder: Cylinder, margin: Margin) -> (Fill, Endi
     after Pump.open_inlet returned _ { pump.close_and_wait returned true }
   }
 
+  claim if result.1 is none { last Pump.close_inlet returned :valve(:closed) }
   claim if result.1 is none { result.0.is_confirmed and not is_over_limit(result.0) }
 
   // An open inlet is reported ahead of anything else, and then an overfill.

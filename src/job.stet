@@ -21,6 +21,17 @@ pub fn run(setup: Setup, edit job: Record) -> Ending {
 
   claim never uses Pump.open_inlet except [filling.fill]
 
+  // A broken line is opened again by its path, so each request has to name the right device.
+  claim before Pump.open_inlet(device) { identical(device, setup.devices.pump) }
+  claim before Pump.close_inlet(device) { identical(device, setup.devices.pump) }
+  claim before Pump.status(device) { identical(device, setup.devices.pump) }
+  claim before Scale.weigh(device) { identical(device, setup.devices.scale) }
+
+  // Nobody is asked to swap cylinders until the valve has reported closed.
+  claim before Technician.listen(wait) {
+    if wait == forever { last Pump.close_inlet returned :valve(:closed) }
+  }
+
   // Each fill has the margin that the job was given.
   claim before filling.fill(_, _, margin) { margin == setup.margin }
 
@@ -95,6 +106,8 @@ pub fn run(setup: Setup, edit job: Record) -> Ending {
   if not pump.close_and_wait(setup.devices.pump) { return :inlet_stuck }
 
   loop {
+    invariant last Pump.close_inlet returned :valve(:closed)
+
     // The record has each fill and each flag so far.
     invariant job.fills.size == (old job).fills.size + filling.fill.calls.size
     invariant job.fills[..(old job).fills.size] == (old job).fills

@@ -18,6 +18,7 @@ import ./technician { Interruptible, Keyboard, Technician }
 // The claims on job.run and register.assign cover the whole program, as there's no way around them.
 claim never uses Pump.open_inlet except [job.run]
 claim never uses filling.fill except [job.run]
+claim never uses Line.ask except [Pump, Scale]
 claim never uses register.save except [register.assign]
 
 claim never uses files except [
@@ -69,6 +70,8 @@ fn run(options: Options) -> u8 {
     setup.margin == options.margin
       and refrigerants.parse(options.refrigerant) == log.refrigerant
       and log.fills.is_empty()
+      and identical(setup.devices.scale, options.scale.path())
+      and identical(setup.devices.pump, options.pump.path())
   }
 
   refrigerant = parse_refrigerant(options.refrigerant)

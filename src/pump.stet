@@ -20,14 +20,24 @@ pub data SerialPump { line: Line }
 
 pub SerialPump is Pump {
   fn open_inlet(edit self, device: Path) -> Pump.open_inlet {
+    claim Line.ask.calls.size == 1
+    claim before Line.ask(_, _, request) { request == "OPEN" }
+
     :valve(@ask(device, "OPEN") else return :no_answer)
   }
 
   fn close_inlet(edit self, device: Path) -> Pump.close_inlet {
+    // The valve has reported closed only if the controller answered CLOSE in just these words.
+    claim before Line.ask(_, _, request) { request == "CLOSE" }
+    claim Line.ask called
+    claim (result == :valve(:closed)) == last Line.ask returned some("VALVE CLOSED")
+
     :valve(@ask(device, "CLOSE") else return :no_answer)
   }
 
   fn status(edit self, device: Path) -> Pump.status {
+    claim before Line.ask(_, _, request) { request == "STATUS" }
+
     :valve(@ask(device, "STATUS") else return :no_answer)
   }
 }
@@ -57,7 +67,7 @@ pub fn read_valve(device: Path) -> Valve? {
 pub fn close_and_wait(device: Path) -> Bool {
   claim Pump.close_inlet called
   claim result == last Pump.close_inlet returned :valve(:closed)
-  claim result or Technician.say called  // The alarm.
+  claim result or (raise_alarm called and Technician.say called)
 
   started = Clock.monotonic()
   if closes_by(device, started + alarm_after) { return true }

@@ -1,10 +1,14 @@
 """A scale and a pump controller on pseudo-terminals, and the built logger running against them."""
+import fcntl
 import os
 import pty
 import select
+import struct
 import subprocess
 import tempfile
 import threading
+
+TCGETS2 = 0x802C542A  # Linux. tcgetattr can't read a speed that was set as a plain number.
 
 
 class Rig:
@@ -19,6 +23,7 @@ class Rig:
         self.has_flowed = threading.Event()
         self.is_unit_empty = threading.Event()
         self.home = tempfile.mkdtemp(dir=".")
+        self.terminals = {}
         self.scale = self.plug_in(self.answer_scale)
         self.pump = self.plug_in(self.answer_pump)
 
@@ -32,7 +37,11 @@ class Rig:
                     os.write(master, f"{reply}\r\n".encode())
 
         threading.Thread(target=serve, daemon=True).start()
+        self.terminals[os.ttyname(device)] = device
         return os.ttyname(device)
+
+    def speed_of(self, path):
+        return struct.unpack("40xI", fcntl.ioctl(self.terminals[path], TCGETS2, bytes(44)))[0]
 
     def answer_scale(self, request):
         assert request == "SI", request

@@ -75,3 +75,10 @@ test "a cylinder may hold exactly its limit" {
   expect not cylinder.is_overfilled(12_700 + 18_144)
   expect cylinder.is_overfilled(12_700 + 18_145)
 }
+
+test "a cylinder has lost weight once it's over 200 g below its start, whatever its tare" {
+  label = Label { id: "C1", tare: 12_700, water_capacity: 21_600 }
+  cylinder = Cylinder { label, refrigerant: :r410a, start: 20_000 }
+  expect not cylinder.has_lost_weight(19_800)
+  expect cylinder.has_lost_weight(19_799)
+}

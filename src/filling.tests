@@ -77,3 +77,20 @@ test "a flow that outruns the margin is reported as an overfill" {
   (filled, ending) = fill_one()
   expect ending == :overfilled and filled.end == 14_000
 }
+
+// A controller may rely on this, to close the inlet by itself if the logger dies.
+test "with the slowest devices, the controller is still asked something every two seconds" {
+  Pump.answer_ms = 499
+  Scale.garbles_every_other_weight = true
+  expect fill_one().1 is none
+  asked = Pump.pump_asked_at
+  expect asked.size > 40
+  for at in 1..asked.size { expect asked[at] - asked[at - 1] <= 2s }
+}
+
+test "an answer that takes over half a second isn't waited for" {
+  Pump.answer_ms = 501
+  expect fill_one().1 == :inlet_stuck
+  expect Pump.open_inlet returned :timed_out
+  expect Scale.weigh.calls.all(call => call.result == :timed_out)
+}

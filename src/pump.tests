@@ -1,3 +1,4 @@
+import sim
 import ./rig { Rig }
 import ./scale { Scale }
 
@@ -34,6 +35,15 @@ test "a valve that sticks, or a silent controller, is given up on after the alar
   if each(true, false) { Pump.closing_ticks = 1000 } else { Pump.pump_dies_at = 0 }
   expect not close_and_wait("pump")
   expect Pump.said.size == 1 and Pump.said[0].starts_with("ALARM")
+}
+
+test "the alarm comes after 3 s, and the wait ends after 30 s" {
+  sim.set_max_delay(0ms)
+  (closing_time, alarms, is_closed) =
+    each((3s, 0, true), (3100ms, 1, true), (30s, 1, true), (30_100ms, 1, false))
+  Pump.closing_ticks = closing_time.ms() / 100
+  expect close_and_wait("pump") == is_closed
+  expect Pump.said.size == alarms
 }
 
 test "one lost status is made up for, but two aren't" {

@@ -17,6 +17,9 @@ pub shared type Rig {
   pub valve: Valve = :closed,
   pub removed: List<Int> = [],  // The gross weight of each cylinder as it left the scale.
   pub said: List<Text> = [],
+  pub answer_ms: Int = 0,  // How long each device takes to answer.
+  pub garbles_every_other_weight: Bool = false,
+  pub pump_asked_at: List<MonotonicTime> = [],
 
   // Each of these happens once the scale has reached that weight.
   pub scale_dies_at: Int? = none,
@@ -28,6 +31,7 @@ pub shared type Rig {
   pub heard_at: List<(Int, Technician.listen)> = [],
 
   ticks_to_close: Int = 0,
+  weighings: Int = 0,
   now: MonotonicTime? = none,
 }
 
@@ -58,7 +62,9 @@ fn Rig.catch_up(edit self) {
 
 fn Rig.has_reached(self, gross: Int?) -> Bool { gross is some(grams) and @gross >= grams }
 
-fn Rig.pump_misses_request(self) -> Bool {
+fn Rig.pump_misses_request(edit self) -> Bool {
+  @pump_asked_at.push(Clock.monotonic())
+  if @answer_ms > 0 { Sim.delay(@answer_ms) }
   @has_reached(@pump_dies_at) or sim.should_fail("garbled request")
 }
 
@@ -69,6 +75,9 @@ fn Rig.reported_valve(self) -> Valve {
 pub Rig is Scale {
   fn weigh(edit self, _device: Path) -> Scale.weigh {
     @catch_up()
+    if @answer_ms > 0 { Sim.delay(@answer_ms) }
+    @weighings += 1
+    if @garbles_every_other_weight and @weighings % 2 == 1 { return :no_weight }
     if @has_reached(@scale_dies_at) or sim.should_fail("garbled weight") { return :no_weight }
     gross = if @has_reached(@lifted_at) { 0 } else { @gross }
     :weight(Reading { gross, is_steady: @valve is :closed })

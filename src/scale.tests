@@ -1,3 +1,5 @@
+import sim
+
 test parse_reading {
   "S S      12705 g"     => some(Reading { gross: 12_705, is_steady: true })
   "S D     12.705 kg"    => some(Reading { gross: 12_705, is_steady: false })
@@ -44,6 +46,9 @@ test "a swinging scale is given time to settle" {
 }
 
 test "a scale that never settles gives no steady weight" {
+  sim.set_max_delay(0ms)
   Scale.reading.is_steady = false
+  started = Clock.monotonic()
   expect read_steady("scale") is none
+  expect Clock.monotonic() - started == 10s
 }

@@ -42,7 +42,8 @@ pub fn run(setup: Setup, edit job: Record) -> Ending {
 
   // A cylinder is filled only once the register has it down for the job's refrigerant.
   claim before filling.fill(_, cylinder, _) {
-    last register.assign(_, id, _) returned assigned
+    last register.assign(folder, id, _) returned assigned
+      and identical(folder, setup.register)
       and id == cylinder.label.id
       and assigned == (old job).refrigerant
       and assigned == cylinder.refrigerant

@@ -1,15 +1,20 @@
 import io
 import sim
 import system { FakeDisk }
+import tasks
 import ./refrigerants { Refrigerant }
 import ./rig { Rig, Swap, Unhurried }
 import ./scale { Scale }
 
 with Scale, Pump, Technician = Rig.new(), Fs, Disk, FileInfo, FileControl = FakeDisk.new()
 
+fn setup_with(margin: Margin) -> Setup {
+  Setup { devices: Devices { scale: "scale", pump: "pump" }, register: "shop", margin }
+}
+
 fn run_job(refrigerant: Refrigerant = :r410a) -> (Record, Ending) {
   register.prepare("shop")
-  setup = Setup { devices: Devices { scale: "scale", pump: "pump" }, register: "shop", margin: 5 }
+  setup = setup_with(margin: 5)
   var job = Record.new("RTU-4", refrigerant, Clock.now())
   ending = with Technician = (Unhurried {}) { run(setup, edit job) }
   (job, ending)
@@ -86,6 +91,32 @@ test "a cylinder that an earlier job gave another refrigerant is flagged, even w
   (job, _) = run_job(:r410a)
   expect job.flagged.get("C1") == "R-22" and filled_ids(job) == ["C2"]
   expect register.look_up("shop", "C1") == :r22
+}
+
+// Runs a job on a rig of its own, which has one empty cylinder.
+fn run_beside_others(refrigerant: Refrigerant) -> Record {
+  var rig = Rig.new()
+  rig.swaps = [Swap { scan: "C1 5000 1000", gross: 5000 }]
+  var job = Record.new("RTU-4", refrigerant, Clock.now())
+  with Scale, Pump, Technician = take rig, Technician = (Unhurried {}) {
+    expect run(setup_with(margin: 50), edit job) == :done
+  }
+
+  job
+}
+
+test "of jobs that scan one cylinder at once, one fills it and the others flag it" {
+  register.prepare("shop")
+  wanted: [Refrigerant] = [:r22, :r32, :r410a]
+  jobs = simulate(only: [], () => tasks.map(wanted, refrigerant => run_beside_others(refrigerant)))
+  assigned = register.look_up("shop", "C1") else panic("one job gets the cylinder")
+  for job in jobs {
+    if job.refrigerant == assigned {
+      expect filled_ids(job) == ["C1"] and job.flagged.is_empty()
+    } else {
+      expect job.fills.is_empty() and job.flagged.get("C1") == assigned.number
+    }
+  }
 }
 
 test "a refused cylinder isn't filled or assigned, and the job goes on" {
@@ -193,7 +224,7 @@ test "whatever fails, no inlet opens early, is left open without an alarm, or go
   Pump.closing_ticks = 2
   Pump.grams_per_tick = 100
   Pump.swaps = ["C1", "C2"].map(id => Swap { scan: "{id} 5000 1000", gross: 5000 })
-  setup = Setup { devices: Devices { scale: "scale", pump: "pump" }, register: "shop", margin: 50 }
+  setup = setup_with(margin: 50)
   var job = Record.new("RTU-4", :r410a, Clock.now())
 
   // A serial line keeps its order, so an OPEN can't arrive after the CLOSE that followed it.

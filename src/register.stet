@@ -23,6 +23,15 @@ pub fn assign(folder: Path, id: CylinderId, refrigerant: Refrigerant) -> Refrige
   // No assignment is ever changed or dropped.
   claim before save(_, now) { last load returned was and keeps_assignments(was, now) }
 
+  // The register is locked before it's read, and is saved where it was read from.
+  claim before load(from) { io.lock returned _ and identical(from, folder) }
+  claim before save(to, _) { identical(to, folder) }
+
+  // The answer is the refrigerant that the cylinder had, or else the one that was asked for.
+  claim if succeeds {
+    last load returned was and result == (was.cylinders.get(id) else refrigerant)
+  }
+
   // The answer has been saved.
   claim if succeeds {
     any save(_, now) returned _ { now.cylinders.get(id) == result }
@@ -47,6 +56,16 @@ spec fn keeps_assignments(was: Register, now: Register) -> Bool {
 fn file_in(folder: Path) -> Path { "{folder}/cylinders.json" }
 
 fn load(folder: Path) -> Register {
+  // Only a missing file counts as an empty register. Otherwise it's all that the file says.
+  claim before io.read(path, _) { identical(path, file_in(folder)) }
+  claim if succeeds {
+    io.read failed io.Error { reason: :missing, .. } or any io.read(_, _) returned saved {
+      any json.decode_saved<Register>(source) returned decoded {
+        source == saved and identical(decoded, result)
+      }
+    }
+  }
+
   saved = io.read(file_in(folder)) catch e {
     if e.reason is :missing { return Register { cylinders: Map() } }
     fail Unusable { reason: "{e}" }
@@ -58,6 +77,10 @@ fn load(folder: Path) -> Register {
 }
 
 fn save(folder: Path, register: Register) {
+  // It returns only once the file has been replaced in a way that survives a power cut.
+  claim before io.save(path, _, durable) { identical(path, file_in(folder)) and durable }
+  claim if succeeds { io.save returned _ }
+
   io.save(file_in(folder), "{json.pretty(json.encode(register))}\n") catch e {
     fail Unusable { reason: "{e}" }
   }

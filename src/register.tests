@@ -28,6 +28,27 @@ test "a damaged register is refused, and left as it is" {
   expect io.read_text("shop/cylinders.json") == damaged
 }
 
+test "a register that can't be read isn't taken for an empty one" {
+  io.make_folders("shop/cylinders.json")
+  expect prepare("shop") fails Unusable { .. }
+  expect look_up("shop", "C1") fails Unusable { .. }
+}
+
+test "any cylinder's refrigerant is read back, and kept" (id: CylinderId, other: Refrigerant) {
+  first = each(Refrigerant.all)
+  prepare("shop")
+  expect assign("shop", id, first) == first
+  expect assign("shop", id, other) == first
+  expect look_up("shop", id) == first
+}
+
+test "ids that JSON has to escape stay apart" {
+  prepare("shop")
+  wanted: [(CylinderId, Refrigerant)] = [(`C"1`, :r22), (`C\"1`, :r32), (`C\1`, :r11), ("C1", :r12)]
+  for (id, refrigerant) in wanted { _ = assign("shop", id, refrigerant) }
+  for (id, refrigerant) in wanted { expect look_up("shop", id) == refrigerant }
+}
+
 test "jobs that assign cylinders at once agree, and lose nothing" {
   prepare("shop")
   wanted: [(CylinderId, Refrigerant)] = [("C1", :r22), ("C1", :r410a), ("C2", :r32)]

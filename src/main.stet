@@ -74,6 +74,14 @@ fn run(options: Options) -> u8 {
       and identical(setup.devices.pump, options.pump.path())
   }
 
+  // However it ends, its record is printed as the job left it.
+  claim after job.run returned _ { print_record called }
+  claim before print_record(log, ending) {
+    any job.run(_, left) returned ended { identical(left, log) and ended == ending }
+  }
+
+  claim if succeeds { last print_record returned code and code == result }
+
   refrigerant = parse_refrigerant(options.refrigerant)
   devices = Devices { scale: options.scale.path(), pump: options.pump.path() }
   setup = Setup { devices, register: open_register(), margin: options.margin }
@@ -123,6 +131,17 @@ fn open_line(name: Str, device: Path, baud: Baud) -> Line {
 
 // Returns the exit code.
 fn print_record(log: Record, ending: filling.Ending) -> u8 {
+  claim io.write_stdout.calls.size == 1
+  claim before io.write_stdout(bytes) {
+    last Record.text(written, _, reason) returned text
+      and identical(written, log)
+      and reason == ending
+      and bytes == text.bytes
+  }
+
+  // Success means that the technician finished the job, and that its record was written.
+  claim (result == 0) == (ending is :done and io.write_stdout returned _)
+
   if ending is not :done { io.print_error("The job was stopped: {ending.explanation}.") }
   text = log.text(Clock.now(), ending)
   io.write_stdout(text) catch e {

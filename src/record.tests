@@ -34,17 +34,31 @@ test "a cylinder that's over its limit, or wasn't weighed properly, is marked" {
     .contains("18,300 g  OVER LIMIT  UNCONFIRMED: weigh it again\n")
 }
 
-test "the printed total is the sum of the printed weights" (weights: List<(Grams, Grams)>) {
+test "each mark is only given for its own reason" {
+  (end, is_confirmed, line_end) = each(
+    (30_844, true, "18,144 g\n"),
+    (30_845, true, "18,145 g  OVER LIMIT\n"),
+    (30_844, false, "18,144 g  UNCONFIRMED: weigh it again\n"),
+  )
   var record = Record.new("RTU-4", :r410a, Moment.epoch())
-  for (start, end) in weights { record.add(fill_of("C1", start, end)) }
+  record.add(fill_of("C1", 12_700, end, is_confirmed))
+  expect record.text(Moment.epoch(), :done).contains("{line_end}Total")
+}
+
+test "the printed total is the sum of the printed weights" (
+  weights: List<(Grams, Grams, Bool)>,
+  ending: Ending,
+) {
+  var record = Record.new("RTU-4", :r410a, Moment.epoch())
+  for (start, end, is_confirmed) in weights { record.add(fill_of("C1", start, end, is_confirmed)) }
 
   // The recovered weight comes before a line's last "g".
-  printed = record.text(Moment.epoch(), :done).lines()[7..].map(line => {
+  printed = record.text(Moment.epoch(), ending).lines()[7..].map(line => {
     words = line.words().list()
     unit = words.find_last_where(word => word == "g") else panic("each row has a weight")
     words[unit - 1].replace(",", "").to_int() else panic("a weight is a number")
   })
 
-  expect printed[..weights.size] == weights.map(((start, end)) => end - start)
+  expect printed[..weights.size] == weights.map(((start, end, _)) => end - start)
   expect printed[weights.size] == printed[..weights.size].sum()
 }

@@ -88,6 +88,9 @@ pub fn fill(devices: Devices, cylinder: Cylinder, margin: Margin) -> (Fill, Endi
   claim if result.1 is none { last Pump.close_inlet returned :valve(:closed) }
   claim if result.1 is none { result.0.is_confirmed and not is_over_limit(result.0) }
 
+  // A job isn't finished normally with a weight that's unconfirmed.
+  claim if result.1 == :done { result.0.is_confirmed }
+
   // An open inlet is reported ahead of anything else, and then an overfill.
   claim (result.1 == :inlet_stuck) == last pump.close_and_wait returned false
   claim if result.1 != :inlet_stuck { (result.1 == :overfilled) == is_over_limit(result.0) }

@@ -47,6 +47,22 @@ test "an inlet that was left open is closed before the first prompt" {
   expect run_job().1 == :done and Pump.valve is :closed
 }
 
+test "an inlet that was left open, and won't close, ends the job before it starts" {
+  (Pump.valve, Pump.closing_ticks) = (:open, 1000)
+  expect run_job().1 == :inlet_stuck
+  expect Pump.said.size == 1 and Pump.said[0].starts_with("ALARM")
+}
+
+test "a partly full cylinder is topped up if the register knows what it holds" {
+  sim.set_max_delay(0ms)
+  register.prepare("shop")
+  _ = register.assign("shop", "C1", :r410a)
+  Pump.swaps = [Swap { scan: "C1 5000 10000", gross: 9000 }]
+  (job, _) = run_job()
+  expect job.fills.map(fill => fill.end) == [13_030]
+  expect Pump.said.has("C1: 4,030 g recovered.")
+}
+
 test "a valve that sticks open ends the job, and the next cylinder is never asked for" {
   Pump.closing_ticks = 1000
   Pump.swaps = [empty("C1"), empty("C2")]
@@ -134,9 +150,13 @@ test "a refused cylinder isn't filled or assigned, and the job goes on" {
 }
 
 test "the full cylinder is refused if it's still on the scale when the next label is scanned" {
-  sim.set_max_delay(0ms)  // The first cylinder then ends at 13,030 g.
-  Pump.swaps = [empty("C1"), Swap { scan: "C2 5000 90000 R-410A", gross: 13_030 }]
-  expect filled_ids(run_job().0) == ["C1"]
+  sim.set_max_delay(0ms)  // C1 then ends at 13,030 g.
+  Pump.swaps = [
+    Swap { scan: "C0 1000 10000", gross: 1000 },
+    empty("C1"),
+    Swap { scan: "C2 5000 90000 R-410A", gross: 13_030 },
+  ]
+  expect filled_ids(run_job().0) == ["C0", "C1"]
   expect Pump.said.has("C2 can't be filled: the scale still reads the last cylinder's weight.")
 }
 
@@ -161,10 +181,12 @@ test "a label that's scanned before the prompt doesn't open the inlet" {
   expect Pump.heard_at.is_empty()
 }
 
-test "an interruption while a cylinder is first weighed keeps the inlet closed" {
+test "stopping the job while a cylinder is first weighed keeps the inlet closed" {
+  (heard, expected) =
+    each<(Technician.listen, Ending)>((:done, :done), (:interrupted, :interrupted))
   Pump.swaps = [empty("C1")]
-  Pump.heard_at = [(5000, :interrupted)]
-  expect run_job().1 == :interrupted
+  Pump.heard_at = [(5000, heard)]
+  expect run_job().1 == expected
   expect Pump.open_inlet never called
 }
 

@@ -25,3 +25,17 @@ test "a job doesn't start without the register" with scenarios {
     expect_no_start("XDG_DATA_HOME=data RTU-4 R-22", "cylinders.json is damaged")
   })
 }
+
+// If this changed, the logger would start a new register and forget every cylinder.
+test "the register is under XDG_DATA_HOME if that's set, and otherwise under HOME" with scenarios {
+  scenarios.run(main, autostart: false, settings: ["HOME=home"], () => {
+    write_file("home/.local/share/recovery-logger/cylinders.json", "nonsense")
+    write_file("data/recovery-logger/cylinders.json", "nonsense")
+    expect_no_start(
+      "XDG_DATA_HOME=data RTU-4 R-22",
+      "data/recovery-logger/cylinders.json is damaged",
+    )
+    expect_no_start("RTU-4 R-22", "share/recovery-logger/cylinders.json is damaged")
+    expect_no_start("XDG_DATA_HOME= RTU-4 R-22", "share/recovery-logger/cylinders.json is damaged")
+  })
+}

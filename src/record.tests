@@ -34,6 +34,13 @@ test "a cylinder that's over its limit, or wasn't weighed properly, is marked" {
     .contains("18,300 g  OVER LIMIT  UNCONFIRMED: weigh it again\n")
 }
 
+test "a cylinder that started below its tare is shown to hold all that went in" {
+  var record = Record.new("RTU-4", :r410a, Moment.epoch())
+  record.add(fill_of("C1", 12_600, 30_800))
+  expect record.text(Moment.epoch(), :overfilled)
+    .contains("18,144 g  18,200 g   18,200 g  OVER LIMIT\n")
+}
+
 test "each mark is only given for its own reason" {
   (end, is_confirmed, line_end) = each(
     (30_844, true, "18,144 g\n"),

@@ -53,3 +53,13 @@ test "a broken line is opened again" {
   expect line.ask("tty", "STATUS") is none
   expect Exec.open_stream.calls.size == 1
 }
+
+test "a line that can't be written to is opened again" {
+  var (line, _device) = wired()
+  Net.write.answer_next(:closed)
+  for _ in 0..2 {
+    expect tasks.limit_waits(1s, () => line.ask("tty", "CLOSE")) is none
+  }
+
+  expect Exec.open_stream.calls.size == 1
+}

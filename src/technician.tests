@@ -25,6 +25,11 @@ test "the end of the input ends the job, and half a label is dropped" {
   with Technician = Keyboard.new() { expect Technician.listen(1s) == :done }
 }
 
+test "an input that can't be read is heard as an interruption" {
+  Stdin.read.answer_next(each(:failed(:denied), :malformed))
+  with Technician = Keyboard.new() { expect Technician.listen(1s) == :interrupted }
+}
+
 test "a signal is heard as an interruption" with Signals = sockets.FakeSignals.new() {
   Stdin.stays_open = true
   Signals.after(1500ms, each(interrupting_signals))

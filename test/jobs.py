@@ -114,11 +114,12 @@ def a_record_that_cannot_be_written_goes_to_the_terminal():
     assert code == 3 and "Refrigerant recovery record" in said, said
 
 
-def each_line_gets_its_own_speed():
+def each_line_is_set_to_its_speed_and_kept_from_others():
     rig = Rig()
     job = Job(rig, "RTU-4", "R-410A", "--scale-baud", "2400", "--pump-baud", "19200")
     job.wait_for_prompt()
     assert rig.speed_of(rig.scale) == 2400 and rig.speed_of(rig.pump) == 19200
+    assert rig.is_exclusive(rig.scale) and rig.is_exclusive(rig.pump)
     job.type("done")
     assert job.finish()[0] == 0
 
@@ -134,7 +135,7 @@ the_job_in_the_readme()
 the_largest_cylinders_and_a_large_register()
 the_margin_sets_where_the_inlet_closes()
 an_overfill_stops_the_job()
-each_line_gets_its_own_speed()
+each_line_is_set_to_its_speed_and_kept_from_others()
 only_a_serial_port_will_do()
 a_signal_closes_the_inlet_and_prints_the_record()
 a_silent_scale_closes_the_inlet()

@@ -8,7 +8,9 @@ import subprocess
 import tempfile
 import threading
 
-TCGETS2 = 0x802C542A  # Linux. tcgetattr can't read a speed that was set as a plain number.
+# These are Linux's. tcgetattr can't read a speed that was set as a plain number.
+TCGETS2 = 0x802C542A
+TIOCGEXCL = 0x80045440
 
 
 class Rig:
@@ -42,6 +44,9 @@ class Rig:
 
     def speed_of(self, path):
         return struct.unpack("40xI", fcntl.ioctl(self.terminals[path], TCGETS2, bytes(44)))[0]
+
+    def is_exclusive(self, path):
+        return any(fcntl.ioctl(self.terminals[path], TIOCGEXCL, bytes(4)))
 
     def answer_scale(self, request):
         assert request == "SI", request

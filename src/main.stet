@@ -57,6 +57,8 @@ fn main() -> u8 {
     last cli.read<Options>(_, _, _, _, _) returned given and identical(given, options)
   }
 
+  claim every run(_) returned code { code == result }
+
   options = cli.read<Options>("recovery-logger") catch e { return cli.report(e) }
   run(options) catch e {
     io.report(2, "recovery-logger: {system.unquoted_line(e.reason)}")

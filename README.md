@@ -56,20 +56,49 @@ frozen scale from an empty unit. So keep the cylinder's own overfill switch. Whi
 the controller is asked something at least every two seconds, so it can close when that stops.
 
 ## What's proved
+The proofs take the scale's weights, the scanned labels and the controller's answers as true.
+
+**The limit**
 - A cylinder's limit is exactly 80% of its water capacity times the density factor, rounded down.
-  The inlet opens only for a cylinder that's below its limit.
-- An inlet opens only after the valve has reported closed, and has done so since it last opened.
-- However a fill ends, the valve is told to close, and the technician is told if it doesn't report
-  closed. The job goes on only if it did, and the cylinder's final weight is within its limit.
-- The job total is the sum of the weights recovered into each cylinder.
-- A cylinder is filled only after it has been saved in the register with the job's refrigerant, and
-  no save changes or drops an assignment that was read from the register.
+  The inlet opens only for the cylinder that was last scanned, and only if it's below its limit.
+- Each fill gets the `--margin` that was asked for. Once a weight reaches it, nothing more is asked
+  of a device or the technician before the valve is told to close.
+- The job goes on, or exits with 0, only if every cylinder so far had a steady final weight within
+  its limit. Whatever stops a fill ends the job.
+
+**The inlet**
+- An inlet opens, and a label is waited for, only after the valve has reported closed, and has done
+  so since it last opened. Only `VALVE CLOSED`, as the answer to `CLOSE`, counts.
+- However a fill ends, the valve is told to close, and the alarm is raised if it doesn't report
+  closed. A fill can't panic, and prints nothing before it has told the valve to close.
+
+**The record**
+- Every cylinder whose inlet was told to open is in the record once, in order, and no other is. Its
+  weights came from the scale, and a confirmed one was taken after the valve reported closed.
+- The job total is the sum of the weights recovered into those cylinders.
+- However the job ends, that record is the one that's handed over for printing.
+
+**One refrigerant for each cylinder**
+- A cylinder is filled only after it has been saved in the register with the job's refrigerant. No
+  save changes or drops an assignment that was read, and only a missing file counts as empty.
+- A cylinder isn't filled if its label names another refrigerant, if it has been flagged, or if it
+  holds over 200 g that neither its label nor the register accounts for.
 
 ## What's only tested
-- Reading labels, the scale's weights and the controller's answers, and printing the record.
-- That a cylinder really stays under its limit, which depends on the flow and the valve. Its final
-  weight is checked after every fill.
-- Flagging, and the other reasons to refuse a cylinder.
-- That the register survives crashes, power cuts and jobs that run at once.
-- Signals, failing devices and lost messages, on a simulated rig. test/jobs.py runs whole jobs over
-  pseudo-terminals, and needs Python 3.
+- The density factors. A test keeps all seventeen from changing by accident, but **nothing shows
+  that they're right**.
+- Reading the command line, labels, refrigerants' names, weights and lines from a device, and laying
+  out the record, including the total as it's printed.
+- That a good cylinder is accepted and filled up to the margin, that one with another refrigerant is
+  listed as flagged, and the other reasons to refuse one.
+- The time limits, and that the controller is asked something every two seconds.
+- That the register reads back what was saved, and survives crashes, power cuts and jobs that run at
+  once. It only knows the jobs that used its folder, so another user or computer has its own.
+- Signals, failing devices and lost messages, on a simulated rig. A device's answer that comes late
+  is dropped only if it arrives before the next request is sent.
+
+test/jobs.py runs whole jobs over pseudo-terminals, and needs Linux and Python 3.
+
+## What's checked as it runs
+Whether a cylinder really stays under its limit depends on the flow and the valve. Its final weight
+is checked after every fill, so an overfill is reported, but by then it has happened.

@@ -64,7 +64,7 @@ The proofs take the scale's weights, the scanned labels and the controller's ans
 - Each fill gets the `--margin` that was asked for. Once a weight reaches it, nothing more is asked
   of a device or the technician before the valve is told to close.
 - The job goes on, or exits with 0, only if every cylinder so far had a steady final weight within
-  its limit. Whatever stops a fill ends the job.
+  its limit. Whatever stops a fill short of the margin ends the job.
 
 **The inlet**
 - An inlet opens, and a label is waited for, only after the valve has reported closed, and has done

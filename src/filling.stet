@@ -70,6 +70,8 @@ pub fn fill(devices: Devices, cylinder: Cylinder, margin: Margin) -> (Fill, Endi
 
   // Until then it doesn't print, and listens for at most 200 ms after each new weight.
   claim before Technician.say(_) { Pump.close_inlet called }
+  claim never uses Log except [Technician]
+  claim never uses Stdout
   claim before Technician.listen(wait) {
     wait <= 200ms
       and last Scale.weigh returned :weight(_)

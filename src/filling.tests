@@ -42,6 +42,19 @@ test "without a weight to trust, the inlet closes and the last good reading is k
   expect not filled.is_confirmed and filled.end == 5980
 }
 
+test "a cylinder that comes to rest on something halfway through isn't filled past its limit" {
+  Scale.propped_at = (10_000, 3000)
+  (filled, ending) = fill_one()
+  expect ending == :weight_fell and Pump.valve is :closed and Pump.gross == 10_050
+  expect not filled.is_confirmed and filled.end == 9980
+}
+
+test "a final weight that's well below an earlier one isn't believed" {
+  Scale.propped_at = (13_000, 3000)
+  (filled, ending) = fill_one()
+  expect ending == :weight_fell and not filled.is_confirmed and filled.end == 12_980
+}
+
 test "a scale that dies as the valve closes leaves the weight unconfirmed" {
   Scale.scale_dies_at = 13_000
   (filled, ending) = fill_one()

@@ -28,6 +28,7 @@ pub shared type Rig {
   pub valve_trips_at: Int? = none,  // The valve closes by itself.
   pub surges_at: Int? = none,       // The flow becomes twenty times as fast.
   pub lifted_at: Int? = none,
+  pub propped_at: (Int, Int)? = none,  // Something then bears this many grams of the weight.
   pub heard_at: List<(Int, Technician.listen)> = [],
 
   ticks_to_close: Int = 0,
@@ -79,9 +80,14 @@ pub Rig is Scale {
     @weighings += 1
     if @garbles_every_other_weight and @weighings % 2 == 1 { return :no_weight }
     if @has_reached(@scale_dies_at) or sim.should_fail("garbled weight") { return :no_weight }
-    gross = if @has_reached(@lifted_at) { 0 } else { @gross }
-    :weight(Reading { gross, is_steady: @valve is :closed })
+    :weight(Reading { gross: @load(), is_steady: @valve is :closed })
   }
+}
+
+// The weight that rests on the scale.
+fn Rig.load(self) -> Int {
+  if @has_reached(@lifted_at) { return 0 }
+  if @propped_at is some((gross, borne)) and @gross >= gross { @gross - borne } else { @gross }
 }
 
 pub Rig is Pump {

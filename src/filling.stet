@@ -41,6 +41,18 @@ spec fn has_had_room(cylinder: Cylinder, margin: Int) -> Bool {
   }
 }
 
+// Whether no weight so far has been over 200 g below one that came before it.
+spec fn has_never_fallen(cylinder: Cylinder) -> Bool {
+  (every Scale.weigh(_) returned answer {
+    if answer is :weight(seen) { seen.gross >= cylinder.start - 200 }
+  })
+    and after Scale.weigh(_) returned :weight(earlier) {
+      every Scale.weigh(_) returned answer {
+        if answer is :weight(later) { later.gross >= earlier.gross - 200 }
+      }
+    }
+}
+
 // Call this with the inlet closed. Returns an ending too, unless the job can go on to the next
 // cylinder.
 pub fn fill(devices: Devices, cylinder: Cylinder, margin: Margin) -> (Fill, Ending?) {
@@ -57,7 +69,13 @@ pub fn fill(devices: Devices, cylinder: Cylinder, margin: Margin) -> (Fill, Endi
       and reading.gross == result.0.end
   }
 
-  // It was taken after the valve had reported closed, so it counts all that flowed.
+  // It's never over 200 g below a weight that was seen before the valve was told to close.
+  claim result.0.end >= cylinder.start - 200
+  claim after Scale.weigh(_) returned :weight(seen) {
+    Pump.close_inlet never called or result.0.end >= seen.gross - 200
+  }
+
+  // A confirmed one was taken after the valve had reported closed, so it counts all that flowed.
   claim if result.0.is_confirmed {
     last pump.close_and_wait returned true
       and after pump.close_and_wait returned _ { Scale.weigh called }
@@ -67,6 +85,11 @@ pub fn fill(devices: Devices, cylinder: Cylinder, margin: Margin) -> (Fill, Endi
   claim before Scale.weigh(_) { Pump.close_inlet called or has_had_room(cylinder, margin) }
   claim before Pump.status(_) { has_had_room(cylinder, margin) }
   claim before Technician.listen(_) { has_had_room(cylinder, margin) }
+
+  // Nor is the inlet kept open on a scale that has lost weight, since that one reads too low.
+  claim before Scale.weigh(_) { Pump.close_inlet called or has_never_fallen(cylinder) }
+  claim before Pump.status(_) { has_never_fallen(cylinder) }
+  claim before Technician.listen(_) { has_never_fallen(cylinder) }
 
   // Until then it doesn't print, and listens for at most 200 ms after each new weight.
   claim before Technician.say(_) { Pump.close_inlet called }

@@ -28,7 +28,8 @@
 - A job starts by closing the inlet, in case an earlier run left it open.
 - The alarm is raised if the valve hasn't reported closed after 3 s. After 30 s the job ends.
 - A fill is stopped, and the job with it, if the scale or the controller misses two requests in a
-  row, if the valve reports closed by itself, or if the weight falls over 200 g below its start.
+  row, if the valve reports closed by itself, or if the weight falls over 200 g below the highest
+  of that fill. A final weight that's so low stops the job too. After a fall, it's UNCONFIRMED.
 - A cylinder that ends over its limit stops the job, and is marked OVER LIMIT in the record.
 - A first or final weight has to be steady within 10 s. Without a first one, the cylinder has to be
   scanned again. Without a final one the job ends, and the last good reading is marked UNCONFIRMED.

@@ -63,6 +63,8 @@ The proofs take the scale's weights, the scanned labels and the controller's ans
   The inlet opens only for the cylinder that was last scanned, and only if it's below its limit.
 - Each fill gets the `--margin` that was asked for. Once a weight reaches it, nothing more is asked
   of a device or the technician before the valve is told to close.
+- The same goes for a weight that's over 200 g below an earlier one of that fill. Nor is a cylinder
+  recorded as over 200 g lighter than it was seen to be while it was filling.
 - The job goes on, or exits with 0, only if every cylinder so far had a steady final weight within
   its limit. Whatever stops a fill short of the margin ends the job.
 

@@ -89,5 +89,16 @@ pub fn Cylinder.cutoff(self, margin: Margin) -> Size {
   @empty_weight() + @allowed() * (100 - margin) / 100
 }
 
-// Recovery only adds weight, so this means that the cylinder was lifted or the scale was zeroed.
-pub fn Cylinder.has_lost_weight(self, gross: Grams) -> Bool { gross < @start - tolerance }
+// What the scale has shown of a cylinder during a fill.
+pub type Weights { pub readonly latest: Grams, pub readonly peak: Grams }
+  claim @latest >= @peak - tolerance
+
+pub fn Weights.new(start: Grams) -> Weights { Weights { latest: start, peak: start } }
+
+// Returns false, and leaves the weight out, if it's well below an earlier one. Recovery only adds
+// weight, so then the cylinder was lifted, it's resting on something, or the scale was zeroed.
+pub fn Weights.add(edit self, gross: Grams) -> Bool {
+  if gross < @peak - tolerance { return false }
+  (@latest, @peak) = (gross, max(@peak, gross))
+  true
+}

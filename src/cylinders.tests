@@ -76,9 +76,9 @@ test "a cylinder may hold exactly its limit" {
   expect cylinder.is_overfilled(12_700 + 18_145)
 }
 
-test "a cylinder has lost weight once it's over 200 g below its start, whatever its tare" {
-  label = Label { id: "C1", tare: 12_700, water_capacity: 21_600 }
-  cylinder = Cylinder { label, refrigerant: :r410a, start: 20_000 }
-  expect not cylinder.has_lost_weight(19_800)
-  expect cylinder.has_lost_weight(19_799)
+test "a cylinder has lost weight once it's over 200 g below its start, or any later weight" {
+  peak: Grams = each(20_000, 25_000)
+  var weights = Weights.new(20_000)
+  expect weights.add(peak) and weights.add(peak - 200)
+  expect not weights.add(peak - 201) and weights.latest == peak - 200
 }

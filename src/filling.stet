@@ -1,5 +1,5 @@
 // Fills one cylinder: opens the inlet, watches the scale, closes the inlet and weighs the result.
-import ./cylinders { Cylinder, Grams, Margin }
+import ./cylinders { Cylinder, Grams, Margin, Weights }
 import ./pump { Pump }
 import ./scale { Scale }
 import ./technician { Technician }
@@ -12,7 +12,7 @@ pub table Ending  | explanation: Str {
   done            | "finished by the technician"
   interrupted     | "interrupted"
   scale_lost      | "the scale stopped giving weights"
-  weight_fell     | "the weight fell, as if the cylinder was lifted or the scale was zeroed"
+  weight_fell     | "the weight fell, as if the cylinder was lifted or propped up, or the scale zeroed"
   unsettled       | "the scale gave no steady final weight"
   controller_lost | "the pump controller stopped answering"
   inlet_shut      | "the inlet was closed when it should have been open"
@@ -42,15 +42,21 @@ spec fn has_had_room(cylinder: Cylinder, margin: Int) -> Bool {
 }
 
 // Whether no weight so far has been over 200 g below one that came before it.
-spec fn has_never_fallen(cylinder: Cylinder) -> Bool {
+spec fn has_never_fallen(start: Int) -> Bool {
   (every Scale.weigh(_) returned answer {
-    if answer is :weight(seen) { seen.gross >= cylinder.start - 200 }
+    if answer is :weight(seen) { seen.gross >= start - 200 }
   })
     and after Scale.weigh(_) returned :weight(earlier) {
       every Scale.weigh(_) returned answer {
         if answer is :weight(later) { later.gross >= earlier.gross - 200 }
       }
     }
+}
+
+spec fn is_at_most(peak: Int) -> Bool {
+  every Scale.weigh(_) returned answer {
+    if answer is :weight(seen) { seen.gross <= peak }
+  }
 }
 
 // Call this with the inlet closed. Returns an ending too, unless the job can go on to the next
@@ -87,11 +93,11 @@ pub fn fill(devices: Devices, cylinder: Cylinder, margin: Margin) -> (Fill, Endi
   claim before Technician.listen(_) { has_had_room(cylinder, margin) }
 
   // Nor is the inlet kept open on a scale that has lost weight, since that one reads too low.
-  claim before Scale.weigh(_) { Pump.close_inlet called or has_never_fallen(cylinder) }
-  claim before Pump.status(_) { has_never_fallen(cylinder) }
-  claim before Technician.listen(_) { has_never_fallen(cylinder) }
+  claim before Scale.weigh(_) { Pump.close_inlet called or has_never_fallen(cylinder.start) }
+  claim before Pump.status(_) { has_never_fallen(cylinder.start) }
+  claim before Technician.listen(_) { has_never_fallen(cylinder.start) }
 
-  // Until then it doesn't print, and listens for at most 200 ms after each new weight.
+  // With the inlet open it doesn't print, and listens for at most 200 ms after each new weight.
   claim before Technician.say(_) { Pump.close_inlet called }
   claim never uses Log except [Technician]
   claim never uses Stdout
@@ -122,33 +128,32 @@ pub fn fill(devices: Devices, cylinder: Cylinder, margin: Margin) -> (Fill, Endi
 
   // The answer doesn't matter. Even without one the valve may have opened, so it has to be watched.
   _ = Pump.open_inlet(devices.pump)
-  var end: Grams = cylinder.start
-  stop = watch(devices, cylinder, cylinder.cutoff(margin), edit end)
+  var weights = Weights.new(cylinder.start)
+  stop = watch(devices, cylinder.cutoff(margin), edit weights)
   is_closed = pump.close_and_wait(devices.pump)
+  doubt = weigh_again(devices.scale, edit weights)
 
-  var is_settled = false
-  if scale.read_steady(devices.scale) is some(gross) and not cylinder.has_lost_weight(gross) {
-    (end, is_settled) = (gross, true)
-  }
-
-  ending = worst_ending(is_closed, cylinder.is_overfilled(end), is_settled, stop)
-  (Fill { cylinder, end, is_confirmed: is_closed and is_settled }, ending)
+  // A scale that has lost weight may go on reading low, however steady it is.
+  is_confirmed = is_closed and doubt is none and stop is not some(:weight_fell)
+  ending = worst_ending(is_closed, cylinder.is_overfilled(weights.latest), doubt, stop)
+  (Fill { cylinder, end: weights.latest, is_confirmed }, ending)
 }
 
-table worst_ending(
-  is_closed: Bool,
-  is_overfilled: Bool,
-  is_settled: Bool,
-  stop: Ending?,
-) -> Ending? {
-  false | _    | _     | _                   => :inlet_stuck
-  _     | true | _     | _                   => :overfilled
-  _     | _    | false | none or some(:done) => :unsettled
-  _     | _    | _     | _                   => stop
+// Takes the final weight. Returns the reason to doubt it, if there is one.
+fn weigh_again(device: Path, edit weights: Weights) -> Ending? {
+  gross = scale.read_steady(device) else return :unsettled
+  if weights.add(gross) { none } else { :weight_fell }
+}
+
+table worst_ending(is_closed: Bool, is_overfilled: Bool, doubt: Ending?, stop: Ending?) -> Ending? {
+  false | _    | _       | _                   => :inlet_stuck
+  _     | true | _       | _                   => :overfilled
+  _     | _    | some(_) | none or some(:done) => doubt
+  _     | _    | _       | _                   => stop
 }
 
 // Returns as soon as the inlet should close, with none if that's because the cutoff was reached.
-fn watch(devices: Devices, cylinder: Cylinder, cutoff: Int, edit latest: Grams) -> Ending? {
+fn watch(devices: Devices, cutoff: Int, edit weights: Weights) -> Ending? {
   // It waits for something else only while the latest weight is below the cutoff.
   claim before pump.read_valve(_) { last scale.read returned some(seen) and seen.gross < cutoff }
   claim before Technician.listen(_) { last scale.read returned some(seen) and seen.gross < cutoff }
@@ -157,10 +162,12 @@ fn watch(devices: Devices, cylinder: Cylinder, cutoff: Int, edit latest: Grams) 
   claim never uses Technician.say
 
   loop {
+    invariant weights.peak >= (old weights).peak and is_at_most(weights.peak)
+    invariant has_never_fallen((old weights).peak)
+
     reading = scale.read(devices.scale) else return :scale_lost
-    if cylinder.has_lost_weight(reading.gross) { return :weight_fell }
-    latest = reading.gross
-    if latest >= cutoff { return none }
+    if not weights.add(reading.gross) { return :weight_fell }
+    if reading.gross >= cutoff { return none }
 
     // A dead controller is better found now than when the cylinder is nearly full.
     valve = pump.read_valve(devices.pump) else return :controller_lost

@@ -68,6 +68,19 @@ test "a dead controller raises the alarm long before the cylinder is full" {
   expect Pump.said[0].starts_with("ALARM") and Pump.gross < 12_980
 }
 
+test "what flows past a stuck valve is recorded, though the scale never settles" {
+  Pump.closing_ticks = 1000
+  (filled, ending) = fill_one()
+  expect ending == :inlet_stuck and not filled.is_confirmed
+  expect filled.end == 16_960 and filled.cylinder.is_overfilled(filled.end)
+}
+
+test "a valve that reports closed but leaks past the limit is reported as an overfill" {
+  Pump.close_inlet.answer_next(:valve(:closed))
+  (filled, ending) = fill_one()
+  expect ending == :overfilled and not filled.is_confirmed and filled.end == 13_960
+}
+
 test "a controller that falls silent for a moment ends the job with the inlet closed" {
   for _ in 0..2 { Pump.status.answer_next(:timed_out) }
   expect fill_one().1 == :controller_lost and Pump.valve is :closed

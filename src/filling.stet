@@ -75,6 +75,11 @@ pub fn fill(devices: Devices, cylinder: Cylinder, margin: Margin) -> (Fill, Endi
       and reading.gross == result.0.end
   }
 
+  // Steady or not, it's no less than the last weight that the scale gave.
+  claim after Scale.weigh(_) returned :weight(seen) {
+    Scale.weigh returned :weight(_) or result.0.end >= seen.gross
+  }
+
   // It's never over 200 g below a weight that was seen before the valve was told to close.
   claim result.0.end >= cylinder.start - 200
   claim after Scale.weigh(_) returned :weight(seen) {

@@ -32,8 +32,8 @@
   of that fill. A final weight that's so low stops the job too. After a fall, it's UNCONFIRMED.
 - A cylinder that ends over its limit stops the job, and is marked OVER LIMIT in the record.
 - A first or final weight has to be steady within 10 s. Without a first one, the cylinder has to be
-  scanned again. Without a final one the job ends, and the last good reading is marked UNCONFIRMED.
-  So is the weight of a cylinder whose inlet never reported closed.
+  scanned again. Without a final one the job ends, and the last good reading, steady or not, is
+  marked UNCONFIRMED. So is the weight of a cylinder whose inlet never reported closed.
 - A cylinder is refused, and the job goes on, if it:
   - holds another refrigerant, by its label or the register. It's flagged for the rest of the job.
   - is over 200 g above its tare, and neither its label nor the register says what it holds.

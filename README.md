@@ -76,7 +76,8 @@ The proofs take the scale's weights, the scanned labels and the controller's ans
 
 **The record**
 - Every cylinder whose inlet was told to open is in the record once, in order, and no other is. Its
-  weights came from the scale, and a confirmed one was taken after the valve reported closed.
+  weights came from the scale, and a confirmed one was taken after the valve reported closed. The
+  final weight is never less than the last one that the scale gave, steady or not.
 - The job total is the sum of the weights recovered into those cylinders.
 - However the job ends, that record is the one that's handed over for printing.
 

@@ -53,6 +53,13 @@ spec fn has_never_fallen(start: Int) -> Bool {
     }
 }
 
+// Whether this is no less than the last weight that the scale gave.
+spec fn covers_last_weight(gross: Int) -> Bool {
+  after Scale.weigh(_) returned :weight(seen) {
+    Scale.weigh returned :weight(_) or gross >= seen.gross
+  }
+}
+
 spec fn is_at_most(peak: Int) -> Bool {
   every Scale.weigh(_) returned answer {
     if answer is :weight(seen) { seen.gross <= peak }
@@ -76,9 +83,7 @@ pub fn fill(devices: Devices, cylinder: Cylinder, margin: Margin) -> (Fill, Endi
   }
 
   // Steady or not, it's no less than the last weight that the scale gave.
-  claim after Scale.weigh(_) returned :weight(seen) {
-    Scale.weigh returned :weight(_) or result.0.end >= seen.gross
-  }
+  claim covers_last_weight(result.0.end)
 
   // It's never over 200 g below a weight that was seen before the valve was told to close.
   claim result.0.end >= cylinder.start - 200
@@ -146,8 +151,12 @@ pub fn fill(devices: Devices, cylinder: Cylinder, margin: Margin) -> (Fill, Endi
 
 // Takes the final weight. Returns the reason to doubt it, if there is one.
 fn weigh_again(device: Path, edit weights: Weights) -> Ending? {
-  gross = scale.read_steady(device) else return :unsettled
-  if weights.add(gross) { none } else { :weight_fell }
+  claim covers_last_weight(weights.latest)
+  claim Scale.weigh returned :weight(_) or weights.latest == (old weights).latest
+
+  reading = scale.settle(device) else return :unsettled
+  if not weights.add(reading.gross) { return :weight_fell }
+  if reading.is_steady { none } else { :unsettled }
 }
 
 table worst_ending(is_closed: Bool, is_overfilled: Bool, doubt: Ending?, stop: Ending?) -> Ending? {
@@ -159,6 +168,8 @@ table worst_ending(is_closed: Bool, is_overfilled: Bool, doubt: Ending?, stop: E
 
 // Returns as soon as the inlet should close, with none if that's because the cutoff was reached.
 fn watch(devices: Devices, cutoff: Int, edit weights: Weights) -> Ending? {
+  claim covers_last_weight(weights.latest)
+
   // It waits for something else only while the latest weight is below the cutoff.
   claim before pump.read_valve(_) { last scale.read returned some(seen) and seen.gross < cutoff }
   claim before Technician.listen(_) { last scale.read returned some(seen) and seen.gross < cutoff }
@@ -167,6 +178,7 @@ fn watch(devices: Devices, cutoff: Int, edit weights: Weights) -> Ending? {
   claim never uses Technician.say
 
   loop {
+    invariant covers_last_weight(weights.latest)
     invariant weights.peak >= (old weights).peak and is_at_most(weights.peak)
     invariant has_never_fallen((old weights).peak)
 

@@ -48,13 +48,35 @@ pub fn read(device: Path) -> Reading? {
   none
 }
 
-// Returns none if there's no steady weight within the settling time.
-pub fn read_steady(device: Path) -> Grams? {
+// Returns the first steady reading. If none comes within the settling time, returns the last one.
+pub fn settle(device: Path) -> Reading? {
+  claim is_latest(result)
+  claim if result is some(reading) { Scale.weigh returned :weight(reading) }
+
   deadline = Clock.monotonic() + settling_time
+  var latest: Reading? = none
   while Clock.monotonic() < deadline {
-    if read(device) is some(reading) and reading.is_steady { return reading.gross }
+    invariant is_latest(latest) and latest?.is_steady != true
+    invariant if latest is some(reading) { Scale.weigh returned :weight(reading) }
+
+    if read(device) is some(reading) {
+      if reading.is_steady { return reading }
+      latest = reading
+    }
+
     _ = tasks.sleep(poll_interval)
   }
 
-  none
+  latest
+}
+
+// Whether the scale has given no other weight since this one, or none at all if this is none.
+spec fn is_latest(reading: Reading?) -> Bool {
+  after Scale.weigh(_) returned :weight(seen) { Scale.weigh returned :weight(_) or reading == seen }
+}
+
+// Returns none if there's no steady weight within the settling time.
+pub fn read_steady(device: Path) -> Grams? {
+  reading = try settle(device)
+  if reading.is_steady { reading.gross } else { none }
 }

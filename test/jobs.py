@@ -6,7 +6,7 @@ import signal
 import sys
 
 sys.dont_write_bytecode = True
-from rig import Job, Rig
+from rig import Job, Rig, Terminal
 
 
 def the_job_in_the_readme():
@@ -106,6 +106,20 @@ def a_silent_scale_closes_the_inlet():
     assert "UNCONFIRMED" in record, record
 
 
+def a_paused_terminal_does_not_keep_the_inlet_open():
+    terminal = Terminal()
+    job = start_filling(terminal=terminal)
+    terminal.pause()
+    job.rig.closes_to_lose = 8  # That takes until after the alarm.
+    job.type("done")
+    has_closed = job.rig.has_closed.wait(25)
+    terminal.resume()
+    job.wait_for("ALARM")
+    code, record, _ = job.finish()
+    assert has_closed, "the valve wasn't told to close while the terminal was paused"
+    assert code == 0 and record.endswith(" 400 g\n"), record
+
+
 def a_record_that_cannot_be_written_goes_to_the_terminal():
     with open("/dev/full", "w") as full:
         job = start_filling(stdout=full)
@@ -139,4 +153,5 @@ each_line_is_set_to_its_speed_and_kept_from_others()
 only_a_serial_port_will_do()
 a_signal_closes_the_inlet_and_prints_the_record()
 a_silent_scale_closes_the_inlet()
+a_paused_terminal_does_not_keep_the_inlet_open()
 a_record_that_cannot_be_written_goes_to_the_terminal()

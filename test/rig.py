@@ -6,6 +6,7 @@ import select
 import struct
 import subprocess
 import tempfile
+import termios
 import threading
 
 # These are Linux's. tcgetattr can't read a speed that was set as a plain number.
@@ -22,6 +23,8 @@ class Rig:
         self.gross = 0
         self.valve = "CLOSED"
         self.is_scale_dead = False
+        self.closes_to_lose = 0
+        self.has_closed = threading.Event()  # Set once the valve has closed after a flow.
         self.has_flowed = threading.Event()
         self.is_unit_empty = threading.Event()
         self.home = tempfile.mkdtemp(dir=".")
@@ -62,31 +65,55 @@ class Rig:
 
     def answer_pump(self, request):
         assert request in ("OPEN", "CLOSE", "STATUS"), request
+        if request == "CLOSE" and self.closes_to_lose > 0:
+            self.closes_to_lose -= 1
+            return None
         if request == "OPEN":
             assert self.valve == "CLOSED"
             self.valve = "OPEN"
         elif request == "CLOSE":
             self.valve = "MOVING" if self.valve == "OPEN" else "CLOSED"
+            if self.valve == "CLOSED" and self.has_flowed.is_set():
+                self.has_closed.set()
         return f"VALVE {self.valve}"
 
 
+class Terminal:
+    """A screen for the logger's messages, which can be paused as Ctrl-S does."""
+
+    def __init__(self):
+        master, self.device = pty.openpty()
+        self.screen = os.fdopen(master, "rb", buffering=0)
+
+    def pause(self):
+        termios.tcflow(self.device, termios.TCOOFF)
+
+    def resume(self):
+        termios.tcflow(self.device, termios.TCOON)
+
+
 class Job:
-    def __init__(self, rig, *arguments, stdout=subprocess.PIPE):
+    def __init__(self, rig, *arguments, stdout=subprocess.PIPE, terminal=None):
         self.rig = rig
         self.said = []
         self.process = subprocess.Popen(
             [os.environ["PROGRAM"], *arguments, "--scale", rig.scale, "--pump", rig.pump],
             env={"HOME": os.path.abspath(rig.home)},
-            stdin=subprocess.PIPE, stdout=stdout, stderr=subprocess.PIPE, bufsize=0,
+            stdin=subprocess.PIPE, stdout=stdout, bufsize=0,
+            stderr=terminal.device if terminal else subprocess.PIPE,
         )
+        self.messages = terminal.screen if terminal else self.process.stderr
 
     def wait_for_prompt(self):
+        self.wait_for("Connect a cylinder")
+
+    def wait_for(self, start):
         while True:
-            assert select.select([self.process.stderr], [], [], 60)[0], self.said
-            line = self.process.stderr.readline().decode()
+            assert select.select([self.messages], [], [], 60)[0], self.said
+            line = self.messages.readline().decode()
             assert line, self.said
             self.said.append(line)
-            if line.startswith("Connect a cylinder"):
+            if line.startswith(start):
                 return
 
     def type(self, line):
@@ -103,4 +130,5 @@ class Job:
         code = self.process.wait(60)
         assert self.rig.valve == "CLOSED"
         record = self.process.stdout.read().decode() if self.process.stdout else ""
-        return code, record, "".join(self.said) + self.process.stderr.read().decode()
+        unread = self.process.stderr.read().decode() if self.process.stderr else ""
+        return code, record, "".join(self.said) + unread

@@ -107,10 +107,12 @@ pub fn fill(devices: Devices, cylinder: Cylinder, margin: Margin) -> (Fill, Endi
   claim before Pump.status(_) { has_never_fallen(cylinder.start) }
   claim before Technician.listen(_) { has_never_fallen(cylinder.start) }
 
-  // With the inlet open it doesn't print, and listens for at most 200 ms after each new weight.
-  claim before Technician.say(_) { Pump.close_inlet called }
+  // It makes no print that a paused terminal could stop the whole program in.
+  claim never uses Technician.say
   claim never uses Log except [Technician]
   claim never uses Stdout
+
+  // It listens for at most 200 ms after each new weight.
   claim before Technician.listen(wait) {
     wait <= 200ms
       and last Scale.weigh returned :weight(_)
@@ -173,9 +175,6 @@ fn watch(devices: Devices, cutoff: Int, edit weights: Weights) -> Ending? {
   // It waits for something else only while the latest weight is below the cutoff.
   claim before pump.read_valve(_) { last scale.read returned some(seen) and seen.gross < cutoff }
   claim before Technician.listen(_) { last scale.read returned some(seen) and seen.gross < cutoff }
-
-  // A print blocks while the terminal is paused, which would leave the inlet open and unwatched.
-  claim never uses Technician.say
 
   loop {
     invariant covers_last_weight(weights.latest)

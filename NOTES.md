@@ -45,7 +45,8 @@
 - A cylinder is assigned its refrigerant once it's accepted, even if nothing then flows.
 - If the register is damaged or can't be saved, nothing is filled.
 - A label that's scanned during a fill, or before the prompt that follows it, is ignored.
-- Only the alarm is printed during a fill, since a paused terminal would hold up the logger.
+- Only the alarm is printed during a fill, since a paused terminal would hold up the logger. The
+  valve is still told to close while the alarm waits to be shown.
 - The end of the input counts as `done`. Ctrl-C, Ctrl-Z, Ctrl-\, SIGTERM and a hangup stop the job:
   the inlet is closed, the cylinder is weighed, and the record is printed.
 - The record is only printed, and not kept. Its times are in UTC.

@@ -72,7 +72,7 @@ The proofs take the scale's weights, the scanned labels and the controller's ans
 - An inlet opens, and a label is waited for, only after the valve has reported closed, and has done
   so since it last opened. Only `VALVE CLOSED`, as the answer to `CLOSE`, counts.
 - However a fill ends, the valve is told to close, and the alarm is raised if it doesn't report
-  closed. A fill can't panic, and prints nothing before it has told the valve to close.
+  closed. A fill can't panic, and prints nothing but that alarm.
 
 **The record**
 - Every cylinder whose inlet was told to open is in the record once, in order, and no other is. Its
@@ -97,6 +97,8 @@ The proofs take the scale's weights, the scanned labels and the controller's ans
 - The time limits, and that the controller is asked something every two seconds.
 - That the register reads back what was saved, and survives crashes, power cuts and jobs that run at
   once. It only knows the jobs that used its folder, so another user or computer has its own.
+- That a paused terminal doesn't stop the logger from repeating `CLOSE`. If the system won't give it
+  a second handle on standard error, the alarm is an ordinary print, which can.
 - Signals, failing devices and lost messages, on a simulated rig. A device's answer that comes late
   is dropped only if it arrives before the next request is sent.
 

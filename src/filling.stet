@@ -1,4 +1,5 @@
 // Fills one cylinder: opens the inlet, watches the scale, closes the inlet and weighs the result.
+import ./alarm { Alarm }
 import ./cylinders { Cylinder, Grams, Margin, Weights }
 import ./pump { Pump }
 import ./scale { Scale }
@@ -109,7 +110,7 @@ pub fn fill(devices: Devices, cylinder: Cylinder, margin: Margin) -> (Fill, Endi
 
   // It makes no print that a paused terminal could stop the whole program in.
   claim never uses Technician.say
-  claim never uses Log except [Technician]
+  claim never uses Log except [Alarm]
   claim never uses Stdout
 
   // It listens for at most 200 ms after each new weight.

@@ -1,9 +1,10 @@
 import sim
+import ./alarm { Alarm }
 import ./cylinders { Label }
 import ./rig { Rig, Unhurried }
 import ./scale { Reading, Scale }
 
-with Scale, Pump, Technician = Rig.new()
+with Scale, Pump, Alarm, Technician = Rig.new()
 
 // Fills a cylinder that may hold 8,400 g. Its tare is 5,000 g, so the cutoff is at 12,980 g.
 fn fill_one() -> (Fill, Ending?) {

@@ -2,11 +2,12 @@ import io
 import sim
 import system { FakeDisk }
 import tasks
+import ./alarm { Alarm }
 import ./refrigerants { Refrigerant }
 import ./rig { Rig, Swap, Unhurried }
 import ./scale { Scale }
 
-with Scale, Pump, Technician = Rig.new(), Fs, Disk, FileInfo, FileControl = FakeDisk.new()
+with Scale, Pump, Alarm, Technician = Rig.new(), Fs, Disk, FileInfo, FileControl = FakeDisk.new()
 
 fn setup_with(margin: Margin) -> Setup {
   Setup { devices: Devices { scale: "scale", pump: "pump" }, register: "shop", margin }
@@ -114,7 +115,7 @@ fn run_beside_others(refrigerant: Refrigerant) -> Record {
   var rig = Rig.new()
   rig.swaps = [Swap { scan: "C1 5000 1000", gross: 5000 }]
   var job = Record.new("RTU-4", refrigerant, Clock.now())
-  with Scale, Pump, Technician = take rig, Technician = (Unhurried {}) {
+  with Scale, Pump, Alarm, Technician = take rig, Technician = (Unhurried {}) {
     expect run(setup_with(margin: 50), edit job) == :done
   }
 

@@ -4,6 +4,7 @@ import io
 import settings
 import sockets
 import system
+import ./alarm { Alarm, Screen }
 import ./cylinders { Margin }
 import ./filling { Devices }
 import ./job { Setup }
@@ -92,7 +93,9 @@ fn run(options: Options) -> u8 {
 
   with Scale = (SerialScale { line: scale_line }), Pump = (SerialPump { line: pump_line }) {
     sockets.receive_signals(technician.interrupting_signals, signals => {
-      with Technician = Keyboard.new(), Technician = (Interruptible { signals }) {
+      with Technician = Keyboard.new(),
+          Technician = (Interruptible { signals }),
+          Alarm = (Screen {}) {
         var log = Record.new(options.unit, refrigerant, Clock.now())
         ending = job.run(setup, edit log)
         print_record(log, ending)

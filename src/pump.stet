@@ -1,7 +1,7 @@
 // The shop's pump controller, which works the inlet valve.
 import tasks
+import ./alarm { Alarm }
 import ./serial_line { Line }
-import ./technician { Technician }
 
 const retry_interval = 100ms
 const alarm_after = 3s
@@ -67,12 +67,13 @@ pub fn read_valve(device: Path) -> Valve? {
 pub fn close_and_wait(device: Path) -> Bool {
   claim Pump.close_inlet called
   claim result == last Pump.close_inlet returned :valve(:closed)
-  claim result or (raise_alarm called and Technician.say called)
+  claim result or Alarm.show called
 
   started = Clock.monotonic()
   if closes_by(device, started + alarm_after) { return true }
-  raise_alarm()
-  closes_by(device, started + give_up_after)
+
+  // The alarm may have to wait for a paused terminal, and the valve can't.
+  tasks.all(() => closes_by(device, started + give_up_after), raise_alarm).0
 }
 
 fn closes_by(device: Path, deadline: MonotonicTime) -> Bool {
@@ -84,7 +85,7 @@ fn closes_by(device: Path, deadline: MonotonicTime) -> Bool {
 }
 
 fn raise_alarm() {
-  Technician.say(
+  _ = Alarm.show(
     "ALARM: the inlet hasn't reported closed. Stop the pump and shut the cylinder's valve."
   )
 }

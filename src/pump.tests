@@ -1,8 +1,9 @@
 import sim
 import ./rig { Rig }
 import ./scale { Scale }
+import ./technician { Technician }
 
-with Scale, Pump, Technician = Rig.new(:open)
+with Scale, Pump, Alarm, Technician = Rig.new(:open)
 
 test parse_valve {
   "VALVE CLOSED"  => some(:closed)
@@ -44,6 +45,23 @@ test "the alarm comes after 3 s, and the wait ends after 30 s" {
   Pump.closing_ticks = closing_time.ms() / 100
   expect close_and_wait("pump") == is_closed
   expect Pump.said.size == alarms
+}
+
+// Holds each alarm back for a minute.
+data PausedScreen {}
+
+PausedScreen is Alarm {
+  fn show(self, text: Str) -> Alarm.show {
+    _ = tasks.sleep(1m)
+    expect Pump.valve is :closed
+    Alarm.show(text)
+  }
+}
+
+test "the valve is still told to close while the alarm waits to be shown" {
+  for _ in 0..50 { Pump.close_inlet.answer_next(:no_answer) }
+  expect with Alarm = (PausedScreen {}) { close_and_wait("pump") }
+  expect Pump.said.size == 1
 }
 
 test "one lost status is made up for, but two aren't" {

@@ -1,6 +1,7 @@
 // A simulated rig for tests: a scale, a pump and a technician, who all see the same cylinders.
 import sim
 import tasks
+import ./alarm { Alarm }
 import ./pump { Pump, Valve }
 import ./scale { Reading, Scale }
 import ./technician { Technician }
@@ -112,6 +113,13 @@ pub Rig is Pump {
     @catch_up()
     if @pump_misses_request() or @has_reached(@status_dies_at) { return :no_answer }
     :valve(@reported_valve())
+  }
+}
+
+pub Rig is Alarm {
+  fn show(edit self, text: Str) -> Alarm.show {
+    @said.push(text)
+    :shown
   }
 }
 

@@ -182,6 +182,20 @@ test "a label that's scanned before the prompt doesn't open the inlet" {
   expect Pump.heard_at.is_empty()
 }
 
+test "a label that's corrected while the cylinder is first weighed isn't the one that's filled" {
+  correction = each("C2 5000 10000", "C1 5000 10000", "C1 5000 90000 R-22")
+  Pump.swaps = [Swap { scan: "C1 5000 90000", gross: 5000 }, empty("C3")]
+  Pump.heard_at = [(5000, :scan(correction))]
+  expect filled_ids(run_job().0) == ["C3"]
+  expect Pump.open_inlet.calls.size == 1
+}
+
+test "a label that the scanner reads twice is filled" {
+  Pump.swaps = [empty("C1")]
+  Pump.heard_at = [(5000, :scan("C1 5000 10000"))]
+  expect filled_ids(run_job().0) == ["C1"]
+}
+
 test "stopping the job while a cylinder is first weighed keeps the inlet closed" {
   (heard, expected) =
     each<(Technician.listen, Ending)>((:done, :done), (:interrupted, :interrupted))

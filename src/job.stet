@@ -64,6 +64,14 @@ pub fn run(setup: Setup, edit job: Record) -> Ending {
       and reading.gross == cylinder.start
   }
 
+  // Nothing else has been scanned since, at a prompt or not.
+  claim before filling.fill(_, _, _) {
+    last cylinders.parse_label(scan) returned _
+      and after Technician.listen(_) returned :scan(heard) {
+        heard == scan or Technician.listen returned :scan(_)
+      }
+  }
+
   // Its label names no other refrigerant, it isn't flagged, and this job hasn't filled it already.
   claim before filling.fill(_, cylinder, _) {
     if cylinder.label.contents is some(name) { refrigerants.parse(name) == cylinder.refrigerant }

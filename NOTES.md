@@ -44,6 +44,8 @@
 - A cylinder that starts below its tare has its limit counted from that lower weight.
 - A cylinder is assigned its refrigerant once it's accepted, even if nothing then flows.
 - If the register is damaged or can't be saved, nothing is filled.
+- If a different label is scanned before the inlet opens, nothing is filled, and the logger asks
+  again. The first cylinder stays assigned.
 - A label that's scanned during a fill, or before the prompt that follows it, is ignored.
 - Only the alarm is printed during a fill, since a paused terminal would hold up the logger. The
   valve is still told to close while the alarm waits to be shown.

@@ -157,11 +157,22 @@ pub fn run(setup: Setup, edit job: Record) -> Ending {
     }
 
     Technician.say(announcement(cylinder, setup.margin))
-    if skip_early_scans() is some(ending) { return ending }
+    match catch_up() {
+      :end(ending) => return ending
+      :scan(latest) if latest != scan => {
+        Technician.say("{label.id} wasn't filled, since another label was scanned after it.")
+        continue
+      }
+      :scan(_) | :nothing => {}
+    }
+
     (fill, stop) = filling.fill(setup.devices, cylinder, setup.margin)
     Technician.say(record.summary(fill))
     job.add(fill)
-    if (stop else skip_early_scans()) is some(ending) { return ending }
+    if stop is some(ending) { return ending }
+
+    // A label that wasn't asked for is dropped, since nothing says that it's on the scale.
+    if catch_up() is :end(ending) { return ending }
   }
 }
 
@@ -193,15 +204,28 @@ fn announcement(cylinder: Cylinder, margin: Margin) -> Text {
     + "{grams(cylinder.cutoff(margin))}. Type done to end the job."
 }
 
-// Drops the labels that were scanned before they were asked for, since nothing says that such a
-// cylinder is the one on the scale. Returns an ending if the technician has asked for one.
-fn skip_early_scans() -> Ending? {
+// What the technician has entered without being asked. Of several scans, it's the last.
+type Unprompted = nothing | scan(Text) | end(Ending)
+
+spec fn is_last_scan(heard: Unprompted) -> Bool {
+  (heard is not :scan(_) or Technician.listen returned :scan(_))
+    and after Technician.listen(_) returned :scan(text) {
+      Technician.listen returned :scan(_) or (heard is :scan(latest) and latest == text)
+    }
+}
+
+fn catch_up() -> Unprompted {
+  claim result is :end(_) or is_last_scan(result)
+
+  var heard: Unprompted = :nothing
   loop {
+    invariant is_last_scan(heard)
+
     match Technician.listen(20ms) {
-      :scan(_) => {}
-      :quiet => return none
-      :done => return :done
-      :interrupted | :timed_out | :canceled | :malformed => return :interrupted
+      :scan(text) => heard = :scan(text)
+      :quiet => return heard
+      :done => return :end(:done)
+      :interrupted | :timed_out | :canceled | :malformed => return :end(:interrupted)
     }
   }
 }

@@ -188,6 +188,7 @@ test "a label that's corrected while the cylinder is first weighed isn't the one
   Pump.heard_at = [(5000, :scan(correction))]
   expect filled_ids(run_job().0) == ["C3"]
   expect Pump.open_inlet.calls.size == 1
+  expect Pump.said.has("C1 wasn't filled, since another label was scanned after it.")
 }
 
 test "a label that the scanner reads twice is filled" {

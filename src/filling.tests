@@ -50,6 +50,14 @@ test "a cylinder that comes to rest on something halfway through isn't filled pa
   expect not filled.is_confirmed and filled.end == 9980
 }
 
+test "a weight from a scale that had stalled isn't confirmed, as it may be an old answer" {
+  for _ in 0..2 { Scale.weigh.answer_next(:timed_out) }
+  Scale.weigh.answer_next(:weight(Reading { gross: 5000, is_steady: true }))
+  (filled, ending) = fill_one()
+  expect ending == :scale_lost and Pump.gross > 5000
+  expect not filled.is_confirmed
+}
+
 test "a final weight that's well below an earlier one isn't believed" {
   Scale.propped_at = (13_000, 3000)
   (filled, ending) = fill_one()

@@ -106,6 +106,29 @@ def a_silent_scale_closes_the_inlet():
     assert "UNCONFIRMED" in record, record
 
 
+class StallingRig(Rig):
+    """The controller obeys OPEN, but then stalls and misses all up to the first CLOSE."""
+
+    is_stalled = False
+
+    def answer_pump(self, request):
+        if not self.is_stalled:
+            answer = super().answer_pump(request)
+            self.is_stalled = request == "OPEN"
+            return None if self.is_stalled else answer
+        if request == "CLOSE":
+            self.is_stalled = False
+            return "VALVE CLOSED"  # This answers OPEN, from before the valve had moved.
+
+
+def a_late_answer_does_not_pass_for_a_closed_valve():
+    job = Job(StallingRig(unit_grams=400), "RTU-4", "R-410A")
+    job.swap("C1 12700 21600", 12_700)
+    code, record, said = job.finish()
+    assert code == 1 and "the pump controller stopped answering" in said, said
+    assert record.endswith(" 400 g\n"), record
+
+
 def a_paused_terminal_does_not_keep_the_inlet_open():
     terminal = Terminal()
     job = start_filling(terminal=terminal)
@@ -153,5 +176,6 @@ each_line_is_set_to_its_speed_and_kept_from_others()
 only_a_serial_port_will_do()
 a_signal_closes_the_inlet_and_prints_the_record()
 a_silent_scale_closes_the_inlet()
+a_late_answer_does_not_pass_for_a_closed_valve()
 a_paused_terminal_does_not_keep_the_inlet_open()
 a_record_that_cannot_be_written_goes_to_the_terminal()

@@ -83,6 +83,11 @@ pub fn fill(devices: Devices, cylinder: Cylinder, margin: Margin) -> (Fill, Endi
       and reading.gross == result.0.end
   }
 
+  // Nor is it confirmed after the scale has stalled, when its answers may be to older requests.
+  claim if result.0.is_confirmed {
+    after scale.read(_) returned none { pump.close_and_wait never called }
+  }
+
   // Steady or not, it's no less than the last weight that the scale gave.
   claim covers_last_weight(result.0.end)
 

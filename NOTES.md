@@ -27,9 +27,12 @@
 ## Other rules
 - A job starts by closing the inlet, in case an earlier run left it open.
 - The alarm is raised if the valve hasn't reported closed after 3 s. After 30 s the job ends.
+- Until the valve is seen to move after `OPEN`, one `VALVE CLOSED` is passed over for each request
+  of this job that went unanswered, since it could be that request's late answer.
 - A fill is stopped, and the job with it, if the scale or the controller misses two requests in a
   row, if the valve reports closed by itself, or if the weight falls over 200 g below the highest
-  of that fill. A final weight that's so low stops the job too. After a fall, it's UNCONFIRMED.
+  of that fill. A final weight that's so low stops the job too. After a fall or a silent scale, the
+  weight is UNCONFIRMED.
 - A cylinder that ends over its limit stops the job, and is marked OVER LIMIT in the record.
 - A first or final weight has to be steady within 10 s. Without a first one, the cylinder has to be
   scanned again. Without a final one the job ends, and the last good reading, steady or not, is

@@ -99,8 +99,9 @@ The proofs take the scale's weights, the scanned labels and the controller's ans
   once. It only knows the jobs that used its folder, so another user or computer has its own.
 - That a paused terminal doesn't stop the logger from repeating `CLOSE`. If the system won't give it
   a second handle on standard error, the alarm is an ordinary print, which can.
-- Signals, failing devices and lost messages, on a simulated rig. A device's answer that comes late
-  is dropped only if it arrives before the next request is sent.
+- Signals, failing devices and lost messages, on a simulated rig.
+- That a late answer from the controller doesn't pass for a closed valve. One late answer from the
+  scale can still pass for the next request's (see NOTES.md).
 
 test/jobs.py runs whole jobs over pseudo-terminals, and needs Linux and Python 3.
 

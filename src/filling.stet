@@ -151,8 +151,9 @@ pub fn fill(devices: Devices, cylinder: Cylinder, margin: Margin) -> (Fill, Endi
   is_closed = pump.close_and_wait(devices.pump)
   doubt = weigh_again(devices.scale, edit weights)
 
-  // A scale that has lost weight may go on reading low, however steady it is.
-  is_confirmed = is_closed and doubt is none and stop is not some(:weight_fell)
+  // However steady it is, a scale that has lost weight may still read low, and one that has stalled
+  // may be answering an older request.
+  is_confirmed = is_closed and doubt is none and stop is not some(:weight_fell | :scale_lost)
   ending = worst_ending(is_closed, cylinder.is_overfilled(weights.latest), doubt, stop)
   (Fill { cylinder, end: weights.latest, is_confirmed }, ending)
 }
@@ -177,12 +178,14 @@ table worst_ending(is_closed: Bool, is_overfilled: Bool, doubt: Ending?, stop: E
 // Returns as soon as the inlet should close, with none if that's because the cutoff was reached.
 fn watch(devices: Devices, cutoff: Int, edit weights: Weights) -> Ending? {
   claim covers_last_weight(weights.latest)
+  claim (result == :scale_lost) == scale.read returned none
 
   // It waits for something else only while the latest weight is below the cutoff.
   claim before pump.read_valve(_) { last scale.read returned some(seen) and seen.gross < cutoff }
   claim before Technician.listen(_) { last scale.read returned some(seen) and seen.gross < cutoff }
 
   loop {
+    invariant scale.read never returned none
     invariant covers_last_weight(weights.latest)
     invariant weights.peak >= (old weights).peak and is_at_most(weights.peak)
     invariant has_never_fallen((old weights).peak)

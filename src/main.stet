@@ -91,7 +91,7 @@ fn run(options: Options) -> u8 {
   scale_line = open_line("scale", devices.scale, options.scale_baud)
   pump_line = open_line("pump controller", devices.pump, options.pump_baud)
 
-  with Scale = (SerialScale { line: scale_line }), Pump = (SerialPump { line: pump_line }) {
+  with Scale = (SerialScale { line: scale_line }), Pump = SerialPump.new(pump_line) {
     sockets.receive_signals(technician.interrupting_signals, signals => {
       with Technician = Keyboard.new(),
           Technician = (Interruptible { signals }),

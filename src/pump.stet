@@ -16,13 +16,23 @@ pub port Pump {
   status(device: Path) reads device, writes device within 500ms -> valve(Valve) | no_answer
 }
 
-pub data SerialPump { line: Line }
+// Answers come in order, but don't say which request they're for. So until the valve is seen to
+// move after OPEN, a VALVE CLOSED may be a late answer from before it opened.
+pub type SerialPump {
+  line: Line,
+  unanswered: Int = 0,  // At most this many answers are still on their way.
+  is_opening: Bool = false,
+  doubted: Int = 0,  // How many have been passed over since OPEN.
+}
+
+pub fn SerialPump.new(take line: Line) -> SerialPump { SerialPump { line } }
 
 pub SerialPump is Pump {
   fn open_inlet(edit self, device: Path) -> Pump.open_inlet {
     claim Line.ask.calls.size == 1
     claim before Line.ask(_, _, request) { request == "OPEN" }
 
+    (@is_opening, @doubted) = (true, 0)
     :valve(@ask(device, "OPEN") else return :no_answer)
   }
 
@@ -30,9 +40,20 @@ pub SerialPump is Pump {
     // The valve has reported closed only if the controller answered CLOSE in just these words.
     claim before Line.ask(_, _, request) { request == "CLOSE" }
     claim Line.ask called
-    claim (result == :valve(:closed)) == last Line.ask returned some("VALVE CLOSED")
+    claim if result == :valve(:closed) { last Line.ask returned some("VALVE CLOSED") }
 
-    :valve(@ask(device, "CLOSE") else return :no_answer)
+    // Those words are believed, unless they could be a late answer.
+    claim if not old @is_opening or old @doubted >= old @unanswered {
+      (result == :valve(:closed)) == last Line.ask returned some("VALVE CLOSED")
+    }
+
+    valve = @ask(device, "CLOSE") else return :no_answer
+    if valve is :closed and @is_opening and @doubted < @unanswered {
+      @doubted += 1
+      return :no_answer
+    }
+
+    :valve(valve)
   }
 
   fn status(edit self, device: Path) -> Pump.status {
@@ -43,7 +64,14 @@ pub SerialPump is Pump {
 }
 
 fn SerialPump.ask(edit self, device: Path, request: Str) -> Valve? {
-  parse_valve(try @line.ask(device, request))
+  valve = parse_valve(@line.ask(device, request) else "")
+  match valve {
+    none => @unanswered = @unanswered.saturating_add(1)  // A fill mustn't panic.
+    some(:open | :moving) => @is_opening = false
+    some(:closed) => {}
+  }
+
+  valve
 }
 
 table parse_valve(answer: Str) -> Valve? {

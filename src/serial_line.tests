@@ -121,7 +121,7 @@ test "however answers are delayed or lost, the valve is found closed only once i
   statuses = each(0..3)
   (line, device) = wired()
   brief = Controller { ..controller, mishaps: copy controller.mishaps.first_items(12) }
-  with Pump = (SerialPump { line }) {
+  with Pump = SerialPump.new(line) {
     (found_closed, closed_since) = tasks.race(
       () => {
         found = work_valve(statuses)

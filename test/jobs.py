@@ -161,6 +161,18 @@ def each_line_is_set_to_its_speed_and_kept_from_others():
     assert job.finish()[0] == 0
 
 
+def a_second_job_cannot_use_the_same_devices():
+    rig = Rig()
+    job = Job(rig, "RTU-4", "R-410A")
+    job.wait_for_prompt()
+    second = Job(rig, "CH-1", "R-22")
+    second.process.stdin.close()
+    code, record, said = second.finish()
+    assert code == 2 and record == "" and "can't open the scale" in said, said
+    job.type("done")
+    assert job.finish()[0] == 0
+
+
 def only_a_serial_port_will_do():
     rig = Rig()
     rig.pump = "/dev/null"
@@ -173,6 +185,7 @@ the_largest_cylinders_and_a_large_register()
 the_margin_sets_where_the_inlet_closes()
 an_overfill_stops_the_job()
 each_line_is_set_to_its_speed_and_kept_from_others()
+a_second_job_cannot_use_the_same_devices()
 only_a_serial_port_will_do()
 a_signal_closes_the_inlet_and_prints_the_record()
 a_silent_scale_closes_the_inlet()

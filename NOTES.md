@@ -25,6 +25,7 @@
    and raises the alarm if it doesn't.
 
 ## Other rules
+- A job doesn't start if another is using its scale or its controller.
 - A job starts by closing the inlet, in case an earlier run left it open.
 - The alarm is raised if the valve hasn't reported closed after 3 s. After 30 s the job ends.
 - Until the valve is seen to move after `OPEN`, one `VALVE CLOSED` is passed over for each request

@@ -3,6 +3,7 @@ import ./alarm { Alarm }
 import ./cylinders { Cylinder, Grams, Margin, Weights }
 import ./pump { Pump }
 import ./scale { Scale }
+import ./serial_line
 import ./technician { Technician }
 
 // The serial devices.
@@ -115,7 +116,7 @@ pub fn fill(devices: Devices, cylinder: Cylinder, margin: Margin) -> (Fill, Endi
 
   // It makes no print that a paused terminal could stop the whole program in.
   claim never uses Technician.say
-  claim never uses Log except [Alarm]
+  claim never uses Log except [Alarm, serial_line.connect]
   claim never uses Stdout
 
   // It listens for at most 200 ms after each new weight.

@@ -168,7 +168,7 @@ def a_second_job_cannot_use_the_same_devices():
     second = Job(rig, "CH-1", "R-22")
     second.process.stdin.close()
     code, record, said = second.finish()
-    assert code == 2 and record == "" and "can't open the scale" in said, said
+    assert code == 2 and record == "" and f"scale at {rig.scale}: it's busy" in said, said
     job.type("done")
     assert job.finish()[0] == 0
 

@@ -9,11 +9,27 @@
    factor. The logger follows the later formula, so R-22, at 1.19, may reach 95.2% of the water
    capacity's weight, which is 80% of the volume. If the first wording is meant, cap factors at 1.
 3. **What do the controller and the scale really say?** SPEC.md gives neither protocol. README.md
-   has the ones that were assumed, and they haven't met real hardware.
+   has the ones that were assumed, and they haven't met real hardware. Neither numbers its
+   requests, so one late answer from the scale can put the logger a reading behind.
 4. **What's the net weight of a cylinder that starts partly full?** The limit is applied to all that
    it holds. The job total adds up only what this job put in. The record shows both.
 5. **Can an emptied cylinder take another refrigerant?** SPEC.md says "never", so nothing releases
    one.
+6. **Should a flag outlast its job?** It doesn't. If the register has a cylinder down for R-410A and
+   its label says R-22, it's flagged, but a later job tops it up if it's scanned without the name.
+   Saving flags would stop that, but then a mistyped label would need a way to be cleared.
+7. **Should a different label during a fill stop it?** It's ignored, as the next cylinder's scanned
+   early. If it was a correction, the cylinder is filled to the wrong label's limit, unnoticed.
+8. **Should a weight that stops rising close the inlet?** It doesn't, since that's also how a nearly
+   empty unit looks. So a frozen scale, or a cylinder that's propped up without a fall of over
+   200 g, is overfilled unnoticed. A time limit would need the shop's slowest real flow.
+9. **Is 200 g the right fall to stop at?** A knock or a kicking hose that adds more than that for a
+   moment stops the job, since it looks like a cylinder that has come to rest on something.
+10. **Should a valve that reports closed but leaks raise the alarm?** It doesn't. If the scale won't
+    settle the job ends after 10 s, with OVER LIMIT if that has been passed by then.
+11. **Should the shop have one register?** Each user and computer has its own, and sudo may change
+    the user. A relative `XDG_DATA_HOME` gives each working folder its own. Rule 4 only holds among
+    the jobs that share one.
 
 ## Rules that must always hold
 1. A cylinder is never allowed more than 80% of its water capacity times the refrigerant's density
@@ -25,8 +41,8 @@
    and raises the alarm if it doesn't.
 
 ## Other rules
-- A job doesn't start if another is using its scale or its controller.
 - A job starts by closing the inlet, in case an earlier run left it open.
+- A job doesn't start if another is using its scale or its controller.
 - The alarm is raised if the valve hasn't reported closed after 3 s. After 30 s the job ends.
 - Until the valve is seen to move after `OPEN`, one `VALVE CLOSED` is passed over for each request
   of this job that went unanswered, since it could be that request's late answer.

@@ -56,28 +56,31 @@ frozen scale from an empty unit. So keep the cylinder's own overfill switch. Whi
 the controller is asked something at least every two seconds, so it can close when that stops.
 
 ## What's proved
-The proofs take the scale's weights, the scanned labels and the controller's answers as true.
+The proofs take the scale's weights, the scanned labels and the controller's answers as true and
+current.
 
 **The limit**
 - A cylinder's limit is exactly 80% of its water capacity times the density factor, rounded down.
-  The inlet opens only for the cylinder that was last scanned, and only if it's below its limit.
+  The inlet opens only for the label that the logger last read, and only if that cylinder is below
+  its limit.
 - Each fill gets the `--margin` that was asked for. Once a weight reaches it, nothing more is asked
   of a device or the technician before the valve is told to close.
-- The same goes for a weight that's over 200 g below an earlier one of that fill. Nor is a cylinder
-  recorded as over 200 g lighter than it was seen to be while it was filling.
+- Nor is anything asked, before the valve is told to close, after a weight that's over 200 g below
+  an earlier one of that fill.
 - The job goes on, or exits with 0, only if every cylinder so far had a steady final weight within
   its limit. Whatever stops a fill short of the margin ends the job.
 
 **The inlet**
 - An inlet opens, and a label is waited for, only after the valve has reported closed, and has done
-  so since it last opened. Only `VALVE CLOSED`, as the answer to `CLOSE`, counts.
+  so since it last opened. Only a `VALVE CLOSED` that follows `CLOSE` counts.
 - However a fill ends, the valve is told to close, and the alarm is raised if it doesn't report
   closed. A fill can't panic, and prints nothing but that alarm.
 
 **The record**
 - Every cylinder whose inlet was told to open is in the record once, in order, and no other is. Its
-  weights came from the scale, and a confirmed one was taken after the valve reported closed. The
-  final weight is never less than the last one that the scale gave, steady or not.
+  weights came from the scale, and a confirmed one was taken after the valve reported closed.
+- A final weight is never less than the last one that the scale gave, steady or not, nor over 200 g
+  below one that it gave before the valve was told to close.
 - The job total is the sum of the weights recovered into those cylinders.
 - However the job ends, that record is the one that's handed over for printing.
 
@@ -97,9 +100,10 @@ The proofs take the scale's weights, the scanned labels and the controller's ans
 - The time limits, and that the controller is asked something every two seconds.
 - That the register reads back what was saved, and survives crashes, power cuts and jobs that run at
   once. It only knows the jobs that used its folder, so another user or computer has its own.
-- That a paused terminal doesn't stop the logger from repeating `CLOSE`. If the system won't give it
-  a second handle on standard error, the alarm is an ordinary print, which can.
-- Signals, failing devices and lost messages, on a simulated rig.
+- That the alarm is shown, and that a paused terminal doesn't stop the logger from repeating
+  `CLOSE`. If it can't get a second handle on standard error, a paused terminal does stop it.
+- Signals, failing devices and lost messages, on a simulated rig, and that a second job can't use
+  the same devices.
 - That a late answer from the controller doesn't pass for a closed valve. One late answer from the
   scale can still pass for the next request's (see NOTES.md).
 

@@ -14,7 +14,7 @@ pub table Ending  | explanation: Str {
   done            | "finished by the technician"
   interrupted     | "interrupted"
   scale_lost      | "the scale stopped giving weights"
-  weight_fell     | "the weight fell, as if the cylinder was lifted or propped up, or the scale zeroed"
+  weight_fell     | "the weight fell, as if the cylinder was lifted or propped, or the scale zeroed"
   unsettled       | "the scale gave no steady final weight"
   controller_lost | "the pump controller stopped answering"
   inlet_shut      | "the inlet was closed when it should have been open"
@@ -62,7 +62,8 @@ spec fn covers_last_weight(gross: Int) -> Bool {
   }
 }
 
-spec fn is_at_most(peak: Int) -> Bool {
+// Whether no weight so far has been above this.
+spec fn has_stayed_within(peak: Int) -> Bool {
   every Scale.weigh(_) returned answer {
     if answer is :weight(seen) { seen.gross <= peak }
   }
@@ -84,7 +85,7 @@ pub fn fill(devices: Devices, cylinder: Cylinder, margin: Margin) -> (Fill, Endi
       and reading.gross == result.0.end
   }
 
-  // Nor is it confirmed after the scale has stalled, when its answers may be to older requests.
+  // It isn't confirmed after the scale has stalled, when its answers may be to older requests.
   claim if result.0.is_confirmed {
     after scale.read(_) returned none { pump.close_and_wait never called }
   }
@@ -188,7 +189,7 @@ fn watch(devices: Devices, cutoff: Int, edit weights: Weights) -> Ending? {
   loop {
     invariant scale.read never returned none
     invariant covers_last_weight(weights.latest)
-    invariant weights.peak >= (old weights).peak and is_at_most(weights.peak)
+    invariant weights.peak >= (old weights).peak and has_stayed_within(weights.peak)
     invariant has_never_fallen((old weights).peak)
 
     reading = scale.read(devices.scale) else return :scale_lost

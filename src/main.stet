@@ -111,8 +111,7 @@ fn parse_refrigerant(name: Str) -> Refrigerant {
   }
 }
 
-// Returns the register's folder. It doesn't depend on the working folder, so that every job finds
-// the same one.
+// Returns the register's folder. It's among the user's data, so that all their jobs share it.
 fn open_register() -> Path {
   chosen = (settings.path("XDG_DATA_HOME/recovery-logger")
       else settings.path("HOME/.local/share/recovery-logger")) catch e {

@@ -22,7 +22,7 @@ pub type SerialPump {
   line: Line,
   unanswered: Int = 0,  // At most this many answers are still on their way.
   is_opening: Bool = false,
-  doubted: Int = 0,  // How many have been passed over since OPEN.
+  doubted: Int = 0,  // How many times VALVE CLOSED has been passed over since OPEN.
 }
 
 pub fn SerialPump.new(take line: Line) -> SerialPump { SerialPump { line } }
@@ -37,7 +37,7 @@ pub SerialPump is Pump {
   }
 
   fn close_inlet(edit self, device: Path) -> Pump.close_inlet {
-    // The valve has reported closed only if the controller answered CLOSE in just these words.
+    // The valve has reported closed only if the controller said just these words after CLOSE.
     claim before Line.ask(_, _, request) { request == "CLOSE" }
     claim Line.ask called
     claim if result == :valve(:closed) { last Line.ask returned some("VALVE CLOSED") }

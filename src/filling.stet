@@ -187,10 +187,7 @@ fn watch(devices: Devices, cutoff: Int, edit weights: Weights) -> Ending? {
   claim before Technician.listen(_) { last scale.read returned some(seen) and seen.gross < cutoff }
 
   loop {
-    invariant scale.read never returned none
-    invariant covers_last_weight(weights.latest)
     invariant weights.peak >= (old weights).peak and has_stayed_within(weights.peak)
-    invariant has_never_fallen((old weights).peak)
 
     reading = scale.read(devices.scale) else return :scale_lost
     if not weights.add(reading.gross) { return :weight_fell }

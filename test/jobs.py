@@ -6,7 +6,7 @@ import signal
 import sys
 
 sys.dont_write_bytecode = True
-from rig import Job, Rig, Terminal
+from rig import Job, Rig, ScriptedRig, Terminal
 
 
 def the_job_in_the_readme():
@@ -143,6 +143,37 @@ def a_paused_terminal_does_not_keep_the_inlet_open():
     assert code == 0 and record.endswith(" 400 g\n"), record
 
 
+def start_scripted(filling, settling, *options):
+    """Starts to fill A1, and returns once the scale has given all the readings in `filling`."""
+    job = Job(ScriptedRig(filling, settling), "RTU-4", "R-410A", *options)
+    job.swap("A1 12700 21600", 12_700)
+    assert job.rig.has_given_last.wait(20), job.rig.read_while_open
+    return job
+
+
+def a_correction_closes_the_inlet_and_ends_the_job():
+    for label, flag in [
+        ("A1 12700 10000", ""),
+        ("A1 12700 21600 R-22", "FLAGGED: A1 already holds R-22.\n"),
+    ]:
+        job = start_scripted(["D 14700"], ["S 14800"])
+        job.type(label)
+        assert job.rig.has_closed.wait(20), "the inlet was kept open"
+        code, record, said = job.finish()
+        assert code == 1 and "stopped: a different label was scanned during a fill" in said, said
+        assert "18,144 g  2,100 g    2,100 g\n" in record, record
+        check = f"CHECK: {label} was scanned while A1 was filling.\n"
+        assert record.endswith(f" 2,100 g\n\n{check}{flag}"), record
+
+
+def other_scans_do_not_stop_a_fill():
+    job = start_scripted(["S 15700"], ["S 15700"])
+    for scan in ["a1 12700 21600", "A1 12700 21600 R-410A", "hello", "done"]:
+        job.type(scan)
+    code, record, said = job.finish()
+    assert code == 0 and record.endswith(" 3,000 g\n") and "CHECK" not in record, record
+
+
 def a_record_that_cannot_be_written_goes_to_the_terminal():
     with open("/dev/full", "w") as full:
         job = start_filling(stdout=full)
@@ -192,3 +223,5 @@ a_silent_scale_closes_the_inlet()
 a_late_answer_does_not_pass_for_a_closed_valve()
 a_paused_terminal_does_not_keep_the_inlet_open()
 a_record_that_cannot_be_written_goes_to_the_terminal()
+a_correction_closes_the_inlet_and_ends_the_job()
+other_scans_do_not_stop_a_fill()

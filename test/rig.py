@@ -78,6 +78,32 @@ class Rig:
         return f"VALVE {self.valve}"
 
 
+class ScriptedRig(Rig):
+    """The scale gives one list of readings while the inlet is open, and another once it has closed.
+
+    A reading is such as "D 12800", or "S 12800" if it's steady. Each list's last one is repeated.
+    """
+
+    def __init__(self, filling, settling):
+        super().__init__()
+        self.filling, self.settling = filling, settling
+        self.read_while_open = []
+        self.has_given_last = threading.Event()  # Set by the last reading of `filling`.
+
+    def answer_scale(self, request):
+        if self.valve == "CLOSED" and not self.has_flowed.is_set():
+            return super().answer_scale(request)
+        readings = self.settling if self.valve == "CLOSED" else self.filling
+        is_last = len(readings) == 1
+        reading = readings[0] if is_last else readings.pop(0)
+        if self.valve != "CLOSED":
+            self.read_while_open.append(reading)
+            self.has_flowed.set()
+            if is_last:
+                self.has_given_last.set()
+        return f"S {reading} g"
+
+
 class Terminal:
     """A screen for the logger's messages, which can be paused as Ctrl-S does."""
 

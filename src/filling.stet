@@ -1,7 +1,8 @@
 // Fills one cylinder: opens the inlet, watches the scale, closes the inlet and weighs the result.
 import ./alarm { Alarm }
-import ./cylinders { Cylinder, Grams, Margin, Weights }
+import ./cylinders { Cylinder, Grams, Label, Margin, Weights }
 import ./pump { Pump }
+import ./refrigerants
 import ./scale { Scale }
 import ./serial_line
 import ./technician { Technician }
@@ -69,6 +70,16 @@ spec fn has_stayed_within(peak: Int) -> Bool {
   }
 }
 
+// Whether every label that has been heard so far is this cylinder's, with its refrigerant or none.
+spec fn has_one_label(cylinder: Cylinder) -> Bool {
+  every Technician.listen(_) returned heard {
+    if heard is :scan(text) and cylinders.parse_label(text) is some(label) {
+      label == Label { ..cylinder.label, contents: label.contents }
+        and if label.contents is some(name) { refrigerants.parse(name) == cylinder.refrigerant }
+    }
+  }
+}
+
 // Call this with the inlet closed. Returns an ending too, unless the job can go on to the next
 // cylinder.
 pub fn fill(devices: Devices, cylinder: Cylinder, margin: Margin) -> (Fill, Ending?) {
@@ -114,6 +125,12 @@ pub fn fill(devices: Devices, cylinder: Cylinder, margin: Margin) -> (Fill, Endi
   claim before Scale.weigh(_) { Pump.close_inlet called or has_never_fallen(cylinder.start) }
   claim before Pump.status(_) { has_never_fallen(cylinder.start) }
   claim before Technician.listen(_) { has_never_fallen(cylinder.start) }
+
+  // Nor after a label that contradicts the one being filled, and then the job doesn't end normally.
+  claim before Scale.weigh(_) { Pump.close_inlet called or has_one_label(cylinder) }
+  claim before Pump.status(_) { has_one_label(cylinder) }
+  claim before Technician.listen(_) { Pump.close_inlet called or has_one_label(cylinder) }
+  claim if result.1 is none or result.1 == :done { has_one_label(cylinder) }
 
   // It makes no print that a paused terminal could stop the whole program in.
   claim never uses Technician.say

@@ -18,16 +18,14 @@
 6. **Should a flag outlast its job?** It doesn't. If the register has a cylinder down for R-410A and
    its label says R-22, it's flagged, but a later job tops it up if it's scanned without the name.
    Saving flags would stop that, but then a mistyped label would need a way to be cleared.
-7. **Should a different label during a fill stop it?** It's ignored, as the next cylinder's scanned
-   early. If it was a correction, the cylinder is filled to the wrong label's limit, unnoticed.
-8. **Should a weight that stops rising close the inlet?** It doesn't, since that's also how a nearly
+7. **Should a weight that stops rising close the inlet?** It doesn't, since that's also how a nearly
    empty unit looks. So a frozen scale, or a cylinder that's propped up without a fall of over
    200 g, is overfilled unnoticed. A time limit would need the shop's slowest real flow.
-9. **Is 200 g the right fall to stop at?** A knock or a kicking hose that adds more than that for a
+8. **Is 200 g the right fall to stop at?** A knock or a kicking hose that adds more than that for a
    moment stops the job, since it looks like a cylinder that has come to rest on something.
-10. **Should a valve that reports closed but leaks raise the alarm?** It doesn't. If the scale won't
-    settle the job ends after 10 s, with OVER LIMIT if that has been passed by then.
-11. **Should the shop have one register?** Each user and computer has its own, and sudo may change
+9. **Should a valve that reports closed but leaks raise the alarm?** It doesn't. If the scale won't
+   settle the job ends after 10 s, with OVER LIMIT if that has been passed by then.
+10. **Should the shop have one register?** Each user and computer has its own, and sudo may change
     the user. A relative `XDG_DATA_HOME` gives each working folder its own. Rule 4 only holds among
     the jobs that share one.
 
@@ -39,6 +37,7 @@
 4. No cylinder is ever assigned two refrigerants, in one job or across jobs.
 5. The inlet is never left open unwatched. However a fill ends, the logger tells the valve to close,
    and raises the alarm if it doesn't.
+6. The inlet is never kept open after a label that contradicts the one being filled.
 
 ## Other rules
 - A job starts by closing the inlet, in case an earlier run left it open.
@@ -66,7 +65,11 @@
 - If the register is damaged or can't be saved, nothing is filled.
 - If a different label is scanned before the inlet opens, nothing is filled, and the logger asks
   again. The first cylinder stays assigned.
-- A label that's scanned during a fill, or before the prompt that follows it, is ignored.
+- The inlet counts as open until the valve reports closed, so a contradicting label that's scanned
+  while it's closing still stops the job. Each different one gets a CHECK line. If it names another
+  refrigerant, its own cylinder is flagged, which may not be the one that was filling.
+- Any other scan during a fill is ignored, and so is a label between the valve's reporting closed
+  and the next prompt.
 - Only the alarm is printed during a fill, since a paused terminal would hold up the logger. The
   valve is still told to close while the alarm waits to be shown.
 - The end of the input counts as `done`. Ctrl-C, Ctrl-Z, Ctrl-\, SIGTERM and a hangup stop the job:

@@ -35,6 +35,11 @@ The record goes to standard output. After the unit, the refrigerant and the time
 
     FLAGGED: C-9 already holds R-22.
 
+If you scanned the wrong label, scan the right one. While the inlet is open, a label with another
+id, tare, capacity or refrigerant closes it and stops the job, and the record gets a line such as
+`CHECK: C-17 12700 10000 was scanned while C-17 was filling.` So don't scan the next cylinder until
+you're asked for it.
+
 The inlet is told to close 5% below the limit. For a fast pump or a slow valve, raise that with
 `--margin PERCENT`. Each cylinder's refrigerant is remembered in recovery-logger/cylinders.json,
 under `$XDG_DATA_HOME` or ~/.local/share.
@@ -67,6 +72,8 @@ current.
   of a device or the technician before the valve is told to close.
 - Nor is anything asked, before the valve is told to close, after a weight that's over 200 g below
   an earlier one of that fill.
+- Nor after the logger has read a label that contradicts the one being filled. The job then doesn't
+  go on, or exit with 0.
 - The job goes on, or exits with 0, only if every cylinder so far had a steady final weight within
   its limit. Whatever stops a fill short of the margin ends the job.
 
@@ -97,6 +104,8 @@ current.
   out the record, including the total as it's printed.
 - That a good cylinder is accepted and filled up to the margin, that one with another refrigerant is
   listed as flagged, and the other reasons to refuse one.
+- That a contradicting label gets its CHECK line and its flag, that one is still read while the
+  valve is closing, and that other scans don't stop a fill.
 - The time limits, and that the controller is asked something every two seconds.
 - That the register reads back what was saved, and survives crashes, power cuts and jobs that run at
   once. It only knows the jobs that used its folder, so another user or computer has its own.

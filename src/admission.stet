@@ -41,10 +41,7 @@ pub fn label_refusal(job: Record, label: Label, registered: Refrigerant?) -> Ref
       and every fill in job.fills { fill.cylinder.label.id != label.id })
 
   if registered is some(held) and held != job.refrigerant { return :holds_other(held.number) }
-  if label.contents is some(name) {
-    held = refrigerants.parse(name) else return :holds_other(name)
-    if held != job.refrigerant { return :holds_other(held.number) }
-  }
+  if label.other_contents(job.refrigerant) is some(name) { return :holds_other(name) }
 
   // Scanning it again without the name doesn't clear a flag.
   if job.flagged.get(label.id) is some(name) { return :holds_other(name) }

@@ -36,6 +36,13 @@ pub fn parse_label(scan: Str) -> Label? {
   }
 }
 
+// What the label says that the cylinder holds, unless that's nothing or this refrigerant.
+pub fn Label.other_contents(self, refrigerant: Refrigerant) -> Text? {
+  name = try @contents
+  held = refrigerants.parse(name) else return name
+  if held == refrigerant { none } else { held.number }
+}
+
 fn parse_weight(digits: Str) -> Grams? {
   grams = try Grams.of(try digits.parse_digits(10))
   if grams > 0 { grams } else { none }
@@ -67,6 +74,13 @@ pub fn Cylinder.allowed(self) -> Size {
   claim result == 80 * @label.water_capacity * @refrigerant.density_percent / (100 * 100)
 
   allowed_net(@label.water_capacity, @refrigerant)
+}
+
+pub fn Cylinder.is_contradicted_by(self, label: Label) -> Bool {
+  label.id != @label.id
+    or label.tare != @label.tare
+    or label.water_capacity != @label.water_capacity
+    or label.other_contents(@refrigerant) is not none
 }
 
 // A cylinder that started lighter than its label's tare holds more than the label would suggest.

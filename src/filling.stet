@@ -19,14 +19,16 @@ pub table Ending  | explanation: Str {
   unsettled       | "the scale gave no steady final weight"
   controller_lost | "the pump controller stopped answering"
   inlet_shut      | "the inlet was closed when it should have been open"
+  corrected       | "a different label was scanned during a fill"
   no_register     | "the cylinder register couldn't be used"
   inlet_stuck     | "THE INLET DID NOT REPORT CLOSED, and may still be open"
   overfilled      | "A CYLINDER IS OVER ITS LIMIT. Transfer the excess, and use a larger --margin"
 }
 
 // `end` is the final gross weight. It's confirmed if it was steady, with the inlet closed.
-// Otherwise it's the last reading that could be trusted.
-pub data Fill { cylinder: Cylinder, end: Grams, is_confirmed: Bool }
+// Otherwise it's the last reading that could be trusted. `corrections` are the labels that were
+// scanned while the inlet was open, and that contradict the cylinder's.
+pub data Fill { cylinder: Cylinder, end: Grams, is_confirmed: Bool, corrections: List<Label> = [] }
 
 // Whether it holds too much, going by its label's tare or by the weight that it started with.
 pub spec fn is_over_limit(fill: Fill) -> Bool {
@@ -119,12 +121,12 @@ pub fn fill(devices: Devices, cylinder: Cylinder, margin: Margin) -> (Fill, Endi
   // Once a weight reaches the margin, nothing more is asked before the valve is told to close.
   claim before Scale.weigh(_) { Pump.close_inlet called or has_had_room(cylinder, margin) }
   claim before Pump.status(_) { has_had_room(cylinder, margin) }
-  claim before Technician.listen(_) { has_had_room(cylinder, margin) }
+  claim before Technician.listen(_) { Pump.close_inlet called or has_had_room(cylinder, margin) }
 
   // Nor is the inlet kept open on a scale that has lost weight, since that one reads too low.
   claim before Scale.weigh(_) { Pump.close_inlet called or has_never_fallen(cylinder.start) }
   claim before Pump.status(_) { has_never_fallen(cylinder.start) }
-  claim before Technician.listen(_) { has_never_fallen(cylinder.start) }
+  claim before Technician.listen(_) { Pump.close_inlet called or has_never_fallen(cylinder.start) }
 
   // Nor after a label that contradicts the one being filled, and then the job doesn't end normally.
   claim before Scale.weigh(_) { Pump.close_inlet called or has_one_label(cylinder) }
@@ -137,11 +139,12 @@ pub fn fill(devices: Devices, cylinder: Cylinder, margin: Margin) -> (Fill, Endi
   claim never uses Log except [Alarm, serial_line.connect]
   claim never uses Stdout
 
-  // It listens for at most 200 ms after each new weight.
-  claim before Technician.listen(wait) {
-    wait <= 200ms
-      and last Scale.weigh returned :weight(_)
-      and after Technician.listen returned _ { Scale.weigh called }
+  // Until the valve is told to close, it listens for at most 200 ms after each new weight.
+  claim before Technician.listen(wait) { wait <= 200ms }
+  claim before Technician.listen(_) {
+    Pump.close_inlet called
+      or (last Scale.weigh returned :weight(_)
+        and after Technician.listen returned _ { Scale.weigh called })
   }
 
   // However the fill ends, the valve is told to close.
@@ -165,16 +168,44 @@ pub fn fill(devices: Devices, cylinder: Cylinder, margin: Margin) -> (Fill, Endi
 
   // The answer doesn't matter. Even without one the valve may have opened, so it has to be watched.
   _ = Pump.open_inlet(devices.pump)
-  var weights = Weights.new(cylinder.start)
-  stop = watch(devices, cylinder.cutoff(margin), edit weights)
+  var weights = Weights.new(cylinder.start), corrections = List<Label>()
+  stop = watch(devices, cylinder, cylinder.cutoff(margin), edit weights, edit corrections)
   is_closed = pump.close_and_wait(devices.pump)
+  late_stop = hear_the_rest(cylinder, edit corrections)
   doubt = weigh_again(devices.scale, edit weights)
 
   // However steady it is, a scale that has lost weight may still read low, and one that has stalled
   // may be answering an older request.
   is_confirmed = is_closed and doubt is none and stop is not some(:weight_fell | :scale_lost)
-  ending = worst_ending(is_closed, cylinder.is_overfilled(weights.latest), doubt, stop)
-  (Fill { cylinder, end: weights.latest, is_confirmed }, ending)
+  is_overfilled = cylinder.is_overfilled(weights.latest)
+  ending = worst_ending(is_closed, is_overfilled, not corrections.is_empty(), doubt, stop)
+  (Fill { cylinder, end: weights.latest, is_confirmed, corrections }, ending else late_stop)
+}
+
+// Hears what was entered before the valve reported closed, since the inlet was still open then.
+// Returns an ending if that asks for one.
+fn hear_the_rest(cylinder: Cylinder, edit corrections: List<Label>) -> Ending? {
+  claim if corrections.is_empty() { (old corrections).is_empty() and has_one_label(cylinder) }
+
+  // Endless input mustn't keep the cylinder from being weighed.
+  deadline = Clock.monotonic() + scale.poll_interval
+  while Clock.monotonic() < deadline {
+    invariant if corrections.is_empty() { (old corrections).is_empty() and has_one_label(cylinder) }
+
+    match Technician.listen(1ms) {
+      :quiet => break
+      :scan(text) => note_correction(cylinder, text, edit corrections)
+      :done => return :done
+      :interrupted | :timed_out | :canceled | :malformed => return :interrupted
+    }
+  }
+
+  none
+}
+
+fn note_correction(cylinder: Cylinder, scan: Str, edit corrections: List<Label>) {
+  label = cylinders.parse_label(scan) else return
+  if cylinder.is_contradicted_by(label) and not corrections.has(label) { corrections.push(label) }
 }
 
 // Takes the final weight. Returns the reason to doubt it, if there is one.
@@ -187,16 +218,30 @@ fn weigh_again(device: Path, edit weights: Weights) -> Ending? {
   if reading.is_steady { none } else { :unsettled }
 }
 
-table worst_ending(is_closed: Bool, is_overfilled: Bool, doubt: Ending?, stop: Ending?) -> Ending? {
-  false | _    | _       | _                   => :inlet_stuck
-  _     | true | _       | _                   => :overfilled
-  _     | _    | some(_) | none or some(:done) => doubt
-  _     | _    | _       | _                   => stop
+table worst_ending(
+  is_closed: Bool,
+  is_overfilled: Bool,
+  is_corrected: Bool,
+  doubt: Ending?,
+  stop: Ending?,
+) -> Ending? {
+  false | _    | _    | _       | _                   => :inlet_stuck
+  _     | true | _    | _       | _                   => :overfilled
+  _     | _    | true | _       | none or some(:done) => :corrected
+  _     | _    | _    | some(_) | none or some(:done) => doubt
+  _     | _    | _    | _       | _                   => stop
 }
 
 // Returns as soon as the inlet should close, with none if that's because the cutoff was reached.
-fn watch(devices: Devices, cutoff: Int, edit weights: Weights) -> Ending? {
+fn watch(
+  devices: Devices,
+  cylinder: Cylinder,
+  cutoff: Int,
+  edit weights: Weights,
+  edit corrections: List<Label>,
+) -> Ending? {
   claim covers_last_weight(weights.latest)
+  claim if corrections.is_empty() { has_one_label(cylinder) }
   claim (result == :scale_lost) == scale.read returned none
 
   // It waits for something else only while the latest weight is below the cutoff.
@@ -215,7 +260,11 @@ fn watch(devices: Devices, cutoff: Int, edit weights: Weights) -> Ending? {
     if valve is :closed { return :inlet_shut }
 
     match Technician.listen(scale.poll_interval) {
-      :quiet | :scan(_) => {}
+      :quiet => {}
+      :scan(text) => {
+        note_correction(cylinder, text, edit corrections)
+        if not corrections.is_empty() { return :corrected }
+      }
       :done => return :done
       :interrupted | :timed_out | :canceled | :malformed => return :interrupted
     }

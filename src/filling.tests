@@ -35,6 +35,44 @@ test "the technician can stop a fill" {
   expect filled.is_confirmed and filled.end == 6050
 }
 
+test "a label that contradicts the cylinder's closes the inlet, and it's weighed as usual" {
+  scan = each(
+    "C2 5000 10000",
+    "C1 5001 10000",
+    "C1 5000 10001",
+    "C1 5000 10000 R-22",
+    "C1 5000 10000 R-448A",
+  )
+  Pump.heard_at = [(6000, :scan(scan))]
+  (filled, ending) = fill_one()
+  expect ending == :corrected and Pump.valve is :closed
+  expect filled.is_confirmed and filled.end == 6050
+  expect filled.corrections.size == 1 and filled.corrections[0] == cylinders.parse_label(scan)
+}
+
+test "any other scan is ignored" {
+  scan = each("c1 5000 10000", "C1 05000 10000 r410a", "C2 5000", "hello")
+  Pump.heard_at = [(each(6000, 13_000), :scan(scan))]
+  (filled, ending) = fill_one()
+  expect ending is none and filled.end == 13_030 and filled.corrections.is_empty()
+}
+
+test "labels that are scanned while the valve is closing count too, once each" {
+  scans = ["hello", "C1 5000 9000", "C1 5000 9000", "C2 5000 9000 R-22"]
+  Pump.heard_at = scans.map(scan => (13_000, Technician.listen.scan(scan)))
+  Pump.heard_at.push((13_000, each(:quiet, :done)))
+  (filled, ending) = fill_one()
+  expect ending == :corrected and filled.is_confirmed and filled.end == 13_030
+  expect filled.corrections.map(label => copy label.id) == ["C1", "C2"]
+}
+
+test "the technician can end the job while the valve is closing" {
+  (heard, expected) =
+    each<(Technician.listen, Ending)>((:done, :done), (:interrupted, :interrupted))
+  Pump.heard_at = [(13_000, heard)]
+  expect fill_one().1 == expected
+}
+
 test "without a weight to trust, the inlet closes and the last good reading is kept" {
   expected = each<Ending>(:scale_lost, :weight_fell)
   if expected is :scale_lost { Scale.scale_dies_at = 6000 } else { Scale.lifted_at = 6000 }

@@ -51,11 +51,20 @@ pub fn run(setup: Setup, edit job: Record) -> Ending {
 
   // What's filled is the cylinder that was last scanned at a prompt, from its last steady weight.
   claim before filling.fill(_, cylinder, _) {
-    last cylinders.parse_label(_) returned some(label) and label == cylinder.label
+    last cylinders.parse_label(_) returned some(label)
+      and label == cylinder.label
+      and last admit(_, _, admitted) returned _
+      and admitted == label
+  }
+
+  claim before admit(_, _, label) {
+    last Technician.listen(wait) returned :scan(heard)
+      and wait == forever
+      and cylinders.parse_label(heard) == label
   }
 
   claim before cylinders.parse_label(scan) {
-    last Technician.listen(wait) returned :scan(heard) and heard == scan and wait == forever
+    last Technician.listen(_) returned :scan(heard) and heard == scan
   }
 
   claim before filling.fill(_, cylinder, _) {
@@ -169,6 +178,7 @@ pub fn run(setup: Setup, edit job: Record) -> Ending {
     (fill, stop) = filling.fill(setup.devices, cylinder, setup.margin)
     Technician.say(record.summary(fill))
     job.add(fill)
+    for correction in fill.corrections { flag_contents(edit job, correction) }
     if stop is some(ending) { return ending }
 
     // A label that wasn't asked for is dropped, since nothing says that it's on the scale.
@@ -197,6 +207,11 @@ fn admit(setup: Setup, job: Record, label: cylinders.Label) -> Cylinder {
 fn refuse(edit job: Record, id: cylinders.CylinderId, refusal: Refusal) {
   if refusal is :holds_other(name) { job.flag(id, name) }
   Technician.say("{id} can't be filled: {refusal.explanation()}.")
+}
+
+// Flags a label's cylinder if the label names another refrigerant.
+fn flag_contents(edit job: Record, label: cylinders.Label) {
+  if label.other_contents(job.refrigerant) is some(name) { job.flag(label.id, name) }
 }
 
 fn announcement(cylinder: Cylinder, margin: Margin) -> Text {

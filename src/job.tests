@@ -82,6 +82,7 @@ fn arrange(ending: Ending) {
     :unsettled => Pump.scale_dies_at = 28_000
     :controller_lost => Pump.status_dies_at = 21_000
     :inlet_shut => Pump.valve_trips_at = 21_000
+    :corrected => Pump.heard_at = [(21_000, :scan("C2 20000 9000"))]
     :inlet_stuck => Pump.pump_dies_at = 21_000
     :overfilled => Pump.surges_at = 27_000
     :no_register => panic("a fill doesn't use the register")
@@ -175,11 +176,25 @@ test "a cylinder with no steady first weight can be scanned again" {
   expect Pump.said[1].contains("no steady weight")
 }
 
-test "a label that's scanned before the prompt doesn't open the inlet" {
+test "a label that's scanned after the valve has closed, but before the prompt, is ignored" {
+  sim.set_max_delay(0ms)
   Pump.swaps = [empty("C1")]
-  Pump.heard_at = [(6000, :scan("C2 5000 90000 R-410A")), (13_000, :scan("C3 5000 90000 R-410A"))]
-  expect filled_ids(run_job().0) == ["C1"]
-  expect Pump.heard_at.is_empty()
+  Pump.heard_at = [(13_030, :quiet), (13_030, :scan("C2 5000 90000 R-22"))]
+  (job, ending) = run_job()
+  expect ending == :done and filled_ids(job) == ["C1"] and Pump.heard_at.is_empty()
+  expect job.fills[0].corrections.is_empty() and job.flagged.is_empty()
+}
+
+test "a label that's scanned during a fill flags its own cylinder, and doesn't open the inlet" {
+  Pump.swaps = [empty("C1"), empty("C3")]
+  Pump.heard_at = [(6000, :scan("c2 5000 10000 r22"))]
+  (job, ending) = run_job()
+  expect ending == :corrected and filled_ids(job) == ["C1"]
+  expect job.text(Clock.now(), ending).ends_with("""
+    CHECK: C2 5000 10000 r22 was scanned while C1 was filling.
+    FLAGGED: C2 already holds R-22.
+
+    """)
 }
 
 test "a label that's corrected while the cylinder is first weighed isn't the one that's filled" {

@@ -1,7 +1,7 @@
 // The record of a job: what went into each cylinder, and which cylinders were flagged.
 import time
 import unicode
-import ./cylinders { CylinderId }
+import ./cylinders { CylinderId, Label }
 import ./filling { Ending, Fill }
 import ./refrigerants { Refrigerant }
 
@@ -47,9 +47,27 @@ pub fn Record.text(self, ended: Moment, ending: Ending) -> Text {
 
   var text = "Refrigerant recovery record\n{unicode.format_table(heading, [])}\n"
   text.add(unicode.format_table(rows, [:left, :right, :right, :right, :right, :right]))
-  if not @flagged.is_empty() { text.add("\n") }
+  remarks = @remarks()
+  if not remarks.is_empty() { text.add("\n{remarks}") }
+  text
+}
+
+fn Record.remarks(self) -> Text {
+  var text = ""
+  for fill in @fills {
+    id = fill.cylinder.label.id
+    for label in fill.corrections {
+      text.add("CHECK: {label_text(label)} was scanned while {id} was filling.\n")
+    }
+  }
+
   for id, holds in @flagged { text.add("FLAGGED: {id} already holds {holds}.\n") }
   text
+}
+
+fn label_text(label: Label) -> Text {
+  cylinder = "{label.id} {label.tare} {label.water_capacity}"
+  if label.contents is some(name) { "{cylinder} {name}" } else { cylinder }
 }
 
 fn row(fill: Fill) -> List<Text> {

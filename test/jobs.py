@@ -166,6 +166,23 @@ def a_correction_closes_the_inlet_and_ends_the_job():
         assert record.endswith(f" 2,100 g\n\n{check}{flag}"), record
 
 
+class LateScanRig(Rig):
+    """A label is scanned just before the valve first reports closed after a fill."""
+
+    def answer_pump(self, request):
+        if request == "CLOSE" and self.valve == "MOVING":
+            self.job.type("hello\nA1 12700 10000")
+        return super().answer_pump(request)
+
+
+def a_correction_counts_until_the_valve_reports_closed():
+    rig = LateScanRig(grams_per_request=6000)
+    rig.job = Job(rig, "RTU-4", "R-410A")
+    rig.job.swap("A1 12700 21600", 12_700)
+    code, record, said = rig.job.finish()
+    assert code == 1 and "CHECK: A1 12700 10000 was scanned while A1" in record, record
+
+
 def other_scans_do_not_stop_a_fill():
     job = start_scripted(["S 15700"], ["S 15700"])
     for scan in ["a1 12700 21600", "A1 12700 21600 R-410A", "hello", "done"]:
@@ -224,4 +241,5 @@ a_late_answer_does_not_pass_for_a_closed_valve()
 a_paused_terminal_does_not_keep_the_inlet_open()
 a_record_that_cannot_be_written_goes_to_the_terminal()
 a_correction_closes_the_inlet_and_ends_the_job()
+a_correction_counts_until_the_valve_reports_closed()
 other_scans_do_not_stop_a_fill()

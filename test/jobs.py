@@ -6,7 +6,7 @@ import signal
 import sys
 
 sys.dont_write_bytecode = True
-from rig import Job, Rig, ScriptedRig, Terminal
+from rig import Job, Rig, Terminal, start_scripted
 
 
 def the_job_in_the_readme():
@@ -141,14 +141,6 @@ def a_paused_terminal_does_not_keep_the_inlet_open():
     code, record, _ = job.finish()
     assert has_closed, "the valve wasn't told to close while the terminal was paused"
     assert code == 0 and record.endswith(" 400 g\n"), record
-
-
-def start_scripted(filling, settling, *options):
-    """Starts to fill A1, and returns once the scale has given all the readings in `filling`."""
-    job = Job(ScriptedRig(filling, settling), "RTU-4", "R-410A", *options)
-    job.swap("A1 12700 21600", 12_700)
-    assert job.rig.has_given_last.wait(20), job.rig.read_while_open
-    return job
 
 
 def a_correction_closes_the_inlet_and_ends_the_job():

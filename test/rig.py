@@ -158,3 +158,11 @@ class Job:
         record = self.process.stdout.read().decode() if self.process.stdout else ""
         unread = self.process.stderr.read().decode() if self.process.stderr else ""
         return code, record, "".join(self.said) + unread
+
+
+def start_scripted(filling, settling, *options):
+    """Starts to fill A1, and returns once the scale has given all the readings in `filling`."""
+    job = Job(ScriptedRig(filling, settling), "RTU-4", "R-410A", *options)
+    job.swap("A1 12700 21600", 12_700)
+    assert job.rig.has_given_last.wait(20), job.rig.read_while_open
+    return job

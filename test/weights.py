@@ -1,0 +1,42 @@
+#!/usr/bin/env python3
+"""Runs jobs in which the scale is knocked, or goes on rising, through the built program."""
+import sys
+
+sys.dont_write_bytecode = True
+from rig import start_scripted
+
+
+def unsteady(*weights):
+    return [f"D {weight}" for weight in weights]
+
+
+def a_short_knock_does_not_stop_a_fill():
+    readings = unsteady(12_800, 12_900, 13_500, 13_600, 13_200, 13_300)
+    job = start_scripted([*readings, "S 13400"], ["S 13400"])
+    job.type("done")
+    code, record, said = job.finish()
+    assert code == 0 and "18,144 g  700 g      700 g\n" in record, record
+
+
+def a_longer_knock_stops_the_job():
+    readings = unsteady(12_800, 13_500, 13_500, 13_500, 13_299)
+    job = start_scripted(list(readings), ["S 13299"])
+    code, record, said = job.finish()
+    assert job.rig.read_while_open == readings, job.rig.read_while_open
+    assert code == 1 and "the weight fell" in said and "UNCONFIRMED" in record, record
+
+
+def a_knock_that_closes_the_inlet_is_not_recorded():
+    for knock in [45_000, 12_000]:
+        readings = unsteady(12_800, 12_900, 13_000, knock)
+        job = start_scripted(list(readings), ["S 13100"])
+        job.wait_for_prompt()
+        job.type("done")
+        code, record, said = job.finish()
+        assert job.rig.read_while_open == readings, job.rig.read_while_open
+        assert code == 0 and "18,144 g  400 g      400 g\n" in record, record
+
+
+a_knock_that_closes_the_inlet_is_not_recorded()
+a_short_knock_does_not_stop_a_fill()
+a_longer_knock_stops_the_job()

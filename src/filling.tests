@@ -167,3 +167,74 @@ test "an answer that takes over half a second isn't waited for" {
   expect Pump.open_inlet returned :timed_out
   expect Scale.weigh.calls.all(call => call.result == :timed_out)
 }
+
+// The scale gives these readings, whatever the valve does.
+fn script(readings: [Reading]) {
+  for reading in readings { Scale.weigh.answer_next(:weight(reading)) }
+}
+
+fn unsteady(gross: Grams) -> Reading { Reading { gross, is_steady: false } }
+fn steady(gross: Grams) -> Reading { Reading { gross, is_steady: true } }
+
+fn readings_before_closing() -> Int {
+  Scale.weigh.calls.count(call => call.start_index < Pump.close_inlet.calls[0].start_index)
+}
+
+// Up to two readings that are thrown off by a knock, and then a true one.
+data Stretch { gain: u8, knocks: List<u16> }
+
+test "no knock of one or two readings is recorded, or stops the job" (stretches: List<Stretch>) {
+  var readings = List<Reading>(), gross = 5000
+  for stretch in stretches.first_items(4) {
+    gross += stretch.gain
+    for knock in stretch.knocks.first_items(2) { readings.push(unsteady(knock)) }
+    readings.push(unsteady(gross))
+  }
+
+  script(readings + [unsteady(12_980), steady(13_000)])
+  (filled, ending) = fill_one()
+  expect ending is none and filled.is_confirmed and filled.end == 13_000
+}
+
+// Readings lie close together, so that they often differ by just 200 g or 201 g.
+data Drawn { hundreds: Hundreds, is_odd: Bool, is_steady: Bool }
+type Hundreds = Int where 47 <= it <= 56
+
+fn Drawn.gross(self) -> Grams {
+  @hundreds * 100 + if @is_odd { 1 } else { 0 }
+}
+
+// A slow model of the rule. The fill starts at a steady 5,000 g.
+fn has_fallen(readings: [Reading], at: Int) -> Bool {
+  too_high = readings[at].gross + 201
+  earlier = readings[..at]
+  if 5000 >= too_high or earlier.any(seen => seen.is_steady and seen.gross >= too_high) {
+    return true
+  }
+
+  for end in 3..=at {
+    if earlier[end - 3..end].all(seen => seen.gross >= too_high) { return true }
+  }
+
+  false
+}
+
+test "a fall is measured from the highest weight reached" (drawn: List<Drawn>, last: Drawn) {
+  readings = drawn.first_items(12)
+      .map(one => Reading { gross: one.gross(), is_steady: one.is_steady })
+    + [unsteady(12_980), steady(last.gross())]
+  script(readings)
+  (filled, ending) = fill_one()
+
+  var closing = 0
+  while readings[closing].gross < 12_980 and not has_fallen(readings, closing) { closing += 1 }
+  expect readings_before_closing() == closing + 1
+
+  var final = closing + 1
+  while not readings[final].is_steady { final += 1 }
+  if readings[closing].is_steady or has_fallen(readings, final) {
+    expect ending == :weight_fell and not filled.is_confirmed
+  } else {
+    expect ending is none and filled.is_confirmed and filled.end == readings[final].gross
+  }
+}

@@ -21,8 +21,10 @@
 7. **Should a weight that stops rising close the inlet?** It doesn't, since that's also how a nearly
    empty unit looks. So a frozen scale, or a cylinder that's propped up without a fall of over
    200 g, is overfilled unnoticed. A time limit would need the shop's slowest real flow.
-8. **Is 200 g the right fall to stop at?** A knock or a kicking hose that adds more than that for a
-   moment stops the job, since it looks like a cylinder that has come to rest on something.
+8. **Is a dip a knock too, and do readings after `CLOSE` count as reached?** The logger takes both
+   as yes. So if an unsteady fall closes the inlet and the steady final weight is back within 200 g,
+   the job goes on, though a propped cylinder could look like that if enough flowed while the valve
+   closed. And three high readings while the scale settles stop the job, like any longer knock.
 9. **Should a valve that reports closed but leaks raise the alarm?** It doesn't. If the scale won't
    settle the job ends after 10 s, with OVER LIMIT if that has been passed by then.
 10. **Should the shop have one register?** Each user and computer has its own, and sudo may change
@@ -46,9 +48,9 @@
 - Until the valve is seen to move after `OPEN`, one `VALVE CLOSED` is passed over for each request
   of this job that went unanswered, since it could be that request's late answer.
 - A fill is stopped, and the job with it, if the scale or the controller misses two requests in a
-  row, if the valve reports closed by itself, or if the weight falls over 200 g below the highest
-  of that fill. A final weight that's so low stops the job too. After a fall or a silent scale, the
-  weight is UNCONFIRMED.
+  row, if the valve reports closed by itself, or if a steady reading is over 200 g below the highest
+  weight reached, even if it's the final one. After such a fall or a silent scale, the weight is
+  UNCONFIRMED. It's the last reading that hadn't fallen, even if that could have been a knock.
 - A cylinder that ends over its limit stops the job, and is marked OVER LIMIT in the record.
 - A first or final weight has to be steady within 10 s. Without a first one, the cylinder has to be
   scanned again. Without a final one the job ends, and the last good reading, steady or not, is

@@ -40,6 +40,12 @@ id, tare, capacity or refrigerant closes it and stops the job, and the record ge
 `CHECK: C-17 12700 10000 was scanned while C-17 was filling.` So don't scan the next cylinder until
 you're asked for it.
 
+A knock on the scale of one or two unsteady readings isn't recorded. It closes the inlet if it reads
+at the cutoff, or over 200 g low, but then the cylinder is weighed and the job goes on to the next.
+**A longer knock still stops the job.** A weight counts as *reached* once one steady reading, or
+three in a row, have been at or above it, and a fall of over 200 g from there looks like a cylinder
+that has come to rest on something. Its weight is then marked UNCONFIRMED, and may be the knock's.
+
 The inlet is told to close 5% below the limit. For a fast pump or a slow valve, raise that with
 `--margin PERCENT`. Each cylinder's refrigerant is remembered in recovery-logger/cylinders.json,
 under `$XDG_DATA_HOME` or ~/.local/share.
@@ -71,11 +77,11 @@ current.
 - Each fill gets the `--margin` that was asked for. Once a weight reaches it, nothing more is asked
   of a device or the technician before the valve is told to close.
 - Nor is anything asked, before the valve is told to close, after a weight that's over 200 g below
-  an earlier one of that fill.
+  one that the fill has reached.
 - Nor after the logger has read a label that contradicts the one being filled. The job then doesn't
   go on, or exit with 0.
 - The job goes on, or exits with 0, only if every cylinder so far had a steady final weight within
-  its limit. Whatever stops a fill short of the margin ends the job.
+  its limit. Whatever reason a fill gives for stopping the job, the job ends with it.
 
 **The inlet**
 - An inlet opens, and a label is waited for, only after the valve has reported closed, and has done
@@ -87,7 +93,7 @@ current.
 - Every cylinder whose inlet was told to open is in the record once, in order, and no other is. Its
   weights came from the scale, and a confirmed one was taken after the valve reported closed.
 - A final weight is never less than the last one that the scale gave, steady or not, nor over 200 g
-  below one that it gave before the valve was told to close.
+  below one that was reached before the valve was told to close.
 - The job total is the sum of the weights recovered into those cylinders.
 - However the job ends, that record is the one that's handed over for printing.
 
@@ -106,6 +112,8 @@ current.
   listed as flagged, and the other reasons to refuse one.
 - That a contradicting label gets its CHECK line and its flag, that one is still read while the
   valve is closing, and that other scans don't stop a fill.
+- That a short knock isn't recorded and doesn't stop the job, that a longer one does, and which
+  other troubles stop it.
 - The time limits, and that the controller is asked something every two seconds.
 - That the register reads back what was saved, and survives crashes, power cuts and jobs that run at
   once. It only knows the jobs that used its folder, so another user or computer has its own.

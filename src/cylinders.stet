@@ -103,16 +103,26 @@ pub fn Cylinder.cutoff(self, margin: Margin) -> Size {
   @empty_weight() + @allowed() * (100 - margin) / 100
 }
 
-// What the scale has shown of a cylinder during a fill.
-pub type Weights { pub readonly latest: Grams, pub readonly peak: Grams }
-  claim @latest >= @peak - tolerance
+// What the scale has shown of a cylinder during a fill. A weight is reached once one steady
+// reading, or three in a row, have been at or above it, so a short knock doesn't count.
+pub type Weights {
+  pub readonly latest: Grams,  // The last reading that hadn't fallen.
+  pub readonly reached: Grams,
+  pub readonly last_two: (Grams, Grams),
+}
+  claim @latest >= @reached - tolerance
 
-pub fn Weights.new(start: Grams) -> Weights { Weights { latest: start, peak: start } }
+pub fn Weights.new(start: Grams) -> Weights {
+  Weights { latest: start, reached: start, last_two: (start, start) }
+}
 
-// Returns false, and leaves the weight out, if it's well below an earlier one. Recovery only adds
-// weight, so then the cylinder was lifted, it's resting on something, or the scale was zeroed.
-pub fn Weights.add(edit self, gross: Grams) -> Bool {
-  if gross < @peak - tolerance { return false }
-  (@latest, @peak) = (gross, max(@peak, gross))
+// Returns false if the reading has fallen well below a weight that was reached. Recovery only adds
+// weight, so then the cylinder was knocked or lifted, it's resting on something, or the scale was
+// zeroed.
+pub fn Weights.add(edit self, gross: Grams, is_steady: Bool) -> Bool {
+  held = if is_steady { gross } else { min(gross, min(@last_two.0, @last_two.1)) }
+  @last_two = (@last_two.1, gross)
+  if gross < @reached - tolerance { return false }
+  (@latest, @reached) = (gross, max(@reached, held))
   true
 }

@@ -76,9 +76,9 @@ test "a cylinder may hold exactly its limit" {
   expect cylinder.is_overfilled(12_700 + 18_145)
 }
 
-test "a cylinder has lost weight once it's over 200 g below its start, or any later weight" {
+test "a cylinder has lost weight once it's over 200 g below its start, or a later steady weight" {
   peak: Grams = each(20_000, 25_000)
   var weights = Weights.new(20_000)
-  expect weights.add(peak) and weights.add(peak - 200)
-  expect not weights.add(peak - 201) and weights.latest == peak - 200
+  expect weights.add(peak, is_steady: true) and weights.add(peak - 200, is_steady: false)
+  expect not weights.add(peak - 201, is_steady: false) and weights.latest == peak - 200
 }

@@ -1,4 +1,5 @@
 // Fills one cylinder: opens the inlet, watches the scale, closes the inlet and weighs the result.
+import tasks
 import ./alarm { Alarm }
 import ./cylinders { Cylinder, Grams, Label, Margin, Weights }
 import ./pump { Pump }
@@ -46,29 +47,35 @@ spec fn has_had_room(cylinder: Cylinder, margin: Int) -> Bool {
   }
 }
 
-// Whether no weight so far has been over 200 g below one that came before it.
-spec fn has_never_fallen(start: Int) -> Bool {
-  (every Scale.weigh(_) returned answer {
-    if answer is :weight(seen) { seen.gross >= start - 200 }
-  })
-    and after Scale.weigh(_) returned :weight(earlier) {
-      every Scale.weigh(_) returned answer {
-        if answer is :weight(later) { later.gross >= earlier.gross - 200 }
-      }
-    }
+// The weight that the scale gave at this attempt to read it, or 0 if it gave none.
+spec fn gross_at(at: Int) -> Int {
+  if scale.read.calls.get(at)?.result is some(some(reading)) { reading.gross } else { 0 }
+}
+
+// The weight that's reached by that reading, if it's steady, or else by it and the two before it.
+spec fn reached_at(at: Int) -> Int {
+  if scale.read.calls.get(at)?.result is some(some(reading)) and reading.is_steady {
+    reading.gross
+  } else {
+    min(gross_at(at), min(gross_at(at - 1), gross_at(at - 2)))
+  }
+}
+
+// Whether no weight that has been reached so far is above this.
+spec fn has_stayed_within(limit: Int) -> Bool {
+  every at in 0..scale.read.calls.size { reached_at(at) <= limit }
+}
+
+// Whether the last reading, if any, is at most 200 g below the start and every weight reached.
+spec fn has_not_fallen(start: Int) -> Bool {
+  latest = gross_at(scale.read.calls.size - 1)
+  scale.read never called or (start <= latest + 200 and has_stayed_within(latest + 200))
 }
 
 // Whether this is no less than the last weight that the scale gave.
 spec fn covers_last_weight(gross: Int) -> Bool {
   after Scale.weigh(_) returned :weight(seen) {
     Scale.weigh returned :weight(_) or gross >= seen.gross
-  }
-}
-
-// Whether no weight so far has been above this.
-spec fn has_stayed_within(peak: Int) -> Bool {
-  every Scale.weigh(_) returned answer {
-    if answer is :weight(seen) { seen.gross <= peak }
   }
 }
 
@@ -106,11 +113,10 @@ pub fn fill(devices: Devices, cylinder: Cylinder, margin: Margin) -> (Fill, Endi
   // Steady or not, it's no less than the last weight that the scale gave.
   claim covers_last_weight(result.0.end)
 
-  // It's never over 200 g below a weight that was seen before the valve was told to close.
+  // It's never over 200 g below a weight that was reached before the valve was told to close.
   claim result.0.end >= cylinder.start - 200
-  claim after Scale.weigh(_) returned :weight(seen) {
-    Pump.close_inlet never called or result.0.end >= seen.gross - 200
-  }
+  claim every watch(_, _, _, seen, _) returned _ { result.0.end >= seen.reached - 200 }
+  claim before Scale.weigh(_) { Pump.close_inlet called or watch never returned _ }
 
   // A confirmed one was taken after the valve had reported closed, so it counts all that flowed.
   claim if result.0.is_confirmed {
@@ -124,9 +130,10 @@ pub fn fill(devices: Devices, cylinder: Cylinder, margin: Margin) -> (Fill, Endi
   claim before Technician.listen(_) { Pump.close_inlet called or has_had_room(cylinder, margin) }
 
   // Nor is the inlet kept open on a scale that has lost weight, since that one reads too low.
-  claim before Scale.weigh(_) { Pump.close_inlet called or has_never_fallen(cylinder.start) }
-  claim before Pump.status(_) { has_never_fallen(cylinder.start) }
-  claim before Technician.listen(_) { Pump.close_inlet called or has_never_fallen(cylinder.start) }
+  claim before scale.read(_) { Pump.close_inlet called or has_not_fallen(cylinder.start) }
+  claim before Pump.status(_) { has_not_fallen(cylinder.start) }
+  claim never uses Scale except [scale.read]
+  claim before Technician.listen(_) { Pump.close_inlet called or has_not_fallen(cylinder.start) }
 
   // Nor after a label that contradicts the one being filled, and then the job doesn't end normally.
   claim before Scale.weigh(_) { Pump.close_inlet called or has_one_label(cylinder) }
@@ -213,9 +220,25 @@ fn weigh_again(device: Path, edit weights: Weights) -> Ending? {
   claim covers_last_weight(weights.latest)
   claim Scale.weigh returned :weight(_) or weights.latest == (old weights).latest
 
-  reading = scale.settle(device) else return :unsettled
-  if not weights.add(reading.gross) { return :weight_fell }
-  if reading.is_steady { none } else { :unsettled }
+  deadline = Clock.monotonic() + scale.settling_time
+  var doubt: Ending = :unsettled
+  while Clock.monotonic() < deadline {
+    invariant covers_last_weight(weights.latest)
+    invariant Scale.weigh returned :weight(_) or weights.latest == (old weights).latest
+    invariant weights.reached >= (old weights).reached
+
+    if scale.read(device) is some(reading) {
+      has_fallen = not weights.add(reading.gross, reading.is_steady)
+      doubt = if has_fallen { :weight_fell } else { :unsettled }
+      if reading.is_steady {
+        return if has_fallen { doubt } else { none }
+      }
+    }
+
+    _ = tasks.sleep(scale.poll_interval)
+  }
+
+  doubt
 }
 
 table worst_ending(
@@ -232,7 +255,8 @@ table worst_ending(
   _     | _    | _    | _       | _                   => stop
 }
 
-// Returns as soon as the inlet should close, with none if that's because the cutoff was reached.
+// Returns as soon as the inlet should close. Returns none if it's left to the final weight whether
+// the job goes on, as it is after a reading at the cutoff, or a fall that may only be a knock.
 fn watch(
   devices: Devices,
   cylinder: Cylinder,
@@ -242,6 +266,7 @@ fn watch(
 ) -> Ending? {
   claim covers_last_weight(weights.latest)
   claim if corrections.is_empty() { has_one_label(cylinder) }
+  claim has_stayed_within(weights.reached)
   claim (result == :scale_lost) == scale.read returned none
 
   // It waits for something else only while the latest weight is below the cutoff.
@@ -249,10 +274,15 @@ fn watch(
   claim before Technician.listen(_) { last scale.read returned some(seen) and seen.gross < cutoff }
 
   loop {
-    invariant weights.peak >= (old weights).peak and has_stayed_within(weights.peak)
+    invariant weights.reached >= (old weights).reached and has_stayed_within(weights.reached)
+    invariant weights.last_two.0 >= gross_at(scale.read.calls.size - 2)
+    invariant weights.last_two.1 >= gross_at(scale.read.calls.size - 1)
 
     reading = scale.read(devices.scale) else return :scale_lost
-    if not weights.add(reading.gross) { return :weight_fell }
+    if not weights.add(reading.gross, reading.is_steady) {
+      return if reading.is_steady { :weight_fell } else { none }
+    }
+
     if reading.gross >= cutoff { return none }
 
     // A dead controller is better found now than when the cylinder is nearly full.

@@ -180,6 +180,12 @@ fn readings_before_closing() -> Int {
   Scale.weigh.calls.count(call => call.start_index < Pump.close_inlet.calls[0].start_index)
 }
 
+test "a knock that closes the inlet, and goes on for three readings, stops the job" {
+  script([unsteady(45_000), unsteady(45_000), unsteady(45_000), steady(5100)])
+  (filled, ending) = fill_one()
+  expect readings_before_closing() == 1 and ending is not none and not filled.is_confirmed
+}
+
 // Up to two readings that are thrown off by a knock, and then a true one.
 data Stretch { gain: u8, knocks: List<u16> }
 

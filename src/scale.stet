@@ -41,33 +41,14 @@ fn parse_reading(answer: Str) -> Reading? {
 
 // Asks twice if need be, so that one line lost to a motor's noise doesn't stop a job.
 pub fn read(device: Path) -> Reading? {
+  claim is_latest(result)
+  claim if result is some(reading) { Scale.weigh returned :weight(reading) }
+
   for _ in 0..2 {
     if Scale.weigh(device) is :weight(reading) { return reading }
   }
 
   none
-}
-
-// Returns the first steady reading. If none comes within the settling time, returns the last one.
-pub fn settle(device: Path) -> Reading? {
-  claim is_latest(result)
-  claim if result is some(reading) { Scale.weigh returned :weight(reading) }
-
-  deadline = Clock.monotonic() + settling_time
-  var latest: Reading? = none
-  while Clock.monotonic() < deadline {
-    invariant is_latest(latest) and latest?.is_steady != true
-    invariant if latest is some(reading) { Scale.weigh returned :weight(reading) }
-
-    if read(device) is some(reading) {
-      if reading.is_steady { return reading }
-      latest = reading
-    }
-
-    _ = tasks.sleep(poll_interval)
-  }
-
-  latest
 }
 
 // Whether the scale has given no other weight since this one, or none at all if this is none.
@@ -77,6 +58,11 @@ spec fn is_latest(reading: Reading?) -> Bool {
 
 // Returns none if there's no steady weight within the settling time.
 pub fn read_steady(device: Path) -> Grams? {
-  reading = try settle(device)
-  if reading.is_steady { reading.gross } else { none }
+  deadline = Clock.monotonic() + settling_time
+  while Clock.monotonic() < deadline {
+    if read(device) is some(reading) and reading.is_steady { return reading.gross }
+    _ = tasks.sleep(poll_interval)
+  }
+
+  none
 }

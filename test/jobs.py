@@ -183,6 +183,49 @@ def other_scans_do_not_stop_a_fill():
     assert code == 0 and record.endswith(" 3,000 g\n") and "CHECK" not in record, record
 
 
+def run_later_job(earlier, refrigerant, swaps):
+    """Runs a job with an earlier job's register. A cylinder that's accepted takes 400 g."""
+    rig = Rig(unit_grams=400)
+    rig.home = earlier.rig.home
+    job = Job(rig, "CH-1", refrigerant)
+    for label, gross in swaps:
+        job.swap(label, gross)
+        job.wait_for(label.split()[0])
+    if "may hold" in job.said[-1]:
+        assert rig.has_flowed.wait(60)
+    job.type("done")
+    code, record, said = job.finish()
+    assert code == 0, said
+    return record
+
+
+def flags_are_remembered():
+    job = Job(Rig(), "RTU-4", "R-410A")
+    job.swap("A1 12700 21600 R-22", 12_700)
+    job.swap("B2 12700 21600 R-448A", 12_700)
+    job.type("done")
+    both = " 0 g\n\nFLAGGED: A1 already holds R-22.\nFLAGGED: B2 already holds R-448A.\n"
+    assert job.finish()[1].endswith(both) and not job.rig.has_flowed.is_set()
+
+    a1, b2 = "A1 12700 21600", "B2 12700 21600"
+    record = run_later_job(job, "R-410A", [(a1, 12_700)])
+    assert record.endswith(" 0 g\n\nFLAGGED: A1 already holds R-22.\n"), record
+    record = run_later_job(job, "R-410A", [(a1, 12_700), (b2, 12_700)])
+    assert record.endswith(both), record
+    record = run_later_job(job, "R-22", [(b2, 12_700), (a1, 15_000)])
+    assert "20,563 g  2,700 g      400 g\n" in record, record
+    assert record.endswith(" 400 g\n\nFLAGGED: B2 already holds R-448A.\n"), record
+
+
+def a_cylinder_that_is_flagged_while_it_fills_is_never_filled_again():
+    job = start_scripted(["D 14700"], ["S 14800"])
+    job.type("A1 12700 21600 R-22")
+    assert job.finish()[0] == 1
+    for refrigerant, other in [("R-410A", "R-22"), ("R-22", "R-410A")]:
+        record = run_later_job(job, refrigerant, [("A1 12700 21600", 14_800)])
+        assert record.endswith(f" 0 g\n\nFLAGGED: A1 already holds {other}.\n"), record
+
+
 def a_record_that_cannot_be_written_goes_to_the_terminal():
     with open("/dev/full", "w") as full:
         job = start_filling(stdout=full)
@@ -235,3 +278,5 @@ a_record_that_cannot_be_written_goes_to_the_terminal()
 a_correction_closes_the_inlet_and_ends_the_job()
 a_correction_counts_until_the_valve_reports_closed()
 other_scans_do_not_stop_a_fill()
+flags_are_remembered()
+a_cylinder_that_is_flagged_while_it_fills_is_never_filled_again()

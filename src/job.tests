@@ -271,6 +271,54 @@ test "over any run of jobs, nothing is overfilled, mixed or lost" (visits: List<
   expect_closed_before_each_opening()
 }
 
+// A job for one cylinder. Its label may name its contents at the prompt, or in a second scan.
+data Errand {
+  contents: Contents,
+  is_first_cylinder: Bool,
+  is_part_full: Bool,
+  label_says: Named?,
+  says_it_late: Bool,
+}
+
+table Named | spelling: Str | number: Str {
+  r22       | "r22"         | "R-22"
+  r32       | "R-32"        | "R-32"
+  unknown   | "R-448A"      | "R-448A"
+}
+
+test "a cylinder is filled only if all that any job has learned of it agrees" (
+  errands: List<Errand>,
+) {
+  set_time_limit(120s)
+  var learned = Map<Text, Set<Text>>()
+  for errand in errands.first_items(6) {
+    (id, gross) = (
+      if errand.is_first_cylinder { "C1" } else { "C2" },
+      if errand.is_part_full { 6000 } else { 5000 },
+    )
+    label = "{id} 5000 10000 {errand.label_says?.spelling else ""}"
+    Pump.unit_grams = 100
+    Pump.swaps = [Swap { scan: if errand.says_it_late { "{id} 5000 10000" } else { label }, gross }]
+    Pump.heard_at = if errand.says_it_late { [(gross + 10, :scan(label))] } else { [] }
+    (job, _) = run_job(errand.contents.refrigerant)
+
+    own = job.refrigerant.number
+    said = errand.label_says?.number
+    edit held = learned.get_or_insert(id, Set())
+    if not errand.says_it_late and said is some(name) and name != own { held.add(name) }
+    is_mixed = held.any(name => name != own)
+    is_known = not held.is_empty() or (said is not none and not errand.says_it_late)
+    is_filled = not is_mixed and (is_known or not errand.is_part_full)
+    expect job.fills.is_empty() != is_filled
+    if is_filled {
+      held.add(own)
+      if said is some(name) { held.add(name) }
+    }
+
+    expect job.text(Clock.now(), :done).contains("FLAGGED: {id}") == held.any(name => name != own)
+  }
+}
+
 test "whatever fails, no inlet opens early, is left open without an alarm, or goes unrecorded" {
   register.prepare("shop")
   Pump.unit_grams = 1000

@@ -15,19 +15,16 @@
    it holds. The job total adds up only what this job put in. The record shows both.
 5. **Can an emptied cylinder take another refrigerant?** SPEC.md says "never", so nothing releases
    one.
-6. **Should a flag outlast its job?** It doesn't. If the register has a cylinder down for R-410A and
-   its label says R-22, it's flagged, but a later job tops it up if it's scanned without the name.
-   Saving flags would stop that, but then a mistyped label would need a way to be cleared.
-7. **Should a weight that stops rising close the inlet?** It doesn't, since that's also how a nearly
+6. **Should a weight that stops rising close the inlet?** It doesn't, since that's also how a nearly
    empty unit looks. So a frozen scale, or a cylinder that's propped up without a fall of over
    200 g, is overfilled unnoticed. A time limit would need the shop's slowest real flow.
-8. **Is a dip a knock too, and do readings after `CLOSE` count as reached?** The logger takes both
+7. **Is a dip a knock too, and do readings after `CLOSE` count as reached?** The logger takes both
    as yes. So if an unsteady fall closes the inlet and the steady final weight is back within 200 g,
    the job goes on, though a propped cylinder could look like that if enough flowed while the valve
    closed. And three high readings while the scale settles stop the job, like any longer knock.
-9. **Should a valve that reports closed but leaks raise the alarm?** It doesn't. If the scale won't
+8. **Should a valve that reports closed but leaks raise the alarm?** It doesn't. If the scale won't
    settle the job ends after 10 s, with OVER LIMIT if that has been passed by then.
-10. **Should the shop have one register?** Each user and computer has its own, and sudo may change
+9. **Should the shop have one register?** Each user and computer has its own, and sudo may change
     the user. A relative `XDG_DATA_HOME` gives each working folder its own. Rule 4 only holds among
     the jobs that share one.
 
@@ -40,6 +37,8 @@
 5. The inlet is never left open unwatched. However a fill ends, the logger tells the valve to close,
    and raises the alarm if it doesn't.
 6. The inlet is never kept open after a label that contradicts the one being filled.
+7. A cylinder that has been flagged as holding one refrigerant is never filled with another, in any
+   job.
 
 ## Other rules
 - A job starts by closing the inlet, in case an earlier run left it open.
@@ -56,15 +55,19 @@
   scanned again. Without a final one the job ends, and the last good reading, steady or not, is
   marked UNCONFIRMED. So is the weight of a cylinder whose inlet never reported closed.
 - A cylinder is refused, and the job goes on, if it:
-  - holds another refrigerant, by its label or the register. It's flagged for the rest of the job.
-  - is over 200 g above its tare, and neither its label nor the register says what it holds.
+  - holds another refrigerant, by its label or the register. If each names a different one, it's
+    flagged for both.
+  - is over 200 g above its tare, and neither its label nor the register says what it holds. A flag
+    for the job's own refrigerant says so.
   - is over 200 g below its tare.
   - is within 200 g of the last cylinder's final weight, since that one may still be on the scale.
   - is already within the margin of its limit.
   - has been filled in this job.
 - A cylinder that starts below its tare has its limit counted from that lower weight.
 - A cylinder is assigned its refrigerant once it's accepted, even if nothing then flows.
-- If the register is damaged or can't be saved, nothing is filled.
+- If the register is damaged or can't be saved, nothing is filled. What a label names is still
+  flagged in the record.
+- The register is last read just before a fill, so another job's flag doesn't stop one under way.
 - If a different label is scanned before the inlet opens, nothing is filled, and the logger asks
   again. The first cylinder stays assigned.
 - The inlet counts as open until the valve reports closed, so a contradicting label that's scanned

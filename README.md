@@ -47,8 +47,13 @@ three in a row, have been at or above it, and a fall of over 200 g from there lo
 that has come to rest on something. Its weight is then marked UNCONFIRMED, and may be the knock's.
 
 The inlet is told to close 5% below the limit. For a fast pump or a slow valve, raise that with
-`--margin PERCENT`. Each cylinder's refrigerant is remembered in recovery-logger/cylinders.json,
-under `$XDG_DATA_HOME` or ~/.local/share.
+`--margin PERCENT`.
+
+Each cylinder's refrigerant and flags are remembered in the register, which is
+recovery-logger/cylinders.json under `$XDG_DATA_HOME` or ~/.local/share. A job refuses and flags a
+cylinder that has been assigned, or flagged as holding, anything but the job's own refrigerant.
+**Nothing clears a flag,** even one from a mistyped label, and emptying a cylinder doesn't release
+it. If a flag can't be saved, it's still in the record, and the job stops.
 
 It exits with 0 after `done`, 1 if the job was stopped early, 2 if it couldn't start, and 3 if the
 record couldn't be written, in which case that goes to standard error.
@@ -98,10 +103,13 @@ current.
 - However the job ends, that record is the one that's handed over for printing.
 
 **One refrigerant for each cylinder**
-- A cylinder is filled only after it has been saved in the register with the job's refrigerant. No
-  save changes or drops an assignment that was read, and only a missing file counts as empty.
-- A cylinder isn't filled if its label names another refrigerant, if it has been flagged, or if it
-  holds over 200 g that neither its label nor the register accounts for.
+- A cylinder is filled only after it has been saved in the register with the job's refrigerant, and
+  only if the register then had no flag on it for another. No save changes or drops an assignment or
+  a flag that was read, and only a missing file counts as empty.
+- Each flag in the record is sent to the register. Unless it's saved, nothing more is filled and the
+  job doesn't exit with 0.
+- A cylinder isn't filled if its label names another refrigerant, if this job has flagged it, or if
+  it holds over 200 g that neither its label nor the register accounts for.
 
 ## What's only tested
 - The density factors. A test keeps all seventeen from changing by accident, but **nothing shows

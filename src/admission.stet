@@ -2,6 +2,7 @@
 import ./cylinders { Cylinder, Grams, Label, Margin, tolerance }
 import ./record { Record, grams }
 import ./refrigerants { Refrigerant }
+import ./register { Entry }
 
 pub type Refusal =
   | holds_other(refrigerant: Text)
@@ -25,26 +26,35 @@ pub fn Refusal.explanation(self) -> Text {
   }
 }
 
+// Whether the cylinder has never been assigned, or flagged as holding, anything else.
+pub spec fn is_only_for(entry: Entry, refrigerant: Refrigerant) -> Bool {
+  (entry.assigned is none or entry.assigned == refrigerant)
+    and every name in entry.flags { refrigerants.parse(name) == refrigerant }
+}
+
 // What's wrong with a cylinder, going by its label and by what the register says that it holds.
-pub fn label_refusal(job: Record, label: Label, registered: Refrigerant?) -> Refusal? {
+pub fn label_refusal(job: Record, label: Label, registered: Entry) -> Refusal? {
   // A cylinder that's known, or said, to hold anything else is flagged.
-  claim if registered is some(held) and held != job.refrigerant { result is some(:holds_other(_)) }
+  claim if not is_only_for(registered, job.refrigerant) { result is some(:holds_other(_)) }
   claim if label.contents is some(name) and refrigerants.parse(name) != job.refrigerant {
     result is some(:holds_other(_))
   }
 
   // Nothing but that, an earlier flag or an earlier fill gets it refused.
   claim (result is none)
-    == ((registered is none or registered == job.refrigerant)
+    == (is_only_for(registered, job.refrigerant)
       and (if label.contents is some(name) { refrigerants.parse(name) == job.refrigerant })
-      and not job.flagged.has(label.id)
+      and (every flag in job.flagged { flag.id != label.id })
       and every fill in job.fills { fill.cylinder.label.id != label.id })
 
-  if registered is some(held) and held != job.refrigerant { return :holds_other(held.number) }
+  if registered.other_contents(job.refrigerant) is some(name) { return :holds_other(name) }
   if label.other_contents(job.refrigerant) is some(name) { return :holds_other(name) }
 
-  // Scanning it again without the name doesn't clear a flag.
-  if job.flagged.get(label.id) is some(name) { return :holds_other(name) }
+  // This job's own flags stand even if the register has been removed since.
+  if job.flagged.first_where(flag => flag.id == label.id) is some(flag) {
+    return :holds_other(flag.holds)
+  }
+
   if job.fills.any(fill => fill.cylinder.label.id == label.id) { :already_filled } else { none }
 }
 

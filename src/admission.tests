@@ -15,7 +15,7 @@ fn job_after_c0(end: Grams) -> Record {
 }
 
 fn judge_label(contents: Text?, registered: Refrigerant?) -> Refusal? {
-  label_refusal(new_job(), label("C1", contents), registered)
+  label_refusal(new_job(), label("C1", contents), Entry { assigned: registered })
 }
 
 test judge_label {
@@ -30,11 +30,12 @@ test judge_label {
 test "a flag lasts for the job" {
   var job = new_job()
   job.flag("C1", "R-22")
-  expect label_refusal(job, label("C1", "R-410A"), none) == :holds_other("R-22")
+  expect label_refusal(job, label("C1", "R-410A"), Entry {}) == :holds_other("R-22")
 }
 
 test "a cylinder is filled once in a job" {
-  expect label_refusal(job_after_c0(9000), label("C0"), :r410a) == :already_filled
+  expect label_refusal(job_after_c0(9000), label("C0"), Entry { assigned: :r410a })
+    == :already_filled
 }
 
 // The cylinder before this one ended at 9,000 g.

@@ -139,7 +139,9 @@ pub fn fill(devices: Devices, cylinder: Cylinder, margin: Margin) -> (Fill, Endi
   claim before Scale.weigh(_) { Pump.close_inlet called or has_one_label(cylinder) }
   claim before Pump.status(_) { has_one_label(cylinder) }
   claim before Technician.listen(_) { Pump.close_inlet called or has_one_label(cylinder) }
-  claim if result.1 is none or result.1 == :done { has_one_label(cylinder) }
+  claim if result.1 is none or result.1 == :done {
+    has_one_label(cylinder) and result.0.corrections.is_empty()
+  }
 
   // It makes no print that a paused terminal could stop the whole program in.
   claim never uses Technician.say

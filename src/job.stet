@@ -12,6 +12,10 @@ import ./technician { Technician }
 // `register` is the folder that the cylinder register is kept in.
 pub data Setup { devices: Devices, register: Path, margin: Margin }
 
+spec fn saves_each_flag(setup: Setup) -> Bool {
+  after Record.flag(_, id, holds) returned _ { register.flag(setup.register, id, holds) called }
+}
+
 pub fn run(setup: Setup, edit job: Record) -> Ending {
   // An inlet opens only once the valve has reported closed, and has done so since it last opened.
   claim before Pump.open_inlet(_) { last Pump.close_inlet returned :valve(:closed) }
@@ -40,14 +44,21 @@ pub fn run(setup: Setup, edit job: Record) -> Ending {
     cylinder.start - cylinder.label.tare < cylinder.allowed()
   }
 
-  // A cylinder is filled only once the register has it down for the job's refrigerant.
+  // A cylinder is filled only once the register has it down for the job's refrigerant, and has
+  // no flag on it for another.
   claim before filling.fill(_, cylinder, _) {
-    last register.assign(folder, id, _) returned assigned
+    last register.assign(folder, id, _) returned entry
       and identical(folder, setup.register)
       and id == cylinder.label.id
-      and assigned == (old job).refrigerant
-      and assigned == cylinder.refrigerant
+      and entry.assigned == (old job).refrigerant
+      and entry.assigned == cylinder.refrigerant
+      and admission.is_only_for(entry, cylinder.refrigerant)
   }
+
+  // Each flag goes to the register. If one can't be saved, the job doesn't go on or end normally.
+  claim saves_each_flag(setup)
+  claim before filling.fill(_, _, _) { register.flag never failed _ }
+  claim if result is :done { register.flag never failed _ }
 
   // What's filled is the cylinder that was last scanned at a prompt, from its last steady weight.
   claim before filling.fill(_, cylinder, _) {
@@ -98,7 +109,9 @@ pub fn run(setup: Setup, edit job: Record) -> Ending {
   claim before filling.fill(_, cylinder, _) {
     cylinder.start - cylinder.label.tare <= 200
       or cylinder.label.contents is not none
-      or (last register.look_up(_, id) returned some(_) and id == cylinder.label.id)
+      or (last register.look_up(_, id) returned entry
+        and id == cylinder.label.id
+        and (entry.assigned is not none or entry.flags.size > 0))
   }
 
   // The job goes on only if every cylinder so far was weighed with its inlet closed, and was within
@@ -125,6 +138,7 @@ pub fn run(setup: Setup, edit job: Record) -> Ending {
 
   loop {
     invariant last Pump.close_inlet returned :valve(:closed)
+    invariant saves_each_flag(setup)
 
     // The record has each fill and each flag so far.
     invariant job.fills.size == (old job).fills.size + filling.fill.calls.size
@@ -133,7 +147,10 @@ pub fn run(setup: Setup, edit job: Record) -> Ending {
       call.result is some((fill, _)) and job.fills[(old job).fills.size + at] == fill
     }
 
-    invariant every Record.flag(_, id, _) returned _ { job.flagged.has(id) }
+    invariant every Record.flag(_, id, _) returned _ {
+      any kept in job.flagged { kept.id == id }
+    }
+
     invariant every filling.fill(_, earlier, _) returned _ {
       any fill in job.fills { fill.cylinder.label.id == earlier.label.id }
     }
@@ -153,9 +170,13 @@ pub fn run(setup: Setup, edit job: Record) -> Ending {
       continue
     }
 
+    // What the label names is flagged whatever the register says, and even if that can't be read.
+    if not flag_contents(setup, edit job, label) { return :no_register }
     cylinder = admit(setup, job, label) catch e {
       match e {
-        Refusal(refusal) => refuse(edit job, label.id, refusal)
+        Refusal(refusal) => if not refuse(setup, edit job, label.id, refusal) {
+          return :no_register
+        }
         register.Unusable(problem) => {
           Technician.say("The cylinder register can't be used: {problem.reason}")
           return :no_register
@@ -178,8 +199,10 @@ pub fn run(setup: Setup, edit job: Record) -> Ending {
     (fill, stop) = filling.fill(setup.devices, cylinder, setup.margin)
     Technician.say(record.summary(fill))
     job.add(fill)
-    for correction in fill.corrections { flag_contents(edit job, correction) }
-    if stop is some(ending) { return ending }
+    if stop is some(ending) {
+      flag_corrections(setup, edit job, fill.corrections)
+      return ending
+    }
 
     // A label that wasn't asked for is dropped, since nothing says that it's on the scale.
     if catch_up() is :end(ending) { return ending }
@@ -193,25 +216,53 @@ fn admit(setup: Setup, job: Record, label: cylinders.Label) -> Cylinder {
 
   start = scale.read_steady(setup.devices.scale) else fail Refusal.no_weight
   cylinder = Cylinder { label, refrigerant: job.refrigerant, start }
-  if admission.weight_refusal(job, cylinder, registered is not none, setup.margin)
+  if admission.weight_refusal(job, cylinder, not registered.is_blank(), setup.margin)
       is some(refusal) {
     fail refusal
   }
 
-  // Another job may have taken the cylinder since it was looked up.
-  assigned = register.assign(setup.register, label.id, job.refrigerant)
-  if assigned != job.refrigerant { fail Refusal.holds_other(assigned.number) }
+  // Another job may have taken or flagged the cylinder since it was looked up.
+  entry = register.assign(setup.register, label.id, job.refrigerant)
+  if entry.other_contents(job.refrigerant) is some(name) { fail Refusal.holds_other(name) }
   cylinder
 }
 
-fn refuse(edit job: Record, id: cylinders.CylinderId, refusal: Refusal) {
-  if refusal is :holds_other(name) { job.flag(id, name) }
+// Returns false if there's a flag that couldn't be saved.
+fn refuse(setup: Setup, edit job: Record, id: cylinders.CylinderId, refusal: Refusal) -> Bool {
+  if refusal is :holds_other(name) and not flag(setup, edit job, id, name) { return false }
   Technician.say("{id} can't be filled: {refusal.explanation()}.")
+  true
 }
 
-// Flags a label's cylinder if the label names another refrigerant.
-fn flag_contents(edit job: Record, label: cylinders.Label) {
-  if label.other_contents(job.refrigerant) is some(name) { job.flag(label.id, name) }
+// A correction has already ended the job, whether or not its flag is saved.
+fn flag_corrections(setup: Setup, edit job: Record, corrections: [cylinders.Label]) {
+  claim job.fills == (old job).fills
+  claim if corrections.is_empty() { register.flag never called }
+  claim saves_each_flag(setup)
+
+  for label in corrections {
+    invariant saves_each_flag(setup)
+
+    _ = flag_contents(setup, edit job, label)
+  }
+}
+
+// Flags a label's cylinder if the label names another refrigerant. Returns false if that flag
+// couldn't be saved.
+fn flag_contents(setup: Setup, edit job: Record, label: cylinders.Label) -> Bool {
+  name = label.other_contents(job.refrigerant) else return true
+  flag(setup, edit job, label.id, name)
+}
+
+// Returns whether the flag was saved. It's in the record either way.
+fn flag(setup: Setup, edit job: Record, id: cylinders.CylinderId, holds: Str) -> Bool {
+  job.flag(id, holds)
+  register.flag(setup.register, id, holds) catch e {
+    Technician.say("{id} holds {holds}, but that flag couldn't be saved for later jobs: {e.reason}")
+    return false
+  }
+
+  true
 }
 
 fn announcement(cylinder: Cylinder, margin: Margin) -> Text {

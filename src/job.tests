@@ -3,6 +3,7 @@ import sim
 import system { FakeDisk }
 import tasks
 import ./alarm { Alarm }
+import ./record { Flag }
 import ./refrigerants { Refrigerant }
 import ./rig { Rig, Swap, Unhurried }
 import ./scale { Scale }
@@ -107,8 +108,8 @@ test "a cylinder that an earlier job gave another refrigerant is flagged, even w
   _ = run_job(:r22)
   Pump.swaps = [empty("c1"), empty("C2")]
   (job, _) = run_job(:r410a)
-  expect job.flagged.get("C1") == "R-22" and filled_ids(job) == ["C2"]
-  expect register.look_up("shop", "C1") == :r22
+  expect job.flagged == [Flag { id: "C1", holds: "R-22" }] and filled_ids(job) == ["C2"]
+  expect register.look_up("shop", "C1").assigned == :r22
 }
 
 // Runs a job on a rig of its own, which has one empty cylinder.
@@ -127,12 +128,12 @@ test "of jobs that scan one cylinder at once, one fills it and the others flag i
   register.prepare("shop")
   wanted: [Refrigerant] = [:r22, :r32, :r410a]
   jobs = simulate(only: [], () => tasks.map(wanted, refrigerant => run_beside_others(refrigerant)))
-  assigned = register.look_up("shop", "C1") else panic("one job gets the cylinder")
+  assigned = register.look_up("shop", "C1").assigned else panic("one job gets the cylinder")
   for job in jobs {
     if job.refrigerant == assigned {
       expect filled_ids(job) == ["C1"] and job.flagged.is_empty()
     } else {
-      expect job.fills.is_empty() and job.flagged.get("C1") == assigned.number
+      expect job.fills.is_empty() and job.flagged == [Flag { id: "C1", holds: assigned.number }]
     }
   }
 }
@@ -148,7 +149,7 @@ test "a refused cylinder isn't filled or assigned, and the job goes on" {
   Pump.swaps = [refused, empty("C2")]
   expect filled_ids(run_job().0) == ["C2"]
   expect Pump.said[1].contains(reason)
-  expect register.look_up("shop", "C1") is none
+  expect register.look_up("shop", "C1").assigned is none
 }
 
 test "the full cylinder is refused if it's still on the scale when the next label is scanned" {
@@ -165,7 +166,7 @@ test "the full cylinder is refused if it's still on the scale when the next labe
 test "a flagged cylinder isn't filled when it's scanned again without its contents" {
   Pump.swaps = [Swap { scan: "C1 5000 10000 R-22", gross: 5000 }, empty("C1"), empty("C2")]
   (job, _) = run_job()
-  expect filled_ids(job) == ["C2"] and job.flagged.get("C1") == "R-22"
+  expect filled_ids(job) == ["C2"] and job.flagged == [Flag { id: "C1", holds: "R-22" }]
 }
 
 test "a cylinder with no steady first weight can be scanned again" {
@@ -227,6 +228,68 @@ test "the inlet stays closed if the assignment can't be saved" {
   Pump.swaps = [empty("C1")]
   expect run_job().1 == :no_register
   expect Pump.open_inlet never called
+}
+
+test "a flag that can't be saved is still in the record, and ends the job" {
+  register.prepare("shop")
+  _ = register.assign("shop", "C1", :r22)
+  Fs.free_bytes = 0
+  Pump.swaps = [Swap { scan: each("C1 5000 10000", "C1 5000 10000 R-22"), gross: 5000 }]
+  (job, ending) = run_job()
+  expect ending == :no_register and job.flagged == [Flag { id: "C1", holds: "R-22" }]
+  expect Pump.said[1].starts_with("C1 holds R-22, but that flag couldn't be saved")
+}
+
+// Damages the register as soon as this line is heard.
+data Saboteur { cue: Text }
+
+Saboteur is Technician {
+  forward say
+
+  fn listen(self, wait: Duration) -> Technician.listen {
+    heard = Technician.listen(wait)
+    if heard == :scan(@cue) {
+      io.save("shop/cylinders.json", "nonsense") catch _ { panic("no room") }
+    }
+
+    heard
+  }
+}
+
+test "a label's flag is in the record even if the register can no longer be read" {
+  cue = "C1 5000 10000 R-22"
+  is_correction = each(false, true)
+  Pump.swaps = [if is_correction { empty("C1") } else { Swap { scan: cue, gross: 5000 } }]
+  Pump.heard_at = [(6000, :scan(cue))]
+  (job, ending) = with Technician = (Saboteur { cue }) { run_job() }
+  expect ending == if is_correction { :corrected } else { :no_register }
+  expect job.flagged == [Flag { id: "C1", holds: "R-22" }]
+  expect Pump.said.any(line => line.contains("that flag couldn't be saved"))
+}
+
+test "a label's refrigerant is flagged as well as the one that the register has" {
+  register.prepare("shop")
+  _ = register.assign("shop", "C1", :r22)
+  Pump.swaps = [Swap { scan: "C1 5000 10000 R-32", gross: 5000 }]
+  expect run_job(:r410a).0.flagged.map(kept => copy kept.holds) == ["R-32", "R-22"]
+  Pump.swaps = [empty("C1")]
+  expect run_job(:r22).0.flagged == [Flag { id: "C1", holds: "R-32" }]
+}
+
+test "a cylinder that another job flags while it's first weighed isn't filled or assigned" {
+  for _ in 0..10 { Scale.weigh.answer_next(:no_weight) }
+  Pump.swaps = [empty("C1")]
+  ((job, _), _) = tasks.all(
+    () => run_job(),
+    () => {
+      _ = tasks.sleep(500ms)
+      register.flag("shop", "C1", "R-22")
+    },
+  )
+
+  expect Scale.weigh called and Pump.open_inlet never called
+  expect job.flagged == [Flag { id: "C1", holds: "R-22" }]
+  expect register.look_up("shop", "C1").assigned is none
 }
 
 // A cylinder that's brought to a job. There are few ids, so that they often come back.

@@ -16,11 +16,11 @@ import ./scale { Scale, SerialScale }
 import ./serial_line { Baud, Line }
 import ./technician { Interruptible, Keyboard, Technician }
 
-// The claims on job.run and register.assign cover the whole program, as there's no way around them.
+// The claims on job.run and the register cover the whole program, as there's no way around them.
 claim never uses Pump.open_inlet except [job.run]
 claim never uses filling.fill except [job.run]
 claim never uses Line.ask except [Pump, Scale]
-claim never uses register.save except [register.assign]
+claim never uses register.save except [register.assign, register.flag]
 
 claim never uses files except [
   files.read,

@@ -5,12 +5,15 @@ import ./cylinders { CylinderId, Label }
 import ./filling { Ending, Fill }
 import ./refrigerants { Refrigerant }
 
+// A cylinder, and another refrigerant that it holds.
+pub data Flag { id: CylinderId, holds: Text }
+
 pub type Record {
   pub readonly unit: Text,
   pub readonly refrigerant: Refrigerant,
   started: Moment,
   pub readonly fills: List<Fill> = [],
-  pub readonly flagged: Map<CylinderId, Text> = Map(),  // The other refrigerant that each holds.
+  pub readonly flagged: List<Flag> = [],
 }
 
 pub fn Record.new(unit: Str, refrigerant: Refrigerant, started: Moment) -> Record {
@@ -19,7 +22,9 @@ pub fn Record.new(unit: Str, refrigerant: Refrigerant, started: Moment) -> Recor
 
 pub fn Record.add(edit self, take fill: Fill) { @fills.push(fill) }
 
-pub fn Record.flag(edit self, id: CylinderId, holds: Str) { @flagged[id] = holds }
+pub fn Record.flag(edit self, id: CylinderId, holds: Str) {
+  @flagged.push_unique(Flag { id, holds })
+}
 
 // The net weight that this job put in. A drifting scale can make it slightly negative.
 fn recovered(fill: Fill) -> Int { fill.end - fill.cylinder.start }
@@ -61,7 +66,7 @@ fn Record.remarks(self) -> Text {
     }
   }
 
-  for id, holds in @flagged { text.add("FLAGGED: {id} already holds {holds}.\n") }
+  for flag in @flagged { text.add("FLAGGED: {flag.id} already holds {flag.holds}.\n") }
   text
 }
 

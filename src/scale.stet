@@ -58,6 +58,10 @@ spec fn is_latest(reading: Reading?) -> Bool {
 
 // Returns none if there's no steady weight within the settling time.
 pub fn read_steady(device: Path) -> Grams? {
+  claim if result is some(gross) {
+    last Scale.weigh returned :weight(reading) and reading.is_steady and reading.gross == gross
+  }
+
   deadline = Clock.monotonic() + settling_time
   while Clock.monotonic() < deadline {
     if read(device) is some(reading) and reading.is_steady { return reading.gross }

@@ -244,3 +244,39 @@ test "a fall is measured from the highest weight reached" (drawn: List<Drawn>, l
     expect ending is none and filled.is_confirmed and filled.end == readings[final].gross
   }
 }
+
+// Some readings in a row, each this far above the cutoff.
+data Plateau { count: Count, rise: Rise }
+type Count = Int where 1 <= it <= 12
+
+table Rise | grams: Int {
+  nothing  | 0
+  gram     | 1
+  allowed  | 200
+  over     | 201
+  well     | 402
+}
+
+test "the alarm comes once, with the first reading that shows a leak" (plateaus: List<Plateau>) {
+  var settling = List<Reading>()
+  for plateau in plateaus.first_items(4) {
+    settling.grow_by(plateau.count, unsteady(12_980 + plateau.rise.grams))
+  }
+
+  script([unsteady(12_980)] + settling + [steady(13_382)])
+  (filled, ending) = fill_one()
+  expect filled.is_confirmed and filled.end == 13_382
+
+  // The scale is read every 200 ms from when the valve reports closed, so 3 s is 15 readings.
+  var at = 15
+  while at < settling.size and settling[at].gross <= settling[0].gross + 200 { at += 1 }
+  if at >= settling.size {
+    expect ending is none and Alarm.show never called
+    return
+  }
+
+  expect Alarm.show.calls.size == 1 and Pump.said[0].contains("still gaining weight")
+  alarm = Alarm.show.calls[0]
+  expect Scale.weigh.calls.count(call => call.start_index < alarm.start_index) == 1 + at + 1
+  expect ending is some(reason) and reason.explanation.contains("GAINING WEIGHT")
+}

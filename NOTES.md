@@ -22,9 +22,7 @@
    as yes. So if an unsteady fall closes the inlet and the steady final weight is back within 200 g,
    the job goes on, though a propped cylinder could look like that if enough flowed while the valve
    closed. And three high readings while the scale settles stop the job, like any longer knock.
-8. **Should a valve that reports closed but leaks raise the alarm?** It doesn't. If the scale won't
-   settle the job ends after 10 s, with OVER LIMIT if that has been passed by then.
-9. **Should the shop have one register?** Each user and computer has its own, and sudo may change
+8. **Should the shop have one register?** Each user and computer has its own, and sudo may change
     the user. A relative `XDG_DATA_HOME` gives each working folder its own. Rule 4 only holds among
     the jobs that share one.
 
@@ -44,6 +42,8 @@
 - A job starts by closing the inlet, in case an earlier run left it open.
 - A job doesn't start if another is using its scale or its controller.
 - The alarm is raised if the valve hasn't reported closed after 3 s. After 30 s the job ends.
+- A leak is only looked for while the final weight is taken, so until the first steady reading or
+  for 10 s. A slower one raises no alarm. A leak that passes the limit is reported as both.
 - Until the valve is seen to move after `OPEN`, one `VALVE CLOSED` is passed over for each request
   of this job that went unanswered, since it could be that request's late answer.
 - A fill is stopped, and the job with it, if the scale or the controller misses two requests in a
@@ -75,8 +75,8 @@
   refrigerant, its own cylinder is flagged, which may not be the one that was filling.
 - Any other scan during a fill is ignored, and so is a label between the valve's reporting closed
   and the next prompt.
-- Only the alarm is printed during a fill, since a paused terminal would hold up the logger. The
-  valve is still told to close while the alarm waits to be shown.
+- Only alarms are printed during a fill, since a paused terminal would hold up the logger. While one
+  waits to be shown, a stuck valve is still told to close, and a leak is still weighed.
 - The end of the input counts as `done`. Ctrl-C, Ctrl-Z, Ctrl-\, SIGTERM and a hangup stop the job:
   the inlet is closed, the cylinder is weighed, and the record is printed.
 - The record is only printed, and not kept. Its times are in UTC.

@@ -46,6 +46,11 @@ at the cutoff, or over 200 g low, but then the cylinder is weighed and the job g
 three in a row, have been at or above it, and a fall of over 200 g from there looks like a cylinder
 that has come to rest on something. Its weight is then marked UNCONFIRMED, and may be the knock's.
 
+If the valve doesn't report closed, or does but the cylinder goes on gaining weight, the logger
+prints an `ALARM`. Stop the pump and shut the cylinder's valve. The second takes an unsteady reading,
+3 s or more after the report, that's over 200 g above the first one after it. It stops the job even
+if the scale then settles.
+
 The inlet is told to close 5% below the limit. For a fast pump or a slow valve, raise that with
 `--margin PERCENT`.
 
@@ -92,7 +97,9 @@ current.
 - An inlet opens, and a label is waited for, only after the valve has reported closed, and has done
   so since it last opened. Only a `VALVE CLOSED` that follows `CLOSE` counts.
 - However a fill ends, the valve is told to close, and the alarm is raised if it doesn't report
-  closed. A fill can't panic, and prints nothing but that alarm.
+  closed. A fill can't panic, and prints nothing but alarms.
+- The alarm for a leak is raised at most once in a fill, and then the job ends with that reason.
+  Noticing the leak is only tested.
 
 **The record**
 - Every cylinder whose inlet was told to open is in the record once, in order, and no other is. Its
@@ -125,7 +132,7 @@ current.
 - The time limits, and that the controller is asked something every two seconds.
 - That the register reads back what was saved, and survives crashes, power cuts and jobs that run at
   once. It only knows the jobs that used its folder, so another user or computer has its own.
-- That the alarm is shown, and that a paused terminal doesn't stop the logger from repeating
+- That an alarm is shown, and that a paused terminal doesn't stop the logger from repeating
   `CLOSE`. If it can't get a second handle on standard error, a paused terminal does stop it.
 - Signals, failing devices and lost messages, on a simulated rig, and that a second job can't use
   the same devices.

@@ -1,4 +1,4 @@
-// Warns the technician that the inlet may be open.
+// Warns the technician that the inlet may be open, or leaking.
 import exec
 import io
 import net

@@ -8,6 +8,9 @@ import ./scale { Scale }
 import ./serial_line
 import ./technician { Technician }
 
+// The hose may still be draining for this long after the valve has reported closed.
+const draining_time = 3s
+
 // The serial devices.
 pub data Devices { scale: Path, pump: Path }
 
@@ -23,6 +26,8 @@ pub table Ending  | explanation: Str {
   corrected       | "a different label was scanned during a fill"
   no_register     | "the cylinder register couldn't be used"
   inlet_stuck     | "THE INLET DID NOT REPORT CLOSED, and may still be open"
+  leaked          | "THE CYLINDER KEPT GAINING WEIGHT after the inlet reported closed"
+  leaked_over     | "A CYLINDER IS OVER ITS LIMIT, and KEPT GAINING WEIGHT. Transfer the excess"
   overfilled      | "A CYLINDER IS OVER ITS LIMIT. Transfer the excess, and use a larger --margin"
 }
 
@@ -72,6 +77,10 @@ spec fn has_not_fallen(start: Int) -> Bool {
   scale.read never called or (start <= latest + 200 and has_stayed_within(latest + 200))
 }
 
+spec fn was_weighed(gross: Int) -> Bool {
+  any Scale.weigh(_) returned :weight(reading) { reading.gross == gross }
+}
+
 // Whether this is no less than the last weight that the scale gave.
 spec fn covers_last_weight(gross: Int) -> Bool {
   after Scale.weigh(_) returned :weight(seen) {
@@ -97,8 +106,7 @@ pub fn fill(devices: Devices, cylinder: Cylinder, margin: Margin) -> (Fill, Endi
   claim result.0.cylinder == cylinder
 
   // Its final weight came from the scale. A confirmed one is the last, and was steady.
-  claim result.0.end == cylinder.start
-    or any Scale.weigh(_) returned :weight(reading) { reading.gross == result.0.end }
+  claim result.0.end == cylinder.start or was_weighed(result.0.end)
   claim if result.0.is_confirmed {
     last Scale.weigh returned :weight(reading)
       and reading.is_steady
@@ -173,7 +181,13 @@ pub fn fill(devices: Devices, cylinder: Cylinder, margin: Margin) -> (Fill, Endi
 
   // An open inlet is reported ahead of anything else, and then an overfill.
   claim (result.1 == :inlet_stuck) == last pump.close_and_wait returned false
-  claim if result.1 != :inlet_stuck { (result.1 == :overfilled) == is_over_limit(result.0) }
+  claim if result.1 != :inlet_stuck {
+    (result.1 is some(:overfilled | :leaked_over)) == is_over_limit(result.0)
+  }
+
+  // The alarm for a leak is raised at most once, and then the job ends and says why.
+  claim raise_leak_alarm.calls.size <= 1
+  claim (result.1 is some(:leaked | :leaked_over)) == raise_leak_alarm called
 
   // The answer doesn't matter. Even without one the valve may have opened, so it has to be watched.
   _ = Pump.open_inlet(devices.pump)
@@ -181,13 +195,14 @@ pub fn fill(devices: Devices, cylinder: Cylinder, margin: Margin) -> (Fill, Endi
   stop = watch(devices, cylinder, cylinder.cutoff(margin), edit weights, edit corrections)
   is_closed = pump.close_and_wait(devices.pump)
   late_stop = hear_the_rest(cylinder, edit corrections)
-  doubt = weigh_again(devices.scale, edit weights)
+  (doubt, has_leaked) = weigh_again(devices.scale, is_closed, edit weights)
 
   // However steady it is, a scale that has lost weight may still read low, and one that has stalled
   // may be answering an older request.
   is_confirmed = is_closed and doubt is none and stop is not some(:weight_fell | :scale_lost)
   is_overfilled = cylinder.is_overfilled(weights.latest)
-  ending = worst_ending(is_closed, is_overfilled, not corrections.is_empty(), doubt, stop)
+  ending =
+    worst_ending(is_closed, is_overfilled, has_leaked, not corrections.is_empty(), doubt, stop)
   (Fill { cylinder, end: weights.latest, is_confirmed, corrections }, ending else late_stop)
 }
 
@@ -217,16 +232,41 @@ fn note_correction(cylinder: Cylinder, scan: Str, edit corrections: List<Label>)
   if cylinder.is_contradicted_by(label) and not corrections.has(label) { corrections.push(label) }
 }
 
-// Takes the final weight. Returns the reason to doubt it, if there is one.
-fn weigh_again(device: Path, edit weights: Weights) -> Ending? {
+// Takes the final weight. Returns the reason to doubt it, if there is one, and whether the closed
+// valve has leaked.
+fn weigh_again(device: Path, is_closed: Bool, edit weights: Weights) -> (Ending?, Bool) {
+  started = Clock.monotonic()
+  deadline = started + scale.settling_time
+
+  // A valve that never reported closed has had its own alarm.
+  drained_at = if is_closed { some(started + draining_time) } else { none }
+  doubt = settle(device, deadline, drained_at, edit weights)
+  if doubt != :leaked { return (doubt, false) }
+
+  // The alarm may have to wait for a paused terminal, and the scale is still read meanwhile.
+  (tasks.all(() => settle(device, deadline, none, edit weights), raise_leak_alarm).0, true)
+}
+
+// Reads the scale until it's steady, and returns none if that weight can be believed. From
+// `drained_at` on, a reading that shows a leak ends the wait.
+fn settle(
+  device: Path,
+  deadline: MonotonicTime,
+  drained_at: MonotonicTime?,
+  edit weights: Weights,
+) -> Ending? {
   claim covers_last_weight(weights.latest)
   claim Scale.weigh returned :weight(_) or weights.latest == (old weights).latest
+  claim weights.latest == (old weights).latest or was_weighed(weights.latest)
+  claim result is none
+    or result is some(:unsettled | :weight_fell)
+    or (result == :leaked and drained_at is not none)
 
-  deadline = Clock.monotonic() + scale.settling_time
-  var doubt: Ending = :unsettled
+  var doubt: Ending = :unsettled, first: Grams? = none
   while Clock.monotonic() < deadline {
     invariant covers_last_weight(weights.latest)
     invariant Scale.weigh returned :weight(_) or weights.latest == (old weights).latest
+    invariant weights.latest == (old weights).latest or was_weighed(weights.latest)
     invariant weights.reached >= (old weights).reached
 
     if scale.read(device) is some(reading) {
@@ -235,6 +275,11 @@ fn weigh_again(device: Path, edit weights: Weights) -> Ending? {
       if reading.is_steady {
         return if has_fallen { doubt } else { none }
       }
+
+      baseline = first else reading.gross
+      first = baseline
+      is_drained = drained_at is some(time) and Clock.monotonic() >= time
+      if is_drained and reading.gross > baseline + cylinders.tolerance { return :leaked }
     }
 
     _ = tasks.sleep(scale.poll_interval)
@@ -243,18 +288,27 @@ fn weigh_again(device: Path, edit weights: Weights) -> Ending? {
   doubt
 }
 
+fn raise_leak_alarm() {
+  _ = Alarm.show(
+    "ALARM: the cylinder is still gaining weight. Stop the pump and shut the cylinder's valve."
+  )
+}
+
 table worst_ending(
   is_closed: Bool,
   is_overfilled: Bool,
+  has_leaked: Bool,
   is_corrected: Bool,
   doubt: Ending?,
   stop: Ending?,
 ) -> Ending? {
-  false | _    | _    | _       | _                   => :inlet_stuck
-  _     | true | _    | _       | _                   => :overfilled
-  _     | _    | true | _       | none or some(:done) => :corrected
-  _     | _    | _    | some(_) | none or some(:done) => doubt
-  _     | _    | _    | _       | _                   => stop
+  false | _    | _    | _    | _       | _                   => :inlet_stuck
+  _     | true | true | _    | _       | _                   => :leaked_over
+  _     | true | _    | _    | _       | _                   => :overfilled
+  _     | _    | true | _    | _       | _                   => :leaked
+  _     | _    | _    | true | _       | none or some(:done) => :corrected
+  _     | _    | _    | _    | some(_) | none or some(:done) => doubt
+  _     | _    | _    | _    | _       | _                   => stop
 }
 
 // Returns as soon as the inlet should close. Returns none if it's left to the final weight whether
@@ -268,6 +322,7 @@ fn watch(
 ) -> Ending? {
   claim covers_last_weight(weights.latest)
   claim if corrections.is_empty() { has_one_label(cylinder) }
+  claim weights.latest == (old weights).latest or was_weighed(weights.latest)
   claim has_stayed_within(weights.reached)
   claim (result == :scale_lost) == scale.read returned none
 

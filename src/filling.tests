@@ -119,13 +119,31 @@ test "what flows past a stuck valve is recorded, though the scale never settles"
   Pump.closing_ticks = 1000
   (filled, ending) = fill_one()
   expect ending == :inlet_stuck and not filled.is_confirmed
+  expect Alarm.show.calls.size == 1
   expect filled.end == 16_960 and filled.cylinder.is_overfilled(filled.end)
 }
 
-test "a valve that reports closed but leaks past the limit is reported as an overfill" {
+test "a valve that reports closed but leaks past the limit is reported as both" {
   Pump.close_inlet.answer_next(:valve(:closed))
   (filled, ending) = fill_one()
-  expect ending == :overfilled and not filled.is_confirmed and filled.end == 13_960
+  expect ending == :leaked_over and not filled.is_confirmed and filled.end == 13_960
+  expect Alarm.show.calls.size == 1
+}
+
+// Holds each alarm back for a minute.
+data PausedScreen {}
+
+PausedScreen is Alarm {
+  fn show(self, text: Str) -> Alarm.show {
+    _ = tasks.sleep(1m)
+    Alarm.show(text)
+  }
+}
+
+test "a leak is still weighed while its alarm waits to be shown" {
+  Pump.leaks_at = (6000, 3)
+  (filled, ending) = with Alarm = (PausedScreen {}) { fill_one() }
+  expect ending == :leaked and filled.end == 13_030 + 98 * 3 and Pump.said.size == 1
 }
 
 test "a controller that falls silent for a moment ends the job with the inlet closed" {

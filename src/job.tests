@@ -85,6 +85,8 @@ fn arrange(ending: Ending) {
     :inlet_shut => Pump.valve_trips_at = 21_000
     :corrected => Pump.heard_at = [(21_000, :scan("C2 20000 9000"))]
     :inlet_stuck => Pump.pump_dies_at = 21_000
+    :leaked => Pump.leaks_at = (21_000, 3)
+    :leaked_over => Pump.leaks_at = (21_000, 10)
     :overfilled => Pump.surges_at = 27_000
     :no_register => panic("a fill doesn't use the register")
   }

@@ -30,6 +30,7 @@ pub shared type Rig {
   pub surges_at: Int? = none,       // The flow becomes twenty times as fast.
   pub lifted_at: Int? = none,
   pub propped_at: (Int, Int)? = none,  // Something then bears this many grams of the weight.
+  pub leaks_at: (Int, Int)? = none,    // This many grams a tick then pass the closed valve.
   pub heard_at: List<(Int, Technician.listen)> = [],
 
   ticks_to_close: Int = 0,
@@ -53,6 +54,7 @@ fn Rig.catch_up(edit self) {
       @unit_grams -= flow
     }
 
+    @gross += @leak()
     if @valve is :moving {
       @ticks_to_close -= 1
       if @ticks_to_close <= 0 { @valve = :closed }
@@ -60,6 +62,14 @@ fn Rig.catch_up(edit self) {
   }
 
   @now = now
+}
+
+fn Rig.leak(self) -> Int {
+  if @valve is :closed and @leaks_at is some((gross, grams)) and @gross >= gross {
+    grams
+  } else {
+    0
+  }
 }
 
 fn Rig.has_reached(self, gross: Int?) -> Bool { gross is some(grams) and @gross >= grams }
@@ -81,7 +91,7 @@ pub Rig is Scale {
     @weighings += 1
     if @garbles_every_other_weight and @weighings % 2 == 1 { return :no_weight }
     if @has_reached(@scale_dies_at) or sim.should_fail("garbled weight") { return :no_weight }
-    :weight(Reading { gross: @load(), is_steady: @valve is :closed })
+    :weight(Reading { gross: @load(), is_steady: @valve is :closed and @leak() == 0 })
   }
 }
 

@@ -45,9 +45,9 @@ def start_leaking(final):
 
 def a_leak_raises_the_alarm_and_ends_the_job():
     job = start_leaking(27_600)
-    job.type("done")
     code, record, said = job.finish()
-    alarm = "ALARM: the cylinder is still gaining weight. Stop the pump and shut the cylinder's valve."
+    alarm = ("ALARM: the cylinder is still gaining weight. "
+             "Stop the pump and shut the cylinder's valve.")
     assert said.count(f"\n{alarm}\n") == 1 and said.count("Connect a cylinder") == 1, said
     assert code == 1 and "stopped: THE CYLINDER KEPT GAINING WEIGHT" in said, said
     assert record.endswith(" 14,900 g\n"), record

@@ -256,6 +256,15 @@ def a_second_job_cannot_use_the_same_devices():
     assert job.finish()[0] == 0
 
 
+def a_register_that_depends_on_the_working_folder_is_refused():
+    for name in ["XDG_DATA_HOME", "HOME"]:
+        job = Job(Rig(), "RTU-4", "R-410A", settings={name: "data"})
+        job.process.stdin.close()
+        code, record, said = job.finish()
+        assert code == 2 and record == "" and "is a relative path" in said, said
+        assert not pathlib.Path("data").exists()
+
+
 def only_a_serial_port_will_do():
     rig = Rig()
     rig.pump = "/dev/null"
@@ -263,6 +272,7 @@ def only_a_serial_port_will_do():
     assert code == 2 and record == "" and "/dev/null: it isn't a serial port" in said, said
 
 
+a_register_that_depends_on_the_working_folder_is_refused()
 the_job_in_the_readme()
 the_largest_cylinders_and_a_large_register()
 the_margin_sets_where_the_inlet_closes()

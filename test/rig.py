@@ -119,12 +119,12 @@ class Terminal:
 
 
 class Job:
-    def __init__(self, rig, *arguments, stdout=subprocess.PIPE, terminal=None):
+    def __init__(self, rig, *arguments, stdout=subprocess.PIPE, terminal=None, settings=None):
         self.rig = rig
         self.said = []
         self.process = subprocess.Popen(
             [os.environ["PROGRAM"], *arguments, "--scale", rig.scale, "--pump", rig.pump],
-            env={"HOME": os.path.abspath(rig.home)},
+            env={"HOME": os.path.abspath(rig.home), **(settings or {})},
             stdin=subprocess.PIPE, stdout=stdout, bufsize=0,
             stderr=terminal.device if terminal else subprocess.PIPE,
         )

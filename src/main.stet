@@ -77,6 +77,10 @@ fn run(options: Options) -> u8 {
       and identical(setup.devices.pump, options.pump.path())
   }
 
+  // The register that's made, and used, is the same one from any working folder.
+  claim before register.prepare(folder) { folder.display().starts_with("/") }
+  claim before job.run(setup, _) { setup.register.display().starts_with("/") }
+
   // However it ends, its record is printed as the job left it.
   claim after job.run returned _ { print_record called }
   claim before print_record(log, ending) {

@@ -23,8 +23,7 @@
    the job goes on, though a propped cylinder could look like that if enough flowed while the valve
    closed. And three high readings while the scale settles stop the job, like any longer knock.
 8. **Should the shop have one register?** Each user and computer has its own, and sudo may change
-    the user. A relative `XDG_DATA_HOME` gives each working folder its own. Rule 4 only holds among
-    the jobs that share one.
+    the user. Rule 4 only holds among the jobs that share one.
 
 ## Rules that must always hold
 1. A cylinder is never allowed more than 80% of its water capacity times the refrigerant's density

@@ -55,10 +55,11 @@ The inlet is told to close 5% below the limit. For a fast pump or a slow valve, 
 `--margin PERCENT`.
 
 Each cylinder's refrigerant and flags are remembered in the register, which is
-recovery-logger/cylinders.json under `$XDG_DATA_HOME` or ~/.local/share. A job refuses and flags a
-cylinder that has been assigned, or flagged as holding, anything but the job's own refrigerant.
-**Nothing clears a flag,** even one from a mistyped label, and emptying a cylinder doesn't release
-it. If a flag can't be saved, it's still in the record, and the job stops.
+recovery-logger/cylinders.json under `$XDG_DATA_HOME` or ~/.local/share. A job doesn't start if
+that's a relative path. A job refuses and flags a cylinder that has been assigned, or flagged as
+holding, anything but the job's own refrigerant. **Nothing clears a flag,** even one from a mistyped
+label, and emptying a cylinder doesn't release it. If a flag can't be saved, it's still in the
+record, and the job stops.
 
 It exits with 0 after `done`, 1 if the job was stopped early, 2 if it couldn't start, and 3 if the
 record couldn't be written, in which case that goes to standard error.
@@ -113,6 +114,7 @@ current.
 - A cylinder is filled only after it has been saved in the register with the job's refrigerant, and
   only if the register then had no flag on it for another. No save changes or drops an assignment or
   a flag that was read, and only a missing file counts as empty.
+- The register's path starts with `/`.
 - Each flag in the record is sent to the register. Unless it's saved, nothing more is filled and the
   job doesn't exit with 0.
 - A cylinder isn't filled if its label names another refrigerant, if this job has flagged it, or if

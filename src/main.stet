@@ -124,6 +124,13 @@ fn open_register() -> Path {
 
   folder = chosen
     else fail CannotStart { reason: "set HOME, to say where the cylinder register is" }
+  if not folder.display().starts_with("/") {
+    fail CannotStart {
+      reason: "the cylinder register's place, {folder}, is a relative path, so each working folder "
+        + "would have its own. Start XDG_DATA_HOME, or HOME if that isn't set, with /",
+    }
+  }
+
   register.prepare(folder) catch e {
     fail CannotStart { reason: "the cylinder register can't be used: {e.reason}" }
   }

@@ -122,6 +122,7 @@ pub fn fill(devices: Devices, cylinder: Cylinder, margin: Margin) -> (Fill, Endi
   claim covers_last_weight(result.0.end)
 
   // It's never over 200 g below a weight that was reached before the valve was told to close.
+  // `watch` takes all those readings, and claims that `reached` covers them.
   claim result.0.end >= cylinder.start - 200
   claim every watch(_, _, _, seen, _) returned _ { result.0.end >= seen.reached - 200 }
   claim before Scale.weigh(_) { Pump.close_inlet called or watch never returned _ }
@@ -140,8 +141,8 @@ pub fn fill(devices: Devices, cylinder: Cylinder, margin: Margin) -> (Fill, Endi
   // Nor is the inlet kept open on a scale that has lost weight, since that one reads too low.
   claim before scale.read(_) { Pump.close_inlet called or has_not_fallen(cylinder.start) }
   claim before Pump.status(_) { has_not_fallen(cylinder.start) }
-  claim never uses Scale except [scale.read]
   claim before Technician.listen(_) { Pump.close_inlet called or has_not_fallen(cylinder.start) }
+  claim never uses Scale except [scale.read]
 
   // Nor after a label that contradicts the one being filled, and then the job doesn't end normally.
   claim before Scale.weigh(_) { Pump.close_inlet called or has_one_label(cylinder) }
@@ -264,7 +265,6 @@ fn settle(
 
   var doubt: Ending = :unsettled, first: Grams? = none
   while Clock.monotonic() < deadline {
-    invariant covers_last_weight(weights.latest)
     invariant Scale.weigh returned :weight(_) or weights.latest == (old weights).latest
     invariant weights.latest == (old weights).latest or was_weighed(weights.latest)
     invariant weights.reached >= (old weights).reached

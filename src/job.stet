@@ -240,11 +240,7 @@ fn flag_corrections(setup: Setup, edit job: Record, corrections: [cylinders.Labe
   claim if corrections.is_empty() { register.flag never called }
   claim saves_each_flag(setup)
 
-  for label in corrections {
-    invariant saves_each_flag(setup)
-
-    _ = flag_contents(setup, edit job, label)
-  }
+  for label in corrections { _ = flag_contents(setup, edit job, label) }
 }
 
 // Flags a label's cylinder if the label names another refrigerant. Returns false if that flag

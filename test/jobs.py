@@ -46,15 +46,19 @@ def the_largest_cylinders_and_a_large_register():
     folder = pathlib.Path(rig.home, ".local/share/recovery-logger")
     folder.mkdir(parents=True)
     cylinders = {f"K{number}": "r22" for number in range(100_000)}
-    (folder / "cylinders.json").write_text(json.dumps({"cylinders": cylinders}))
+    flags = {f"F{number}": ["R-22", "R-448A"] for number in range(100_000)}
+    (folder / "cylinders.json").write_text(json.dumps({"cylinders": cylinders, "flags": flags}))
     job = Job(rig, "CH-1", "R-32")
+    job.swap("K7 1000 1000000000", 1000)
     for number in range(10):
         job.swap(f"C{number} 1000 1000000000", 1000)
     job.wait_for_prompt()
     job.type("done")
     code, record, said = job.finish()
-    assert code == 0 and record.endswith(" 7,300,000,000 g\n"), record
-    assert len(json.loads((folder / "cylinders.json").read_text())["cylinders"]) == 100_010
+    assert code == 0, said
+    assert record.endswith(" 7,300,000,000 g\n\nFLAGGED: K7 already holds R-22.\n"), record
+    saved = json.loads((folder / "cylinders.json").read_text())
+    assert len(saved["cylinders"]) == 100_010 and saved["flags"] == {**flags, "K7": ["R-22"]}
 
 
 def the_margin_sets_where_the_inlet_closes():

@@ -1,43 +1,30 @@
 # Notes
 
 ## Open questions
-1. **Are the density factors right?** SPEC.md gives none. Those in src/refrigerants.stet are the
-   liquids' specific gravities at 25 °C, rounded down to two places. They were written without a
-   reference at hand, so check them against the suppliers' data sheets before filling a cylinder.
-2. **May a dense refrigerant weigh more than 80% of the water capacity?** SPEC.md opens with "never
-   more than eighty percent of their water capacity by weight", and later scales that by the density
-   factor. The logger follows the later formula, so R-22, at 1.19, may reach 95.2% of the water
-   capacity's weight, which is 80% of the volume. If the first wording is meant, cap factors at 1.
-3. **What do the controller and the scale really say?** SPEC.md gives neither protocol. README.md
-   has the ones that were assumed, and they haven't met real hardware. Neither numbers its
-   requests, so one late answer from the scale can put the logger a reading behind.
-4. **What's the net weight of a cylinder that starts partly full?** The limit is applied to all that
-   it holds. The job total adds up only what this job put in. The record shows both.
-5. **Can an emptied cylinder take another refrigerant?** SPEC.md says "never", so nothing releases
-   one.
-6. **Should a weight that stops rising close the inlet?** It doesn't, since that's also how a nearly
-   empty unit looks. So a frozen scale, or a cylinder that's propped up without a fall of over
-   200 g, is overfilled unnoticed. A time limit would need the shop's slowest real flow.
-7. **Is a dip a knock too, and do readings after `CLOSE` count as reached?** The logger takes both
-   as yes. So if an unsteady fall closes the inlet and the steady final weight is back within 200 g,
-   the job goes on, though a propped cylinder could look like that if enough flowed while the valve
-   closed. And three high readings while the scale settles stop the job, like any longer knock.
-8. **Should the shop have one register?** Each user and computer has its own, and sudo may change
-    the user. Rule 4 only holds among the jobs that share one.
+1. **Is a dip a knock too?** The logger takes it as one. If an unsteady fall closes the inlet, and
+   the steady final weight is back within 200 g, the job goes on. A propped cylinder could look like
+   that, if enough flowed while the valve closed. A steady fall always stops the job.
+2. **Do readings after `CLOSE` count toward a weight that's reached?** They do, or a long knock at
+   the cutoff wouldn't stop the job. So three high readings while the scale settles stop it too.
+3. **Should a label that's neither asked for nor scanned during a fill be flagged?** It isn't. So if
+   one names another refrigerant during the first or final weighing, that's not remembered.
 
 ## Rules that must always hold
 1. A cylinder is never allowed more than 80% of its water capacity times the refrigerant's density
    factor, rounded down to whole grams.
 2. The next cylinder's inlet never opens until the previous one has reported closed.
 3. The job total is the sum of the cylinders' net weights.
-4. No cylinder is ever assigned two refrigerants, in one job or across jobs.
+4. No cylinder is ever assigned two refrigerants, in one job or across jobs that share a register.
 5. The inlet is never left open unwatched. However a fill ends, the logger tells the valve to close,
    and raises the alarm if it doesn't.
 6. The inlet is never kept open after a label that contradicts the one being filled.
 7. A cylinder that has been flagged as holding one refrigerant is never filled with another, in any
-   job.
+   job that shares the register.
 
 ## Other rules
+- The density factor may be above 1, so R-22, at 1.19, may reach 95.2% of the water capacity's
+  weight, which is 80% of the volume.
+- The limit covers all that a cylinder holds. The job total counts only what this job added.
 - A job starts by closing the inlet, in case an earlier run left it open.
 - A job doesn't start if another is using its scale or its controller.
 - The alarm is raised if the valve hasn't reported closed after 3 s. After 30 s the job ends.
@@ -73,7 +60,7 @@
   while it's closing still stops the job. Each different one gets a CHECK line. If it names another
   refrigerant, its own cylinder is flagged, which may not be the one that was filling.
 - Any other scan during a fill is ignored, and so is a label between the valve's reporting closed
-  and the next prompt.
+  and the next prompt. Lines are read in order, with a weighing between each and the next.
 - Only alarms are printed during a fill, since a paused terminal would hold up the logger. While one
   waits to be shown, a stuck valve is still told to close, and a leak is still weighed.
 - The end of the input counts as `done`. Ctrl-C, Ctrl-Z, Ctrl-\, SIGTERM and a hangup stop the job:

@@ -2,7 +2,16 @@
 Watches the scale while refrigerant is recovered, closes the inlet as each cylinder nears its 80%
 limit, asks for the next cylinder, and prints a record of the job.
 
-**It hasn't met real hardware.** Read the open questions in NOTES.md before you use it.
+**Before you use it:**
+- **It hasn't met real hardware.** The devices' protocols, below, were assumed.
+- **The density factors haven't been checked.** Those in src/refrigerants.stet are the liquids'
+  specific gravities at 25 °C, written without a reference at hand. Check them against the
+  suppliers' data sheets. With a factor above 1, the limit is over 80% of the water's weight.
+- **A weight that stops rising doesn't close the inlet,** since a nearly empty unit looks the same.
+  So a frozen scale, or a cylinder that's propped up without a lasting fall of over 200 g, is
+  overfilled unnoticed.
+- **Each user and computer has its own register of cylinders,** and sudo may change the user. A job
+  knows nothing of what was assigned or flagged in another register.
 
 ## Running a job
 `stet build` writes the program to tmp/main. Name the unit, its refrigerant and the two devices:
@@ -46,12 +55,13 @@ at the cutoff, or over 200 g low, but then the cylinder is weighed and the job g
 three in a row, have been at or above it, and a fall of over 200 g from there looks like a cylinder
 that has come to rest on something. Its weight is then marked UNCONFIRMED, and may be the knock's.
 
-If the valve doesn't report closed, or does but the cylinder goes on gaining weight, the logger
-prints an `ALARM`. Stop the pump and shut the cylinder's valve. The second takes an unsteady reading,
-3 s or more after the report, that's over 200 g above the first one after it. It stops the job even
+If the logger prints an `ALARM`, stop the pump and shut the cylinder's valve. Either the valve
+hasn't reported closed, or it has but is leaking. From 3 s after that report, an unsteady reading
+counts as a leak if it's over 200 g above the first one after the report. A leak stops the job, even
 if the scale then settles.
 
-The inlet is told to close 5% below the limit. For a fast pump or a slow valve, raise that with
+The limit covers all that a cylinder holds, and the total counts what the job added. The inlet is
+told to close 5% below the limit. For a fast pump or a slow valve, raise that with
 `--margin PERCENT`.
 
 Each cylinder's refrigerant and flags are remembered in the register, which is
@@ -92,7 +102,7 @@ current.
 - Nor after the logger has read a label that contradicts the one being filled. The job then doesn't
   go on, or exit with 0.
 - The job goes on, or exits with 0, only if every cylinder so far had a steady final weight within
-  its limit. Whatever reason a fill gives for stopping the job, the job ends with it.
+  its limit. Once a fill has given a reason to stop, the job ends with that reason.
 
 **The inlet**
 - An inlet opens, and a label is waited for, only after the valve has reported closed, and has done
@@ -139,9 +149,9 @@ current.
 - Signals, failing devices and lost messages, on a simulated rig, and that a second job can't use
   the same devices.
 - That a late answer from the controller doesn't pass for a closed valve. One late answer from the
-  scale can still pass for the next request's (see NOTES.md).
+  scale can still pass for the next request's, which puts the logger a reading behind.
 
-test/jobs.py runs whole jobs over pseudo-terminals, and needs Linux and Python 3.
+The scripts in test/ run whole jobs over pseudo-terminals, and need Linux and Python 3.
 
 ## What's checked as it runs
 Whether a cylinder really stays under its limit depends on the flow and the valve. Its final weight

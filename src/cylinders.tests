@@ -7,7 +7,8 @@ test allowed_net {
 }
 
 // What a cylinder may hold for each 10 kg of water capacity. These keep a factor from changing by
-// accident. They weren't taken from data sheets, so they don't show that it's right (see NOTES.md).
+// accident. They weren't taken from data sheets, so they don't show that it's right (see
+// README.md).
 const limits: List<(Text, Int)> = [
   ("R-11", 11_760),
   ("R-12", 10_480),

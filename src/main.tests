@@ -1,5 +1,5 @@
 // These tests run the real main on a simulated machine, which has no serial devices. Whole jobs
-// are in job.tests and test/jobs.py.
+// are in job.tests and test/.
 import server/scenarios { run_command, write_file }
 
 fn expect_no_start(arguments: Str, message: Str) {

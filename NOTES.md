@@ -1,13 +1,12 @@
 # Notes
 
 ## Open questions
-1. **Is a dip a knock too?** The logger takes it as one. If an unsteady fall closes the inlet, and
-   the steady final weight is back within 200 g, the job goes on. A propped cylinder could look like
-   that, if enough flowed while the valve closed. A steady fall always stops the job.
-2. **Do readings after `CLOSE` count toward a weight that's reached?** They do, or a long knock at
-   the cutoff wouldn't stop the job. So three high readings while the scale settles stop it too.
-3. **Should a label that's neither asked for nor scanned during a fill be flagged?** It isn't. So if
-   one names another refrigerant during the first or final weighing, that's not remembered.
+1. **Should a label that the scanner reads twice confirm itself?** It does, since the second copy is
+   the label at the next prompt. So a wrong barcode that's read twice is believed, with a CHECK line.
+2. **Is an "earlier job" one with a lower number?** The logger takes it so. If two jobs run at once,
+   the one that started first doesn't check a label against the other's fills.
+3. **Should a cylinder's first label be checked?** There's nothing to compare it with, so a mistyped
+   capacity is still believed the first time that a cylinder is filled.
 
 ## Rules that must always hold
 1. A cylinder is never allowed more than 80% of its water capacity times the refrigerant's density
@@ -20,12 +19,17 @@
 6. The inlet is never kept open after a label that contradicts the one being filled.
 7. A cylinder that has been flagged as holding one refrigerant is never filled with another, in any
    job that shares the register.
+8. Every fill whose inlet was told to open is in the logbook exactly once, however its job ends, and
+   no saved weight is ever changed or lost.
+9. Each total in the history is the sum of the weights recovered on its refrigerant's lines.
+10. Keeping the logbook never delays closing the inlet or raising an alarm.
 
 ## Other rules
 - The density factor may be above 1, so R-22, at 1.19, may reach 95.2% of the water capacity's
   weight, which is 80% of the volume.
 - The limit covers all that a cylinder holds. The job total counts only what this job added.
-- A job starts by closing the inlet, in case an earlier run left it open.
+- A job starts by closing the inlet, in case an earlier run left it open. Only then does it read the
+  logbook and get its number, so one that's killed before that isn't kept.
 - A job doesn't start if another is using its scale or its controller.
 - The alarm is raised if the valve hasn't reported closed after 3 s. After 30 s the job ends.
 - A leak is only looked for while the final weight is taken, so until the first steady reading or
@@ -36,6 +40,8 @@
   row, if the valve reports closed by itself, or if a steady reading is over 200 g below the highest
   weight reached, even if it's the final one. After such a fall or a silent scale, the weight is
   UNCONFIRMED. It's the last reading that hadn't fallen, even if that could have been a knock.
+- A dip counts as a knock. If an unsteady fall closes the inlet, and the steady final weight is back
+  within 200 g, the job goes on. Readings after `CLOSE` count toward a weight that's reached.
 - A cylinder that ends over its limit stops the job, and is marked OVER LIMIT in the record.
 - A first or final weight has to be steady within 10 s. Without a first one, the cylinder has to be
   scanned again. Without a final one the job ends, and the last good reading, steady or not, is
@@ -49,23 +55,38 @@
   - is within 200 g of the last cylinder's final weight, since that one may still be on the scale.
   - is already within the margin of its limit.
   - has been filled in this job.
+  - has another tare or capacity than at its latest fill in an earlier job, weighed or not, unless
+    the label before it at this job's prompts had the same id, tare and capacity. A line that isn't
+    a label doesn't come between them, and a scan that wasn't asked for doesn't count. A flag or a
+    fill in this job is given as the reason ahead of this one.
 - A cylinder that starts below its tare has its limit counted from that lower weight.
 - A cylinder is assigned its refrigerant once it's accepted, even if nothing then flows.
 - If the register is damaged or can't be saved, nothing is filled. What a label names is still
   flagged in the record.
 - The register is last read just before a fill, so another job's flag doesn't stop one under way.
 - If a different label is scanned before the inlet opens, nothing is filled, and the logger asks
-  again. The first cylinder stays assigned.
+  again. The first cylinder stays assigned. Nor is it filled if a label has flagged it meanwhile.
+- Every label that's read and names another refrigerant flags its cylinder, whenever it was scanned.
+  What's scanned during a final weighing is read even if that fill has stopped the job.
 - The inlet counts as open until the valve reports closed, so a contradicting label that's scanned
   while it's closing still stops the job. Each different one gets a CHECK line. If it names another
   refrigerant, its own cylinder is flagged, which may not be the one that was filling.
-- Any other scan during a fill is ignored, and so is a label between the valve's reporting closed
-  and the next prompt. Lines are read in order, with a weighing between each and the next.
+- Any other scan during a fill is ignored. So, but for its flag, is a label between the valve's
+  reporting closed and the next prompt. During a fill, lines are read in order, with a weighing
+  between each and the next.
 - Only alarms are printed during a fill, since a paused terminal would hold up the logger. While one
   waits to be shown, a stuck valve is still told to close, and a leak is still weighed.
 - The end of the input counts as `done`. Ctrl-C, Ctrl-Z, Ctrl-\, SIGTERM and a hangup stop the job:
   the inlet is closed, the cylinder is weighed, and the record is printed.
-- The record is only printed, and not kept. Its times are in UTC.
+- The record's times are in UTC.
+- A cylinder is saved in the logbook before its inlet opens, and its final weight before the next
+  prompt or the record. So a kill just before the inlet opens leaves it there as NOT WEIGHED.
+- If the logbook fails during a job, nothing more is filled, the job exits with 1, and the record's
+  `Ended:` line says so after any other reason. It has failed, too, if it no longer has this job, or
+  if another job keeps it locked for 10 s. The job still tries to save its whole record as it ends.
+  If it can't, `--job` shows what was last saved.
+- A kept record keeps the limits and marks that it had, even if a density factor is later changed.
+- Only the history marks a total as INCOMPLETE. If a filter is given twice, the last one counts.
 - Ids are printable ASCII, and are read in upper case. A weight is at most a thousand tonnes, and a
   scale's fraction of a gram is rounded up.
 - A job can only be for a refrigerant in src/refrigerants.stet.

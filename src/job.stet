@@ -122,9 +122,19 @@ pub fn run(setup: Setup, edit job: Record) -> Ending {
     }
   }
 
-  // Whatever stops a fill ends the job, and is the reason that's given.
-  claim after filling.fill returned (_, some(_)) { Technician.listen never called }
-  claim every filling.fill(_, _, _) returned outcome { outcome.1 is none or outcome.1 == result }
+  // Whatever stops a fill ends the job, and is the reason that's given, unless that's `done` and a
+  // flag is then lost.
+  claim after filling.fill returned (_, some(_)) {
+    Technician.listen(forever) never called and filling.fill never called
+  }
+
+  claim every filling.fill(_, _, _) returned outcome {
+    outcome.1 is none or outcome.1 == result or (outcome.1 == :done and result is :no_register)
+  }
+
+  claim if result is :no_register {
+    filling.fill never returned (_, some(:done)) or register.flag failed _
+  }
 
   // Each fill is added to the record once, in order and as it was weighed, and nothing else is.
   claim job.fills.size == (old job).fills.size + filling.fill.calls.size
@@ -187,25 +197,25 @@ pub fn run(setup: Setup, edit job: Record) -> Ending {
     }
 
     Technician.say(announcement(cylinder, setup.margin))
-    match catch_up() {
+    match confirm(setup, edit job, scan, label.id) {
+      :fill => {}
+      :ask_again => continue
       :end(ending) => return ending
-      :scan(latest) if latest != scan => {
-        Technician.say("{label.id} wasn't filled, since another label was scanned after it.")
-        continue
-      }
-      :scan(_) | :nothing => {}
     }
 
     (fill, stop) = filling.fill(setup.devices, cylinder, setup.margin)
     Technician.say(record.summary(fill))
     job.add(fill)
     if stop is some(ending) {
-      flag_corrections(setup, edit job, fill.corrections)
-      return ending
+      // There's no next prompt, so this is the last chance to hear of a cylinder's contents.
+      var labels = copy fill.corrections
+      _ = filling.hear_the_rest(cylinder, edit labels)
+      are_saved = flag_corrections(setup, edit job, labels)
+      return if ending is :done and not are_saved { :no_register } else { ending }
     }
 
-    // A label that wasn't asked for is dropped, since nothing says that it's on the scale.
-    if catch_up() is :end(ending) { return ending }
+    // A label that wasn't asked for isn't filled, since nothing says that it's on the scale.
+    if catch_up(setup, edit job) is :end(ending) { return ending }
   }
 }
 
@@ -227,20 +237,47 @@ fn admit(setup: Setup, job: Record, label: cylinders.Label) -> Cylinder {
   cylinder
 }
 
+type Verdict = fill | ask_again | end(Ending)
+
+// Decides whether a cylinder is still to be filled, given what has been entered since its scan.
+fn confirm(setup: Setup, edit job: Record, scan: Str, id: cylinders.CylinderId) -> Verdict {
+  match catch_up(setup, edit job) {
+    :end(ending) => return :end(ending)
+    :scan(latest) if latest != scan => {
+      Technician.say("{id} wasn't filled, since another label was scanned after it.")
+      return :ask_again
+    }
+    :scan(_) | :nothing => {}
+  }
+
+  kept = job.flagged.first_where(kept => kept.id == id) else return :fill
+  say_refused(id, :holds_other(kept.holds))
+  :ask_again
+}
+
 // Returns false if there's a flag that couldn't be saved.
 fn refuse(setup: Setup, edit job: Record, id: cylinders.CylinderId, refusal: Refusal) -> Bool {
   if refusal is :holds_other(name) and not flag(setup, edit job, id, name) { return false }
-  Technician.say("{id} can't be filled: {refusal.explanation()}.")
+  say_refused(id, refusal)
   true
 }
 
-// A correction has already ended the job, whether or not its flag is saved.
-fn flag_corrections(setup: Setup, edit job: Record, corrections: [cylinders.Label]) {
+fn say_refused(id: cylinders.CylinderId, refusal: Refusal) {
+  Technician.say("{id} can't be filled: {refusal.explanation()}.")
+}
+
+// Returns false if any of their flags couldn't be saved.
+fn flag_corrections(setup: Setup, edit job: Record, corrections: [cylinders.Label]) -> Bool {
   claim job.fills == (old job).fills
   claim if corrections.is_empty() { register.flag never called }
   claim saves_each_flag(setup)
 
-  for label in corrections { _ = flag_contents(setup, edit job, label) }
+  var are_saved = true
+  for label in corrections {
+    if not flag_contents(setup, edit job, label) { are_saved = false }
+  }
+
+  are_saved
 }
 
 // Flags a label's cylinder if the label names another refrigerant. Returns false if that flag
@@ -276,7 +313,8 @@ spec fn is_last_scan(heard: Unprompted) -> Bool {
     }
 }
 
-fn catch_up() -> Unprompted {
+// Flags each label that it hears, if that names another refrigerant.
+fn catch_up(setup: Setup, edit job: Record) -> Unprompted {
   claim result is :end(_) or is_last_scan(result)
 
   var heard: Unprompted = :nothing
@@ -284,7 +322,14 @@ fn catch_up() -> Unprompted {
     invariant is_last_scan(heard)
 
     match Technician.listen(20ms) {
-      :scan(text) => heard = :scan(text)
+      :scan(text) => {
+        if cylinders.parse_label(text) is some(label)
+            and not flag_contents(setup, edit job, label) {
+          return :end(:no_register)
+        }
+
+        heard = :scan(text)
+      }
       :quiet => return heard
       :done => return :end(:done)
       :interrupted | :timed_out | :canceled | :malformed => return :end(:interrupted)

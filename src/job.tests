@@ -179,13 +179,42 @@ test "a cylinder with no steady first weight can be scanned again" {
   expect Pump.said[1].contains("no steady weight")
 }
 
-test "a label that's scanned after the valve has closed, but before the prompt, is ignored" {
+test "a label that's scanned after the valve has closed, but before the prompt, is only flagged" {
   sim.set_max_delay(0ms)
   Pump.swaps = [empty("C1")]
   Pump.heard_at = [(13_030, :quiet), (13_030, :scan("C2 5000 90000 R-22"))]
   (job, ending) = run_job()
   expect ending == :done and filled_ids(job) == ["C1"] and Pump.heard_at.is_empty()
-  expect job.fills[0].corrections.is_empty() and job.flagged.is_empty()
+  expect job.fills[0].corrections.is_empty() and job.flagged == [Flag { id: "C2", holds: "R-22" }]
+  expect register.look_up("shop", "C2").flags == ["R-22"]
+}
+
+test "a label that's scanned during the last weighing of a job is flagged" {
+  (heard, expected) =
+    each<(Technician.listen, Ending)>((:done, :done), (:interrupted, :interrupted))
+  Pump.swaps = [empty("C1")]
+  Pump.heard_at = [(6000, heard), (6000, :quiet), (6000, :scan("C1 5000 10000 R-22"))]
+  (job, ending) = run_job()
+  expect ending == expected and job.fills[0].corrections.is_empty()
+  expect job.flagged == [Flag { id: "C1", holds: "R-22" }]
+  expect register.look_up("shop", "C1").flags == ["R-22"]
+}
+
+test "a label that's scanned during the first weighing is flagged, whatever follows it" {
+  next = each<Technician.listen>(:quiet, :done, :interrupted, :scan("C1 5000 10000"), :scan("hi"))
+  Pump.swaps = [empty("C1"), empty("C1")]
+  Pump.heard_at = [(5000, :scan("C1 5000 10000 R-22")), (5000, next)]
+  expect run_job().0.flagged == [Flag { id: "C1", holds: "R-22" }]
+  Pump.swaps = [empty("C1")]
+  expect run_job().0.flagged == [Flag { id: "C1", holds: "R-22" }]
+  expect Pump.open_inlet never called
+}
+
+test "another cylinder's flag doesn't keep the one that's scanned again from being filled" {
+  Pump.swaps = [empty("C1")]
+  Pump.heard_at = [(5000, :scan("C2 5000 10000 R-22")), (5000, :scan("C1 5000 10000"))]
+  (job, _) = run_job()
+  expect filled_ids(job) == ["C1"] and job.flagged == [Flag { id: "C2", holds: "R-22" }]
 }
 
 test "a label that's scanned during a fill flags its own cylinder, and doesn't open the inlet" {
@@ -267,6 +296,20 @@ test "a label's flag is in the record even if the register can no longer be read
   expect ending == if is_correction { :corrected } else { :no_register }
   expect job.flagged == [Flag { id: "C1", holds: "R-22" }]
   expect Pump.said.any(line => line.contains("that flag couldn't be saved"))
+}
+
+test "a flag that wasn't asked for, and can't be saved, ends the job" {
+  sim.set_max_delay(0ms)
+  cue = "C2 5000 10000 R-22"
+  Pump.swaps = [empty("C1"), empty("C3")]
+  Pump.heard_at = each<List<(Int, Technician.listen)>>(
+    [(5000, :scan(cue))],
+    [(13_030, :quiet), (13_030, :scan(cue))],
+    [(6000, :done), (6000, :quiet), (6000, :scan(cue))],
+  )
+  (job, ending) = with Technician = (Saboteur { cue }) { run_job() }
+  expect ending == :no_register and job.flagged == [Flag { id: "C2", holds: "R-22" }]
+  expect Pump.swaps.size == 1
 }
 
 test "a label's refrigerant is flagged as well as the one that the register has" {

@@ -1,6 +1,7 @@
 // Decides whether a scanned cylinder may be filled.
 import ./cylinders { Cylinder, Grams, Label, Margin, tolerance }
-import ./record { Record, grams }
+import ./pages { grams }
+import ./record { Record }
 import ./refrigerants { Refrigerant }
 import ./register { Entry }
 

@@ -2,7 +2,7 @@
 import ./refrigerants { Refrigerant }
 
 // A thousand tonnes. Anything heavier is a misreading.
-const max_grams = 1_000_000_000
+pub const max_grams = 1_000_000_000
 
 pub type Grams = Int where 0 <= it <= max_grams
 

@@ -2,8 +2,9 @@
 import ./admission { Refusal }
 import ./cylinders { Cylinder, Margin }
 import ./filling { Devices, Ending }
+import ./pages { grams }
 import ./pump { Pump }
-import ./record { Record, grams }
+import ./record { Record }
 import ./refrigerants
 import ./register
 import ./scale { Scale }

@@ -1,8 +1,7 @@
 // The record of a job: what went into each cylinder, and which cylinders were flagged.
-import time
-import unicode
-import ./cylinders { CylinderId, Label }
+import ./cylinders { Cylinder, CylinderId, Label }
 import ./filling { Ending, Fill }
+import ./pages { Ended, Net, Page, Row, Weighed, grams }
 import ./refrigerants { Refrigerant }
 
 // A cylinder, and another refrigerant that it holds.
@@ -26,36 +25,24 @@ pub fn Record.flag(edit self, id: CylinderId, holds: Str) {
   @flagged.push_unique(Flag { id, holds })
 }
 
-// The net weight that this job put in. A drifting scale can make it slightly negative.
-fn recovered(fill: Fill) -> Int { fill.end - fill.cylinder.start }
+// The net weight that this job put in.
+fn recovered(fill: Fill) -> Net { fill.end - fill.cylinder.start }
 
-fn Record.total(self) -> Int {
+// The job so far. `filling` is a cylinder whose inlet is about to open.
+pub fn Record.page(self, filling: Cylinder? = none) -> Page {
   // The job total is the sum of the cylinders' net weights.
-  claim result == @fills.sum(fill => fill.end - fill.cylinder.start)
+  claim result.total() == @fills.sum(fill => fill.end - fill.cylinder.start)
 
-  @fills.sum(fill => recovered(fill))
+  var rows = @fills.map(fill => weighed_row(fill))
+  if filling is some(cylinder) { rows.push(unweighed_row(cylinder)) }
+  Page { unit: @unit, refrigerant: @refrigerant, started: @started, rows, remarks: @remarks() }
 }
 
-pub fn Record.text(self, ended: Moment, ending: Ending) -> Text {
-  heading: List<List<Text>> = [
-    ["Unit:", @unit],
-    ["Refrigerant:", @refrigerant.number],
-    ["Started:", to_the_second(@started)],
-    ["Ended:", "{to_the_second(ended)}, {ending.explanation}"],
-  ]
-
-  var rows: List<List<Text>> = [
-    ["Cylinder", "Tare", "Water capacity", "Limit", "Holds", "Recovered"],
-  ]
-  for fill in @fills { rows.push(row(fill)) }
-  rows.push(["Total", "", "", "", "", grams(@total())])
-
-  var text = "Refrigerant recovery record\n{unicode.format_table(heading, [])}\n"
-  text.add(unicode.format_table(rows, [:left, :right, :right, :right, :right, :right]))
-  remarks = @remarks()
-  if not remarks.is_empty() { text.add("\n{remarks}") }
-  text
+pub fn Record.last_page(self, ended: Moment, ending: Ending) -> Page {
+  Page { ..@page(), ended: Ended { at: ended, reason: ending.explanation } }
 }
+
+pub fn Record.text(self, ended: Moment, ending: Ending) -> Text { @last_page(ended, ending).text() }
 
 fn Record.remarks(self) -> Text {
   var text = ""
@@ -75,29 +62,18 @@ fn label_text(label: Label) -> Text {
   if label.contents is some(name) { "{cylinder} {name}" } else { cylinder }
 }
 
-fn row(fill: Fill) -> List<Text> {
-  cylinder = fill.cylinder
-  weights = [
-    cylinder.label.tare,
-    cylinder.label.water_capacity,
-    cylinder.allowed(),
-    cylinder.held(fill.end),
-    recovered(fill),
-  ]
-  var cells: List<Text> = [cylinder.label.id]
-  for weight in weights { cells.push(grams(weight)) }
-  if cylinder.is_overfilled(fill.end) { cells.push("OVER LIMIT") }
-  if not fill.is_confirmed { cells.push("UNCONFIRMED: weigh it again") }
-  cells
+fn unweighed_row(cylinder: Cylinder) -> Row {
+  Label { id, tare, water_capacity, .. } = cylinder.label
+  Row { id, tare, water_capacity, limit: cylinder.allowed() }
+}
+
+fn weighed_row(fill: Fill) -> Row {
+  holds = fill.cylinder.held(fill.end)
+  weighed = Weighed { holds, recovered: recovered(fill), is_confirmed: fill.is_confirmed }
+  Row { ..unweighed_row(fill.cylinder), weighed }
 }
 
 // Says how a fill turned out, while the job is still going on.
 pub fn summary(fill: Fill) -> Text {
   "{fill.cylinder.label.id}: {grams(recovered(fill))} recovered."
-}
-
-pub fn grams(weight: Int) -> Text { "{weight.with_commas()} g" }
-
-fn to_the_second(moment: Moment) -> Text {
-  "{time.date(moment)} {time.time_of_day(Moment.from_seconds(moment.seconds()))} UTC"
 }

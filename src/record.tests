@@ -27,6 +27,20 @@ test "the record lists each cylinder, the total and the flags" {
     """
 }
 
+test "a job that's under way isn't finished, and the cylinder that's filling isn't weighed" {
+  var record = Record.new("RTU-5", :r410a, Moment.epoch())
+  record.add(fill_of("C1", 12_700, 30_200))
+  expect record.page(filling: fill_of("C2", 15_000, 16_000).cylinder).text().ends_with("""
+    Ended:        not finished
+
+    Cylinder      Tare  Water capacity     Limit     Holds  Recovered
+    C1        12,700 g        21,600 g  18,144 g  17,500 g   17,500 g
+    C2        12,700 g        21,600 g  18,144 g         ?          ?  NOT WEIGHED
+    Total                                                    17,500 g
+
+    """)
+}
+
 test "a cylinder that's over its limit, or wasn't weighed properly, is marked" {
   var record = Record.new("RTU-4", :r410a, Moment.epoch())
   record.add(fill_of("C1", 12_700, 31_000, is_confirmed: false))

@@ -1,0 +1,76 @@
+// A job's record as it's printed and kept. A page has every figure that it shows, so it reads the
+// same later, even if a density factor has been corrected.
+import time
+import unicode
+import ./cylinders { CylinderId, Grams }
+import ./refrigerants { Refrigerant }
+
+pub data Page {
+  unit: Text,
+  refrigerant: Refrigerant,
+  started: Moment,
+  ended: Ended? = none,
+  rows: List<Row> = [],
+  remarks: Text = "",
+}
+
+pub data Ended { at: Moment, reason: Text }
+
+// One cylinder's fill. It has no final weight until it has been weighed.
+pub data Row {
+  id: CylinderId,
+  tare: Grams,
+  water_capacity: Grams,
+  limit: Size,
+  weighed: Weighed? = none,
+}
+
+pub data Weighed { holds: Net, recovered: Net, is_confirmed: Bool }
+
+// The difference of two weights. A drifting scale can make it slightly negative.
+pub type Net = Int where -cylinders.max_grams <= it <= cylinders.max_grams
+
+// What the row adds to a total.
+pub fn Row.recovered(self) -> Net { @weighed?.recovered else 0 }
+
+pub fn Page.total(self) -> Int { @rows.sum(row => row.recovered()) }
+
+pub fn Page.text(self) -> Text {
+  ended = @ended.map(end => "{to_the_second(end.at)}, {end.reason}") else "not finished"
+  heading: List<List<Text>> = [
+    ["Unit:", @unit],
+    ["Refrigerant:", @refrigerant.number],
+    ["Started:", to_the_second(@started)],
+    ["Ended:", ended],
+  ]
+
+  var lines: List<List<Text>> = [
+    ["Cylinder", "Tare", "Water capacity", "Limit", "Holds", "Recovered"],
+  ]
+  for row in @rows {
+    cells: List<Text> = [row.id, grams(row.tare), grams(row.water_capacity), grams(row.limit)]
+    lines.push(cells + row.outcome())
+  }
+
+  lines.push(["Total", "", "", "", "", grams(@total())])
+
+  var text = "Refrigerant recovery record\n{unicode.format_table(heading, [])}\n"
+  text.add(unicode.format_table(lines, [:left, :right, :right, :right, :right, :right]))
+  if not @remarks.is_empty() { text.add("\n{@remarks}") }
+  text
+}
+
+// The cells under Holds and Recovered, and then any marks.
+pub fn Row.outcome(self) -> List<Text> {
+  weighed = @weighed else return ["?", "?", "NOT WEIGHED"]
+  var cells: List<Text> = [grams(weighed.holds), grams(weighed.recovered)]
+  if weighed.holds > @limit { cells.push("OVER LIMIT") }
+  if not weighed.is_confirmed { cells.push("UNCONFIRMED: weigh it again") }
+  cells
+}
+
+pub fn grams(weight: Int) -> Text { "{weight.with_commas()} g" }
+
+fn to_the_second(moment: Moment) -> Text {
+  "{time.date(moment)} {time.time_of_day(Moment.from_seconds(moment.seconds()))} UTC"
+}

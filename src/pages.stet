@@ -6,12 +6,13 @@ import ./cylinders { CylinderId, Grams }
 import ./refrigerants { Refrigerant }
 
 pub data Page {
+  number: Size,
   unit: Text,
   refrigerant: Refrigerant,
   started: Moment,
   ended: Ended? = none,
-  rows: List<Row> = [],
-  remarks: Text = "",
+  rows: List<Row>,
+  remarks: Text,
 }
 
 pub data Ended { at: Moment, reason: Text }

@@ -8,6 +8,7 @@ import ./refrigerants { Refrigerant }
 pub data Flag { id: CylinderId, holds: Text }
 
 pub type Record {
+  pub number: Size = 0,  // It's 0 until the logbook has given it one.
   pub readonly unit: Text,
   pub readonly refrigerant: Refrigerant,
   started: Moment,
@@ -35,7 +36,14 @@ pub fn Record.page(self, filling: Cylinder? = none) -> Page {
 
   var rows = @fills.map(fill => weighed_row(fill))
   if filling is some(cylinder) { rows.push(unweighed_row(cylinder)) }
-  Page { unit: @unit, refrigerant: @refrigerant, started: @started, rows, remarks: @remarks() }
+  Page {
+    number: @number,
+    unit: @unit,
+    refrigerant: @refrigerant,
+    started: @started,
+    rows,
+    remarks: @remarks(),
+  }
 }
 
 pub fn Record.last_page(self, ended: Moment, ending: Ending) -> Page {

@@ -25,6 +25,7 @@ pub table Ending  | explanation: Str {
   inlet_shut      | "the inlet was closed when it should have been open"
   corrected       | "a different label was scanned during a fill"
   no_register     | "the cylinder register couldn't be used"
+  no_logbook      | "the logbook couldn't be used"
   inlet_stuck     | "THE INLET DID NOT REPORT CLOSED, and may still be open"
   leaked          | "THE CYLINDER KEPT GAINING WEIGHT after the inlet reported closed"
   leaked_over     | "A CYLINDER IS OVER ITS LIMIT, and KEPT GAINING WEIGHT. Transfer the excess"

@@ -2,7 +2,8 @@
 import ./admission { Refusal }
 import ./cylinders { Cylinder, Margin }
 import ./filling { Devices, Ending }
-import ./pages { grams }
+import ./logbook
+import ./pages { Page, grams }
 import ./pump { Pump }
 import ./record { Record }
 import ./refrigerants
@@ -10,13 +11,14 @@ import ./register
 import ./scale { Scale }
 import ./technician { Technician }
 
-// `register` is the folder that the cylinder register is kept in.
+// `register` is the folder that the cylinder register and the logbook are kept in.
 pub data Setup { devices: Devices, register: Path, margin: Margin }
 
 spec fn saves_each_flag(setup: Setup) -> Bool {
   after Record.flag(_, id, holds) returned _ { register.flag(setup.register, id, holds) called }
 }
 
+// Fails if the job can't be given a page in the logbook. Its last page is for the caller to keep.
 pub fn run(setup: Setup, edit job: Record) -> Ending {
   // An inlet opens only once the valve has reported closed, and has done so since it last opened.
   claim before Pump.open_inlet(_) { last Pump.close_inlet returned :valve(:closed) }
@@ -59,7 +61,7 @@ pub fn run(setup: Setup, edit job: Record) -> Ending {
   // Each flag goes to the register. If one can't be saved, the job doesn't go on or end normally.
   claim saves_each_flag(setup)
   claim before filling.fill(_, _, _) { register.flag never failed _ }
-  claim if result is :done { register.flag never failed _ }
+  claim if succeeds and result is :done { register.flag never failed _ }
 
   // What's filled is the cylinder that was last scanned at a prompt, from its last steady weight.
   claim before filling.fill(_, cylinder, _) {
@@ -130,10 +132,11 @@ pub fn run(setup: Setup, edit job: Record) -> Ending {
   }
 
   claim every filling.fill(_, _, _) returned outcome {
-    outcome.1 is none or outcome.1 == result or (outcome.1 == :done and result is :no_register)
+    outcome.1 is none
+      or (succeeds and (outcome.1 == result or (outcome.1 == :done and result is :no_register)))
   }
 
-  claim if result is :no_register {
+  claim if succeeds and result is :no_register {
     filling.fill never returned (_, some(:done)) or register.flag failed _
   }
 
@@ -144,8 +147,14 @@ pub fn run(setup: Setup, edit job: Record) -> Ending {
     call.result is some((fill, _)) and job.fills[(old job).fills.size + at] == fill
   }
 
-  // An earlier run may have been killed with the inlet open.
-  if not pump.close_and_wait(setup.devices.pump) { return :inlet_stuck }
+  // An earlier run may have been killed with the inlet open, and that can't wait for the logbook.
+  is_closed = pump.close_and_wait(setup.devices.pump)
+  job.number = logbook.start(setup.register, job.page()) catch e {
+    if not is_closed { Technician.say("{Ending.inlet_stuck.explanation}.") }
+    fail e
+  }
+
+  if not is_closed { return :inlet_stuck }
 
   loop {
     invariant last Pump.close_inlet returned :valve(:closed)
@@ -165,6 +174,9 @@ pub fn run(setup: Setup, edit job: Record) -> Ending {
     invariant every filling.fill(_, earlier, _) returned _ {
       any fill in job.fills { fill.cylinder.label.id == earlier.label.id }
     }
+
+    // This saves any new flag, and takes out a cylinder that was saved but then not filled.
+    if job.has_lost_logbook or not keep(setup, edit job, job.page()) { return :no_logbook }
 
     Technician.say("Connect a cylinder on the scale and scan its label, or type done.")
     scan = match Technician.listen(forever) {
@@ -188,25 +200,25 @@ pub fn run(setup: Setup, edit job: Record) -> Ending {
         Refusal(refusal) => if not refuse(setup, edit job, label.id, refusal) {
           return :no_register
         }
-        register.Unusable(problem) => {
-          Technician.say("The cylinder register can't be used: {problem.reason}")
-          return :no_register
-        }
+        register.Unusable(problem) => return lose_register(problem)
       }
 
       continue
     }
 
     Technician.say(announcement(cylinder, setup.margin))
-    match confirm(setup, edit job, scan, label.id) {
+    match prepare_fill(setup, edit job, scan, cylinder) {
       :fill => {}
       :ask_again => continue
       :end(ending) => return ending
     }
 
     (fill, stop) = filling.fill(setup.devices, cylinder, setup.margin)
-    Technician.say(record.summary(fill))
     job.add(fill)
+
+    // The weight is saved before anything is printed, since a paused terminal would hold that up.
+    _ = keep(setup, edit job, job.page())
+    Technician.say(record.summary(fill))
     if stop is some(ending) {
       // There's no next prompt, so this is the last chance to hear of a cylinder's contents.
       var labels = copy fill.corrections
@@ -239,6 +251,45 @@ fn admit(setup: Setup, job: Record, label: cylinders.Label) -> Cylinder {
 }
 
 type Verdict = fill | ask_again | end(Ending)
+
+// Saves the cylinder in the logbook, unless it's no longer to be filled.
+fn prepare_fill(setup: Setup, edit job: Record, scan: Str, cylinder: Cylinder) -> Verdict {
+  id = cylinder.label.id
+  verdict = confirm(setup, edit job, scan, id)
+  if verdict is not :fill { return verdict }
+  if not keep(setup, edit job, job.page(filling: cylinder)) { return :end(:no_logbook) }
+
+  // The save may have taken a while, so another job or the technician may have news by now.
+  other = register.other_contents(setup.register, id, job.refrigerant) catch e {
+    return :end(lose_register(e))
+  }
+
+  if other is some(name) and not flag(setup, edit job, id, name) { return :end(:no_register) }
+  confirm(setup, edit job, scan, id)
+}
+
+// Returns whether the page was saved in the logbook.
+pub fn keep(setup: Setup, edit job: Record, page: Page) -> Bool {
+  logbook.update(setup.register, page) catch e {
+    lose_logbook(edit job, e)
+    return false
+  }
+
+  true
+}
+
+fn lose_logbook(edit job: Record, problem: logbook.Unusable) {
+  if not job.has_lost_logbook {
+    Technician.say("The logbook can't be used: {problem.reason}")
+  }
+
+  job.lose_logbook()
+}
+
+fn lose_register(problem: register.Unusable) -> Ending {
+  Technician.say("The cylinder register can't be used: {problem.reason}")
+  :no_register
+}
 
 // Decides whether a cylinder is still to be filled, given what has been entered since its scan.
 fn confirm(setup: Setup, edit job: Record, scan: Str, id: cylinders.CylinderId) -> Verdict {

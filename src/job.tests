@@ -88,18 +88,18 @@ fn arrange(ending: Ending) {
     :leaked => Pump.leaks_at = (21_000, 3)
     :leaked_over => Pump.leaks_at = (21_000, 10)
     :overfilled => Pump.surges_at = 27_000
-    :no_register => panic("a fill doesn't use the register")
+    :no_register | :no_logbook => panic("a fill doesn't use the register or the logbook")
   }
 }
 
 test "however a fill is stopped, the job ends with that cylinder in the record" {
   sim.set_max_delay(0ms)  // For :unsettled, the scale has to die just after the cutoff.
-  expected = each(Ending.all.filter(ending => ending is not :no_register))
+  expected = each(Ending.all.filter(ending => ending is not :no_register | :no_logbook))
   arrange(expected)
   Pump.swaps = [empty("C1"), Swap { scan: "C2 20000 10000", gross: 20_000 }, empty("C3")]
   (job, ending) = run_job()
   expect ending == expected and filled_ids(job) == ["C1", "C2"]
-  expect job.fills[1].end >= 20_980
+  expect job.fills[1].end >= 20_980 and logbook.read("shop")[0].rows == job.page().rows
   expect Pump.open_inlet.calls.size == 2 and Pump.swaps.size == 1
   expect (Pump.valve is :closed) == (expected is not :inlet_stuck)
   expect_closed_before_each_opening()
@@ -131,6 +131,7 @@ test "of jobs that scan one cylinder at once, one fills it and the others flag i
   wanted: [Refrigerant] = [:r22, :r32, :r410a]
   jobs = simulate(only: [], () => tasks.map(wanted, refrigerant => run_beside_others(refrigerant)))
   assigned = register.look_up("shop", "C1").assigned else panic("one job gets the cylinder")
+  expect logbook.read("shop") == jobs.map(job => job.page()).sorted_by(page => page.number)
   for job in jobs {
     if job.refrigerant == assigned {
       expect filled_ids(job) == ["C1"] and job.flagged.is_empty()
@@ -253,26 +254,35 @@ test "stopping the job while a cylinder is first weighed keeps the inlet closed"
   expect Pump.open_inlet never called
 }
 
+// Fills the disk once the job has started.
+data DiskFiller {}
+
+DiskFiller is Technician {
+  forward listen
+
+  fn say(self, text: Str) {
+    Fs.free_bytes = 0
+    Technician.say(text)
+  }
+}
+
 test "the inlet stays closed if the assignment can't be saved" {
-  io.make_folders("shop")
-  Fs.free_bytes = 0
   Pump.swaps = [empty("C1")]
-  expect run_job().1 == :no_register
+  expect (with Technician = (DiskFiller {}) { run_job() }).1 == :no_register
   expect Pump.open_inlet never called
 }
 
 test "a flag that can't be saved is still in the record, and ends the job" {
   register.prepare("shop")
   _ = register.assign("shop", "C1", :r22)
-  Fs.free_bytes = 0
   Pump.swaps = [Swap { scan: each("C1 5000 10000", "C1 5000 10000 R-22"), gross: 5000 }]
-  (job, ending) = run_job()
+  (job, ending) = with Technician = (DiskFiller {}) { run_job() }
   expect ending == :no_register and job.flagged == [Flag { id: "C1", holds: "R-22" }]
   expect Pump.said[1].starts_with("C1 holds R-22, but that flag couldn't be saved")
 }
 
-// Damages the register as soon as this line is heard.
-data Saboteur { cue: Text }
+// Damages the file as soon as this line is heard.
+data Saboteur { cue: Text, file: Text = "cylinders.json" }
 
 Saboteur is Technician {
   forward say
@@ -280,7 +290,7 @@ Saboteur is Technician {
   fn listen(self, wait: Duration) -> Technician.listen {
     heard = Technician.listen(wait)
     if heard == :scan(@cue) {
-      io.save("shop/cylinders.json", "nonsense") catch _ { panic("no room") }
+      io.save("shop/{@file}", "nonsense") catch _ { panic("no room") }
     }
 
     heard
@@ -438,7 +448,9 @@ test "whatever fails, no inlet opens early, is left open without an alarm, or go
 
   // A serial line keeps its order, so an OPEN can't arrive after the CLOSE that followed it.
   simulate(except: [:late_request], () => {
-    _ = with Technician = (Unhurried {}) { run(setup, edit job) }
+    _ = with Technician = (Unhurried {}) {
+      run(setup, edit job) catch _ { return }
+    }
   })
 
   expect_closed_before_each_opening()
@@ -446,7 +458,118 @@ test "whatever fails, no inlet opens early, is left open without an alarm, or go
 
   // An OPEN that got no answer may have been obeyed, so its cylinder is in the record too.
   expect job.fills.size == Pump.open_inlet.calls.size
+  if not job.fills.is_empty() {
+    kept = logbook.read("shop")[0].rows
+    expect kept.first_items(job.fills.size).map(row => copy row.id) == filled_ids(job)
+    expect job.has_lost_logbook or kept.first_items(job.fills.size) == job.page().rows
+  }
+
   if job.fills.all(fill => fill.is_confirmed) {
     expect job.fills.sum(fill => fill.end - fill.cylinder.start) == 1000 - Pump.unit_grams
   }
+}
+
+test "the inlet is closed before the logbook is waited for, or found to be damaged" {
+  register.prepare("shop")
+  Fs.write_file("shop/logbook.json", "nonsense")
+  Pump.valve = :open
+  _lock = io.lock("shop/")
+  _ = tasks.all(
+    () => { expect run_job() fails logbook.Unusable { .. } },
+    () => {
+      _ = tasks.sleep(2s)
+      expect Pump.valve is :closed
+    },
+  )
+  expect Pump.said.is_empty()
+}
+
+test "an inlet that won't close is reported even if the logbook keeps the job from starting" {
+  Fs.write_file("shop/logbook.json", "nonsense")
+  (Pump.valve, Pump.closing_ticks) = (:open, 1000)
+  expect run_job() fails logbook.Unusable { .. }
+  expect Pump.said[0].starts_with("ALARM") and Pump.said[1].contains("DID NOT REPORT CLOSED")
+}
+
+test "the inlet stays closed if the cylinder can't be saved in the logbook" {
+  Pump.swaps = [empty("C1"), empty("C2"), empty("C3")]
+  saboteur = Saboteur { cue: "C2 5000 10000", file: "logbook.json" }
+  (job, ending) = with Technician = saboteur { run_job() }
+  expect ending == :no_logbook and filled_ids(job) == ["C1"] and Pump.open_inlet.calls.size == 1
+  expect job.reason(ending) == "the logbook couldn't be used"
+  expect io.read_text("shop/logbook.json") == "nonsense"
+}
+
+test "a final weight that can't be saved ends the job, besides any other reason" {
+  (heard, reason) = each<(Technician.listen, Str)>(
+    (:quiet, ""),
+    (:done, "finished by the technician, and "),
+    (:interrupted, "interrupted, and "),
+  )
+  Pump.swaps = [empty("C1"), empty("C2")]
+  Pump.heard_at = [(6000, :scan("hello")), (7000, heard)]
+  (job, ending) = with Technician = (Saboteur { cue: "hello", file: "logbook.json" }) { run_job() }
+  expect job.reason(ending) == "{reason}the logbook couldn't be used"
+  expect filled_ids(job) == ["C1"] and job.fills[0].is_confirmed and Pump.swaps.size == 1
+}
+
+// Scans this just as a cylinder has been saved in the logbook.
+data Latecomer { scan: Text, has_told: Bool = false }
+
+Latecomer is Technician {
+  forward say
+
+  fn listen(edit self, wait: Duration) -> Technician.listen {
+    kept = logbook.read("shop") catch _ { panic("the logbook is whole") }
+    if @has_told or kept[0].rows.is_empty() { return Technician.listen(wait) }
+    @has_told = true
+    :scan(@scan)
+  }
+}
+
+test "a cylinder that's corrected while it's being saved isn't filled, and is taken out again" {
+  Pump.swaps = [empty("C1")]
+  ending = (with Technician = (Latecomer { scan: "C1 5000 9000" }) { run_job() }).1
+  expect ending == :done and Pump.open_inlet never called
+  expect logbook.read("shop")[0].rows.is_empty()
+}
+
+// Another job flags C1 just after it has been assigned.
+data Rival {}
+
+Rival is Technician {
+  forward say
+
+  fn listen(self, wait: Duration) -> Technician.listen {
+    if wait != forever {
+      register.flag("shop", "C1", "R-22") catch _ { panic("no room") }
+    }
+
+    Technician.listen(wait)
+  }
+}
+
+test "a cylinder that another job flags before it's saved in the logbook isn't filled" {
+  Pump.swaps = [empty("C1")]
+  (job, ending) = with Technician = (Rival {}) { run_job() }
+  expect ending == :done and Pump.open_inlet never called
+  expect job.flagged == [Flag { id: "C1", holds: "R-22" }] and logbook.read("shop") == [job.page()]
+}
+
+test "after a crash or a power cut, each inlet that opened has its cylinder in the logbook once" {
+  register.prepare("shop")
+  (Pump.closing_ticks, Pump.grams_per_tick) = (2, 100)
+  Pump.swaps = ["C1", "C2"].map(id => Swap { scan: "{id} 5000 1000", gross: 5000 })
+  Disk.power_loss_after = each(0..60)
+  _ = run_job() succeeds
+  Disk.restart(each(0..3))
+
+  rows = logbook.read("shop").flat_map(page => copy page.rows)
+  opened = Pump.open_inlet.calls.size
+  expect opened <= rows.size <= min(opened + 1, 2)
+  for at, row in rows { expect row.id == "C{at + 1}" }
+
+  // Each prompt but the first follows a final weight.
+  prompts = Pump.said.count(line => line.starts_with("Connect"))
+  expect rows.count(row => row.weighed is not none) >= prompts - 1
 }

@@ -8,6 +8,7 @@ import ./alarm { Alarm, Screen }
 import ./cylinders { Margin }
 import ./filling { Devices }
 import ./job { Setup }
+import ./logbook
 import ./pump { Pump, SerialPump }
 import ./record { Record }
 import ./refrigerants { Refrigerant }
@@ -21,10 +22,12 @@ claim never uses Pump.open_inlet except [job.run]
 claim never uses filling.fill except [job.run]
 claim never uses Line.ask except [Pump, Scale]
 claim never uses register.save except [register.assign, register.flag]
+claim never uses logbook.save except [logbook.start, logbook.update]
 
 claim never uses files except [
   files.read,
   register.save,
+  logbook.save,
   io.make_folders,
   io.lock,
   Exec.open_stream,
@@ -83,8 +86,18 @@ fn run(options: Options) -> u8 {
 
   // However it ends, its record is printed as the job left it.
   claim after job.run returned _ { print_record called }
-  claim before print_record(log, ending) {
-    any job.run(_, left) returned ended { identical(left, log) and ended == ending }
+  claim before print_record(log, _, ending) {
+    any job.run(_, left) returned ended {
+      ended == ending
+        and log.page() == left.page()
+        and if left.has_lost_logbook { log.has_lost_logbook }
+    }
+  }
+
+  // That's the page that the logbook is left with, or else the record says that the logbook failed.
+  claim before print_record(log, ended, ending) {
+    log.has_lost_logbook
+      or (last logbook.update(_, page) returned _ and page == log.last_page(ended, ending))
   }
 
   claim if succeeds { last print_record returned code and code == result }
@@ -101,8 +114,13 @@ fn run(options: Options) -> u8 {
           Technician = (Interruptible { signals }),
           Alarm = (Screen {}) {
         var log = Record.new(options.unit, refrigerant, Clock.now())
-        ending = job.run(setup, edit log)
-        print_record(log, ending)
+        ending = job.run(setup, edit log) catch e {
+          fail CannotStart { reason: "the logbook can't be used: {e.reason}" }
+        }
+
+        ended = Clock.now()
+        _ = job.keep(setup, edit log, log.last_page(ended, ending))
+        print_record(log, ended, ending)
       }
     })
   }
@@ -145,25 +163,28 @@ fn open_line(name: Str, device: Path, baud: Baud) -> Line {
 }
 
 // Returns the exit code.
-fn print_record(log: Record, ending: filling.Ending) -> u8 {
+fn print_record(log: Record, ended: Moment, ending: filling.Ending) -> u8 {
   claim io.write_stdout.calls.size == 1
   claim before io.write_stdout(bytes) {
-    last Record.text(written, _, reason) returned text
+    last Record.text(written, at, reason) returned text
       and identical(written, log)
+      and at == ended
       and reason == ending
       and bytes == text.bytes
   }
 
-  // Success means that the technician finished the job, and that its record was written.
-  claim (result == 0) == (ending is :done and io.write_stdout returned _)
+  // Success means that the technician finished the job, and that its record was kept and written.
+  claim (result == 0)
+    == (ending is :done and not log.has_lost_logbook and io.write_stdout returned _)
 
-  if ending is not :done { io.print_error("The job was stopped: {ending.explanation}.") }
-  text = log.text(Clock.now(), ending)
+  is_stopped = ending is not :done or log.has_lost_logbook
+  if is_stopped { io.print_error("The job was stopped: {log.reason(ending)}.") }
+  text = log.text(ended, ending)
   io.write_stdout(text) catch e {
-    // There's no other copy, and the job can't be run again.
+    // The logbook may have failed too, and the job can't be run again.
     io.print_error("The record couldn't be written ({e}), so here it is:\n{text}")
     return 3
   }
 
-  if ending is :done { 0 } else { 1 }
+  if is_stopped { 1 } else { 0 }
 }

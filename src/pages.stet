@@ -39,6 +39,7 @@ pub fn Page.total(self) -> Int { @rows.sum(row => row.recovered()) }
 pub fn Page.text(self) -> Text {
   ended = @ended.map(end => "{to_the_second(end.at)}, {end.reason}") else "not finished"
   heading: List<List<Text>> = [
+    ["Job:", "{@number}"],
     ["Unit:", @unit],
     ["Refrigerant:", @refrigerant.number],
     ["Started:", to_the_second(@started)],

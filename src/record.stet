@@ -14,6 +14,7 @@ pub type Record {
   started: Moment,
   pub readonly fills: List<Fill> = [],
   pub readonly flagged: List<Flag> = [],
+  pub readonly has_lost_logbook: Bool = false,
 }
 
 pub fn Record.new(unit: Str, refrigerant: Refrigerant, started: Moment) -> Record {
@@ -24,6 +25,17 @@ pub fn Record.add(edit self, take fill: Fill) { @fills.push(fill) }
 
 pub fn Record.flag(edit self, id: CylinderId, holds: Str) {
   @flagged.push_unique(Flag { id, holds })
+}
+
+pub fn Record.lose_logbook(edit self) { @has_lost_logbook = true }
+
+// Why the job ended. A logbook that has failed is a reason besides any other.
+pub fn Record.reason(self, ending: Ending) -> Text {
+  if @has_lost_logbook and ending is not :no_logbook {
+    "{ending.explanation}, and {Ending.no_logbook.explanation}"
+  } else {
+    ending.explanation
+  }
 }
 
 // The net weight that this job put in.
@@ -47,7 +59,7 @@ pub fn Record.page(self, filling: Cylinder? = none) -> Page {
 }
 
 pub fn Record.last_page(self, ended: Moment, ending: Ending) -> Page {
-  Page { ..@page(), ended: Ended { at: ended, reason: ending.explanation } }
+  Page { ..@page(), ended: Ended { at: ended, reason: @reason(ending) } }
 }
 
 pub fn Record.text(self, ended: Moment, ending: Ending) -> Text { @last_page(ended, ending).text() }

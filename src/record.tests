@@ -7,11 +7,13 @@ fn fill_of(id: CylinderId, start: Grams, end: Grams, is_confirmed: Bool = true) 
 
 test "the record lists each cylinder, the total and the flags" {
   var record = Record.new("RTU-4", :r410a, Moment.epoch() + 250ms)
+  record.number = 7
   record.add(fill_of("C-17", 12_700, 30_000))
   record.flag("C-9", "R-22")
   record.add(fill_of("C-18", 15_000, 16_250))
   expect record.text(Moment.epoch() + 1h, :done) == """
     Refrigerant recovery record
+    Job:          7
     Unit:         RTU-4
     Refrigerant:  R-410A
     Started:      1970-01-01 00:00:00 UTC
@@ -74,7 +76,7 @@ test "the printed total is the sum of the printed weights" (
   for (start, end, is_confirmed) in weights { record.add(fill_of("C1", start, end, is_confirmed)) }
 
   // The recovered weight comes before a line's last "g".
-  printed = record.text(Moment.epoch(), ending).lines()[7..].map(line => {
+  printed = record.text(Moment.epoch(), ending).lines()[8..].map(line => {
     words = line.words().list()
     unit = words.find_last_where(word => word == "g") else panic("each row has a weight")
     words[unit - 1].replace(",", "").to_int() else panic("a weight is a number")

@@ -38,6 +38,10 @@ pub fn prepare(folder: Path) {
 
 pub fn look_up(folder: Path, id: CylinderId) -> Entry { load(folder).entry(id) }
 
+pub fn other_contents(folder: Path, id: CylinderId, refrigerant: Refrigerant) -> Text? {
+  load(folder).entry(id).other_contents(refrigerant)
+}
+
 // Assigns the refrigerant unless the cylinder holds another, and returns the entry that it now has.
 pub fn assign(folder: Path, id: CylinderId, refrigerant: Refrigerant) -> Entry {
   // No assignment or flag is ever changed or dropped.

@@ -1,4 +1,5 @@
-// Reads the command line, connects the real devices, runs the job and prints its record.
+// Reads the command line, connects the real devices, runs the job and prints its record. Or it
+// prints a report from the logbook.
 import cli
 import io
 import settings
@@ -33,15 +34,29 @@ claim never uses files except [
   Exec.open_stream,
 ]
 
-// Logs the recovery of one unit's refrigerant into cylinders.
+const default_baud = 9600
+const default_margin = 5
+
+// Logs the recovery of one unit's refrigerant into cylinders, or reports on earlier jobs.
 data Options {
-  unit: UnitName,           // the chiller or rooftop unit, such as RTU-4
-  refrigerant: Text,        // what it holds, such as R-410A
-  scale: cli.File,          // the scale's serial device
-  pump: cli.File,           // the pump controller's serial device
-  scale_baud: Baud = 9600,  // the speed of the scale's line
-  pump_baud: Baud = 9600,   // the speed of the controller's line
-  margin: Margin = 5,       // close the inlet this far below a cylinder's limit
+  unit: UnitName?,     // the chiller or rooftop unit, such as RTU-4
+  refrigerant: Text?,  // what it holds, such as R-410A
+  scale: cli.File?,    // the scale's serial device, which a job needs
+  pump: cli.File?,     // the pump controller's serial device, which a job needs
+  scale_baud: Baud?,   // the speed of the scale's line, or else 9600
+  pump_baud: Baud?,    // the speed of the controller's line, or else 9600
+  margin: Margin?,     // close the inlet this far below a cylinder's limit, or else 5
+  job: Int?,           // print this job's record again
+}
+
+fn Options.has_job_arguments(self) -> Bool {
+  @unit is not none
+    or @refrigerant is not none
+    or @scale is not none
+    or @pump is not none
+    or @scale_baud is not none
+    or @pump_baud is not none
+    or @margin is not none
 }
 
 type UnitName = Text where not it.is_blank(), "can't be blank"
@@ -64,20 +79,40 @@ fn main() -> u8 {
   claim every run(_) returned code { code == result }
 
   options = cli.read<Options>("recovery-logger") catch e { return cli.report(e) }
-  run(options) catch e {
+  (if options.job is none { run(options) } else { report(options) }) catch e {
     io.report(2, "recovery-logger: {system.unquoted_line(e.reason)}")
   }
+}
+
+fn report(options: Options) -> u8 {
+  // A report needs no devices, and changes nothing.
+  claim never uses files except [files.read]
+
+  if options.has_job_arguments() {
+    fail CannotStart { reason: "--job can't be given with a job's arguments" }
+  }
+
+  folder = data_folder()
+  jobs = logbook.read(folder) catch e { fail without_logbook(e) }
+  number = options.job else panic("a report was asked for")
+  page = jobs.first_where(page => page.number == number)
+    else fail CannotStart { reason: "there's no job {number} in the logbook" }
+  io.write_stdout(page.text()) catch e {
+    return io.report(3, "recovery-logger: the report couldn't be written: {e}")
+  }
+
+  0
 }
 
 fn run(options: Options) -> u8 {
   // The job is run once, with what the command line asked for, and starts with an empty record.
   claim job.run.calls.size <= 1
   claim before job.run(setup, log) {
-    setup.margin == options.margin
-      and refrigerants.parse(options.refrigerant) == log.refrigerant
+    setup.margin == (options.margin else 5)
+      and (options.refrigerant is some(name) and refrigerants.parse(name) == log.refrigerant)
       and log.fills.is_empty()
-      and identical(setup.devices.scale, options.scale.path())
-      and identical(setup.devices.pump, options.pump.path())
+      and (options.scale is some(scale) and identical(setup.devices.scale, scale.path()))
+      and (options.pump is some(pump) and identical(setup.devices.pump, pump.path()))
   }
 
   // The register that's made, and used, is the same one from any working folder.
@@ -102,28 +137,36 @@ fn run(options: Options) -> u8 {
 
   claim if succeeds { last print_record returned code and code == result }
 
-  refrigerant = parse_refrigerant(options.refrigerant)
-  devices = Devices { scale: options.scale.path(), pump: options.pump.path() }
-  setup = Setup { devices, register: open_register(), margin: options.margin }
-  scale_line = open_line("scale", devices.scale, options.scale_baud)
-  pump_line = open_line("pump controller", devices.pump, options.pump_baud)
+  devices = Devices {
+    scale: options.scale?.path() else fail needs("--scale"),
+    pump: options.pump?.path() else fail needs("--pump"),
+  }
+
+  unit = options.unit else fail needs("UNIT")
+  refrigerant = parse_refrigerant(options.refrigerant else fail needs("REFRIGERANT"))
+  setup = Setup { devices, register: open_register(), margin: options.margin else default_margin }
+  scale_line = open_line("scale", devices.scale, options.scale_baud else default_baud)
+  pump_line = open_line("pump controller", devices.pump, options.pump_baud else default_baud)
 
   with Scale = (SerialScale { line: scale_line }), Pump = SerialPump.new(pump_line) {
     sockets.receive_signals(technician.interrupting_signals, signals => {
       with Technician = Keyboard.new(),
           Technician = (Interruptible { signals }),
           Alarm = (Screen {}) {
-        var log = Record.new(options.unit, refrigerant, Clock.now())
-        ending = job.run(setup, edit log) catch e {
-          fail CannotStart { reason: "the logbook can't be used: {e.reason}" }
-        }
-
+        var log = Record.new(unit, refrigerant, Clock.now())
+        ending = job.run(setup, edit log) catch e { fail without_logbook(e) }
         ended = Clock.now()
         _ = job.keep(setup, edit log, log.last_page(ended, ending))
         print_record(log, ended, ending)
       }
     })
   }
+}
+
+fn needs(name: Str) -> CannotStart { CannotStart { reason: "{name} is needed (see --help)" } }
+
+fn without_logbook(problem: logbook.Unusable) -> CannotStart {
+  CannotStart { reason: "the logbook can't be used: {problem.reason}" }
 }
 
 fn parse_refrigerant(name: Str) -> Refrigerant {
@@ -133,22 +176,32 @@ fn parse_refrigerant(name: Str) -> Refrigerant {
   }
 }
 
-// Returns the register's folder. It's among the user's data, so that all their jobs share it.
-fn open_register() -> Path {
+// The folder of the register and the logbook. It's among the user's data, so that all their jobs
+// share it.
+fn data_folder() -> Path {
   chosen = (settings.path("XDG_DATA_HOME/recovery-logger")
       else settings.path("HOME/.local/share/recovery-logger")) catch e {
     fail CannotStart { reason: "{e}" }
   }
 
-  folder = chosen
-    else fail CannotStart { reason: "set HOME, to say where the cylinder register is" }
+  folder = chosen else fail CannotStart {
+    reason: "set HOME, to say where the cylinder register and the logbook are",
+  }
+
   if not folder.display().starts_with("/") {
     fail CannotStart {
-      reason: "the cylinder register's place, {folder}, is a relative path, so each working folder "
-        + "would have its own. Start XDG_DATA_HOME, or HOME if that isn't set, with /",
+      reason: "the place of the cylinder register and the logbook, {folder}, is a relative path, "
+        + "so each working folder would have its own. Start XDG_DATA_HOME, or HOME if that isn't "
+        + "set, with /",
     }
   }
 
+  folder
+}
+
+// Returns the register's folder.
+fn open_register() -> Path {
+  folder = data_folder()
   register.prepare(folder) catch e {
     fail CannotStart { reason: "the cylinder register can't be used: {e.reason}" }
   }

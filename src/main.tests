@@ -56,3 +56,70 @@ test "a job doesn't start without its unit, a known refrigerant and both devices
     expect result.exit_code == 2 and result.stdout == "" and result.stderr.contains("--pump")
   })
 }
+
+test "a job doesn't start without its operands" with scenarios {
+  scenarios.run(main, autostart: false, settings: ["HOME=/home"], () => {
+    expect_no_start("", "UNIT is needed")
+    expect_no_start("RTU-4", "REFRIGERANT is needed")
+  })
+}
+
+fn expect_no_report(arguments: Str, message: Str) {
+  result = run_command(arguments, input: "done\n")
+  expect result.exit_code == 2 and result.stdout == "" and result.stderr.contains(message)
+}
+
+fn expect_report(arguments: Str, expected: Str) {
+  expect run_command(arguments) == scenarios.CommandResult { exit_code: 0, stdout: expected }
+}
+
+const logbook_path = "/home/.local/share/recovery-logger/logbook.json"
+
+// Its limit isn't the one that today's density factor would give.
+const one_job = `{"jobs":[{"number":1,"unit":"RTU-4","refrigerant":"r410a",`
+  + `"started":"2027-01-07T23:59:59.5Z","ended":{"at":"2027-01-08T00:10:00Z","reason":"interrupted"},`
+  + `"rows":[{"id":"A1","tare":12700,"water_capacity":21600,"limit":17280,`
+  + `"weighed":{"holds":17500,"recovered":17400,"is_confirmed":true}}],`
+  + `"remarks":"FLAGGED: A2 already holds R-22.\n"}]}`
+
+test "--job prints a record with the figures that it was kept with" with scenarios {
+  scenarios.run(main, autostart: false, settings: ["HOME=/home"], () => {
+    expect_no_report("--job 1", "no job 1")
+    write_file(logbook_path, one_job)
+    expect_report(
+      "--job 1",
+      """
+        Refrigerant recovery record
+        Job:          1
+        Unit:         RTU-4
+        Refrigerant:  R-410A
+        Started:      2027-01-07 23:59:59 UTC
+        Ended:        2027-01-08 00:10:00 UTC, interrupted
+
+        Cylinder      Tare  Water capacity     Limit     Holds  Recovered
+        A1        12,700 g        21,600 g  17,280 g  17,500 g   17,400 g  OVER LIMIT
+        Total                                                    17,400 g
+
+        FLAGGED: A2 already holds R-22.
+
+        """,
+    )
+    for number in ["0", "2", "-1", "one"] { expect_no_report("--job {number}", "job") }
+  })
+}
+
+test "a report is refused with a job's arguments, or without a whole logbook" with scenarios {
+  report = "--job 1"
+  scenarios.run(main, autostart: false, settings: ["HOME=/home"], () => {
+    write_file(logbook_path, one_job)
+    for extra in [
+      "RTU-4", "--scale s", "--pump p", "--scale-baud 9600", "--pump-baud 9600", "--margin 5",
+    ] {
+      expect_no_report("{report} {extra}", "a job's arguments")
+    }
+
+    expect_no_report("XDG_DATA_HOME=data {report}", "is a relative path")
+    write_file(logbook_path, one_job[..one_job.size - 1])
+    expect_no_report(report, "logbook.json is damaged")
+  })
+}

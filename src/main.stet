@@ -5,9 +5,11 @@ import io
 import settings
 import sockets
 import system
+import time { Date }
 import ./alarm { Alarm, Screen }
 import ./cylinders { Margin }
 import ./filling { Devices }
+import ./history { Filter }
 import ./job { Setup }
 import ./logbook
 import ./pump { Pump, SerialPump }
@@ -47,7 +49,15 @@ data Options {
   pump_baud: Baud?,    // the speed of the controller's line, or else 9600
   margin: Margin?,     // close the inlet this far below a cylinder's limit, or else 5
   job: Int?,           // print this job's record again
+  history: Bool,       // list the fills in the logbook, with a total for each refrigerant
+  only_unit: Text?,    // list only this unit's fills
+  cylinder: Text?,     // list only this cylinder's fills
+  from: Text?,         // list only jobs that started on or after this UTC date, such as 2027-01-31
+  to: Text?,           // list only jobs that started on or before this UTC date
 }
+  where not history or job is none, "--history and --job can't be given together",
+    history or (only_unit is none and cylinder is none and from is none and to is none),
+    "--unit, --cylinder, --from and --to are only for --history"
 
 fn Options.has_job_arguments(self) -> Bool {
   @unit is not none
@@ -67,6 +77,10 @@ Options is cli.Cli {
   scale as "--scale DEVICE"
   pump as "--pump DEVICE"
   margin as "--margin PERCENT"
+  only_unit as "--unit NAME"
+  cylinder as "--cylinder ID"
+  from as "--from DATE"
+  to as "--to DATE"
 }
 
 data CannotStart { reason: Text }
@@ -79,7 +93,11 @@ fn main() -> u8 {
   claim every run(_) returned code { code == result }
 
   options = cli.read<Options>("recovery-logger") catch e { return cli.report(e) }
-  (if options.job is none { run(options) } else { report(options) }) catch e {
+  (if options.history or options.job is not none {
+    report(options)
+  } else {
+    run(options)
+  }) catch e {
     io.report(2, "recovery-logger: {system.unquoted_line(e.reason)}")
   }
 }
@@ -89,19 +107,42 @@ fn report(options: Options) -> u8 {
   claim never uses files except [files.read]
 
   if options.has_job_arguments() {
-    fail CannotStart { reason: "--job can't be given with a job's arguments" }
+    name = if options.history { "--history" } else { "--job" }
+    fail CannotStart { reason: "{name} can't be given with a job's arguments" }
   }
 
+  filter = read_filter(options)
   folder = data_folder()
   jobs = logbook.read(folder) catch e { fail without_logbook(e) }
-  number = options.job else panic("a report was asked for")
-  page = jobs.first_where(page => page.number == number)
-    else fail CannotStart { reason: "there's no job {number} in the logbook" }
-  io.write_stdout(page.text()) catch e {
+  text = if options.job is some(number) {
+    page = jobs.first_where(page => page.number == number)
+      else fail CannotStart { reason: "there's no job {number} in the logbook" }
+    page.text()
+  } else {
+    history.text(jobs, filter)
+  }
+
+  io.write_stdout(text) catch e {
     return io.report(3, "recovery-logger: the report couldn't be written: {e}")
   }
 
   0
+}
+
+fn read_filter(options: Options) -> Filter {
+  (from, to) = (parse_date("--from", options.from), parse_date("--to", options.to))
+  if from is some(first) and to is some(last) and first > last {
+    fail CannotStart { reason: "--from {first} is after --to {last}" }
+  }
+
+  Filter { unit: options.only_unit, cylinder: options.cylinder, from, to }
+}
+
+// cli can read a date, but its message wouldn't show the one that's wrong.
+fn parse_date(option: Str, given: Text?) -> Date? {
+  text = try given
+  Date.parse(text)
+    else fail CannotStart { reason: "{option} {text} isn't a date, such as 2027-01-31" }
 }
 
 fn run(options: Options) -> u8 {

@@ -109,7 +109,7 @@ test "--job prints a record with the figures that it was kept with" with scenari
 }
 
 test "a report is refused with a job's arguments, or without a whole logbook" with scenarios {
-  report = "--job 1"
+  report = each("--job 1", "--history")
   scenarios.run(main, autostart: false, settings: ["HOME=/home"], () => {
     write_file(logbook_path, one_job)
     for extra in [
@@ -121,5 +121,39 @@ test "a report is refused with a job's arguments, or without a whole logbook" wi
     expect_no_report("XDG_DATA_HOME=data {report}", "is a relative path")
     write_file(logbook_path, one_job[..one_job.size - 1])
     expect_no_report(report, "logbook.json is damaged")
+  })
+}
+
+test "a report is refused with a bad date, the other report or a stray filter" with scenarios {
+  scenarios.run(main, autostart: false, settings: ["HOME=/home"], () => {
+    write_file(logbook_path, one_job)
+    expect_no_report("--history --from 2027-02-29", "2027-02-29")
+    expect_no_report("--history --to 2027-1-31", "2027-1-31")
+    expect_no_report("--history --from 2027-02-01 --to 2027-01-31", "--from")
+    expect_no_report("--history --job 1", "--job")
+    expect_no_report("RTU-4 R-410A --scale scale --pump pump --cylinder A1", "--cylinder")
+    for filter in ["--unit RTU-4", "--cylinder A1", "--from 2027-01-07", "--to 2027-01-07"] {
+      expect_no_report(filter, "only for --history")
+      expect_no_report("--job 1 {filter}", "only for --history")
+    }
+  })
+}
+
+test "--history takes its filters from the command line" with scenarios {
+  scenarios.run(main, autostart: false, settings: ["HOME=/home"], () => {
+    expect_report("--history", "No fills.\n")
+    write_file(logbook_path, one_job)
+    expect_report(
+      "--history --unit rtu-4 --cylinder a1 --from 2027-01-07 --to 2027-01-07",
+      """
+        Job    Date        Unit   Refrigerant  Cylinder     Holds  Recovered
+        1      2027-01-07  RTU-4  R-410A       A1        17,500 g   17,400 g  OVER LIMIT
+        Total                     R-410A                            17,400 g
+
+        """,
+    )
+    for filter in ["--unit A1", "--cylinder RTU-4", "--from 2027-01-08", "--to 2027-01-06"] {
+      expect_report("--history {filter}", "No fills.\n")
+    }
   })
 }

@@ -1,6 +1,6 @@
 // Decides whether a scanned cylinder may be filled.
-import ./cylinders { Cylinder, Grams, Label, Margin, tolerance }
-import ./pages { grams }
+import ./cylinders { Cylinder, Grams, Label, Margin, PastLabel, tolerance }
+import ./pages { Page, grams }
 import ./record { Record }
 import ./refrigerants { Refrigerant }
 import ./register { Entry }
@@ -8,6 +8,7 @@ import ./register { Entry }
 pub type Refusal =
   | holds_other(refrigerant: Text)
   | already_filled
+  | relabeled(label: Label, was: PastLabel)
   | no_weight
   | too_light(gross: Grams)
   | not_swapped
@@ -18,6 +19,9 @@ pub fn Refusal.explanation(self) -> Text {
   match self {
     :holds_other(refrigerant) => "it already holds {refrigerant}, and has been flagged"
     :already_filled => "it has been filled in this job"
+    :relabeled(label, was) =>
+      "its label says {label.tare} {label.water_capacity}, but it was {was.text()}. "
+        + "If the label is right, scan it again"
     :no_weight => "the scale gives no steady weight. Check it, and scan again"
     :too_light(gross) => "the scale reads {grams(gross)}, which is less than the cylinder's tare"
     :not_swapped => "the scale still reads the last cylinder's weight"
@@ -57,6 +61,40 @@ pub fn label_refusal(job: Record, label: Label, registered: Entry) -> Refusal? {
   }
 
   if job.fills.any(fill => fill.cylinder.label.id == label.id) { :already_filled } else { none }
+}
+
+// The cylinder's label at its latest fill in these jobs, unless that's the same as this one.
+pub fn changed_from(earlier: [Page], label: Label) -> PastLabel? {
+  // If it has been filled, the answer goes by the last job that did so.
+  claim every at, page in earlier {
+    if page.rows.last_where(row => row.id == label.id) is some(row)
+        and every later in at + 1..earlier.size { not has_filled(earlier[later], label) } {
+      if row.tare == label.tare and row.water_capacity == label.water_capacity {
+        result is none
+      } else {
+        result == PastLabel { job: page.number, tare: row.tare, water_capacity: row.water_capacity }
+      }
+    }
+  }
+
+  claim result is none or any page in earlier { has_filled(page, label) }
+
+  for page in reverse earlier {
+    row = page.rows.last_where(row => row.id == label.id) else continue
+    if (row.tare, row.water_capacity) == (label.tare, label.water_capacity) { return none }
+    return PastLabel { job: page.number, tare: row.tare, water_capacity: row.water_capacity }
+  }
+
+  none
+}
+
+spec fn has_filled(page: Page, label: Label) -> Bool {
+  any row in page.rows { row.id == label.id }
+}
+
+// Whether the label before this one had the same id, tare and capacity.
+pub fn is_repeated(label: Label, previous: Label?) -> Bool {
+  previous is some(other) and label == Label { ..other, contents: label.contents }
 }
 
 // What's wrong with a cylinder, going by the weight that it starts with.

@@ -67,8 +67,14 @@ pub type Margin = Int where 1 <= it <= 50
 // How far a weight may be from the one that we expect, because of the hose or a rounded tare.
 pub const tolerance = 200
 
-// A cylinder on the scale, with the gross weight that it had before this job put anything in.
-pub data Cylinder { label: Label, refrigerant: Refrigerant, start: Grams }
+// The tare and capacity with which an earlier job filled a cylinder.
+pub data PastLabel { job: Size, tare: Grams, water_capacity: Grams }
+
+pub fn PastLabel.text(self) -> Text { "{@tare} {@water_capacity} in job {@job}" }
+
+// A cylinder on the scale, with the gross weight that it had before this job put anything in. `was`
+// is its label at its latest fill, if that differs from this one.
+pub data Cylinder { label: Label, refrigerant: Refrigerant, start: Grams, was: PastLabel? = none }
 
 pub fn Cylinder.allowed(self) -> Size {
   claim result == 80 * @label.water_capacity * @refrigerant.density_percent / (100 * 100)

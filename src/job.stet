@@ -67,11 +67,11 @@ pub fn run(setup: Setup, edit job: Record) -> Ending {
   claim before filling.fill(_, cylinder, _) {
     last cylinders.parse_label(_) returned some(label)
       and label == cylinder.label
-      and last admit(_, _, admitted) returned _
+      and last admit(_, _, admitted, _) returned _
       and admitted == label
   }
 
-  claim before admit(_, _, label) {
+  claim before admit(_, _, label, _) {
     last Technician.listen(wait) returned :scan(heard)
       and wait == forever
       and cylinders.parse_label(heard) == label
@@ -156,6 +156,7 @@ pub fn run(setup: Setup, edit job: Record) -> Ending {
 
   if not is_closed { return :inlet_stuck }
 
+  var latest_label: cylinders.Label? = none
   loop {
     invariant last Pump.close_inlet returned :valve(:closed)
     invariant saves_each_flag(setup)
@@ -193,14 +194,20 @@ pub fn run(setup: Setup, edit job: Record) -> Ending {
       continue
     }
 
+    previous = replace(edit latest_label, label)
+
     // What the label names is flagged whatever the register says, and even if that can't be read.
     if not flag_contents(setup, edit job, label) { return :no_register }
-    cylinder = admit(setup, job, label) catch e {
+    cylinder = admit(setup, job, label, previous) catch e {
       match e {
         Refusal(refusal) => if not refuse(setup, edit job, label.id, refusal) {
           return :no_register
         }
         register.Unusable(problem) => return lose_register(problem)
+        logbook.Unusable(problem) => {
+          lose_logbook(edit job, problem)
+          return :no_logbook
+        }
       }
 
       continue
@@ -233,12 +240,23 @@ pub fn run(setup: Setup, edit job: Record) -> Ending {
 }
 
 // Weighs a cylinder and assigns it the job's refrigerant, or fails with the reason not to.
-fn admit(setup: Setup, job: Record, label: cylinders.Label) -> Cylinder {
+// `previous` is the label before this one at the job's prompts.
+fn admit(
+  setup: Setup,
+  job: Record,
+  label: cylinders.Label,
+  previous: cylinders.Label?,
+) -> Cylinder {
   registered = register.look_up(setup.register, label.id)
   if admission.label_refusal(job, label, registered) is some(refusal) { fail refusal }
 
+  was = admission.changed_from(logbook.read_before(setup.register, job.number), label)
+  if was is some(past) and not admission.is_repeated(label, previous) {
+    fail Refusal.relabeled(label, past)
+  }
+
   start = scale.read_steady(setup.devices.scale) else fail Refusal.no_weight
-  cylinder = Cylinder { label, refrigerant: job.refrigerant, start }
+  cylinder = Cylinder { label, refrigerant: job.refrigerant, start, was }
   if admission.weight_refusal(job, cylinder, not registered.is_blank(), setup.margin)
       is some(refusal) {
     fail refusal

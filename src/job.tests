@@ -374,7 +374,9 @@ test "over any run of jobs, nothing is overfilled, mixed or lost" (visits: List<
   for visit in visits.first_items(3) {
     charge = 200 * Int(visit.charge_steps)
     Pump.unit_grams = charge
-    Pump.swaps = visit.cylinders.first_items(5).map(brought => brought.swap())
+
+    // Each is scanned twice, since an earlier job may have filled it with another capacity.
+    Pump.swaps = visit.cylinders.first_items(5).flat_map(brought => List.filled(2, brought.swap()))
     (job, ending) = run_job(visit.contents.refrigerant)
     expect ending == :done and Pump.valve is :closed
     expect job.fills.sum(fill => fill.end - fill.cylinder.start) == charge - Pump.unit_grams
@@ -572,4 +574,77 @@ test "after a crash or a power cut, each inlet that opened has its cylinder in t
   // Each prompt but the first follows a final weight.
   prompts = Pump.said.count(line => line.starts_with("Connect"))
   expect rows.count(row => row.weighed is not none) >= prompts - 1
+}
+
+fn run_with_scans(scans: [Str]) -> Record {
+  Pump.said.clear()
+  Pump.swaps = scans.map(scan => Swap { scan, gross: 5000 })
+  run_job().0
+}
+
+test "a label that differs from the latest fill's is believed only if it's scanned twice" {
+  _ = run_with_scans(["C1 5000 10000"])
+  job = run_with_scans(["C1 5000 100000", "C1 5000 9000", "hello", "c1 5000 9000 R-410A"])
+  expect Pump.said[1]
+    == "C1 can't be filled: its label says 5000 100000, but it was 5000 10000 in "
+      + "job 1. If the label is right, scan it again."
+  expect job.fills.map(fill => fill.cylinder.label.water_capacity) == [9000]
+  expect job.page().remarks == "CHECK: C1 was 5000 10000 in job 1.\n"
+
+  // The line is there while it's still filling, too.
+  starting = Record.new("RTU-4", :r410a, Clock.now()).page(filling: job.fills[0].cylinder)
+  expect starting.remarks == job.page().remarks
+
+  later = run_with_scans(["C1 5000 10000", "C1 5000 9000"])
+  expect Pump.said[1].contains("5000 9000 in job 2")
+  expect filled_ids(later) == ["C1"] and later.page().remarks == ""
+}
+
+test "a label that's believed can still be refused, and then gets no CHECK line" {
+  _ = run_with_scans(["C1 5000 10000"])
+  (scan, remarks) =
+    each(("C1 6000 10000", ""), ("C1 5000 9000 R-22", "FLAGGED: C1 already holds R-22.\n"))
+  job = run_with_scans([scan, scan])
+  expect job.fills.is_empty() and job.page().remarks == remarks
+}
+
+test "a scan that wasn't asked for doesn't make a label believed" {
+  sim.set_max_delay(0ms)
+  _ = run_with_scans(["C1 5000 10000"])
+  Pump.heard_at = [(13_030, :quiet), (13_030, :scan("C1 5000 9000"))]
+  expect filled_ids(run_with_scans(["C2 5000 10000", "C1 5000 9000"])) == ["C2"]
+  expect Pump.heard_at.is_empty()
+}
+
+// There are few labels, so that they often come back.
+data Scanned { is_first_cylinder: Bool, has_other_tare: Bool, has_other_capacity: Bool }
+
+fn Scanned.parts(self) -> (Text, Text) {
+  tare = if @has_other_tare { 5001 } else { 5000 }
+  capacity = if @has_other_capacity { 1001 } else { 1000 }
+  (if @is_first_cylinder { "C1" } else { "C2" }, "{tare} {capacity}")
+}
+
+test "over any run of jobs, labels are checked as a slow model says" (jobs: List<List<Scanned>>) {
+  set_time_limit(120s)
+  Pump.closing_ticks = 1
+  var latest = Map<Text, (Text, Int)>()
+  for at, drawn in jobs.first_items(4) {
+    scans = drawn.first_items(5).map(scanned => scanned.parts())
+    var filled = List<Text>(), checks = ""
+    for place, (id, numbers) in scans {
+      if filled.has(id) { continue }
+      if latest.get(id) is some((was, number)) and was != numbers {
+        if place == 0 or scans[place - 1] != scans[place] { continue }
+        checks.add("CHECK: {id} was {was} in job {number}.\n")
+      }
+
+      filled.push(id)
+      latest[id] = (numbers, at + 1)
+    }
+
+    Pump.swaps = scans.map(((id, numbers)) => Swap { scan: "{id} {numbers}", gross: 5000 })
+    (job, ending) = run_job()
+    expect ending == :done and filled_ids(job) == filled and job.page().remarks == checks
+  }
 }

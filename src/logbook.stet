@@ -15,6 +15,14 @@ pub data Unusable { reason: Text }
 // Every job's page, in order of their numbers.
 pub fn read(folder: Path) -> List<Page> { load(folder).jobs }
 
+// The pages of the jobs that started before this one. Some may still be running.
+pub fn read_before(folder: Path, number: Size) -> List<Page> {
+  var jobs = read(folder)
+  if jobs.size < number { fail lacks(folder, number) }
+  jobs.retain(page => page.number < number)
+  jobs
+}
+
 // Adds a new job's page, and returns the number that it has been given.
 pub fn start(folder: Path, page: Page) -> Size {
   // The logbook is locked before it's read, and is saved where it was read from.
@@ -65,11 +73,15 @@ pub fn update(folder: Path, page: Page) {
   // If the logbook has been removed or replaced, this number may be another job's by now.
   at = page.number - 1
   if not (logbook.jobs.get(at) is some(kept) and carries_on(kept, page)) {
-    fail Unusable { reason: "{file_in(folder)} no longer has job {page.number} as it was saved" }
+    fail lacks(folder, page.number)
   }
 
   logbook.jobs[at] = page
   save(folder, logbook)
+}
+
+fn lacks(folder: Path, number: Size) -> Unusable {
+  Unusable { reason: "{file_in(folder)} no longer has job {number} as it was saved" }
 }
 
 // Whether the page is of the same unfinished job, and has every weight that the kept one has.

@@ -54,7 +54,7 @@ pub fn Record.page(self, filling: Cylinder? = none) -> Page {
     refrigerant: @refrigerant,
     started: @started,
     rows,
-    remarks: @remarks(),
+    remarks: @remarks(filling),
   }
 }
 
@@ -64,17 +64,24 @@ pub fn Record.last_page(self, ended: Moment, ending: Ending) -> Page {
 
 pub fn Record.text(self, ended: Moment, ending: Ending) -> Text { @last_page(ended, ending).text() }
 
-fn Record.remarks(self) -> Text {
+fn Record.remarks(self, filling: Cylinder?) -> Text {
   var text = ""
   for fill in @fills {
+    text.add(relabeling(fill.cylinder))
     id = fill.cylinder.label.id
     for label in fill.corrections {
       text.add("CHECK: {label_text(label)} was scanned while {id} was filling.\n")
     }
   }
 
+  if filling is some(cylinder) { text.add(relabeling(cylinder)) }
   for flag in @flagged { text.add("FLAGGED: {flag.id} already holds {flag.holds}.\n") }
   text
+}
+
+fn relabeling(cylinder: Cylinder) -> Text {
+  was = cylinder.was else return ""
+  "CHECK: {cylinder.label.id} was {was.text()}.\n"
 }
 
 fn label_text(label: Label) -> Text {

@@ -67,7 +67,7 @@
 - If a different label is scanned before the inlet opens, nothing is filled, and the logger asks
   again. The first cylinder stays assigned. Nor is it filled if a label has flagged it meanwhile.
 - Every label that's read and names another refrigerant flags its cylinder, whenever it was scanned.
-  What's scanned during a final weighing is read even if that fill has stopped the job.
+  However a job ends, it first reads the lines that are waiting, for up to 0.2 s or to a `done`.
 - The inlet counts as open until the valve reports closed, so a contradicting label that's scanned
   while it's closing still stops the job. Each different one gets a CHECK line. If it names another
   refrigerant, its own cylinder is flagged, which may not be the one that was filling.

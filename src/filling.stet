@@ -196,8 +196,6 @@ pub fn fill(devices: Devices, cylinder: Cylinder, margin: Margin) -> (Fill, Endi
   var weights = Weights.new(cylinder.start), corrections = List<Label>()
   stop = watch(devices, cylinder, cylinder.cutoff(margin), edit weights, edit corrections)
   is_closed = pump.close_and_wait(devices.pump)
-
-  // The inlet counts as open until the valve has reported closed.
   late_stop = hear_the_rest(cylinder, edit corrections)
   (doubt, has_leaked) = weigh_again(devices.scale, is_closed, edit weights)
 
@@ -210,9 +208,9 @@ pub fn fill(devices: Devices, cylinder: Cylinder, margin: Margin) -> (Fill, Endi
   (Fill { cylinder, end: weights.latest, is_confirmed, corrections }, ending else late_stop)
 }
 
-// Hears what has been entered so far, and notes the labels that contradict the cylinder's. Returns
-// an ending if that asks for one.
-pub fn hear_the_rest(cylinder: Cylinder, edit corrections: List<Label>) -> Ending? {
+// Hears what was entered before the valve reported closed, since the inlet was still open then.
+// Returns an ending if that asks for one.
+fn hear_the_rest(cylinder: Cylinder, edit corrections: List<Label>) -> Ending? {
   claim if corrections.is_empty() { (old corrections).is_empty() and has_one_label(cylinder) }
 
   // Endless input mustn't keep the cylinder from being weighed.

@@ -1,4 +1,5 @@
 // Runs a job: asks for a cylinder, fills it, and asks for the next, until the job ends.
+import tasks
 import ./admission { Refusal }
 import ./cylinders { Cylinder, Margin }
 import ./filling { Devices, Ending }
@@ -125,19 +126,10 @@ pub fn run(setup: Setup, edit job: Record) -> Ending {
     }
   }
 
-  // Whatever stops a fill ends the job, and is the reason that's given, unless that's `done` and a
-  // flag is then lost.
-  claim after filling.fill returned (_, some(_)) {
-    Technician.listen(forever) never called and filling.fill never called
-  }
-
+  // Whatever stops a fill ends the job, and is the reason that's given.
+  claim after filling.fill returned (_, some(_)) { Technician.listen never called }
   claim every filling.fill(_, _, _) returned outcome {
-    outcome.1 is none
-      or (succeeds and (outcome.1 == result or (outcome.1 == :done and result is :no_register)))
-  }
-
-  claim if succeeds and result is :no_register {
-    filling.fill never returned (_, some(:done)) or register.flag failed _
+    outcome.1 is none or (succeeds and outcome.1 == result)
   }
 
   // Each fill is added to the record once, in order and as it was weighed, and nothing else is.
@@ -227,16 +219,36 @@ pub fn run(setup: Setup, edit job: Record) -> Ending {
     _ = keep(setup, edit job, job.page())
     Technician.say(record.summary(fill))
     if stop is some(ending) {
-      // There's no next prompt, so this is the last chance to hear of a cylinder's contents.
-      var labels = copy fill.corrections
-      _ = filling.hear_the_rest(cylinder, edit labels)
-      are_saved = flag_corrections(setup, edit job, labels)
-      return if ending is :done and not are_saved { :no_register } else { ending }
+      _ = flag_labels(setup, edit job, fill.corrections)
+      return ending
     }
 
     // A label that wasn't asked for isn't filled, since nothing says that it's on the scale.
     if catch_up(setup, edit job) is :end(ending) { return ending }
   }
+}
+
+// Once a job has ended, flags the labels that are still waiting to be read. Returns its ending,
+// which is no longer `done` if one of those flags couldn't be saved.
+pub fn flag_waiting(setup: Setup, edit job: Record, ending: Ending) -> Ending {
+  claim job.fills == (old job).fills
+  claim saves_each_flag(setup)
+  claim result == if ending is :done and register.flag failed _ { :no_register } else { ending }
+
+  // Endless input mustn't keep the record from being printed.
+  deadline = Clock.monotonic() + scale.poll_interval
+  var labels = List<cylinders.Label>()
+  while Clock.monotonic() < deadline {
+    match Technician.listen(20ms) {
+      :scan(text) => if cylinders.parse_label(text) is some(label) { labels.push_unique(label) }
+      // A signal is heard ahead of the lines that are waiting.
+      :interrupted => _ = tasks.sleep(1ms)
+      :quiet | :done | :timed_out | :canceled | :malformed => break
+    }
+  }
+
+  are_saved = flag_labels(setup, edit job, labels)
+  if ending is :done and not are_saved { :no_register } else { ending }
 }
 
 // Weighs a cylinder and assigns it the job's refrigerant, or fails with the reason not to.
@@ -337,13 +349,13 @@ fn say_refused(id: cylinders.CylinderId, refusal: Refusal) {
 }
 
 // Returns false if any of their flags couldn't be saved.
-fn flag_corrections(setup: Setup, edit job: Record, corrections: [cylinders.Label]) -> Bool {
+fn flag_labels(setup: Setup, edit job: Record, labels: [cylinders.Label]) -> Bool {
   claim job.fills == (old job).fills
-  claim if corrections.is_empty() { register.flag never called }
+  claim if labels.is_empty() { register.flag never called }
   claim saves_each_flag(setup)
 
   var are_saved = true
-  for label in corrections {
+  for label in labels {
     if not flag_contents(setup, edit job, label) { are_saved = false }
   }
 

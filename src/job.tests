@@ -18,7 +18,11 @@ fn run_job(refrigerant: Refrigerant = :r410a) -> (Record, Ending) {
   register.prepare("shop")
   setup = setup_with(margin: 5)
   var job = Record.new("RTU-4", refrigerant, Clock.now())
-  ending = with Technician = (Unhurried {}) { run(setup, edit job) }
+  ending = with Technician = (Unhurried {}) {
+    stop = run(setup, edit job)
+    flag_waiting(setup, edit job, stop)
+  }
+
   (job, ending)
 }
 
@@ -209,6 +213,17 @@ test "a label that's scanned during the first weighing is flagged, whatever foll
   Pump.swaps = [empty("C1")]
   expect run_job().0.flagged == [Flag { id: "C1", holds: "R-22" }]
   expect Pump.open_inlet never called
+}
+
+test "a label that's waiting behind the end of the job is flagged" {
+  Pump.swaps = [empty("C1")]
+  Pump.heard_at = [
+    (5000, each(:done, :interrupted)),
+    (5000, each(:interrupted, :scan("hello"))),
+    (5000, :scan("C1 5000 10000 R-22")),
+  ]
+  expect run_job().0.flagged == [Flag { id: "C1", holds: "R-22" }]
+  expect register.look_up("shop", "C1").flags == ["R-22"]
 }
 
 test "another cylinder's flag doesn't keep the one that's scanned again from being filled" {

@@ -18,7 +18,7 @@ import ./refrigerants { Refrigerant }
 import ./register
 import ./scale { Scale, SerialScale }
 import ./serial_line { Baud, Line }
-import ./technician { Interruptible, Keyboard, Technician }
+import ./technician { Backlog, Interruptible, Keyboard, Technician }
 
 // The claims on job.run and the register cover the whole program, as there's no way around them.
 claim never uses Pump.open_inlet except [job.run]
@@ -162,8 +162,12 @@ fn run(options: Options) -> u8 {
 
   // However it ends, its record is printed as the job left it.
   claim after job.run returned _ { print_record called }
+  claim before job.flag_waiting(_, log, ending) {
+    any job.run(_, left) returned ended { identical(left, log) and ended == ending }
+  }
+
   claim before print_record(log, _, ending) {
-    any job.run(_, left) returned ended {
+    any job.flag_waiting(_, left, _) returned ended {
       ended == ending
         and log.page() == left.page()
         and if left.has_lost_logbook { log.has_lost_logbook }
@@ -191,11 +195,12 @@ fn run(options: Options) -> u8 {
 
   with Scale = (SerialScale { line: scale_line }), Pump = SerialPump.new(pump_line) {
     sockets.receive_signals(technician.interrupting_signals, signals => {
-      with Technician = Keyboard.new(),
+      with Technician, Backlog = Keyboard.new(),
           Technician = (Interruptible { signals }),
           Alarm = (Screen {}) {
         var log = Record.new(unit, refrigerant, Clock.now())
-        ending = job.run(setup, edit log) catch e { fail without_logbook(e) }
+        stop = job.run(setup, edit log) catch e { fail without_logbook(e) }
+        ending = job.flag_waiting(setup, edit log, stop)
         ended = Clock.now()
         _ = job.keep(setup, edit log, log.last_page(ended, ending))
         print_record(log, ended, ending)

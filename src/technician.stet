@@ -9,6 +9,11 @@ pub port Technician {
   listen(wait: Duration) within forever -> scan(Text) | done | interrupted | quiet
 }
 
+pub port Backlog {
+  // Makes this the next line to be heard.
+  put_back(line: Str)
+}
+
 // Messages go to standard error, which leaves standard output for the job record.
 pub type Keyboard { typed: List<u8> = [], has_ended: Bool = false }
 
@@ -20,6 +25,10 @@ pub Keyboard is Technician {
   fn listen(edit self, wait: Duration) -> Technician.listen {
     tasks.limit_waits(wait, () => @next_line())
   }
+}
+
+pub Keyboard is Backlog {
+  fn put_back(edit self, line: Str) { @typed = concat([line, "\n", @typed]) }
 }
 
 // A line counts only once it has ended, since half a label can look like a whole one.
@@ -52,7 +61,11 @@ pub Interruptible is Technician {
 
   fn listen(self, wait: Duration) -> Technician.listen {
     (heard, signal) = tasks.race(() => Technician.listen(wait), () => @signals.next())
-    if signal is none { heard } else { :interrupted }
+    if signal is none { return heard }
+
+    // The signal can't wait, but a label that came with it may still have to be flagged.
+    if heard is :scan(line) { Backlog.put_back(line) }
+    :interrupted
   }
 }
 

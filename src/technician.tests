@@ -1,3 +1,4 @@
+import sim
 import system { FakeStdin }
 
 with Stdin = FakeStdin.new("")
@@ -34,9 +35,24 @@ test "a signal is heard as an interruption" with Signals = sockets.FakeSignals.n
   Stdin.stays_open = true
   Signals.after(1500ms, each(interrupting_signals))
   sockets.receive_signals(interrupting_signals, signals => {
-    with Technician = Keyboard.new(), Technician = (Interruptible { signals }) {
+    with Technician, Backlog = Keyboard.new(), Technician = (Interruptible { signals }) {
       expect Technician.listen(1s) == :quiet
       expect Technician.listen(forever) == :interrupted
+    }
+  })
+}
+
+test "a scan that comes with a signal is heard after it" with Signals = sockets.FakeSignals.new() {
+  sim.set_max_delay(0ms)  // The two then come at exactly the same time.
+  Stdin.input = copy "C1 1 2\nC2 3 4\nC3 5 6\n".bytes
+  Signals.after(500ms, :term)
+  sockets.receive_signals(interrupting_signals, signals => {
+    with Technician, Backlog = Keyboard.new(), Technician = (Interruptible { signals }) {
+      expect Technician.listen(1s) == :scan("C1 1 2")
+      _ = tasks.sleep(1s)
+      expect Technician.listen(1s) == :interrupted
+      expect Technician.listen(1s) == :scan("C2 3 4")
+      expect Technician.listen(1s) == :scan("C3 5 6")
     }
   })
 }

@@ -230,6 +230,28 @@ def a_cylinder_that_is_flagged_while_it_fills_is_never_filled_again():
         assert record.endswith(f" 0 g\n\nFLAGGED: A1 already holds {other}.\n"), record
 
 
+class SwingingRig(Rig):
+    """The scale settles only once the label has been followed by two more, and by a signal."""
+
+    weighings = 0
+
+    def answer_scale(self, request):
+        self.weighings += 1
+        if self.weighings == 1:
+            self.job.type("A1 12700 21600 R-22\nB2 12700 21600 R-32")
+            self.job.process.send_signal(signal.SIGTERM)
+        return "S D 12700 g" if self.weighings < 3 else super().answer_scale(request)
+
+
+def a_signal_does_not_lose_the_flags_of_labels_that_are_waiting():
+    rig = SwingingRig()
+    rig.job = Job(rig, "RTU-4", "R-410A")
+    rig.job.swap("A1 12700 21600", 12_700)
+    code, record, said = rig.job.finish()
+    both = " 0 g\n\nFLAGGED: A1 already holds R-22.\nFLAGGED: B2 already holds R-32.\n"
+    assert code == 1 and record.endswith(both) and not rig.has_flowed.is_set(), record
+
+
 def a_record_that_cannot_be_written_goes_to_the_terminal():
     with open("/dev/full", "w") as full:
         job = start_filling(stdout=full)
@@ -294,3 +316,4 @@ a_correction_counts_until_the_valve_reports_closed()
 other_scans_do_not_stop_a_fill()
 flags_are_remembered()
 a_cylinder_that_is_flagged_while_it_fills_is_never_filled_again()
+a_signal_does_not_lose_the_flags_of_labels_that_are_waiting()

@@ -158,6 +158,9 @@ pub fn fill(devices: Devices, cylinder: Cylinder, margin: Margin) -> (Fill, Endi
   claim never uses Log except [Alarm, serial_line.connect]
   claim never uses Stdout
 
+  // Nor can the logbook, or any other file, hold up the valve or an alarm.
+  claim never uses files except [Pump, Scale]
+
   // Until the valve is told to close, it listens for at most 200 ms after each new weight.
   claim before Technician.listen(wait) { wait <= 200ms }
   claim before Technician.listen(_) {

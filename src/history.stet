@@ -73,7 +73,15 @@ fn totals(lines: [Line]) -> List<Total> {
   }
 
   var seen = List<Refrigerant>()
-  for line in lines { seen.push_unique(line.refrigerant) }
+  for at, line in lines {
+    invariant every earlier in lines[..at] { seen.has(earlier.refrigerant) }
+    invariant every later in 0..seen.size {
+      every earlier in 0..later { seen[earlier] != seen[later] }
+    }
+
+    seen.push_unique(line.refrigerant)
+  }
+
   seen.map(refrigerant => total_of(lines, refrigerant))
 }
 

@@ -19,6 +19,14 @@ spec fn saves_each_flag(setup: Setup) -> Bool {
   after Record.flag(_, id, holds) returned _ { register.flag(setup.register, id, holds) called }
 }
 
+spec fn has_logbook_failed() -> Bool { logbook.update failed _ or logbook.read_before failed _ }
+
+// Whether the valve has been told to close, and waited for, since the start and since it opened.
+spec fn has_seen_to_inlet() -> Bool {
+  pump.close_and_wait returned _
+    and after Pump.open_inlet returned _ { pump.close_and_wait returned _ }
+}
+
 // Fails if the job can't be given a page in the logbook. Its last page is for the caller to keep.
 pub fn run(setup: Setup, edit job: Record) -> Ending {
   // An inlet opens only once the valve has reported closed, and has done so since it last opened.
@@ -66,10 +74,7 @@ pub fn run(setup: Setup, edit job: Record) -> Ending {
 
   // What's filled is the cylinder that was last scanned at a prompt, from its last steady weight.
   claim before filling.fill(_, cylinder, _) {
-    last cylinders.parse_label(_) returned some(label)
-      and label == cylinder.label
-      and last admit(_, _, admitted, _) returned _
-      and admitted == label
+    last admit(_, _, admitted, _) returned _ and admitted == cylinder.label
   }
 
   claim before admit(_, _, label, _) {
@@ -88,12 +93,11 @@ pub fn run(setup: Setup, edit job: Record) -> Ending {
       and reading.gross == cylinder.start
   }
 
-  // Nothing else has been scanned since, at a prompt or not.
-  claim before filling.fill(_, _, _) {
-    last cylinders.parse_label(scan) returned _
-      and after Technician.listen(_) returned :scan(heard) {
-        heard == scan or Technician.listen returned :scan(_)
-      }
+  // It's also the last thing that was scanned, at a prompt or not.
+  claim before filling.fill(_, cylinder, _) {
+    after Technician.listen(_) returned :scan(heard) {
+      Technician.listen returned :scan(_) or cylinders.parse_label(heard) == cylinder.label
+    }
   }
 
   // Its label names no other refrigerant, it isn't flagged, and this job hasn't filled it already.
@@ -139,6 +143,51 @@ pub fn run(setup: Setup, edit job: Record) -> Ending {
     call.result is some((fill, _)) and job.fills[(old job).fills.size + at] == fill
   }
 
+  // A cylinder is saved in the logbook, after the earlier ones, before its inlet opens.
+  claim before filling.fill(_, cylinder, _) {
+    last logbook.update(_, page) returned _
+      and page.rows.size == (old job).fills.size + filling.fill.calls.size + 1
+      and record.names(page.rows[page.rows.size - 1], cylinder)
+  }
+
+  // Every page that's saved is this job's, and has each fill so far with its final weight.
+  claim before logbook.update(folder, page) {
+    identical(folder, setup.register) and logbook.start returned page.number
+  }
+
+  claim before logbook.update(_, page) {
+    every at, call in filling.fill.calls {
+      call.result is some((fill, _))
+        and page.rows.get((old job).fills.size + at) is some(row)
+        and record.shows(row, fill)
+    }
+  }
+
+  // At a prompt, the logbook has those fills and no others.
+  claim before Technician.listen(wait) {
+    if wait == forever {
+      last logbook.update(_, page) returned _
+        and page.rows.size == (old job).fills.size + filling.fill.calls.size
+    }
+  }
+
+  // Once the logbook has failed, nothing more is filled, and the record says so.
+  claim before filling.fill(_, _, _) { not has_logbook_failed() }
+  claim not has_logbook_failed() or job.has_lost_logbook
+
+  // The logbook isn't touched while the inlet may be open, unless the alarm has been raised.
+  claim before logbook.start(_, _) { has_seen_to_inlet() }
+  claim before logbook.update(_, _) { has_seen_to_inlet() }
+  claim before logbook.read_before(_, _) { has_seen_to_inlet() }
+
+  // A label is compared with the earlier jobs, and one that differs has to have been repeated.
+  claim before filling.fill(_, cylinder, _) {
+    last admission.changed_from(_, label) returned was
+      and label == cylinder.label
+      and was == cylinder.was
+      and (was is none or last admission.is_repeated(label, _) returned true)
+  }
+
   // An earlier run may have been killed with the inlet open, and that can't wait for the logbook.
   is_closed = pump.close_and_wait(setup.devices.pump)
   job.number = logbook.start(setup.register, job.page()) catch e {
@@ -152,6 +201,8 @@ pub fn run(setup: Setup, edit job: Record) -> Ending {
   loop {
     invariant last Pump.close_inlet returned :valve(:closed)
     invariant saves_each_flag(setup)
+    invariant register.flag never failed _
+    invariant not has_logbook_failed() or job.has_lost_logbook
 
     // The record has each fill and each flag so far.
     invariant job.fills.size == (old job).fills.size + filling.fill.calls.size
@@ -259,6 +310,8 @@ fn admit(
   label: cylinders.Label,
   previous: cylinders.Label?,
 ) -> Cylinder {
+  claim logbook.read_before never failed _ or fails logbook.Unusable
+
   registered = register.look_up(setup.register, label.id)
   if admission.label_refusal(job, label, registered) is some(refusal) { fail refusal }
 
@@ -284,6 +337,9 @@ type Verdict = fill | ask_again | end(Ending)
 
 // Saves the cylinder in the logbook, unless it's no longer to be filled.
 fn prepare_fill(setup: Setup, edit job: Record, scan: Str, cylinder: Cylinder) -> Verdict {
+  claim only_adds_flags(old job, job)
+  claim job.has_lost_logbook == ((old job).has_lost_logbook or logbook.update failed _)
+
   id = cylinder.label.id
   verdict = confirm(setup, edit job, scan, id)
   if verdict is not :fill { return verdict }
@@ -300,6 +356,10 @@ fn prepare_fill(setup: Setup, edit job: Record, scan: Str, cylinder: Cylinder) -
 
 // Returns whether the page was saved in the logbook.
 pub fn keep(setup: Setup, edit job: Record, page: Page) -> Bool {
+  claim result == logbook.update never failed _
+  claim job.has_lost_logbook == ((old job).has_lost_logbook or not result)
+  claim job.fills == (old job).fills and job.flagged == (old job).flagged
+
   logbook.update(setup.register, page) catch e {
     lose_logbook(edit job, e)
     return false
@@ -323,6 +383,19 @@ fn lose_register(problem: register.Unusable) -> Ending {
 
 // Decides whether a cylinder is still to be filled, given what has been entered since its scan.
 fn confirm(setup: Setup, edit job: Record, scan: Str, id: cylinders.CylinderId) -> Verdict {
+  claim saves_each_flag(setup)
+  claim only_adds_flags(old job, job) and job.has_lost_logbook == (old job).has_lost_logbook
+  claim result is :end(:no_register) or register.flag never failed _
+  claim if result is :fill {
+    every kept in job.flagged { kept.id != id }
+  }
+
+  claim if result is :fill {
+    after Technician.listen(_) returned :scan(heard) {
+      Technician.listen returned :scan(_) or heard == scan
+    }
+  }
+
   match catch_up(setup, edit job) {
     :end(ending) => return :end(ending)
     :scan(latest) if latest != scan => {
@@ -395,13 +468,32 @@ spec fn is_last_scan(heard: Unprompted) -> Bool {
     }
 }
 
+// Whether the record has each flag that has been given since it was `was`, and is otherwise the
+// same.
+spec fn only_adds_flags(was: Record, job: Record) -> Bool {
+  job.fills == was.fills
+    and job.number == was.number
+    and (every had in was.flagged {
+      any kept in job.flagged { kept.id == had.id }
+    })
+    and every Record.flag(_, id, _) returned _ {
+      any kept in job.flagged { kept.id == id }
+    }
+}
+
 // Flags each label that it hears, if that names another refrigerant.
 fn catch_up(setup: Setup, edit job: Record) -> Unprompted {
   claim result is :end(_) or is_last_scan(result)
+  claim saves_each_flag(setup)
+  claim only_adds_flags(old job, job) and job.has_lost_logbook == (old job).has_lost_logbook
+  claim result is :end(:no_register) or register.flag never failed _
 
   var heard: Unprompted = :nothing
   loop {
     invariant is_last_scan(heard)
+    invariant saves_each_flag(setup)
+    invariant only_adds_flags(old job, job)
+    invariant register.flag never failed _
 
     match Technician.listen(20ms) {
       :scan(text) => {

@@ -43,10 +43,7 @@ pub fn start(folder: Path, page: Page) -> Size {
   number = was.jobs.size + 1
   save(folder, Logbook { jobs: was.jobs + [Page { ..page, number }] }) catch e {
     // The file may have been replaced before the failure, and a job that can't start isn't kept.
-    if (load(folder).jobs.size catch _ { 0 }) == number {
-      save(folder, was) catch _ {}
-    }
-
+    save(folder, was) catch _ {}
     fail e
   }
 

@@ -41,10 +41,32 @@ pub fn Record.reason(self, ending: Ending) -> Text {
 // The net weight that this job put in.
 fn recovered(fill: Fill) -> Net { fill.end - fill.cylinder.start }
 
+pub spec fn names(row: Row, cylinder: Cylinder) -> Bool {
+  row.id == cylinder.label.id
+    and row.tare == cylinder.label.tare
+    and row.water_capacity == cylinder.label.water_capacity
+}
+
+pub spec fn shows(row: Row, fill: Fill) -> Bool {
+  names(row, fill.cylinder)
+    and row.weighed is some(weighed)
+    and weighed.recovered == fill.end - fill.cylinder.start
+    and weighed.is_confirmed == fill.is_confirmed
+}
+
 // The job so far. `filling` is a cylinder whose inlet is about to open.
 pub fn Record.page(self, filling: Cylinder? = none) -> Page {
   // The job total is the sum of the cylinders' net weights.
   claim result.total() == @fills.sum(fill => fill.end - fill.cylinder.start)
+
+  // It has a row for each fill, in order, and then one for the cylinder that's filling.
+  claim result.number == @number
+  claim every at, fill in @fills { result.rows.get(at) is some(row) and shows(row, fill) }
+  claim if filling is some(cylinder) {
+    result.rows.size == @fills.size + 1 and names(result.rows[@fills.size], cylinder)
+  } else {
+    result.rows.size == @fills.size
+  }
 
   var rows = @fills.map(fill => weighed_row(fill))
   if filling is some(cylinder) { rows.push(unweighed_row(cylinder)) }

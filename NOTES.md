@@ -80,7 +80,8 @@
   the inlet is closed, the cylinder is weighed, and the record is printed.
 - The record's times are in UTC.
 - A cylinder is saved in the logbook before its inlet opens, and its final weight before the next
-  prompt or the record. So a kill just before the inlet opens leaves it there as NOT WEIGHED.
+  prompt or the record. If it then isn't filled after all, it's taken out again. A kill just before
+  the inlet opens leaves it there as NOT WEIGHED.
 - If the logbook fails during a job, nothing more is filled, the job exits with 1, and the record's
   `Ended:` line says so after any other reason. It has failed, too, if it no longer has this job, or
   if another job keeps it locked for 10 s. The job still tries to save its whole record as it ends.

@@ -1,6 +1,7 @@
 # Refrigerant Recovery Logger
 Watches the scale while refrigerant is recovered, closes the inlet as each cylinder nears its 80%
-limit, asks for the next cylinder, and prints a record of the job.
+limit, asks for the next cylinder, and prints a record of the job. It keeps every job in a logbook,
+and reports from that.
 
 **Before you use it:**
 - **It hasn't met real hardware.** The devices' protocols, below, were assumed.
@@ -10,8 +11,9 @@ limit, asks for the next cylinder, and prints a record of the job.
 - **A weight that stops rising doesn't close the inlet,** since a nearly empty unit looks the same.
   So a frozen scale, or a cylinder that's propped up without a lasting fall of over 200 g, is
   overfilled unnoticed.
-- **Each user and computer has its own register of cylinders,** and sudo may change the user. A job
-  knows nothing of what was assigned or flagged in another register.
+- **Each user and computer has its own register of cylinders and its own logbook,** and sudo may
+  change the user. A job knows nothing of what was assigned, flagged or filled in another.
+- **A cylinder's first label is believed,** since there's nothing to check it against.
 
 ## Running a job
 `stet build` writes the program to tmp/main. Name the unit, its refrigerant and the two devices:
@@ -35,7 +37,8 @@ has an id, the tare and the water capacity in grams, and then the refrigerant if
     done
     C-18: 4,000 g recovered.
 
-The record goes to standard output. After the unit, the refrigerant and the times, it has:
+The record goes to standard output. After the job's number, the unit, the refrigerant and the times,
+it has:
 
     Cylinder      Tare  Water capacity     Limit     Holds  Recovered
     C-17      12,700 g        21,600 g  18,144 g  17,500 g   17,500 g
@@ -48,6 +51,10 @@ If you scanned the wrong label, scan the right one. While the inlet is open, a l
 id, tare, capacity or refrigerant closes it and stops the job, and the record gets a line such as
 `CHECK: C-17 12700 10000 was scanned while C-17 was filling.` So don't scan the next cylinder until
 you're asked for it.
+
+A label is refused if its tare or capacity differs from that cylinder's latest fill in an earlier
+job, and you're shown both. If the new one is right, scan it again at the next prompt. The record
+then gets a line such as `CHECK: C-17 was 12700 21600 in job 3.`
 
 A knock on the scale of one or two unsteady readings isn't recorded. It closes the inlet if it reads
 at the cutoff, or over 200 g low, but then the cylinder is weighed and the job goes on to the next.
@@ -67,12 +74,42 @@ told to close 5% below the limit. For a fast pump or a slow valve, raise that wi
 Each cylinder's refrigerant and flags are remembered in the register, which is
 recovery-logger/cylinders.json under `$XDG_DATA_HOME` or ~/.local/share. A job doesn't start if
 that's a relative path. A job refuses and flags a cylinder that has been assigned, or flagged as
-holding, anything but the job's own refrigerant. **Nothing clears a flag,** even one from a mistyped
-label, and emptying a cylinder doesn't release it. If a flag can't be saved, it's still in the
-record, and the job stops.
+holding, anything but the job's own refrigerant. A label that names another flags its cylinder,
+whenever it's scanned. **Nothing clears a flag,** even one from a mistyped label, and emptying a
+cylinder doesn't release it. If a flag can't be saved, it's still in the record, and the job stops.
 
-It exits with 0 after `done`, 1 if the job was stopped early, 2 if it couldn't start, and 3 if the
-record couldn't be written, in which case that goes to standard error.
+It exits with 0 after `done`, 1 if the job was stopped early or the logbook failed, 2 if it couldn't
+start, and 3 if the record couldn't be written, in which case that goes to standard error.
+
+## The logbook
+Every job that starts is numbered and kept in logbook.json, beside the register. A cylinder is saved
+before its inlet opens, and its final weight before the next prompt, so both survive a kill or a
+power cut. If the logbook fails during a job, nothing more is filled, and the whole record is still
+printed. No job starts with a damaged logbook, and none overwrites it. Restore it from a backup, or
+move it aside to start again from job 1 with no labels remembered. It has no checksum, so an edit
+that leaves it well formed isn't noticed.
+
+`tmp/main --job 3` prints that job's record again. If the job was killed or is still running, it's
+`not finished`, and a cylinder without a final weight is NOT WEIGHED and adds nothing to any total.
+
+`tmp/main --history` lists every fill, with its marks from the record:
+
+    Job    Date        Unit   Refrigerant  Cylinder     Holds  Recovered
+    1      2027-01-07  RTU-4  R-410A       A1        17,500 g   17,500 g
+    2      2027-01-07  CH-1   R-134a       B1         2,431 g    2,431 g
+    3      2027-01-07  RTU-5  R-410A       C2               ?          ?  NOT WEIGHED
+    Total                     R-410A                            17,500 g  INCOMPLETE
+    Total                     R-134a                             2,431 g
+
+A total is INCOMPLETE if any of its lines is UNCONFIRMED or NOT WEIGHED. These filters can be
+combined:
+- `--unit NAME` and `--cylinder ID` match the whole name, ignoring ASCII case and spaces around it.
+- `--from 2027-01-01` and `--to 2027-01-31` include those days, and go by the UTC date on which the
+  job started.
+
+Reports go to standard output, need no devices, change nothing, and work while a job runs. They exit
+with 0, with 2 for a wrong command line, an unknown job or a logbook that can't be used, and with 3
+if they can't be written.
 
 ## The devices
 Both lines are 8N1 at 9600 baud (`--scale-baud`, `--pump-baud`), and lines end with CR LF. A device
@@ -120,6 +157,23 @@ current.
 - The job total is the sum of the weights recovered into those cylinders.
 - However the job ends, that record is the one that's handed over for printing.
 
+**The logbook**
+- An inlet opens only after its cylinder has been saved in the logbook, following the job's earlier
+  fills. At each prompt, the job's page has those fills once each, with the weights recovered, and
+  no others.
+- The record that's printed is the page that was saved last, unless it says that the logbook failed.
+  After such a failure nothing more is filled, and the job doesn't exit with 0.
+- A job gets the number after the last one that it read with the logbook locked. No save changes or
+  drops another job's page, or a weight, that was read. Only a missing file counts as empty.
+- A job doesn't touch the logbook until the valve has been told to close, and has reported closed or
+  had its alarm. That goes for the start of the job, and for each time that the inlet opens.
+- Each refrigerant on the history's lines has one total, which is the sum of the weights recovered
+  on them. It's INCOMPLETE just when one of them is unconfirmed or wasn't weighed. Choosing the lines
+  and laying them out are only tested.
+- A report writes to no file.
+- A label is compared with its cylinder's latest fill among the jobs that it's checked against. That
+  those are the earlier jobs, and what counts as scanning it again, are only tested.
+
 **One refrigerant for each cylinder**
 - A cylinder is filled only after it has been saved in the register with the job's refrigerant, and
   only if the register then had no flag on it for another. No save changes or drops an assignment or
@@ -139,6 +193,11 @@ current.
   listed as flagged, and the other reasons to refuse one.
 - That a contradicting label gets its CHECK line and its flag, that one is still read while the
   valve is closing, and that other scans don't stop a fill.
+- That a label is flagged whenever it was scanned, and that a changed one gets its CHECK line.
+- That the logbook reads back what was saved, refuses damage, and survives kills, power cuts and
+  jobs that run at once, and that a job that exits with 2 isn't kept.
+- That `--job` prints the same bytes as the job did, and the history's filters, order and marks.
+- That 10,000 kept jobs, of ten fills each, add less than a second of work to a prompt.
 - That a short knock isn't recorded and doesn't stop the job, that a longer one does, and which
   other troubles stop it.
 - The time limits, and that the controller is asked something every two seconds.

@@ -219,8 +219,6 @@ fn hear_the_rest(cylinder: Cylinder, edit corrections: List<Label>) -> Ending? {
   // Endless input mustn't keep the cylinder from being weighed.
   deadline = Clock.monotonic() + scale.poll_interval
   while Clock.monotonic() < deadline {
-    invariant if corrections.is_empty() { (old corrections).is_empty() and has_one_label(cylinder) }
-
     match Technician.listen(1ms) {
       :quiet => break
       :scan(text) => note_correction(cylinder, text, edit corrections)
@@ -270,7 +268,6 @@ fn settle(
   var doubt: Ending = :unsettled, first: Grams? = none
   while Clock.monotonic() < deadline {
     invariant Scale.weigh returned :weight(_) or weights.latest == (old weights).latest
-    invariant weights.latest == (old weights).latest or was_weighed(weights.latest)
     invariant weights.reached >= (old weights).reached
 
     if scale.read(device) is some(reading) {

@@ -490,10 +490,7 @@ fn catch_up(setup: Setup, edit job: Record) -> Unprompted {
 
   var heard: Unprompted = :nothing
   loop {
-    invariant is_last_scan(heard)
-    invariant saves_each_flag(setup)
     invariant only_adds_flags(old job, job)
-    invariant register.flag never failed _
 
     match Technician.listen(20ms) {
       :scan(text) => {

@@ -139,7 +139,8 @@ current.
 - Nor after the logger has read a label that contradicts the one being filled. The job then doesn't
   go on, or exit with 0.
 - The job goes on, or exits with 0, only if every cylinder so far had a steady final weight within
-  its limit. Once a fill has given a reason to stop, the job ends with that reason.
+  its limit. Once a fill has given a reason to stop, the job ends with that reason, except that
+  `done` gives way to a flag that can't be saved.
 
 **The inlet**
 - An inlet opens, and a label is waited for, only after the valve has reported closed, and has done
@@ -161,8 +162,8 @@ current.
 - An inlet opens only after its cylinder has been saved in the logbook, following the job's earlier
   fills. At each prompt, the job's page has those fills once each, with the weights recovered, and
   no others.
-- The record that's printed is the page that was saved last, unless it says that the logbook failed.
-  After such a failure nothing more is filled, and the job doesn't exit with 0.
+- The record that's handed over for printing is the one that was saved last, unless the logbook has
+  failed. After such a failure nothing more is filled, and the job doesn't exit with 0.
 - A job gets the number after the last one that it read with the logbook locked. No save changes or
   drops another job's page, or a weight, that was read. Only a missing file counts as empty.
 - A job doesn't touch the logbook until the valve has been told to close, and has reported closed or

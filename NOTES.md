@@ -1,18 +1,20 @@
 # Notes
 
 ## Open questions
-1. **Should a label that the scanner reads twice confirm itself?** It does, since the second copy is
-   the label at the next prompt. So a wrong barcode that's read twice is believed, with a CHECK line.
-2. **Is an "earlier job" one with a lower number?** The logger takes it so. If two jobs run at once,
-   the one that started first doesn't check a label against the other's fills.
-3. **Should a cylinder's first label be checked?** There's nothing to compare it with, so a mistyped
-   capacity is still believed the first time that a cylinder is filled.
+1. **Should a top-up's label be checked against this job's own fill?** The logger does so, in place
+   of the earlier jobs', since a mistyped capacity would otherwise raise the limit and break rule 1.
+   So a label that this job has already believed needn't be scanned twice again.
+2. **Does a top-up keep the lower limit of a cylinder that started below its tare?** It does, or a
+   knock would let the cylinder take up to 200 g more than rule 1 allows. Its Holds is counted from
+   that lower weight too. A later job goes by the tare again, as it always has.
 
 ## Rules that must always hold
 1. A cylinder is never allowed more than 80% of its water capacity times the refrigerant's density
    factor, rounded down to whole grams.
-2. The next cylinder's inlet never opens until the previous one has reported closed.
-3. The job total is the sum of the cylinders' net weights.
+2. An inlet never opens, for the next cylinder or for a top-up, until the valve has reported closed
+   after the fill before it.
+3. The job total is the sum of the cylinders' net weights. It's the sum of the Recovered column in
+   the job's record, and the sum of the job's lines in the history.
 4. No cylinder is ever assigned two refrigerants, in one job or across jobs that share a register.
 5. The inlet is never left open unwatched. However a fill ends, the logger tells the valve to close,
    and raises the alarm if it doesn't.
@@ -52,14 +54,21 @@
   - is over 200 g above its tare, and neither its label nor the register says what it holds. A flag
     for the job's own refrigerant says so.
   - is over 200 g below its tare.
-  - is within 200 g of the last cylinder's final weight, since that one may still be on the scale.
+  - is over 200 g from its own latest final weight in this job. That's given as the reason ahead of
+    any other that goes by its weight.
+  - is within 200 g of the last fill's final weight, and that was another cylinder, which may still
+    be on the scale.
   - is already within the margin of its limit.
-  - has been filled in this job.
-  - has another tare or capacity than at its latest fill in an earlier job, weighed or not, unless
-    the label before it at this job's prompts had the same id, tare and capacity. A line that isn't
-    a label doesn't come between them, and a scan that wasn't asked for doesn't count. A flag or a
-    fill in this job is given as the reason ahead of this one.
-- A cylinder that starts below its tare has its limit counted from that lower weight.
+  - has another tare or capacity than at its latest fill in this job or an earlier one, weighed or
+    not, unless the label before it at this job's prompts had the same id, tare and capacity. A line
+    that isn't a label doesn't come between them, and a scan that wasn't asked for doesn't count. A
+    flag is given as the reason ahead of this one.
+- An earlier job is one with a lower number. So if two run at once, the one that started first
+  doesn't check a label against the other's fills.
+- A cylinder that starts a fill below its tare has its limit counted from that lower weight, for the
+  rest of the job.
+- A cylinder's line in the record has the tare, capacity and limit of its latest fill. If that fill
+  is NOT WEIGHED, Holds is `?`, and Recovered is still what its earlier fills added.
 - A cylinder is assigned its refrigerant once it's accepted, even if nothing then flows.
 - If the register is damaged or can't be saved, nothing is filled. What a label names is still
   flagged in the record.

@@ -14,6 +14,8 @@ and reports from that.
 - **Each user and computer has its own register of cylinders and its own logbook,** and sudo may
   change the user. A job knows nothing of what was assigned, flagged or filled in another.
 - **A cylinder's first label is believed,** since there's nothing to check it against.
+- **A label that the scanner reads twice confirms itself.** The second copy counts as scanning it
+  again, so a wrong tare or capacity is then believed, with only a CHECK line in the record.
 
 ## Running a job
 `stet build` writes the program to tmp/main. Name the unit, its refrigerant and the two devices:

@@ -96,7 +96,7 @@ fn total_of(lines: [Line], refrigerant: Refrigerant) -> Total {
 
 fn Line.cells(self) -> List<Text> {
   cells: List<Text> = ["{@job}", "{@date}", @unit, @refrigerant.number, @row.id]
-  cells + @row.outcome()
+  cells + @row.outcome(@row.weighed?.recovered)
 }
 
 fn Total.cells(self) -> List<Text> {

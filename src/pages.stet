@@ -17,7 +17,7 @@ pub data Page {
 
 pub data Ended { at: Moment, reason: Text }
 
-// One cylinder's fill. It has no final weight until it has been weighed.
+// One fill of a cylinder. It has no final weight until it has been weighed.
 pub data Row {
   id: CylinderId,
   tare: Grams,
@@ -36,6 +36,27 @@ pub fn Row.recovered(self) -> Net { @weighed?.recovered else 0 }
 
 pub fn Page.total(self) -> Int { @rows.sum(row => row.recovered()) }
 
+// A cylinder's line in the record. `recovered` is none if none of its fills has been weighed.
+data Line { latest: Row, recovered: Int? = none }
+
+// They're in the order that their cylinders were first filled.
+fn Page.lines(self) -> List<Line> {
+  var lines = Map<CylinderId, Line>()
+  for row in @rows {
+    edit line = lines.get_or_insert(row.id, Line { latest: row })
+    line.latest = row
+    if row.weighed is not none { line.recovered = (line.recovered else 0) + row.recovered() }
+  }
+
+  lines.values()
+}
+
+fn Line.cells(self) -> List<Text> {
+  Row { id, tare, water_capacity, limit, .. } = @latest
+  cells: List<Text> = [id, grams(tare), grams(water_capacity), grams(limit)]
+  cells + @latest.outcome(@recovered)
+}
+
 pub fn Page.text(self) -> Text {
   ended = @ended.map(end => "{to_the_second(end.at)}, {end.reason}") else "not finished"
   heading: List<List<Text>> = [
@@ -46,26 +67,23 @@ pub fn Page.text(self) -> Text {
     ["Ended:", ended],
   ]
 
-  var lines: List<List<Text>> = [
+  var cells: List<List<Text>> = [
     ["Cylinder", "Tare", "Water capacity", "Limit", "Holds", "Recovered"],
   ]
-  for row in @rows {
-    cells: List<Text> = [row.id, grams(row.tare), grams(row.water_capacity), grams(row.limit)]
-    lines.push(cells + row.outcome())
-  }
-
-  lines.push(["Total", "", "", "", "", grams(@total())])
+  for line in @lines() { cells.push(line.cells()) }
+  cells.push(["Total", "", "", "", "", grams(@total())])
 
   var text = "Refrigerant recovery record\n{unicode.format_table(heading, [])}\n"
-  text.add(unicode.format_table(lines, [:left, :right, :right, :right, :right, :right]))
+  text.add(unicode.format_table(cells, [:left, :right, :right, :right, :right, :right]))
   if not @remarks.is_empty() { text.add("\n{@remarks}") }
   text
 }
 
-// The cells under Holds and Recovered, and then any marks.
-pub fn Row.outcome(self) -> List<Text> {
-  weighed = @weighed else return ["?", "?", "NOT WEIGHED"]
-  var cells: List<Text> = [grams(weighed.holds), grams(weighed.recovered)]
+// The cells under Holds and Recovered, and then any marks. `recovered` may count earlier fills too.
+pub fn Row.outcome(self, recovered: Int?) -> List<Text> {
+  added = recovered.map(weight => grams(weight)) else "?"
+  weighed = @weighed else return ["?", added, "NOT WEIGHED"]
+  var cells: List<Text> = [grams(weighed.holds), added]
   if weighed.holds > @limit { cells.push("OVER LIMIT") }
   if not weighed.is_confirmed { cells.push("UNCONFIRMED: weigh it again") }
   cells

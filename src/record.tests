@@ -1,4 +1,5 @@
 import ./cylinders { Cylinder, Grams, Label }
+import ./history { Filter }
 
 fn fill_of(id: CylinderId, start: Grams, end: Grams, is_confirmed: Bool = true) -> Fill {
   label = Label { id, tare: 12_700, water_capacity: 21_600 }
@@ -68,20 +69,73 @@ test "each mark is only given for its own reason" {
   expect record.text(Moment.epoch(), :done).contains("{line_end}Total")
 }
 
-test "the printed total is the sum of the printed weights" (
-  weights: List<(Grams, Grams, Bool)>,
+test "a cylinder that's topped up keeps its place, and has its latest fill's figures and marks" {
+  var record = Record.new("RTU-4", :r410a, Moment.epoch())
+  record.add(fill_of("B1", 12_700, 14_700, is_confirmed: false))
+  record.add(fill_of("B2", 12_700, 30_200))
+  record.add(fill_of("B1", 14_500, 16_500))
+  label = Label { id: "B2", tare: 12_600, water_capacity: 21_500 }
+  cylinder = Cylinder { label, refrigerant: :r410a, start: 30_200 }
+  record.add(Fill { cylinder, end: 30_700, is_confirmed: false })
+  expect record.text(Moment.epoch(), :overfilled).lines()[8..] == [
+    "B1        12,700 g        21,600 g  18,144 g   3,800 g    4,000 g",
+    "B2        12,600 g        21,500 g  18,060 g  18,100 g   18,000 g  OVER LIMIT  "
+      + "UNCONFIRMED: weigh it again",
+    "Total                                                    22,000 g",
+  ]
+}
+
+test "a top-up that isn't weighed leaves what the earlier fills added in its line" {
+  var record = Record.new("RTU-4", :r410a, Moment.epoch())
+  record.add(fill_of("A1", 12_700, 13_100))
+  expect record.page(filling: fill_of("A1", 13_100, 13_100).cylinder).text().ends_with("""
+    Cylinder      Tare  Water capacity     Limit  Holds  Recovered
+    A1        12,700 g        21,600 g  18,144 g      ?      400 g  NOT WEIGHED
+    Total                                                    400 g
+
+    """)
+}
+
+// The recovered weight comes before a line's last "g", unless it's a "?".
+fn printed_recovered(line: Str) -> Int {
+  words = line.words().list()
+  if words.count(word => word == "?") == 2 { return 0 }
+  unit = words.find_last_where(word => word == "g") else panic("each row has a weight")
+  words[unit - 1].replace(",", "").to_int() else panic("a weight is a number")
+}
+
+// There are few cylinders, so that they often come back.
+type Small = Int where 0 <= it <= 3
+
+test "the printed total is the sum of the printed weights, in the record and in the history" (
+  weights: List<(Small, Grams, Grams, Bool)>,
+  filling: Small?,
   ending: Ending,
 ) {
-  var record = Record.new("RTU-4", :r410a, Moment.epoch())
-  for (start, end, is_confirmed) in weights { record.add(fill_of("C1", start, end, is_confirmed)) }
+  var record = Record.new("RTU-4", :r410a, Moment.epoch()), order = List<Small>()
+  for (number, start, end, is_confirmed) in weights {
+    record.add(fill_of("C{number}", start, end, is_confirmed))
+    order.push_unique(number)
+  }
 
-  // The recovered weight comes before a line's last "g".
-  printed = record.text(Moment.epoch(), ending).lines()[8..].map(line => {
-    words = line.words().list()
-    unit = words.find_last_where(word => word == "g") else panic("each row has a weight")
-    words[unit - 1].replace(",", "").to_int() else panic("a weight is a number")
-  })
+  var page = record.last_page(Moment.epoch(), ending)
+  if filling is some(number) {
+    page = record.page(filling: fill_of("C{number}", 12_700, 12_700).cylinder)
+    order.push_unique(number)
+  }
 
-  expect printed[..weights.size] == weights.map(((start, end, _)) => end - start)
-  expect printed[weights.size] == printed[..weights.size].sum()
+  lines = page.text().lines()[8..]
+  expect lines.map(line => copy line.cut(' ').0) == order.map(number => "C{number}") + ["Total"]
+  printed = lines.map(line => printed_recovered(line))
+  for at, number in order {
+    expect printed[at]
+      == weights.sum(((own, start, end, _)) => if own == number { end - start } else { 0 })
+  }
+
+  total = printed[order.size]
+  expect total == printed[..order.size].sum()
+
+  listed = history.text([page], Filter {}).lines()[1..].map(line => printed_recovered(line))
+  expect listed[..weights.size] == weights.map(((_, start, end, _)) => end - start)
+  expect total == listed[..page.rows.size].sum() and total == (listed.last() else 0)
 }

@@ -7,9 +7,9 @@ import ./register { Entry }
 
 pub type Refusal =
   | holds_other(refrigerant: Text)
-  | already_filled
   | relabeled(label: Label, was: PastLabel)
   | no_weight
+  | weight_changed(gross: Grams, was: Grams)
   | too_light(gross: Grams)
   | not_swapped
   | unknown_contents(held: Int)
@@ -18,11 +18,13 @@ pub type Refusal =
 pub fn Refusal.explanation(self) -> Text {
   match self {
     :holds_other(refrigerant) => "it already holds {refrigerant}, and has been flagged"
-    :already_filled => "it has been filled in this job"
     :relabeled(label, was) =>
       "its label says {label.tare} {label.water_capacity}, but it was {was.text()}. "
         + "If the label is right, scan it again"
     :no_weight => "the scale gives no steady weight. Check it, and scan again"
+    :weight_changed(gross, was) =>
+      "the scale reads {grams(gross)}, but its last fill ended at {grams(was)}, so this may be "
+        + "another cylinder"
     :too_light(gross) => "the scale reads {grams(gross)}, which is less than the cylinder's tare"
     :not_swapped => "the scale still reads the last cylinder's weight"
     :unknown_contents(held) =>
@@ -45,22 +47,18 @@ pub fn label_refusal(job: Record, label: Label, registered: Entry) -> Refusal? {
     result is some(:holds_other(_))
   }
 
-  // Nothing but that, an earlier flag or an earlier fill gets it refused.
+  // Nothing but that or an earlier flag gets it refused.
   claim (result is none)
     == (is_only_for(registered, job.refrigerant)
       and (if label.contents is some(name) { refrigerants.parse(name) == job.refrigerant })
-      and (every flag in job.flagged { flag.id != label.id })
-      and every fill in job.fills { fill.cylinder.label.id != label.id })
+      and every flag in job.flagged { flag.id != label.id })
 
   if registered.other_contents(job.refrigerant) is some(name) { return :holds_other(name) }
   if label.other_contents(job.refrigerant) is some(name) { return :holds_other(name) }
 
   // This job's own flags stand even if the register has been removed since.
-  if job.flagged.first_where(flag => flag.id == label.id) is some(flag) {
-    return :holds_other(flag.holds)
-  }
-
-  if job.fills.any(fill => fill.cylinder.label.id == label.id) { :already_filled } else { none }
+  flag = try job.flagged.first_where(kept => kept.id == label.id)
+  :holds_other(flag.holds)
 }
 
 // The cylinder's label at its latest fill in these jobs, unless that's the same as this one.
@@ -107,11 +105,18 @@ pub fn weight_refusal(
   // A cylinder that's already at its limit is never filled.
   claim if result is none { cylinder.start - cylinder.label.tare < cylinder.allowed() }
 
-  (gross, held) = (cylinder.start, cylinder.held(cylinder.start))
+  (id, gross, held) = (cylinder.label.id, cylinder.start, cylinder.held(cylinder.start))
+  if job.fills.last_where(fill => fill.cylinder.label.id == id) is some(own)
+      and (gross - own.end).abs() > tolerance {
+    return :weight_changed(gross, own.end)
+  }
+
   if gross < cylinder.label.tare - tolerance { return :too_light(gross) }
 
   // The full cylinder would go on filling, up to the new one's limit.
-  if job.fills.last() is some(previous) and (gross - previous.end).abs() <= tolerance {
+  if job.fills.last() is some(previous)
+      and previous.cylinder.label.id != id
+      and (gross - previous.end).abs() <= tolerance {
     return :not_swapped
   }
 

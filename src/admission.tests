@@ -33,9 +33,8 @@ test "a flag lasts for the job" {
   expect label_refusal(job, label("C1", "R-410A"), Entry {}) == :holds_other("R-22")
 }
 
-test "a cylinder is filled once in a job" {
-  expect label_refusal(job_after_c0(9000), label("C0"), Entry { assigned: :r410a })
-    == :already_filled
+test "a cylinder isn't refused for having been filled in this job" {
+  expect label_refusal(job_after_c0(9000), label("C0"), Entry { assigned: :r410a }) is none
 }
 
 // The cylinder before this one ended at 9,000 g.
@@ -58,4 +57,26 @@ test judge_weight {
   9201, none, true      => none
   12_979, none, true    => none
   12_980, none, true    => some(:no_room(7980, 8400))
+}
+
+// C0 ended at 9,000 g, and then this cylinder was filled.
+fn judge_top_up(start: Grams, last_id: Str, last_end: Grams) -> Refusal? {
+  var job = job_after_c0(9000)
+  cylinder = Cylinder { label: label(last_id), refrigerant: :r410a, start: 9000 }
+  job.add(Fill { cylinder, end: last_end, is_confirmed: true })
+  weight_refusal(job, Cylinder { label: label("C0"), refrigerant: :r410a, start }, true, 5)
+}
+
+test judge_top_up {
+  0, "C1", 12_000      => some(:weight_changed(0, 9000))
+  8799, "C1", 12_000   => some(:weight_changed(8799, 9000))
+  8800, "C1", 12_000   => none
+  9200, "C1", 12_000   => none
+  9201, "C1", 12_000   => some(:weight_changed(9201, 9000))
+  12_000, "C1", 12_000 => some(:weight_changed(12_000, 9000))
+  9099, "C1", 9300     => none
+  9100, "C1", 9300     => some(:not_swapped)
+  9000, "C0", 12_000   => some(:weight_changed(9000, 12_000))
+  12_000, "C0", 12_000 => none
+  12_980, "C0", 12_980 => some(:no_room(7980, 8400))
 }

@@ -67,13 +67,13 @@ pub type Margin = Int where 1 <= it <= 50
 // How far a weight may be from the one that we expect, because of the hose or a rounded tare.
 pub const tolerance = 200
 
-// The tare and capacity with which an earlier job filled a cylinder.
+// The tare and capacity with which a cylinder was filled before.
 pub data PastLabel { job: Size, tare: Grams, water_capacity: Grams }
 
 pub fn PastLabel.text(self) -> Text { "{@tare} {@water_capacity} in job {@job}" }
 
-// A cylinder on the scale, with the gross weight that it had before this job put anything in. `was`
-// is its label at its latest fill, if that differs from this one.
+// A cylinder on the scale, with the gross weight that it had before this fill. `was` is its
+// label at its latest fill, if that differs from this one.
 pub data Cylinder { label: Label, refrigerant: Refrigerant, start: Grams, was: PastLabel? = none }
 
 pub fn Cylinder.allowed(self) -> Size {

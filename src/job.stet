@@ -100,17 +100,13 @@ pub fn run(setup: Setup, edit job: Record) -> Ending {
     }
   }
 
-  // Its label names no other refrigerant, it isn't flagged, and this job hasn't filled it already.
+  // Its label names no other refrigerant, and it isn't flagged.
   claim before filling.fill(_, cylinder, _) {
     if cylinder.label.contents is some(name) { refrigerants.parse(name) == cylinder.refrigerant }
   }
 
   claim before filling.fill(_, cylinder, _) {
     every Record.flag(_, id, _) returned _ { id != cylinder.label.id }
-  }
-
-  claim before filling.fill(_, cylinder, _) {
-    every filling.fill(_, earlier, _) returned _ { earlier.label.id != cylinder.label.id }
   }
 
   // It's empty, or else its label or the register said what it holds.
@@ -180,7 +176,7 @@ pub fn run(setup: Setup, edit job: Record) -> Ending {
   claim before logbook.update(_, _) { has_seen_to_inlet() }
   claim before logbook.read_before(_, _) { has_seen_to_inlet() }
 
-  // A label is compared with the earlier jobs, and one that differs has to have been repeated.
+  // A label is compared with the earlier fills, and one that differs has to have been repeated.
   claim before filling.fill(_, cylinder, _) {
     last admission.changed_from(_, label) returned was
       and label == cylinder.label
@@ -213,10 +209,6 @@ pub fn run(setup: Setup, edit job: Record) -> Ending {
 
     invariant every Record.flag(_, id, _) returned _ {
       any kept in job.flagged { kept.id == id }
-    }
-
-    invariant every filling.fill(_, earlier, _) returned _ {
-      any fill in job.fills { fill.cylinder.label.id == earlier.label.id }
     }
 
     // This saves any new flag, and takes out a cylinder that was saved but then not filled.
@@ -315,7 +307,9 @@ fn admit(
   registered = register.look_up(setup.register, label.id)
   if admission.label_refusal(job, label, registered) is some(refusal) { fail refusal }
 
-  was = admission.changed_from(logbook.read_before(setup.register, job.number), label)
+  // This job's own fills count too, or a mistyped label could raise a top-up's limit.
+  jobs = logbook.read_before(setup.register, job.number) + [job.page()]
+  was = admission.changed_from(jobs, label)
   if was is some(past) and not admission.is_repeated(label, previous) {
     fail Refusal.relabeled(label, past)
   }

@@ -648,7 +648,9 @@ test "over any run of jobs, labels are checked as a slow model says" (jobs: List
     scans = drawn.first_items(5).map(scanned => scanned.parts())
     var filled = List<Text>(), checks = ""
     for place, (id, numbers) in scans {
-      if filled.has(id) { continue }
+      // The scale will read 10 g more for each of its fills, and never the other cylinder's weight.
+      gross = 10 * filled.count(other => other == id) + if id == "C1" { 4850 } else { 5150 }
+      Pump.swaps.push(Swap { scan: "{id} {numbers}", gross, knocked_at: gross + 10 })
       if latest.get(id) is some((was, number)) and was != numbers {
         if place == 0 or scans[place - 1] != scans[place] { continue }
         checks.add("CHECK: {id} was {was} in job {number}.\n")
@@ -658,8 +660,53 @@ test "over any run of jobs, labels are checked as a slow model says" (jobs: List
       latest[id] = (numbers, at + 1)
     }
 
-    Pump.swaps = scans.map(((id, numbers)) => Swap { scan: "{id} {numbers}", gross: 5000 })
     (job, ending) = run_job()
     expect ending == :done and filled_ids(job) == filled and job.page().remarks == checks
   }
+}
+
+// It may hold 8,400 g of R-410A.
+fn knocked(id: Str, start: Int, end: Int) -> Swap {
+  Swap { scan: "{id} 5000 10000", gross: start, knocked_at: end }
+}
+
+test "a cylinder is topped up straight away or later, each time after the valve has closed" {
+  Pump.swaps = [
+    knocked("C1", 5000, 5400),
+    knocked("C1", 5400, 6000),
+    knocked("C2", 5000, 7000),
+    knocked("C1", 5799, 6500),
+    knocked("c1", 5800, 6500),
+  ]
+  (job, ending) = run_job()
+  expect ending == :done and filled_ids(job) == ["C1", "C1", "C2", "C1"]
+  expect Pump.said.filter(line => line.starts_with("C1") and not line.contains("may hold")) == [
+    "C1: 400 g recovered.",
+    "C1: 600 g recovered.",
+    "C1 can't be filled: the scale reads 5,799 g, but its last fill ended at 6,000 g, so this may "
+      + "be another cylinder.",
+    "C1: 700 g recovered.",
+  ]
+  expect logbook.read("shop") == [job.page()]
+  expect_closed_before_each_opening()
+}
+
+test "a top-up's label can't raise its limit unless it's scanned twice" {
+  mistyped = Swap { ..knocked("C1", 5400, 6000), scan: "C1 5000 40000" }
+  Pump.swaps = [knocked("C1", 5000, 5400), mistyped]
+  job = run_job().0
+  expect filled_ids(job) == ["C1"] and job.page().remarks == ""
+  expect Pump.said.any(line => line.contains("says 5000 40000, but it was 5000 10000 in job 1."))
+
+  // Once it has been believed, it's good for later top-ups.
+  Pump.swaps = [
+    knocked("C1", 5400, 5400),
+    mistyped,
+    mistyped,
+    knocked("C2", 5000, 5100),
+    Swap { ..mistyped, gross: 6000 },
+  ]
+  later = run_job().0
+  expect filled_ids(later) == ["C1", "C1", "C2", "C1"]
+  expect later.page().remarks == "CHECK: C1 was 5000 10000 in job 2.\n"
 }

@@ -38,7 +38,7 @@ pub fn Record.reason(self, ending: Ending) -> Text {
   }
 }
 
-// The net weight that this job put in.
+// The net weight that this fill put in.
 fn recovered(fill: Fill) -> Net { fill.end - fill.cylinder.start }
 
 pub spec fn names(row: Row, cylinder: Cylinder) -> Bool {

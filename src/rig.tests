@@ -6,8 +6,9 @@ import ./pump { Pump, Valve }
 import ./scale { Reading, Scale }
 import ./technician { Technician }
 
-// What the technician puts on the scale at a prompt, and then scans.
-pub data Swap { scan: Text, gross: Int }
+// What the technician puts on the scale at a prompt, and then scans. At `knocked_at` the flow
+// pauses, and the scale reads 45,000 g until the valve is told to close.
+pub data Swap { scan: Text, gross: Int, knocked_at: Int? = none }
 
 pub shared type Rig {
   pub swaps: List<Swap> = [],  // Once these run out, the technician answers a prompt with "done".
@@ -33,6 +34,7 @@ pub shared type Rig {
   pub leaks_at: (Int, Int)? = none,    // This many grams a tick then pass the closed valve.
   pub heard_at: List<(Int, Technician.listen)> = [],
 
+  knocked_at: Int? = none,
   ticks_to_close: Int = 0,
   weighings: Int = 0,
   now: MonotonicTime? = none,
@@ -49,7 +51,8 @@ fn Rig.catch_up(edit self) {
     now = now + tick
     if @has_reached(@valve_trips_at) { @valve = :closed }
     if @valve is not :closed {
-      flow = min(@grams_per_tick * if @has_reached(@surges_at) { 20 } else { 1 }, @unit_grams)
+      var flow = min(@grams_per_tick * if @has_reached(@surges_at) { 20 } else { 1 }, @unit_grams)
+      if @knocked_at is some(gross) { flow = min(flow, gross - @gross) }
       @gross += flow
       @unit_grams -= flow
     }
@@ -98,6 +101,7 @@ pub Rig is Scale {
 // The weight that rests on the scale.
 fn Rig.load(self) -> Int {
   if @has_reached(@lifted_at) { return 0 }
+  if @has_reached(@knocked_at) and @valve is :open { return 45_000 }
   if @propped_at is some((gross, borne)) and @gross >= gross { @gross - borne } else { @gross }
 }
 
@@ -149,7 +153,7 @@ fn Rig.answer_prompt(edit self) -> Technician.listen {
   if @swaps.is_empty() { return :done }
   swap = @swaps.remove(0)
   if @gross > 0 { @removed.push(@gross) }
-  @gross = swap.gross
+  (@gross, @knocked_at) = (swap.gross, swap.knocked_at)
   :scan(swap.scan)
 }
 

@@ -106,8 +106,7 @@ pub fn weight_refusal(
   claim if result is none { cylinder.start - cylinder.label.tare < cylinder.allowed() }
 
   (id, gross, held) = (cylinder.label.id, cylinder.start, cylinder.held(cylinder.start))
-  if job.fills.last_where(fill => fill.cylinder.label.id == id) is some(own)
-      and (gross - own.end).abs() > tolerance {
+  if job.latest_fill(id) is some(own) and (gross - own.end).abs() > tolerance {
     return :weight_changed(gross, own.end)
   }
 

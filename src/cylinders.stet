@@ -72,9 +72,21 @@ pub data PastLabel { job: Size, tare: Grams, water_capacity: Grams }
 
 pub fn PastLabel.text(self) -> Text { "{@tare} {@water_capacity} in job {@job}" }
 
-// A cylinder on the scale, with the gross weight that it had before this fill. `was` is its
-// label at its latest fill, if that differs from this one.
-pub data Cylinder { label: Label, refrigerant: Refrigerant, start: Grams, was: PastLabel? = none }
+// A cylinder on the scale, with the gross weight that it had before this fill.
+pub data Cylinder {
+  label: Label,
+  refrigerant: Refrigerant,
+  start: Grams,
+  was: PastLabel? = none,      // Its label at its latest fill, if that differs from this one.
+  earlier_low: Grams? = none,  // The lowest start of its earlier fills in this job.
+}
+
+// The least that it has weighed at the start of a fill in this job.
+pub fn Cylinder.lowest_start(self) -> Grams {
+  claim result == if @earlier_low is some(low) and low < @start { low } else { @start }
+
+  min(@start, @earlier_low else @start)
+}
 
 pub fn Cylinder.allowed(self) -> Size {
   claim result == 80 * @label.water_capacity * @refrigerant.density_percent / (100 * 100)
@@ -90,7 +102,7 @@ pub fn Cylinder.is_contradicted_by(self, label: Label) -> Bool {
 }
 
 // A cylinder that started lighter than its label's tare holds more than the label would suggest.
-fn Cylinder.empty_weight(self) -> Grams { min(@label.tare, @start) }
+fn Cylinder.empty_weight(self) -> Grams { min(@label.tare, @lowest_start()) }
 
 // All that it holds at this gross weight, including what it came with.
 pub fn Cylinder.held(self, gross: Grams) -> Int { gross - @empty_weight() }
@@ -101,10 +113,10 @@ pub fn Cylinder.is_overfilled(self, gross: Grams) -> Bool { @held(gross) > @allo
 pub fn Cylinder.cutoff(self, margin: Margin) -> Size {
   // The whole margin is still free there, whether we go by the label's tare or by the scale.
   claim (result - @label.tare) * 100 <= @allowed() * (100 - margin)
-  claim (result - @start) * 100 <= @allowed() * (100 - margin)
+  claim (result - @lowest_start()) * 100 <= @allowed() * (100 - margin)
 
   // No more than the margin is given up.
-  claim (result + 1 - min(@label.tare, @start)) * 100 > @allowed() * (100 - margin)
+  claim (result + 1 - min(@label.tare, @lowest_start())) * 100 > @allowed() * (100 - margin)
 
   @empty_weight() + @allowed() * (100 - margin) / 100
 }

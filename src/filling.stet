@@ -37,15 +37,16 @@ pub table Ending  | explanation: Str {
 // scanned while the inlet was open, and that contradict the cylinder's.
 pub data Fill { cylinder: Cylinder, end: Grams, is_confirmed: Bool, corrections: List<Label> = [] }
 
-// Whether it holds too much, going by its label's tare or by the weight that it started with.
+// Whether it holds too much, going by its label's tare or by the lowest weight that it started
+// with.
 pub spec fn is_over_limit(fill: Fill) -> Bool {
   limit = fill.cylinder.allowed()
-  fill.end - fill.cylinder.label.tare > limit or fill.end - fill.cylinder.start > limit
+  fill.end - fill.cylinder.label.tare > limit or fill.end - fill.cylinder.lowest_start() > limit
 }
 
 // Whether every weight so far has left the whole margin free.
 spec fn has_had_room(cylinder: Cylinder, margin: Int) -> Bool {
-  empty = min(cylinder.label.tare, cylinder.start)
+  empty = min(cylinder.label.tare, cylinder.lowest_start())
   every Scale.weigh(_) returned answer {
     if answer is :weight(seen) {
       (seen.gross - empty) * 100 < cylinder.allowed() * (100 - margin)

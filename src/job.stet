@@ -315,7 +315,8 @@ fn admit(
   }
 
   start = scale.read_steady(setup.devices.scale) else fail Refusal.no_weight
-  cylinder = Cylinder { label, refrigerant: job.refrigerant, start, was }
+  earlier_low = job.latest_fill(label.id).map(fill => fill.cylinder.lowest_start())
+  cylinder = Cylinder { label, refrigerant: job.refrigerant, start, was, earlier_low }
   if admission.weight_refusal(job, cylinder, not registered.is_blank(), setup.margin)
       is some(refusal) {
     fail refusal

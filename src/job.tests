@@ -710,3 +710,62 @@ test "a top-up's label can't raise its limit unless it's scanned twice" {
   expect filled_ids(later) == ["C1", "C1", "C2", "C1"]
   expect later.page().remarks == "CHECK: C1 was 5000 10000 in job 2.\n"
 }
+
+test "a cylinder that started below its tare keeps its lower limit through its top-ups" {
+  Pump.swaps = [
+    knocked("C1", 4800, 5400),
+    knocked("C1", 5400, 6000),
+    knocked("C1", 6000, 12_780),
+    knocked("C1", 12_780, 13_000),
+  ]
+  job = run_job().0
+  expect Pump.said.count(line => line.contains("until the scale reads 12,780 g")) == 3
+  expect Pump.said.has("C1 can't be filled: it holds 7,980 g, and its limit is 8,400 g.")
+  expect job.page().rows.map(row => row.weighed?.holds) == [600, 1200, 7980]
+}
+
+test "a top-up is over the limit if it is by the lowest weight that the cylinder started with" {
+  Pump.surges_at = 12_000
+  Pump.swaps = [knocked("C1", 4800, 5400), knocked("C1", 5400, 13_201)]
+  (job, ending) = run_job()
+  expect ending == :overfilled and job.page().text().contains("8,401 g    8,401 g  OVER LIMIT")
+}
+
+// A cylinder that's put on the scale this far from where it last ended, or else from its tare.
+data Return { number: Small, drift: Drift, adds: u8 }
+
+table Drift | grams: Int {
+  too_low   | -201
+  low       | -200
+  same      | 0
+  high      | 200
+  too_high  | 201
+}
+
+test "top-ups are accepted, and recorded, as a slow model says" (returns: List<Return>) {
+  set_time_limit(120s)
+  (Pump.grams_per_tick, Pump.closing_ticks) = (100, 1)
+  var ends = Map<Text, Int>(), empties = Map<Text, Int>(), last: (Text, Int)? = none
+  var expected = List<Text>()
+  for one in returns.first_items(12) {
+    id = "C{one.number}"
+    start = (ends.get(id) else 5000) + one.drift.grams
+    empty_weight = min(empties.get(id) else 5000, start)
+
+    // It may hold 840 g, and its cutoff is at 798 g.
+    end = min(start + 3 * Int(one.adds), max(start, empty_weight + 798))
+    Pump.swaps.push(Swap { scan: "{id} 5000 1000", gross: start, knocked_at: end })
+    if one.drift is :too_low | :too_high or start < 4800 or start >= empty_weight + 798 { continue }
+    if last is some((other, gross)) and other != id and (start - gross).abs() <= 200 { continue }
+    (ends[id], empties[id], last) = (end, empty_weight, (id, end))
+    expected.push("{id} holds {end - empty_weight}, and gained {end - start}")
+  }
+
+  expect run_job().1 == :done
+  kept = logbook.read("shop")[0].rows.filter_map(row => row.weighed.map(weighed => {
+    "{row.id} holds {weighed.holds}, and gained {weighed.recovered}"
+  }))
+
+  expect kept == expected
+  expect_closed_before_each_opening()
+}

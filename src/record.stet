@@ -23,6 +23,10 @@ pub fn Record.new(unit: Str, refrigerant: Refrigerant, started: Moment) -> Recor
 
 pub fn Record.add(edit self, take fill: Fill) { @fills.push(fill) }
 
+pub fn Record.latest_fill(self, id: CylinderId) -> read Fill? {
+  @fills.last_where(fill => fill.cylinder.label.id == id)
+}
+
 pub fn Record.flag(edit self, id: CylinderId, holds: Str) {
   @flagged.push_unique(Flag { id, holds })
 }

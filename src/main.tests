@@ -132,6 +132,10 @@ test "a report is refused with a bad date, the other report or a stray filter" w
     expect_no_report("--history --from 2027-02-01 --to 2027-01-31", "--from")
     expect_no_report("--history --job 1", "--job")
     expect_no_report("RTU-4 R-410A --scale scale --pump pump --cylinder A1", "--cylinder")
+    expect_no_report("--job 1 --unit RTU-4", "--history")
+    expect_no_report("--history RTU-4 R-410A", "--history")
+    expect_no_report("--job 1 --margin 5", "--job")
+    expect_no_report("--history --cylinder A1 --to 2027-13-01", "2027-13-01")
     for filter in ["--unit RTU-4", "--cylinder A1", "--from 2027-01-07", "--to 2027-01-07"] {
       expect_no_report(filter, "only for --history")
       expect_no_report("--job 1 {filter}", "only for --history")

@@ -6,46 +6,11 @@ import json
 import os
 import pathlib
 import re
-import subprocess
 import sys
-import tempfile
 import time
 
 sys.dont_write_bytecode = True
-from rig import Job, Rig, ScriptedRig, Terminal
-
-
-class Shop:
-    """One user's register and logbook."""
-
-    def __init__(self):
-        self.home = os.path.abspath(tempfile.mkdtemp(dir="."))
-        self.folder = pathlib.Path(self.home, ".local/share/recovery-logger")
-        self.logbook = self.folder / "logbook.json"
-
-    def start(self, unit, refrigerant, rig, **options):
-        rig.home = self.home
-        return Job(rig, unit, refrigerant, **options)
-
-    def ask(self, *arguments, stdout=subprocess.PIPE):
-        return subprocess.run(
-            [os.environ["PROGRAM"], *arguments],
-            env={"HOME": self.home}, stdout=stdout, stderr=subprocess.PIPE, text=True, timeout=60,
-        )
-
-    def report(self, *arguments):
-        result = self.ask(*arguments)
-        assert result.returncode == 0 and result.stderr == "", result
-        return result.stdout
-
-    def history(self, *filters):
-        """The lines below the heading, without their dates or padding."""
-        lines = undated(self.report("--history", *filters)).splitlines()[1:]
-        return [" ".join(line.replace("YYYY-MM-DD", "").split()) for line in lines]
-
-
-def undated(text):
-    return re.sub(r"\d{4}-\d\d-\d\d", "YYYY-MM-DD", text)
+from rig import Job, Rig, ScriptedRig, Shop, Terminal, undated
 
 
 def rig_with(grams):

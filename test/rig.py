@@ -1,7 +1,9 @@
 """A scale and a pump controller on pseudo-terminals, and the built logger running against them."""
 import fcntl
 import os
+import pathlib
 import pty
+import re
 import select
 import struct
 import subprocess
@@ -158,6 +160,39 @@ class Job:
         record = self.process.stdout.read().decode() if self.process.stdout else ""
         unread = self.process.stderr.read().decode() if self.process.stderr else ""
         return code, record, "".join(self.said) + unread
+
+
+class Shop:
+    """One user's register and logbook."""
+
+    def __init__(self):
+        self.home = os.path.abspath(tempfile.mkdtemp(dir="."))
+        self.folder = pathlib.Path(self.home, ".local/share/recovery-logger")
+        self.logbook = self.folder / "logbook.json"
+
+    def start(self, unit, refrigerant, rig, **options):
+        rig.home = self.home
+        return Job(rig, unit, refrigerant, **options)
+
+    def ask(self, *arguments, stdout=subprocess.PIPE):
+        return subprocess.run(
+            [os.environ["PROGRAM"], *arguments],
+            env={"HOME": self.home}, stdout=stdout, stderr=subprocess.PIPE, text=True, timeout=60,
+        )
+
+    def report(self, *arguments):
+        result = self.ask(*arguments)
+        assert result.returncode == 0 and result.stderr == "", result
+        return result.stdout
+
+    def history(self, *filters):
+        """The lines below the heading, without their dates or padding."""
+        lines = undated(self.report("--history", *filters)).splitlines()[1:]
+        return [" ".join(line.replace("YYYY-MM-DD", "").split()) for line in lines]
+
+
+def undated(text):
+    return re.sub(r"\d{4}-\d\d-\d\d", "YYYY-MM-DD", text)
 
 
 def start_scripted(filling, settling, *options):

@@ -454,7 +454,8 @@ test "a cylinder is filled only if all that any job has learned of it agrees" (
   }
 }
 
-test "whatever fails, no inlet opens early, is left open without an alarm, or goes unrecorded" {
+// No inlet opens early, is left open without an alarm, or goes unrecorded.
+fn expect_safe_job(only: [sim.FaultKind] = sim.FaultKind.all, except: [sim.FaultKind] = []) {
   register.prepare("shop")
   Pump.unit_grams = 1000
   Pump.closing_ticks = 2
@@ -463,8 +464,7 @@ test "whatever fails, no inlet opens early, is left open without an alarm, or go
   setup = setup_with(margin: 50)
   var job = Record.new("RTU-4", :r410a, Clock.now())
 
-  // A serial line keeps its order, so an OPEN can't arrive after the CLOSE that followed it.
-  simulate(except: [:late_request], () => {
+  simulate(only, except, () => {
     _ = with Technician = (Unhurried {}) {
       run(setup, edit job) catch _ { return }
     }
@@ -484,6 +484,17 @@ test "whatever fails, no inlet opens early, is left open without an alarm, or go
   if job.fills.all(fill => fill.is_confirmed) {
     expect job.fills.sum(fill => fill.end - fill.cylinder.start) == 1000 - Pump.unit_grams
   }
+}
+
+// The job has more single faults than one test is given runs for, so three tests share them out.
+// `stet test --thorough` says "Partly tested" if one of them has outgrown its runs.
+test "whatever fails by being slow, a job is safe" { expect_safe_job(only: [:slow]) }
+
+test "whatever fails with an error, a job is safe" { expect_safe_job(only: [:error]) }
+
+test "whatever fails in any other way, a job is safe" {
+  // A serial line keeps its order, so an OPEN can't arrive after the CLOSE that followed it.
+  expect_safe_job(except: [:slow, :error, :late_request])
 }
 
 test "the inlet is closed before the logbook is waited for, or found to be damaged" {

@@ -460,7 +460,11 @@ fn expect_safe_job(only: [sim.FaultKind] = sim.FaultKind.all, except: [sim.Fault
   Pump.unit_grams = 1000
   Pump.closing_ticks = 2
   Pump.grams_per_tick = 100
-  Pump.swaps = ["C1", "C2"].map(id => Swap { scan: "{id} 5000 1000", gross: 5000 })
+  Pump.swaps = [
+    Swap { scan: "C1 5000 1000", gross: 5000, knocked_at: 5200 },
+    Swap { scan: "C1 5000 1000", gross: 5200 },
+    Swap { scan: "C2 5000 1000", gross: 5000 },
+  ]
   setup = setup_with(margin: 50)
   var job = Record.new("RTU-4", :r410a, Clock.now())
 
@@ -484,6 +488,12 @@ fn expect_safe_job(only: [sim.FaultKind] = sim.FaultKind.all, except: [sim.Fault
   if job.fills.all(fill => fill.is_confirmed) {
     expect job.fills.sum(fill => fill.end - fill.cylinder.start) == 1000 - Pump.unit_grams
   }
+}
+
+test "if nothing fails, that job fills a cylinder, tops it up, and fills another" {
+  sim.set_max_delay(0ms)  // The flow is so fast that a late reading overfills C1, and ends the job.
+  expect_safe_job(only: [])
+  expect logbook.read("shop")[0].rows.map(row => copy row.id) == ["C1", "C1", "C2"]
 }
 
 // The job has more single faults than one test is given runs for, so three tests share them out.

@@ -105,6 +105,28 @@ pub fn weight_refusal(
   // A cylinder that's already at its limit is never filled.
   claim if result is none { cylinder.start - cylinder.label.tare < cylinder.allowed() }
 
+  // Nor is one that holds over 200 g of something unknown.
+  claim if result is none and not is_registered and cylinder.label.contents is none {
+    cylinder.start - cylinder.label.tare <= 200
+  }
+
+  // It's refused, with both weights, just when it's over 200 g from its own latest final weight.
+  claim if job.fills.last_where(fill => fill.cylinder.label.id == cylinder.label.id) is some(own)
+      and not -200 <= cylinder.start - own.end <= 200 {
+    result == :weight_changed(cylinder.start, own.end)
+  } else {
+    result is not some(:weight_changed(_, _))
+  }
+
+  // The last fill's weight rules out every cylinder but that one.
+  claim if job.fills.last() is some(previous) {
+    if previous.cylinder.label.id == cylinder.label.id {
+      result != :not_swapped
+    } else if -200 <= cylinder.start - previous.end <= 200 {
+      result is not none
+    }
+  }
+
   (id, gross, held) = (cylinder.label.id, cylinder.start, cylinder.held(cylinder.start))
   if job.latest_fill(id) is some(own) and (gross - own.end).abs() > tolerance {
     return :weight_changed(gross, own.end)

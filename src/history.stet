@@ -33,16 +33,43 @@ pub fn text(jobs: [Page], filter: Filter) -> Text {
 }
 
 fn select(jobs: [Page], filter: Filter) -> List<Line> {
+  // With no filter, a job's lines add up to the total in its record.
+  claim if filter == (Filter {}) {
+    every number: Size { listed_for(number, result) == recorded_for(number, jobs) }
+  }
+
   var lines = List<Line>()
-  for page in jobs {
+  for at, page in jobs {
+    invariant if filter == (Filter {}) {
+      every number: Size {
+        listed_for(number, lines) == recorded_for(number, jobs[..at])
+      }
+    }
+
     date = time.date(page.started)
-    for row in page.rows {
+    for place, row in page.rows {
+      invariant if filter == (Filter {}) {
+        so_far = page.rows[..place].sum(done => done.recovered())
+        every number: Size {
+          listed_for(number, lines)
+            == recorded_for(number, jobs[..at]) + if number == page.number { so_far } else { 0 }
+        }
+      }
+
       line = Line { job: page.number, date, unit: page.unit, refrigerant: page.refrigerant, row }
       if filter.passes(line) { lines.push(line) }
     }
   }
 
   lines
+}
+
+spec fn listed_for(job: Int, lines: [Line]) -> Int {
+  lines.sum(line => if line.job == job { line.row.recovered() } else { 0 })
+}
+
+spec fn recorded_for(job: Int, jobs: [Page]) -> Int {
+  jobs.sum(page => if page.number == job { page.rows.sum(row => row.recovered()) } else { 0 })
 }
 
 // They're in the order that their refrigerants first appear.

@@ -1,7 +1,7 @@
 // Runs a job: asks for a cylinder, fills it, and asks for the next, until the job ends.
 import tasks
 import ./admission { Refusal }
-import ./cylinders { Cylinder, Margin }
+import ./cylinders { Cylinder, Label, Margin }
 import ./filling { Devices, Ending }
 import ./logbook
 import ./pages { Page, grams }
@@ -25,6 +25,16 @@ spec fn has_logbook_failed() -> Bool { logbook.update failed _ or logbook.read_b
 spec fn has_seen_to_inlet() -> Bool {
   pump.close_and_wait returned _
     and after Pump.open_inlet returned _ { pump.close_and_wait returned _ }
+}
+
+// Whether that call filled this cylinder, and no later one has.
+spec fn is_latest_fill(at: Int, id: cylinders.CylinderId) -> Bool {
+  is_fill_of(at, id)
+    and every later in at + 1..filling.fill.calls.size { not is_fill_of(later, id) }
+}
+
+spec fn is_fill_of(at: Int, id: cylinders.CylinderId) -> Bool {
+  filling.fill.calls.get(at)?.result is some((fill, _)) and fill.cylinder.label.id == id
 }
 
 // Fails if the job can't be given a page in the logbook. Its last page is for the caller to keep.
@@ -107,6 +117,32 @@ pub fn run(setup: Setup, edit job: Record) -> Ending {
 
   claim before filling.fill(_, cylinder, _) {
     every Record.flag(_, id, _) returned _ { id != cylinder.label.id }
+  }
+
+  // A top-up starts within 200 g of where that cylinder's latest fill ended.
+  claim before filling.fill(_, cylinder, _) {
+    every at, call in filling.fill.calls {
+      if call.result is some((fill, _)) and is_latest_fill(at, cylinder.label.id) {
+        -200 <= cylinder.start - fill.end <= 200
+      }
+    }
+  }
+
+  // It has that fill's tare and capacity, or else it has a CHECK line, and so was scanned twice.
+  claim before filling.fill(_, cylinder, _) {
+    every at, call in filling.fill.calls {
+      if call.result is some((fill, _)) and is_latest_fill(at, cylinder.label.id) {
+        (cylinder.was is none)
+          == (cylinder.label == Label { ..fill.cylinder.label, contents: cylinder.label.contents })
+      }
+    }
+  }
+
+  // Its limit is counted from no more than any weight that the cylinder has started with.
+  claim before filling.fill(_, cylinder, _) {
+    every filling.fill(_, earlier, _) returned _ {
+      earlier.label.id != cylinder.label.id or cylinder.lowest_start() <= earlier.start
+    }
   }
 
   // It's empty, or else its label or the register said what it holds.
@@ -193,7 +229,7 @@ pub fn run(setup: Setup, edit job: Record) -> Ending {
 
   if not is_closed { return :inlet_stuck }
 
-  var latest_label: cylinders.Label? = none
+  var latest_label: Label? = none
   loop {
     invariant last Pump.close_inlet returned :valve(:closed)
     invariant saves_each_flag(setup)
@@ -209,6 +245,11 @@ pub fn run(setup: Setup, edit job: Record) -> Ending {
 
     invariant every Record.flag(_, id, _) returned _ {
       any kept in job.flagged { kept.id == id }
+    }
+
+    invariant every filling.fill(_, earlier, _) returned _ {
+      job.latest_fill(earlier.label.id) is some(fill)
+        and fill.cylinder.lowest_start() <= earlier.start
     }
 
     // This saves any new flag, and takes out a cylinder that was saved but then not filled.
@@ -280,7 +321,7 @@ pub fn flag_waiting(setup: Setup, edit job: Record, ending: Ending) -> Ending {
 
   // Endless input mustn't keep the record from being printed.
   deadline = Clock.monotonic() + scale.poll_interval
-  var labels = List<cylinders.Label>()
+  var labels = List<Label>()
   while Clock.monotonic() < deadline {
     match Technician.listen(20ms) {
       :scan(text) => if cylinders.parse_label(text) is some(label) { labels.push_unique(label) }
@@ -296,13 +337,13 @@ pub fn flag_waiting(setup: Setup, edit job: Record, ending: Ending) -> Ending {
 
 // Weighs a cylinder and assigns it the job's refrigerant, or fails with the reason not to.
 // `previous` is the label before this one at the job's prompts.
-fn admit(
-  setup: Setup,
-  job: Record,
-  label: cylinders.Label,
-  previous: cylinders.Label?,
-) -> Cylinder {
+fn admit(setup: Setup, job: Record, label: Label, previous: Label?) -> Cylinder {
   claim logbook.read_before never failed _ or fails logbook.Unusable
+
+  // A top-up's label is compared with that of its latest fill in this job.
+  claim if succeeds and job.latest_fill(label.id) is some(fill) {
+    (result.was is none) == (label == Label { ..fill.cylinder.label, contents: label.contents })
+  }
 
   registered = register.look_up(setup.register, label.id)
   if admission.label_refusal(job, label, registered) is some(refusal) { fail refusal }
@@ -417,7 +458,7 @@ fn say_refused(id: cylinders.CylinderId, refusal: Refusal) {
 }
 
 // Returns false if any of their flags couldn't be saved.
-fn flag_labels(setup: Setup, edit job: Record, labels: [cylinders.Label]) -> Bool {
+fn flag_labels(setup: Setup, edit job: Record, labels: [Label]) -> Bool {
   claim job.fills == (old job).fills
   claim if labels.is_empty() { register.flag never called }
   claim saves_each_flag(setup)
@@ -432,7 +473,7 @@ fn flag_labels(setup: Setup, edit job: Record, labels: [cylinders.Label]) -> Boo
 
 // Flags a label's cylinder if the label names another refrigerant. Returns false if that flag
 // couldn't be saved.
-fn flag_contents(setup: Setup, edit job: Record, label: cylinders.Label) -> Bool {
+fn flag_contents(setup: Setup, edit job: Record, label: Label) -> Bool {
   name = label.other_contents(job.refrigerant) else return true
   flag(setup, edit job, label.id, name)
 }

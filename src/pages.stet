@@ -41,14 +41,43 @@ data Line { latest: Row, recovered: Int? = none }
 
 // They're in the order that their cylinders were first filled.
 fn Page.lines(self) -> List<Line> {
+  // The Recovered column adds up to the job's total.
+  claim result.sum(line => line.recovered else 0) == @total()
+
+  // Each cylinder has one line, with its latest fill and the sum of what its fills added.
+  claim every row in @rows {
+    any line in result { line.latest.id == row.id }
+  }
+
+  claim every at in 0..result.size {
+    every earlier in 0..at { result[earlier].latest.id != result[at].latest.id }
+  }
+
+  claim every line in result { sums_up(line, @rows) }
+
   var lines = Map<CylinderId, Line>()
-  for row in @rows {
+  for at, row in @rows {
+    invariant lines.values().sum(line => line.recovered else 0)
+      == @rows[..at].sum(done => done.recovered())
+    invariant every done in @rows[..at] { lines.has(done.id) }
+    invariant every id: CylinderId { lines.has(id) or added_to(id, @rows[..at]) == 0 }
+    invariant every id, line in lines { line.latest.id == id and sums_up(line, @rows[..at]) }
+
     edit line = lines.get_or_insert(row.id, Line { latest: row })
     line.latest = row
     if row.weighed is not none { line.recovered = (line.recovered else 0) + row.recovered() }
   }
 
   lines.values()
+}
+
+spec fn sums_up(line: Line, rows: [Row]) -> Bool {
+  rows.last_where(row => row.id == line.latest.id) == line.latest
+    and (line.recovered else 0) == added_to(line.latest.id, rows)
+}
+
+spec fn added_to(id: CylinderId, rows: [Row]) -> Int {
+  rows.sum(row => if row.id == id { row.recovered() } else { 0 })
 }
 
 fn Line.cells(self) -> List<Text> {

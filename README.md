@@ -54,12 +54,19 @@ id, tare, capacity or refrigerant closes it and stops the job, and the record ge
 `CHECK: C-17 12700 10000 was scanned while C-17 was filling.` So don't scan the next cylinder until
 you're asked for it.
 
-A label is refused if its tare or capacity differs from that cylinder's latest fill in an earlier
-job, and you're shown both. If the new one is right, scan it again at the next prompt. The record
-then gets a line such as `CHECK: C-17 was 12700 21600 in job 3.`
+A label is refused if its tare or capacity differs from that cylinder's latest fill, in this job or
+an earlier one, and you're shown both. If the new one is right, scan it again at the next prompt.
+The record then gets a line such as `CHECK: C-17 was 12700 21600 in job 3.`
+
+To top up a cylinder that this job has filled, scan it again, straight away or after others, as
+often as you like. It's refused if the scale is over 200 g from its latest final weight, since that
+may be another cylinder, and the other refusals still apply. The message after each fill gives what
+that fill added. The record keeps one line for the cylinder, where it was first filled. Holds and
+the marks come from its latest fill. Recovered is the sum of what its fills added, so a change in
+weight between them isn't counted.
 
 A knock on the scale of one or two unsteady readings isn't recorded. It closes the inlet if it reads
-at the cutoff, or over 200 g low, but then the cylinder is weighed and the job goes on to the next.
+at the cutoff, or over 200 g low, but then the cylinder is weighed and can be topped up.
 **A longer knock still stops the job.** A weight counts as *reached* once one steady reading, or
 three in a row, have been at or above it, and a fall of over 200 g from there looks like a cylinder
 that has come to rest on something. Its weight is then marked UNCONFIRMED, and may be the knock's.
@@ -92,9 +99,10 @@ move it aside to start again from job 1 with no labels remembered. It has no che
 that leaves it well formed isn't noticed.
 
 `tmp/main --job 3` prints that job's record again. If the job was killed or is still running, it's
-`not finished`, and a cylinder without a final weight is NOT WEIGHED and adds nothing to any total.
+`not finished`, and a fill without a final weight is NOT WEIGHED and adds nothing to any total. If
+that's a top-up, the cylinder's line still shows what its earlier fills recovered.
 
-`tmp/main --history` lists every fill, with its marks from the record:
+`tmp/main --history` lists every fill, top-ups included, each with its own marks:
 
     Job    Date        Unit   Refrigerant  Cylinder     Holds  Recovered
     1      2027-01-07  RTU-4  R-410A       A1        17,500 g   17,500 g
@@ -144,20 +152,33 @@ current.
   its limit. Once a fill has given a reason to stop, the job ends with that reason, except that
   `done` gives way to a flag that can't be saved.
 
+**Top-ups**
+- A top-up starts within 200 g of the final weight of that cylinder's latest fill in the job.
+- It has that fill's tare and capacity, unless its label was scanned twice. What counts as scanning
+  it twice is only tested.
+- Its limit is counted from the tare, or from no more than any lower weight that the cylinder has
+  started a fill of this job with.
+- The cylinder that was filled last isn't refused because the scale still reads its weight, and any
+  other is.
+
 **The inlet**
-- An inlet opens, and a label is waited for, only after the valve has reported closed, and has done
-  so since it last opened. Only a `VALVE CLOSED` that follows `CLOSE` counts.
+- An inlet opens, for a top-up or any other fill, and a label is waited for, only after the valve
+  has reported closed, and has done so since it last opened. Only a `VALVE CLOSED` that follows
+  `CLOSE` counts.
 - However a fill ends, the valve is told to close, and the alarm is raised if it doesn't report
   closed. A fill can't panic, and prints nothing but alarms.
 - The alarm for a leak is raised at most once in a fill, and then the job ends with that reason.
   Noticing the leak is only tested.
 
 **The record**
-- Every cylinder whose inlet was told to open is in the record once, in order, and no other is. Its
-  weights came from the scale, and a confirmed one was taken after the valve reported closed.
+- Every fill whose inlet was told to open counts in the record once, in order, and no other does.
+  Its weights came from the scale, and a confirmed one was taken after the valve reported closed.
 - A final weight is never less than the last one that the scale gave, steady or not, nor over 200 g
   below one that was reached before the valve was told to close.
-- The job total is the sum of the weights recovered into those cylinders.
+- Each cylinder has one line, made from its latest fill and the sum of what its fills added.
+- The job total is the sum of the weights recovered in those fills. It's also the sum of the
+  Recovered weights on those lines, and of the job's lines in a history with no filter. Laying them
+  out is only tested.
 - However the job ends, that record is the one that's handed over for printing.
 
 **The logbook**
@@ -171,11 +192,11 @@ current.
 - A job doesn't touch the logbook until the valve has been told to close, and has reported closed or
   had its alarm. That goes for the start of the job, and for each time that the inlet opens.
 - Each refrigerant on the history's lines has one total, which is the sum of the weights recovered
-  on them. It's INCOMPLETE just when one of them is unconfirmed or wasn't weighed. Choosing the lines
-  and laying them out are only tested.
+  on them. It's INCOMPLETE just when one of them is unconfirmed or wasn't weighed. Filtering the
+  lines and laying them out are only tested.
 - A report writes to no file.
 - A label is compared with its cylinder's latest fill among the jobs that it's checked against. That
-  those are the earlier jobs, and what counts as scanning it again, are only tested.
+  those include the earlier jobs, and what counts as scanning it again, are only tested.
 
 **One refrigerant for each cylinder**
 - A cylinder is filled only after it has been saved in the register with the job's refrigerant, and
@@ -191,9 +212,9 @@ current.
 - The density factors. A test keeps all seventeen from changing by accident, but **nothing shows
   that they're right**.
 - Reading the command line, labels, refrigerants' names, weights and lines from a device, and laying
-  out the record, including the total as it's printed.
-- That a good cylinder is accepted and filled up to the margin, that one with another refrigerant is
-  listed as flagged, and the other reasons to refuse one.
+  out the record, including the order of its lines, and the total as it's printed.
+- That a good cylinder or top-up is accepted and filled up to the margin, that one with another
+  refrigerant is listed as flagged, and the other reasons to refuse one.
 - That a contradicting label gets its CHECK line and its flag, that one is still read while the
   valve is closing, and that other scans don't stop a fill.
 - That a label is flagged whenever it was scanned, and that a changed one gets its CHECK line.

@@ -140,31 +140,28 @@ current.
 
 **The limit**
 - A cylinder's limit is exactly 80% of its water capacity times the density factor, rounded down.
-  The inlet opens only for the label that the logger last read, and only if that cylinder is below
-  its limit.
-- Each fill gets the `--margin` that was asked for. Once a weight reaches it, nothing more is asked
-  of a device or the technician before the valve is told to close.
-- Nor is anything asked, before the valve is told to close, after a weight that's over 200 g below
-  one that the fill has reached.
-- Nor after the logger has read a label that contradicts the one being filled. The job then doesn't
-  go on, or exit with 0.
+- The inlet opens only for the label that the logger last read, and only if that cylinder is below
+  its limit, going by the label's tare.
+- The valve is told to close, before anything more is asked of a device or the technician, once:
+  - a weight comes within your `--margin` of the limit.
+  - a weight is over 200 g below one that the fill has reached.
+  - the logger has read a label that contradicts the one being filled. The job then stops, and
+    doesn't exit with 0.
 - The job goes on, or exits with 0, only if every cylinder so far had a steady final weight within
   its limit. Once a fill has given a reason to stop, the job ends with that reason, except that
   `done` gives way to a flag that can't be saved.
 
 **Top-ups**
 - A top-up starts within 200 g of the final weight of that cylinder's latest fill in the job.
-- It has that fill's tare and capacity, unless its label was scanned twice. What counts as scanning
-  it twice is only tested.
-- Its limit is counted from the tare, or from no more than any lower weight that the cylinder has
-  started a fill of this job with.
-- The cylinder that was filled last isn't refused because the scale still reads its weight, and any
-  other is.
+- It has that fill's tare and capacity, unless its label was scanned twice.
+- If a cylinder started any fill of this job below its tare, the weights at which its top-ups are
+  stopped, and count as overfilled, are lower by at least that much.
+- While the scale still reads the last fill's weight, any other cylinder is refused, but that's no
+  reason to refuse the same one. Only the decision is proved. That the job obeys it is only tested.
 
 **The inlet**
-- An inlet opens, for a top-up or any other fill, and a label is waited for, only after the valve
-  has reported closed, and has done so since it last opened. Only a `VALVE CLOSED` that follows
-  `CLOSE` counts.
+- Before each fill, top-ups included, and before each wait for a label, the valve has reported
+  closed since it last opened. Only a `VALVE CLOSED` that follows `CLOSE` counts.
 - However a fill ends, the valve is told to close, and the alarm is raised if it doesn't report
   closed. A fill can't panic, and prints nothing but alarms.
 - The alarm for a leak is raised at most once in a fill, and then the job ends with that reason.
@@ -175,8 +172,9 @@ current.
   Its weights came from the scale, and a confirmed one was taken after the valve reported closed.
 - A final weight is never less than the last one that the scale gave, steady or not, nor over 200 g
   below one that was reached before the valve was told to close.
-- Each cylinder has one line, made from its latest fill and the sum of what its fills added.
-- The job total is the sum of the weights recovered in those fills. It's also the sum of the
+- Each cylinder has one line, made from its latest fill. Its Recovered is the sum of what its fills
+  added. The line's Limit, Holds and marks, such as OVER LIMIT, are only tested.
+- The job total is the sum of the weights recovered in its fills. It's also the sum of the
   Recovered weights on those lines, and of the job's lines in a history with no filter. Laying them
   out is only tested.
 - However the job ends, that record is the one that's handed over for printing.
@@ -195,18 +193,18 @@ current.
   on them. It's INCOMPLETE just when one of them is unconfirmed or wasn't weighed. Filtering the
   lines and laying them out are only tested.
 - A report writes to no file.
-- A label is compared with its cylinder's latest fill among the jobs that it's checked against. That
-  those include the earlier jobs, and what counts as scanning it again, are only tested.
+- A label whose tare or capacity differs from its cylinder's latest fill is accepted only if it's
+  scanned twice. That the earlier jobs are all searched for that fill is only tested.
 
 **One refrigerant for each cylinder**
 - A cylinder is filled only after it has been saved in the register with the job's refrigerant, and
   only if the register then had no flag on it for another. No save changes or drops an assignment or
   a flag that was read, and only a missing file counts as empty.
-- The register's path starts with `/`.
+- The register's path starts with `/`, so it doesn't depend on the working folder.
 - Each flag in the record is sent to the register. Unless it's saved, nothing more is filled and the
   job doesn't exit with 0.
 - A cylinder isn't filled if its label names another refrigerant, if this job has flagged it, or if
-  it holds over 200 g that neither its label nor the register accounts for.
+  it holds over 200 g and neither its label nor the register says of what.
 
 ## What's only tested
 - The density factors. A test keeps all seventeen from changing by accident, but **nothing shows
@@ -217,10 +215,12 @@ current.
   refrigerant is listed as flagged, and the other reasons to refuse one.
 - That a contradicting label gets its CHECK line and its flag, that one is still read while the
   valve is closing, and that other scans don't stop a fill.
-- That a label is flagged whenever it was scanned, and that a changed one gets its CHECK line.
+- That a label is flagged whenever it was scanned, what counts as scanning one twice, and that a
+  changed one gets its CHECK line when its cylinder is filled.
 - That the logbook reads back what was saved, refuses damage, and survives kills, power cuts and
   jobs that run at once, and that a job that exits with 2 isn't kept.
-- That `--job` prints the same bytes as the job did, and the history's filters, order and marks.
+- That `--job` prints the same bytes as the job did, and the history's filters, order, Holds and
+  marks.
 - That 10,000 kept jobs, of ten fills each, add less than a second of work to a prompt.
 - That a short knock isn't recorded and doesn't stop the job, that a longer one does, and which
   other troubles stop it.

@@ -106,6 +106,30 @@ class ScriptedRig(Rig):
         return f"S {reading} g"
 
 
+class SteppedRig(Rig):
+    """Each fill goes straight to `end`, and stays there. A knock is one reading of 45,000 g."""
+
+    def __init__(self):
+        super().__init__()
+        self.end = 0
+        self.has_knock = False
+        self.openings = 0
+
+    def answer_scale(self, request):
+        if self.valve != "OPEN":
+            return super().answer_scale(request)
+        if self.gross == self.end and self.has_knock:
+            self.has_knock = False
+            return "S D 45000 g"
+        self.gross = self.end
+        self.has_flowed.set()
+        return f"S D {self.gross} g"
+
+    def answer_pump(self, request):
+        self.openings += request == "OPEN"
+        return super().answer_pump(request)
+
+
 class Terminal:
     """A screen for the logger's messages, which can be paused as Ctrl-S does."""
 
@@ -193,6 +217,12 @@ class Shop:
 
 def undated(text):
     return re.sub(r"\d{4}-\d\d-\d\d", "YYYY-MM-DD", text)
+
+
+def expect_refusal(job, label, gross, reason):
+    job.swap(label, gross)
+    job.wait_for(f"{label.split()[0]} ")
+    assert job.said[-1].startswith(f"{label.split()[0]} can't be filled: {reason}"), job.said
 
 
 def start_scripted(filling, settling, *options):

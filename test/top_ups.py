@@ -3,33 +3,9 @@
 import sys
 
 sys.dont_write_bytecode = True
-from rig import Rig, Shop
+from rig import Shop, SteppedRig, expect_refusal
 
 HEADING = "Cylinder      Tare  Water capacity     Limit     Holds  Recovered\n"
-
-
-class SteppedRig(Rig):
-    """Each fill goes straight to `end`, and stays there. A knock is one reading of 45,000 g."""
-
-    def __init__(self):
-        super().__init__()
-        self.end = 0
-        self.has_knock = False
-        self.openings = 0
-
-    def answer_scale(self, request):
-        if self.valve != "OPEN":
-            return super().answer_scale(request)
-        if self.gross == self.end and self.has_knock:
-            self.has_knock = False
-            return "S D 45000 g"
-        self.gross = self.end
-        self.has_flowed.set()
-        return f"S D {self.gross} g"
-
-    def answer_pump(self, request):
-        self.openings += request == "OPEN"
-        return super().answer_pump(request)
 
 
 def start():
@@ -51,11 +27,6 @@ def fill(job, cylinder, gross, end, is_knocked=False, then_done=False):
     if then_done:
         job.type("done")
     job.wait_for(f"{cylinder.upper()}: {end - gross:,} g recovered.")
-
-
-def expect_refusal(job, label, gross, reason):
-    job.swap(label, gross)
-    job.wait_for(f"{label.split()[0]} can't be filled: {reason}")
 
 
 def a_knocked_cylinder_is_topped_up_straight_away():

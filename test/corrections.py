@@ -1,0 +1,83 @@
+#!/usr/bin/env python3
+"""Corrects a cylinder's label during and after its fill, through the built program."""
+import sys
+
+sys.dont_write_bytecode = True
+from rig import Shop, SteppedRig, expect_refusal
+
+WRONG, RIGHT = "A1 12700 21600", "A1 12700 10000"
+WAS_WRONG = "CHECK: A1 was 12700 21600 in job 1."
+
+
+def start(shop):
+    return shop.start("RTU-4", "R-410A", SteppedRig())
+
+
+def begin_fill(job, label, gross, end, is_knocked=False):
+    job.wait_for_prompt()
+    job.rig.gross, job.rig.end, job.rig.has_knock = gross, end, is_knocked
+    job.type(label)
+    assert job.rig.has_flowed.wait(60), job.said
+
+
+def expect_wrong_refused(job, gross):
+    expect_refusal(job, WRONG, gross, "its label says 12700 21600, but it was 12700 10000 in job 1")
+
+
+def expect_right_refused(job, gross):
+    expect_refusal(job, RIGHT, gross, "its label says 12700 10000, but it was 12700 21600 in job 1")
+
+
+def expect_end(job, expected_code, *remarks):
+    """Returns the record."""
+    code, record, said = job.finish()
+    assert code == expected_code, said
+    assert [line for line in record.splitlines() if line.startswith(("CHECK", "FLAGGED"))] == [
+        *remarks
+    ], record
+    return record
+
+
+def expect_done(job, *remarks):
+    job.wait_for_prompt()
+    job.type("done")
+    return expect_end(job, 0, *remarks)
+
+
+def correct_after_a_knock(shop, gross):
+    job = start(shop)
+    begin_fill(job, WRONG, 12_700, gross, is_knocked=True)
+    expect_right_refused(job, gross)
+    expect_refusal(job, RIGHT, gross, f"it holds {gross - 12_700:,} g, and its limit is 8,400 g")
+    return job
+
+
+def a_correction_counts_though_nothing_is_then_filled():
+    job = correct_after_a_knock(Shop(), 21_100)
+    expect_wrong_refused(job, 21_100)
+    expect_done(job, WAS_WRONG)
+
+
+def a_correction_counts_until_the_cylinder_is_next_filled():
+    shop = Shop()
+    job = start(shop)
+    begin_fill(job, WRONG, 12_700, 15_100)
+    job.type(RIGHT)
+    expect_end(job, 1, f"CHECK: {RIGHT} was scanned while A1 was filling.")
+
+    job = start(shop)
+    expect_right_refused(job, 15_100)
+    expect_done(job)
+
+    job = start(shop)
+    expect_wrong_refused(job, 15_100)
+    begin_fill(job, WRONG, 15_100, 16_000, is_knocked=True)
+    expect_done(job, "CHECK: A1 was 12700 10000 in job 1.")
+
+    job = start(shop)
+    begin_fill(job, WRONG, 16_000, 17_000, is_knocked=True)
+    expect_done(job)
+
+
+a_correction_counts_though_nothing_is_then_filled()
+a_correction_counts_until_the_cylinder_is_next_filled()

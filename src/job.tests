@@ -653,37 +653,123 @@ test "a scan that wasn't asked for doesn't make a label believed" {
 }
 
 // There are few labels, so that they often come back.
-data Scanned { is_first_cylinder: Bool, has_other_tare: Bool, has_other_capacity: Bool }
+data Numbers { has_other_tare: Bool, has_other_capacity: Bool }
 
-fn Scanned.parts(self) -> (Text, Text) {
-  tare = if @has_other_tare { 5001 } else { 5000 }
-  capacity = if @has_other_capacity { 1001 } else { 1000 }
-  (if @is_first_cylinder { "C1" } else { "C2" }, "{tare} {capacity}")
+fn Numbers.words(self) -> Text {
+  "{if @has_other_tare { 5001 } else { 5000 }} {if @has_other_capacity { 1001 } else { 1000 }}"
+}
+
+// A label at a prompt. With nothing on the scale, it's refused even if it's believed.
+data Scanned {
+  is_first_cylinder: Bool,
+  numbers: Numbers,
+  is_scanned_twice: Bool,
+  is_off_the_scale: Bool,
+  during_fill: Numbers?,
+}
+
+fn Scanned.id(self) -> Text {
+  if @is_first_cylinder { "C1" } else { "C2" }
+}
+
+// `known` has each cylinder's label at its latest fill, then each correction since, and their jobs.
+// Returns the one that a label is shown against.
+fn contradiction(known: Map<Text, List<(Text, Int)>>, id: Str, numbers: Str) -> (Text, Int)? {
+  labels = try known.get(id)
+  if labels[0].0 != numbers { labels[0] } else { labels.last_where(((was, _)) => was != numbers) }
 }
 
 test "over any run of jobs, labels are checked as a slow model says" (jobs: List<List<Scanned>>) {
   set_time_limit(120s)
   Pump.closing_ticks = 1
-  var latest = Map<Text, (Text, Int)>()
+  var known = Map<Text, List<(Text, Int)>>()
   for at, drawn in jobs.first_items(4) {
-    scans = drawn.first_items(5).map(scanned => scanned.parts())
-    var filled = List<Text>(), checks = ""
-    for place, (id, numbers) in scans {
+    scans = drawn.first_items(5)
+      .flat_map(scanned => List.filled(if scanned.is_scanned_twice { 2 } else { 1 }, scanned))
+    var filled = List<Text>(), checks = "", expected: Ending = :done
+    var previous = "", checked = List<(Text, Text)>()
+    for scanned in scans {
+      (id, numbers) = (scanned.id(), scanned.numbers.words())
+      is_repeated = replace(edit previous, "{id} {numbers}") == "{id} {numbers}"
+
       // The scale will read 10 g more for each of its fills, and never the other cylinder's weight.
-      gross = 10 * filled.count(other => other == id) + if id == "C1" { 4850 } else { 5150 }
-      Pump.swaps.push(Swap { scan: "{id} {numbers}", gross, knocked_at: gross + 10 })
-      if latest.get(id) is some((was, number)) and was != numbers {
-        if place == 0 or scans[place - 1] != scans[place] { continue }
-        checks.add("CHECK: {id} was {was} in job {number}.\n")
+      start = 10 * filled.count(other => other == id) + if id == "C1" { 4850 } else { 5150 }
+      gross = if scanned.is_off_the_scale { 0 } else { start }
+      Pump.swaps.push(Swap { scan: "{id} {numbers}", gross, knocked_at: start + 10 })
+      if contradiction(known, id, numbers) is some((was, number)) {
+        if not is_repeated { continue }
+        if not checked.has((id, numbers)) { checks.add("CHECK: {id} was {was} in job {number}.\n") }
+        checked.push((id, numbers))
+        known.get_or_insert(id, []).push((numbers, at + 1))
       }
 
+      if scanned.is_off_the_scale { continue }
       filled.push(id)
-      latest[id] = (numbers, at + 1)
+      checked.retain(((other, _)) => other != id)
+      known[id] = [(numbers, at + 1)]
+      if scanned.during_fill is some(other) and other != scanned.numbers {
+        Pump.swaps[Pump.swaps.size - 1].corrected_by = "{id} {other.words()}"
+        checks.add("CHECK: {id} {other.words()} was scanned while {id} was filling.\n")
+        known.get_or_insert(id, []).push((other.words(), at + 1))
+        expected = :corrected
+        break
+      }
     }
 
     (job, ending) = run_job()
-    expect ending == :done and filled_ids(job) == filled and job.page().remarks == checks
+    expect ending == expected and filled_ids(job) == filled and job.page().remarks == checks
   }
+}
+
+// Runs a job on a rig of its own.
+fn run_elsewhere(take swaps: List<Swap>) -> Record {
+  var rig = Rig.new()
+  rig.swaps = swaps
+  var job = Record.new("RTU-5", :r410a, Clock.now())
+  with Scale, Pump, Alarm, Technician = take rig, Technician = (Unhurried {}) {
+    _ = run(setup_with(margin: 5), edit job)
+  }
+
+  job
+}
+
+// Waits at the prompt with this number, from 0, while another job runs from start to finish.
+data Overtaken { prompt: Int, swaps: List<Swap> }
+
+Overtaken is Technician {
+  forward say
+
+  fn listen(edit self, wait: Duration) -> Technician.listen {
+    if wait == forever {
+      if @prompt == 0 {
+        _ = run_elsewhere(@swaps) catch _ { panic("the logbook is whole") }
+      }
+
+      @prompt -= 1
+    }
+
+    Technician.listen(wait)
+  }
+}
+
+fn corrected(take swap: Swap) -> Swap { Swap { ..swap, corrected_by: "C1 5000 9000" } }
+
+test "a job heeds a correction in a job that started after it" {
+  wrong = knocked("C1", 5000, 5010)
+  fills_before = each(0, 1)
+  Pump.swaps = List.filled(fills_before + 1, wrong)
+  other = Overtaken { prompt: fills_before, swaps: [corrected(wrong)] }
+  expect (with Technician = take other { run_job() }).0.fills.size == fills_before
+  expect Pump.said.any(line => line.contains("says 5000 10000, but it was 5000 9000 in job 2."))
+}
+
+test "only a fill that comes after a correction ends it, whichever job started first" {
+  wrong = knocked("C1", 5000, 5010)
+  is_corrected_last = each(false, true)
+  Pump.swaps = if is_corrected_last { [corrected(wrong)] } else { [wrong, wrong] }
+  other = Overtaken { prompt: 0, swaps: [if is_corrected_last { wrong } else { corrected(wrong) }] }
+  expect filled_ids((with Technician = take other { run_job() }).0) == ["C1"]
+  expect run_elsewhere([wrong]).fills.is_empty() == is_corrected_last
 }
 
 // It may hold 8,400 g of R-410A.

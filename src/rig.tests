@@ -7,8 +7,9 @@ import ./scale { Reading, Scale }
 import ./technician { Technician }
 
 // What the technician puts on the scale at a prompt, and then scans. At `knocked_at` the flow
-// pauses, and the scale reads 45,000 g until the valve is told to close.
-pub data Swap { scan: Text, gross: Int, knocked_at: Int? = none }
+// pauses, and the scale reads 45,000 g until the valve is told to close. `corrected_by` is scanned
+// as soon as anything has flowed.
+pub data Swap { scan: Text, gross: Int, knocked_at: Int? = none, corrected_by: Text? = none }
 
 pub shared type Rig {
   pub swaps: List<Swap> = [],  // Once these run out, the technician answers a prompt with "done".
@@ -154,6 +155,7 @@ fn Rig.answer_prompt(edit self) -> Technician.listen {
   swap = @swaps.remove(0)
   if @gross > 0 { @removed.push(@gross) }
   (@gross, @knocked_at) = (swap.gross, swap.knocked_at)
+  if swap.corrected_by is some(scan) { @heard_at.push((swap.gross + 1, :scan(scan))) }
   :scan(swap.scan)
 }
 

@@ -25,6 +25,8 @@
    no saved weight is ever changed or lost.
 9. Each total in the history is the sum of the weights recovered on its refrigerant's lines.
 10. Keeping the logbook never delays closing the inlet or raising an alarm.
+11. A label that has been corrected never opens the inlet at its first scan, until that cylinder has
+    been filled again.
 
 ## Other rules
 - The density factor may be above 1, so R-22, at 1.19, may reach 95.2% of the water capacity's
@@ -59,12 +61,17 @@
   - is within 200 g of the last fill's final weight, and that was another cylinder, which may still
     be on the scale.
   - is already within the margin of its limit.
-  - has another tare or capacity than at its latest fill in this job or an earlier one, weighed or
-    not, unless the label before it at this job's prompts had the same id, tare and capacity. A line
-    that isn't a label doesn't come between them, and a scan that wasn't asked for doesn't count. A
-    flag is given as the reason ahead of this one.
+  - has a changed label, unless the label before it at this job's prompts was refused for the same
+    change, or confirmed it. A line that isn't a label doesn't come between them, and a scan that
+    wasn't asked for doesn't count. A flag is given as the reason ahead of this one.
+- A label has changed if its tare or capacity differs from its cylinder's latest fill, in this job
+  or an earlier one, weighed or not. It's then shown against that fill. Otherwise it has changed if
+  it differs from a correction since the cylinder was last filled, and is shown against the latest
+  such. So until the next fill, every label has to be scanned twice.
 - An earlier job is one with a lower number. So if two run at once, the one that started first
-  doesn't check a label against the other's fills.
+  doesn't check a label against the other's fills. It does heed the other's corrections.
+- A correction at a prompt is saved at once, and gets one CHECK line however often it's scanned. One
+  that stops a fill is saved with the final weight, so a kill before that loses it.
 - A cylinder that starts a fill below its tare has its limit counted from that lower weight, for the
   rest of the job.
 - A cylinder's line in the record has the tare, capacity and limit of its latest fill. If that fill

@@ -1,13 +1,13 @@
 // Decides whether a scanned cylinder may be filled.
-import ./cylinders { Cylinder, Grams, Label, Margin, PastLabel, tolerance }
-import ./pages { Page, grams }
-import ./record { Record }
+import ./cylinders { Cylinder, CylinderId, Grams, Label, Margin, PastLabel, tolerance }
+import ./pages { Correction, Page, grams }
+import ./record { Change, Record }
 import ./refrigerants { Refrigerant }
 import ./register { Entry }
 
 pub type Refusal =
   | holds_other(refrigerant: Text)
-  | relabeled(label: Label, was: PastLabel)
+  | relabeled(change: Change)
   | no_weight
   | weight_changed(gross: Grams, was: Grams)
   | too_light(gross: Grams)
@@ -18,8 +18,8 @@ pub type Refusal =
 pub fn Refusal.explanation(self) -> Text {
   match self {
     :holds_other(refrigerant) => "it already holds {refrigerant}, and has been flagged"
-    :relabeled(label, was) =>
-      "its label says {label.tare} {label.water_capacity}, but it was {was.text()}. "
+    :relabeled(Change { correction, was }) =>
+      "its label says {correction.tare} {correction.water_capacity}, but it was {was.text()}. "
         + "If the label is right, scan it again"
     :no_weight => "the scale gives no steady weight. Check it, and scan again"
     :weight_changed(gross, was) =>
@@ -61,8 +61,33 @@ pub fn label_refusal(job: Record, label: Label, registered: Entry) -> Refusal? {
   :holds_other(flag.holds)
 }
 
+// Whether a label has to be scanned again, in the job with this number. `jobs` is the whole
+// logbook.
+pub fn change_in(jobs: [Page], number: Size, label: Label) -> Change? {
+  fills = count_fills(jobs, label.id)
+  was = try (changed_from(jobs[..number], label) else corrected_to(jobs, label, fills))
+  Change { correction: Correction.new(label, fills), was }
+}
+
+pub fn count_fills(jobs: [Page], id: CylinderId) -> Size {
+  jobs.sum(page => page.rows.count(row => row.id == id))
+}
+
+// The latest correction that differs from this label, of those since its cylinder's last fill.
+fn corrected_to(jobs: [Page], label: Label, fills: Size) -> PastLabel? {
+  for page in reverse jobs {
+    other = page.corrections.last_where(one => {
+      one.id == label.id and one.fills >= fills and not is_repeated(label, one)
+    }) else continue
+
+    return PastLabel { job: page.number, tare: other.tare, water_capacity: other.water_capacity }
+  }
+
+  none
+}
+
 // The cylinder's label at its latest fill in these jobs, unless that's the same as this one.
-pub fn changed_from(earlier: [Page], label: Label) -> PastLabel? {
+fn changed_from(earlier: [Page], label: Label) -> PastLabel? {
   // If it has been filled, the answer goes by the last job that did so.
   claim every at, page in earlier {
     if page.rows.last_where(row => row.id == label.id) is some(row)
@@ -90,9 +115,9 @@ spec fn has_filled(page: Page, label: Label) -> Bool {
   any row in page.rows { row.id == label.id }
 }
 
-// Whether the label before this one had the same id, tare and capacity.
-pub fn is_repeated(label: Label, previous: Label?) -> Bool {
-  previous is some(other) and label == Label { ..other, contents: label.contents }
+// Whether the label has the same id, tare and capacity.
+pub fn is_repeated(label: Label, correction: Correction) -> Bool {
+  correction == Correction.new(label, correction.fills)
 }
 
 // What's wrong with a cylinder, going by the weight that it starts with.

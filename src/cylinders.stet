@@ -43,6 +43,11 @@ pub fn Label.other_contents(self, refrigerant: Refrigerant) -> Text? {
   if held == refrigerant { none } else { held.number }
 }
 
+// Whether it gives the same cylinder another tare or capacity.
+pub fn Label.corrects(self, other: Label) -> Bool {
+  @id == other.id and (@tare != other.tare or @water_capacity != other.water_capacity)
+}
+
 fn parse_weight(digits: Str) -> Grams? {
   grams = try Grams.of(try digits.parse_digits(10))
   if grams > 0 { grams } else { none }
@@ -67,7 +72,7 @@ pub type Margin = Int where 1 <= it <= 50
 // How far a weight may be from the one that we expect, because of the hose or a rounded tare.
 pub const tolerance = 200
 
-// The tare and capacity with which a cylinder was filled before.
+// The tare and capacity with which a cylinder was filled before, or to which it was corrected.
 pub data PastLabel { job: Size, tare: Grams, water_capacity: Grams }
 
 pub fn PastLabel.text(self) -> Text { "{@tare} {@water_capacity} in job {@job}" }
@@ -77,7 +82,7 @@ pub data Cylinder {
   label: Label,
   refrigerant: Refrigerant,
   start: Grams,
-  was: PastLabel? = none,      // Its label at its latest fill, if that differs from this one.
+  earlier_fills: Size = 0,     // How many fills the logbook had for it, in any job.
   earlier_low: Grams? = none,  // The lowest start of its earlier fills in this job.
 }
 

@@ -6,7 +6,7 @@ import ./filling { Devices, Ending }
 import ./logbook
 import ./pages { Page, grams }
 import ./pump { Pump }
-import ./record { Record }
+import ./record { Change, Record }
 import ./refrigerants
 import ./register
 import ./scale { Scale }
@@ -19,7 +19,7 @@ spec fn saves_each_flag(setup: Setup) -> Bool {
   after Record.flag(_, id, holds) returned _ { register.flag(setup.register, id, holds) called }
 }
 
-spec fn has_logbook_failed() -> Bool { logbook.update failed _ or logbook.read_before failed _ }
+spec fn has_logbook_failed() -> Bool { logbook.update failed _ or logbook.read_with failed _ }
 
 // Whether the valve has been told to close, and waited for, since the start and since it opened.
 spec fn has_seen_to_inlet() -> Bool {
@@ -35,6 +35,10 @@ spec fn is_latest_fill(at: Int, id: cylinders.CylinderId) -> Bool {
 
 spec fn is_fill_of(at: Int, id: cylinders.CylinderId) -> Bool {
   filling.fill.calls.get(at)?.result is some((fill, _)) and fill.cylinder.label.id == id
+}
+
+spec fn was_asked_for(change: Change) -> Bool {
+  any admit(_, _, _, _) failed Refusal.relabeled(refused) { refused == change }
 }
 
 // Fails if the job can't be given a page in the logbook. Its last page is for the caller to keep.
@@ -128,12 +132,12 @@ pub fn run(setup: Setup, edit job: Record) -> Ending {
     }
   }
 
-  // It has that fill's tare and capacity, or else it has a CHECK line, and so was scanned twice.
+  // It has that fill's tare and capacity, or else its label was found to have changed.
   claim before filling.fill(_, cylinder, _) {
     every at, call in filling.fill.calls {
       if call.result is some((fill, _)) and is_latest_fill(at, cylinder.label.id) {
-        (cylinder.was is none)
-          == (cylinder.label == Label { ..fill.cylinder.label, contents: cylinder.label.contents })
+        cylinder.label == Label { ..fill.cylinder.label, contents: cylinder.label.contents }
+          or last admission.change_in returned some(_)
       }
     }
   }
@@ -210,14 +214,16 @@ pub fn run(setup: Setup, edit job: Record) -> Ending {
   // The logbook isn't touched while the inlet may be open, unless the alarm has been raised.
   claim before logbook.start(_, _) { has_seen_to_inlet() }
   claim before logbook.update(_, _) { has_seen_to_inlet() }
-  claim before logbook.read_before(_, _) { has_seen_to_inlet() }
+  claim before logbook.read_with(_, _) { has_seen_to_inlet() }
 
-  // A label is compared with the earlier fills, and one that differs has to have been repeated.
+  // A label is compared with the logbook. One that has changed was refused for that, and was then
+  // scanned again and put in the record.
   claim before filling.fill(_, cylinder, _) {
-    last admission.changed_from(_, label) returned was
+    last admission.change_in(_, _, label) returned found
       and label == cylinder.label
-      and was == cylinder.was
-      and (was is none or last admission.is_repeated(label, _) returned true)
+      and if found is some(change) {
+        was_asked_for(change) and last Record.correct(_, noted) returned _ and noted == change
+      }
   }
 
   // An earlier run may have been killed with the inlet open, and that can't wait for the logbook.
@@ -229,7 +235,7 @@ pub fn run(setup: Setup, edit job: Record) -> Ending {
 
   if not is_closed { return :inlet_stuck }
 
-  var latest_label: Label? = none
+  var asked: Change? = none  // The last label at a prompt, if it has changed and isn't yet filled.
   loop {
     invariant last Pump.close_inlet returned :valve(:closed)
     invariant saves_each_flag(setup)
@@ -270,14 +276,22 @@ pub fn run(setup: Setup, edit job: Record) -> Ending {
       continue
     }
 
-    previous = replace(edit latest_label, label)
-
     // What the label names is flagged whatever the register says, and even if that can't be read.
     if not flag_contents(setup, edit job, label) { return :no_register }
-    cylinder = admit(setup, job, label, previous) catch e {
+
+    // A correction is saved at once, whatever then becomes of its cylinder.
+    if asked is some(change) and admission.is_repeated(label, change.correction) {
+      job.correct(change)
+      if not keep(setup, edit job, job.page()) { return :no_logbook }
+    } else {
+      asked = none
+    }
+
+    cylinder = admit(setup, job, label, asked) catch e {
       match e {
-        Refusal(refusal) => if not refuse(setup, edit job, label.id, refusal) {
-          return :no_register
+        Refusal(refusal) => {
+          if refusal is :relabeled(change) { asked = change }
+          if not refuse(setup, edit job, label.id, refusal) { return :no_register }
         }
         register.Unusable(problem) => return lose_register(problem)
         logbook.Unusable(problem) => {
@@ -298,6 +312,7 @@ pub fn run(setup: Setup, edit job: Record) -> Ending {
 
     (fill, stop) = filling.fill(setup.devices, cylinder, setup.margin)
     job.add(fill)
+    asked = none
 
     // The weight is saved before anything is printed, since a paused terminal would hold that up.
     _ = keep(setup, edit job, job.page())
@@ -336,28 +351,29 @@ pub fn flag_waiting(setup: Setup, edit job: Record, ending: Ending) -> Ending {
 }
 
 // Weighs a cylinder and assigns it the job's refrigerant, or fails with the reason not to.
-// `previous` is the label before this one at the job's prompts.
-fn admit(setup: Setup, job: Record, label: Label, previous: Label?) -> Cylinder {
-  claim logbook.read_before never failed _ or fails logbook.Unusable
+// `confirmed` is the change that this scan has confirmed, if any.
+fn admit(setup: Setup, job: Record, label: Label, confirmed: Change?) -> Cylinder {
+  claim logbook.read_with never failed _ or fails logbook.Unusable
 
   // A top-up's label is compared with that of its latest fill in this job.
   claim if succeeds and job.latest_fill(label.id) is some(fill) {
-    (result.was is none) == (label == Label { ..fill.cylinder.label, contents: label.contents })
+    label == Label { ..fill.cylinder.label, contents: label.contents }
+      or last admission.change_in returned some(_)
   }
 
   registered = register.look_up(setup.register, label.id)
   if admission.label_refusal(job, label, registered) is some(refusal) { fail refusal }
 
   // This job's own fills count too, or a mistyped label could raise a top-up's limit.
-  jobs = logbook.read_before(setup.register, job.number) + [job.page()]
-  was = admission.changed_from(jobs, label)
-  if was is some(past) and not admission.is_repeated(label, previous) {
-    fail Refusal.relabeled(label, past)
+  jobs = logbook.read_with(setup.register, job.page())
+  if admission.change_in(jobs, job.number, label) is some(change) and change != confirmed {
+    fail Refusal.relabeled(change)
   }
 
+  earlier_fills = admission.count_fills(jobs, label.id)
   start = scale.read_steady(setup.devices.scale) else fail Refusal.no_weight
   earlier_low = job.latest_fill(label.id).map(fill => fill.cylinder.lowest_start())
-  cylinder = Cylinder { label, refrigerant: job.refrigerant, start, was, earlier_low }
+  cylinder = Cylinder { label, refrigerant: job.refrigerant, start, earlier_fills, earlier_low }
   if admission.weight_refusal(job, cylinder, not registered.is_blank(), setup.margin)
       is some(refusal) {
     fail refusal

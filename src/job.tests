@@ -628,20 +628,38 @@ test "a label that differs from the latest fill's is believed only if it's scann
   expect job.page().remarks == "CHECK: C1 was 5000 10000 in job 1.\n"
 
   // The line is there while it's still filling, too.
-  starting = Record.new("RTU-4", :r410a, Clock.now()).page(filling: job.fills[0].cylinder)
-  expect starting.remarks == job.page().remarks
+  expect job.page(filling: job.fills[0].cylinder).remarks == job.page().remarks
 
   later = run_with_scans(["C1 5000 10000", "C1 5000 9000"])
   expect Pump.said[1].contains("5000 9000 in job 2")
   expect filled_ids(later) == ["C1"] and later.page().remarks == ""
 }
 
-test "a label that's believed can still be refused, and then gets no CHECK line" {
+test "a correction gets one CHECK line, though its cylinder is then refused" {
   _ = run_with_scans(["C1 5000 10000"])
-  (scan, remarks) =
-    each(("C1 6000 10000", ""), ("C1 5000 9000 R-22", "FLAGGED: C1 already holds R-22.\n"))
-  job = run_with_scans([scan, scan])
+  (check, flag) = ("CHECK: C1 was 5000 10000 in job 1.\n", "FLAGGED: C1 already holds R-22.\n")
+  (first, again, remarks) = each<(Str, Str, Text)>(
+    ("C1 6000 10000", "C1 6000 10000", check),
+    ("C1 5000 9000", "C1 5000 9000 R-22", check + flag),
+    ("C1 5000 9000 R-22", "C1 5000 9000 R-22", flag),  // This one is never asked for again.
+  )
+  job = run_with_scans([first, again, again])
   expect job.fills.is_empty() and job.page().remarks == remarks
+}
+
+test "a correction and its CHECK line are in the logbook while the cylinder is first weighed" {
+  _ = run_with_scans(["C1 5000 10000"])
+  for _ in 0..20 { Scale.weigh.answer_next(:no_weight) }
+  (_, kept) = tasks.all(
+    () => run_with_scans(["C1 5000 9000", "C1 5000 9000"]),
+    () => {
+      _ = tasks.sleep(1s)
+      copy logbook.read("shop")[1]
+    },
+  )
+
+  expect kept.rows.is_empty() and kept.corrections.map(one => one.water_capacity) == [9000]
+  expect kept.remarks == "CHECK: C1 was 5000 10000 in job 1.\n"
 }
 
 test "a scan that wasn't asked for doesn't make a label believed" {

@@ -15,11 +15,12 @@ pub data Unusable { reason: Text }
 // Every job's page, in order of their numbers.
 pub fn read(folder: Path) -> List<Page> { load(folder).jobs }
 
-// The pages of the jobs that started before this one. Some may still be running.
-pub fn read_before(folder: Path, number: Size) -> List<Page> {
+// The same, with this running job's page in place of the one that it last saved.
+pub fn read_with(folder: Path, take page: Page) -> List<Page> {
   var jobs = read(folder)
-  if jobs.size < number { fail lacks(folder, number) }
-  jobs.retain(page => page.number < number)
+  at = page.number - 1
+  if not 0 <= at < jobs.size { fail lacks(folder, page.number) }
+  jobs[at] = page
   jobs
 }
 

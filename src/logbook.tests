@@ -27,7 +27,7 @@ test "jobs are numbered from 1, and each changes only its own page" {
   expect (first.number, second.number) == (1, 2)
   update("shop", with_fill(first, 100))
   expect read("shop") == [with_fill(first, 100), second]
-  expect read_before("shop", 1).is_empty() and read_before("shop", 2) == [with_fill(first, 100)]
+  expect read_with("shop", with_fill(second, 5)) == [with_fill(first, 100), with_fill(second, 5)]
 }
 
 test "any page is read back as it was saved" (page: Page) {
@@ -75,7 +75,7 @@ test "a saved weight isn't changed or dropped, and nor is a finished job" {
 test "a job whose logbook was removed doesn't write over the job that now has its number" {
   page = with_fill(start_job("A"), 100)
   io.remove("shop/logbook.json")
-  expect read_before("shop", 1) fails Unusable { .. }
+  expect read_with("shop", page) fails Unusable { .. }
   expect update("shop", page) fails Unusable { .. }
   other = Page { ..blank_page("A"), number: 1, started: Moment.epoch() + 1ms }
   expect start("shop", other) == 1

@@ -2,7 +2,7 @@
 // same later, even if a density factor has been corrected.
 import time
 import unicode
-import ./cylinders { CylinderId, Grams }
+import ./cylinders { CylinderId, Grams, Label }
 import ./refrigerants { Refrigerant }
 
 pub data Page {
@@ -13,6 +13,7 @@ pub data Page {
   ended: Ended? = none,
   rows: List<Row>,
   remarks: Text,
+  corrections: List<Correction> = [],
 }
 
 pub data Ended { at: Moment, reason: Text }
@@ -27,6 +28,14 @@ pub data Row {
 }
 
 pub data Weighed { holds: Net, recovered: Net, is_confirmed: Bool }
+
+// A cylinder's new tare and capacity, which stand until it's next filled. Jobs can run at once, so
+// their numbers don't say when that has happened. `fills` does: it's how many the cylinder had had.
+pub data Correction { id: CylinderId, tare: Grams, water_capacity: Grams, fills: Size }
+
+pub fn Correction.new(label: Label, fills: Size) -> Correction {
+  Correction { id: label.id, tare: label.tare, water_capacity: label.water_capacity, fills }
+}
 
 // The difference of two weights. A drifting scale can make it slightly negative.
 pub type Net = Int where -cylinders.max_grams <= it <= cylinders.max_grams

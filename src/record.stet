@@ -1,11 +1,14 @@
 // The record of a job: what went into each cylinder, and which cylinders were flagged.
-import ./cylinders { Cylinder, CylinderId, Label }
+import ./cylinders { Cylinder, CylinderId, Label, PastLabel }
 import ./filling { Ending, Fill }
-import ./pages { Ended, Net, Page, Row, Weighed, grams }
+import ./pages { Correction, Ended, Net, Page, Row, Weighed, grams }
 import ./refrigerants { Refrigerant }
 
 // A cylinder, and another refrigerant that it holds.
 pub data Flag { id: CylinderId, holds: Text }
+
+// The correction that a label would make, and the label that it differs from.
+pub data Change { correction: Correction, was: PastLabel }
 
 pub type Record {
   pub number: Size = 0,  // It's 0 until the logbook has given it one.
@@ -14,6 +17,8 @@ pub type Record {
   started: Moment,
   pub readonly fills: List<Fill> = [],
   pub readonly flagged: List<Flag> = [],
+  pub readonly corrections: List<Correction> = [],
+  checks: List<Text> = [],  // What each CHECK line says.
   pub readonly has_lost_logbook: Bool = false,
 }
 
@@ -21,7 +26,25 @@ pub fn Record.new(unit: Str, refrigerant: Refrigerant, started: Moment) -> Recor
   Record { unit, refrigerant, started }
 }
 
-pub fn Record.add(edit self, take fill: Fill) { @fills.push(fill) }
+pub fn Record.add(edit self, take fill: Fill) {
+  for label in fill.corrections { @contradict(fill.cylinder, label) }
+  @fills.push(fill)
+}
+
+// Notes a label that contradicts the one that this cylinder was being filled under.
+fn Record.contradict(edit self, cylinder: Cylinder, label: Label) {
+  @checks.push("{label_text(label)} was scanned while {cylinder.label.id} was filling")
+  if label.corrects(cylinder.label) {
+    @corrections.push(Correction.new(label, cylinder.earlier_fills + 1))
+  }
+}
+
+// Notes a changed label that has been scanned again. A third scan gets no line of its own.
+pub fn Record.correct(edit self, change: Change) {
+  Change { correction, was } = change
+  if not @corrections.has(correction) { @checks.push("{correction.id} was {was.text()}") }
+  @corrections.push(correction)
+}
 
 pub fn Record.latest_fill(self, id: CylinderId) -> read Fill? {
   @fills.last_where(fill => fill.cylinder.label.id == id)
@@ -80,7 +103,8 @@ pub fn Record.page(self, filling: Cylinder? = none) -> Page {
     refrigerant: @refrigerant,
     started: @started,
     rows,
-    remarks: @remarks(filling),
+    remarks: @remarks(),
+    corrections: @corrections,
   }
 }
 
@@ -90,24 +114,11 @@ pub fn Record.last_page(self, ended: Moment, ending: Ending) -> Page {
 
 pub fn Record.text(self, ended: Moment, ending: Ending) -> Text { @last_page(ended, ending).text() }
 
-fn Record.remarks(self, filling: Cylinder?) -> Text {
+fn Record.remarks(self) -> Text {
   var text = ""
-  for fill in @fills {
-    text.add(relabeling(fill.cylinder))
-    id = fill.cylinder.label.id
-    for label in fill.corrections {
-      text.add("CHECK: {label_text(label)} was scanned while {id} was filling.\n")
-    }
-  }
-
-  if filling is some(cylinder) { text.add(relabeling(cylinder)) }
+  for check in @checks { text.add("CHECK: {check}.\n") }
   for flag in @flagged { text.add("FLAGGED: {flag.id} already holds {flag.holds}.\n") }
   text
-}
-
-fn relabeling(cylinder: Cylinder) -> Text {
-  was = cylinder.was else return ""
-  "CHECK: {cylinder.label.id} was {was.text()}.\n"
 }
 
 fn label_text(label: Label) -> Text {

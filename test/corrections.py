@@ -52,6 +52,24 @@ def correct_after_a_knock(shop, gross):
     return job
 
 
+def a_correction_that_shows_an_overfill_stops_the_job():
+    for gross, held in [(21_101, "8,401 g"), (22_700, "10,000 g")]:
+        shop = Shop()
+        over = f"CHECK: {RIGHT} holds {held}, over its limit of 8,400 g."
+        record = expect_end(correct_after_a_knock(shop, gross), 1, WAS_WRONG, over)
+        assert "UTC, A CYLINDER IS OVER ITS LIMIT. Transfer the excess" in record, record
+        assert shop.report("--job", "1") == record
+    assert "A1        12,700 g        21,600 g  18,144 g  10,000 g   10,000 g\n" in record, record
+
+    # A job that hasn't filled it goes on.
+    job = start(shop)
+    expect_wrong_refused(job, 22_700)
+    expect_right_refused(job, 22_700)
+    job.swap(RIGHT, 22_700)
+    expect_done(job, WAS_WRONG, over)
+    assert job.rig.openings == 0
+
+
 def a_correction_counts_though_nothing_is_then_filled():
     job = correct_after_a_knock(Shop(), 21_100)
     expect_wrong_refused(job, 21_100)
@@ -79,5 +97,6 @@ def a_correction_counts_until_the_cylinder_is_next_filled():
     expect_done(job)
 
 
+a_correction_that_shows_an_overfill_stops_the_job()
 a_correction_counts_though_nothing_is_then_filled()
 a_correction_counts_until_the_cylinder_is_next_filled()

@@ -166,6 +166,16 @@ pub fn run(setup: Setup, edit job: Record) -> Ending {
     }
   }
 
+  // Nor does it go on once it has refused one of them as full, at a weight that's over its limit.
+  claim every admission.weight_refusal(log, cylinder, _, _) returned refusal {
+    if refusal is some(:no_room(_, _))
+        and log.latest_fill(cylinder.label.id) is not none
+        and cylinder.start - min(cylinder.label.tare, cylinder.lowest_start())
+          > cylinder.allowed() {
+      succeeds and result == :overfilled
+    }
+  }
+
   // Whatever stops a fill ends the job, and is the reason that's given.
   claim after filling.fill returned (_, some(_)) { Technician.listen never called }
   claim every filling.fill(_, _, _) returned outcome {

@@ -871,7 +871,7 @@ test "top-ups are accepted, and recorded, as a slow model says" (returns: List<R
   set_time_limit(120s)
   (Pump.grams_per_tick, Pump.closing_ticks) = (100, 1)
   var ends = Map<Text, Int>(), empties = Map<Text, Int>(), last: (Text, Int)? = none
-  var expected = List<Text>()
+  var expected = List<Text>(), expected_ending: Ending = :done, checks = ""
   for one in returns.first_items(12) {
     id = "C{one.number}"
     start = (ends.get(id) else 5000) + one.drift.grams
@@ -880,13 +880,21 @@ test "top-ups are accepted, and recorded, as a slow model says" (returns: List<R
     // It may hold 840 g, and its cutoff is at 798 g.
     end = min(start + 3 * Int(one.adds), max(start, empty_weight + 798))
     Pump.swaps.push(Swap { scan: "{id} 5000 1000", gross: start, knocked_at: end })
-    if one.drift is :too_low | :too_high or start < 4800 or start >= empty_weight + 798 { continue }
+    if one.drift is :too_low | :too_high or start < 4800 { continue }
     if last is some((other, gross)) and other != id and (start - gross).abs() <= 200 { continue }
+    if start > empty_weight + 840 {
+      checks = "CHECK: {id} 5000 1000 holds {start - empty_weight} g, over its limit of 840 g.\n"
+      expected_ending = :overfilled
+      break
+    }
+
+    if start >= empty_weight + 798 { continue }
     (ends[id], empties[id], last) = (end, empty_weight, (id, end))
     expected.push("{id} holds {end - empty_weight}, and gained {end - start}")
   }
 
-  expect run_job().1 == :done
+  (job, ending) = run_job()
+  expect ending == expected_ending and job.page().remarks == checks
   kept = logbook.read("shop")[0].rows.filter_map(row => row.weighed.map(weighed => {
     "{row.id} holds {weighed.holds}, and gained {weighed.recovered}"
   }))

@@ -27,6 +27,7 @@
 10. Keeping the logbook never delays closing the inlet or raising an alarm.
 11. A label that has been corrected never opens the inlet at its first scan, until that cylinder has
     been filled again.
+12. A job never exits with 0 once it has found a cylinder that it filled to be over its limit.
 
 ## Other rules
 - The density factor may be above 1, so R-22, at 1.19, may reach 95.2% of the water capacity's
@@ -46,7 +47,9 @@
   UNCONFIRMED. It's the last reading that hadn't fallen, even if that could have been a knock.
 - A dip counts as a knock. If an unsteady fall closes the inlet, and the steady final weight is back
   within 200 g, the job goes on. Readings after `CLOSE` count toward a weight that's reached.
-- A cylinder that ends over its limit stops the job, and is marked OVER LIMIT in the record.
+- A cylinder that ends over its limit stops the job, and is marked OVER LIMIT in the record. One
+  that's found to be over at a prompt keeps the line that it had. Its CHECK line has the label as it
+  was scanned, and is given once for each weight.
 - A first or final weight has to be steady within 10 s. Without a first one, the cylinder has to be
   scanned again. Without a final one the job ends, and the last good reading, steady or not, is
   marked UNCONFIRMED. So is the weight of a cylinder whose inlet never reported closed.

@@ -301,7 +301,7 @@ pub fn run(setup: Setup, edit job: Record) -> Ending {
       match e {
         Refusal(refusal) => {
           if refusal is :relabeled(change) { asked = change }
-          if not refuse(setup, edit job, label.id, refusal) { return :no_register }
+          if refuse(setup, edit job, label, refusal) is some(ending) { return ending }
         }
         register.Unusable(problem) => return lose_register(problem)
         logbook.Unusable(problem) => {
@@ -472,11 +472,17 @@ fn confirm(setup: Setup, edit job: Record, scan: Str, id: cylinders.CylinderId) 
   :ask_again
 }
 
-// Returns false if there's a flag that couldn't be saved.
-fn refuse(setup: Setup, edit job: Record, id: cylinders.CylinderId, refusal: Refusal) -> Bool {
-  if refusal is :holds_other(name) and not flag(setup, edit job, id, name) { return false }
+// Returns an ending, unless the job can go on.
+fn refuse(setup: Setup, edit job: Record, label: Label, refusal: Refusal) -> Ending? {
+  id = label.id
+  if refusal is :holds_other(name) and not flag(setup, edit job, id, name) { return :no_register }
   say_refused(id, refusal)
-  true
+  if refusal is :no_room(held, allowed) and held > allowed {
+    job.note_excess(label, held, allowed)
+    if job.latest_fill(id) is not none { return :overfilled }
+  }
+
+  none
 }
 
 fn say_refused(id: cylinders.CylinderId, refusal: Refusal) {

@@ -159,6 +159,16 @@ test "a refused cylinder isn't filled or assigned, and the job goes on" {
   expect register.look_up("shop", "C1").assigned is none
 }
 
+test "a cylinder that comes over its limit gets one CHECK line, and the job goes on" {
+  (gross, remarks) = each(
+    (13_400, ""),
+    (13_401, "CHECK: C1 5000 10000 R-410A holds 8,401 g, over its limit of 8,400 g.\n"),
+  )
+  Pump.swaps = List.filled(2, Swap { scan: "C1 5000 10000 R-410A", gross }) + [empty("C2")]
+  (job, ending) = run_job()
+  expect ending == :done and filled_ids(job) == ["C2"] and job.page().remarks == remarks
+}
+
 test "the full cylinder is refused if it's still on the scale when the next label is scanned" {
   sim.set_max_delay(0ms)  // C1 then ends at 13,030 g.
   Pump.swaps = [

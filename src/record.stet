@@ -46,6 +46,10 @@ pub fn Record.correct(edit self, change: Change) {
   @corrections.push(correction)
 }
 
+pub fn Record.note_excess(edit self, label: Label, held: Int, allowed: Int) {
+  @checks.push_unique("{label_text(label)} holds {grams(held)}, over its limit of {grams(allowed)}")
+}
+
 pub fn Record.latest_fill(self, id: CylinderId) -> read Fill? {
   @fills.last_where(fill => fill.cylinder.label.id == id)
 }

@@ -1,16 +1,18 @@
 #!/usr/bin/env python3
 """Corrects a cylinder's label during and after its fill, through the built program."""
+import signal
 import sys
 
 sys.dont_write_bytecode = True
-from rig import Shop, SteppedRig, expect_refusal
+from rig import Shop, SlowRig, expect_refusal
 
 WRONG, RIGHT = "A1 12700 21600", "A1 12700 10000"
 WAS_WRONG = "CHECK: A1 was 12700 21600 in job 1."
+WAS_SCANNED = f"CHECK: {RIGHT} was scanned while A1 was filling."
 
 
-def start(shop):
-    return shop.start("RTU-4", "R-410A", SteppedRig())
+def start(shop, **steps):
+    return shop.start("RTU-4", "R-410A", SlowRig(**steps))
 
 
 def begin_fill(job, label, gross, end, is_knocked=False):
@@ -81,7 +83,7 @@ def a_correction_counts_until_the_cylinder_is_next_filled():
     job = start(shop)
     begin_fill(job, WRONG, 12_700, 15_100)
     job.type(RIGHT)
-    expect_end(job, 1, f"CHECK: {RIGHT} was scanned while A1 was filling.")
+    expect_end(job, 1, WAS_SCANNED)
 
     job = start(shop)
     expect_right_refused(job, 15_100)
@@ -97,6 +99,37 @@ def a_correction_counts_until_the_cylinder_is_next_filled():
     expect_done(job)
 
 
+def interrupt(job):
+    job.process.send_signal(signal.SIGINT)
+
+
+def a_late_correction_counts_however_the_job_ends():
+    for steps in [
+        {"closing": ["done", RIGHT]},
+        {"closing": [interrupt, RIGHT]},
+        {"closing": [RIGHT, interrupt]},
+        {"settling": [RIGHT]},
+    ]:
+        shop = Shop()
+        job = start(shop, **steps)
+        begin_fill(job, WRONG, 12_700, 30_200)
+        record = expect_end(job, 1, WAS_SCANNED)
+        assert " 17,500 g   17,500 g\n" in record and shop.report("--job", "1") == record, record
+
+        job = start(shop)
+        expect_wrong_refused(job, 30_200)
+        expect_done(job)
+
+
+def the_next_cylinder_is_ignored_while_the_scale_settles():
+    job = start(Shop(), settling=["A2 12700 21600"])
+    begin_fill(job, WRONG, 12_700, 30_200)
+    expect_done(job)
+    assert job.rig.openings == 1 and not any("A2" in line for line in job.said), job.said
+
+
 a_correction_that_shows_an_overfill_stops_the_job()
 a_correction_counts_though_nothing_is_then_filled()
 a_correction_counts_until_the_cylinder_is_next_filled()
+a_late_correction_counts_however_the_job_ends()
+the_next_cylinder_is_ignored_while_the_scale_settles()

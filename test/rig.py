@@ -130,6 +130,35 @@ class SteppedRig(Rig):
         return super().answer_pump(request)
 
 
+class SlowRig(SteppedRig):
+    """The first weighing, the valve's closing and the final weighing last while steps are taken.
+
+    A step is a line to type or a function to call with the job. One is taken at each request.
+    """
+
+    def __init__(self, starting=(), closing=(), settling=()):
+        super().__init__()
+        self.starting, self.closing, self.settling = list(starting), list(closing), list(settling)
+        self.job = None
+
+    def take_step(self, steps):
+        step = steps.pop(0)
+        step(self.job) if callable(step) else self.job.type(step)
+
+    def answer_scale(self, request):
+        steps = self.settling if self.has_closed.is_set() else self.starting
+        if self.valve != "CLOSED" or not steps:
+            return super().answer_scale(request)
+        self.take_step(steps)
+        return f"S D {self.gross} g"
+
+    def answer_pump(self, request):
+        if self.valve != "MOVING" or not self.closing:
+            return super().answer_pump(request)
+        self.take_step(self.closing)
+        return "VALVE MOVING"
+
+
 class Terminal:
     """A screen for the logger's messages, which can be paused as Ctrl-S does."""
 
@@ -196,7 +225,8 @@ class Shop:
 
     def start(self, unit, refrigerant, rig, **options):
         rig.home = self.home
-        return Job(rig, unit, refrigerant, **options)
+        rig.job = Job(rig, unit, refrigerant, **options)
+        return rig.job
 
     def ask(self, *arguments, stdout=subprocess.PIPE):
         return subprocess.run(

@@ -5,7 +5,7 @@ import tasks
 import ./alarm { Alarm }
 import ./record { Flag }
 import ./refrigerants { Refrigerant }
-import ./rig { Rig, Swap, Unhurried }
+import ./rig { Rig, Stage, Swap, Unhurried }
 import ./scale { Scale }
 
 with Scale, Pump, Alarm, Technician = Rig.new(), Fs, Disk, FileInfo, FileControl = FakeDisk.new()
@@ -277,6 +277,60 @@ test "stopping the job while a cylinder is first weighed keeps the inlet closed"
   Pump.heard_at = [(5000, heard)]
   expect run_job().1 == expected
   expect Pump.open_inlet never called
+}
+
+// What may be entered around a fill of C1 5000 1000.
+table Entered    | line: Str           | contradicts: Bool | corrects: Bool {
+  done           | "done"              | false             | false
+  signal         | ""                  | false             | false
+  noise          | "hello"             | false             | false
+  same           | "C1 5000 1000"      | false             | false
+  other_tare     | "C1 5001 1000"      | true              | true
+  other_capacity | "C1 5000 900"       | true              | true
+  other_contents | "C1 5000 1000 R-22" | true              | false
+  other_id       | "C2 5000 900"       | true              | false
+}
+
+fn Entered.heard(self) -> Technician.listen {
+  match self {
+    :done => :done
+    :signal => :interrupted
+    else => :scan(@line)
+  }
+}
+
+test "a contradicting label counts, whenever it comes and whatever comes with it" (
+  drawn: List<(Stage, Entered)>,
+  is_stuck: Bool,
+) {
+  set_time_limit(120s)
+  entries = drawn
+    .filter(((stage, _)) => stage is not :starting)
+    .first_items(6)
+    .sorted_by(((stage, _)) => Int(stage))
+  (Pump.grams_per_tick, Pump.closing_ticks) = (5, if is_stuck { 1000 } else { 2 })
+  Pump.swaps = [Swap { scan: "C1 5000 1000", gross: 5000 }]
+  Pump.entered = entries.map(((stage, entered)) => (stage, entered.heard()))
+  (job, ending) = run_job()
+
+  var counted = List<Entered>()
+  for (stage, entered) in entries {
+    is_open = is_stuck or stage is :filling | :closing
+    if entered.corrects or (is_open and entered.contradicts) { counted.push_unique(entered) }
+  }
+
+  var remarks = counted.map(entered => "CHECK: {entered.line} was scanned while C1 was filling.\n")
+  if entries.any(((_, entered)) => entered is :other_contents) {
+    remarks.push("FLAGGED: C1 already holds R-22.\n")
+  }
+
+  expect job.page().remarks == remarks.join("") and Pump.entered.is_empty()
+  expect job.page().corrections.is_empty() != counted.any(entered => entered.corrects)
+
+  // Of `done` and a signal, the first is the one that ends the job.
+  stop = entries.first_where(((_, entered)) => entered is :done | :signal)
+  expect (ending is :done)
+    == (counted.is_empty() and not is_stuck and stop is not some((_, :signal)))
 }
 
 // Fills the disk once the job has started.

@@ -11,6 +11,9 @@ import ./technician { Technician }
 // as soon as anything has flowed.
 pub data Swap { scan: Text, gross: Int, knocked_at: Int? = none, corrected_by: Text? = none }
 
+// How far a fill has got. It's reported once the technician is told what was recovered.
+pub type Stage = starting | filling | closing | weighing | reported
+
 pub shared type Rig {
   pub swaps: List<Swap> = [],  // Once these run out, the technician answers a prompt with "done".
   pub unit_grams: Int = 1_000_000_000,  // The technician also types "done" when these run out.
@@ -35,6 +38,10 @@ pub shared type Rig {
   pub leaks_at: (Int, Int)? = none,    // This many grams a tick then pass the closed valve.
   pub heard_at: List<(Int, Technician.listen)> = [],
 
+  // Each of these is entered at that stage of the first fill, and waits until it's heard.
+  pub entered: List<(Stage, Technician.listen)> = [],
+
+  stage: Stage = :starting,
   knocked_at: Int? = none,
   ticks_to_close: Int = 0,
   weighings: Int = 0,
@@ -93,6 +100,7 @@ pub Rig is Scale {
     @catch_up()
     if @answer_ms > 0 { Sim.delay(@answer_ms) }
     @weighings += 1
+    if @stage is :closing { @stage = :weighing }
     if @garbles_every_other_weight and @weighings % 2 == 1 { return :no_weight }
     if @has_reached(@scale_dies_at) or sim.should_fail("garbled weight") { return :no_weight }
     :weight(Reading { gross: @load(), is_steady: @valve is :closed and @leak() == 0 })
@@ -109,6 +117,7 @@ fn Rig.load(self) -> Int {
 pub Rig is Pump {
   fn open_inlet(edit self, _device: Path) -> Pump.open_inlet {
     @catch_up()
+    if @stage is :starting { @stage = :filling }
     if @pump_misses_request() { return :no_answer }
     if not sim.should_fail("valve won't open") { @valve = :open }
     :valve(@reported_valve())
@@ -116,6 +125,7 @@ pub Rig is Pump {
 
   fn close_inlet(edit self, _device: Path) -> Pump.close_inlet {
     @catch_up()
+    if @stage is :filling { @stage = :closing }
     if @pump_misses_request() { return :no_answer }
     if @valve is :open and not sim.should_fail("valve won't close") {
       (@valve, @ticks_to_close) = (:moving, @closing_ticks)
@@ -139,11 +149,18 @@ pub Rig is Alarm {
 }
 
 pub Rig is Technician {
-  fn say(edit self, text: Str) { @said.push(text) }
+  fn say(edit self, text: Str) {
+    if @stage is :weighing { @stage = :reported }
+    @said.push(text)
+  }
 
   fn listen(edit self, wait: Duration) -> Technician.listen {
     @catch_up()
     if wait == forever { return @answer_prompt() }
+    if @entered.first() is some((stage, _)) and Int(@stage) >= Int(stage) {
+      return @entered.remove(0).1
+    }
+
     if @heard_at.first() is some((gross, _)) and @gross >= gross { return @heard_at.remove(0).1 }
     if @unit_grams == 0 and @valve is :open { :done } else { :quiet }
   }

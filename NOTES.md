@@ -86,12 +86,15 @@
 - If a different label is scanned before the inlet opens, nothing is filled, and the logger asks
   again. The first cylinder stays assigned. Nor is it filled if a label has flagged it meanwhile.
 - Every label that's read and names another refrigerant flags its cylinder, whenever it was scanned.
-  However a job ends, it first reads the lines that are waiting, for up to 0.2 s or to a `done`.
+  However a job ends, it first reads the lines that are waiting, even past a `done`, for up to 0.2 s.
 - The inlet counts as open until the valve reports closed, so a contradicting label that's scanned
-  while it's closing still stops the job. Each different one gets a CHECK line. If it names another
-  refrigerant, its own cylinder is flagged, which may not be the one that was filling.
-- Any other scan during a fill is ignored. So, but for its flag, is a label between the valve's
-  reporting closed and the next prompt. During a fill, lines are read in order, with a weighing
+  while it's closing, or is stuck, still stops the job, even after `done` or a signal. Each different
+  one gets a CHECK line. If it names another refrigerant, its own cylinder is flagged, which may not
+  be the one that was filling.
+- From then until the next prompt, or until the finished record is being saved, only a label with
+  that cylinder's id and another tare or capacity does so. It's a correction too, and gets the same
+  CHECK line. Others are then ignored, but for their flags.
+- Any other scan during a fill is ignored. During a fill, lines are read in order, with a weighing
   between each and the next.
 - Only alarms are printed during a fill, since a paused terminal would hold up the logger. While one
   waits to be shown, a stuck valve is still told to close, and a leak is still weighed.

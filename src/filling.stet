@@ -200,7 +200,10 @@ pub fn fill(devices: Devices, cylinder: Cylinder, margin: Margin) -> (Fill, Endi
   var weights = Weights.new(cylinder.start), corrections = List<Label>()
   stop = watch(devices, cylinder, cylinder.cutoff(margin), edit weights, edit corrections)
   is_closed = pump.close_and_wait(devices.pump)
-  late_stop = hear_the_rest(cylinder, edit corrections)
+
+  // The inlet was still open for whatever has been entered by now.
+  (labels, late_stop) = hear_waiting(1ms)
+  for label in labels { note_correction(cylinder, label, edit corrections) }
   (doubt, has_leaked) = weigh_again(devices.scale, is_closed, edit weights)
 
   // However steady it is, a scale that has lost weight may still read low, and one that has stalled
@@ -212,27 +215,30 @@ pub fn fill(devices: Devices, cylinder: Cylinder, margin: Margin) -> (Fill, Endi
   (Fill { cylinder, end: weights.latest, is_confirmed, corrections }, ending else late_stop)
 }
 
-// Hears what was entered before the valve reported closed, since the inlet was still open then.
-// Returns an ending if that asks for one.
-fn hear_the_rest(cylinder: Cylinder, edit corrections: List<Label>) -> Ending? {
-  claim if corrections.is_empty() { (old corrections).is_empty() and has_one_label(cylinder) }
-
-  // Endless input mustn't keep the cylinder from being weighed.
+// Hears all that has been entered, even behind `done` or a signal, until it's quiet for this long.
+// Returns the labels, and the first ending that was asked for.
+pub fn hear_waiting(wait: Duration) -> (List<Label>, Ending?) {
+  // Endless input mustn't keep the cylinder from being weighed, or the record from being printed.
   deadline = Clock.monotonic() + scale.poll_interval
+  var labels = List<Label>(), ending: Ending? = none
   while Clock.monotonic() < deadline {
-    match Technician.listen(1ms) {
+    match Technician.listen(wait) {
       :quiet => break
-      :scan(text) => note_correction(cylinder, text, edit corrections)
-      :done => return :done
-      :interrupted | :timed_out | :canceled | :malformed => return :interrupted
+      :scan(text) => {
+        if cylinders.parse_label(text) is some(label) { labels.push_unique(label) }
+        continue
+      }
+      :done => ending = ending else :done
+      :interrupted | :timed_out | :canceled | :malformed => ending = ending else :interrupted
     }
+
+    _ = tasks.sleep(1ms)  // An input that has failed interrupts every time.
   }
 
-  none
+  (labels, ending)
 }
 
-fn note_correction(cylinder: Cylinder, scan: Str, edit corrections: List<Label>) {
-  label = cylinders.parse_label(scan) else return
+fn note_correction(cylinder: Cylinder, label: Label, edit corrections: List<Label>) {
   if cylinder.is_contradicted_by(label) and not corrections.has(label) { corrections.push(label) }
 }
 
@@ -350,8 +356,8 @@ fn watch(
 
     match Technician.listen(scale.poll_interval) {
       :quiet => {}
-      :scan(text) => {
-        note_correction(cylinder, text, edit corrections)
+      :scan(text) => if cylinders.parse_label(text) is some(label) {
+        note_correction(cylinder, label, edit corrections)
         if not corrections.is_empty() { return :corrected }
       }
       :done => return :done

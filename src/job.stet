@@ -1,5 +1,4 @@
 // Runs a job: asks for a cylinder, fills it, and asks for the next, until the job ends.
-import tasks
 import ./admission { Refusal }
 import ./cylinders { Cylinder, Label, Margin }
 import ./filling { Devices, Ending }
@@ -269,8 +268,19 @@ pub fn run(setup: Setup, edit job: Record) -> Ending {
     }
 
     // This saves any new flag, and takes out a cylinder that was saved but then not filled.
-    if job.has_lost_logbook or not keep(setup, edit job, job.page()) { return :no_logbook }
+    is_kept = not job.has_lost_logbook and keep(setup, edit job, job.page())
 
+    // A label that wasn't asked for isn't filled, since nothing says that it's on the scale. But
+    // right up to the prompt, it may correct the last fill.
+    if job.just_filled is not none {
+      match catch_up(setup, edit job) {
+        :end(ending) => return ending
+        :scan(_) => continue
+        :nothing => job.move_on()
+      }
+    }
+
+    if not is_kept { return :no_logbook }
     Technician.say("Connect a cylinder on the scale and scan its label, or type done.")
     scan = match Technician.listen(forever) {
       :scan(text) => text
@@ -331,33 +341,24 @@ pub fn run(setup: Setup, edit job: Record) -> Ending {
       _ = flag_labels(setup, edit job, fill.corrections)
       return ending
     }
-
-    // A label that wasn't asked for isn't filled, since nothing says that it's on the scale.
-    if catch_up(setup, edit job) is :end(ending) { return ending }
   }
 }
 
-// Once a job has ended, flags the labels that are still waiting to be read. Returns its ending,
-// which is no longer `done` if one of those flags couldn't be saved.
-pub fn flag_waiting(setup: Setup, edit job: Record, ending: Ending) -> Ending {
+// Once a job has ended, heeds the labels that are still waiting to be read. Returns its ending,
+// which is no longer `done` if one corrects the last fill, or has a flag that couldn't be saved.
+pub fn heed_waiting(setup: Setup, edit job: Record, ending: Ending) -> Ending {
   claim job.fills == (old job).fills
   claim saves_each_flag(setup)
-  claim result == if ending is :done and register.flag failed _ { :no_register } else { ending }
+  claim (result is :done)
+    == (ending is :done and job.contradictions.is_empty() and register.flag never failed _)
+  claim ending is :done or result == ending
 
-  // Endless input mustn't keep the record from being printed.
-  deadline = Clock.monotonic() + scale.poll_interval
-  var labels = List<Label>()
-  while Clock.monotonic() < deadline {
-    match Technician.listen(20ms) {
-      :scan(text) => if cylinders.parse_label(text) is some(label) { labels.push_unique(label) }
-      // A signal is heard ahead of the lines that are waiting.
-      :interrupted => _ = tasks.sleep(1ms)
-      :quiet | :done | :timed_out | :canceled | :malformed => break
-    }
-  }
-
+  (labels, _) = filling.hear_waiting(20ms)
+  for label in labels { job.hear(label, was_inlet_open: ending is :inlet_stuck) }
   are_saved = flag_labels(setup, edit job, labels)
-  if ending is :done and not are_saved { :no_register } else { ending }
+  if ending is not :done { return ending }
+  if not job.contradictions.is_empty() { return :corrected }
+  if are_saved { :done } else { :no_register }
 }
 
 // Weighs a cylinder and assigns it the job's refrigerant, or fails with the reason not to.
@@ -549,7 +550,8 @@ spec fn only_adds_flags(was: Record, job: Record) -> Bool {
     }
 }
 
-// Flags each label that it hears, if that names another refrigerant.
+// Flags each label that it hears, if that names another refrigerant. One that corrects the cylinder
+// that was just filled ends the job.
 fn catch_up(setup: Setup, edit job: Record) -> Unprompted {
   claim result is :end(_) or is_last_scan(result)
   claim saves_each_flag(setup)
@@ -562,9 +564,10 @@ fn catch_up(setup: Setup, edit job: Record) -> Unprompted {
 
     match Technician.listen(20ms) {
       :scan(text) => {
-        if cylinders.parse_label(text) is some(label)
-            and not flag_contents(setup, edit job, label) {
-          return :end(:no_register)
+        if cylinders.parse_label(text) is some(label) {
+          job.hear(label, was_inlet_open: false)
+          if not flag_contents(setup, edit job, label) { return :end(:no_register) }
+          if not job.contradictions.is_empty() { return :end(:corrected) }
         }
 
         heard = :scan(text)

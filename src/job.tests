@@ -20,7 +20,7 @@ fn run_job(refrigerant: Refrigerant = :r410a) -> (Record, Ending) {
   var job = Record.new("RTU-4", refrigerant, Clock.now())
   ending = with Technician = (Unhurried {}) {
     stop = run(setup, edit job)
-    flag_waiting(setup, edit job, stop)
+    heed_waiting(setup, edit job, stop)
   }
 
   (job, ending)

@@ -162,12 +162,12 @@ fn run(options: Options) -> u8 {
 
   // However it ends, its record is printed as the job left it.
   claim after job.run returned _ { print_record called }
-  claim before job.flag_waiting(_, log, ending) {
+  claim before job.heed_waiting(_, log, ending) {
     any job.run(_, left) returned ended { identical(left, log) and ended == ending }
   }
 
   claim before print_record(log, _, ending) {
-    any job.flag_waiting(_, left, _) returned ended {
+    any job.heed_waiting(_, left, _) returned ended {
       ended == ending
         and log.page() == left.page()
         and if left.has_lost_logbook { log.has_lost_logbook }
@@ -200,7 +200,7 @@ fn run(options: Options) -> u8 {
           Alarm = (Screen {}) {
         var log = Record.new(unit, refrigerant, Clock.now())
         stop = job.run(setup, edit log) catch e { fail without_logbook(e) }
-        ending = job.flag_waiting(setup, edit log, stop)
+        ending = job.heed_waiting(setup, edit log, stop)
         ended = Clock.now()
         _ = job.keep(setup, edit log, log.last_page(ended, ending))
         print_record(log, ended, ending)

@@ -44,13 +44,17 @@ fn Keyboard.next_line(edit self) -> Technician.listen {
 
     match Stdin.read(4096) {
       :ok(bytes) => @typed.append(bytes)
-      :closed => @has_ended = true
+      :closed => {
+        // At a terminal that's Ctrl-D, and a label may still follow.
+        (@typed, @has_ended) = ([], not Terminal.is_terminal(:input))
+        return :done
+      }
       :timed_out | :canceled => return :quiet
       :failed(_) | :malformed => return :interrupted
     }
   }
 
-  :done
+  :quiet
 }
 
 // Wraps the keyboard, so that a signal is heard as an interruption and doesn't end the program.

@@ -23,7 +23,10 @@ test "a line that's still being typed is kept for later" {
 
 test "the end of the input ends the job, and half a label is dropped" {
   Stdin.input = copy "C1 12700 21".bytes
-  with Technician = Keyboard.new() { expect Technician.listen(1s) == :done }
+  with Technician = Keyboard.new() {
+    expect Technician.listen(1s) == :done
+    expect Technician.listen(1s) == :quiet
+  }
 }
 
 test "an input that can't be read is heard as an interruption" {

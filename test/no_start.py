@@ -1,0 +1,41 @@
+#!/usr/bin/env python3
+"""Runs jobs that can't start while the inlet is open, through the built program."""
+import fcntl
+import json
+import sys
+import termios
+
+sys.dont_write_bytecode = True
+from rig import Job, Rig, Shop
+
+
+def a_job_that_cannot_start_closes_the_inlet():
+    shop, rig = Shop(), Rig(unit_grams=400)
+    job = shop.start("RTU-4", "R-410A", rig)
+    job.swap("A1 12700 21600", 12_700)
+    assert rig.has_flowed.wait(60)
+    scale, rig.scale = rig.scale, "/dev/unplugged"
+
+    # While the first job is filling, its controller is left alone.
+    second = Job(rig, "CH-1", "R-22", "--pump-baud", "2400").process
+    assert second.wait(60) == 2 and rig.valve == "OPEN" and rig.speed_of(rig.pump) == 9600
+    assert job.process.poll() is None
+    job.process.kill()
+    job.process.wait()
+    fcntl.ioctl(rig.terminals[rig.pump], termios.TIOCNXCL)  # A real port's last close does this.
+
+    def expect_closed(message, **options):
+        rig.valve = "OPEN"
+        code, record, said = Job(rig, "RTU-4", "R-410A", **options).finish()
+        assert code == 2 and record == "" and message in said and said.count("\n") == 1, said
+        fcntl.ioctl(rig.terminals[rig.pump], termios.TIOCNXCL)
+
+    expect_closed("can't open the scale at /dev/unplugged")
+    rig.scale = scale
+    expect_closed("is a relative path", settings={"XDG_DATA_HOME": "data"})
+    (shop.folder / "cylinders.json").write_text("nonsense")
+    expect_closed("cylinders.json is damaged")
+    assert len(json.loads(shop.logbook.read_text())["jobs"]) == 1
+
+
+a_job_that_cannot_start_closes_the_inlet()

@@ -145,6 +145,11 @@ fn parse_date(option: Str, given: Text?) -> Date? {
     else fail CannotStart { reason: "{option} {text} isn't a date, such as 2027-01-31" }
 }
 
+spec fn has_tried_to_close(controller: Path) -> Bool {
+  (any pump.close_and_wait(device) returned _ { identical(device, controller) })
+    or any Line.open(device, _) failed _ { identical(device, controller) }
+}
+
 fn run(options: Options) -> u8 {
   // The job is run once, with what the command line asked for, and starts with an empty record.
   claim job.run.calls.size <= 1
@@ -159,6 +164,12 @@ fn run(options: Options) -> u8 {
   // The register that's made, and used, is the same one from any working folder.
   claim before register.prepare(folder) { folder.display().starts_with("/") }
   claim before job.run(setup, _) { setup.register.display().starts_with("/") }
+
+  // Once the command line is accepted, whatever goes wrong, the valve is told to close if the
+  // controller can be opened. The refrigerant is the last part of the command line to be checked.
+  claim after parse_refrigerant returned _ {
+    options.pump is some(controller) and has_tried_to_close(controller.path())
+  }
 
   // However it ends, its record is printed as the job left it.
   claim after job.run returned _ { print_record called }

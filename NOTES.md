@@ -36,6 +36,9 @@
 - A job starts by closing the inlet, in case an earlier run left it open. Only then does it read the
   logbook and get its number, so one that's killed before that isn't kept.
 - A job doesn't start if another is using its scale or its controller.
+- A job that can't start waits for the valve as any other does, whatever signal comes. If it never
+  reports closed, the job says so ahead of its own message. A controller that can't be opened is
+  only mentioned if nothing else is wrong.
 - The alarm is raised if the valve hasn't reported closed after 3 s. After 30 s the job ends.
 - A leak is only looked for while the final weight is taken, so until the first steady reading or
   for 10 s. A slower one raises no alarm. A leak that passes the limit is reported as both.

@@ -200,10 +200,17 @@ fn run(options: Options) -> u8 {
 
   unit = options.unit else fail needs("UNIT")
   refrigerant = parse_refrigerant(options.refrigerant else fail needs("REFRIGERANT"))
-  setup = Setup { devices, register: open_register(), margin: options.margin else default_margin }
-  scale_line = open_line("scale", devices.scale, options.scale_baud else default_baud)
-  pump_line = open_line("pump controller", devices.pump, options.pump_baud else default_baud)
+  pump_baud = options.pump_baud else default_baud
+  (folder, scale_line, pump_line) = (
+    open_register(),
+    open_line("scale", devices.scale, options.scale_baud else default_baud),
+    open_line("pump controller", devices.pump, pump_baud),
+  ) catch e {
+    close_before_giving_up(devices.pump, pump_baud)
+    fail e
+  }
 
+  setup = Setup { devices, register: folder, margin: options.margin else default_margin }
   with Scale = (SerialScale { line: scale_line }), Pump = SerialPump.new(pump_line) {
     sockets.receive_signals(technician.interrupting_signals, signals => {
       with Technician, Backlog = Keyboard.new(),
@@ -217,6 +224,18 @@ fn run(options: Options) -> u8 {
         print_record(log, ended, ending)
       }
     })
+  }
+}
+
+// An earlier run may have been killed with the inlet open. A controller that another job is using
+// can't be opened, and so is left alone.
+fn close_before_giving_up(device: Path, baud: Baud) {
+  line = Line.open(device, baud) catch _ { return }
+  with Pump = SerialPump.new(line), Alarm = (Screen {}) {
+    // As in a job, a signal doesn't cut the wait short.
+    is_closed =
+      sockets.receive_signals(technician.interrupting_signals, _ => pump.close_and_wait(device))
+    if not is_closed { io.print_error("{filling.Ending.inlet_stuck.explanation}.") }
   }
 }
 

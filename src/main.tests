@@ -57,6 +57,14 @@ test "a job doesn't start without its unit, a known refrigerant and both devices
   })
 }
 
+test "a refused command line says what's wrong with it" with scenarios {
+  scenarios.run(main, autostart: false, settings: ["HOME=/home"], () => {
+    expect_no_start("RTU-4 R-410A --scale-baud fast", "--scale-baud")
+    result = run_command("RTU-4 R-410A --pump pump", input: "done\n")
+    expect result.exit_code == 2 and result.stdout == "" and result.stderr.contains("--scale")
+  })
+}
+
 test "a job doesn't start without its operands" with scenarios {
   scenarios.run(main, autostart: false, settings: ["HOME=/home"], () => {
     expect_no_start("", "UNIT is needed")

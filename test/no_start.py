@@ -2,6 +2,7 @@
 """Runs jobs that can't start while the inlet is open, through the built program."""
 import fcntl
 import json
+import signal
 import sys
 import termios
 
@@ -31,11 +32,34 @@ def a_job_that_cannot_start_closes_the_inlet():
         fcntl.ioctl(rig.terminals[rig.pump], termios.TIOCNXCL)
 
     expect_closed("can't open the scale at /dev/unplugged")
+    rig.scale = rig.pump
+    expect_closed(f"can't open the pump controller at {rig.pump}: it's busy")
     rig.scale = scale
+    expect_closed("set HOME", settings={"HOME": ""})
     expect_closed("is a relative path", settings={"XDG_DATA_HOME": "data"})
     (shop.folder / "cylinders.json").write_text("nonsense")
     expect_closed("cylinders.json is damaged")
     assert len(json.loads(shop.logbook.read_text())["jobs"]) == 1
 
 
+def it_raises_the_alarm_and_a_signal_does_not_stop_it():
+    rig = Rig()
+    rig.scale, rig.valve, rig.closes_to_lose = "/dev/unplugged", "OPEN", 10**6
+    job = Job(rig, "RTU-4", "R-410A")
+    job.wait_for("ALARM: the inlet hasn't reported closed")
+    job.process.send_signal(signal.SIGINT)
+    rig.closes_to_lose = 1
+    code, record, said = job.finish()
+    assert code == 2 and record == "" and "can't open the scale" in said, said
+
+
+def a_wrong_command_line_touches_no_device():
+    rig = Rig()
+    rig.valve = "OPEN"
+    for arguments in [["RTU-4", "R-448A"], ["RTU-4"], ["RTU-4", "R-410A", "--margin", "0"]]:
+        assert Job(rig, *arguments).process.wait(60) == 2 and rig.valve == "OPEN"
+
+
 a_job_that_cannot_start_closes_the_inlet()
+it_raises_the_alarm_and_a_signal_does_not_stop_it()
+a_wrong_command_line_touches_no_device()

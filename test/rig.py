@@ -173,16 +173,25 @@ class Terminal:
         termios.tcflow(self.device, termios.TCOON)
 
 
+def take_terminal():
+    fcntl.ioctl(0, termios.TIOCSCTTY, 0)
+
+
 class Job:
-    def __init__(self, rig, *arguments, stdout=subprocess.PIPE, terminal=None, settings=None):
+    """`terminal` shows its messages. `keyboard` is a Terminal whose keys can send it signals."""
+
+    def __init__(self, rig, *arguments, stdout=subprocess.PIPE, terminal=None, keyboard=None,
+                 settings=None):
         self.rig = rig
         self.said = []
         self.process = subprocess.Popen(
             [os.environ["PROGRAM"], *arguments, "--scale", rig.scale, "--pump", rig.pump],
             env={"HOME": os.path.abspath(rig.home), **(settings or {})},
-            stdin=subprocess.PIPE, stdout=stdout, bufsize=0,
+            stdin=keyboard.device if keyboard else subprocess.PIPE, stdout=stdout, bufsize=0,
             stderr=terminal.device if terminal else subprocess.PIPE,
+            start_new_session=bool(keyboard), preexec_fn=take_terminal if keyboard else None,
         )
+        self.input = keyboard.screen if keyboard else self.process.stdin
         self.messages = terminal.screen if terminal else self.process.stderr
 
     def wait_for_prompt(self):
@@ -198,7 +207,10 @@ class Job:
                 return
 
     def type(self, line):
-        self.process.stdin.write(f"{line}\n".encode())
+        self.press(f"{line}\n")
+
+    def press(self, keys):
+        os.write(self.input.fileno(), keys.encode())
 
     def swap(self, label, gross):
         self.wait_for_prompt()

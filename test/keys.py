@@ -1,12 +1,16 @@
 #!/usr/bin/env python3
 """Stops jobs with the keys of a real terminal, which a pipe doesn't have."""
+import concurrent.futures
+import itertools
+import signal
 import sys
+import termios
 
 sys.dont_write_bytecode = True
 from rig import Shop, SlowRig, Terminal, expect_refusal
 
 LABEL = "A1 12700 21600"
-CTRL_C = "\x03"
+CTRL_C, CTRL_Z, CTRL_BACKSLASH, CTRL_D = "\x03", "\x1a", "\x1c", "\x04"
 
 
 def press(key):
@@ -34,4 +38,50 @@ def ctrl_c_does_not_lose_a_flag():
     assert job.finish()[0] == 0
 
 
+def each_key_does_as_kill_does(stage, line):
+    def ended_by(stop):
+        """The exit code, and the record from its reason on."""
+        code, record, _ = start(Shop(), Terminal(), **{stage: [line, stop]}).finish()
+        return code, record.partition("UTC, ")[2]
+
+    expected = ended_by(lambda job: job.process.send_signal(signal.SIGINT))
+    assert expected[0] == 1 and ("FLAGGED" in expected[1]) == ("R-22" in line), expected
+    for key in [CTRL_C, CTRL_Z, CTRL_BACKSLASH]:
+        seen = ended_by(press(key))
+        assert seen == expected, (stage, line, key, seen, expected)
+
+
+def a_correction_counts_after_ctrl_d():
+    steps = [press(CTRL_D), press(CTRL_D), press(CTRL_D), "A1 12700 10000"]
+    code, record, _ = start(Shop(), Terminal(), closing=steps).finish()
+    assert code == 1 and "CHECK: A1 12700 10000 was scanned while A1" in record, record
+
+
+def the_terminal_is_left_as_it_was_found(local_modes, last_key):
+    shop, keyboard = Shop(), Terminal()
+    found = termios.tcgetattr(keyboard.device)
+    found[3] ^= local_modes
+    termios.tcsetattr(keyboard.device, termios.TCSANOW, found)
+    assert start(shop, keyboard, closing=[press(last_key)]).finish()[0] == (last_key != "done\n")
+    assert termios.tcgetattr(keyboard.device) == found
+
+    shop.logbook.write_text("nonsense")
+    assert shop.start("RTU-4", "R-410A", SlowRig(), keyboard=keyboard).finish()[0] == 2
+    assert termios.tcgetattr(keyboard.device) == found
+
+
+def try_each(test, *choices):
+    with concurrent.futures.ThreadPoolExecutor(4) as pool:
+        list(pool.map(lambda chosen: test(*chosen), itertools.product(*choices)))
+
+
+try_each(
+    each_key_does_as_kill_does,
+    ["starting", "closing", "settling"],
+    [f"{LABEL} R-22", "B1 12700 21600 R-22", "A1 12700 10000"],
+)
+try_each(
+    the_terminal_is_left_as_it_was_found, [0, termios.NOFLSH, termios.ECHO], ["done\n", CTRL_C],
+)
 ctrl_c_does_not_lose_a_flag()
+a_correction_counts_after_ctrl_d()

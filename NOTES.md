@@ -103,6 +103,8 @@
   waits to be shown, a stuck valve is still told to close, and a leak is still weighed.
 - The end of the input counts as `done`. Ctrl-C, Ctrl-Z, Ctrl-\, SIGTERM and a hangup stop the job:
   the inlet is closed, the cylinder is weighed, and the record is printed.
+- While a job runs, its terminal is set to keep waiting lines at those keys (`stty noflsh`). A job
+  that's killed outright can't undo that, and one that's started in the background doesn't set it.
 - The record's times are in UTC.
 - A cylinder is saved in the logbook before its inlet opens, and its final weight before the next
   prompt or the record. If it then isn't filled after all, it's taken out again. A kill just before

@@ -213,6 +213,7 @@ fn run(options: Options) -> u8 {
   setup = Setup { devices, register: folder, margin: options.margin else default_margin }
   with Scale = (SerialScale { line: scale_line }), Pump = SerialPump.new(pump_line) {
     sockets.receive_signals(technician.interrupting_signals, signals => {
+      _kept_lines = technician.keep_lines()
       with Technician, Backlog = Keyboard.new(),
           Technician = (Interruptible { signals }),
           Alarm = (Screen {}) {

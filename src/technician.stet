@@ -1,5 +1,7 @@
 // The person at the terminal, and their barcode scanner, which types a line for each label.
+import exec
 import io
+import net
 import sockets
 import tasks
 import unix
@@ -71,6 +73,30 @@ pub Interruptible is Technician {
     if heard is :scan(line) { Backlog.put_back(line) }
     :interrupted
   }
+}
+
+// At Ctrl-C, Ctrl-Z or Ctrl-\, a terminal usually throws away the lines that haven't been read.
+// It keeps them until this is dropped.
+pub unique type KeptLines { terminal: net.ConnId, did_keep: Bool }
+  cleanup set_keeps_lines(terminal, did_keep)
+
+pub fn keep_lines() -> KeptLines? {
+  if not Terminal.is_terminal(:input) { return none }
+  :ok(terminal) = Exec.standard_stream(:input) else return none
+  KeptLines { terminal, did_keep: try set_keeps_lines(terminal, true) }
+}
+
+// Returns what the setting was, or none if it can't be changed.
+fn set_keeps_lines(terminal: net.Conn, is_on: Bool) -> Bool? {
+  // A job in the background would be suspended for this, before it had closed the inlet.
+  if Exec.foreground(terminal) is :ok(group) and group != Process.identity().process_group {
+    return none
+  }
+
+  :ok(found) = Exec.modes(terminal) else return none
+  var modes = copy found
+  modes.set([:noflsh], is_on)
+  if Exec.set_modes(terminal, modes) is :done { found.has(:noflsh) } else { none }
 }
 
 // Ctrl-Z is among these, since a suspended logger would leave the inlet open.

@@ -2,12 +2,14 @@
 """Stops jobs with the keys of a real terminal, which a pipe doesn't have."""
 import concurrent.futures
 import itertools
+import os
 import signal
+import subprocess
 import sys
 import termios
 
 sys.dont_write_bytecode = True
-from rig import Shop, SlowRig, Terminal, expect_refusal
+from rig import Shop, SlowRig, Terminal, expect_refusal, take_terminal
 
 LABEL = "A1 12700 21600"
 CTRL_C, CTRL_Z, CTRL_BACKSLASH, CTRL_D = "\x03", "\x1a", "\x1c", "\x04"
@@ -70,6 +72,23 @@ def the_terminal_is_left_as_it_was_found(local_modes, last_key):
     assert termios.tcgetattr(keyboard.device) == found
 
 
+def a_job_in_the_background_still_closes_the_inlet():
+    shop, rig, keyboard = Shop(), SlowRig(), Terminal()
+    rig.valve = "OPEN"
+    rig.has_flowed.set()
+    found = termios.tcgetattr(keyboard.device)
+    command = [os.environ["PROGRAM"], "RTU-4", "R-410A", "--scale", rig.scale, "--pump", rig.pump]
+    shell = subprocess.Popen(
+        ["/bin/sh", "-mc", '"$@" & read line; kill -KILL $!', "sh", *command],
+        env={"HOME": shop.home}, start_new_session=True, preexec_fn=take_terminal,
+        stdin=keyboard.device, stdout=keyboard.device, stderr=keyboard.device,
+    )
+    has_closed = rig.has_closed.wait(20)
+    os.write(keyboard.screen.fileno(), b"\n")
+    shell.wait(60)
+    assert has_closed and termios.tcgetattr(keyboard.device) == found
+
+
 def try_each(test, *choices):
     with concurrent.futures.ThreadPoolExecutor(4) as pool:
         list(pool.map(lambda chosen: test(*chosen), itertools.product(*choices)))
@@ -85,3 +104,4 @@ try_each(
 )
 ctrl_c_does_not_lose_a_flag()
 a_correction_counts_after_ctrl_d()
+a_job_in_the_background_still_closes_the_inlet()

@@ -11,8 +11,8 @@ WAS_WRONG = "CHECK: A1 was 12700 21600 in job 1."
 WAS_SCANNED = f"CHECK: {RIGHT} was scanned while A1 was filling."
 
 
-def start(shop, **steps):
-    return shop.start("RTU-4", "R-410A", SlowRig(**steps))
+def start(shop, refrigerant="R-410A", **steps):
+    return shop.start("RTU-4", refrigerant, SlowRig(**steps))
 
 
 def begin_fill(job, label, gross, end, is_knocked=False):
@@ -128,8 +128,32 @@ def the_next_cylinder_is_ignored_while_the_scale_settles():
     assert job.rig.openings == 1 and not any("A2" in line for line in job.said), job.said
 
 
+def fill_y1_as_x1(label, *flags):
+    shop = Shop()
+    job = start(shop, "R-22")
+    begin_fill(job, "Y1 12700 21600", 12_700, 14_700, is_knocked=True)
+    expect_done(job)
+    job = start(shop)
+    begin_fill(job, "X1 12700 21600 R-410A", 14_700, 16_700)
+    job.type(label)
+    expect_end(job, 1, f"CHECK: {label} was scanned while X1 was filling.", *flags)
+    return shop
+
+
+def a_cylinder_that_may_be_mixed_is_flagged_for_both():
+    for cylinder, label in [("Y1", "Y1 12700 21600"), ("Z1", "Z1 12700 21600 R-22")]:
+        flags = {name: f"FLAGGED: {cylinder} already holds {name}." for name in ["R-22", "R-410A"]}
+        shop = fill_y1_as_x1(label, *flags.values())
+        for refrigerant, other in [("R-22", "R-410A"), ("R-410A", "R-22")]:
+            job = start(shop, refrigerant)
+            expect_refusal(job, f"{cylinder} 12700 21600", 16_700, f"it already holds {other}")
+            expect_done(job, flags[other])
+    fill_y1_as_x1("Z1 12700 21600")
+
+
 a_correction_that_shows_an_overfill_stops_the_job()
 a_correction_counts_though_nothing_is_then_filled()
 a_correction_counts_until_the_cylinder_is_next_filled()
 a_late_correction_counts_however_the_job_ends()
 the_next_cylinder_is_ignored_while_the_scale_settles()
+a_cylinder_that_may_be_mixed_is_flagged_for_both()

@@ -518,6 +518,42 @@ test "a cylinder is filled only if all that any job has learned of it agrees" (
   }
 }
 
+// An R-32 job is filling C1, but the cylinder on the scale may really be C2.
+test "no job fills a cylinder that may have been mixed under another's label" (
+  assigned: Contents?,
+  flagged: Named?,
+  label_says: Named?,
+  is_scanned_late: Bool,
+  is_stuck: Bool,
+  later: Contents,
+) {
+  set_time_limit(120s)
+  register.prepare("shop")
+  var held = Set<Text>()
+  if assigned is some(contents) {
+    _ = register.assign("shop", "C2", contents.refrigerant)
+    held.add(contents.refrigerant.number)
+  }
+
+  if flagged is some(named) {
+    register.flag("shop", "C2", named.number)
+    held.add(named.number)
+  }
+
+  if label_says is some(named) and named is not :r32 { held.add(named.number) }
+  scan = "C2 5000 1000 {label_says?.spelling else ""}"
+  Pump.entered = [(if is_scanned_late { :weighing } else { :filling }, :scan(scan))]
+  Pump.swaps = [Swap { scan: "C1 5000 1000", gross: 5000 }]
+  if is_stuck { Pump.closing_ticks = 1000 }
+  (job, _) = run_job(:r32)
+
+  is_mixed = (is_stuck or not is_scanned_late) and held.any(name => name != "R-32")
+  expect job.flagged.has(Flag { id: "C2", holds: "R-32" }) == is_mixed
+  if is_mixed { held.add("R-32") }
+  next = run_elsewhere([Swap { scan: "C2 5000 1000", gross: 5000 }], later.refrigerant)
+  expect next.fills.is_empty() == held.any(name => name != later.refrigerant.number)
+}
+
 // No inlet opens early, is left open without an alarm, or goes unrecorded.
 fn expect_safe_job(only: [sim.FaultKind] = sim.FaultKind.all, except: [sim.FaultKind] = []) {
   register.prepare("shop")
@@ -804,10 +840,10 @@ test "over any run of jobs, labels are checked as a slow model says" (jobs: List
 }
 
 // Runs a job on a rig of its own.
-fn run_elsewhere(take swaps: List<Swap>) -> Record {
+fn run_elsewhere(take swaps: List<Swap>, refrigerant: Refrigerant = :r410a) -> Record {
   var rig = Rig.new()
   rig.swaps = swaps
-  var job = Record.new("RTU-5", :r410a, Clock.now())
+  var job = Record.new("RTU-5", refrigerant, Clock.now())
   with Scale, Pump, Alarm, Technician = take rig, Technician = (Unhurried {}) {
     _ = run(setup_with(margin: 5), edit job)
   }

@@ -54,6 +54,11 @@ id, tare, capacity or refrigerant closes it and stops the job, and the record ge
 `CHECK: C-17 12700 10000 was scanned while C-17 was filling.` So don't scan the next cylinder until
 you're asked for it.
 
+If that label has another id, the cylinder on the scale may really be that one. So if the label or
+the register says that it holds another refrigerant, it's flagged both for that and for the job's
+own, and no job will fill it again. **This also bars such a cylinder that was only scanned early,**
+since the logger can't tell the difference.
+
 A label is refused if its tare or capacity differs from that cylinder's latest fill, in this job or
 an earlier one, and you're shown both. If the new one is right, scan it again at the next prompt.
 The record then gets a line such as `CHECK: C-17 was 12700 21600 in job 3.`

@@ -356,9 +356,24 @@ pub fn heed_waiting(setup: Setup, edit job: Record, ending: Ending) -> Ending {
   (labels, _) = filling.hear_waiting(20ms)
   for label in labels { job.hear(label, was_inlet_open: ending is :inlet_stuck) }
   are_saved = flag_labels(setup, edit job, labels)
+  for label in copy job.contradictions { flag_if_mixed(setup, edit job, label) }
   if ending is not :done { return ending }
   if not job.contradictions.is_empty() { return :corrected }
   if are_saved { :done } else { :no_register }
+}
+
+// A contradicting label with another id may be the true one. If that cylinder held something else,
+// it now holds the job's refrigerant too.
+fn flag_if_mixed(setup: Setup, edit job: Record, label: Label) {
+  if job.just_filled?.label.id == label.id { return }
+  registered = register.other_contents(setup.register, label.id, job.refrigerant) catch e {
+    _ = lose_register(e)
+    none
+  }
+
+  other = registered else label.other_contents(job.refrigerant) else return
+  _ = flag(setup, edit job, label.id, other)
+  _ = flag(setup, edit job, label.id, job.refrigerant.number)
 }
 
 // Weighs a cylinder and assigns it the job's refrigerant, or fails with the reason not to.

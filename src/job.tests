@@ -251,6 +251,7 @@ test "a label that's scanned during a fill flags its own cylinder, and doesn't o
   expect job.text(Clock.now(), ending).ends_with("""
     CHECK: C2 5000 10000 r22 was scanned while C1 was filling.
     FLAGGED: C2 already holds R-22.
+    FLAGGED: C2 already holds R-410A.
 
     """)
 }
@@ -385,6 +386,13 @@ test "a label's flag is in the record even if the register can no longer be read
   expect ending == if is_correction { :corrected } else { :no_register }
   expect job.flagged == [Flag { id: "C1", holds: "R-22" }]
   expect Pump.said.any(line => line.contains("that flag couldn't be saved"))
+}
+
+test "a mixed cylinder's flags are in the record even if the register can no longer be read" {
+  cue = "C2 5000 10000 R-22"
+  Pump.swaps = [Swap { ..empty("C1"), corrected_by: cue }]
+  (job, ending) = with Technician = (Saboteur { cue }) { run_job() }
+  expect ending == :corrected and job.flagged.map(kept => copy kept.holds) == ["R-22", "R-410A"]
 }
 
 test "a flag that wasn't asked for, and can't be saved, ends the job" {

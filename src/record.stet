@@ -4,7 +4,7 @@ import ./filling { Ending, Fill }
 import ./pages { Correction, Ended, Net, Page, Row, Weighed, grams }
 import ./refrigerants { Refrigerant }
 
-// A cylinder, and another refrigerant that it holds.
+// A cylinder, and a refrigerant that it holds. That's the job's own only if it holds another too.
 pub data Flag { id: CylinderId, holds: Text }
 
 // The correction that a label would make, and the label that it differs from.

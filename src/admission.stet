@@ -61,9 +61,30 @@ pub fn label_refusal(job: Record, label: Label, registered: Entry) -> Refusal? {
   :holds_other(flag.holds)
 }
 
-// Whether a label has to be scanned again, in the job with this number. `jobs` is the whole
-// logbook.
+// How a label has changed, if it has, for the job with this number. `jobs` is the whole logbook.
 pub fn change_in(jobs: [Page], number: Size, label: Label) -> Change? {
+  proved require number <= jobs.size
+
+  // A change is this label's, so no other label's scan can confirm it.
+  claim if result is some(Change { correction, .. }) {
+    (correction.id, correction.tare, correction.water_capacity)
+      == (label.id, label.tare, label.water_capacity)
+  }
+
+  // It has changed if it differs from its cylinder's latest fill.
+  claim changed_from(jobs[..number], label) is none or result is not none
+
+  // It also has if any job has corrected it, and no job has filled that cylinder since.
+  claim every page in jobs {
+    every other in page.corrections {
+      if other.id == label.id
+          and (other.tare != label.tare or other.water_capacity != label.water_capacity)
+          and other.fills >= jobs.sum(one => one.rows.count(row => row.id == label.id)) {
+        result is not none
+      }
+    }
+  }
+
   fills = count_fills(jobs, label.id)
   was = try (changed_from(jobs[..number], label) else corrected_to(jobs, label, fills))
   Change { correction: Correction.new(label, fills), was }

@@ -200,10 +200,7 @@ pub fn fill(devices: Devices, cylinder: Cylinder, margin: Margin) -> (Fill, Endi
   var weights = Weights.new(cylinder.start), corrections = List<Label>()
   stop = watch(devices, cylinder, cylinder.cutoff(margin), edit weights, edit corrections)
   is_closed = pump.close_and_wait(devices.pump)
-
-  // The inlet was still open for whatever has been entered by now.
-  (labels, late_stop) = hear_waiting(1ms)
-  for label in labels { note_correction(cylinder, label, edit corrections) }
+  late_stop = hear_the_rest(cylinder, edit corrections)
   (doubt, has_leaked) = weigh_again(devices.scale, is_closed, edit weights)
 
   // However steady it is, a scale that has lost weight may still read low, and one that has stalled
@@ -215,9 +212,33 @@ pub fn fill(devices: Devices, cylinder: Cylinder, margin: Margin) -> (Fill, Endi
   (Fill { cylinder, end: weights.latest, is_confirmed, corrections }, ending else late_stop)
 }
 
+// Hears what was entered before the valve reported closed, since the inlet was still open then.
+// Returns an ending if that asks for one.
+fn hear_the_rest(cylinder: Cylinder, edit corrections: List<Label>) -> Ending? {
+  claim if corrections.is_empty() { (old corrections).is_empty() and has_one_label(cylinder) }
+
+  (labels, ending) = hear_waiting(1ms)
+  for at, label in labels {
+    invariant if corrections.is_empty() {
+      (old corrections).is_empty()
+        and every earlier in labels[..at] { not cylinder.is_contradicted_by(earlier) }
+    }
+
+    note_correction(cylinder, label, edit corrections)
+  }
+
+  ending
+}
+
 // Hears all that has been entered, even behind `done` or a signal, until it's quiet for this long.
 // Returns the labels, and the first ending that was asked for.
 pub fn hear_waiting(wait: Duration) -> (List<Label>, Ending?) {
+  claim before Technician.listen(limit) { limit == wait }
+  claim result.1 is none | some(:done | :interrupted)
+  claim every Technician.listen(_) returned heard {
+    if heard is :scan(text) and cylinders.parse_label(text) is some(label) { result.0.has(label) }
+  }
+
   // Endless input mustn't keep the cylinder from being weighed, or the record from being printed.
   deadline = Clock.monotonic() + scale.poll_interval
   var labels = List<Label>(), ending: Ending? = none
@@ -337,6 +358,7 @@ fn watch(
   // It waits for something else only while the latest weight is below the cutoff.
   claim before pump.read_valve(_) { last scale.read returned some(seen) and seen.gross < cutoff }
   claim before Technician.listen(_) { last scale.read returned some(seen) and seen.gross < cutoff }
+  claim before Technician.listen(wait) { wait == scale.poll_interval }
 
   loop {
     invariant weights.reached >= (old weights).reached and has_stayed_within(weights.reached)

@@ -40,6 +40,14 @@ spec fn was_asked_for(change: Change) -> Bool {
   any admit(_, _, _, _) failed Refusal.relabeled(refused) { refused == change }
 }
 
+// Whether a cylinder that the job has filled has been refused as full, and was over its limit.
+spec fn has_found_overfill() -> Bool {
+  any admission.weight_refusal(job, cylinder, _, _) returned some(:no_room(_, _)) {
+    job.latest_fill(cylinder.label.id) is not none
+      and cylinder.start - min(cylinder.label.tare, cylinder.lowest_start()) > cylinder.allowed()
+  }
+}
+
 // Fails if the job can't be given a page in the logbook. Its last page is for the caller to keep.
 pub fn run(setup: Setup, edit job: Record) -> Ending {
   // An inlet opens only once the valve has reported closed, and has done so since it last opened.
@@ -166,14 +174,7 @@ pub fn run(setup: Setup, edit job: Record) -> Ending {
   }
 
   // Nor does it go on once it has refused one of them as full, at a weight that's over its limit.
-  claim every admission.weight_refusal(log, cylinder, _, _) returned refusal {
-    if refusal is some(:no_room(_, _))
-        and log.latest_fill(cylinder.label.id) is not none
-        and cylinder.start - min(cylinder.label.tare, cylinder.lowest_start())
-          > cylinder.allowed() {
-      succeeds and result == :overfilled
-    }
-  }
+  claim not has_found_overfill() or (succeeds and result == :overfilled)
 
   // Whatever stops a fill ends the job, and is the reason that's given.
   claim after filling.fill returned (_, some(_)) { Technician.listen never called }
@@ -250,6 +251,8 @@ pub fn run(setup: Setup, edit job: Record) -> Ending {
     invariant saves_each_flag(setup)
     invariant register.flag never failed _
     invariant not has_logbook_failed() or job.has_lost_logbook
+    invariant not has_found_overfill()
+    invariant if asked is some(change) { was_asked_for(change) }
 
     // The record has each fill and each flag so far.
     invariant job.fills.size == (old job).fills.size + filling.fill.calls.size
@@ -266,6 +269,8 @@ pub fn run(setup: Setup, edit job: Record) -> Ending {
       job.latest_fill(earlier.label.id) is some(fill)
         and fill.cylinder.lowest_start() <= earlier.start
     }
+
+    spec fills_so_far = job.fills
 
     // This saves any new flag, and takes out a cylinder that was saved but then not filled.
     is_kept = not job.has_lost_logbook and keep(setup, edit job, job.page())
@@ -330,8 +335,26 @@ pub fn run(setup: Setup, edit job: Record) -> Ending {
       :end(ending) => return ending
     }
 
+    prove job.fills == fills_so_far
+    spec calls_so_far = filling.fill.calls.size
     (fill, stop) = filling.fill(setup.devices, cylinder, setup.margin)
+    prove filling.fill.calls.size == calls_so_far + 1
+    prove filling.fill.calls[calls_so_far].result is some((one, _)) and one == fill
+    prove every at in 0..calls_so_far {
+      filling.fill.calls[at].result is some((one, _))
+        and fills_so_far.get((old job).fills.size + at) == one
+    }
+
     job.add(fill)
+    prove job.fills == fills_so_far + [fill]
+    prove job.fills.get((old job).fills.size + calls_so_far) == fill
+    prove every at in 0..calls_so_far {
+      filling.fill.calls[at].result is some((one, _))
+        and job.fills.get((old job).fills.size + at) == one
+    }
+
+    prove register.flag never failed _
+    prove stop != :done or fill.corrections.is_empty()
     asked = none
 
     // The weight is saved before anything is printed, since a paused terminal would hold that up.
@@ -380,6 +403,17 @@ fn flag_if_mixed(setup: Setup, edit job: Record, label: Label) {
 // `confirmed` is the change that this scan has confirmed, if any.
 fn admit(setup: Setup, job: Record, label: Label, confirmed: Change?) -> Cylinder {
   claim logbook.read_with never failed _ or fails logbook.Unusable
+
+  claim not has_found_overfill()
+    or (job.latest_fill(label.id) is not none
+      and fails Refusal.no_room(held, allowed)
+      and held > allowed)
+
+  claim if succeeds {
+    last admission.change_in(_, _, checked) returned found
+      and checked == label
+      and (found is none or found == confirmed)
+  }
 
   // A top-up's label is compared with that of its latest fill in this job.
   claim if succeeds and job.latest_fill(label.id) is some(fill) {
@@ -447,6 +481,8 @@ pub fn keep(setup: Setup, edit job: Record, page: Page) -> Bool {
 }
 
 fn lose_logbook(edit job: Record, problem: logbook.Unusable) {
+  claim job.has_lost_logbook and job.fills == (old job).fills and job.flagged == (old job).flagged
+
   if not job.has_lost_logbook {
     Technician.say("The logbook can't be used: {problem.reason}")
   }
@@ -490,6 +526,14 @@ fn confirm(setup: Setup, edit job: Record, scan: Str, id: cylinders.CylinderId) 
 
 // Returns an ending, unless the job can go on.
 fn refuse(setup: Setup, edit job: Record, label: Label, refusal: Refusal) -> Ending? {
+  claim saves_each_flag(setup)
+  claim only_adds_flags(old job, job) and job.has_lost_logbook == (old job).has_lost_logbook
+  claim result == :no_register or register.flag never failed _
+  claim result != :done
+  claim if refusal is :no_room(held, allowed) and held > allowed {
+    (old job).latest_fill(label.id) is none or result == :overfilled
+  }
+
   id = label.id
   if refusal is :holds_other(name) and not flag(setup, edit job, id, name) { return :no_register }
   say_refused(id, refusal)
@@ -522,6 +566,10 @@ fn flag_labels(setup: Setup, edit job: Record, labels: [Label]) -> Bool {
 // Flags a label's cylinder if the label names another refrigerant. Returns false if that flag
 // couldn't be saved.
 fn flag_contents(setup: Setup, edit job: Record, label: Label) -> Bool {
+  claim saves_each_flag(setup)
+  claim only_adds_flags(old job, job) and job.has_lost_logbook == (old job).has_lost_logbook
+  claim result == register.flag never failed _
+
   name = label.other_contents(job.refrigerant) else return true
   flag(setup, edit job, label.id, name)
 }

@@ -17,6 +17,8 @@ pub fn read(folder: Path) -> List<Page> { load(folder).jobs }
 
 // The same, with this running job's page in place of the one that it last saved.
 pub fn read_with(folder: Path, take page: Page) -> List<Page> {
+  claim if succeeds { result.get(page.number - 1) == page }
+
   var jobs = read(folder)
   at = page.number - 1
   if not 0 <= at < jobs.size { fail lacks(folder, page.number) }

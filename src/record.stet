@@ -29,6 +29,8 @@ pub fn Record.new(unit: Str, refrigerant: Refrigerant, started: Moment) -> Recor
 }
 
 pub fn Record.add(edit self, take fill: Fill) {
+  claim @fills == old @fills + [fill]
+
   @just_filled = fill.cylinder
   for label in fill.corrections { @hear(label, was_inlet_open: true) }
   @fills.push(fill)

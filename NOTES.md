@@ -1,12 +1,10 @@
 # Notes
 
 ## Open questions
-1. **Should a top-up's label be checked against this job's own fill?** The logger does so, in place
-   of the earlier jobs', since a mistyped capacity would otherwise raise the limit and break rule 1.
-   So a label that this job has already believed needn't be scanned twice again.
-2. **Does a top-up keep the lower limit of a cylinder that started below its tare?** It does, or a
-   knock would let the cylinder take up to 200 g more than rule 1 allows. Its Holds is counted from
-   that lower weight too. A later job goes by the tare again, as it always has.
+1. **Should a correction stop the job if the cylinder isn't back on the scale?** Its last final
+   weight may be over the corrected limit. For now only a cylinder that's refused as full counts as
+   found to be over. One that's refused for another reason, such as a changed weight, gets the
+   correction's CHECK line, and the job can still exit with 0.
 
 ## Rules that must always hold
 1. A cylinder is never allowed more than 80% of its water capacity times the refrigerant's density
@@ -42,6 +40,7 @@
 - The alarm is raised if the valve hasn't reported closed after 3 s. After 30 s the job ends.
 - A leak is only looked for while the final weight is taken, so until the first steady reading or
   for 10 s. A slower one raises no alarm. A leak that passes the limit is reported as both.
+  A knock in the first reading after the valve reports closed can hide a leak, or pass for one.
 - Until the valve is seen to move after `OPEN`, one `VALVE CLOSED` is passed over for each request
   of this job that went unanswered, since it could be that request's late answer.
 - A fill is stopped, and the job with it, if the scale or the controller misses two requests in a
@@ -79,15 +78,19 @@
 - A correction at a prompt is saved at once, and gets one CHECK line however often it's scanned. One
   that stops a fill is saved with the final weight, so a kill before that loses it.
 - A cylinder that starts a fill below its tare has its limit counted from that lower weight, for the
-  rest of the job.
+  rest of the job, and so is its Holds. A later job goes by the tare again.
 - A cylinder's line in the record has the tare, capacity and limit of its latest fill. If that fill
   is NOT WEIGHED, Holds is `?`, and Recovered is still what its earlier fills added.
 - A cylinder is assigned its refrigerant once it's accepted, even if nothing then flows.
 - If the register is damaged or can't be saved, nothing is filled. What a label names is still
   flagged in the record.
 - The register is last read just before a fill, so another job's flag doesn't stop one under way.
+- A cylinder isn't weighed again if its inlet's opening is held up, as by a paused terminal.
+- A controller that's unplugged and plugged back in at a prompt misses the next `OPEN`, which stops
+  the job.
 - If a different label is scanned before the inlet opens, nothing is filled, and the logger asks
   again. The first cylinder stays assigned. Nor is it filled if a label has flagged it meanwhile.
+- Any fourth word on a label is taken for a refrigerant, so a slip in typing can flag a cylinder.
 - Every label that's read and names another refrigerant flags its cylinder, whenever it was scanned.
   However a job ends, it first reads the lines that are waiting, even past a `done`, for up to 0.2 s.
 - The inlet counts as open until the valve reports closed, so a contradicting label that's scanned

@@ -11,6 +11,13 @@ and reports from that.
 - **A weight that stops rising doesn't close the inlet,** since a nearly empty unit looks the same.
   So a frozen scale, or a cylinder that's propped up without a lasting fall of over 200 g, is
   overfilled unnoticed.
+- **The scale isn't watched at a prompt.** A valve that leaks then raises no alarm, and can overfill
+  the cylinder that's still connected.
+- **Weight that's lost between top-ups can hide a small overfill,** since each may start up to 200 g
+  lower, and that adds up. **So can an earlier job's light start.** If a cylinder began below its
+  tare, only that job counts its limit from the lower weight.
+- **Removing the register forgets every refrigerant,** and every flag. A job doesn't notice, even if
+  the logbook has fills, and will put another refrigerant into those cylinders.
 - **Each user and computer has its own register of cylinders and its own logbook,** and sudo may
   change the user. A job knows nothing of what was assigned, flagged or filled in another.
 - **A cylinder's first label is believed,** since there's nothing to check it against.

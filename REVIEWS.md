@@ -1,4 +1,6 @@
 # Reviews
+The bugs below are fixed, and the owner has closed all the questions. README.md and NOTES.md say
+what the logger does now.
 
 ## 2027-01-07, a second look after top-ups (c3db041)
 This looked where the review below didn't. The built program ran on a controlling terminal, with

@@ -92,11 +92,11 @@
   again. The first cylinder stays assigned. Nor is it filled if a label has flagged it meanwhile.
 - Any fourth word on a label is taken for a refrigerant, so a slip in typing can flag a cylinder.
 - Every label that's read and names another refrigerant flags its cylinder, whenever it was scanned.
-  However a job ends, it first reads the lines that are waiting, even past a `done`, for up to 0.2 s.
+  However a job ends, it first reads the lines that are waiting, even past `done`, for up to 0.2 s.
 - The inlet counts as open until the valve reports closed, so a contradicting label that's scanned
-  while it's closing, or is stuck, still stops the job, even after `done` or a signal. Each different
-  one gets a CHECK line. If it names another refrigerant, its own cylinder is flagged, which may not
-  be the one that was filling.
+  while it's closing, or is stuck, still stops the job, even after `done` or a signal. Each
+  different one gets a CHECK line. If it names another refrigerant, its own cylinder is flagged,
+  which may not be the one that was filling.
 - From then until the next prompt, or until the finished record is being saved, only a label with
   that cylinder's id and another tare or capacity does so. It's a correction too, and gets the same
   CHECK line. Others are then ignored, but for their flags.
@@ -108,6 +108,7 @@
   the inlet is closed, the cylinder is weighed, and the record is printed.
 - While a job runs, its terminal is set to keep waiting lines at those keys (`stty noflsh`). A job
   that's killed outright can't undo that, and one that's started in the background doesn't set it.
+  A terminal that really hangs up still loses the lines that hadn't been read.
 - The record's times are in UTC.
 - A cylinder is saved in the logbook before its inlet opens, and its final weight before the next
   prompt or the record. If it then isn't filled after all, it's taken out again. A kill just before

@@ -59,7 +59,9 @@ it has:
 If you scanned the wrong label, scan the right one. While the inlet is open, a label with another
 id, tare, capacity or refrigerant closes it and stops the job, and the record gets a line such as
 `CHECK: C-17 12700 10000 was scanned while C-17 was filling.` So don't scan the next cylinder until
-you're asked for it.
+you're asked for it. Once the valve has reported closed, and until the next prompt or the record,
+a label with the same id and another tare or capacity still does that. It makes no difference if
+you've already typed `done` or pressed Ctrl-C.
 
 If that label has another id, the cylinder on the scale may really be that one. So if the label or
 the register says that it holds another refrigerant, it's flagged both for that and for the job's
@@ -68,7 +70,16 @@ since the logger can't tell the difference.
 
 A label is refused if its tare or capacity differs from that cylinder's latest fill, in this job or
 an earlier one, and you're shown both. If the new one is right, scan it again at the next prompt.
-The record then gets a line such as `CHECK: C-17 was 12700 21600 in job 3.`
+The record then gets a line such as `CHECK: C-17 was 12700 21600 in job 3.`, even if nothing is
+filled.
+
+That's a *correction*, and so is a label that stops its own cylinder's fill with another tare or
+capacity. Until the cylinder is next filled, every job refuses its old label at the first scan too,
+and shows you the correction.
+
+If a cylinder is refused as full and is over its limit, the record gets a line such as
+`CHECK: C-17 12700 10000 holds 10,000 g, over its limit of 8,400 g.` If this job filled it, the job
+stops, as it does for any overfill.
 
 To top up a cylinder that this job has filled, scan it again, straight away or after others, as
 often as you like. It's refused if the scale is over 200 g from its latest final weight, since that
@@ -101,6 +112,10 @@ cylinder doesn't release it. If a flag can't be saved, it's still in the record,
 
 It exits with 0 after `done`, 1 if the job was stopped early or the logbook failed, 2 if it couldn't
 start, and 3 if the record couldn't be written, in which case that goes to standard error.
+
+A job that can't start still closes the inlet, in case an earlier one was killed with it open. It
+can't if the command line is wrong or the controller can't be opened, and it leaves alone a
+controller that another job is using.
 
 ## The logbook
 Every job that starts is numbered and kept in logbook.json, beside the register. A cylinder is saved
@@ -161,7 +176,9 @@ current.
     doesn't exit with 0.
 - The job goes on, or exits with 0, only if every cylinder so far had a steady final weight within
   its limit. Once a fill has given a reason to stop, the job ends with that reason, except that
-  `done` gives way to a flag that can't be saved.
+  `done` gives way to a late correction, or to a flag that can't be saved.
+- A job stops as overfilled once it has refused as full a cylinder that it filled, at a weight
+  that's over the limit of the label that was scanned.
 
 **Top-ups**
 - A top-up starts within 200 g of the final weight of that cylinder's latest fill in the job.
@@ -176,6 +193,8 @@ current.
   closed since it last opened. Only a `VALVE CLOSED` that follows `CLOSE` counts.
 - However a fill ends, the valve is told to close, and the alarm is raised if it doesn't report
   closed. A fill can't panic, and prints nothing but alarms.
+- Once its command line is accepted, a job doesn't end until the valve has been told to close, and
+  has reported closed or had its alarm, unless it has failed to open the controller.
 - The alarm for a leak is raised at most once in a fill, and then the job ends with that reason.
   Noticing the leak is only tested.
 
@@ -206,7 +225,9 @@ current.
   lines and laying them out are only tested.
 - A report writes to no file.
 - A label whose tare or capacity differs from its cylinder's latest fill is accepted only if it's
-  scanned twice. That the earlier jobs are all searched for that fill is only tested.
+  scanned twice. So is one that differs from a correction in the logbook, unless that cylinder has
+  more fills there than the correction was saved with. That each correction is saved, with the right
+  number of fills, and that the whole logbook is searched, are only tested.
 
 **One refrigerant for each cylinder**
 - A cylinder is filled only after it has been saved in the register with the job's refrigerant, and
@@ -225,10 +246,12 @@ current.
   out the record, including the order of its lines, and the total as it's printed.
 - That a good cylinder or top-up is accepted and filled up to the margin, that one with another
   refrigerant is listed as flagged, and the other reasons to refuse one.
-- That a contradicting label gets its CHECK line and its flag, that one is still read while the
-  valve is closing, and that other scans don't stop a fill.
-- That a label is flagged whenever it was scanned, what counts as scanning one twice, and that a
-  changed one gets its CHECK line when its cylinder is filled.
+- That a contradicting label gets its CHECK line and its flags, including both for a cylinder that
+  may be mixed, that a late one is still read and stops the job, and that other scans don't.
+- That a label is flagged whenever it was scanned, that a changed one's two scans have to be in a
+  row, and the CHECK lines for a correction and for a cylinder that's over its limit.
+- That lines entered before Ctrl-C, Ctrl-Z or Ctrl-\ still count at a real terminal, and that the
+  terminal is left as it was found.
 - That the logbook reads back what was saved, refuses damage, and survives kills, power cuts and
   jobs that run at once, and that a job that exits with 2 isn't kept.
 - That `--job` prints the same bytes as the job did, and the history's filters, order, Holds and
@@ -242,7 +265,7 @@ current.
 - That an alarm is shown, and that a paused terminal doesn't stop the logger from repeating
   `CLOSE`. If it can't get a second handle on standard error, a paused terminal does stop it.
 - Signals, failing devices and lost messages, on a simulated rig, and that a second job can't use
-  the same devices.
+  the same devices, or close the first one's inlet.
 - That a late answer from the controller doesn't pass for a closed valve. One late answer from the
   scale can still pass for the next request's, which puts the logger a reading behind.
 

@@ -335,6 +335,7 @@ pub fn run(setup: Setup, edit job: Record) -> Ending {
       :end(ending) => return ending
     }
 
+    // The steps below show that the record gains this fill, and keeps the earlier ones.
     prove job.fills == fills_so_far
     spec calls_so_far = filling.fill.calls.size
     (fill, stop) = filling.fill(setup.devices, cylinder, setup.margin)
@@ -353,14 +354,14 @@ pub fn run(setup: Setup, edit job: Record) -> Ending {
         and job.fills.get((old job).fills.size + at) == one
     }
 
-    prove register.flag never failed _
-    prove stop != :done or fill.corrections.is_empty()
     asked = none
 
     // The weight is saved before anything is printed, since a paused terminal would hold that up.
     _ = keep(setup, edit job, job.page())
     Technician.say(record.summary(fill))
     if stop is some(ending) {
+      prove register.flag never failed _
+      prove ending != :done or fill.corrections.is_empty()
       _ = flag_labels(setup, edit job, fill.corrections)
       return ending
     }

@@ -1,11 +1,5 @@
 # Notes
 
-## Open questions
-1. **Should a correction stop the job if the cylinder isn't back on the scale?** Its last final
-   weight may be over the corrected limit. For now only a cylinder that's refused as full counts as
-   found to be over. One that's refused for another reason, such as a changed weight, gets the
-   correction's CHECK line, and the job can still exit with 0.
-
 ## Rules that must always hold
 1. A cylinder is never allowed more than 80% of its water capacity times the refrigerant's density
    factor, rounded down to whole grams.
@@ -51,7 +45,8 @@
   within 200 g, the job goes on. Readings after `CLOSE` count toward a weight that's reached.
 - A cylinder that ends over its limit stops the job, and is marked OVER LIMIT in the record. One
   that's found to be over at a prompt keeps the line that it had. Its CHECK line has the label as it
-  was scanned, and is given once for each weight.
+  was scanned, and is given once for each weight. Only a cylinder that's refused as full is found
+  to be over, since one that's refused for another reason may be another cylinder.
 - A first or final weight has to be steady within 10 s. Without a first one, the cylinder has to be
   scanned again. Without a final one the job ends, and the last good reading, steady or not, is
   marked UNCONFIRMED. So is the weight of a cylinder whose inlet never reported closed.

@@ -23,6 +23,9 @@ and reports from that.
 - **A cylinder's first label is believed,** since there's nothing to check it against.
 - **A label that the scanner reads twice confirms itself.** The second copy counts as scanning it
   again, so a wrong tare or capacity is then believed, with only a CHECK line in the record.
+- **A corrected label doesn't show an overfill until that cylinder is put back on the scale and
+  scanned at a prompt.** Until then the record has only the correction's CHECK line, and the job can
+  exit with 0.
 
 ## Running a job
 `stet build` writes the program to tmp/main. Name the unit, its refrigerant and the two devices:

@@ -60,6 +60,10 @@ test "a job doesn't start without its unit, a known refrigerant and both devices
 test "a refused command line says what's wrong with it" with scenarios {
   scenarios.run(main, autostart: false, settings: ["HOME=/home"], () => {
     expect_no_start("RTU-4 R-410A --scale-baud fast", "--scale-baud")
+    expect_no_start("RTU-4 R-410A --pump-baud 0", "--pump-baud")
+    expect_no_start("RTU-4 R-410A --margin 2.5", "--margin")
+    expect_no_start("RTU-4 410A", "refrigerants")
+    expect_no_start("RTU 4 R-410A", "arguments")
     result = run_command("RTU-4 R-410A --pump pump", input: "done\n")
     expect result.exit_code == 2 and result.stdout == "" and result.stderr.contains("--scale")
   })
@@ -138,6 +142,7 @@ test "a report is refused with a bad date, the other report or a stray filter" w
     expect_no_report("--history --from 2027-02-29", "2027-02-29")
     expect_no_report("--history --to 2027-1-31", "2027-1-31")
     expect_no_report("--history --from 2027-02-01 --to 2027-01-31", "--from")
+    expect_no_report("--history --from 2027-01-01 --from 2027-02-02 --to 2027-02-01", "2027-02-02")
     expect_no_report("--history --job 1", "--job")
     expect_no_report("RTU-4 R-410A --scale scale --pump pump --cylinder A1", "--cylinder")
     expect_no_report("--job 1 --unit RTU-4", "--history")

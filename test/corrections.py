@@ -99,6 +99,42 @@ def a_correction_counts_until_the_cylinder_is_next_filled():
     expect_done(job)
 
 
+def a_correction_shows_an_overfill_only_once_the_cylinder_is_put_back():
+    label = "A1 12700 20000"
+
+    def correct_with_nothing_on_the_scale():
+        job = start(Shop())
+        begin_fill(job, WRONG, 12_700, 30_200)
+        expect_refusal(job, label, 0, "its label says 12700 20000, but it was 12700 21600 in job 1")
+        expect_refusal(job, label, 0, "the scale reads 0 g, but its last fill ended at 30,200 g")
+        return job
+
+    expect_done(correct_with_nothing_on_the_scale(), WAS_WRONG)
+
+    job = correct_with_nothing_on_the_scale()
+    job.swap(label, 30_200)
+    expect_end(job, 1, WAS_WRONG, f"CHECK: {label} holds 17,500 g, over its limit of 16,800 g.")
+
+
+def a_label_is_shown_against_the_latest_fill_or_else_the_latest_correction():
+    shop = Shop()
+    job = start(shop)
+    begin_fill(job, WRONG, 12_700, 14_700, is_knocked=True)
+    expect_done(job)
+
+    for label in ["A1 12700 20000", "A1 12700 19000"]:
+        job = start(shop)
+        job.swap(label, 0)
+        job.swap(label, 0)
+        expect_done(job, WAS_WRONG)
+        assert job.rig.openings == 0
+
+    job = start(shop)
+    expect_refusal(job, WRONG, 0, "its label says 12700 21600, but it was 12700 19000 in job 3")
+    expect_refusal(job, label, 0, "its label says 12700 19000, but it was 12700 21600 in job 1")
+    expect_done(job)
+
+
 def interrupt(job):
     job.process.send_signal(signal.SIGINT)
 
@@ -154,6 +190,8 @@ def a_cylinder_that_may_be_mixed_is_flagged_for_both():
 a_correction_that_shows_an_overfill_stops_the_job()
 a_correction_counts_though_nothing_is_then_filled()
 a_correction_counts_until_the_cylinder_is_next_filled()
+a_correction_shows_an_overfill_only_once_the_cylinder_is_put_back()
+a_label_is_shown_against_the_latest_fill_or_else_the_latest_correction()
 a_late_correction_counts_however_the_job_ends()
 the_next_cylinder_is_ignored_while_the_scale_settles()
 a_cylinder_that_may_be_mixed_is_flagged_for_both()

@@ -5,6 +5,7 @@ import json
 import signal
 import sys
 import termios
+import time
 
 sys.dont_write_bytecode = True
 from rig import Job, Rig, Shop
@@ -53,6 +54,19 @@ def it_raises_the_alarm_and_a_signal_does_not_stop_it():
     assert code == 2 and record == "" and "can't open the scale" in said, said
 
 
+def it_says_so_if_the_inlet_never_closes():
+    shop, rig = Shop(), Rig()
+    rig.scale, rig.valve, rig.closes_to_lose = "/dev/unplugged", "OPEN", 10**6
+    started = time.monotonic()
+    job = shop.start("RTU-4", "R-410A", rig)
+    job.wait_for("ALARM: the inlet hasn't reported closed")
+    job.wait_for("THE INLET DID NOT REPORT CLOSED, and may still be open.")
+    assert time.monotonic() - started >= 30
+    job.wait_for("recovery-logger: can't open the scale")
+    assert job.process.wait(60) == 2 and len(job.said) == 3, job.said
+    assert job.process.stdout.read() == b"" and not shop.logbook.exists()
+
+
 def a_wrong_command_line_touches_no_device():
     rig = Rig()
     rig.valve = "OPEN"
@@ -62,4 +76,5 @@ def a_wrong_command_line_touches_no_device():
 
 a_job_that_cannot_start_closes_the_inlet()
 it_raises_the_alarm_and_a_signal_does_not_stop_it()
+it_says_so_if_the_inlet_never_closes()
 a_wrong_command_line_touches_no_device()

@@ -1,5 +1,5 @@
 // Decides whether a scanned cylinder may be filled.
-import ./cylinders { Cylinder, CylinderId, Grams, Label, Margin, PastLabel, tolerance }
+import ./cylinders { Cylinder, CylinderId, Grams, Label, Margin, PastRating, Rating, tolerance }
 import ./pages { Correction, Page, grams }
 import ./record { Change, Record }
 import ./refrigerants { Refrigerant }
@@ -19,7 +19,7 @@ pub fn Refusal.explanation(self) -> Text {
   match self {
     :holds_other(refrigerant) => "it already holds {refrigerant}, and has been flagged"
     :relabeled(Change { correction, was }) =>
-      "its label says {correction.tare} {correction.water_capacity}, but it was {was.text()}. "
+      "its label says {correction.rating().text()}, but it was {was.text()}. "
         + "If the label is right, scan it again"
     :no_weight => "the scale gives no steady weight. Check it, and scan again"
     :weight_changed(gross, was) =>
@@ -95,20 +95,20 @@ pub fn count_fills(jobs: [Page], id: CylinderId) -> Size {
 }
 
 // The latest correction that differs from this label, of those since its cylinder's last fill.
-fn corrected_to(jobs: [Page], label: Label, fills: Size) -> PastLabel? {
+fn corrected_to(jobs: [Page], label: Label, fills: Size) -> PastRating? {
   for page in reverse jobs {
     other = page.corrections.last_where(one => {
-      one.id == label.id and one.fills >= fills and not is_repeated(label, one)
+      one.id == label.id and one.fills >= fills and one.rating() != label.rating()
     }) else continue
 
-    return PastLabel { job: page.number, tare: other.tare, water_capacity: other.water_capacity }
+    return PastRating { job: page.number, rating: other.rating() }
   }
 
   none
 }
 
-// The cylinder's label at its latest fill in these jobs, unless that's the same as this one.
-fn changed_from(earlier: [Page], label: Label) -> PastLabel? {
+// The cylinder's rating at its latest fill in these jobs, unless that's the same as this label's.
+fn changed_from(earlier: [Page], label: Label) -> PastRating? {
   // If it has been filled, the answer goes by the last job that did so.
   claim every at, page in earlier {
     if page.rows.last_where(row => row.id == label.id) is some(row)
@@ -116,7 +116,8 @@ fn changed_from(earlier: [Page], label: Label) -> PastLabel? {
       if row.tare == label.tare and row.water_capacity == label.water_capacity {
         result is none
       } else {
-        result == PastLabel { job: page.number, tare: row.tare, water_capacity: row.water_capacity }
+        rating = Rating { tare: row.tare, water_capacity: row.water_capacity }
+        result == PastRating { job: page.number, rating }
       }
     }
   }
@@ -125,8 +126,8 @@ fn changed_from(earlier: [Page], label: Label) -> PastLabel? {
 
   for page in reverse earlier {
     row = page.rows.last_where(row => row.id == label.id) else continue
-    if (row.tare, row.water_capacity) == (label.tare, label.water_capacity) { return none }
-    return PastLabel { job: page.number, tare: row.tare, water_capacity: row.water_capacity }
+    if row.rating() == label.rating() { return none }
+    return PastRating { job: page.number, rating: row.rating() }
   }
 
   none
@@ -134,11 +135,6 @@ fn changed_from(earlier: [Page], label: Label) -> PastLabel? {
 
 spec fn has_filled(page: Page, label: Label) -> Bool {
   any row in page.rows { row.id == label.id }
-}
-
-// Whether the label has the same id, tare and capacity.
-pub fn is_repeated(label: Label, correction: Correction) -> Bool {
-  correction == Correction.new(label, correction.fills)
 }
 
 // What's wrong with a cylinder, going by the weight that it starts with.

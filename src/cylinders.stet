@@ -21,6 +21,13 @@ pub data Label {
   contents: Text? = none,
 }
 
+// The two weights that a cylinder's limit is worked out from.
+pub data Rating { tare: Grams, water_capacity: Grams }
+
+pub fn Rating.text(self) -> Text { "{@tare} {@water_capacity}" }
+
+pub fn Label.rating(self) -> Rating { Rating { tare: @tare, water_capacity: @water_capacity } }
+
 // Reads a scan such as "C-17 12700 21600", which may end with a refrigerant's number.
 pub fn parse_label(scan: Str) -> Label? {
   words = scan.words().list()
@@ -43,9 +50,9 @@ pub fn Label.other_contents(self, refrigerant: Refrigerant) -> Text? {
   if held == refrigerant { none } else { held.number }
 }
 
-// Whether it gives the same cylinder another tare or capacity.
+// Whether it gives the same cylinder another rating.
 pub fn Label.corrects(self, other: Label) -> Bool {
-  @id == other.id and (@tare != other.tare or @water_capacity != other.water_capacity)
+  @id == other.id and @rating() != other.rating()
 }
 
 fn parse_weight(digits: Str) -> Grams? {
@@ -72,10 +79,10 @@ pub type Margin = Int where 1 <= it <= 50
 // How far a weight may be from the one that we expect, because of the hose or a rounded tare.
 pub const tolerance = 200
 
-// The tare and capacity with which a cylinder was filled before, or to which it was corrected.
-pub data PastLabel { job: Size, tare: Grams, water_capacity: Grams }
+// The rating with which a job filled a cylinder, or to which it corrected it.
+pub data PastRating { job: Size, rating: Rating }
 
-pub fn PastLabel.text(self) -> Text { "{@tare} {@water_capacity} in job {@job}" }
+pub fn PastRating.text(self) -> Text { "{@rating.text()} in job {@job}" }
 
 // A cylinder on the scale, with the gross weight that it had before this fill.
 pub data Cylinder {
@@ -99,11 +106,9 @@ pub fn Cylinder.allowed(self) -> Size {
   allowed_net(@label.water_capacity, @refrigerant)
 }
 
+// Whether the label names another cylinder or another refrigerant, or corrects this one's rating.
 pub fn Cylinder.is_contradicted_by(self, label: Label) -> Bool {
-  label.id != @label.id
-    or label.tare != @label.tare
-    or label.water_capacity != @label.water_capacity
-    or label.other_contents(@refrigerant) is not none
+  label.id != @label.id or label.corrects(@label) or label.other_contents(@refrigerant) is not none
 }
 
 // A cylinder that started lighter than its label's tare holds more than the label would suggest.

@@ -23,7 +23,7 @@ pub table Ending  | explanation: Str {
   unsettled       | "the scale gave no steady final weight"
   controller_lost | "the pump controller stopped answering"
   inlet_shut      | "the inlet was closed when it should have been open"
-  corrected       | "a different label was scanned during a fill"
+  contradicted    | "a different label was scanned during a fill"
   no_register     | "the cylinder register couldn't be used"
   no_logbook      | "the logbook couldn't be used"
   inlet_stuck     | "THE INLET DID NOT REPORT CLOSED, and may still be open"
@@ -33,9 +33,14 @@ pub table Ending  | explanation: Str {
 }
 
 // `end` is the final gross weight. It's confirmed if it was steady, with the inlet closed.
-// Otherwise it's the last reading that could be trusted. `corrections` are the labels that were
+// Otherwise it's the last reading that could be trusted. `contradictions` are the labels that were
 // scanned while the inlet was open, and that contradict the cylinder's.
-pub data Fill { cylinder: Cylinder, end: Grams, is_confirmed: Bool, corrections: List<Label> = [] }
+pub data Fill {
+  cylinder: Cylinder,
+  end: Grams,
+  is_confirmed: Bool,
+  contradictions: List<Label> = [],
+}
 
 // Whether it holds too much, going by its label's tare or by the lowest weight that it started
 // with.
@@ -151,7 +156,7 @@ pub fn fill(devices: Devices, cylinder: Cylinder, margin: Margin) -> (Fill, Endi
   claim before Pump.status(_) { has_one_label(cylinder) }
   claim before Technician.listen(_) { Pump.close_inlet called or has_one_label(cylinder) }
   claim if result.1 is none or result.1 == :done {
-    has_one_label(cylinder) and result.0.corrections.is_empty()
+    has_one_label(cylinder) and result.0.contradictions.is_empty()
   }
 
   // It makes no print that a paused terminal could stop the whole program in.
@@ -197,10 +202,10 @@ pub fn fill(devices: Devices, cylinder: Cylinder, margin: Margin) -> (Fill, Endi
 
   // The answer doesn't matter. Even without one the valve may have opened, so it has to be watched.
   _ = Pump.open_inlet(devices.pump)
-  var weights = Weights.new(cylinder.start), corrections = List<Label>()
-  stop = watch(devices, cylinder, cylinder.cutoff(margin), edit weights, edit corrections)
+  var weights = Weights.new(cylinder.start), contradictions = List<Label>()
+  stop = watch(devices, cylinder, cylinder.cutoff(margin), edit weights, edit contradictions)
   is_closed = pump.close_and_wait(devices.pump)
-  late_stop = hear_the_rest(cylinder, edit corrections)
+  late_stop = hear_the_rest(cylinder, edit contradictions)
   (doubt, has_leaked) = weigh_again(devices.scale, is_closed, edit weights)
 
   // However steady it is, a scale that has lost weight may still read low, and one that has stalled
@@ -208,23 +213,23 @@ pub fn fill(devices: Devices, cylinder: Cylinder, margin: Margin) -> (Fill, Endi
   is_confirmed = is_closed and doubt is none and stop is not some(:weight_fell | :scale_lost)
   is_overfilled = cylinder.is_overfilled(weights.latest)
   ending =
-    worst_ending(is_closed, is_overfilled, has_leaked, not corrections.is_empty(), doubt, stop)
-  (Fill { cylinder, end: weights.latest, is_confirmed, corrections }, ending else late_stop)
+    worst_ending(is_closed, is_overfilled, has_leaked, not contradictions.is_empty(), doubt, stop)
+  (Fill { cylinder, end: weights.latest, is_confirmed, contradictions }, ending else late_stop)
 }
 
 // Hears what was entered before the valve reported closed, since the inlet was still open then.
 // Returns an ending if that asks for one.
-fn hear_the_rest(cylinder: Cylinder, edit corrections: List<Label>) -> Ending? {
-  claim if corrections.is_empty() { (old corrections).is_empty() and has_one_label(cylinder) }
+fn hear_the_rest(cylinder: Cylinder, edit contradictions: List<Label>) -> Ending? {
+  claim if contradictions.is_empty() { (old contradictions).is_empty() and has_one_label(cylinder) }
 
   (labels, ending) = hear_waiting(1ms)
   for at, label in labels {
-    invariant if corrections.is_empty() {
-      (old corrections).is_empty()
+    invariant if contradictions.is_empty() {
+      (old contradictions).is_empty()
         and every earlier in labels[..at] { not cylinder.is_contradicted_by(earlier) }
     }
 
-    note_correction(cylinder, label, edit corrections)
+    note_contradiction(cylinder, label, edit contradictions)
   }
 
   ending
@@ -259,8 +264,10 @@ pub fn hear_waiting(wait: Duration) -> (List<Label>, Ending?) {
   (labels, ending)
 }
 
-fn note_correction(cylinder: Cylinder, label: Label, edit corrections: List<Label>) {
-  if cylinder.is_contradicted_by(label) and not corrections.has(label) { corrections.push(label) }
+fn note_contradiction(cylinder: Cylinder, label: Label, edit contradictions: List<Label>) {
+  if cylinder.is_contradicted_by(label) and not contradictions.has(label) {
+    contradictions.push(label)
+  }
 }
 
 // Takes the final weight. Returns the reason to doubt it, if there is one, and whether the closed
@@ -327,7 +334,7 @@ table worst_ending(
   is_closed: Bool,
   is_overfilled: Bool,
   has_leaked: Bool,
-  is_corrected: Bool,
+  is_contradicted: Bool,
   doubt: Ending?,
   stop: Ending?,
 ) -> Ending? {
@@ -335,7 +342,7 @@ table worst_ending(
   _     | true | true | _    | _       | _                   => :leaked_over
   _     | true | _    | _    | _       | _                   => :overfilled
   _     | _    | true | _    | _       | _                   => :leaked
-  _     | _    | _    | true | _       | none or some(:done) => :corrected
+  _     | _    | _    | true | _       | none or some(:done) => :contradicted
   _     | _    | _    | _    | some(_) | none or some(:done) => doubt
   _     | _    | _    | _    | _       | _                   => stop
 }
@@ -347,10 +354,10 @@ fn watch(
   cylinder: Cylinder,
   cutoff: Int,
   edit weights: Weights,
-  edit corrections: List<Label>,
+  edit contradictions: List<Label>,
 ) -> Ending? {
   claim covers_last_weight(weights.latest)
-  claim if corrections.is_empty() { has_one_label(cylinder) }
+  claim if contradictions.is_empty() { has_one_label(cylinder) }
   claim weights.latest == (old weights).latest or was_weighed(weights.latest)
   claim has_stayed_within(weights.reached)
   claim (result == :scale_lost) == scale.read returned none
@@ -379,8 +386,8 @@ fn watch(
     match Technician.listen(scale.poll_interval) {
       :quiet => {}
       :scan(text) => if cylinders.parse_label(text) is some(label) {
-        note_correction(cylinder, label, edit corrections)
-        if not corrections.is_empty() { return :corrected }
+        note_contradiction(cylinder, label, edit contradictions)
+        if not contradictions.is_empty() { return :contradicted }
       }
       :done => return :done
       :interrupted | :timed_out | :canceled | :malformed => return :interrupted

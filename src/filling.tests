@@ -45,16 +45,16 @@ test "a label that contradicts the cylinder's closes the inlet, and it's weighed
   )
   Pump.heard_at = [(6000, :scan(scan))]
   (filled, ending) = fill_one()
-  expect ending == :corrected and Pump.valve is :closed
+  expect ending == :contradicted and Pump.valve is :closed
   expect filled.is_confirmed and filled.end == 6050
-  expect filled.corrections.size == 1 and filled.corrections[0] == cylinders.parse_label(scan)
+  expect filled.contradictions.size == 1 and filled.contradictions[0] == cylinders.parse_label(scan)
 }
 
 test "any other scan is ignored" {
   scan = each("c1 5000 10000", "C1 05000 10000 r410a", "C2 5000", "hello")
   Pump.heard_at = [(each(6000, 13_000), :scan(scan))]
   (filled, ending) = fill_one()
-  expect ending is none and filled.end == 13_030 and filled.corrections.is_empty()
+  expect ending is none and filled.end == 13_030 and filled.contradictions.is_empty()
 }
 
 test "labels that are scanned while the valve is closing count too, once each" {
@@ -62,8 +62,8 @@ test "labels that are scanned while the valve is closing count too, once each" {
   Pump.heard_at = scans.map(scan => (13_000, Technician.listen.scan(scan)))
   Pump.heard_at.push((13_000, each(:quiet, :done)))
   (filled, ending) = fill_one()
-  expect ending == :corrected and filled.is_confirmed and filled.end == 13_030
-  expect filled.corrections.map(label => copy label.id) == ["C1", "C2"]
+  expect ending == :contradicted and filled.is_confirmed and filled.end == 13_030
+  expect filled.contradictions.map(label => copy label.id) == ["C1", "C2"]
 }
 
 test "the technician can end the job while the valve is closing" {

@@ -305,7 +305,7 @@ pub fn run(setup: Setup, edit job: Record) -> Ending {
     if not flag_contents(setup, edit job, label) { return :no_register }
 
     // A correction is saved at once, whatever then becomes of its cylinder.
-    if asked is some(change) and admission.is_repeated(label, change.correction) {
+    if asked is some(change) and change.correction.agrees_with(label) {
       job.correct(change)
       if not keep(setup, edit job, job.page()) { return :no_logbook }
     } else {
@@ -361,8 +361,8 @@ pub fn run(setup: Setup, edit job: Record) -> Ending {
     Technician.say(record.summary(fill))
     if stop is some(ending) {
       prove register.flag never failed _
-      prove ending != :done or fill.corrections.is_empty()
-      _ = flag_labels(setup, edit job, fill.corrections)
+      prove ending != :done or fill.contradictions.is_empty()
+      _ = flag_labels(setup, edit job, fill.contradictions)
       return ending
     }
   }
@@ -382,7 +382,7 @@ pub fn heed_waiting(setup: Setup, edit job: Record, ending: Ending) -> Ending {
   are_saved = flag_labels(setup, edit job, labels)
   for label in copy job.contradictions { flag_if_mixed(setup, edit job, label) }
   if ending is not :done { return ending }
-  if not job.contradictions.is_empty() { return :corrected }
+  if not job.contradictions.is_empty() { return :contradicted }
   if are_saved { :done } else { :no_register }
 }
 
@@ -631,7 +631,7 @@ fn catch_up(setup: Setup, edit job: Record) -> Unprompted {
         if cylinders.parse_label(text) is some(label) {
           job.hear(label, was_inlet_open: false)
           if not flag_contents(setup, edit job, label) { return :end(:no_register) }
-          if not job.contradictions.is_empty() { return :end(:corrected) }
+          if not job.contradictions.is_empty() { return :end(:contradicted) }
         }
 
         heard = :scan(text)

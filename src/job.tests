@@ -87,7 +87,7 @@ fn arrange(ending: Ending) {
     :unsettled => Pump.scale_dies_at = 28_000
     :controller_lost => Pump.status_dies_at = 21_000
     :inlet_shut => Pump.valve_trips_at = 21_000
-    :corrected => Pump.heard_at = [(21_000, :scan("C2 20000 9000"))]
+    :contradicted => Pump.heard_at = [(21_000, :scan("C2 20000 9000"))]
     :inlet_stuck => Pump.pump_dies_at = 21_000
     :leaked => Pump.leaks_at = (21_000, 3)
     :leaked_over => Pump.leaks_at = (21_000, 10)
@@ -200,7 +200,8 @@ test "a label that's scanned after the valve has closed, but before the prompt, 
   Pump.heard_at = [(13_030, :quiet), (13_030, :scan("C2 5000 90000 R-22"))]
   (job, ending) = run_job()
   expect ending == :done and filled_ids(job) == ["C1"] and Pump.heard_at.is_empty()
-  expect job.fills[0].corrections.is_empty() and job.flagged == [Flag { id: "C2", holds: "R-22" }]
+  expect job.fills[0].contradictions.is_empty()
+    and job.flagged == [Flag { id: "C2", holds: "R-22" }]
   expect register.look_up("shop", "C2").flags == ["R-22"]
 }
 
@@ -210,7 +211,7 @@ test "a label that's scanned during the last weighing of a job is flagged" {
   Pump.swaps = [empty("C1")]
   Pump.heard_at = [(6000, heard), (6000, :quiet), (6000, :scan("C1 5000 10000 R-22"))]
   (job, ending) = run_job()
-  expect ending == expected and job.fills[0].corrections.is_empty()
+  expect ending == expected and job.fills[0].contradictions.is_empty()
   expect job.flagged == [Flag { id: "C1", holds: "R-22" }]
   expect register.look_up("shop", "C1").flags == ["R-22"]
 }
@@ -247,7 +248,7 @@ test "a label that's scanned during a fill flags its own cylinder, and doesn't o
   Pump.swaps = [empty("C1"), empty("C3")]
   Pump.heard_at = [(6000, :scan("c2 5000 10000 r22"))]
   (job, ending) = run_job()
-  expect ending == :corrected and filled_ids(job) == ["C1"]
+  expect ending == :contradicted and filled_ids(job) == ["C1"]
   expect job.text(Clock.now(), ending).ends_with("""
     CHECK: C2 5000 10000 r22 was scanned while C1 was filling.
     FLAGGED: C2 already holds R-22.
@@ -379,11 +380,11 @@ Saboteur is Technician {
 
 test "a label's flag is in the record even if the register can no longer be read" {
   cue = "C1 5000 10000 R-22"
-  is_correction = each(false, true)
-  Pump.swaps = [if is_correction { empty("C1") } else { Swap { scan: cue, gross: 5000 } }]
+  is_during_fill = each(false, true)
+  Pump.swaps = [if is_during_fill { empty("C1") } else { Swap { scan: cue, gross: 5000 } }]
   Pump.heard_at = [(6000, :scan(cue))]
   (job, ending) = with Technician = (Saboteur { cue }) { run_job() }
-  expect ending == if is_correction { :corrected } else { :no_register }
+  expect ending == if is_during_fill { :contradicted } else { :no_register }
   expect job.flagged == [Flag { id: "C1", holds: "R-22" }]
   expect Pump.said.any(line => line.contains("that flag couldn't be saved"))
 }
@@ -392,7 +393,7 @@ test "a mixed cylinder's flags are in the record even if the register can no lon
   cue = "C2 5000 10000 R-22"
   Pump.swaps = [Swap { ..empty("C1"), corrected_by: cue }]
   (job, ending) = with Technician = (Saboteur { cue }) { run_job() }
-  expect ending == :corrected and job.flagged.map(kept => copy kept.holds) == ["R-22", "R-410A"]
+  expect ending == :contradicted and job.flagged.map(kept => copy kept.holds) == ["R-22", "R-410A"]
 }
 
 test "a flag that wasn't asked for, and can't be saved, ends the job" {
@@ -837,7 +838,7 @@ test "over any run of jobs, labels are checked as a slow model says" (jobs: List
         Pump.swaps[Pump.swaps.size - 1].corrected_by = "{id} {other.words()}"
         checks.add("CHECK: {id} {other.words()} was scanned while {id} was filling.\n")
         known.get_or_insert(id, []).push((other.words(), at + 1))
-        expected = :corrected
+        expected = :contradicted
         break
       }
     }

@@ -2,7 +2,7 @@
 // same later, even if a density factor has been corrected.
 import time
 import unicode
-import ./cylinders { CylinderId, Grams, Label }
+import ./cylinders { CylinderId, Grams, Label, Rating }
 import ./refrigerants { Refrigerant }
 
 pub data Page {
@@ -27,14 +27,23 @@ pub data Row {
   weighed: Weighed? = none,
 }
 
+pub fn Row.rating(self) -> Rating { Rating { tare: @tare, water_capacity: @water_capacity } }
+
 pub data Weighed { holds: Net, recovered: Net, is_confirmed: Bool }
 
-// A cylinder's new tare and capacity, which stand until it's next filled. Jobs can run at once, so
-// their numbers don't say when that has happened. `fills` does: it's how many the cylinder had had.
+// A cylinder's new rating, which stands until it's next filled. Jobs can run at once, so their
+// numbers don't say when that has happened. `fills` does: it's how many the cylinder had had.
 pub data Correction { id: CylinderId, tare: Grams, water_capacity: Grams, fills: Size }
 
 pub fn Correction.new(label: Label, fills: Size) -> Correction {
   Correction { id: label.id, tare: label.tare, water_capacity: label.water_capacity, fills }
+}
+
+pub fn Correction.rating(self) -> Rating { Rating { tare: @tare, water_capacity: @water_capacity } }
+
+// Whether the label gives this cylinder this rating.
+pub fn Correction.agrees_with(self, label: Label) -> Bool {
+  @id == label.id and @rating() == label.rating()
 }
 
 // The difference of two weights. A drifting scale can make it slightly negative.

@@ -1,5 +1,5 @@
 // The record of a job: what went into each cylinder, and which cylinders were flagged.
-import ./cylinders { Cylinder, CylinderId, Label, PastLabel }
+import ./cylinders { Cylinder, CylinderId, Label, PastRating }
 import ./filling { Ending, Fill }
 import ./pages { Correction, Ended, Net, Page, Row, Weighed, grams }
 import ./refrigerants { Refrigerant }
@@ -7,8 +7,8 @@ import ./refrigerants { Refrigerant }
 // A cylinder, and a refrigerant that it holds. That's the job's own only if it holds another too.
 pub data Flag { id: CylinderId, holds: Text }
 
-// The correction that a label would make, and the label that it differs from.
-pub data Change { correction: Correction, was: PastLabel }
+// The correction that a label would make, and the rating that it differs from.
+pub data Change { correction: Correction, was: PastRating }
 
 pub type Record {
   pub number: Size = 0,  // It's 0 until the logbook has given it one.
@@ -32,7 +32,7 @@ pub fn Record.add(edit self, take fill: Fill) {
   claim @fills == old @fills + [fill]
 
   @just_filled = fill.cylinder
-  for label in fill.corrections { @hear(label, was_inlet_open: true) }
+  for label in fill.contradictions { @hear(label, was_inlet_open: true) }
   @fills.push(fill)
 }
 
@@ -41,6 +41,7 @@ pub fn Record.add(edit self, take fill: Fill) {
 pub fn Record.hear(edit self, label: Label, was_inlet_open: Bool) {
   cylinder = @just_filled else return
   if label.corrects(cylinder.label) {
+    // This fill is counted too. Otherwise it would seem to follow the correction, and so end it.
     @corrections.push(Correction.new(label, cylinder.earlier_fills + 1))
   } else if not (was_inlet_open and cylinder.is_contradicted_by(label)) {
     return
@@ -139,7 +140,7 @@ fn Record.remarks(self) -> Text {
 }
 
 fn label_text(label: Label) -> Text {
-  cylinder = "{label.id} {label.tare} {label.water_capacity}"
+  cylinder = "{label.id} {label.rating().text()}"
   if label.contents is some(name) { "{cylinder} {name}" } else { cylinder }
 }
 

@@ -248,14 +248,13 @@ pub fn hear_waiting(wait: Duration) -> (List<Label>, Ending?) {
   deadline = Clock.monotonic() + scale.poll_interval
   var labels = List<Label>(), ending: Ending? = none
   while Clock.monotonic() < deadline {
-    match Technician.listen(wait) {
+    match technician.hear(wait) {
       :quiet => break
       :scan(text) => {
         if cylinders.parse_label(text) is some(label) { labels.push_unique(label) }
         continue
       }
-      :done => ending = ending else :done
-      :interrupted | :timed_out | :canceled | :malformed => ending = ending else :interrupted
+      :end(asked_for) => ending = ending else asked_for
     }
 
     _ = tasks.sleep(1ms)  // An input that has failed interrupts every time.
@@ -383,14 +382,13 @@ fn watch(
     valve = pump.read_valve(devices.pump) else return :controller_lost
     if valve is :closed { return :inlet_shut }
 
-    match Technician.listen(scale.poll_interval) {
+    match technician.hear(scale.poll_interval) {
       :quiet => {}
       :scan(text) => if cylinders.parse_label(text) is some(label) {
         note_contradiction(cylinder, label, edit contradictions)
         if not contradictions.is_empty() { return :contradicted }
       }
-      :done => return :done
-      :interrupted | :timed_out | :canceled | :malformed => return :interrupted
+      :end(ending) => return ending
     }
   }
 }

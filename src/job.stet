@@ -9,7 +9,7 @@ import ./record { Change, Record }
 import ./refrigerants
 import ./register
 import ./scale { Scale }
-import ./technician { Technician }
+import ./technician { Heard, Technician }
 
 // `register` is the folder that the cylinder register and the logbook are kept in.
 pub data Setup { devices: Devices, register: Path, margin: Margin }
@@ -281,17 +281,16 @@ pub fn run(setup: Setup, edit job: Record) -> Ending {
       match catch_up(setup, edit job) {
         :end(ending) => return ending
         :scan(_) => continue
-        :nothing => job.move_on()
+        :quiet => job.move_on()
       }
     }
 
     if not is_kept { return :no_logbook }
     Technician.say("Connect a cylinder on the scale and scan its label, or type done.")
-    scan = match Technician.listen(forever) {
+    scan = match technician.hear(forever) {
       :scan(text) => text
       :quiet => continue
-      :done => return :done
-      :interrupted | :timed_out | :canceled | :malformed => return :interrupted
+      :end(ending) => return ending
     }
 
     label = cylinders.parse_label(scan) else {
@@ -517,7 +516,7 @@ fn confirm(setup: Setup, edit job: Record, scan: Str, id: cylinders.CylinderId) 
       Technician.say("{id} wasn't filled, since another label was scanned after it.")
       return :ask_again
     }
-    :scan(_) | :nothing => {}
+    :scan(_) | :quiet => {}
   }
 
   kept = job.flagged.first_where(kept => kept.id == id) else return :fill
@@ -591,10 +590,7 @@ fn announcement(cylinder: Cylinder, margin: Margin) -> Text {
     + "{grams(cylinder.cutoff(margin))}. Type done to end the job."
 }
 
-// What the technician has entered without being asked. Of several scans, it's the last.
-type Unprompted = nothing | scan(Text) | end(Ending)
-
-spec fn is_last_scan(heard: Unprompted) -> Bool {
+spec fn is_last_scan(heard: Heard) -> Bool {
   (heard is not :scan(_) or Technician.listen returned :scan(_))
     and after Technician.listen(_) returned :scan(text) {
       Technician.listen returned :scan(_) or (heard is :scan(latest) and latest == text)
@@ -615,18 +611,18 @@ spec fn only_adds_flags(was: Record, job: Record) -> Bool {
 }
 
 // Flags each label that it hears, if that names another refrigerant. One that corrects the cylinder
-// that was just filled ends the job.
-fn catch_up(setup: Setup, edit job: Record) -> Unprompted {
+// that was just filled ends the job. Of several scans, it returns the last.
+fn catch_up(setup: Setup, edit job: Record) -> Heard {
   claim result is :end(_) or is_last_scan(result)
   claim saves_each_flag(setup)
   claim only_adds_flags(old job, job) and job.has_lost_logbook == (old job).has_lost_logbook
   claim result is :end(:no_register) or register.flag never failed _
 
-  var heard: Unprompted = :nothing
+  var heard: Heard = :quiet
   loop {
     invariant only_adds_flags(old job, job)
 
-    match Technician.listen(20ms) {
+    match technician.hear(20ms) {
       :scan(text) => {
         if cylinders.parse_label(text) is some(label) {
           job.hear(label, was_inlet_open: false)
@@ -637,8 +633,7 @@ fn catch_up(setup: Setup, edit job: Record) -> Unprompted {
         heard = :scan(text)
       }
       :quiet => return heard
-      :done => return :end(:done)
-      :interrupted | :timed_out | :canceled | :malformed => return :end(:interrupted)
+      :end(ending) => return :end(ending)
     }
   }
 }

@@ -5,10 +5,23 @@ import net
 import sockets
 import tasks
 import unix
+import ./filling { Ending }
 
 pub port Technician {
   say(text: Str)
   listen(wait: Duration) within forever -> scan(Text) | done | interrupted | quiet
+}
+
+pub type Heard = scan(Text) | quiet | end(Ending)
+
+// Listens for up to this long. A wait that's cut short in any way is an interruption.
+pub fn hear(wait: Duration) -> Heard {
+  match Technician.listen(wait) {
+    :scan(text) => :scan(text)
+    :quiet => :quiet
+    :done => :end(:done)
+    :interrupted | :timed_out | :canceled | :malformed => :end(:interrupted)
+  }
 }
 
 pub port Backlog {

@@ -1,9 +1,10 @@
 // Runs a job: asks for a cylinder, fills it, and asks for the next, until the job ends.
 import ./admission { Refusal }
+import ./bookkeeping { is_carried_forward, saves_each_flag }
 import ./cylinders { Cylinder, Label, Margin }
 import ./filling { Devices, Ending }
 import ./logbook
-import ./pages { Page, grams }
+import ./pages { grams }
 import ./pump { Pump }
 import ./record { Change, Record }
 import ./refrigerants
@@ -13,10 +14,6 @@ import ./technician { Heard, Technician }
 
 // `register` is the folder that the cylinder register and the logbook are kept in.
 pub data Setup { devices: Devices, register: Path, margin: Margin }
-
-spec fn saves_each_flag(setup: Setup) -> Bool {
-  after Record.flag(_, id, holds) returned _ { register.flag(setup.register, id, holds) called }
-}
 
 spec fn has_logbook_failed() -> Bool { logbook.update failed _ or logbook.read_with failed _ }
 
@@ -89,7 +86,7 @@ pub fn run(setup: Setup, edit job: Record) -> Ending {
   }
 
   // Each flag goes to the register. If one can't be saved, the job doesn't go on or end normally.
-  claim saves_each_flag(setup)
+  claim saves_each_flag(setup.register)
   claim before filling.fill(_, _, _) { register.flag never failed _ }
   claim if succeeds and result is :done { register.flag never failed _ }
 
@@ -248,7 +245,7 @@ pub fn run(setup: Setup, edit job: Record) -> Ending {
   var asked: Change? = none  // The last label at a prompt, if it has changed and isn't yet filled.
   loop {
     invariant last Pump.close_inlet returned :valve(:closed)
-    invariant saves_each_flag(setup)
+    invariant saves_each_flag(setup.register)
     invariant register.flag never failed _
     invariant not has_logbook_failed() or job.has_lost_logbook
     invariant not has_found_overfill()
@@ -273,7 +270,7 @@ pub fn run(setup: Setup, edit job: Record) -> Ending {
     spec fills_so_far = job.fills
 
     // This saves any new flag, and takes out a cylinder that was saved but then not filled.
-    is_kept = not job.has_lost_logbook and keep(setup, edit job, job.page())
+    is_kept = not job.has_lost_logbook and bookkeeping.keep(setup.register, edit job, job.page())
 
     // A label that wasn't asked for isn't filled, since nothing says that it's on the scale. But
     // right up to the prompt, it may correct the last fill.
@@ -301,12 +298,12 @@ pub fn run(setup: Setup, edit job: Record) -> Ending {
     }
 
     // What the label names is flagged whatever the register says, and even if that can't be read.
-    if not flag_contents(setup, edit job, label) { return :no_register }
+    if not bookkeeping.flag_contents(setup.register, edit job, label) { return :no_register }
 
     // A correction is saved at once, whatever then becomes of its cylinder.
     if asked is some(change) and change.correction.agrees_with(label) {
       job.correct(change)
-      if not keep(setup, edit job, job.page()) { return :no_logbook }
+      if not bookkeeping.keep(setup.register, edit job, job.page()) { return :no_logbook }
     } else {
       asked = none
     }
@@ -317,9 +314,9 @@ pub fn run(setup: Setup, edit job: Record) -> Ending {
           if refusal is :relabeled(change) { asked = change }
           if refuse(setup, edit job, label, refusal) is some(ending) { return ending }
         }
-        register.Unusable(problem) => return lose_register(problem)
+        register.Unusable(problem) => return bookkeeping.lose_register(problem)
         logbook.Unusable(problem) => {
-          lose_logbook(edit job, problem)
+          bookkeeping.lose_logbook(edit job, problem)
           return :no_logbook
         }
       }
@@ -356,7 +353,7 @@ pub fn run(setup: Setup, edit job: Record) -> Ending {
     asked = none
 
     // The weight is saved before anything is printed, since a paused terminal would hold that up.
-    _ = keep(setup, edit job, job.page())
+    _ = bookkeeping.keep(setup.register, edit job, job.page())
     Technician.say(record.summary(fill))
     if stop is some(ending) {
       prove register.flag never failed _
@@ -371,7 +368,7 @@ pub fn run(setup: Setup, edit job: Record) -> Ending {
 // which is no longer `done` if one corrects the last fill, or has a flag that couldn't be saved.
 pub fn heed_waiting(setup: Setup, edit job: Record, ending: Ending) -> Ending {
   claim job.fills == (old job).fills
-  claim saves_each_flag(setup)
+  claim saves_each_flag(setup.register)
   claim (result is :done)
     == (ending is :done and job.contradictions.is_empty() and register.flag never failed _)
   claim ending is :done or result == ending
@@ -390,13 +387,13 @@ pub fn heed_waiting(setup: Setup, edit job: Record, ending: Ending) -> Ending {
 fn flag_if_mixed(setup: Setup, edit job: Record, label: Label) {
   if job.just_filled?.label.id == label.id { return }
   registered = register.other_contents(setup.register, label.id, job.refrigerant) catch e {
-    _ = lose_register(e)
+    _ = bookkeeping.lose_register(e)
     none
   }
 
   other = registered else label.other_contents(job.refrigerant) else return
-  _ = flag(setup, edit job, label.id, other)
-  _ = flag(setup, edit job, label.id, job.refrigerant.number)
+  _ = bookkeeping.flag(setup.register, edit job, label.id, other)
+  _ = bookkeeping.flag(setup.register, edit job, label.id, job.refrigerant.number)
 }
 
 // Weighs a cylinder and assigns it the job's refrigerant, or fails with the reason not to.
@@ -449,56 +446,31 @@ type Verdict = fill | ask_again | end(Ending)
 
 // Saves the cylinder in the logbook, unless it's no longer to be filled.
 fn prepare_fill(setup: Setup, edit job: Record, scan: Str, cylinder: Cylinder) -> Verdict {
-  claim only_adds_flags(old job, job)
-  claim job.has_lost_logbook == ((old job).has_lost_logbook or logbook.update failed _)
+  claim is_carried_forward(old job, job)
 
   id = cylinder.label.id
   verdict = confirm(setup, edit job, scan, id)
   if verdict is not :fill { return verdict }
-  if not keep(setup, edit job, job.page(filling: cylinder)) { return :end(:no_logbook) }
+  if not bookkeeping.keep(setup.register, edit job, job.page(filling: cylinder)) {
+    return :end(:no_logbook)
+  }
 
   // The save may have taken a while, so another job or the technician may have news by now.
   other = register.other_contents(setup.register, id, job.refrigerant) catch e {
-    return :end(lose_register(e))
+    return :end(bookkeeping.lose_register(e))
   }
 
-  if other is some(name) and not flag(setup, edit job, id, name) { return :end(:no_register) }
+  if other is some(name) and not bookkeeping.flag(setup.register, edit job, id, name) {
+    return :end(:no_register)
+  }
+
   confirm(setup, edit job, scan, id)
-}
-
-// Returns whether the page was saved in the logbook.
-pub fn keep(setup: Setup, edit job: Record, page: Page) -> Bool {
-  claim result == logbook.update never failed _
-  claim job.has_lost_logbook == ((old job).has_lost_logbook or not result)
-  claim job.fills == (old job).fills and job.flagged == (old job).flagged
-
-  logbook.update(setup.register, page) catch e {
-    lose_logbook(edit job, e)
-    return false
-  }
-
-  true
-}
-
-fn lose_logbook(edit job: Record, problem: logbook.Unusable) {
-  claim job.has_lost_logbook and job.fills == (old job).fills and job.flagged == (old job).flagged
-
-  if not job.has_lost_logbook {
-    Technician.say("The logbook can't be used: {problem.reason}")
-  }
-
-  job.lose_logbook()
-}
-
-fn lose_register(problem: register.Unusable) -> Ending {
-  Technician.say("The cylinder register can't be used: {problem.reason}")
-  :no_register
 }
 
 // Decides whether a cylinder is still to be filled, given what has been entered since its scan.
 fn confirm(setup: Setup, edit job: Record, scan: Str, id: cylinders.CylinderId) -> Verdict {
-  claim saves_each_flag(setup)
-  claim only_adds_flags(old job, job) and job.has_lost_logbook == (old job).has_lost_logbook
+  claim saves_each_flag(setup.register)
+  claim is_carried_forward(old job, job)
   claim result is :end(:no_register) or register.flag never failed _
   claim if result is :fill {
     every kept in job.flagged { kept.id != id }
@@ -526,8 +498,8 @@ fn confirm(setup: Setup, edit job: Record, scan: Str, id: cylinders.CylinderId) 
 
 // Returns an ending, unless the job can go on.
 fn refuse(setup: Setup, edit job: Record, label: Label, refusal: Refusal) -> Ending? {
-  claim saves_each_flag(setup)
-  claim only_adds_flags(old job, job) and job.has_lost_logbook == (old job).has_lost_logbook
+  claim saves_each_flag(setup.register)
+  claim is_carried_forward(old job, job)
   claim result == :no_register or register.flag never failed _
   claim result != :done
   claim if refusal is :no_room(held, allowed) and held > allowed {
@@ -535,7 +507,10 @@ fn refuse(setup: Setup, edit job: Record, label: Label, refusal: Refusal) -> End
   }
 
   id = label.id
-  if refusal is :holds_other(name) and not flag(setup, edit job, id, name) { return :no_register }
+  if refusal is :holds_other(name) and not bookkeeping.flag(setup.register, edit job, id, name) {
+    return :no_register
+  }
+
   say_refused(id, refusal)
   if refusal is :no_room(held, allowed) and held > allowed {
     job.note_excess(label, held, allowed)
@@ -553,36 +528,14 @@ fn say_refused(id: cylinders.CylinderId, refusal: Refusal) {
 fn flag_labels(setup: Setup, edit job: Record, labels: [Label]) -> Bool {
   claim job.fills == (old job).fills
   claim if labels.is_empty() { register.flag never called }
-  claim saves_each_flag(setup)
+  claim saves_each_flag(setup.register)
 
   var are_saved = true
   for label in labels {
-    if not flag_contents(setup, edit job, label) { are_saved = false }
+    if not bookkeeping.flag_contents(setup.register, edit job, label) { are_saved = false }
   }
 
   are_saved
-}
-
-// Flags a label's cylinder if the label names another refrigerant. Returns false if that flag
-// couldn't be saved.
-fn flag_contents(setup: Setup, edit job: Record, label: Label) -> Bool {
-  claim saves_each_flag(setup)
-  claim only_adds_flags(old job, job) and job.has_lost_logbook == (old job).has_lost_logbook
-  claim result == register.flag never failed _
-
-  name = label.other_contents(job.refrigerant) else return true
-  flag(setup, edit job, label.id, name)
-}
-
-// Returns whether the flag was saved. It's in the record either way.
-fn flag(setup: Setup, edit job: Record, id: cylinders.CylinderId, holds: Str) -> Bool {
-  job.flag(id, holds)
-  register.flag(setup.register, id, holds) catch e {
-    Technician.say("{id} holds {holds}, but that flag couldn't be saved for later jobs: {e.reason}")
-    return false
-  }
-
-  true
 }
 
 fn announcement(cylinder: Cylinder, margin: Margin) -> Text {
@@ -597,36 +550,26 @@ spec fn is_last_scan(heard: Heard) -> Bool {
     }
 }
 
-// Whether the record has each flag that has been given since it was `was`, and is otherwise the
-// same.
-spec fn only_adds_flags(was: Record, job: Record) -> Bool {
-  job.fills == was.fills
-    and job.number == was.number
-    and (every had in was.flagged {
-      any kept in job.flagged { kept.id == had.id }
-    })
-    and every Record.flag(_, id, _) returned _ {
-      any kept in job.flagged { kept.id == id }
-    }
-}
-
 // Flags each label that it hears, if that names another refrigerant. One that corrects the cylinder
 // that was just filled ends the job. Of several scans, it returns the last.
 fn catch_up(setup: Setup, edit job: Record) -> Heard {
   claim result is :end(_) or is_last_scan(result)
-  claim saves_each_flag(setup)
-  claim only_adds_flags(old job, job) and job.has_lost_logbook == (old job).has_lost_logbook
+  claim saves_each_flag(setup.register)
+  claim is_carried_forward(old job, job)
   claim result is :end(:no_register) or register.flag never failed _
 
   var heard: Heard = :quiet
   loop {
-    invariant only_adds_flags(old job, job)
+    invariant is_carried_forward(old job, job)
 
     match technician.hear(20ms) {
       :scan(text) => {
         if cylinders.parse_label(text) is some(label) {
           job.hear(label, was_inlet_open: false)
-          if not flag_contents(setup, edit job, label) { return :end(:no_register) }
+          if not bookkeeping.flag_contents(setup.register, edit job, label) {
+            return :end(:no_register)
+          }
+
           if not job.contradictions.is_empty() { return :end(:contradicted) }
         }
 

@@ -7,6 +7,7 @@ import sockets
 import system
 import time { Date }
 import ./alarm { Alarm, Screen }
+import ./bookkeeping
 import ./cylinders { Margin }
 import ./filling { Devices }
 import ./history { Filter }
@@ -221,7 +222,7 @@ fn run(options: Options) -> u8 {
         stop = job.run(setup, edit log) catch e { fail without_logbook(e) }
         ending = job.heed_waiting(setup, edit log, stop)
         ended = Clock.now()
-        _ = job.keep(setup, edit log, log.last_page(ended, ending))
+        _ = bookkeeping.keep(setup.register, edit log, log.last_page(ended, ending))
         print_record(log, ended, ending)
       }
     })

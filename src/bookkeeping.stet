@@ -1,0 +1,78 @@
+// Saves a job's page and its flags as it goes, and tells the technician if one can't be saved.
+import ./cylinders { CylinderId, Label }
+import ./filling { Ending }
+import ./logbook
+import ./pages { Page }
+import ./record { Record }
+import ./register
+import ./technician { Technician }
+
+pub spec fn saves_each_flag(folder: Path) -> Bool {
+  after Record.flag(_, id, holds) returned _ { register.flag(folder, id, holds) called }
+}
+
+// Whether the record has the number and the fills that it had as `was`, has every flag that it had
+// then or has been given since, and says that the logbook is lost just if it was, or if a save has
+// failed since. It may have gained CHECK lines and corrections.
+pub spec fn is_carried_forward(was: Record, job: Record) -> Bool {
+  job.fills == was.fills
+    and job.number == was.number
+    and job.has_lost_logbook == (was.has_lost_logbook or logbook.update failed _)
+    and (every had in was.flagged {
+      any kept in job.flagged { kept.id == had.id }
+    })
+    and every Record.flag(_, id, _) returned _ {
+      any kept in job.flagged { kept.id == id }
+    }
+}
+
+// Returns whether the page was saved in the logbook.
+pub fn keep(folder: Path, edit job: Record, page: Page) -> Bool {
+  claim result == logbook.update never failed _
+  claim job.has_lost_logbook == ((old job).has_lost_logbook or not result)
+  claim job.fills == (old job).fills and job.flagged == (old job).flagged
+
+  logbook.update(folder, page) catch e {
+    lose_logbook(edit job, e)
+    return false
+  }
+
+  true
+}
+
+pub fn lose_logbook(edit job: Record, problem: logbook.Unusable) {
+  claim job.has_lost_logbook and job.fills == (old job).fills and job.flagged == (old job).flagged
+
+  if not job.has_lost_logbook {
+    Technician.say("The logbook can't be used: {problem.reason}")
+  }
+
+  job.lose_logbook()
+}
+
+pub fn lose_register(problem: register.Unusable) -> Ending {
+  Technician.say("The cylinder register can't be used: {problem.reason}")
+  :no_register
+}
+
+// Flags a label's cylinder if the label names another refrigerant. Returns false if that flag
+// couldn't be saved.
+pub fn flag_contents(folder: Path, edit job: Record, label: Label) -> Bool {
+  claim saves_each_flag(folder)
+  claim is_carried_forward(old job, job)
+  claim result == register.flag never failed _
+
+  name = label.other_contents(job.refrigerant) else return true
+  flag(folder, edit job, label.id, name)
+}
+
+// Returns whether the flag was saved. It's in the record either way.
+pub fn flag(folder: Path, edit job: Record, id: CylinderId, holds: Str) -> Bool {
+  job.flag(id, holds)
+  register.flag(folder, id, holds) catch e {
+    Technician.say("{id} holds {holds}, but that flag couldn't be saved for later jobs: {e.reason}")
+    return false
+  }
+
+  true
+}

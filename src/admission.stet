@@ -15,7 +15,9 @@ pub type Refusal =
   | unknown_contents(held: Int)
   | no_room(held: Int, allowed: Int)
 
-pub fn Refusal.explanation(self) -> Text {
+pub fn Refusal.message(self, id: CylinderId) -> Text { "{id} can't be filled: {@explanation()}." }
+
+fn Refusal.explanation(self) -> Text {
   match self {
     :holds_other(refrigerant) => "it already holds {refrigerant}, and has been flagged"
     :relabeled(Change { correction, was }) =>

@@ -3,10 +3,10 @@ import tasks
 import ./alarm { Alarm }
 import ./cylinders { Cylinder, Grams, Label, Margin, Weights }
 import ./pump { Pump }
-import ./refrigerants
 import ./scale { Scale }
 import ./serial_line
 import ./technician { Technician }
+import ./unprompted { has_one_label }
 
 // The hose may still be draining for this long after the valve has reported closed.
 const draining_time = 3s
@@ -92,16 +92,6 @@ spec fn was_weighed(gross: Int) -> Bool {
 spec fn covers_last_weight(gross: Int) -> Bool {
   after Scale.weigh(_) returned :weight(seen) {
     Scale.weigh returned :weight(_) or gross >= seen.gross
-  }
-}
-
-// Whether every label that has been heard so far is this cylinder's, with its refrigerant or none.
-spec fn has_one_label(cylinder: Cylinder) -> Bool {
-  every Technician.listen(_) returned heard {
-    if heard is :scan(text) and cylinders.parse_label(text) is some(label) {
-      label == Label { ..cylinder.label, contents: label.contents }
-        and if label.contents is some(name) { refrigerants.parse(name) == cylinder.refrigerant }
-    }
   }
 }
 
@@ -205,7 +195,7 @@ pub fn fill(devices: Devices, cylinder: Cylinder, margin: Margin) -> (Fill, Endi
   var weights = Weights.new(cylinder.start), contradictions = List<Label>()
   stop = watch(devices, cylinder, cylinder.cutoff(margin), edit weights, edit contradictions)
   is_closed = pump.close_and_wait(devices.pump)
-  late_stop = hear_the_rest(cylinder, edit contradictions)
+  late_stop = unprompted.once_closed(cylinder, edit contradictions)
   (doubt, has_leaked) = weigh_again(devices.scale, is_closed, edit weights)
 
   // However steady it is, a scale that has lost weight may still read low, and one that has stalled
@@ -215,58 +205,6 @@ pub fn fill(devices: Devices, cylinder: Cylinder, margin: Margin) -> (Fill, Endi
   ending =
     worst_ending(is_closed, is_overfilled, has_leaked, not contradictions.is_empty(), doubt, stop)
   (Fill { cylinder, end: weights.latest, is_confirmed, contradictions }, ending else late_stop)
-}
-
-// Hears what was entered before the valve reported closed, since the inlet was still open then.
-// Returns an ending if that asks for one.
-fn hear_the_rest(cylinder: Cylinder, edit contradictions: List<Label>) -> Ending? {
-  claim if contradictions.is_empty() { (old contradictions).is_empty() and has_one_label(cylinder) }
-
-  (labels, ending) = hear_waiting(1ms)
-  for at, label in labels {
-    invariant if contradictions.is_empty() {
-      (old contradictions).is_empty()
-        and every earlier in labels[..at] { not cylinder.is_contradicted_by(earlier) }
-    }
-
-    note_contradiction(cylinder, label, edit contradictions)
-  }
-
-  ending
-}
-
-// Hears all that has been entered, even behind `done` or a signal, until it's quiet for this long.
-// Returns the labels, and the first ending that was asked for.
-pub fn hear_waiting(wait: Duration) -> (List<Label>, Ending?) {
-  claim before Technician.listen(limit) { limit == wait }
-  claim result.1 is none | some(:done | :interrupted)
-  claim every Technician.listen(_) returned heard {
-    if heard is :scan(text) and cylinders.parse_label(text) is some(label) { result.0.has(label) }
-  }
-
-  // Endless input mustn't keep the cylinder from being weighed, or the record from being printed.
-  deadline = Clock.monotonic() + scale.poll_interval
-  var labels = List<Label>(), ending: Ending? = none
-  while Clock.monotonic() < deadline {
-    match technician.hear(wait) {
-      :quiet => break
-      :scan(text) => {
-        if cylinders.parse_label(text) is some(label) { labels.push_unique(label) }
-        continue
-      }
-      :end(asked_for) => ending = ending else asked_for
-    }
-
-    _ = tasks.sleep(1ms)  // An input that has failed interrupts every time.
-  }
-
-  (labels, ending)
-}
-
-fn note_contradiction(cylinder: Cylinder, label: Label, edit contradictions: List<Label>) {
-  if cylinder.is_contradicted_by(label) and not contradictions.has(label) {
-    contradictions.push(label)
-  }
 }
 
 // Takes the final weight. Returns the reason to doubt it, if there is one, and whether the closed
@@ -382,13 +320,6 @@ fn watch(
     valve = pump.read_valve(devices.pump) else return :controller_lost
     if valve is :closed { return :inlet_shut }
 
-    match technician.hear(scale.poll_interval) {
-      :quiet => {}
-      :scan(text) => if cylinders.parse_label(text) is some(label) {
-        note_contradiction(cylinder, label, edit contradictions)
-        if not contradictions.is_empty() { return :contradicted }
-      }
-      :end(ending) => return ending
-    }
+    if unprompted.during_fill(cylinder, edit contradictions) is some(ending) { return ending }
   }
 }

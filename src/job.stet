@@ -2,7 +2,7 @@
 import ./admission { Refusal }
 import ./bookkeeping { is_carried_forward, saves_each_flag }
 import ./cylinders { Cylinder, Label, Margin }
-import ./filling { Devices, Ending }
+import ./filling { Devices, Ending, Fill }
 import ./logbook
 import ./pages { grams }
 import ./pump { Pump }
@@ -10,7 +10,8 @@ import ./record { Change, Record }
 import ./refrigerants
 import ./register
 import ./scale { Scale }
-import ./technician { Heard, Technician }
+import ./technician { Technician }
+import ./unprompted { Stop, Verdict }
 
 // `register` is the folder that the cylinder register and the logbook are kept in.
 pub data Setup { devices: Devices, register: Path, margin: Margin }
@@ -46,7 +47,7 @@ spec fn has_found_overfill() -> Bool {
 }
 
 // Fails if the job can't be given a page in the logbook. Its last page is for the caller to keep.
-pub fn run(setup: Setup, edit job: Record) -> Ending {
+pub fn run(setup: Setup, edit job: Record) -> Stop {
   // An inlet opens only once the valve has reported closed, and has done so since it last opened.
   claim before Pump.open_inlet(_) { last Pump.close_inlet returned :valve(:closed) }
   claim before Pump.open_inlet(_) {
@@ -88,7 +89,10 @@ pub fn run(setup: Setup, edit job: Record) -> Ending {
   // Each flag goes to the register. If one can't be saved, the job doesn't go on or end normally.
   claim saves_each_flag(setup.register)
   claim before filling.fill(_, _, _) { register.flag never failed _ }
-  claim if succeeds and result is :done { register.flag never failed _ }
+  claim if succeeds and result.ending is :done { register.flag never failed _ }
+
+  // Nor does it end normally once a label has counted against a fill.
+  claim if succeeds and result.ending is :done { Record.note_contradiction never called }
 
   // What's filled is the cylinder that was last scanned at a prompt, from its last steady weight.
   claim before filling.fill(_, cylinder, _) {
@@ -171,12 +175,12 @@ pub fn run(setup: Setup, edit job: Record) -> Ending {
   }
 
   // Nor does it go on once it has refused one of them as full, at a weight that's over its limit.
-  claim not has_found_overfill() or (succeeds and result == :overfilled)
+  claim not has_found_overfill() or (succeeds and result.ending == :overfilled)
 
   // Whatever stops a fill ends the job, and is the reason that's given.
   claim after filling.fill returned (_, some(_)) { Technician.listen never called }
   claim every filling.fill(_, _, _) returned outcome {
-    outcome.1 is none or (succeeds and outcome.1 == result)
+    outcome.1 is none or (succeeds and outcome.1 == result.ending)
   }
 
   // Each fill is added to the record once, in order and as it was weighed, and nothing else is.
@@ -240,8 +244,9 @@ pub fn run(setup: Setup, edit job: Record) -> Ending {
     fail e
   }
 
-  if not is_closed { return :inlet_stuck }
+  if not is_closed { return Stop { ending: :inlet_stuck } }
 
+  var just_filled: Fill? = none
   var asked: Change? = none  // The last label at a prompt, if it has changed and isn't yet filled.
   loop {
     invariant last Pump.close_inlet returned :valve(:closed)
@@ -249,6 +254,7 @@ pub fn run(setup: Setup, edit job: Record) -> Ending {
     invariant register.flag never failed _
     invariant not has_logbook_failed() or job.has_lost_logbook
     invariant not has_found_overfill()
+    invariant Record.note_contradiction never called
     invariant if asked is some(change) { was_asked_for(change) }
 
     // The record has each fill and each flag so far.
@@ -272,22 +278,20 @@ pub fn run(setup: Setup, edit job: Record) -> Ending {
     // This saves any new flag, and takes out a cylinder that was saved but then not filled.
     is_kept = not job.has_lost_logbook and bookkeeping.keep(setup.register, edit job, job.page())
 
-    // A label that wasn't asked for isn't filled, since nothing says that it's on the scale. But
-    // right up to the prompt, it may correct the last fill.
-    if job.just_filled is not none {
-      match catch_up(setup, edit job) {
-        :end(ending) => return ending
+    if just_filled is some(fill) {
+      match unprompted.before_prompt(setup.register, edit job, fill) {
+        :end(ending) => return Stop { ending, just_filled }
         :scan(_) => continue
-        :quiet => job.move_on()
+        :quiet => just_filled = none
       }
     }
 
-    if not is_kept { return :no_logbook }
+    if not is_kept { return Stop { ending: :no_logbook } }
     Technician.say("Connect a cylinder on the scale and scan its label, or type done.")
     scan = match technician.hear(forever) {
       :scan(text) => text
       :quiet => continue
-      :end(ending) => return ending
+      :end(ending) => return Stop { ending }
     }
 
     label = cylinders.parse_label(scan) else {
@@ -298,12 +302,16 @@ pub fn run(setup: Setup, edit job: Record) -> Ending {
     }
 
     // What the label names is flagged whatever the register says, and even if that can't be read.
-    if not bookkeeping.flag_contents(setup.register, edit job, label) { return :no_register }
+    if not bookkeeping.flag_contents(setup.register, edit job, label) {
+      return Stop { ending: :no_register }
+    }
 
     // A correction is saved at once, whatever then becomes of its cylinder.
     if asked is some(change) and change.correction.agrees_with(label) {
       job.correct(change)
-      if not bookkeeping.keep(setup.register, edit job, job.page()) { return :no_logbook }
+      if not bookkeeping.keep(setup.register, edit job, job.page()) {
+        return Stop { ending: :no_logbook }
+      }
     } else {
       asked = none
     }
@@ -312,12 +320,12 @@ pub fn run(setup: Setup, edit job: Record) -> Ending {
       match e {
         Refusal(refusal) => {
           if refusal is :relabeled(change) { asked = change }
-          if refuse(setup, edit job, label, refusal) is some(ending) { return ending }
+          if refuse(setup, edit job, label, refusal) is some(ending) { return Stop { ending } }
         }
-        register.Unusable(problem) => return bookkeeping.lose_register(problem)
+        register.Unusable(problem) => return Stop { ending: bookkeeping.lose_register(problem) }
         logbook.Unusable(problem) => {
           bookkeeping.lose_logbook(edit job, problem)
-          return :no_logbook
+          return Stop { ending: :no_logbook }
         }
       }
 
@@ -328,7 +336,7 @@ pub fn run(setup: Setup, edit job: Record) -> Ending {
     match prepare_fill(setup, edit job, scan, cylinder) {
       :fill => {}
       :ask_again => continue
-      :end(ending) => return ending
+      :end(ending) => return Stop { ending }
     }
 
     // The steps below show that the record gains this fill, and keeps the earlier ones.
@@ -355,45 +363,9 @@ pub fn run(setup: Setup, edit job: Record) -> Ending {
     // The weight is saved before anything is printed, since a paused terminal would hold that up.
     _ = bookkeeping.keep(setup.register, edit job, job.page())
     Technician.say(record.summary(fill))
-    if stop is some(ending) {
-      prove register.flag never failed _
-      prove ending != :done or fill.contradictions.is_empty()
-      _ = flag_labels(setup, edit job, fill.contradictions)
-      return ending
-    }
+    just_filled = fill
+    if stop is some(ending) { return Stop { ending, just_filled } }
   }
-}
-
-// Once a job has ended, heeds the labels that are still waiting to be read. Returns its ending,
-// which is no longer `done` if one corrects the last fill, or has a flag that couldn't be saved.
-pub fn heed_waiting(setup: Setup, edit job: Record, ending: Ending) -> Ending {
-  claim job.fills == (old job).fills
-  claim saves_each_flag(setup.register)
-  claim (result is :done)
-    == (ending is :done and job.contradictions.is_empty() and register.flag never failed _)
-  claim ending is :done or result == ending
-
-  (labels, _) = filling.hear_waiting(20ms)
-  for label in labels { job.hear(label, was_inlet_open: ending is :inlet_stuck) }
-  are_saved = flag_labels(setup, edit job, labels)
-  for label in copy job.contradictions { flag_if_mixed(setup, edit job, label) }
-  if ending is not :done { return ending }
-  if not job.contradictions.is_empty() { return :contradicted }
-  if are_saved { :done } else { :no_register }
-}
-
-// A contradicting label with another id may be the true one. If that cylinder held something else,
-// it now holds the job's refrigerant too.
-fn flag_if_mixed(setup: Setup, edit job: Record, label: Label) {
-  if job.just_filled?.label.id == label.id { return }
-  registered = register.other_contents(setup.register, label.id, job.refrigerant) catch e {
-    _ = bookkeeping.lose_register(e)
-    none
-  }
-
-  other = registered else label.other_contents(job.refrigerant) else return
-  _ = bookkeeping.flag(setup.register, edit job, label.id, other)
-  _ = bookkeeping.flag(setup.register, edit job, label.id, job.refrigerant.number)
 }
 
 // Weighs a cylinder and assigns it the job's refrigerant, or fails with the reason not to.
@@ -442,14 +414,12 @@ fn admit(setup: Setup, job: Record, label: Label, confirmed: Change?) -> Cylinde
   cylinder
 }
 
-type Verdict = fill | ask_again | end(Ending)
-
 // Saves the cylinder in the logbook, unless it's no longer to be filled.
 fn prepare_fill(setup: Setup, edit job: Record, scan: Str, cylinder: Cylinder) -> Verdict {
   claim is_carried_forward(old job, job)
 
   id = cylinder.label.id
-  verdict = confirm(setup, edit job, scan, id)
+  verdict = unprompted.before_fill(setup.register, edit job, scan, id)
   if verdict is not :fill { return verdict }
   if not bookkeeping.keep(setup.register, edit job, job.page(filling: cylinder)) {
     return :end(:no_logbook)
@@ -464,36 +434,7 @@ fn prepare_fill(setup: Setup, edit job: Record, scan: Str, cylinder: Cylinder) -
     return :end(:no_register)
   }
 
-  confirm(setup, edit job, scan, id)
-}
-
-// Decides whether a cylinder is still to be filled, given what has been entered since its scan.
-fn confirm(setup: Setup, edit job: Record, scan: Str, id: cylinders.CylinderId) -> Verdict {
-  claim saves_each_flag(setup.register)
-  claim is_carried_forward(old job, job)
-  claim result is :end(:no_register) or register.flag never failed _
-  claim if result is :fill {
-    every kept in job.flagged { kept.id != id }
-  }
-
-  claim if result is :fill {
-    after Technician.listen(_) returned :scan(heard) {
-      Technician.listen returned :scan(_) or heard == scan
-    }
-  }
-
-  match catch_up(setup, edit job) {
-    :end(ending) => return :end(ending)
-    :scan(latest) if latest != scan => {
-      Technician.say("{id} wasn't filled, since another label was scanned after it.")
-      return :ask_again
-    }
-    :scan(_) | :quiet => {}
-  }
-
-  kept = job.flagged.first_where(kept => kept.id == id) else return :fill
-  say_refused(id, :holds_other(kept.holds))
-  :ask_again
+  unprompted.before_fill(setup.register, edit job, scan, id)
 }
 
 // Returns an ending, unless the job can go on.
@@ -511,7 +452,7 @@ fn refuse(setup: Setup, edit job: Record, label: Label, refusal: Refusal) -> End
     return :no_register
   }
 
-  say_refused(id, refusal)
+  Technician.say(refusal.message(id))
   if refusal is :no_room(held, allowed) and held > allowed {
     job.note_excess(label, held, allowed)
     if job.latest_fill(id) is not none { return :overfilled }
@@ -520,63 +461,7 @@ fn refuse(setup: Setup, edit job: Record, label: Label, refusal: Refusal) -> End
   none
 }
 
-fn say_refused(id: cylinders.CylinderId, refusal: Refusal) {
-  Technician.say("{id} can't be filled: {refusal.explanation()}.")
-}
-
-// Returns false if any of their flags couldn't be saved.
-fn flag_labels(setup: Setup, edit job: Record, labels: [Label]) -> Bool {
-  claim job.fills == (old job).fills
-  claim if labels.is_empty() { register.flag never called }
-  claim saves_each_flag(setup.register)
-
-  var are_saved = true
-  for label in labels {
-    if not bookkeeping.flag_contents(setup.register, edit job, label) { are_saved = false }
-  }
-
-  are_saved
-}
-
 fn announcement(cylinder: Cylinder, margin: Margin) -> Text {
   "{cylinder.label.id} may hold {grams(cylinder.allowed())}. Filling until the scale reads "
     + "{grams(cylinder.cutoff(margin))}. Type done to end the job."
-}
-
-spec fn is_last_scan(heard: Heard) -> Bool {
-  (heard is not :scan(_) or Technician.listen returned :scan(_))
-    and after Technician.listen(_) returned :scan(text) {
-      Technician.listen returned :scan(_) or (heard is :scan(latest) and latest == text)
-    }
-}
-
-// Flags each label that it hears, if that names another refrigerant. One that corrects the cylinder
-// that was just filled ends the job. Of several scans, it returns the last.
-fn catch_up(setup: Setup, edit job: Record) -> Heard {
-  claim result is :end(_) or is_last_scan(result)
-  claim saves_each_flag(setup.register)
-  claim is_carried_forward(old job, job)
-  claim result is :end(:no_register) or register.flag never failed _
-
-  var heard: Heard = :quiet
-  loop {
-    invariant is_carried_forward(old job, job)
-
-    match technician.hear(20ms) {
-      :scan(text) => {
-        if cylinders.parse_label(text) is some(label) {
-          job.hear(label, was_inlet_open: false)
-          if not bookkeeping.flag_contents(setup.register, edit job, label) {
-            return :end(:no_register)
-          }
-
-          if not job.contradictions.is_empty() { return :end(:contradicted) }
-        }
-
-        heard = :scan(text)
-      }
-      :quiet => return heard
-      :end(ending) => return :end(ending)
-    }
-  }
 }

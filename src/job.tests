@@ -20,7 +20,7 @@ fn run_job(refrigerant: Refrigerant = :r410a) -> (Record, Ending) {
   var job = Record.new("RTU-4", refrigerant, Clock.now())
   ending = with Technician = (Unhurried {}) {
     stop = run(setup, edit job)
-    heed_waiting(setup, edit job, stop)
+    unprompted.before_record(setup.register, edit job, stop)
   }
 
   (job, ending)
@@ -124,7 +124,7 @@ fn run_beside_others(refrigerant: Refrigerant) -> Record {
   rig.swaps = [Swap { scan: "C1 5000 1000", gross: 5000 }]
   var job = Record.new("RTU-4", refrigerant, Clock.now())
   with Scale, Pump, Alarm, Technician = take rig, Technician = (Unhurried {}) {
-    expect run(setup_with(margin: 50), edit job) == :done
+    expect run(setup_with(margin: 50), edit job).ending == :done
   }
 
   job

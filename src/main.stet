@@ -20,6 +20,7 @@ import ./register
 import ./scale { Scale, SerialScale }
 import ./serial_line { Baud, Line }
 import ./technician { Backlog, Interruptible, Keyboard, Technician }
+import ./unprompted
 
 // The claims on job.run and the register cover the whole program, as there's no way around them.
 claim never uses Pump.open_inlet except [job.run]
@@ -174,12 +175,12 @@ fn run(options: Options) -> u8 {
 
   // However it ends, its record is printed as the job left it.
   claim after job.run returned _ { print_record called }
-  claim before job.heed_waiting(_, log, ending) {
-    any job.run(_, left) returned ended { identical(left, log) and ended == ending }
+  claim before unprompted.before_record(_, log, stop) {
+    any job.run(_, left) returned stopped { identical(left, log) and stopped == stop }
   }
 
   claim before print_record(log, _, ending) {
-    any job.heed_waiting(_, left, _) returned ended {
+    any unprompted.before_record(_, left, _) returned ended {
       ended == ending
         and log.page() == left.page()
         and if left.has_lost_logbook { log.has_lost_logbook }
@@ -220,7 +221,7 @@ fn run(options: Options) -> u8 {
           Alarm = (Screen {}) {
         var log = Record.new(unit, refrigerant, Clock.now())
         stop = job.run(setup, edit log) catch e { fail without_logbook(e) }
-        ending = job.heed_waiting(setup, edit log, stop)
+        ending = unprompted.before_record(setup.register, edit log, stop)
         ended = Clock.now()
         _ = bookkeeping.keep(setup.register, edit log, log.last_page(ended, ending))
         print_record(log, ended, ending)

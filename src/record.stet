@@ -18,9 +18,7 @@ pub type Record {
   pub readonly fills: List<Fill> = [],
   pub readonly flagged: List<Flag> = [],
   pub readonly corrections: List<Correction> = [],
-  pub readonly just_filled: Cylinder? = none,     // It's there from its fill until the next prompt.
-  pub readonly contradictions: List<Label> = [],  // The labels that count against that fill.
-  checks: List<Text> = [],                        // What each CHECK line says.
+  checks: List<Text> = [],  // What each CHECK line says.
   pub readonly has_lost_logbook: Bool = false,
 }
 
@@ -31,27 +29,18 @@ pub fn Record.new(unit: Str, refrigerant: Refrigerant, started: Moment) -> Recor
 pub fn Record.add(edit self, take fill: Fill) {
   claim @fills == old @fills + [fill]
 
-  @just_filled = fill.cylinder
-  for label in fill.contradictions { @hear(label, was_inlet_open: true) }
+  for label in fill.contradictions { @note_contradiction(fill.cylinder, label) }
   @fills.push(fill)
 }
 
-// Notes a label that wasn't asked for, if it counts against the cylinder that was just filled. Once
-// the inlet has closed, another id is more likely to be the next cylinder's.
-pub fn Record.hear(edit self, label: Label, was_inlet_open: Bool) {
-  cylinder = @just_filled else return
+// Notes a label that counts against this cylinder's fill.
+pub fn Record.note_contradiction(edit self, cylinder: Cylinder, label: Label) {
+  @checks.push_unique("{label_text(label)} was scanned while {cylinder.label.id} was filling")
   if label.corrects(cylinder.label) {
     // This fill is counted too. Otherwise it would seem to follow the correction, and so end it.
     @corrections.push(Correction.new(label, cylinder.earlier_fills + 1))
-  } else if not (was_inlet_open and cylinder.is_contradicted_by(label)) {
-    return
   }
-
-  @checks.push_unique("{label_text(label)} was scanned while {cylinder.label.id} was filling")
-  @contradictions.push_unique(label)
 }
-
-pub fn Record.move_on(edit self) { @just_filled = none }
 
 // Notes a changed label that has been scanned again. A third scan gets no line of its own.
 pub fn Record.correct(edit self, change: Change) {

@@ -247,15 +247,16 @@ pub fn run(setup: Setup, edit job: Record) -> Stop {
   if not is_closed { return Stop { ending: :inlet_stuck } }
 
   var just_filled: Fill? = none
-  var asked: Change? = none  // The last label at a prompt, if it has changed and isn't yet filled.
+  var questioned: Change? = none
   loop {
     invariant last Pump.close_inlet returned :valve(:closed)
     invariant saves_each_flag(setup.register)
     invariant register.flag never failed _
     invariant not has_logbook_failed() or job.has_lost_logbook
     invariant not has_found_overfill()
+    invariant job.refrigerant == (old job).refrigerant
     invariant Record.note_contradiction never called
-    invariant if asked is some(change) { was_asked_for(change) }
+    invariant if questioned is some(change) { was_asked_for(change) }
 
     // The record has each fill and each flag so far.
     invariant job.fills.size == (old job).fills.size + filling.fill.calls.size
@@ -273,11 +274,8 @@ pub fn run(setup: Setup, edit job: Record) -> Stop {
         and fill.cylinder.lowest_start() <= earlier.start
     }
 
-    spec fills_so_far = job.fills
-
     // This saves any new flag, and takes out a cylinder that was saved but then not filled.
-    is_kept = not job.has_lost_logbook and bookkeeping.keep(setup.register, edit job, job.page())
-
+    if not job.has_lost_logbook { _ = bookkeeping.keep(setup.register, edit job, job.page()) }
     if just_filled is some(fill) {
       match unprompted.before_prompt(setup.register, edit job, fill) {
         :end(ending) => return Stop { ending, just_filled }
@@ -286,86 +284,96 @@ pub fn run(setup: Setup, edit job: Record) -> Stop {
       }
     }
 
-    if not is_kept { return Stop { ending: :no_logbook } }
-    Technician.say("Connect a cylinder on the scale and scan its label, or type done.")
-    scan = match technician.hear(forever) {
-      :scan(text) => text
-      :quiet => continue
-      :end(ending) => return Stop { ending }
-    }
-
-    label = cylinders.parse_label(scan) else {
-      Technician.say(
-        "That isn't a label. Expected ID TARE CAPACITY in grams, as in C-17 12700 21600."
-      )
-      continue
-    }
-
-    // What the label names is flagged whatever the register says, and even if that can't be read.
-    if not bookkeeping.flag_contents(setup.register, edit job, label) {
-      return Stop { ending: :no_register }
-    }
-
-    // A correction is saved at once, whatever then becomes of its cylinder.
-    if asked is some(change) and change.correction.agrees_with(label) {
-      job.correct(change)
-      if not bookkeeping.keep(setup.register, edit job, job.page()) {
-        return Stop { ending: :no_logbook }
-      }
-    } else {
-      asked = none
-    }
-
-    cylinder = admit(setup, job, label, asked) catch e {
-      match e {
-        Refusal(refusal) => {
-          if refusal is :relabeled(change) { asked = change }
-          if refuse(setup, edit job, label, refusal) is some(ending) { return Stop { ending } }
-        }
-        register.Unusable(problem) => return Stop { ending: bookkeeping.lose_register(problem) }
-        logbook.Unusable(problem) => {
-          bookkeeping.lose_logbook(edit job, problem)
-          return Stop { ending: :no_logbook }
-        }
-      }
-
-      continue
-    }
-
-    Technician.say(announcement(cylinder, setup.margin))
-    match prepare_fill(setup, edit job, scan, cylinder) {
-      :fill => {}
+    if job.has_lost_logbook { return Stop { ending: :no_logbook } }
+    cylinder = match ask_for_cylinder(setup, edit job, edit questioned) {
+      :fill(ready) => ready
       :ask_again => continue
       :end(ending) => return Stop { ending }
     }
 
-    // The steps below show that the record gains this fill, and keeps the earlier ones.
-    prove job.fills == fills_so_far
-    spec calls_so_far = filling.fill.calls.size
     (fill, stop) = filling.fill(setup.devices, cylinder, setup.margin)
-    prove filling.fill.calls.size == calls_so_far + 1
-    prove filling.fill.calls[calls_so_far].result is some((one, _)) and one == fill
-    prove every at in 0..calls_so_far {
-      filling.fill.calls[at].result is some((one, _))
-        and fills_so_far.get((old job).fills.size + at) == one
-    }
-
-    job.add(fill)
-    prove job.fills == fills_so_far + [fill]
-    prove job.fills.get((old job).fills.size + calls_so_far) == fill
-    prove every at in 0..calls_so_far {
-      filling.fill.calls[at].result is some((one, _))
-        and job.fills.get((old job).fills.size + at) == one
-    }
-
-    asked = none
-
-    // The weight is saved before anything is printed, since a paused terminal would hold that up.
-    _ = bookkeeping.keep(setup.register, edit job, job.page())
-    Technician.say(record.summary(fill))
-    just_filled = fill
+    record_fill(setup, edit job, fill)
+    (just_filled, questioned) = (fill, none)
     if stop is some(ending) { return Stop { ending, just_filled } }
   }
+}
+
+fn record_fill(setup: Setup, edit job: Record, fill: Fill) {
+  claim job.fills == (old job).fills + [fill] and job.flagged == (old job).flagged
+  claim every at in 0..(old job).fills.size { job.fills.get(at) == (old job).fills[at] }
+  claim job.fills.get((old job).fills.size) == fill
+
+  job.add(fill)
+
+  // The weight is saved before anything is printed, since a paused terminal would hold that up.
+  _ = bookkeeping.keep(setup.register, edit job, job.page())
+  Technician.say(record.summary(fill))
+}
+
+// Prompts once, and gets the cylinder ready if it's to be filled. `questioned` is the change that
+// the technician has been told to scan again. It stands until another label comes, or a fill.
+fn ask_for_cylinder(setup: Setup, edit job: Record, edit questioned: Change?) -> Verdict {
+  claim job.fills == (old job).fills and job.refrigerant == (old job).refrigerant
+  claim saves_each_flag(setup.register)
+  claim Record.note_contradiction never called
+  claim result is :end(:no_register) or register.flag never failed _
+
+  // A top-up carries on from its cylinder's latest fill.
+  claim if result is :fill(cylinder) and job.latest_fill(cylinder.label.id) is some(own) {
+    -200 <= cylinder.start - own.end <= 200
+      and cylinder.lowest_start() <= own.cylinder.lowest_start()
+      and (cylinder.label == Label { ..own.cylinder.label, contents: cylinder.label.contents }
+        or last admission.change_in returned some(_))
+  }
+
+  Technician.say("Connect a cylinder on the scale and scan its label, or type done.")
+  scan = match technician.hear(forever) {
+    :scan(text) => text
+    :quiet => return :ask_again
+    :end(ending) => return :end(ending)
+  }
+
+  label = cylinders.parse_label(scan) else {
+    Technician.say(
+      "That isn't a label. Expected ID TARE CAPACITY in grams, as in C-17 12700 21600."
+    )
+    return :ask_again
+  }
+
+  // What the label names is flagged whatever the register says, and even if that can't be read.
+  if not bookkeeping.flag_contents(setup.register, edit job, label) { return :end(:no_register) }
+
+  // A correction is saved at once, whatever then becomes of its cylinder.
+  confirmed = confirmed_by(label, questioned)
+  if confirmed is some(change) {
+    job.correct(change)
+    if not bookkeeping.keep(setup.register, edit job, job.page()) { return :end(:no_logbook) }
+  } else {
+    questioned = none
+  }
+
+  cylinder = admit(setup, job, label, confirmed) catch e {
+    return match e {
+      Refusal(refusal) => {
+        if refusal is :relabeled(change) { questioned = change }
+        refuse(setup, edit job, label, refusal)
+      }
+      register.Unusable(problem) => :end(bookkeeping.lose_register(problem))
+      logbook.Unusable(problem) => {
+        bookkeeping.lose_logbook(edit job, problem)
+        :end(:no_logbook)
+      }
+    }
+  }
+
+  Technician.say(announcement(cylinder, setup.margin))
+  prepare_fill(setup, edit job, scan, cylinder)
+}
+
+// The change that was questioned, if this label repeats it.
+fn confirmed_by(label: Label, questioned: Change?) -> Change? {
+  change = try questioned
+  if change.correction.agrees_with(label) { change } else { none }
 }
 
 // Weighs a cylinder and assigns it the job's refrigerant, or fails with the reason not to.
@@ -417,10 +425,11 @@ fn admit(setup: Setup, job: Record, label: Label, confirmed: Change?) -> Cylinde
 // Saves the cylinder in the logbook, unless it's no longer to be filled.
 fn prepare_fill(setup: Setup, edit job: Record, scan: Str, cylinder: Cylinder) -> Verdict {
   claim is_carried_forward(old job, job)
+  claim if result is :fill(ready) { ready == cylinder }
 
   id = cylinder.label.id
-  verdict = unprompted.before_fill(setup.register, edit job, scan, id)
-  if verdict is not :fill { return verdict }
+  verdict = unprompted.before_fill(setup.register, edit job, scan, cylinder)
+  if verdict is not :fill(_) { return verdict }
   if not bookkeeping.keep(setup.register, edit job, job.page(filling: cylinder)) {
     return :end(:no_logbook)
   }
@@ -434,31 +443,31 @@ fn prepare_fill(setup: Setup, edit job: Record, scan: Str, cylinder: Cylinder) -
     return :end(:no_register)
   }
 
-  unprompted.before_fill(setup.register, edit job, scan, id)
+  unprompted.before_fill(setup.register, edit job, scan, cylinder)
 }
 
-// Returns an ending, unless the job can go on.
-fn refuse(setup: Setup, edit job: Record, label: Label, refusal: Refusal) -> Ending? {
+// Tells the technician why, and notes a flag or an overfill that the refusal shows.
+fn refuse(setup: Setup, edit job: Record, label: Label, refusal: Refusal) -> Verdict {
   claim saves_each_flag(setup.register)
   claim is_carried_forward(old job, job)
-  claim result == :no_register or register.flag never failed _
-  claim result != :done
+  claim result is :end(:no_register) or register.flag never failed _
+  claim result is not :fill(_) | :end(:done)
   claim if refusal is :no_room(held, allowed) and held > allowed {
-    (old job).latest_fill(label.id) is none or result == :overfilled
+    (old job).latest_fill(label.id) is none or result is :end(:overfilled)
   }
 
   id = label.id
   if refusal is :holds_other(name) and not bookkeeping.flag(setup.register, edit job, id, name) {
-    return :no_register
+    return :end(:no_register)
   }
 
   Technician.say(refusal.message(id))
   if refusal is :no_room(held, allowed) and held > allowed {
     job.note_excess(label, held, allowed)
-    if job.latest_fill(id) is not none { return :overfilled }
+    if job.latest_fill(id) is not none { return :end(:overfilled) }
   }
 
-  none
+  :ask_again
 }
 
 fn announcement(cylinder: Cylinder, margin: Margin) -> Text {

@@ -28,6 +28,7 @@ pub fn Record.new(unit: Str, refrigerant: Refrigerant, started: Moment) -> Recor
 
 pub fn Record.add(edit self, take fill: Fill) {
   claim @fills == old @fills + [fill]
+  claim if fill.contradictions.is_empty() { Record.note_contradiction never called }
 
   for label in fill.contradictions { @note_contradiction(fill.cylinder, label) }
   @fills.push(fill)

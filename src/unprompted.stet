@@ -4,7 +4,7 @@
 import tasks
 import ./admission { Refusal }
 import ./bookkeeping { is_carried_forward, saves_each_flag }
-import ./cylinders { Cylinder, CylinderId, Label }
+import ./cylinders { Cylinder, Label }
 import ./filling { Ending, Fill }
 import ./record { Record }
 import ./refrigerants
@@ -28,23 +28,24 @@ fn counts_against(cylinder: Cylinder, label: Label, is_inlet_open: Bool) -> Bool
   if is_inlet_open { cylinder.is_contradicted_by(label) } else { label.corrects(cylinder.label) }
 }
 
-pub type Verdict = fill | ask_again | end(Ending)
+pub type Verdict = fill(Cylinder) | ask_again | end(Ending)
 
 // Decides whether a cylinder is still to be filled, given what has been entered since its scan.
-pub fn before_fill(folder: Path, edit job: Record, scan: Str, id: CylinderId) -> Verdict {
+pub fn before_fill(folder: Path, edit job: Record, scan: Str, cylinder: Cylinder) -> Verdict {
   claim saves_each_flag(folder)
   claim is_carried_forward(old job, job)
   claim result is :end(:no_register) or register.flag never failed _
-  claim if result is :fill {
-    every kept in job.flagged { kept.id != id }
+  claim if result is :fill(ready) {
+    ready == cylinder and every kept in job.flagged { kept.id != cylinder.label.id }
   }
 
-  claim if result is :fill {
+  claim if result is :fill(_) {
     after Technician.listen(_) returned :scan(heard) {
       Technician.listen returned :scan(_) or heard == scan
     }
   }
 
+  id = cylinder.label.id
   match catch_up(folder, edit job, just_filled: none) {
     :end(ending) => return :end(ending)
     :scan(latest) if latest != scan => {
@@ -54,7 +55,7 @@ pub fn before_fill(folder: Path, edit job: Record, scan: Str, id: CylinderId) ->
     :scan(_) | :quiet => {}
   }
 
-  kept = job.flagged.first_where(kept => kept.id == id) else return :fill
+  kept = job.flagged.first_where(kept => kept.id == id) else return :fill(cylinder)
   Technician.say(Refusal.holds_other(kept.holds).message(id))
   :ask_again
 }
@@ -72,6 +73,8 @@ pub spec fn has_one_label(cylinder: Cylinder) -> Bool {
 // Listens until the next weighing is due, and returns an ending if the inlet should close. Nothing
 // may be saved during a fill, so `contradictions` are only flagged once the job has stopped.
 pub fn during_fill(cylinder: Cylinder, edit contradictions: List<Label>) -> Ending? {
+  claim result == :contradicted or has_one_label(cylinder)
+
   match technician.hear(scale.poll_interval) {
     :quiet => none
     :end(ending) => ending
@@ -190,7 +193,8 @@ fn catch_up(folder: Path, edit job: Record, just_filled: Cylinder?) -> Heard {
   claim saves_each_flag(folder)
   claim is_carried_forward(old job, job)
   claim result is :end(:no_register) or register.flag never failed _
-  claim result is :end(:no_register | :contradicted) or Record.note_contradiction never called
+  claim (just_filled is not none and result is :end(:no_register | :contradicted))
+    or Record.note_contradiction never called
 
   var heard: Heard = :quiet
   loop {

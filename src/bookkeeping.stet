@@ -18,12 +18,16 @@ pub spec fn is_carried_forward(was: Record, job: Record) -> Bool {
   job.fills == was.fills
     and job.number == was.number
     and job.has_lost_logbook == (was.has_lost_logbook or logbook.update failed _)
-    and (every had in was.flagged {
+    and has_each_flag(job)
+    and every had in was.flagged {
       any kept in job.flagged { kept.id == had.id }
-    })
-    and every Record.flag(_, id, _) returned _ {
-      any kept in job.flagged { kept.id == id }
     }
+}
+
+pub spec fn has_each_flag(job: Record) -> Bool {
+  every Record.flag(_, id, _) returned _ {
+    any kept in job.flagged { kept.id == id }
+  }
 }
 
 // Returns whether the page was saved in the logbook.

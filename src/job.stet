@@ -1,13 +1,15 @@
 // Runs a job: asks for a cylinder, fills it, and asks for the next, until the job ends.
+part job_rules
+
 import ./admission { Refusal }
-import ./bookkeeping { is_carried_forward, saves_each_flag }
-import ./cylinders { Cylinder, Label, Margin }
+import ./bookkeeping { has_each_flag, is_carried_forward, saves_each_flag }
+import ./cylinders { Cylinder, CylinderId, Label, Margin }
 import ./filling { Devices, Ending, Fill }
 import ./logbook
-import ./pages { grams }
+import ./pages { Page, grams }
 import ./pump { Pump }
 import ./record { Change, Record }
-import ./refrigerants
+import ./refrigerants { Refrigerant }
 import ./register
 import ./scale { Scale }
 import ./technician { Technician }
@@ -16,42 +18,15 @@ import ./unprompted { Stop, Verdict }
 // `register` is the folder that the cylinder register and the logbook are kept in.
 pub data Setup { devices: Devices, register: Path, margin: Margin }
 
-spec fn has_logbook_failed() -> Bool { logbook.update failed _ or logbook.read_with failed _ }
-
-// Whether the valve has been told to close, and waited for, since the start and since it opened.
-spec fn has_seen_to_inlet() -> Bool {
-  pump.close_and_wait returned _
-    and after Pump.open_inlet returned _ { pump.close_and_wait returned _ }
-}
-
-// Whether that call filled this cylinder, and no later one has.
-spec fn is_latest_fill(at: Int, id: cylinders.CylinderId) -> Bool {
-  is_fill_of(at, id)
-    and every later in at + 1..filling.fill.calls.size { not is_fill_of(later, id) }
-}
-
-spec fn is_fill_of(at: Int, id: cylinders.CylinderId) -> Bool {
-  filling.fill.calls.get(at)?.result is some((fill, _)) and fill.cylinder.label.id == id
-}
-
-spec fn was_asked_for(change: Change) -> Bool {
-  any admit(_, _, _, _) failed Refusal.relabeled(refused) { refused == change }
-}
-
-// Whether a cylinder that the job has filled has been refused as full, and was over its limit.
-spec fn has_found_overfill() -> Bool {
-  any admission.weight_refusal(job, cylinder, _, _) returned some(:no_room(_, _)) {
-    job.latest_fill(cylinder.label.id) is not none
-      and cylinder.start - min(cylinder.label.tare, cylinder.lowest_start()) > cylinder.allowed()
-  }
-}
-
-// Fails if the job can't be given a page in the logbook. Its last page is for the caller to keep.
+// Fails if the job can't be given a page in the logbook. The caller still has to heed the labels
+// that are waiting, and keep its last page.
 pub fn run(setup: Setup, edit job: Record) -> Stop {
   // An inlet opens only once the valve has reported closed, and has done so since it last opened.
-  claim before Pump.open_inlet(_) { last Pump.close_inlet returned :valve(:closed) }
-  claim before Pump.open_inlet(_) {
-    after Pump.open_inlet returned _ { pump.close_and_wait returned true }
+  // Nor is anyone asked to swap cylinders until then.
+  claim before Pump.open_inlet(_) { has_reported_closed() }
+  claim before Pump.open_inlet(_) { has_closed_since_opening() }
+  claim before Technician.listen(wait) {
+    if wait == forever { has_reported_closed() }
   }
 
   claim never uses Pump.open_inlet except [filling.fill]
@@ -62,120 +37,48 @@ pub fn run(setup: Setup, edit job: Record) -> Stop {
   claim before Pump.status(device) { identical(device, setup.devices.pump) }
   claim before Scale.weigh(device) { identical(device, setup.devices.scale) }
 
-  // Nobody is asked to swap cylinders until the valve has reported closed.
-  claim before Technician.listen(wait) {
-    if wait == forever { last Pump.close_inlet returned :valve(:closed) }
-  }
+  // What's filled is the cylinder that was last scanned, at a prompt, from its last steady weight.
+  claim before cylinders.parse_label(scan) { was_just_heard(scan) }
+  claim before admit(_, _, label, _) { was_scanned_at_prompt(label) }
+  claim before filling.fill(_, cylinder, _) { was_last_admitted(cylinder) }
+  claim before filling.fill(_, cylinder, _) { was_last_scanned(cylinder) }
+  claim before filling.fill(_, cylinder, _) { was_last_weighed(cylinder) }
 
-  // Each fill has the margin that the job was given.
+  // It's below its limit, and has the job's margin.
+  claim before filling.fill(_, cylinder, _) { is_below_limit(cylinder) }
   claim before filling.fill(_, _, margin) { margin == setup.margin }
 
-  // The inlet opens only for a cylinder that's below its limit.
+  // Its label is compared with the logbook. One that has changed was refused for that, and was then
+  // scanned again and put in the record.
   claim before filling.fill(_, cylinder, _) {
-    cylinder.start - cylinder.label.tare < cylinder.allowed()
+    last admission.change_in(_, _, label) returned found
+      and label == cylinder.label
+      and if found is some(change) {
+        was_questioned(change) and last Record.correct(_, noted) returned _ and noted == change
+      }
   }
 
-  // A cylinder is filled only once the register has it down for the job's refrigerant, and has
-  // no flag on it for another.
-  claim before filling.fill(_, cylinder, _) {
-    last register.assign(folder, id, _) returned entry
-      and identical(folder, setup.register)
-      and id == cylinder.label.id
-      and entry.assigned == (old job).refrigerant
-      and entry.assigned == cylinder.refrigerant
-      and admission.is_only_for(entry, cylinder.refrigerant)
-  }
+  // Nothing that's known of it names another refrigerant.
+  claim before filling.fill(_, cylinder, _) { is_assigned(setup, cylinder, (old job).refrigerant) }
+  claim before filling.fill(_, cylinder, _) { names_no_other_refrigerant(cylinder) }
+  claim before filling.fill(_, cylinder, _) { is_unflagged(cylinder) }
+  claim before filling.fill(_, cylinder, _) { has_known_contents(cylinder) }
+
+  // A top-up carries on from its cylinder's earlier fills.
+  claim before filling.fill(_, cylinder, _) { starts_where_it_ended(cylinder) }
+  claim before filling.fill(_, cylinder, _) { keeps_rating_unless_changed(cylinder) }
+  claim before filling.fill(_, cylinder, _) { counts_from_lowest_start(cylinder) }
 
   // Each flag goes to the register. If one can't be saved, the job doesn't go on or end normally.
   claim saves_each_flag(setup.register)
   claim before filling.fill(_, _, _) { register.flag never failed _ }
   claim if succeeds and result.ending is :done { register.flag never failed _ }
 
-  // Nor does it end normally once a label has counted against a fill.
-  claim if succeeds and result.ending is :done { Record.note_contradiction never called }
-
-  // What's filled is the cylinder that was last scanned at a prompt, from its last steady weight.
-  claim before filling.fill(_, cylinder, _) {
-    last admit(_, _, admitted, _) returned _ and admitted == cylinder.label
-  }
-
-  claim before admit(_, _, label, _) {
-    last Technician.listen(wait) returned :scan(heard)
-      and wait == forever
-      and cylinders.parse_label(heard) == label
-  }
-
-  claim before cylinders.parse_label(scan) {
-    last Technician.listen(_) returned :scan(heard) and heard == scan
-  }
-
-  claim before filling.fill(_, cylinder, _) {
-    last Scale.weigh returned :weight(reading)
-      and reading.is_steady
-      and reading.gross == cylinder.start
-  }
-
-  // It's also the last thing that was scanned, at a prompt or not.
-  claim before filling.fill(_, cylinder, _) {
-    after Technician.listen(_) returned :scan(heard) {
-      Technician.listen returned :scan(_) or cylinders.parse_label(heard) == cylinder.label
-    }
-  }
-
-  // Its label names no other refrigerant, and it isn't flagged.
-  claim before filling.fill(_, cylinder, _) {
-    if cylinder.label.contents is some(name) { refrigerants.parse(name) == cylinder.refrigerant }
-  }
-
-  claim before filling.fill(_, cylinder, _) {
-    every Record.flag(_, id, _) returned _ { id != cylinder.label.id }
-  }
-
-  // A top-up starts within 200 g of where that cylinder's latest fill ended.
-  claim before filling.fill(_, cylinder, _) {
-    every at, call in filling.fill.calls {
-      if call.result is some((fill, _)) and is_latest_fill(at, cylinder.label.id) {
-        -200 <= cylinder.start - fill.end <= 200
-      }
-    }
-  }
-
-  // It has that fill's tare and capacity, or else its label was found to have changed.
-  claim before filling.fill(_, cylinder, _) {
-    every at, call in filling.fill.calls {
-      if call.result is some((fill, _)) and is_latest_fill(at, cylinder.label.id) {
-        cylinder.label == Label { ..fill.cylinder.label, contents: cylinder.label.contents }
-          or last admission.change_in returned some(_)
-      }
-    }
-  }
-
-  // Its limit is counted from no more than any weight that the cylinder has started with.
-  claim before filling.fill(_, cylinder, _) {
-    every filling.fill(_, earlier, _) returned _ {
-      earlier.label.id != cylinder.label.id or cylinder.lowest_start() <= earlier.start
-    }
-  }
-
-  // It's empty, or else its label or the register said what it holds.
-  claim before filling.fill(_, cylinder, _) {
-    cylinder.start - cylinder.label.tare <= 200
-      or cylinder.label.contents is not none
-      or (last register.look_up(_, id) returned entry
-        and id == cylinder.label.id
-        and (entry.assigned is not none or entry.flags.size > 0))
-  }
-
-  // The job goes on only if every cylinder so far was weighed with its inlet closed, and was within
-  // its limit.
-  claim before filling.fill(_, _, _) {
-    every filling.fill(_, _, _) returned earlier {
-      earlier.0.is_confirmed and not filling.is_over_limit(earlier.0)
-    }
-  }
-
-  // Nor does it go on once it has refused one of them as full, at a weight that's over its limit.
+  // The job doesn't go on after an overfill or a doubtful weight, or end normally once a label has
+  // counted against a fill.
+  claim before filling.fill(_, _, _) { has_filled_safely() }
   claim not has_found_overfill() or (succeeds and result.ending == :overfilled)
+  claim if succeeds and result.ending is :done { Record.note_contradiction never called }
 
   // Whatever stops a fill ends the job, and is the reason that's given.
   claim after filling.fill returned (_, some(_)) { Technician.listen never called }
@@ -184,38 +87,16 @@ pub fn run(setup: Setup, edit job: Record) -> Stop {
   }
 
   // Each fill is added to the record once, in order and as it was weighed, and nothing else is.
-  claim job.fills.size == (old job).fills.size + filling.fill.calls.size
+  claim job.fills.size == fill_count(old job)
   claim job.fills[..(old job).fills.size] == (old job).fills
-  claim every at, call in filling.fill.calls {
-    call.result is some((fill, _)) and job.fills[(old job).fills.size + at] == fill
-  }
+  claim has_each_fill(old job, job)
 
-  // A cylinder is saved in the logbook, after the earlier ones, before its inlet opens.
-  claim before filling.fill(_, cylinder, _) {
-    last logbook.update(_, page) returned _
-      and page.rows.size == (old job).fills.size + filling.fill.calls.size + 1
-      and record.names(page.rows[page.rows.size - 1], cylinder)
-  }
-
-  // Every page that's saved is this job's, and has each fill so far with its final weight.
-  claim before logbook.update(folder, page) {
-    identical(folder, setup.register) and logbook.start returned page.number
-  }
-
-  claim before logbook.update(_, page) {
-    every at, call in filling.fill.calls {
-      call.result is some((fill, _))
-        and page.rows.get((old job).fills.size + at) is some(row)
-        and record.shows(row, fill)
-    }
-  }
-
-  // At a prompt, the logbook has those fills and no others.
+  // The logbook has each cylinder before its inlet opens, and just the fills so far at a prompt.
+  claim before filling.fill(_, cylinder, _) { is_saved_last(old job, cylinder) }
+  claim before logbook.update(folder, page) { is_own_page(setup, folder, page) }
+  claim before logbook.update(_, page) { shows_each_fill(old job, page) }
   claim before Technician.listen(wait) {
-    if wait == forever {
-      last logbook.update(_, page) returned _
-        and page.rows.size == (old job).fills.size + filling.fill.calls.size
-    }
+    if wait == forever { has_saved_only_fills(old job) }
   }
 
   // Once the logbook has failed, nothing more is filled, and the record says so.
@@ -226,16 +107,6 @@ pub fn run(setup: Setup, edit job: Record) -> Stop {
   claim before logbook.start(_, _) { has_seen_to_inlet() }
   claim before logbook.update(_, _) { has_seen_to_inlet() }
   claim before logbook.read_with(_, _) { has_seen_to_inlet() }
-
-  // A label is compared with the logbook. One that has changed was refused for that, and was then
-  // scanned again and put in the record.
-  claim before filling.fill(_, cylinder, _) {
-    last admission.change_in(_, _, label) returned found
-      and label == cylinder.label
-      and if found is some(change) {
-        was_asked_for(change) and last Record.correct(_, noted) returned _ and noted == change
-      }
-  }
 
   // An earlier run may have been killed with the inlet open, and that can't wait for the logbook.
   is_closed = pump.close_and_wait(setup.devices.pump)
@@ -249,30 +120,15 @@ pub fn run(setup: Setup, edit job: Record) -> Stop {
   var just_filled: Fill? = none
   var questioned: Change? = none
   loop {
-    invariant last Pump.close_inlet returned :valve(:closed)
-    invariant saves_each_flag(setup.register)
-    invariant register.flag never failed _
+    invariant has_reported_closed() and not has_found_overfill()
+    invariant saves_each_flag(setup.register) and register.flag never failed _
     invariant not has_logbook_failed() or job.has_lost_logbook
-    invariant not has_found_overfill()
-    invariant job.refrigerant == (old job).refrigerant
     invariant Record.note_contradiction never called
-    invariant if questioned is some(change) { was_asked_for(change) }
-
-    // The record has each fill and each flag so far.
-    invariant job.fills.size == (old job).fills.size + filling.fill.calls.size
+    invariant if questioned is some(change) { was_questioned(change) }
+    invariant job.refrigerant == (old job).refrigerant
+    invariant job.fills.size == fill_count(old job) and has_each_fill(old job, job)
     invariant job.fills[..(old job).fills.size] == (old job).fills
-    invariant every at, call in filling.fill.calls {
-      call.result is some((fill, _)) and job.fills[(old job).fills.size + at] == fill
-    }
-
-    invariant every Record.flag(_, id, _) returned _ {
-      any kept in job.flagged { kept.id == id }
-    }
-
-    invariant every filling.fill(_, earlier, _) returned _ {
-      job.latest_fill(earlier.label.id) is some(fill)
-        and fill.cylinder.lowest_start() <= earlier.start
-    }
+    invariant has_each_flag(job) and has_lowest_starts(job)
 
     // This saves any new flag, and takes out a cylinder that was saved but then not filled.
     if not job.has_lost_logbook { _ = bookkeeping.keep(setup.register, edit job, job.page()) }
@@ -302,6 +158,13 @@ fn record_fill(setup: Setup, edit job: Record, fill: Fill) {
   claim job.fills == (old job).fills + [fill] and job.flagged == (old job).flagged
   claim every at in 0..(old job).fills.size { job.fills.get(at) == (old job).fills[at] }
   claim job.fills.get((old job).fills.size) == fill
+  claim every id: CylinderId {
+    if id == fill.cylinder.label.id {
+      job.latest_fill(id) == fill
+    } else {
+      job.latest_fill(id) == (old job).latest_fill(id)
+    }
+  }
 
   job.add(fill)
 

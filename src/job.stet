@@ -92,7 +92,7 @@ pub fn run(setup: Setup, edit job: Record) -> Stop {
   claim has_each_fill(old job, job)
 
   // The logbook has each cylinder before its inlet opens, and just the fills so far at a prompt.
-  claim before filling.fill(_, cylinder, _) { is_saved_last(old job, cylinder) }
+  claim before filling.fill(_, cylinder, _) { has_saved_after(fill_count(old job), cylinder) }
   claim before logbook.update(folder, page) { is_own_page(setup, folder, page) }
   claim before logbook.update(_, page) { shows_each_fill(old job, page) }
   claim before Technician.listen(wait) {
@@ -125,10 +125,13 @@ pub fn run(setup: Setup, edit job: Record) -> Stop {
     invariant not has_logbook_failed() or job.has_lost_logbook
     invariant Record.note_contradiction never called
     invariant if questioned is some(change) { was_questioned(change) }
+    invariant has_filled_safely()
     invariant job.refrigerant == (old job).refrigerant
-    invariant job.fills.size == fill_count(old job) and has_each_fill(old job, job)
+    invariant job.fills.size == fill_count(old job)
+    invariant has_each_fill(old job, job)
     invariant job.fills[..(old job).fills.size] == (old job).fills
-    invariant has_each_flag(job) and has_lowest_starts(job)
+    invariant has_each_flag(job)
+    invariant has_lowest_starts(job.fills)
 
     // This saves any new flag, and takes out a cylinder that was saved but then not filled.
     if not job.has_lost_logbook { _ = bookkeeping.keep(setup.register, edit job, job.page()) }
@@ -147,8 +150,19 @@ pub fn run(setup: Setup, edit job: Record) -> Stop {
       :end(ending) => return Stop { ending }
     }
 
+    spec calls_before = filling.fill.calls
+    spec fills_before = job.fills
+    proof finds_latest_fill(calls_before, (old job).fills.size, fills_before, cylinder.label.id)
+    prove has_lowest_starts(fills_before)
+    prove if latest_of(fills_before, cylinder.label.id) is some(own) {
+      cylinder.lowest_start() <= own.cylinder.lowest_start()
+    }
+
+    prove counts_from_lowest_start(cylinder)
     (fill, stop) = filling.fill(setup.devices, cylinder, setup.margin)
     record_fill(setup, edit job, fill)
+    proof adds_fill(calls_before, filling.fill.calls, (old job).fills.size, fills_before, fill)
+    prove has_lowest_starts(fills_before + [fill])
     (just_filled, questioned) = (fill, none)
     if stop is some(ending) { return Stop { ending, just_filled } }
   }
@@ -156,15 +170,6 @@ pub fn run(setup: Setup, edit job: Record) -> Stop {
 
 fn record_fill(setup: Setup, edit job: Record, fill: Fill) {
   claim job.fills == (old job).fills + [fill] and job.flagged == (old job).flagged
-  claim every at in 0..(old job).fills.size { job.fills.get(at) == (old job).fills[at] }
-  claim job.fills.get((old job).fills.size) == fill
-  claim every id: CylinderId {
-    if id == fill.cylinder.label.id {
-      job.latest_fill(id) == fill
-    } else {
-      job.latest_fill(id) == (old job).latest_fill(id)
-    }
-  }
 
   job.add(fill)
 
@@ -178,11 +183,26 @@ fn record_fill(setup: Setup, edit job: Record, fill: Fill) {
 fn ask_for_cylinder(setup: Setup, edit job: Record, edit questioned: Change?) -> Verdict {
   claim job.fills == (old job).fills and job.refrigerant == (old job).refrigerant
   claim saves_each_flag(setup.register)
+  claim has_each_flag(job) and every had in (old job).flagged {
+    any kept in job.flagged { kept.id == had.id }
+  }
+
   claim Record.note_contradiction never called
   claim result is :end(:no_register) or register.flag never failed _
+  claim if result is :fill(cylinder) {
+    was_last_admitted(cylinder)
+      and was_last_scanned(cylinder)
+      and was_last_weighed(cylinder)
+      and is_below_limit(cylinder)
+      and is_assigned(setup, cylinder, job.refrigerant)
+      and names_no_other_refrigerant(cylinder)
+      and has_known_contents(cylinder)
+      and has_saved_after(job.fills.size, cylinder)
+      and every kept in job.flagged { kept.id != cylinder.label.id }
+  }
 
   // A top-up carries on from its cylinder's latest fill.
-  claim if result is :fill(cylinder) and job.latest_fill(cylinder.label.id) is some(own) {
+  claim if result is :fill(cylinder) and latest_of(job.fills, cylinder.label.id) is some(own) {
     -200 <= cylinder.start - own.end <= 200
       and cylinder.lowest_start() <= own.cylinder.lowest_start()
       and (cylinder.label == Label { ..own.cylinder.label, contents: cylinder.label.contents }

@@ -87,7 +87,8 @@ spec fn has_known_contents(cylinder: Cylinder) -> Bool {
 // Whether it starts within 200 g of where its latest fill ended, if it has had one.
 spec fn starts_where_it_ended(cylinder: Cylinder) -> Bool {
   every at, call in filling.fill.calls {
-    if call.result is some((fill, _)) and is_latest_fill(at, cylinder.label.id) {
+    if call.result is some((fill, _))
+        and is_latest_fill(filling.fill.calls, at, cylinder.label.id) {
       -200 <= cylinder.start - fill.end <= 200
     }
   }
@@ -96,7 +97,8 @@ spec fn starts_where_it_ended(cylinder: Cylinder) -> Bool {
 // Whether it has that fill's tare and capacity, or else its label was found to have changed.
 spec fn keeps_rating_unless_changed(cylinder: Cylinder) -> Bool {
   every at, call in filling.fill.calls {
-    if call.result is some((fill, _)) and is_latest_fill(at, cylinder.label.id) {
+    if call.result is some((fill, _))
+        and is_latest_fill(filling.fill.calls, at, cylinder.label.id) {
       cylinder.label == Label { ..fill.cylinder.label, contents: cylinder.label.contents }
         or last admission.change_in returned some(_)
     }
@@ -104,13 +106,13 @@ spec fn keeps_rating_unless_changed(cylinder: Cylinder) -> Bool {
 }
 
 // Whether that call filled this cylinder, and no later one has.
-spec fn is_latest_fill(at: Int, id: CylinderId) -> Bool {
-  is_fill_of(at, id)
-    and every later in at + 1..filling.fill.calls.size { not is_fill_of(later, id) }
+spec fn is_latest_fill(calls: [CallOf<filling.fill>], at: Int, id: CylinderId) -> Bool {
+  is_fill_of(calls, at, id)
+    and every later in at + 1..calls.size { not is_fill_of(calls, later, id) }
 }
 
-spec fn is_fill_of(at: Int, id: CylinderId) -> Bool {
-  filling.fill.calls.get(at)?.result is some((fill, _)) and fill.cylinder.label.id == id
+spec fn is_fill_of(calls: [CallOf<filling.fill>], at: Int, id: CylinderId) -> Bool {
+  calls.get(at)?.result is some((fill, _)) and fill.cylinder.label.id == id
 }
 
 // Whether its limit is counted from no more than any weight that it has started with.
@@ -120,12 +122,16 @@ spec fn counts_from_lowest_start(cylinder: Cylinder) -> Bool {
   }
 }
 
-// Whether the same goes for each cylinder's latest fill in the record.
-spec fn has_lowest_starts(job: Record) -> Bool {
+// Whether the same goes for each cylinder's latest fill among these.
+spec fn has_lowest_starts(fills: [Fill]) -> Bool {
   every filling.fill(_, earlier, _) returned _ {
-    job.latest_fill(earlier.label.id) is some(fill)
-      and fill.cylinder.lowest_start() <= earlier.start
+    latest_of(fills, earlier.label.id) is some(latest)
+      and latest.cylinder.lowest_start() <= earlier.start
   }
+}
+
+spec fn latest_of(fills: [Fill], id: CylinderId) -> Fill? {
+  fills.last_where(fill => fill.cylinder.label.id == id)
 }
 
 // Overfills
@@ -150,15 +156,47 @@ spec fn has_found_overfill() -> Bool {
 spec fn fill_count(was: Record) -> Int { was.fills.size + filling.fill.calls.size }
 
 spec fn has_each_fill(was: Record, job: Record) -> Bool {
-  every at, call in filling.fill.calls {
-    call.result is some((fill, _)) and job.fills.get(was.fills.size + at) == fill
+  are_listed(filling.fill.calls, was.fills.size, job.fills)
+}
+
+// Whether the fills from `first` on begin with what these calls returned.
+spec fn are_listed(calls: [CallOf<filling.fill>], first: Int, fills: [Fill]) -> Bool {
+  every at, call in calls {
+    call.result is some((fill, _)) and fills.get(first + at) == fill
   }
 }
 
-// Whether the cylinder has been saved in the logbook, after the earlier fills.
-spec fn is_saved_last(was: Record, cylinder: Cylinder) -> Bool {
+proof fn adds_fill(
+  earlier: [CallOf<filling.fill>],
+  calls: [CallOf<filling.fill>],
+  first: Int,
+  fills: [Fill],
+  fill: Fill,
+) {
+  require first >= 0 and fills.size == first + earlier.size and are_listed(earlier, first, fills)
+  require calls.size == earlier.size + 1 and earlier.is_prefix_of(calls)
+  require calls[earlier.size].result is some((one, _)) and one == fill
+  claim are_listed(calls, first, fills + [fill])
+}
+
+proof fn finds_latest_fill(
+  calls: [CallOf<filling.fill>],
+  first: Int,
+  fills: [Fill],
+  id: CylinderId,
+) {
+  require first >= 0 and fills.size == first + calls.size and are_listed(calls, first, fills)
+  claim every at, call in calls {
+    if call.result is some((fill, _)) and is_latest_fill(calls, at, id) {
+      latest_of(fills, id) == fill
+    }
+  }
+}
+
+// Whether the cylinder has been saved in the logbook, after this many earlier fills.
+spec fn has_saved_after(fills: Int, cylinder: Cylinder) -> Bool {
   last logbook.update(_, page) returned _
-    and page.rows.size == fill_count(was) + 1
+    and page.rows.size == fills + 1
     and record.names(page.rows[page.rows.size - 1], cylinder)
 }
 

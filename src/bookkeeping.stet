@@ -18,10 +18,13 @@ pub spec fn is_carried_forward(was: Record, job: Record) -> Bool {
   job.fills == was.fills
     and job.number == was.number
     and job.has_lost_logbook == (was.has_lost_logbook or logbook.update failed _)
-    and has_each_flag(job)
-    and every had in was.flagged {
-      any kept in job.flagged { kept.id == had.id }
-    }
+    and keeps_flags(was, job)
+}
+
+pub spec fn keeps_flags(was: Record, job: Record) -> Bool {
+  has_each_flag(job) and every had in was.flagged {
+    any kept in job.flagged { kept.id == had.id }
+  }
 }
 
 pub spec fn has_each_flag(job: Record) -> Bool {
@@ -33,6 +36,7 @@ pub spec fn has_each_flag(job: Record) -> Bool {
 // Returns whether the page was saved in the logbook.
 pub fn keep(folder: Path, edit job: Record, page: Page) -> Bool {
   claim result == logbook.update never failed _
+  claim if result { last logbook.update(_, saved) returned _ and saved == page }
   claim job.has_lost_logbook == ((old job).has_lost_logbook or not result)
   claim job.fills == (old job).fills and job.flagged == (old job).flagged
 

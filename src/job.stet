@@ -2,7 +2,7 @@
 part job_rules
 
 import ./admission { Refusal }
-import ./bookkeeping { has_each_flag, is_carried_forward, saves_each_flag }
+import ./bookkeeping { has_each_flag, is_carried_forward, keeps_flags, saves_each_flag }
 import ./cylinders { Cylinder, CylinderId, Label, Margin }
 import ./filling { Devices, Ending, Fill }
 import ./logbook
@@ -150,19 +150,18 @@ pub fn run(setup: Setup, edit job: Record) -> Stop {
       :end(ending) => return Stop { ending }
     }
 
+    // The rules speak of the job's calls, and the code goes by its record. These steps link them.
     spec calls_before = filling.fill.calls
     spec fills_before = job.fills
     proof finds_latest_fill(calls_before, (old job).fills.size, fills_before, cylinder.label.id)
-    prove has_lowest_starts(fills_before)
-    prove if latest_of(fills_before, cylinder.label.id) is some(own) {
-      cylinder.lowest_start() <= own.cylinder.lowest_start()
-    }
-
+    prove keeps_lowest_start(fills_before, cylinder)
     prove counts_from_lowest_start(cylinder)
+
     (fill, stop) = filling.fill(setup.devices, cylinder, setup.margin)
     record_fill(setup, edit job, fill)
     proof adds_fill(calls_before, filling.fill.calls, (old job).fills.size, fills_before, fill)
     prove has_lowest_starts(fills_before + [fill])
+
     (just_filled, questioned) = (fill, none)
     if stop is some(ending) { return Stop { ending, just_filled } }
   }
@@ -183,10 +182,7 @@ fn record_fill(setup: Setup, edit job: Record, fill: Fill) {
 fn ask_for_cylinder(setup: Setup, edit job: Record, edit questioned: Change?) -> Verdict {
   claim job.fills == (old job).fills and job.refrigerant == (old job).refrigerant
   claim saves_each_flag(setup.register)
-  claim has_each_flag(job) and every had in (old job).flagged {
-    any kept in job.flagged { kept.id == had.id }
-  }
-
+  claim keeps_flags(old job, job)
   claim Record.note_contradiction never called
   claim result is :end(:no_register) or register.flag never failed _
   claim if result is :fill(cylinder) {
@@ -197,14 +193,13 @@ fn ask_for_cylinder(setup: Setup, edit job: Record, edit questioned: Change?) ->
       and is_assigned(setup, cylinder, job.refrigerant)
       and names_no_other_refrigerant(cylinder)
       and has_known_contents(cylinder)
+      and keeps_lowest_start(job.fills, cylinder)
       and has_saved_after(job.fills.size, cylinder)
       and every kept in job.flagged { kept.id != cylinder.label.id }
   }
 
-  // A top-up carries on from its cylinder's latest fill.
   claim if result is :fill(cylinder) and latest_of(job.fills, cylinder.label.id) is some(own) {
     -200 <= cylinder.start - own.end <= 200
-      and cylinder.lowest_start() <= own.cylinder.lowest_start()
       and (cylinder.label == Label { ..own.cylinder.label, contents: cylinder.label.contents }
         or last admission.change_in returned some(_))
   }

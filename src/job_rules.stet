@@ -130,6 +130,12 @@ spec fn has_lowest_starts(fills: [Fill]) -> Bool {
   }
 }
 
+spec fn keeps_lowest_start(fills: [Fill], cylinder: Cylinder) -> Bool {
+  if latest_of(fills, cylinder.label.id) is some(latest) {
+    cylinder.lowest_start() <= latest.cylinder.lowest_start()
+  }
+}
+
 spec fn latest_of(fills: [Fill], id: CylinderId) -> Fill? {
   fills.last_where(fill => fill.cylinder.label.id == id)
 }

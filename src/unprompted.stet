@@ -73,7 +73,7 @@ pub spec fn has_one_label(cylinder: Cylinder) -> Bool {
 // Listens until the next weighing is due, and returns an ending if the inlet should close. Nothing
 // may be saved during a fill, so `contradictions` are only flagged once the job has stopped.
 pub fn during_fill(cylinder: Cylinder, edit contradictions: List<Label>) -> Ending? {
-  claim result == :contradicted or has_one_label(cylinder)
+  claim if not has_one_label(cylinder) { result == :contradicted and not contradictions.is_empty() }
 
   match technician.hear(scale.poll_interval) {
     :quiet => none

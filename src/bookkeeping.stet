@@ -5,6 +5,7 @@ import ./logbook
 import ./pages { Page }
 import ./record { Record }
 import ./register
+import ./storage { Unusable }
 import ./technician { Technician }
 
 pub spec fn saves_each_flag(folder: Path) -> Bool {
@@ -41,26 +42,30 @@ pub fn keep(folder: Path, edit job: Record, page: Page) -> Bool {
   claim job.fills == (old job).fills and job.flagged == (old job).flagged
 
   logbook.update(folder, page) catch e {
-    lose_logbook(edit job, e)
+    _ = give_up_on(edit job, e)
     return false
   }
 
   true
 }
 
-pub fn lose_logbook(edit job: Record, problem: logbook.Unusable) {
-  claim job.has_lost_logbook and job.fills == (old job).fills and job.flagged == (old job).flagged
+// Tells the technician, and returns the job's ending. A lost logbook is only mentioned once, though
+// the job goes on trying to save its page as it ends.
+pub fn give_up_on(edit job: Record, problem: Unusable) -> Ending {
+  claim job.fills == (old job).fills and job.flagged == (old job).flagged
+  claim job.has_lost_logbook == ((old job).has_lost_logbook or problem.file is :logbook)
 
-  if not job.has_lost_logbook {
-    Technician.say("The logbook can't be used: {problem.reason}")
+  if problem.file is :register or not job.has_lost_logbook {
+    Technician.say("The {problem.explanation()}")
   }
 
-  job.lose_logbook()
-}
-
-pub fn lose_register(problem: register.Unusable) -> Ending {
-  Technician.say("The cylinder register can't be used: {problem.reason}")
-  :no_register
+  match problem.file {
+    :register => :no_register
+    :logbook => {
+      job.lose_logbook()
+      :no_logbook
+    }
+  }
 }
 
 // Flags a label's cylinder if the label names another refrigerant. Returns false if that flag

@@ -12,11 +12,12 @@ import ./record { Change, Record }
 import ./refrigerants { Refrigerant }
 import ./register
 import ./scale { Scale }
+import ./storage { Unusable }
 import ./technician { Technician }
 import ./unprompted { Stop, Verdict }
 
-// `register` is the folder that the cylinder register and the logbook are kept in.
-pub data Setup { devices: Devices, register: Path, margin: Margin }
+// `folder` has the cylinder register and the logbook.
+pub data Setup { devices: Devices, folder: Path, margin: Margin }
 
 // Fails if the job can't be given a page in the logbook. The caller still has to heed the labels
 // that are waiting, and keep its last page.
@@ -70,7 +71,7 @@ pub fn run(setup: Setup, edit job: Record) -> Stop {
   claim before filling.fill(_, cylinder, _) { counts_from_lowest_start(cylinder) }
 
   // Each flag goes to the register. If one can't be saved, the job doesn't go on or end normally.
-  claim saves_each_flag(setup.register)
+  claim saves_each_flag(setup.folder)
   claim before filling.fill(_, _, _) { register.flag never failed _ }
   claim if succeeds and result.ending is :done { register.flag never failed _ }
 
@@ -110,7 +111,7 @@ pub fn run(setup: Setup, edit job: Record) -> Stop {
 
   // An earlier run may have been killed with the inlet open, and that can't wait for the logbook.
   is_closed = pump.close_and_wait(setup.devices.pump)
-  job.number = logbook.start(setup.register, job.page()) catch e {
+  job.number = logbook.start(setup.folder, job.page()) catch e {
     if not is_closed { Technician.say("{Ending.inlet_stuck.explanation}.") }
     fail e
   }
@@ -121,7 +122,7 @@ pub fn run(setup: Setup, edit job: Record) -> Stop {
   var questioned: Change? = none
   loop {
     invariant has_reported_closed() and not has_found_overfill()
-    invariant saves_each_flag(setup.register) and register.flag never failed _
+    invariant saves_each_flag(setup.folder) and register.flag never failed _
     invariant not has_logbook_failed() or job.has_lost_logbook
     invariant Record.note_contradiction never called
     invariant if questioned is some(change) { was_questioned(change) }
@@ -134,9 +135,9 @@ pub fn run(setup: Setup, edit job: Record) -> Stop {
     invariant has_lowest_starts(job.fills)
 
     // This saves any new flag, and takes out a cylinder that was saved but then not filled.
-    if not job.has_lost_logbook { _ = bookkeeping.keep(setup.register, edit job, job.page()) }
+    if not job.has_lost_logbook { _ = bookkeeping.keep(setup.folder, edit job, job.page()) }
     if just_filled is some(fill) {
-      match unprompted.before_prompt(setup.register, edit job, fill) {
+      match unprompted.before_prompt(setup.folder, edit job, fill) {
         :end(ending) => return Stop { ending, just_filled }
         :scan(_) => continue
         :quiet => just_filled = none
@@ -173,7 +174,7 @@ fn record_fill(setup: Setup, edit job: Record, fill: Fill) {
   job.add(fill)
 
   // The weight is saved before anything is printed, since a paused terminal would hold that up.
-  _ = bookkeeping.keep(setup.register, edit job, job.page())
+  _ = bookkeeping.keep(setup.folder, edit job, job.page())
   Technician.say(record.summary(fill))
 }
 
@@ -181,7 +182,7 @@ fn record_fill(setup: Setup, edit job: Record, fill: Fill) {
 // the technician has been told to scan again. It stands until another label comes, or a fill.
 fn ask_for_cylinder(setup: Setup, edit job: Record, edit questioned: Change?) -> Verdict {
   claim job.fills == (old job).fills and job.refrigerant == (old job).refrigerant
-  claim saves_each_flag(setup.register)
+  claim saves_each_flag(setup.folder)
   claim keeps_flags(old job, job)
   claim Record.note_contradiction never called
   claim result is :end(:no_register) or register.flag never failed _
@@ -219,13 +220,13 @@ fn ask_for_cylinder(setup: Setup, edit job: Record, edit questioned: Change?) ->
   }
 
   // What the label names is flagged whatever the register says, and even if that can't be read.
-  if not bookkeeping.flag_contents(setup.register, edit job, label) { return :end(:no_register) }
+  if not bookkeeping.flag_contents(setup.folder, edit job, label) { return :end(:no_register) }
 
   // A correction is saved at once, whatever then becomes of its cylinder.
   confirmed = confirmed_by(label, questioned)
   if confirmed is some(change) {
     job.correct(change)
-    if not bookkeeping.keep(setup.register, edit job, job.page()) { return :end(:no_logbook) }
+    if not bookkeeping.keep(setup.folder, edit job, job.page()) { return :end(:no_logbook) }
   } else {
     questioned = none
   }
@@ -236,11 +237,7 @@ fn ask_for_cylinder(setup: Setup, edit job: Record, edit questioned: Change?) ->
         if refusal is :relabeled(change) { questioned = change }
         refuse(setup, edit job, label, refusal)
       }
-      register.Unusable(problem) => :end(bookkeeping.lose_register(problem))
-      logbook.Unusable(problem) => {
-        bookkeeping.lose_logbook(edit job, problem)
-        :end(:no_logbook)
-      }
+      Unusable(problem) => :end(bookkeeping.give_up_on(edit job, problem))
     }
   }
 
@@ -257,7 +254,7 @@ fn confirmed_by(label: Label, questioned: Change?) -> Change? {
 // Weighs a cylinder and assigns it the job's refrigerant, or fails with the reason not to.
 // `confirmed` is the change that this scan has confirmed, if any.
 fn admit(setup: Setup, job: Record, label: Label, confirmed: Change?) -> Cylinder {
-  claim logbook.read_with never failed _ or fails logbook.Unusable
+  claim logbook.read_with never failed _ or fails Unusable { file: :logbook, .. }
 
   claim not has_found_overfill()
     or (job.latest_fill(label.id) is not none
@@ -276,11 +273,11 @@ fn admit(setup: Setup, job: Record, label: Label, confirmed: Change?) -> Cylinde
       or last admission.change_in returned some(_)
   }
 
-  registered = register.look_up(setup.register, label.id)
+  registered = register.look_up(setup.folder, label.id)
   if admission.label_refusal(job, label, registered) is some(refusal) { fail refusal }
 
   // This job's own fills count too, or a mistyped label could raise a top-up's limit.
-  jobs = logbook.read_with(setup.register, job.page())
+  jobs = logbook.read_with(setup.folder, job.page())
   if admission.change_in(jobs, job.number, label) is some(change) and change != confirmed {
     fail Refusal.relabeled(change)
   }
@@ -295,7 +292,7 @@ fn admit(setup: Setup, job: Record, label: Label, confirmed: Change?) -> Cylinde
   }
 
   // Another job may have taken or flagged the cylinder since it was looked up.
-  entry = register.assign(setup.register, label.id, job.refrigerant)
+  entry = register.assign(setup.folder, label.id, job.refrigerant)
   if entry.other_contents(job.refrigerant) is some(name) { fail Refusal.holds_other(name) }
   cylinder
 }
@@ -306,27 +303,27 @@ fn prepare_fill(setup: Setup, edit job: Record, scan: Str, cylinder: Cylinder) -
   claim if result is :fill(ready) { ready == cylinder }
 
   id = cylinder.label.id
-  verdict = unprompted.before_fill(setup.register, edit job, scan, cylinder)
+  verdict = unprompted.before_fill(setup.folder, edit job, scan, cylinder)
   if verdict is not :fill(_) { return verdict }
-  if not bookkeeping.keep(setup.register, edit job, job.page(filling: cylinder)) {
+  if not bookkeeping.keep(setup.folder, edit job, job.page(filling: cylinder)) {
     return :end(:no_logbook)
   }
 
   // The save may have taken a while, so another job or the technician may have news by now.
-  other = register.other_contents(setup.register, id, job.refrigerant) catch e {
-    return :end(bookkeeping.lose_register(e))
+  other = register.other_contents(setup.folder, id, job.refrigerant) catch e {
+    return :end(bookkeeping.give_up_on(edit job, e))
   }
 
-  if other is some(name) and not bookkeeping.flag(setup.register, edit job, id, name) {
+  if other is some(name) and not bookkeeping.flag(setup.folder, edit job, id, name) {
     return :end(:no_register)
   }
 
-  unprompted.before_fill(setup.register, edit job, scan, cylinder)
+  unprompted.before_fill(setup.folder, edit job, scan, cylinder)
 }
 
 // Tells the technician why, and notes a flag or an overfill that the refusal shows.
 fn refuse(setup: Setup, edit job: Record, label: Label, refusal: Refusal) -> Verdict {
-  claim saves_each_flag(setup.register)
+  claim saves_each_flag(setup.folder)
   claim is_carried_forward(old job, job)
   claim result is :end(:no_register) or register.flag never failed _
   claim result is not :fill(_) | :end(:done)
@@ -335,7 +332,7 @@ fn refuse(setup: Setup, edit job: Record, label: Label, refusal: Refusal) -> Ver
   }
 
   id = label.id
-  if refusal is :holds_other(name) and not bookkeeping.flag(setup.register, edit job, id, name) {
+  if refusal is :holds_other(name) and not bookkeeping.flag(setup.folder, edit job, id, name) {
     return :end(:no_register)
   }
 

@@ -11,7 +11,7 @@ import ./scale { Scale }
 with Scale, Pump, Alarm, Technician = Rig.new(), Fs, Disk, FileInfo, FileControl = FakeDisk.new()
 
 fn setup_with(margin: Margin) -> Setup {
-  Setup { devices: Devices { scale: "scale", pump: "pump" }, register: "shop", margin }
+  Setup { devices: Devices { scale: "scale", pump: "pump" }, folder: "shop", margin }
 }
 
 fn run_job(refrigerant: Refrigerant = :r410a) -> (Record, Ending) {
@@ -20,7 +20,7 @@ fn run_job(refrigerant: Refrigerant = :r410a) -> (Record, Ending) {
   var job = Record.new("RTU-4", refrigerant, Clock.now())
   ending = with Technician = (Unhurried {}) {
     stop = run(setup, edit job)
-    unprompted.before_record(setup.register, edit job, stop)
+    unprompted.before_record(setup.folder, edit job, stop)
   }
 
   (job, ending)
@@ -622,7 +622,7 @@ test "the inlet is closed before the logbook is waited for, or found to be damag
   Pump.valve = :open
   _lock = io.lock("shop/")
   _ = tasks.all(
-    () => { expect run_job() fails logbook.Unusable { .. } },
+    () => { expect run_job() fails Unusable { file: :logbook, .. } },
     () => {
       _ = tasks.sleep(2s)
       expect Pump.valve is :closed
@@ -634,7 +634,7 @@ test "the inlet is closed before the logbook is waited for, or found to be damag
 test "an inlet that won't close is reported even if the logbook keeps the job from starting" {
   Fs.write_file("shop/logbook.json", "nonsense")
   (Pump.valve, Pump.closing_ticks) = (:open, 1000)
-  expect run_job() fails logbook.Unusable { .. }
+  expect run_job() fails Unusable { file: :logbook, .. }
   expect Pump.said[0].starts_with("ALARM") and Pump.said[1].contains("DID NOT REPORT CLOSED")
 }
 

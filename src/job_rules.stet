@@ -58,7 +58,7 @@ spec fn was_questioned(change: Change) -> Bool {
 // Whether the register has it down for this refrigerant, and has no flag on it for another.
 spec fn is_assigned(setup: Setup, cylinder: Cylinder, refrigerant: Refrigerant) -> Bool {
   last register.assign(folder, id, _) returned entry
-    and identical(folder, setup.register)
+    and identical(folder, setup.folder)
     and id == cylinder.label.id
     and entry.assigned == refrigerant
     and entry.assigned == cylinder.refrigerant
@@ -207,7 +207,7 @@ spec fn has_saved_after(fills: Int, cylinder: Cylinder) -> Bool {
 }
 
 spec fn is_own_page(setup: Setup, folder: Path, page: Page) -> Bool {
-  identical(folder, setup.register) and logbook.start returned page.number
+  identical(folder, setup.folder) and logbook.start returned page.number
 }
 
 // Whether the page has each fill so far, with its final weight.

@@ -1,16 +1,13 @@
-// Keeps a page for every job, beside the cylinder register. The file is only ever replaced whole,
-// so it can be read without a lock, and anything short of a whole logbook is damage.
+// Keeps a page for every job, beside the cylinder register.
 import io
 import json { Json }
 import ./pages { Page }
+import ./storage { File, Unusable }
 
 data Logbook { jobs: List<Page> }
   where every at, page in jobs { page.number == at + 1 }, "a job is missing or out of order"
 
 Logbook is Json { is_saved = true }
-
-// The logbook can't be read or saved.
-pub data Unusable { reason: Text }
 
 // Every job's page, in order of their numbers.
 pub fn read(folder: Path) -> List<Page> { load(folder).jobs }
@@ -41,7 +38,7 @@ pub fn start(folder: Path, page: Page) -> Size {
   claim if succeeds { last load returned was and result == was.jobs.size + 1 }
   claim if succeeds { has_saved(Page { ..page, number: result }) }
 
-  _lock = lock(folder)
+  _lock = storage.lock(folder, :logbook)
   was = load(folder)
   number = was.jobs.size + 1
   save(folder, Logbook { jobs: was.jobs + [Page { ..page, number }] }) catch e {
@@ -67,7 +64,7 @@ pub fn update(folder: Path, page: Page) {
 
   claim if succeeds { has_saved(page) }
 
-  _lock = lock(folder)
+  _lock = storage.lock(folder, :logbook)
   var logbook = load(folder)
 
   // If the logbook has been removed or replaced, this number may be another job's by now.
@@ -81,7 +78,8 @@ pub fn update(folder: Path, page: Page) {
 }
 
 fn lacks(folder: Path, number: Size) -> Unusable {
-  Unusable { reason: "{file_in(folder)} no longer has job {number} as it was saved" }
+  reason = "{File.logbook.path(folder)} no longer has job {number} as it was saved"
+  Unusable { file: :logbook, reason }
 }
 
 // Whether the page is of the same unfinished job, and has every weight that the kept one has.
@@ -106,38 +104,17 @@ spec fn keeps_weights(was: Logbook, now: Logbook) -> Bool {
   }
 }
 
-// Another job may be changing the logbook at the same time.
-fn lock(folder: Path) -> io.Lock {
-  io.lock("{folder}/", 10s) catch e { fail Unusable { reason: "{e}" } }
-}
-
-fn file_in(folder: Path) -> Path { "{folder}/logbook.json" }
-
 fn load(folder: Path) -> Logbook {
-  // Only a missing file counts as an empty logbook. Otherwise it's all that the file says.
-  claim before io.read(path, _) { identical(path, file_in(folder)) }
-  claim if succeeds {
-    io.read failed io.Error { reason: :missing, .. } or any io.read(_, _) returned saved {
-      any json.decode_saved<Logbook>(source) returned decoded {
-        source == saved and identical(decoded, result)
-      }
-    }
-  }
+  // Only a missing file counts as an empty logbook.
+  claim before io.read(path, _) { identical(path, File.logbook.path(folder)) }
+  claim if succeeds { storage.is_missing_or_says(result) }
 
-  saved = io.read(file_in(folder)) catch e {
-    if e.reason is :missing { return Logbook { jobs: [] } }
-    fail Unusable { reason: "{e}" }
-  }
-
-  json.decode_saved<Logbook>(saved) catch e {
-    fail Unusable { reason: "{file_in(folder)} is damaged: {e}" }
-  }
+  storage.load<Logbook>(folder, :logbook) else Logbook { jobs: [] }
 }
 
 fn save(folder: Path, logbook: Logbook) {
-  // It returns only once the file has been replaced in a way that survives a power cut.
-  claim before io.save(path, _, durable) { identical(path, file_in(folder)) and durable }
+  claim before io.save(path, _, durable) { identical(path, File.logbook.path(folder)) and durable }
   claim if succeeds { io.save returned _ }
 
-  io.save(file_in(folder), json.encode(logbook)) catch e { fail Unusable { reason: "{e}" } }
+  storage.save(folder, :logbook, json.encode(logbook))
 }

@@ -51,35 +51,35 @@ test "a damaged logbook is refused, and left as it is" {
     whole.replace("5000", "-5000"),
   )
   Fs.write_file("shop/logbook.json", damaged)
-  expect read("shop") fails Unusable { .. }
-  expect start("shop", page) fails Unusable { .. }
-  expect update("shop", page) fails Unusable { .. }
+  expect read("shop") fails Unusable { file: :logbook, .. }
+  expect start("shop", page) fails Unusable { file: :logbook, .. }
+  expect update("shop", page) fails Unusable { file: :logbook, .. }
   expect io.read_text("shop/logbook.json") == damaged
 }
 
 test "a logbook that can't be read isn't taken for an empty one" {
   io.make_folders("shop/logbook.json")
-  expect read("shop") fails Unusable { .. }
+  expect read("shop") fails Unusable { file: :logbook, .. }
 }
 
 test "a saved weight isn't changed or dropped, and nor is a finished job" {
   page = start_job("A")
   update("shop", with_fill(page, 100))
-  expect update("shop", each(page, with_fill(page, 101))) fails Unusable { .. }
+  expect update("shop", each(page, with_fill(page, 101))) fails Unusable { file: :logbook, .. }
   finished = Page { ..with_fill(page, 100), ended: Ended { at: Moment.epoch(), reason: "done" } }
   update("shop", finished)
-  expect update("shop", with_fill(page, 100)) fails Unusable { .. }
+  expect update("shop", with_fill(page, 100)) fails Unusable { file: :logbook, .. }
   expect read("shop") == [finished]
 }
 
 test "a job whose logbook was removed doesn't write over the job that now has its number" {
   page = with_fill(start_job("A"), 100)
   io.remove("shop/logbook.json")
-  expect read_with("shop", page) fails Unusable { .. }
-  expect update("shop", page) fails Unusable { .. }
+  expect read_with("shop", page) fails Unusable { file: :logbook, .. }
+  expect update("shop", page) fails Unusable { file: :logbook, .. }
   other = Page { ..blank_page("A"), number: 1, started: Moment.epoch() + 1ms }
   expect start("shop", other) == 1
-  expect update("shop", page) fails Unusable { .. }
+  expect update("shop", page) fails Unusable { file: :logbook, .. }
   expect read("shop") == [other]
 }
 

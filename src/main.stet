@@ -19,6 +19,7 @@ import ./refrigerants { Refrigerant }
 import ./register
 import ./scale { Scale, SerialScale }
 import ./serial_line { Baud, Line }
+import ./storage
 import ./technician { Backlog, Interruptible, Keyboard, Technician }
 import ./unprompted
 
@@ -115,7 +116,7 @@ fn report(options: Options) -> u8 {
 
   filter = read_filter(options)
   folder = data_folder()
-  jobs = logbook.read(folder) catch e { fail without_logbook(e) }
+  jobs = logbook.read(folder) catch e { fail unusable(e) }
   text = if options.job is some(number) {
     page = jobs.first_where(page => page.number == number)
       else fail CannotStart { reason: "there's no job {number} in the logbook" }
@@ -165,7 +166,7 @@ fn run(options: Options) -> u8 {
 
   // The register that's made, and used, is the same one from any working folder.
   claim before register.prepare(folder) { folder.display().starts_with("/") }
-  claim before job.run(setup, _) { setup.register.display().starts_with("/") }
+  claim before job.run(setup, _) { setup.folder.display().starts_with("/") }
 
   // Once the command line is accepted, whatever goes wrong, the valve is told to close if the
   // controller can be opened. The refrigerant is the last part of the command line to be checked.
@@ -202,17 +203,14 @@ fn run(options: Options) -> u8 {
 
   unit = options.unit else fail needs("UNIT")
   refrigerant = parse_refrigerant(options.refrigerant else fail needs("REFRIGERANT"))
+  scale_baud = options.scale_baud else default_baud
   pump_baud = options.pump_baud else default_baud
-  (folder, scale_line, pump_line) = (
-    open_register(),
-    open_line("scale", devices.scale, options.scale_baud else default_baud),
-    open_line("pump controller", devices.pump, pump_baud),
-  ) catch e {
+  (folder, scale_line, pump_line) = open_all(devices, scale_baud, pump_baud) catch e {
     close_before_giving_up(devices.pump, pump_baud)
     fail e
   }
 
-  setup = Setup { devices, register: folder, margin: options.margin else default_margin }
+  setup = Setup { devices, folder, margin: options.margin else default_margin }
   with Scale = (SerialScale { line: scale_line }), Pump = SerialPump.new(pump_line) {
     sockets.receive_signals(technician.interrupting_signals, signals => {
       _kept_lines = technician.keep_lines()
@@ -220,14 +218,24 @@ fn run(options: Options) -> u8 {
           Technician = (Interruptible { signals }),
           Alarm = (Screen {}) {
         var log = Record.new(unit, refrigerant, Clock.now())
-        stop = job.run(setup, edit log) catch e { fail without_logbook(e) }
-        ending = unprompted.before_record(setup.register, edit log, stop)
+        stop = job.run(setup, edit log) catch e { fail unusable(e) }
+        ending = unprompted.before_record(setup.folder, edit log, stop)
         ended = Clock.now()
-        _ = bookkeeping.keep(setup.register, edit log, log.last_page(ended, ending))
+        _ = bookkeeping.keep(setup.folder, edit log, log.last_page(ended, ending))
         print_record(log, ended, ending)
       }
     })
   }
+}
+
+// Returns the data folder, and the lines to the scale and the controller. If it fails, it has let
+// go of any line that it had opened. close_before_giving_up needs that, since a line is locked
+// while it's open, and the controller may have been named as the scale too.
+fn open_all(devices: Devices, scale_baud: Baud, pump_baud: Baud) -> (Path, Line, Line) {
+  folder = data_folder()
+  register.prepare(folder) catch e { fail unusable(e) }
+  scale_line = open_line("scale", devices.scale, scale_baud)
+  (folder, scale_line, open_line("pump controller", devices.pump, pump_baud))
 }
 
 // An earlier run may have been killed with the inlet open. A controller that another job is using
@@ -244,8 +252,8 @@ fn close_before_giving_up(device: Path, baud: Baud) {
 
 fn needs(name: Str) -> CannotStart { CannotStart { reason: "{name} is needed (see --help)" } }
 
-fn without_logbook(problem: logbook.Unusable) -> CannotStart {
-  CannotStart { reason: "the logbook can't be used: {problem.reason}" }
+fn unusable(problem: storage.Unusable) -> CannotStart {
+  CannotStart { reason: "the {problem.explanation()}" }
 }
 
 fn parse_refrigerant(name: Str) -> Refrigerant {
@@ -273,16 +281,6 @@ fn data_folder() -> Path {
         + "so each working folder would have its own. Start XDG_DATA_HOME, or HOME if that isn't "
         + "set, with /",
     }
-  }
-
-  folder
-}
-
-// Returns the register's folder.
-fn open_register() -> Path {
-  folder = data_folder()
-  register.prepare(folder) catch e {
-    fail CannotStart { reason: "the cylinder register can't be used: {e.reason}" }
   }
 
   folder

@@ -4,6 +4,7 @@ import io
 import json { Json }
 import ./cylinders { CylinderId }
 import ./refrigerants { Refrigerant }
+import ./storage { File, Unusable }
 
 data Register {
   cylinders: Map<CylinderId, Refrigerant>,
@@ -27,12 +28,9 @@ fn Register.entry(self, id: CylinderId) -> Entry {
   Entry { assigned: @cylinders.get(id), flags: @flags.get(id) else [] }
 }
 
-// The register can't be read or saved, so nothing is known about any cylinder.
-pub data Unusable { reason: Text }
-
 // Makes the register's folder if it's new, and checks that what's there can be read.
 pub fn prepare(folder: Path) {
-  io.make_folders(folder) catch e { fail Unusable { reason: "{e}" } }
+  io.make_folders(folder) catch e { fail Unusable { file: :register, reason: "{e}" } }
   _ = load(folder)
 }
 
@@ -70,7 +68,7 @@ pub fn assign(folder: Path, id: CylinderId, refrigerant: Refrigerant) -> Entry {
     any save(_, now) returned _ { now.cylinders.get(id) == result.assigned }
   }
 
-  _lock = lock(folder)
+  _lock = storage.lock(folder, :register)
   var register = load(folder)
   if register.entry(id).other_contents(refrigerant) is none { register.cylinders[id] = refrigerant }
 
@@ -91,7 +89,7 @@ pub fn flag(folder: Path, id: CylinderId, holds: Str) {
     any save(_, now) returned _ { now.flags.get(id) is some(names) and names.has(holds) }
   }
 
-  _lock = lock(folder)
+  _lock = storage.lock(folder, :register)
   var register = load(folder)
   register.flags.get_or_insert(id, []).push_unique(holds)
   save(folder, register)
@@ -104,40 +102,17 @@ spec fn keeps_everything(was: Register, now: Register) -> Bool {
     }
 }
 
-// Another job may be changing the register at the same time.
-fn lock(folder: Path) -> io.Lock {
-  io.lock("{folder}/", 10s) catch e { fail Unusable { reason: "{e}" } }
-}
-
-fn file_in(folder: Path) -> Path { "{folder}/cylinders.json" }
-
 fn load(folder: Path) -> Register {
-  // Only a missing file counts as an empty register. Otherwise it's all that the file says.
-  claim before io.read(path, _) { identical(path, file_in(folder)) }
-  claim if succeeds {
-    io.read failed io.Error { reason: :missing, .. } or any io.read(_, _) returned saved {
-      any json.decode_saved<Register>(source) returned decoded {
-        source == saved and identical(decoded, result)
-      }
-    }
-  }
+  // Only a missing file counts as an empty register.
+  claim before io.read(path, _) { identical(path, File.register.path(folder)) }
+  claim if succeeds { storage.is_missing_or_says(result) }
 
-  saved = io.read(file_in(folder)) catch e {
-    if e.reason is :missing { return Register { cylinders: Map() } }
-    fail Unusable { reason: "{e}" }
-  }
-
-  json.decode_saved<Register>(saved) catch e {
-    fail Unusable { reason: "{file_in(folder)} is damaged: {e}" }
-  }
+  storage.load<Register>(folder, :register) else Register { cylinders: Map() }
 }
 
 fn save(folder: Path, register: Register) {
-  // It returns only once the file has been replaced in a way that survives a power cut.
-  claim before io.save(path, _, durable) { identical(path, file_in(folder)) and durable }
+  claim before io.save(path, _, durable) { identical(path, File.register.path(folder)) and durable }
   claim if succeeds { io.save returned _ }
 
-  io.save(file_in(folder), "{json.pretty(json.encode(register))}\n") catch e {
-    fail Unusable { reason: "{e}" }
-  }
+  storage.save(folder, :register, "{json.pretty(json.encode(register))}\n")
 }

@@ -24,16 +24,16 @@ test "a damaged register is refused, and left as it is" {
     `{"cylinders":{},"flags":{"C1":"R-22"}}`,
   )
   Fs.write_file("shop/cylinders.json", damaged)
-  expect prepare("shop") fails Unusable { .. }
-  expect assign("shop", "C1", :r410a) fails Unusable { .. }
-  expect flag("shop", "C1", "R-22") fails Unusable { .. }
+  expect prepare("shop") fails Unusable { file: :register, .. }
+  expect assign("shop", "C1", :r410a) fails Unusable { file: :register, .. }
+  expect flag("shop", "C1", "R-22") fails Unusable { file: :register, .. }
   expect io.read_text("shop/cylinders.json") == damaged
 }
 
 test "a register that can't be read isn't taken for an empty one" {
   io.make_folders("shop/cylinders.json")
-  expect prepare("shop") fails Unusable { .. }
-  expect look_up("shop", "C1") fails Unusable { .. }
+  expect prepare("shop") fails Unusable { file: :register, .. }
+  expect look_up("shop", "C1") fails Unusable { file: :register, .. }
 }
 
 test "any cylinder's refrigerant is read back, and kept" (id: CylinderId, other: Refrigerant) {

@@ -156,7 +156,7 @@ pub fn before_record(folder: Path, edit job: Record, stop: Stop) -> Ending {
 // it now holds the job's refrigerant too.
 fn flag_if_mixed(folder: Path, edit job: Record, label: Label) {
   registered = register.other_contents(folder, label.id, job.refrigerant) catch e {
-    _ = bookkeeping.lose_register(e)
+    _ = bookkeeping.give_up_on(edit job, e)
     none
   }
 

@@ -1,7 +1,7 @@
 import sim
 import ./alarm { Alarm }
 import ./cylinders { Label }
-import ./rig { Rig, Unhurried }
+import ./rig { Cue, PausedScreen, Rig, Unhurried }
 import ./scale { Reading, Scale }
 
 with Scale, Pump, Alarm, Technician = Rig.new()
@@ -29,7 +29,7 @@ test "the inlet closes at the cutoff, and what flows while it closes is counted"
 test "the technician can stop a fill" {
   (heard, expected) =
     each<(Technician.listen, Ending)>((:done, :done), (:interrupted, :interrupted))
-  Pump.heard_at = [(6000, heard)]
+  Pump.entries = [(:weight(6000), heard)]
   (filled, ending) = fill_one()
   expect ending == expected and Pump.valve is :closed
   expect filled.is_confirmed and filled.end == 6050
@@ -43,7 +43,7 @@ test "a label that contradicts the cylinder's closes the inlet, and it's weighed
     "C1 5000 10000 R-22",
     "C1 5000 10000 R-448A",
   )
-  Pump.heard_at = [(6000, :scan(scan))]
+  Pump.entries = [(:weight(6000), :scan(scan))]
   (filled, ending) = fill_one()
   expect ending == :contradicted and Pump.valve is :closed
   expect filled.is_confirmed and filled.end == 6050
@@ -52,15 +52,15 @@ test "a label that contradicts the cylinder's closes the inlet, and it's weighed
 
 test "any other scan is ignored" {
   scan = each("c1 5000 10000", "C1 05000 10000 r410a", "C2 5000", "hello")
-  Pump.heard_at = [(each(6000, 13_000), :scan(scan))]
+  Pump.entries = [(each<Cue>(:weight(6000), :stage(:closing)), :scan(scan))]
   (filled, ending) = fill_one()
   expect ending is none and filled.end == 13_030 and filled.contradictions.is_empty()
 }
 
 test "labels that are scanned while the valve is closing count too, once each" {
   scans = ["hello", "C1 5000 9000", "C1 5000 9000", "C2 5000 9000 R-22"]
-  Pump.heard_at = scans.map(scan => (13_000, Technician.listen.scan(scan)))
-  Pump.heard_at.push((13_000, each(:quiet, :done)))
+  Pump.entries = scans.map(scan => (Cue.stage(:closing), Technician.listen.scan(scan)))
+  if each(false, true) { Pump.entries.push((:stage(:closing), :done)) }
   (filled, ending) = fill_one()
   expect ending == :contradicted and filled.is_confirmed and filled.end == 13_030
   expect filled.contradictions.map(label => copy label.id) == ["C1", "C2"]
@@ -69,7 +69,7 @@ test "labels that are scanned while the valve is closing count too, once each" {
 test "the technician can end the job while the valve is closing" {
   (heard, expected) =
     each<(Technician.listen, Ending)>((:done, :done), (:interrupted, :interrupted))
-  Pump.heard_at = [(13_000, heard)]
+  Pump.entries = [(:stage(:closing), heard)]
   expect fill_one().1 == expected
 }
 
@@ -128,16 +128,6 @@ test "a valve that reports closed but leaks past the limit is reported as both" 
   (filled, ending) = fill_one()
   expect ending == :leaked_over and not filled.is_confirmed and filled.end == 13_960
   expect Alarm.show.calls.size == 1
-}
-
-// Holds each alarm back for a minute.
-data PausedScreen {}
-
-PausedScreen is Alarm {
-  fn show(self, text: Str) -> Alarm.show {
-    _ = tasks.sleep(1m)
-    Alarm.show(text)
-  }
 }
 
 test "a leak is still weighed while its alarm waits to be shown" {

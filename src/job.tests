@@ -5,7 +5,7 @@ import tasks
 import ./alarm { Alarm }
 import ./record { Flag }
 import ./refrigerants { Refrigerant }
-import ./rig { Rig, Stage, Swap, Unhurried }
+import ./rig { Cue, Entry, Rig, Stage, Swap, Unhurried }
 import ./scale { Scale }
 
 with Scale, Pump, Alarm, Technician = Rig.new(), Fs, Disk, FileInfo, FileControl = FakeDisk.new()
@@ -80,14 +80,14 @@ test "a valve that sticks open ends the job, and the next cylinder is never aske
 // Arranges for the second cylinder's fill to end this way. It's the only one to pass 20,000 g.
 fn arrange(ending: Ending) {
   match ending {
-    :done => Pump.heard_at = [(21_000, :done)]
-    :interrupted => Pump.heard_at = [(21_000, :interrupted)]
+    :done => Pump.entries = [(:weight(21_000), :done)]
+    :interrupted => Pump.entries = [(:weight(21_000), :interrupted)]
     :scale_lost => Pump.scale_dies_at = 21_000
     :weight_fell => Pump.lifted_at = 21_000
     :unsettled => Pump.scale_dies_at = 28_000
     :controller_lost => Pump.status_dies_at = 21_000
     :inlet_shut => Pump.valve_trips_at = 21_000
-    :contradicted => Pump.heard_at = [(21_000, :scan("C2 20000 9000"))]
+    :contradicted => Pump.entries = [(:weight(21_000), :scan("C2 20000 9000"))]
     :inlet_stuck => Pump.pump_dies_at = 21_000
     :leaked => Pump.leaks_at = (21_000, 3)
     :leaked_over => Pump.leaks_at = (21_000, 10)
@@ -197,9 +197,9 @@ test "a cylinder with no steady first weight can be scanned again" {
 test "a label that's scanned after the valve has closed, but before the prompt, is only flagged" {
   sim.set_max_delay(0ms)
   Pump.swaps = [empty("C1")]
-  Pump.heard_at = [(13_030, :quiet), (13_030, :scan("C2 5000 90000 R-22"))]
+  Pump.entries = [(:stage(:weighing), :scan("C2 5000 90000 R-22"))]
   (job, ending) = run_job()
-  expect ending == :done and filled_ids(job) == ["C1"] and Pump.heard_at.is_empty()
+  expect ending == :done and filled_ids(job) == ["C1"] and Pump.entries.is_empty()
   expect job.fills[0].contradictions.is_empty()
     and job.flagged == [Flag { id: "C2", holds: "R-22" }]
   expect register.look_up("shop", "C2").flags == ["R-22"]
@@ -209,7 +209,7 @@ test "a label that's scanned during the last weighing of a job is flagged" {
   (heard, expected) =
     each<(Technician.listen, Ending)>((:done, :done), (:interrupted, :interrupted))
   Pump.swaps = [empty("C1")]
-  Pump.heard_at = [(6000, heard), (6000, :quiet), (6000, :scan("C1 5000 10000 R-22"))]
+  Pump.entries = [(:weight(6000), heard), (:stage(:weighing), :scan("C1 5000 10000 R-22"))]
   (job, ending) = run_job()
   expect ending == expected and job.fills[0].contradictions.is_empty()
   expect job.flagged == [Flag { id: "C1", holds: "R-22" }]
@@ -217,9 +217,10 @@ test "a label that's scanned during the last weighing of a job is flagged" {
 }
 
 test "a label that's scanned during the first weighing is flagged, whatever follows it" {
-  next = each<Technician.listen>(:quiet, :done, :interrupted, :scan("C1 5000 10000"), :scan("hi"))
+  next = each<Technician.listen?>(none, :done, :interrupted, :scan("C1 5000 10000"), :scan("hi"))
   Pump.swaps = [empty("C1"), empty("C1")]
-  Pump.heard_at = [(5000, :scan("C1 5000 10000 R-22")), (5000, next)]
+  Pump.entries = [(:stage(:starting), :scan("C1 5000 10000 R-22"))]
+  if next is some(heard) { Pump.entries.push((:stage(:starting), heard)) }
   expect run_job().0.flagged == [Flag { id: "C1", holds: "R-22" }]
   Pump.swaps = [empty("C1")]
   expect run_job().0.flagged == [Flag { id: "C1", holds: "R-22" }]
@@ -228,10 +229,10 @@ test "a label that's scanned during the first weighing is flagged, whatever foll
 
 test "a label that's waiting behind the end of the job is flagged" {
   Pump.swaps = [empty("C1")]
-  Pump.heard_at = [
-    (5000, each(:done, :interrupted)),
-    (5000, each(:interrupted, :scan("hello"))),
-    (5000, :scan("C1 5000 10000 R-22")),
+  Pump.entries = [
+    (:stage(:starting), each(:done, :interrupted)),
+    (:stage(:starting), each(:interrupted, :scan("hello"))),
+    (:stage(:starting), :scan("C1 5000 10000 R-22")),
   ]
   expect run_job().0.flagged == [Flag { id: "C1", holds: "R-22" }]
   expect register.look_up("shop", "C1").flags == ["R-22"]
@@ -239,14 +240,17 @@ test "a label that's waiting behind the end of the job is flagged" {
 
 test "another cylinder's flag doesn't keep the one that's scanned again from being filled" {
   Pump.swaps = [empty("C1")]
-  Pump.heard_at = [(5000, :scan("C2 5000 10000 R-22")), (5000, :scan("C1 5000 10000"))]
+  Pump.entries = [
+    (:stage(:starting), :scan("C2 5000 10000 R-22")),
+    (:stage(:starting), :scan("C1 5000 10000")),
+  ]
   (job, _) = run_job()
   expect filled_ids(job) == ["C1"] and job.flagged == [Flag { id: "C2", holds: "R-22" }]
 }
 
 test "a label that's scanned during a fill flags its own cylinder, and doesn't open the inlet" {
   Pump.swaps = [empty("C1"), empty("C3")]
-  Pump.heard_at = [(6000, :scan("c2 5000 10000 r22"))]
+  Pump.entries = [(:weight(6000), :scan("c2 5000 10000 r22"))]
   (job, ending) = run_job()
   expect ending == :contradicted and filled_ids(job) == ["C1"]
   expect job.text(Clock.now(), ending).ends_with("""
@@ -258,9 +262,9 @@ test "a label that's scanned during a fill flags its own cylinder, and doesn't o
 }
 
 test "a label that's corrected while the cylinder is first weighed isn't the one that's filled" {
-  correction = each("C2 5000 10000", "C1 5000 10000", "C1 5000 90000 R-22")
+  later = each("C2 5000 10000", "C1 5000 10000", "C1 5000 90000 R-22")
   Pump.swaps = [Swap { scan: "C1 5000 90000", gross: 5000 }, empty("C3")]
-  Pump.heard_at = [(5000, :scan(correction))]
+  Pump.entries = [(:stage(:starting), :scan(later))]
   expect filled_ids(run_job().0) == ["C3"]
   expect Pump.open_inlet.calls.size == 1
   expect Pump.said.has("C1 wasn't filled, since another label was scanned after it.")
@@ -268,7 +272,7 @@ test "a label that's corrected while the cylinder is first weighed isn't the one
 
 test "a label that the scanner reads twice is filled" {
   Pump.swaps = [empty("C1")]
-  Pump.heard_at = [(5000, :scan("C1 5000 10000"))]
+  Pump.entries = [(:stage(:starting), :scan("C1 5000 10000"))]
   expect filled_ids(run_job().0) == ["C1"]
 }
 
@@ -276,7 +280,7 @@ test "stopping the job while a cylinder is first weighed keeps the inlet closed"
   (heard, expected) =
     each<(Technician.listen, Ending)>((:done, :done), (:interrupted, :interrupted))
   Pump.swaps = [empty("C1")]
-  Pump.heard_at = [(5000, heard)]
+  Pump.entries = [(:stage(:starting), heard)]
   expect run_job().1 == expected
   expect Pump.open_inlet never called
 }
@@ -312,7 +316,7 @@ test "a contradicting label counts, whenever it comes and whatever comes with it
     .sorted_by(((stage, _)) => Int(stage))
   (Pump.grams_per_tick, Pump.closing_ticks) = (5, if is_stuck { 1000 } else { 2 })
   Pump.swaps = [Swap { scan: "C1 5000 1000", gross: 5000 }]
-  Pump.entered = entries.map(((stage, entered)) => (stage, entered.heard()))
+  Pump.entries = entries.map(((stage, entered)) => (Cue.stage(stage), entered.heard()))
   (job, ending) = run_job()
 
   var counted = List<Entered>()
@@ -326,7 +330,7 @@ test "a contradicting label counts, whenever it comes and whatever comes with it
     remarks.push("FLAGGED: C1 already holds R-22.\n")
   }
 
-  expect job.page().remarks == remarks.join("") and Pump.entered.is_empty()
+  expect job.page().remarks == remarks.join("") and Pump.entries.is_empty()
   expect job.page().corrections.is_empty() != counted.any(entered => entered.corrects)
 
   // Of `done` and a signal, the first is the one that ends the job.
@@ -382,7 +386,7 @@ test "a label's flag is in the record even if the register can no longer be read
   cue = "C1 5000 10000 R-22"
   is_during_fill = each(false, true)
   Pump.swaps = [if is_during_fill { empty("C1") } else { Swap { scan: cue, gross: 5000 } }]
-  Pump.heard_at = [(6000, :scan(cue))]
+  Pump.entries = [(:weight(6000), :scan(cue))]
   (job, ending) = with Technician = (Saboteur { cue }) { run_job() }
   expect ending == if is_during_fill { :contradicted } else { :no_register }
   expect job.flagged == [Flag { id: "C1", holds: "R-22" }]
@@ -391,7 +395,8 @@ test "a label's flag is in the record even if the register can no longer be read
 
 test "a mixed cylinder's flags are in the record even if the register can no longer be read" {
   cue = "C2 5000 10000 R-22"
-  Pump.swaps = [Swap { ..empty("C1"), corrected_by: cue }]
+  Pump.swaps = [empty("C1")]
+  Pump.entries = [(:stage(:filling), :scan(cue))]
   (job, ending) = with Technician = (Saboteur { cue }) { run_job() }
   expect ending == :contradicted and job.flagged.map(kept => copy kept.holds) == ["R-22", "R-410A"]
 }
@@ -400,10 +405,10 @@ test "a flag that wasn't asked for, and can't be saved, ends the job" {
   sim.set_max_delay(0ms)
   cue = "C2 5000 10000 R-22"
   Pump.swaps = [empty("C1"), empty("C3")]
-  Pump.heard_at = each<List<(Int, Technician.listen)>>(
-    [(5000, :scan(cue))],
-    [(13_030, :quiet), (13_030, :scan(cue))],
-    [(6000, :done), (6000, :quiet), (6000, :scan(cue))],
+  Pump.entries = each<List<Entry>>(
+    [(:stage(:starting), :scan(cue))],
+    [(:stage(:weighing), :scan(cue))],
+    [(:weight(6000), :done), (:stage(:weighing), :scan(cue))],
   )
   (job, ending) = with Technician = (Saboteur { cue }) { run_job() }
   expect ending == :no_register and job.flagged == [Flag { id: "C2", holds: "R-22" }]
@@ -507,7 +512,7 @@ test "a cylinder is filled only if all that any job has learned of it agrees" (
     label = "{id} 5000 10000 {errand.label_says?.spelling else ""}"
     Pump.unit_grams = 100
     Pump.swaps = [Swap { scan: if errand.says_it_late { "{id} 5000 10000" } else { label }, gross }]
-    Pump.heard_at = if errand.says_it_late { [(gross + 10, :scan(label))] } else { [] }
+    Pump.entries = if errand.says_it_late { [(:weight(gross + 10), :scan(label))] } else { [] }
     (job, _) = run_job(errand.contents.refrigerant)
 
     own = job.refrigerant.number
@@ -551,7 +556,7 @@ test "no job fills a cylinder that may have been mixed under another's label" (
 
   if label_says is some(named) and named is not :r32 { held.add(named.number) }
   scan = "C2 5000 1000 {label_says?.spelling else ""}"
-  Pump.entered = [(if is_scanned_late { :weighing } else { :filling }, :scan(scan))]
+  Pump.entries = [(:stage(if is_scanned_late { :weighing } else { :filling }), :scan(scan))]
   Pump.swaps = [Swap { scan: "C1 5000 1000", gross: 5000 }]
   if is_stuck { Pump.closing_ticks = 1000 }
   (job, _) = run_job(:r32)
@@ -559,7 +564,7 @@ test "no job fills a cylinder that may have been mixed under another's label" (
   is_mixed = (is_stuck or not is_scanned_late) and held.any(name => name != "R-32")
   expect job.flagged.has(Flag { id: "C2", holds: "R-32" }) == is_mixed
   if is_mixed { held.add("R-32") }
-  next = run_elsewhere([Swap { scan: "C2 5000 1000", gross: 5000 }], later.refrigerant)
+  next = run_elsewhere(Swap { scan: "C2 5000 1000", gross: 5000 }, refrigerant: later.refrigerant)
   expect next.fills.is_empty() == held.any(name => name != later.refrigerant.number)
 }
 
@@ -648,13 +653,14 @@ test "the inlet stays closed if the cylinder can't be saved in the logbook" {
 }
 
 test "a final weight that can't be saved ends the job, besides any other reason" {
-  (heard, reason) = each<(Technician.listen, Str)>(
-    (:quiet, ""),
+  (heard, reason) = each<(Technician.listen?, Str)>(
+    (none, ""),
     (:done, "finished by the technician, and "),
     (:interrupted, "interrupted, and "),
   )
   Pump.swaps = [empty("C1"), empty("C2")]
-  Pump.heard_at = [(6000, :scan("hello")), (7000, heard)]
+  Pump.entries = [(:weight(6000), :scan("hello"))]
+  if heard is some(stop) { Pump.entries.push((:weight(7000), stop)) }
   (job, ending) = with Technician = (Saboteur { cue: "hello", file: "logbook.json" }) { run_job() }
   expect job.reason(ending) == "{reason}the logbook couldn't be used"
   expect filled_ids(job) == ["C1"] and job.fills[0].is_confirmed and Pump.swaps.size == 1
@@ -774,9 +780,9 @@ test "a correction and its CHECK line are in the logbook while the cylinder is f
 test "a scan that wasn't asked for doesn't make a label believed" {
   sim.set_max_delay(0ms)
   _ = run_with_scans(["C1 5000 10000"])
-  Pump.heard_at = [(13_030, :quiet), (13_030, :scan("C1 5000 9000"))]
+  Pump.entries = [(:stage(:weighing), :scan("C1 5000 9000"))]
   expect filled_ids(run_with_scans(["C2 5000 10000", "C1 5000 9000"])) == ["C2"]
-  expect Pump.heard_at.is_empty()
+  expect Pump.entries.is_empty()
 }
 
 // There are few labels, so that they often come back.
@@ -835,7 +841,8 @@ test "over any run of jobs, labels are checked as a slow model says" (jobs: List
       checked.retain(((other, _)) => other != id)
       known[id] = [(numbers, at + 1)]
       if scanned.during_fill is some(other) and other != scanned.numbers {
-        Pump.swaps[Pump.swaps.size - 1].corrected_by = "{id} {other.words()}"
+        opening = Pump.open_inlet.calls.size + filled.size
+        Pump.entries = [(:opening(opening), :scan("{id} {other.words()}"))]
         checks.add("CHECK: {id} {other.words()} was scanned while {id} was filling.\n")
         known.get_or_insert(id, []).push((other.words(), at + 1))
         expected = :contradicted
@@ -849,9 +856,13 @@ test "over any run of jobs, labels are checked as a slow model says" (jobs: List
 }
 
 // Runs a job on a rig of its own.
-fn run_elsewhere(take swaps: List<Swap>, refrigerant: Refrigerant = :r410a) -> Record {
+fn run_elsewhere(
+  swap: Swap,
+  take entries: List<Entry> = [],
+  refrigerant: Refrigerant = :r410a,
+) -> Record {
   var rig = Rig.new()
-  rig.swaps = swaps
+  (rig.swaps, rig.entries) = ([swap], entries)
   var job = Record.new("RTU-5", refrigerant, Clock.now())
   with Scale, Pump, Alarm, Technician = take rig, Technician = (Unhurried {}) {
     _ = run(setup_with(margin: 5), edit job)
@@ -861,7 +872,7 @@ fn run_elsewhere(take swaps: List<Swap>, refrigerant: Refrigerant = :r410a) -> R
 }
 
 // Waits at the prompt with this number, from 0, while another job runs from start to finish.
-data Overtaken { prompt: Int, swaps: List<Swap> }
+data Overtaken { prompt: Int, swap: Swap, entries: List<Entry> }
 
 Overtaken is Technician {
   forward say
@@ -869,7 +880,7 @@ Overtaken is Technician {
   fn listen(edit self, wait: Duration) -> Technician.listen {
     if wait == forever {
       if @prompt == 0 {
-        _ = run_elsewhere(@swaps) catch _ { panic("the logbook is whole") }
+        _ = run_elsewhere(@swap, @entries) catch _ { panic("the logbook is whole") }
       }
 
       @prompt -= 1
@@ -879,13 +890,13 @@ Overtaken is Technician {
   }
 }
 
-fn corrected(take swap: Swap) -> Swap { Swap { ..swap, corrected_by: "C1 5000 9000" } }
+const correction: List<Entry> = [(:stage(:filling), :scan("C1 5000 9000"))]
 
 test "a job heeds a correction in a job that started after it" {
   wrong = knocked("C1", 5000, 5010)
   fills_before = each(0, 1)
   Pump.swaps = List.filled(fills_before + 1, wrong)
-  other = Overtaken { prompt: fills_before, swaps: [corrected(wrong)] }
+  other = Overtaken { prompt: fills_before, swap: wrong, entries: correction }
   expect (with Technician = take other { run_job() }).0.fills.size == fills_before
   expect Pump.said.any(line => line.contains("says 5000 10000, but it was 5000 9000 in job 2."))
 }
@@ -893,10 +904,16 @@ test "a job heeds a correction in a job that started after it" {
 test "only a fill that comes after a correction ends it, whichever job started first" {
   wrong = knocked("C1", 5000, 5010)
   is_corrected_last = each(false, true)
-  Pump.swaps = if is_corrected_last { [corrected(wrong)] } else { [wrong, wrong] }
-  other = Overtaken { prompt: 0, swaps: [if is_corrected_last { wrong } else { corrected(wrong) }] }
+  Pump.swaps = if is_corrected_last { [wrong] } else { [wrong, wrong] }
+  Pump.entries = if is_corrected_last { correction } else { [] }
+  other = Overtaken {
+    prompt: 0,
+    swap: wrong,
+    entries: if is_corrected_last { [] } else { correction },
+  }
+
   expect filled_ids((with Technician = take other { run_job() }).0) == ["C1"]
-  expect run_elsewhere([wrong]).fills.is_empty() == is_corrected_last
+  expect run_elsewhere(wrong).fills.is_empty() == is_corrected_last
 }
 
 // It may hold 8,400 g of R-410A.

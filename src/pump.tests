@@ -1,5 +1,5 @@
 import sim
-import ./rig { Rig }
+import ./rig { PausedScreen, Rig }
 import ./scale { Scale }
 import ./technician { Technician }
 
@@ -45,17 +45,6 @@ test "the alarm comes after 3 s, and the wait ends after 30 s" {
   Pump.closing_ticks = closing_time.ms() / 100
   expect close_and_wait("pump") == is_closed
   expect Pump.said.size == alarms
-}
-
-// Holds each alarm back for a minute.
-data PausedScreen {}
-
-PausedScreen is Alarm {
-  fn show(self, text: Str) -> Alarm.show {
-    _ = tasks.sleep(1m)
-    expect Pump.valve is :closed
-    Alarm.show(text)
-  }
 }
 
 test "the valve is still told to close while the alarm waits to be shown" {

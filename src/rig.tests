@@ -7,12 +7,25 @@ import ./scale { Reading, Scale }
 import ./technician { Technician }
 
 // What the technician puts on the scale at a prompt, and then scans. At `knocked_at` the flow
-// pauses, and the scale reads 45,000 g until the valve is told to close. `corrected_by` is scanned
-// as soon as anything has flowed.
-pub data Swap { scan: Text, gross: Int, knocked_at: Int? = none, corrected_by: Text? = none }
+// pauses, and the scale reads 45,000 g until the valve is told to close.
+pub data Swap { scan: Text, gross: Int, knocked_at: Int? = none }
 
-// How far a fill has got. It's reported once the technician is told what was recovered.
-pub type Stage = starting | filling | closing | weighing | reported
+// How far the cylinder on the scale has got since its prompt.
+pub type Stage =
+  | starting  // Its inlet hasn't been told to open.
+  | filling
+  | closing   // The valve has been told to close.
+  | weighing  // The wait for the valve is over, and the final weight is being taken.
+  | reported  // The technician has been told what was recovered.
+
+// When the technician enters something without being asked.
+pub type Cue =
+  | stage(Stage)
+  | weight(Int)   // The cylinder has reached this gross weight.
+  | opening(Int)  // The inlet has been told to open this many times.
+
+// It waits from its cue until the logger next listens, as a line at a terminal does.
+pub type Entry = (Cue, Technician.listen)
 
 pub shared type Rig {
   pub swaps: List<Swap> = [],  // Once these run out, the technician answers a prompt with "done".
@@ -21,7 +34,6 @@ pub shared type Rig {
   pub closing_ticks: Int = 5,
   pub gross: Int = 0,
   pub valve: Valve = :closed,
-  pub removed: List<Int> = [],  // The gross weight of each cylinder as it left the scale.
   pub said: List<Text> = [],
   pub answer_ms: Int = 0,  // How long each device takes to answer.
   pub garbles_every_other_weight: Bool = false,
@@ -36,12 +48,11 @@ pub shared type Rig {
   pub lifted_at: Int? = none,
   pub propped_at: (Int, Int)? = none,  // Something then bears this many grams of the weight.
   pub leaks_at: (Int, Int)? = none,    // This many grams a tick then pass the closed valve.
-  pub heard_at: List<(Int, Technician.listen)> = [],
 
-  // Each of these is entered at that stage of the first fill, and waits until it's heard.
-  pub entered: List<(Stage, Technician.listen)> = [],
+  pub entries: List<Entry> = [],  // They're heard in order.
 
   stage: Stage = :starting,
+  openings: Int = 0,
   knocked_at: Int? = none,
   ticks_to_close: Int = 0,
   weighings: Int = 0,
@@ -117,6 +128,7 @@ fn Rig.load(self) -> Int {
 pub Rig is Pump {
   fn open_inlet(edit self, _device: Path) -> Pump.open_inlet {
     @catch_up()
+    @openings += 1
     if @stage is :starting { @stage = :filling }
     if @pump_misses_request() { return :no_answer }
     if not sim.should_fail("valve won't open") { @valve = :open }
@@ -157,23 +169,26 @@ pub Rig is Technician {
   fn listen(edit self, wait: Duration) -> Technician.listen {
     @catch_up()
     if wait == forever { return @answer_prompt() }
-    if @entered.first() is some((stage, _)) and Int(@stage) >= Int(stage) {
-      return @entered.remove(0).1
-    }
-
-    if @heard_at.first() is some((gross, _)) and @gross >= gross { return @heard_at.remove(0).1 }
+    if @entries.first() is some((cue, _)) and @has_come_to(cue) { return @entries.remove(0).1 }
     if @unit_grams == 0 and @valve is :open { :done } else { :quiet }
   }
 }
 
 fn Rig.answer_prompt(edit self) -> Technician.listen {
   expect @valve is :closed  // Nobody is asked to disconnect a cylinder while refrigerant flows.
+  @stage = :starting
   if @swaps.is_empty() { return :done }
   swap = @swaps.remove(0)
-  if @gross > 0 { @removed.push(@gross) }
   (@gross, @knocked_at) = (swap.gross, swap.knocked_at)
-  if swap.corrected_by is some(scan) { @heard_at.push((swap.gross + 1, :scan(scan))) }
   :scan(swap.scan)
+}
+
+fn Rig.has_come_to(self, cue: Cue) -> Bool {
+  match cue {
+    :stage(stage) => Int(@stage) >= Int(stage)
+    :weight(gross) => @gross >= gross
+    :opening(count) => @openings >= count
+  }
 }
 
 // A shared provider can't wait, so this wraps the rig to make its silences take time.
@@ -186,5 +201,16 @@ pub Unhurried is Technician {
     heard = Technician.listen(wait)
     if heard is :quiet { _ = tasks.sleep(wait) }
     heard
+  }
+}
+
+// Holds each alarm back for a minute, by when the valve has to have closed without its help.
+pub data PausedScreen {}
+
+pub PausedScreen is Alarm {
+  fn show(self, text: Str) -> Alarm.show {
+    _ = tasks.sleep(1m)
+    expect Pump.status("pump") == :valve(:closed)
+    Alarm.show(text)
   }
 }

@@ -10,20 +10,29 @@ import ./scale { Scale }
 
 with Scale, Pump, Alarm, Technician = Rig.new(), Fs, Disk, FileInfo, FileControl = FakeDisk.new()
 
-fn setup_with(margin: Margin) -> Setup {
-  Setup { devices: Devices { scale: "scale", pump: "pump" }, folder: "shop", margin }
-}
-
-fn run_job(refrigerant: Refrigerant = :r410a) -> (Record, Ending) {
+// Runs a job as main does, up to its last page. Its register and logbook are in the folder "shop".
+fn run_job(refrigerant: Refrigerant = :r410a, margin: Margin = 5) -> (Record, Ending) {
   register.prepare("shop")
-  setup = setup_with(margin: 5)
-  var job = Record.new("RTU-4", refrigerant, Clock.now())
+  setup = Setup { devices: Devices { scale: "scale", pump: "pump" }, folder: "shop", margin }
+  var log = Record.new("RTU-4", refrigerant, Clock.now())
   ending = with Technician = (Unhurried {}) {
-    stop = run(setup, edit job)
-    unprompted.before_record(setup.folder, edit job, stop)
+    stop = run(setup, edit log)
+    unprompted.before_record(setup.folder, edit log, stop)
   }
 
-  (job, ending)
+  (log, ending)
+}
+
+// The same, for one cylinder on a rig of its own.
+fn run_elsewhere(
+  swap: Swap,
+  take entries: List<Entry> = [],
+  refrigerant: Refrigerant = :r410a,
+  margin: Margin = 5,
+) -> (Record, Ending) {
+  var rig = Rig.new()
+  (rig.swaps, rig.entries) = ([swap], entries)
+  with Scale, Pump, Alarm, Technician = take rig { run_job(refrigerant, margin) }
 }
 
 // An empty cylinder that may hold 8,400 g of R-410A.
@@ -118,22 +127,16 @@ test "a cylinder that an earlier job gave another refrigerant is flagged, even w
   expect register.look_up("shop", "C1").assigned == :r22
 }
 
-// Runs a job on a rig of its own, which has one empty cylinder.
-fn run_beside_others(refrigerant: Refrigerant) -> Record {
-  var rig = Rig.new()
-  rig.swaps = [Swap { scan: "C1 5000 1000", gross: 5000 }]
-  var job = Record.new("RTU-4", refrigerant, Clock.now())
-  with Scale, Pump, Alarm, Technician = take rig, Technician = (Unhurried {}) {
-    expect run(setup_with(margin: 50), edit job).ending == :done
-  }
-
-  job
-}
-
 test "of jobs that scan one cylinder at once, one fills it and the others flag it" {
   register.prepare("shop")
   wanted: [Refrigerant] = [:r22, :r32, :r410a]
-  jobs = simulate(only: [], () => tasks.map(wanted, refrigerant => run_beside_others(refrigerant)))
+  swap = Swap { scan: "C1 5000 1000", gross: 5000 }
+  jobs = simulate(only: [], () => tasks.map(wanted, refrigerant => {
+    (job, ending) = run_elsewhere(swap, refrigerant: refrigerant, margin: 50)
+    expect ending == :done
+    job
+  }))
+
   assigned = register.look_up("shop", "C1").assigned else panic("one job gets the cylinder")
   expect logbook.read("shop") == jobs.map(job => job.page()).sorted_by(page => page.number)
   for job in jobs {
@@ -564,7 +567,7 @@ test "no job fills a cylinder that may have been mixed under another's label" (
   is_mixed = (is_stuck or not is_scanned_late) and held.any(name => name != "R-32")
   expect job.flagged.has(Flag { id: "C2", holds: "R-32" }) == is_mixed
   if is_mixed { held.add("R-32") }
-  next = run_elsewhere(Swap { scan: "C2 5000 1000", gross: 5000 }, refrigerant: later.refrigerant)
+  next = run_elsewhere(Swap { scan: "C2 5000 1000", gross: 5000 }, refrigerant: later.refrigerant).0
   expect next.fills.is_empty() == held.any(name => name != later.refrigerant.number)
 }
 
@@ -579,17 +582,12 @@ fn expect_safe_job(only: [sim.FaultKind] = sim.FaultKind.all, except: [sim.Fault
     Swap { scan: "C1 5000 1000", gross: 5200 },
     Swap { scan: "C2 5000 1000", gross: 5000 },
   ]
-  setup = setup_with(margin: 50)
-  var job = Record.new("RTU-4", :r410a, Clock.now())
-
-  simulate(only, except, () => {
-    _ = with Technician = (Unhurried {}) {
-      run(setup, edit job) catch _ { return }
-    }
-  })
-
+  ran = simulate(only, except, () => some(run_job(margin: 50).0) catch _ { none })
   expect_closed_before_each_opening()
   expect Pump.valve is :closed or Pump.said.any(line => line.starts_with("ALARM"))
+
+  // A job that couldn't start is held to an empty record.
+  job = ran else Record.new("RTU-4", :r410a, Clock.now())
 
   // An OPEN that got no answer may have been obeyed, so its cylinder is in the record too.
   expect job.fills.size == Pump.open_inlet.calls.size
@@ -855,22 +853,6 @@ test "over any run of jobs, labels are checked as a slow model says" (jobs: List
   }
 }
 
-// Runs a job on a rig of its own.
-fn run_elsewhere(
-  swap: Swap,
-  take entries: List<Entry> = [],
-  refrigerant: Refrigerant = :r410a,
-) -> Record {
-  var rig = Rig.new()
-  (rig.swaps, rig.entries) = ([swap], entries)
-  var job = Record.new("RTU-5", refrigerant, Clock.now())
-  with Scale, Pump, Alarm, Technician = take rig, Technician = (Unhurried {}) {
-    _ = run(setup_with(margin: 5), edit job)
-  }
-
-  job
-}
-
 // Waits at the prompt with this number, from 0, while another job runs from start to finish.
 data Overtaken { prompt: Int, swap: Swap, entries: List<Entry> }
 
@@ -913,7 +895,7 @@ test "only a fill that comes after a correction ends it, whichever job started f
   }
 
   expect filled_ids((with Technician = take other { run_job() }).0) == ["C1"]
-  expect run_elsewhere(wrong).fills.is_empty() == is_corrected_last
+  expect run_elsewhere(wrong).0.fills.is_empty() == is_corrected_last
 }
 
 // It may hold 8,400 g of R-410A.

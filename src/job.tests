@@ -4,48 +4,12 @@ import system { FakeDisk }
 import tasks
 import ./alarm { Alarm }
 import ./record { Flag }
-import ./refrigerants { Refrigerant }
-import ./rig { Cue, Entry, Rig, Stage, Swap, Unhurried }
-import ./scale { Scale }
+import ./rig { Entry, Rig, Swap }
+import ./shop {
+  Small, empty, expect_closed_before_each_opening, filled_ids, knocked, run_elsewhere, run_job,
+}
 
 with Scale, Pump, Alarm, Technician = Rig.new(), Fs, Disk, FileInfo, FileControl = FakeDisk.new()
-
-// Runs a job as main does, up to its last page. Its register and logbook are in the folder "shop".
-fn run_job(refrigerant: Refrigerant = :r410a, margin: Margin = 5) -> (Record, Ending) {
-  register.prepare("shop")
-  setup = Setup { devices: Devices { scale: "scale", pump: "pump" }, folder: "shop", margin }
-  var log = Record.new("RTU-4", refrigerant, Clock.now())
-  ending = with Technician = (Unhurried {}) {
-    stop = run(setup, edit log)
-    unprompted.before_record(setup.folder, edit log, stop)
-  }
-
-  (log, ending)
-}
-
-// The same, for one cylinder on a rig of its own.
-fn run_elsewhere(
-  swap: Swap,
-  take entries: List<Entry> = [],
-  refrigerant: Refrigerant = :r410a,
-  margin: Margin = 5,
-) -> (Record, Ending) {
-  var rig = Rig.new()
-  (rig.swaps, rig.entries) = ([swap], entries)
-  with Scale, Pump, Alarm, Technician = take rig { run_job(refrigerant, margin) }
-}
-
-// An empty cylinder that may hold 8,400 g of R-410A.
-fn empty(id: Str) -> Swap { Swap { scan: "{id} 5000 10000", gross: 5000 } }
-
-fn filled_ids(job: Record) -> List<Text> { job.fills.map(fill => fill.cylinder.label.id) }
-
-fn expect_closed_before_each_opening() {
-  expect before Pump.open_inlet(_) { last Pump.close_inlet returned :valve(:closed) }
-  expect before Pump.open_inlet(_) {
-    after Pump.open_inlet returned _ { Pump.close_inlet returned :valve(:closed) }
-  }
-}
 
 test "a charge is spread over three cylinders, each closed before the next opens" {
   Pump.unit_grams = 20_000
@@ -55,6 +19,16 @@ test "a charge is spread over three cylinders, each closed before the next opens
   expect job.fills.sum(fill => fill.end - 5000) == 20_000
   expect Pump.open_inlet.calls.size == 3
   expect_closed_before_each_opening()
+}
+
+test "a partly full cylinder is topped up if the register knows what it holds" {
+  sim.set_max_delay(0ms)
+  register.prepare("shop")
+  _ = register.assign("shop", "C1", :r410a)
+  Pump.swaps = [Swap { scan: "C1 5000 10000", gross: 9000 }]
+  (job, _) = run_job()
+  expect job.fills.map(fill => fill.end) == [13_030]
+  expect Pump.said.has("C1: 4,030 g recovered.")
 }
 
 test "an inlet that was left open is closed before the first prompt" {
@@ -68,14 +42,47 @@ test "an inlet that was left open, and won't close, ends the job before it start
   expect Pump.said.size == 1 and Pump.said[0].starts_with("ALARM")
 }
 
-test "a partly full cylinder is topped up if the register knows what it holds" {
-  sim.set_max_delay(0ms)
-  register.prepare("shop")
-  _ = register.assign("shop", "C1", :r410a)
-  Pump.swaps = [Swap { scan: "C1 5000 10000", gross: 9000 }]
-  (job, _) = run_job()
-  expect job.fills.map(fill => fill.end) == [13_030]
-  expect Pump.said.has("C1: 4,030 g recovered.")
+test "a refused cylinder isn't filled or assigned, and the job goes on" {
+  (refused, reason) = each(
+    (Swap { scan: "C1 5000", gross: 5000 }, "That isn't a label."),
+    (Swap { scan: "C1 5000 10000 R-22", gross: 6000 }, "it already holds R-22"),
+    (Swap { scan: "C1 5000 10000", gross: 6000 }, "1,000 g of something unknown"),
+    (Swap { scan: "C1 5000 10000 R-410A", gross: 13_000 }, "its limit is 8,400 g"),
+    (Swap { scan: "C1 5000 10000", gross: 0 }, "less than the cylinder's tare"),
+  )
+  Pump.swaps = [refused, empty("C2")]
+  expect filled_ids(run_job().0) == ["C2"]
+  expect Pump.said[1].contains(reason)
+  expect register.look_up("shop", "C1").assigned is none
+}
+
+test "a cylinder that comes over its limit gets one CHECK line, and the job goes on" {
+  (gross, remarks) = each(
+    (13_400, ""),
+    (13_401, "CHECK: C1 5000 10000 R-410A holds 8,401 g, over its limit of 8,400 g.\n"),
+  )
+  Pump.swaps = List.filled(2, Swap { scan: "C1 5000 10000 R-410A", gross }) + [empty("C2")]
+  (job, ending) = run_job()
+  expect ending == :done and filled_ids(job) == ["C2"] and job.page().remarks == remarks
+}
+
+test "the full cylinder is refused if it's still on the scale when the next label is scanned" {
+  sim.set_max_delay(0ms)  // C1 then ends at 13,030 g.
+  Pump.swaps = [
+    Swap { scan: "C0 1000 10000", gross: 1000 },
+    empty("C1"),
+    Swap { scan: "C2 5000 90000 R-410A", gross: 13_030 },
+  ]
+  expect filled_ids(run_job().0) == ["C0", "C1"]
+  expect Pump.said.has("C2 can't be filled: the scale still reads the last cylinder's weight.")
+}
+
+test "a cylinder with no steady first weight can be scanned again" {
+  sim.set_max_delay(0ms)  // The scale is then asked 100 times in its 10 s.
+  for _ in 0..100 { Scale.weigh.answer_next(:no_weight) }
+  Pump.swaps = [empty("C1"), empty("C1")]
+  expect filled_ids(run_job().0) == ["C1"]
+  expect Pump.said[1].contains("no steady weight")
 }
 
 test "a valve that sticks open ends the job, and the next cylinder is never asked for" {
@@ -148,198 +155,10 @@ test "of jobs that scan one cylinder at once, one fills it and the others flag i
   }
 }
 
-test "a refused cylinder isn't filled or assigned, and the job goes on" {
-  (refused, reason) = each(
-    (Swap { scan: "C1 5000", gross: 5000 }, "That isn't a label."),
-    (Swap { scan: "C1 5000 10000 R-22", gross: 6000 }, "it already holds R-22"),
-    (Swap { scan: "C1 5000 10000", gross: 6000 }, "1,000 g of something unknown"),
-    (Swap { scan: "C1 5000 10000 R-410A", gross: 13_000 }, "its limit is 8,400 g"),
-    (Swap { scan: "C1 5000 10000", gross: 0 }, "less than the cylinder's tare"),
-  )
-  Pump.swaps = [refused, empty("C2")]
-  expect filled_ids(run_job().0) == ["C2"]
-  expect Pump.said[1].contains(reason)
-  expect register.look_up("shop", "C1").assigned is none
-}
-
-test "a cylinder that comes over its limit gets one CHECK line, and the job goes on" {
-  (gross, remarks) = each(
-    (13_400, ""),
-    (13_401, "CHECK: C1 5000 10000 R-410A holds 8,401 g, over its limit of 8,400 g.\n"),
-  )
-  Pump.swaps = List.filled(2, Swap { scan: "C1 5000 10000 R-410A", gross }) + [empty("C2")]
-  (job, ending) = run_job()
-  expect ending == :done and filled_ids(job) == ["C2"] and job.page().remarks == remarks
-}
-
-test "the full cylinder is refused if it's still on the scale when the next label is scanned" {
-  sim.set_max_delay(0ms)  // C1 then ends at 13,030 g.
-  Pump.swaps = [
-    Swap { scan: "C0 1000 10000", gross: 1000 },
-    empty("C1"),
-    Swap { scan: "C2 5000 90000 R-410A", gross: 13_030 },
-  ]
-  expect filled_ids(run_job().0) == ["C0", "C1"]
-  expect Pump.said.has("C2 can't be filled: the scale still reads the last cylinder's weight.")
-}
-
 test "a flagged cylinder isn't filled when it's scanned again without its contents" {
   Pump.swaps = [Swap { scan: "C1 5000 10000 R-22", gross: 5000 }, empty("C1"), empty("C2")]
   (job, _) = run_job()
   expect filled_ids(job) == ["C2"] and job.flagged == [Flag { id: "C1", holds: "R-22" }]
-}
-
-test "a cylinder with no steady first weight can be scanned again" {
-  sim.set_max_delay(0ms)  // The scale is then asked 100 times in its 10 s.
-  for _ in 0..100 { Scale.weigh.answer_next(:no_weight) }
-  Pump.swaps = [empty("C1"), empty("C1")]
-  expect filled_ids(run_job().0) == ["C1"]
-  expect Pump.said[1].contains("no steady weight")
-}
-
-test "a label that's scanned after the valve has closed, but before the prompt, is only flagged" {
-  sim.set_max_delay(0ms)
-  Pump.swaps = [empty("C1")]
-  Pump.entries = [(:stage(:weighing), :scan("C2 5000 90000 R-22"))]
-  (job, ending) = run_job()
-  expect ending == :done and filled_ids(job) == ["C1"] and Pump.entries.is_empty()
-  expect job.fills[0].contradictions.is_empty()
-    and job.flagged == [Flag { id: "C2", holds: "R-22" }]
-  expect register.look_up("shop", "C2").flags == ["R-22"]
-}
-
-test "a label that's scanned during the last weighing of a job is flagged" {
-  (heard, expected) =
-    each<(Technician.listen, Ending)>((:done, :done), (:interrupted, :interrupted))
-  Pump.swaps = [empty("C1")]
-  Pump.entries = [(:weight(6000), heard), (:stage(:weighing), :scan("C1 5000 10000 R-22"))]
-  (job, ending) = run_job()
-  expect ending == expected and job.fills[0].contradictions.is_empty()
-  expect job.flagged == [Flag { id: "C1", holds: "R-22" }]
-  expect register.look_up("shop", "C1").flags == ["R-22"]
-}
-
-test "a label that's scanned during the first weighing is flagged, whatever follows it" {
-  next = each<Technician.listen?>(none, :done, :interrupted, :scan("C1 5000 10000"), :scan("hi"))
-  Pump.swaps = [empty("C1"), empty("C1")]
-  Pump.entries = [(:stage(:starting), :scan("C1 5000 10000 R-22"))]
-  if next is some(heard) { Pump.entries.push((:stage(:starting), heard)) }
-  expect run_job().0.flagged == [Flag { id: "C1", holds: "R-22" }]
-  Pump.swaps = [empty("C1")]
-  expect run_job().0.flagged == [Flag { id: "C1", holds: "R-22" }]
-  expect Pump.open_inlet never called
-}
-
-test "a label that's waiting behind the end of the job is flagged" {
-  Pump.swaps = [empty("C1")]
-  Pump.entries = [
-    (:stage(:starting), each(:done, :interrupted)),
-    (:stage(:starting), each(:interrupted, :scan("hello"))),
-    (:stage(:starting), :scan("C1 5000 10000 R-22")),
-  ]
-  expect run_job().0.flagged == [Flag { id: "C1", holds: "R-22" }]
-  expect register.look_up("shop", "C1").flags == ["R-22"]
-}
-
-test "another cylinder's flag doesn't keep the one that's scanned again from being filled" {
-  Pump.swaps = [empty("C1")]
-  Pump.entries = [
-    (:stage(:starting), :scan("C2 5000 10000 R-22")),
-    (:stage(:starting), :scan("C1 5000 10000")),
-  ]
-  (job, _) = run_job()
-  expect filled_ids(job) == ["C1"] and job.flagged == [Flag { id: "C2", holds: "R-22" }]
-}
-
-test "a label that's scanned during a fill flags its own cylinder, and doesn't open the inlet" {
-  Pump.swaps = [empty("C1"), empty("C3")]
-  Pump.entries = [(:weight(6000), :scan("c2 5000 10000 r22"))]
-  (job, ending) = run_job()
-  expect ending == :contradicted and filled_ids(job) == ["C1"]
-  expect job.text(Clock.now(), ending).ends_with("""
-    CHECK: C2 5000 10000 r22 was scanned while C1 was filling.
-    FLAGGED: C2 already holds R-22.
-    FLAGGED: C2 already holds R-410A.
-
-    """)
-}
-
-test "a label that's corrected while the cylinder is first weighed isn't the one that's filled" {
-  later = each("C2 5000 10000", "C1 5000 10000", "C1 5000 90000 R-22")
-  Pump.swaps = [Swap { scan: "C1 5000 90000", gross: 5000 }, empty("C3")]
-  Pump.entries = [(:stage(:starting), :scan(later))]
-  expect filled_ids(run_job().0) == ["C3"]
-  expect Pump.open_inlet.calls.size == 1
-  expect Pump.said.has("C1 wasn't filled, since another label was scanned after it.")
-}
-
-test "a label that the scanner reads twice is filled" {
-  Pump.swaps = [empty("C1")]
-  Pump.entries = [(:stage(:starting), :scan("C1 5000 10000"))]
-  expect filled_ids(run_job().0) == ["C1"]
-}
-
-test "stopping the job while a cylinder is first weighed keeps the inlet closed" {
-  (heard, expected) =
-    each<(Technician.listen, Ending)>((:done, :done), (:interrupted, :interrupted))
-  Pump.swaps = [empty("C1")]
-  Pump.entries = [(:stage(:starting), heard)]
-  expect run_job().1 == expected
-  expect Pump.open_inlet never called
-}
-
-// What may be entered around a fill of C1 5000 1000.
-table Entered    | line: Str           | contradicts: Bool | corrects: Bool {
-  done           | "done"              | false             | false
-  signal         | ""                  | false             | false
-  noise          | "hello"             | false             | false
-  same           | "C1 5000 1000"      | false             | false
-  other_tare     | "C1 5001 1000"      | true              | true
-  other_capacity | "C1 5000 900"       | true              | true
-  other_contents | "C1 5000 1000 R-22" | true              | false
-  other_id       | "C2 5000 900"       | true              | false
-}
-
-fn Entered.heard(self) -> Technician.listen {
-  match self {
-    :done => :done
-    :signal => :interrupted
-    else => :scan(@line)
-  }
-}
-
-test "a contradicting label counts, whenever it comes and whatever comes with it" (
-  drawn: List<(Stage, Entered)>,
-  is_stuck: Bool,
-) {
-  set_time_limit(120s)
-  entries = drawn
-    .filter(((stage, _)) => stage is not :starting)
-    .first_items(6)
-    .sorted_by(((stage, _)) => Int(stage))
-  (Pump.grams_per_tick, Pump.closing_ticks) = (5, if is_stuck { 1000 } else { 2 })
-  Pump.swaps = [Swap { scan: "C1 5000 1000", gross: 5000 }]
-  Pump.entries = entries.map(((stage, entered)) => (Cue.stage(stage), entered.heard()))
-  (job, ending) = run_job()
-
-  var counted = List<Entered>()
-  for (stage, entered) in entries {
-    is_open = is_stuck or stage is :filling | :closing
-    if entered.corrects or (is_open and entered.contradicts) { counted.push_unique(entered) }
-  }
-
-  var remarks = counted.map(entered => "CHECK: {entered.line} was scanned while C1 was filling.\n")
-  if entries.any(((_, entered)) => entered is :other_contents) {
-    remarks.push("FLAGGED: C1 already holds R-22.\n")
-  }
-
-  expect job.page().remarks == remarks.join("") and Pump.entries.is_empty()
-  expect job.page().corrections.is_empty() != counted.any(entered => entered.corrects)
-
-  // Of `done` and a signal, the first is the one that ends the job.
-  stop = entries.first_where(((_, entered)) => entered is :done | :signal)
-  expect (ending is :done)
-    == (counted.is_empty() and not is_stuck and stop is not some((_, :signal)))
 }
 
 // Fills the disk once the job has started.
@@ -445,7 +264,6 @@ test "a cylinder that another job flags while it's first weighed isn't filled or
 
 // A cylinder that's brought to a job. There are few ids, so that they often come back.
 data Brought { number: Small, size: Small, quarters_full: Small, label_says: Contents? }
-type Small = Int where 0 <= it <= 3
 data Visit { contents: Contents, charge_steps: u8, cylinders: List<Brought> }
 
 // The limits were worked out by hand, for each 10 kg of water capacity.
@@ -664,27 +482,6 @@ test "a final weight that can't be saved ends the job, besides any other reason"
   expect filled_ids(job) == ["C1"] and job.fills[0].is_confirmed and Pump.swaps.size == 1
 }
 
-// Scans this just as a cylinder has been saved in the logbook.
-data Latecomer { scan: Text, has_told: Bool = false }
-
-Latecomer is Technician {
-  forward say
-
-  fn listen(edit self, wait: Duration) -> Technician.listen {
-    kept = logbook.read("shop") catch _ { panic("the logbook is whole") }
-    if @has_told or kept[0].rows.is_empty() { return Technician.listen(wait) }
-    @has_told = true
-    :scan(@scan)
-  }
-}
-
-test "a cylinder that's corrected while it's being saved isn't filled, and is taken out again" {
-  Pump.swaps = [empty("C1")]
-  ending = (with Technician = (Latecomer { scan: "C1 5000 9000" }) { run_job() }).1
-  expect ending == :done and Pump.open_inlet never called
-  expect logbook.read("shop")[0].rows.is_empty()
-}
-
 // Another job flags C1 just after it has been assigned.
 data Rival {}
 
@@ -896,11 +693,6 @@ test "only a fill that comes after a correction ends it, whichever job started f
 
   expect filled_ids((with Technician = take other { run_job() }).0) == ["C1"]
   expect run_elsewhere(wrong).0.fills.is_empty() == is_corrected_last
-}
-
-// It may hold 8,400 g of R-410A.
-fn knocked(id: Str, start: Int, end: Int) -> Swap {
-  Swap { scan: "{id} 5000 10000", gross: start, knocked_at: end }
 }
 
 test "a cylinder is topped up straight away or later, each time after the valve has closed" {

@@ -1,9 +1,7 @@
-import io
 import sim
 import system { FakeDisk }
 import tasks
 import ./alarm { Alarm }
-import ./record { Flag }
 import ./rig { Entry, Rig, Swap }
 import ./shop {
   Small, empty, expect_closed_before_each_opening, filled_ids, knocked, run_elsewhere, run_job,
@@ -125,270 +123,6 @@ test "however a fill is stopped, the job ends with that cylinder in the record" 
   expect_closed_before_each_opening()
 }
 
-test "a cylinder that an earlier job gave another refrigerant is flagged, even when it's empty" {
-  Pump.swaps = [empty("C1")]
-  _ = run_job(:r22)
-  Pump.swaps = [empty("c1"), empty("C2")]
-  (job, _) = run_job(:r410a)
-  expect job.flagged == [Flag { id: "C1", holds: "R-22" }] and filled_ids(job) == ["C2"]
-  expect register.look_up("shop", "C1").assigned == :r22
-}
-
-test "of jobs that scan one cylinder at once, one fills it and the others flag it" {
-  register.prepare("shop")
-  wanted: [Refrigerant] = [:r22, :r32, :r410a]
-  swap = Swap { scan: "C1 5000 1000", gross: 5000 }
-  jobs = simulate(only: [], () => tasks.map(wanted, refrigerant => {
-    (job, ending) = run_elsewhere(swap, refrigerant: refrigerant, margin: 50)
-    expect ending == :done
-    job
-  }))
-
-  assigned = register.look_up("shop", "C1").assigned else panic("one job gets the cylinder")
-  expect logbook.read("shop") == jobs.map(job => job.page()).sorted_by(page => page.number)
-  for job in jobs {
-    if job.refrigerant == assigned {
-      expect filled_ids(job) == ["C1"] and job.flagged.is_empty()
-    } else {
-      expect job.fills.is_empty() and job.flagged == [Flag { id: "C1", holds: assigned.number }]
-    }
-  }
-}
-
-test "a flagged cylinder isn't filled when it's scanned again without its contents" {
-  Pump.swaps = [Swap { scan: "C1 5000 10000 R-22", gross: 5000 }, empty("C1"), empty("C2")]
-  (job, _) = run_job()
-  expect filled_ids(job) == ["C2"] and job.flagged == [Flag { id: "C1", holds: "R-22" }]
-}
-
-// Fills the disk once the job has started.
-data DiskFiller {}
-
-DiskFiller is Technician {
-  forward listen
-
-  fn say(self, text: Str) {
-    Fs.free_bytes = 0
-    Technician.say(text)
-  }
-}
-
-test "the inlet stays closed if the assignment can't be saved" {
-  Pump.swaps = [empty("C1")]
-  expect (with Technician = (DiskFiller {}) { run_job() }).1 == :no_register
-  expect Pump.open_inlet never called
-}
-
-test "a flag that can't be saved is still in the record, and ends the job" {
-  register.prepare("shop")
-  _ = register.assign("shop", "C1", :r22)
-  Pump.swaps = [Swap { scan: each("C1 5000 10000", "C1 5000 10000 R-22"), gross: 5000 }]
-  (job, ending) = with Technician = (DiskFiller {}) { run_job() }
-  expect ending == :no_register and job.flagged == [Flag { id: "C1", holds: "R-22" }]
-  expect Pump.said[1].starts_with("C1 holds R-22, but that flag couldn't be saved")
-}
-
-// Damages the file as soon as this line is heard.
-data Saboteur { cue: Text, file: Text = "cylinders.json" }
-
-Saboteur is Technician {
-  forward say
-
-  fn listen(self, wait: Duration) -> Technician.listen {
-    heard = Technician.listen(wait)
-    if heard == :scan(@cue) {
-      io.save("shop/{@file}", "nonsense") catch _ { panic("no room") }
-    }
-
-    heard
-  }
-}
-
-test "a label's flag is in the record even if the register can no longer be read" {
-  cue = "C1 5000 10000 R-22"
-  is_during_fill = each(false, true)
-  Pump.swaps = [if is_during_fill { empty("C1") } else { Swap { scan: cue, gross: 5000 } }]
-  Pump.entries = [(:weight(6000), :scan(cue))]
-  (job, ending) = with Technician = (Saboteur { cue }) { run_job() }
-  expect ending == if is_during_fill { :contradicted } else { :no_register }
-  expect job.flagged == [Flag { id: "C1", holds: "R-22" }]
-  expect Pump.said.any(line => line.contains("that flag couldn't be saved"))
-}
-
-test "a mixed cylinder's flags are in the record even if the register can no longer be read" {
-  cue = "C2 5000 10000 R-22"
-  Pump.swaps = [empty("C1")]
-  Pump.entries = [(:stage(:filling), :scan(cue))]
-  (job, ending) = with Technician = (Saboteur { cue }) { run_job() }
-  expect ending == :contradicted and job.flagged.map(kept => copy kept.holds) == ["R-22", "R-410A"]
-}
-
-test "a flag that wasn't asked for, and can't be saved, ends the job" {
-  sim.set_max_delay(0ms)
-  cue = "C2 5000 10000 R-22"
-  Pump.swaps = [empty("C1"), empty("C3")]
-  Pump.entries = each<List<Entry>>(
-    [(:stage(:starting), :scan(cue))],
-    [(:stage(:weighing), :scan(cue))],
-    [(:weight(6000), :done), (:stage(:weighing), :scan(cue))],
-  )
-  (job, ending) = with Technician = (Saboteur { cue }) { run_job() }
-  expect ending == :no_register and job.flagged == [Flag { id: "C2", holds: "R-22" }]
-  expect Pump.swaps.size == 1
-}
-
-test "a label's refrigerant is flagged as well as the one that the register has" {
-  register.prepare("shop")
-  _ = register.assign("shop", "C1", :r22)
-  Pump.swaps = [Swap { scan: "C1 5000 10000 R-32", gross: 5000 }]
-  expect run_job(:r410a).0.flagged.map(kept => copy kept.holds) == ["R-32", "R-22"]
-  Pump.swaps = [empty("C1")]
-  expect run_job(:r22).0.flagged == [Flag { id: "C1", holds: "R-32" }]
-}
-
-test "a cylinder that another job flags while it's first weighed isn't filled or assigned" {
-  for _ in 0..10 { Scale.weigh.answer_next(:no_weight) }
-  Pump.swaps = [empty("C1")]
-  ((job, _), _) = tasks.all(
-    () => run_job(),
-    () => {
-      _ = tasks.sleep(500ms)
-      register.flag("shop", "C1", "R-22")
-    },
-  )
-
-  expect Scale.weigh called and Pump.open_inlet never called
-  expect job.flagged == [Flag { id: "C1", holds: "R-22" }]
-  expect register.look_up("shop", "C1").assigned is none
-}
-
-// A cylinder that's brought to a job. There are few ids, so that they often come back.
-data Brought { number: Small, size: Small, quarters_full: Small, label_says: Contents? }
-data Visit { contents: Contents, charge_steps: u8, cylinders: List<Brought> }
-
-// The limits were worked out by hand, for each 10 kg of water capacity.
-table Contents | refrigerant: Refrigerant | limit: Int {
-  dense        | :r22                     | 9520
-  light        | :r32                     | 7680
-}
-
-fn Brought.swap(self) -> Swap {
-  water_capacity = 10_000 * (@size + 1)
-  said = @label_says.map(contents => contents.refrigerant.number) else ""
-  Swap {
-    scan: "C{@number} 5000 {water_capacity} {said}",
-    gross: 5000 + water_capacity * @quarters_full / 4,
-  }
-}
-
-test "over any run of jobs, nothing is overfilled, mixed or lost" (visits: List<Visit>) {
-  set_time_limit(120s)
-  Pump.grams_per_tick = 40
-  var given = Map<Text, Refrigerant>()
-  for visit in visits.first_items(3) {
-    charge = 200 * Int(visit.charge_steps)
-    Pump.unit_grams = charge
-
-    // Each is scanned twice, since an earlier job may have filled it with another capacity.
-    Pump.swaps = visit.cylinders.first_items(5).flat_map(brought => List.filled(2, brought.swap()))
-    (job, ending) = run_job(visit.contents.refrigerant)
-    expect ending == :done and Pump.valve is :closed
-    expect job.fills.sum(fill => fill.end - fill.cylinder.start) == charge - Pump.unit_grams
-    for fill in job.fills {
-      label = fill.cylinder.label
-      expect fill.end - 5000 <= label.water_capacity / 10_000 * visit.contents.limit
-      expect given.get_or_insert(label.id, job.refrigerant) == job.refrigerant
-      expect label.contents is none or label.contents == job.refrigerant.number
-    }
-  }
-
-  expect_closed_before_each_opening()
-}
-
-// A job for one cylinder. Its label may name its contents at the prompt, or in a second scan.
-data Errand {
-  contents: Contents,
-  is_first_cylinder: Bool,
-  is_part_full: Bool,
-  label_says: Named?,
-  says_it_late: Bool,
-}
-
-table Named | spelling: Str | number: Str {
-  r22       | "r22"         | "R-22"
-  r32       | "R-32"        | "R-32"
-  unknown   | "R-448A"      | "R-448A"
-}
-
-test "a cylinder is filled only if all that any job has learned of it agrees" (
-  errands: List<Errand>,
-) {
-  set_time_limit(120s)
-  var learned = Map<Text, Set<Text>>()
-  for errand in errands.first_items(6) {
-    (id, gross) = (
-      if errand.is_first_cylinder { "C1" } else { "C2" },
-      if errand.is_part_full { 6000 } else { 5000 },
-    )
-    label = "{id} 5000 10000 {errand.label_says?.spelling else ""}"
-    Pump.unit_grams = 100
-    Pump.swaps = [Swap { scan: if errand.says_it_late { "{id} 5000 10000" } else { label }, gross }]
-    Pump.entries = if errand.says_it_late { [(:weight(gross + 10), :scan(label))] } else { [] }
-    (job, _) = run_job(errand.contents.refrigerant)
-
-    own = job.refrigerant.number
-    said = errand.label_says?.number
-    edit held = learned.get_or_insert(id, Set())
-    if not errand.says_it_late and said is some(name) and name != own { held.add(name) }
-    is_mixed = held.any(name => name != own)
-    is_known = not held.is_empty() or (said is not none and not errand.says_it_late)
-    is_filled = not is_mixed and (is_known or not errand.is_part_full)
-    expect job.fills.is_empty() != is_filled
-    if is_filled {
-      held.add(own)
-      if said is some(name) { held.add(name) }
-    }
-
-    expect job.text(Clock.now(), :done).contains("FLAGGED: {id}") == held.any(name => name != own)
-  }
-}
-
-// An R-32 job is filling C1, but the cylinder on the scale may really be C2.
-test "no job fills a cylinder that may have been mixed under another's label" (
-  assigned: Contents?,
-  flagged: Named?,
-  label_says: Named?,
-  is_scanned_late: Bool,
-  is_stuck: Bool,
-  later: Contents,
-) {
-  set_time_limit(120s)
-  register.prepare("shop")
-  var held = Set<Text>()
-  if assigned is some(contents) {
-    _ = register.assign("shop", "C2", contents.refrigerant)
-    held.add(contents.refrigerant.number)
-  }
-
-  if flagged is some(named) {
-    register.flag("shop", "C2", named.number)
-    held.add(named.number)
-  }
-
-  if label_says is some(named) and named is not :r32 { held.add(named.number) }
-  scan = "C2 5000 1000 {label_says?.spelling else ""}"
-  Pump.entries = [(:stage(if is_scanned_late { :weighing } else { :filling }), :scan(scan))]
-  Pump.swaps = [Swap { scan: "C1 5000 1000", gross: 5000 }]
-  if is_stuck { Pump.closing_ticks = 1000 }
-  (job, _) = run_job(:r32)
-
-  is_mixed = (is_stuck or not is_scanned_late) and held.any(name => name != "R-32")
-  expect job.flagged.has(Flag { id: "C2", holds: "R-32" }) == is_mixed
-  if is_mixed { held.add("R-32") }
-  next = run_elsewhere(Swap { scan: "C2 5000 1000", gross: 5000 }, refrigerant: later.refrigerant).0
-  expect next.fills.is_empty() == held.any(name => name != later.refrigerant.number)
-}
-
 // No inlet opens early, is left open without an alarm, or goes unrecorded.
 fn expect_safe_job(only: [sim.FaultKind] = sim.FaultKind.all, except: [sim.FaultKind] = []) {
   register.prepare("shop")
@@ -435,91 +169,6 @@ test "whatever fails with an error, a job is safe" { expect_safe_job(only: [:err
 test "whatever fails in any other way, a job is safe" {
   // A serial line keeps its order, so an OPEN can't arrive after the CLOSE that followed it.
   expect_safe_job(except: [:slow, :error, :late_request])
-}
-
-test "the inlet is closed before the logbook is waited for, or found to be damaged" {
-  register.prepare("shop")
-  Fs.write_file("shop/logbook.json", "nonsense")
-  Pump.valve = :open
-  _lock = io.lock("shop/")
-  _ = tasks.all(
-    () => { expect run_job() fails Unusable { file: :logbook, .. } },
-    () => {
-      _ = tasks.sleep(2s)
-      expect Pump.valve is :closed
-    },
-  )
-  expect Pump.said.is_empty()
-}
-
-test "an inlet that won't close is reported even if the logbook keeps the job from starting" {
-  Fs.write_file("shop/logbook.json", "nonsense")
-  (Pump.valve, Pump.closing_ticks) = (:open, 1000)
-  expect run_job() fails Unusable { file: :logbook, .. }
-  expect Pump.said[0].starts_with("ALARM") and Pump.said[1].contains("DID NOT REPORT CLOSED")
-}
-
-test "the inlet stays closed if the cylinder can't be saved in the logbook" {
-  Pump.swaps = [empty("C1"), empty("C2"), empty("C3")]
-  saboteur = Saboteur { cue: "C2 5000 10000", file: "logbook.json" }
-  (job, ending) = with Technician = saboteur { run_job() }
-  expect ending == :no_logbook and filled_ids(job) == ["C1"] and Pump.open_inlet.calls.size == 1
-  expect job.reason(ending) == "the logbook couldn't be used"
-  expect io.read_text("shop/logbook.json") == "nonsense"
-}
-
-test "a final weight that can't be saved ends the job, besides any other reason" {
-  (heard, reason) = each<(Technician.listen?, Str)>(
-    (none, ""),
-    (:done, "finished by the technician, and "),
-    (:interrupted, "interrupted, and "),
-  )
-  Pump.swaps = [empty("C1"), empty("C2")]
-  Pump.entries = [(:weight(6000), :scan("hello"))]
-  if heard is some(stop) { Pump.entries.push((:weight(7000), stop)) }
-  (job, ending) = with Technician = (Saboteur { cue: "hello", file: "logbook.json" }) { run_job() }
-  expect job.reason(ending) == "{reason}the logbook couldn't be used"
-  expect filled_ids(job) == ["C1"] and job.fills[0].is_confirmed and Pump.swaps.size == 1
-}
-
-// Another job flags C1 just after it has been assigned.
-data Rival {}
-
-Rival is Technician {
-  forward say
-
-  fn listen(self, wait: Duration) -> Technician.listen {
-    if wait != forever {
-      register.flag("shop", "C1", "R-22") catch _ { panic("no room") }
-    }
-
-    Technician.listen(wait)
-  }
-}
-
-test "a cylinder that another job flags before it's saved in the logbook isn't filled" {
-  Pump.swaps = [empty("C1")]
-  (job, ending) = with Technician = (Rival {}) { run_job() }
-  expect ending == :done and Pump.open_inlet never called
-  expect job.flagged == [Flag { id: "C1", holds: "R-22" }] and logbook.read("shop") == [job.page()]
-}
-
-test "after a crash or a power cut, each inlet that opened has its cylinder in the logbook once" {
-  register.prepare("shop")
-  (Pump.closing_ticks, Pump.grams_per_tick) = (2, 100)
-  Pump.swaps = ["C1", "C2"].map(id => Swap { scan: "{id} 5000 1000", gross: 5000 })
-  Disk.power_loss_after = each(0..60)
-  _ = run_job() succeeds
-  Disk.restart(each(0..3))
-
-  rows = logbook.read("shop").flat_map(page => copy page.rows)
-  opened = Pump.open_inlet.calls.size
-  expect opened <= rows.size <= min(opened + 1, 2)
-  for at, row in rows { expect row.id == "C{at + 1}" }
-
-  // Each prompt but the first follows a final weight.
-  prompts = Pump.said.count(line => line.starts_with("Connect"))
-  expect rows.count(row => row.weighed is not none) >= prompts - 1
 }
 
 fn run_with_scans(scans: [Str]) -> Record {

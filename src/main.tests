@@ -1,19 +1,47 @@
 // These tests run the real main on a simulated machine, which has no serial devices. Whole jobs
-// are in job.tests and test/.
+// are in job.tests, the files that it names, and test/.
 import server/scenarios { run_command, write_file }
 
-fn expect_no_start(arguments: Str, message: Str) {
-  result = run_command("{arguments} --scale scale --pump pump")
-  expect result.exit_code == 2 and result.stdout == ""
-  expect result.stderr.contains(message)
+fn expect_refused(arguments: Str, message: Str) {
+  result = run_command(arguments, input: "done\n")
+  expect result.exit_code == 2 and result.stdout == "" and result.stderr.contains(message)
 }
 
-test "a job doesn't start with a wrong command line" with scenarios {
+fn expect_no_start(arguments: Str, message: Str) {
+  expect_refused("{arguments} --scale scale --pump pump", message)
+}
+
+test "a job doesn't start with a wrong operand" with scenarios {
   scenarios.run(main, autostart: false, settings: ["HOME=/home"], () => {
-    expect_no_start("RTU-4 R-999", "R-999 isn't one of these refrigerants: R-11, R-12, ")
-    expect_no_start("' ' R-22", "can't be blank")
-    expect_no_start("RTU-4 R-22 --margin 0", "--margin")
-    expect_no_start("RTU-4 R-22 --margin 51", "--margin")
+    expect_no_start("' ' R-410A", "can't be blank")
+    expect_no_start("RTU-4 R-448A", "R-448A isn't one of these refrigerants: R-11, R-12, ")
+    expect_no_start("RTU-4 410A", "refrigerants")
+    expect_no_start("RTU 4 R-410A", "arguments")
+  })
+}
+
+test "a job doesn't start with a wrong option" with scenarios {
+  scenarios.run(main, autostart: false, settings: ["HOME=/home"], () => {
+    for margin in ["0", "51", "2.5"] {
+      expect_no_start("RTU-4 R-410A --margin {margin}", "--margin")
+    }
+
+    expect_no_start("RTU-4 R-410A --scale-baud fast", "--scale-baud")
+    expect_no_start("RTU-4 R-410A --pump-baud 0", "--pump-baud")
+  })
+}
+
+test "a job doesn't start without its operands and both devices" with scenarios {
+  scenarios.run(main, autostart: false, settings: ["HOME=/home"], () => {
+    expect_no_start("", "UNIT is needed")
+    expect_no_start("RTU-4", "REFRIGERANT is needed")
+    expect_refused("RTU-4 R-410A --scale scale", "--pump")
+    expect_refused("RTU-4 R-410A --pump pump", "--scale")
+  })
+}
+
+test "a job doesn't start with a device that can't be opened" with scenarios {
+  scenarios.run(main, autostart: false, settings: ["HOME=/home"], () => {
     expect_no_start("RTU-4 R-22", "can't open the scale at scale: ")
   })
 }
@@ -47,40 +75,6 @@ test "a job doesn't start if the register's place is a relative path" with scena
   })
 }
 
-test "a job doesn't start without its unit, a known refrigerant and both devices" with scenarios {
-  scenarios.run(main, autostart: false, settings: ["HOME=/home"], () => {
-    expect_no_start("RTU-4 R-448A", "R-448A")
-    expect_no_start("RTU-4 R-410A --margin 51", "--margin")
-    expect_no_start("' ' R-410A", "blank")
-    result = run_command("RTU-4 R-410A --scale scale", input: "done\n")
-    expect result.exit_code == 2 and result.stdout == "" and result.stderr.contains("--pump")
-  })
-}
-
-test "a refused command line says what's wrong with it" with scenarios {
-  scenarios.run(main, autostart: false, settings: ["HOME=/home"], () => {
-    expect_no_start("RTU-4 R-410A --scale-baud fast", "--scale-baud")
-    expect_no_start("RTU-4 R-410A --pump-baud 0", "--pump-baud")
-    expect_no_start("RTU-4 R-410A --margin 2.5", "--margin")
-    expect_no_start("RTU-4 410A", "refrigerants")
-    expect_no_start("RTU 4 R-410A", "arguments")
-    result = run_command("RTU-4 R-410A --pump pump", input: "done\n")
-    expect result.exit_code == 2 and result.stdout == "" and result.stderr.contains("--scale")
-  })
-}
-
-test "a job doesn't start without its operands" with scenarios {
-  scenarios.run(main, autostart: false, settings: ["HOME=/home"], () => {
-    expect_no_start("", "UNIT is needed")
-    expect_no_start("RTU-4", "REFRIGERANT is needed")
-  })
-}
-
-fn expect_no_report(arguments: Str, message: Str) {
-  result = run_command(arguments, input: "done\n")
-  expect result.exit_code == 2 and result.stdout == "" and result.stderr.contains(message)
-}
-
 fn expect_report(arguments: Str, expected: Str) {
   expect run_command(arguments) == scenarios.CommandResult { exit_code: 0, stdout: expected }
 }
@@ -96,7 +90,7 @@ const one_job = `{"jobs":[{"number":1,"unit":"RTU-4","refrigerant":"r410a",`
 
 test "--job prints a record with the figures that it was kept with" with scenarios {
   scenarios.run(main, autostart: false, settings: ["HOME=/home"], () => {
-    expect_no_report("--job 1", "no job 1")
+    expect_refused("--job 1", "no job 1")
     write_file(logbook_path, one_job)
     expect_report(
       "--job 1",
@@ -116,7 +110,7 @@ test "--job prints a record with the figures that it was kept with" with scenari
 
         """,
     )
-    for number in ["0", "2", "-1", "one"] { expect_no_report("--job {number}", "job") }
+    for number in ["0", "2", "-1", "one"] { expect_refused("--job {number}", "job") }
   })
 }
 
@@ -127,31 +121,31 @@ test "a report is refused with a job's arguments, or without a whole logbook" wi
     for extra in [
       "RTU-4", "--scale s", "--pump p", "--scale-baud 9600", "--pump-baud 9600", "--margin 5",
     ] {
-      expect_no_report("{report} {extra}", "a job's arguments")
+      expect_refused("{report} {extra}", "a job's arguments")
     }
 
-    expect_no_report("XDG_DATA_HOME=data {report}", "is a relative path")
+    expect_refused("XDG_DATA_HOME=data {report}", "is a relative path")
     write_file(logbook_path, one_job[..one_job.size - 1])
-    expect_no_report(report, "logbook.json is damaged")
+    expect_refused(report, "logbook.json is damaged")
   })
 }
 
 test "a report is refused with a bad date, the other report or a stray filter" with scenarios {
   scenarios.run(main, autostart: false, settings: ["HOME=/home"], () => {
     write_file(logbook_path, one_job)
-    expect_no_report("--history --from 2027-02-29", "2027-02-29")
-    expect_no_report("--history --to 2027-1-31", "2027-1-31")
-    expect_no_report("--history --from 2027-02-01 --to 2027-01-31", "--from")
-    expect_no_report("--history --from 2027-01-01 --from 2027-02-02 --to 2027-02-01", "2027-02-02")
-    expect_no_report("--history --job 1", "--job")
-    expect_no_report("RTU-4 R-410A --scale scale --pump pump --cylinder A1", "--cylinder")
-    expect_no_report("--job 1 --unit RTU-4", "--history")
-    expect_no_report("--history RTU-4 R-410A", "--history")
-    expect_no_report("--job 1 --margin 5", "--job")
-    expect_no_report("--history --cylinder A1 --to 2027-13-01", "2027-13-01")
+    expect_refused("--history --from 2027-02-29", "2027-02-29")
+    expect_refused("--history --to 2027-1-31", "2027-1-31")
+    expect_refused("--history --from 2027-02-01 --to 2027-01-31", "--from")
+    expect_refused("--history --from 2027-01-01 --from 2027-02-02 --to 2027-02-01", "2027-02-02")
+    expect_refused("--history --job 1", "--job")
+    expect_refused("RTU-4 R-410A --scale scale --pump pump --cylinder A1", "--cylinder")
+    expect_refused("--job 1 --unit RTU-4", "--history")
+    expect_refused("--history RTU-4 R-410A", "--history")
+    expect_refused("--job 1 --margin 5", "--job")
+    expect_refused("--history --cylinder A1 --to 2027-13-01", "2027-13-01")
     for filter in ["--unit RTU-4", "--cylinder A1", "--from 2027-01-07", "--to 2027-01-07"] {
-      expect_no_report(filter, "only for --history")
-      expect_no_report("--job 1 {filter}", "only for --history")
+      expect_refused(filter, "only for --history")
+      expect_refused("--job 1 {filter}", "only for --history")
     }
   })
 }

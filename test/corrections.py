@@ -4,30 +4,20 @@ import signal
 import sys
 
 sys.dont_write_bytecode = True
-from rig import Shop, SlowRig, expect_refusal
+from rig import SlowRig
+from shop import Shop
 
 WRONG, RIGHT = "A1 12700 21600", "A1 12700 10000"
 WAS_WRONG = "CHECK: A1 was 12700 21600 in job 1."
 WAS_SCANNED = f"CHECK: {RIGHT} was scanned while A1 was filling."
 
 
-def start(shop, refrigerant="R-410A", **steps):
-    return shop.start("RTU-4", refrigerant, SlowRig(**steps))
-
-
-def begin_fill(job, label, gross, end, is_knocked=False):
-    job.wait_for_prompt()
-    job.rig.gross, job.rig.end, job.rig.has_knock = gross, end, is_knocked
-    job.type(label)
-    assert job.rig.has_flowed.wait(60), job.said
-
-
 def expect_wrong_refused(job, gross):
-    expect_refusal(job, WRONG, gross, "its label says 12700 21600, but it was 12700 10000 in job 1")
+    job.expect_refusal(WRONG, gross, "its label says 12700 21600, but it was 12700 10000 in job 1")
 
 
 def expect_right_refused(job, gross):
-    expect_refusal(job, RIGHT, gross, "its label says 12700 10000, but it was 12700 21600 in job 1")
+    job.expect_refusal(RIGHT, gross, "its label says 12700 10000, but it was 12700 21600 in job 1")
 
 
 def expect_end(job, expected_code, *remarks):
@@ -47,10 +37,10 @@ def expect_done(job, *remarks):
 
 
 def correct_after_a_knock(shop, gross):
-    job = start(shop)
-    begin_fill(job, WRONG, 12_700, gross, is_knocked=True)
+    job = shop.start(SlowRig())
+    job.begin_fill(WRONG, 12_700, gross, is_knocked=True)
     expect_right_refused(job, gross)
-    expect_refusal(job, RIGHT, gross, f"it holds {gross - 12_700:,} g, and its limit is 8,400 g")
+    job.expect_refusal(RIGHT, gross, f"it holds {gross - 12_700:,} g, and its limit is 8,400 g")
     return job
 
 
@@ -64,7 +54,7 @@ def a_correction_that_shows_an_overfill_stops_the_job():
     assert "A1        12,700 g        21,600 g  18,144 g  10,000 g   10,000 g\n" in record, record
 
     # A job that hasn't filled it goes on.
-    job = start(shop)
+    job = shop.start(SlowRig())
     expect_wrong_refused(job, 22_700)
     expect_right_refused(job, 22_700)
     job.swap(RIGHT, 22_700)
@@ -80,22 +70,22 @@ def a_correction_counts_though_nothing_is_then_filled():
 
 def a_correction_counts_until_the_cylinder_is_next_filled():
     shop = Shop()
-    job = start(shop)
-    begin_fill(job, WRONG, 12_700, 15_100)
+    job = shop.start(SlowRig())
+    job.begin_fill(WRONG, 12_700, 15_100)
     job.type(RIGHT)
     expect_end(job, 1, WAS_SCANNED)
 
-    job = start(shop)
+    job = shop.start(SlowRig())
     expect_right_refused(job, 15_100)
     expect_done(job)
 
-    job = start(shop)
+    job = shop.start(SlowRig())
     expect_wrong_refused(job, 15_100)
-    begin_fill(job, WRONG, 15_100, 16_000, is_knocked=True)
+    job.begin_fill(WRONG, 15_100, 16_000, is_knocked=True)
     expect_done(job, "CHECK: A1 was 12700 10000 in job 1.")
 
-    job = start(shop)
-    begin_fill(job, WRONG, 16_000, 17_000, is_knocked=True)
+    job = shop.start(SlowRig())
+    job.begin_fill(WRONG, 16_000, 17_000, is_knocked=True)
     expect_done(job)
 
 
@@ -103,10 +93,10 @@ def a_correction_shows_an_overfill_only_once_the_cylinder_is_put_back():
     label = "A1 12700 20000"
 
     def correct_with_nothing_on_the_scale():
-        job = start(Shop())
-        begin_fill(job, WRONG, 12_700, 30_200)
-        expect_refusal(job, label, 0, "its label says 12700 20000, but it was 12700 21600 in job 1")
-        expect_refusal(job, label, 0, "the scale reads 0 g, but its last fill ended at 30,200 g")
+        job = Shop().start(SlowRig())
+        job.begin_fill(WRONG, 12_700, 30_200)
+        job.expect_refusal(label, 0, "its label says 12700 20000, but it was 12700 21600 in job 1")
+        job.expect_refusal(label, 0, "the scale reads 0 g, but its last fill ended at 30,200 g")
         return job
 
     expect_done(correct_with_nothing_on_the_scale(), WAS_WRONG)
@@ -118,20 +108,20 @@ def a_correction_shows_an_overfill_only_once_the_cylinder_is_put_back():
 
 def a_label_is_shown_against_the_latest_fill_or_else_the_latest_correction():
     shop = Shop()
-    job = start(shop)
-    begin_fill(job, WRONG, 12_700, 14_700, is_knocked=True)
+    job = shop.start(SlowRig())
+    job.begin_fill(WRONG, 12_700, 14_700, is_knocked=True)
     expect_done(job)
 
     for label in ["A1 12700 20000", "A1 12700 19000"]:
-        job = start(shop)
+        job = shop.start(SlowRig())
         job.swap(label, 0)
         job.swap(label, 0)
         expect_done(job, WAS_WRONG)
         assert job.rig.openings == 0
 
-    job = start(shop)
-    expect_refusal(job, WRONG, 0, "its label says 12700 21600, but it was 12700 19000 in job 3")
-    expect_refusal(job, label, 0, "its label says 12700 19000, but it was 12700 21600 in job 1")
+    job = shop.start(SlowRig())
+    job.expect_refusal(WRONG, 0, "its label says 12700 21600, but it was 12700 19000 in job 3")
+    job.expect_refusal(label, 0, "its label says 12700 19000, but it was 12700 21600 in job 1")
     expect_done(job)
 
 
@@ -147,30 +137,30 @@ def a_late_correction_counts_however_the_job_ends():
         {"settling": [RIGHT]},
     ]:
         shop = Shop()
-        job = start(shop, **steps)
-        begin_fill(job, WRONG, 12_700, 30_200)
+        job = shop.start(SlowRig(**steps))
+        job.begin_fill(WRONG, 12_700, 30_200)
         record = expect_end(job, 1, WAS_SCANNED)
         assert " 17,500 g   17,500 g\n" in record and shop.report("--job", "1") == record, record
 
-        job = start(shop)
+        job = shop.start(SlowRig())
         expect_wrong_refused(job, 30_200)
         expect_done(job)
 
 
 def the_next_cylinder_is_ignored_while_the_scale_settles():
-    job = start(Shop(), settling=["A2 12700 21600"])
-    begin_fill(job, WRONG, 12_700, 30_200)
+    job = Shop().start(SlowRig(settling=["A2 12700 21600"]))
+    job.begin_fill(WRONG, 12_700, 30_200)
     expect_done(job)
     assert job.rig.openings == 1 and not any("A2" in line for line in job.said), job.said
 
 
 def fill_y1_as_x1(label, *flags):
     shop = Shop()
-    job = start(shop, "R-22")
-    begin_fill(job, "Y1 12700 21600", 12_700, 14_700, is_knocked=True)
+    job = shop.start(SlowRig(), refrigerant="R-22")
+    job.begin_fill("Y1 12700 21600", 12_700, 14_700, is_knocked=True)
     expect_done(job)
-    job = start(shop)
-    begin_fill(job, "X1 12700 21600 R-410A", 14_700, 16_700)
+    job = shop.start(SlowRig())
+    job.begin_fill("X1 12700 21600 R-410A", 14_700, 16_700)
     job.type(label)
     expect_end(job, 1, f"CHECK: {label} was scanned while X1 was filling.", *flags)
     return shop
@@ -181,8 +171,8 @@ def a_cylinder_that_may_be_mixed_is_flagged_for_both():
         flags = {name: f"FLAGGED: {cylinder} already holds {name}." for name in ["R-22", "R-410A"]}
         shop = fill_y1_as_x1(label, *flags.values())
         for refrigerant, other in [("R-22", "R-410A"), ("R-410A", "R-22")]:
-            job = start(shop, refrigerant)
-            expect_refusal(job, f"{cylinder} 12700 21600", 16_700, f"it already holds {other}")
+            job = shop.start(SlowRig(), refrigerant=refrigerant)
+            job.expect_refusal(f"{cylinder} 12700 21600", 16_700, f"it already holds {other}")
             expect_done(job, flags[other])
     fill_y1_as_x1("Z1 12700 21600")
 

@@ -6,18 +6,17 @@ import signal
 import sys
 
 sys.dont_write_bytecode = True
-from rig import Job, Rig, Terminal, start_scripted
+from rig import Rig, Terminal
+from shop import Shop
 
 
 def the_job_in_the_readme():
-    rig = Rig(unit_grams=21_500, grams_per_request=700)
-    job = Job(rig, "RTU-4", "R-410A")
+    shop = Shop()
+    job = shop.start(Rig(unit_grams=21_500, grams_per_request=700))
     job.swap("C-17 12700 21600", 12_700)
     job.swap("C-9 12700 21600 R-22", 19_000)
     job.swap("C-18 12700 21600 R-410A", 15_000)
-    assert rig.is_unit_empty.wait(60)
-    job.type("done")
-    code, record, said = job.finish()
+    code, record, said = job.finish_when_empty()
     assert code == 0, said
     assert record.endswith("""finished by the technician
 
@@ -30,34 +29,27 @@ FLAGGED: C-9 already holds R-22.
 """), record
 
     # A later job remembers what C-17 was given.
-    later_rig = Rig()
-    later_rig.home = rig.home
-    job = Job(later_rig, "CH-1", "R-134a")
+    job = shop.start(Rig(), unit="CH-1", refrigerant="R-134a")
     job.swap("C-17 12700 21600", 12_700)
-    job.wait_for_prompt()
-    job.type("done")
-    code, record, said = job.finish()
+    code, record, said = job.finish_at_prompt()
     assert code == 0 and record.endswith("FLAGGED: C-17 already holds R-410A.\n"), record
-    assert not later_rig.has_flowed.is_set()
+    assert not job.rig.has_flowed.is_set()
 
 
 def the_largest_cylinders_and_a_large_register():
-    rig = Rig(unit_grams=10**12, grams_per_request=730_000_000)
-    folder = pathlib.Path(rig.home, ".local/share/recovery-logger")
-    folder.mkdir(parents=True)
+    shop, rig = Shop(), Rig(unit_grams=10**12, grams_per_request=730_000_000)
+    shop.folder.mkdir(parents=True)
     cylinders = {f"K{number}": "r22" for number in range(100_000)}
     flags = {f"F{number}": ["R-22", "R-448A"] for number in range(100_000)}
-    (folder / "cylinders.json").write_text(json.dumps({"cylinders": cylinders, "flags": flags}))
-    job = Job(rig, "CH-1", "R-32")
+    shop.register.write_text(json.dumps({"cylinders": cylinders, "flags": flags}))
+    job = shop.start(rig, unit="CH-1", refrigerant="R-32")
     job.swap("K7 1000 1000000000", 1000)
     for number in range(10):
         job.swap(f"C{number} 1000 1000000000", 1000)
-    job.wait_for_prompt()
-    job.type("done")
-    code, record, said = job.finish()
+    code, record, said = job.finish_at_prompt()
     assert code == 0, said
     assert record.endswith(" 7,300,000,000 g\n\nFLAGGED: K7 already holds R-22.\n"), record
-    saved = json.loads((folder / "cylinders.json").read_text())
+    saved = json.loads(shop.register.read_text())
     assert len(saved["cylinders"]) == 100_010 and saved["flags"] == {**flags, "K7": ["R-22"]}
 
 
@@ -69,17 +61,15 @@ def the_margin_sets_where_the_inlet_closes():
         (["--margin", "20"], "11,720", "6,720"),
         (["--margin", "50"], "9,200", "4,200"),
     ]:
-        job = Job(Rig(grams_per_request=840), "RTU-4", "R-410A", *options)
+        job = Shop().start(Rig(grams_per_request=840), *options)
         job.swap("C1 5000 10000", 5000)
-        job.wait_for_prompt()
-        job.type("done")
-        code, record, said = job.finish()
+        code, record, said = job.finish_at_prompt()
         assert code == 0 and f"until the scale reads {cutoff} g." in said, said
         assert record.endswith(f" {recovered} g\n"), record
 
 
 def an_overfill_stops_the_job():
-    job = Job(Rig(grams_per_request=3000), "RTU-4", "R-410A")
+    job = Shop().start(Rig(grams_per_request=3000))
     job.swap("C1 5000 10000", 5000)
     code, record, said = job.finish()
     assert code == 1 and "A CYLINDER IS OVER ITS LIMIT" in said, said
@@ -88,7 +78,7 @@ def an_overfill_stops_the_job():
 
 
 def start_filling(**options):
-    job = Job(Rig(unit_grams=400), "RTU-4", "R-410A", **options)
+    job = Shop().start(Rig(unit_grams=400), **options)
     job.swap("C1 12700 21600", 12_700)
     assert job.rig.has_flowed.wait(60)
     return job
@@ -126,7 +116,7 @@ class StallingRig(Rig):
 
 
 def a_late_answer_does_not_pass_for_a_closed_valve():
-    job = Job(StallingRig(unit_grams=400), "RTU-4", "R-410A")
+    job = Shop().start(StallingRig(unit_grams=400))
     job.swap("C1 12700 21600", 12_700)
     code, record, said = job.finish()
     assert code == 1 and "the pump controller stopped answering" in said, said
@@ -152,7 +142,7 @@ def a_correction_closes_the_inlet_and_ends_the_job():
         ("A1 12700 10000", ""),
         ("A1 12700 21600 R-22", "FLAGGED: A1 already holds R-22.\n"),
     ]:
-        job = start_scripted(["D 14700"], ["S 14800"])
+        job = Shop().start_scripted(["D 14700"], ["S 14800"])
         job.type(label)
         assert job.rig.has_closed.wait(20), "the inlet was kept open"
         code, record, said = job.finish()
@@ -173,25 +163,24 @@ class LateScanRig(Rig):
 
 def a_correction_counts_until_the_valve_reports_closed():
     rig = LateScanRig(grams_per_request=6000)
-    rig.job = Job(rig, "RTU-4", "R-410A")
+    rig.job = Shop().start(rig)
     rig.job.swap("A1 12700 21600", 12_700)
     code, record, said = rig.job.finish()
     assert code == 1 and "CHECK: A1 12700 10000 was scanned while A1" in record, record
 
 
 def other_scans_do_not_stop_a_fill():
-    job = start_scripted(["S 15700"], ["S 15700"])
+    job = Shop().start_scripted(["S 15700"], ["S 15700"])
     for scan in ["a1 12700 21600", "A1 12700 21600 R-410A", "hello", "done"]:
         job.type(scan)
     code, record, said = job.finish()
     assert code == 0 and record.endswith(" 3,000 g\n") and "CHECK" not in record, record
 
 
-def run_later_job(earlier, refrigerant, swaps):
-    """Runs a job with an earlier job's register. A cylinder that's accepted takes 400 g."""
+def run_later_job(shop, refrigerant, swaps):
+    """Returns the record. A cylinder that's accepted takes 400 g."""
     rig = Rig(unit_grams=400)
-    rig.home = earlier.rig.home
-    job = Job(rig, "CH-1", refrigerant)
+    job = shop.start(rig, unit="CH-1", refrigerant=refrigerant)
     for label, gross in swaps:
         job.swap(label, gross)
         job.wait_for(label.split()[0])
@@ -204,7 +193,8 @@ def run_later_job(earlier, refrigerant, swaps):
 
 
 def flags_are_remembered():
-    job = Job(Rig(), "RTU-4", "R-410A")
+    shop = Shop()
+    job = shop.start(Rig())
     job.swap("A1 12700 21600 R-22", 12_700)
     job.swap("B2 12700 21600 R-448A", 12_700)
     job.type("done")
@@ -212,21 +202,22 @@ def flags_are_remembered():
     assert job.finish()[1].endswith(both) and not job.rig.has_flowed.is_set()
 
     a1, b2 = "A1 12700 21600", "B2 12700 21600"
-    record = run_later_job(job, "R-410A", [(a1, 12_700)])
+    record = run_later_job(shop, "R-410A", [(a1, 12_700)])
     assert record.endswith(" 0 g\n\nFLAGGED: A1 already holds R-22.\n"), record
-    record = run_later_job(job, "R-410A", [(a1, 12_700), (b2, 12_700)])
+    record = run_later_job(shop, "R-410A", [(a1, 12_700), (b2, 12_700)])
     assert record.endswith(both), record
-    record = run_later_job(job, "R-22", [(b2, 12_700), (a1, 15_000)])
+    record = run_later_job(shop, "R-22", [(b2, 12_700), (a1, 15_000)])
     assert "20,563 g  2,700 g      400 g\n" in record, record
     assert record.endswith(" 400 g\n\nFLAGGED: B2 already holds R-448A.\n"), record
 
 
 def a_cylinder_that_is_flagged_while_it_fills_is_never_filled_again():
-    job = start_scripted(["D 14700"], ["S 14800"])
+    shop = Shop()
+    job = shop.start_scripted(["D 14700"], ["S 14800"])
     job.type("A1 12700 21600 R-22")
     assert job.finish()[0] == 1
     for refrigerant, other in [("R-410A", "R-22"), ("R-22", "R-410A")]:
-        record = run_later_job(job, refrigerant, [("A1 12700 21600", 14_800)])
+        record = run_later_job(shop, refrigerant, [("A1 12700 21600", 14_800)])
         assert record.endswith(f" 0 g\n\nFLAGGED: A1 already holds {other}.\n"), record
 
 
@@ -245,7 +236,7 @@ class SwingingRig(Rig):
 
 def a_signal_does_not_lose_the_flags_of_labels_that_are_waiting():
     rig = SwingingRig()
-    rig.job = Job(rig, "RTU-4", "R-410A")
+    rig.job = Shop().start(rig)
     rig.job.swap("A1 12700 21600", 12_700)
     code, record, said = rig.job.finish()
     both = " 0 g\n\nFLAGGED: A1 already holds R-22.\nFLAGGED: B2 already holds R-32.\n"
@@ -262,7 +253,7 @@ def a_record_that_cannot_be_written_goes_to_the_terminal():
 
 def each_line_is_set_to_its_speed_and_kept_from_others():
     rig = Rig()
-    job = Job(rig, "RTU-4", "R-410A", "--scale-baud", "2400", "--pump-baud", "19200")
+    job = Shop().start(rig, "--scale-baud", "2400", "--pump-baud", "19200")
     job.wait_for_prompt()
     assert rig.speed_of(rig.scale) == 2400 and rig.speed_of(rig.pump) == 19200
     assert rig.is_exclusive(rig.scale) and rig.is_exclusive(rig.pump)
@@ -271,10 +262,10 @@ def each_line_is_set_to_its_speed_and_kept_from_others():
 
 
 def a_second_job_cannot_use_the_same_devices():
-    rig = Rig()
-    job = Job(rig, "RTU-4", "R-410A")
+    shop, rig = Shop(), Rig()
+    job = shop.start(rig)
     job.wait_for_prompt()
-    second = Job(rig, "CH-1", "R-22")
+    second = shop.start(rig, unit="CH-1", refrigerant="R-22")
     second.process.stdin.close()
     code, record, said = second.finish()
     assert code == 2 and record == "" and f"scale at {rig.scale}: it's busy" in said, said
@@ -284,7 +275,7 @@ def a_second_job_cannot_use_the_same_devices():
 
 def a_register_that_depends_on_the_working_folder_is_refused():
     for name in ["XDG_DATA_HOME", "HOME"]:
-        job = Job(Rig(), "RTU-4", "R-410A", settings={name: "data"})
+        job = Shop().start(Rig(), settings={name: "data"})
         job.process.stdin.close()
         code, record, said = job.finish()
         assert code == 2 and record == "" and "is a relative path" in said, said
@@ -294,7 +285,7 @@ def a_register_that_depends_on_the_working_folder_is_refused():
 def only_a_serial_port_will_do():
     rig = Rig()
     rig.pump = "/dev/null"
-    code, record, said = Job(rig, "RTU-4", "R-410A").finish()
+    code, record, said = Shop().start(rig).finish()
     assert code == 2 and record == "" and "/dev/null: it isn't a serial port" in said, said
 
 

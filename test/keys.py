@@ -9,7 +9,8 @@ import sys
 import termios
 
 sys.dont_write_bytecode = True
-from rig import Shop, SlowRig, Terminal, expect_refusal, take_terminal
+from rig import SlowRig, Terminal
+from shop import Shop, take_terminal
 
 LABEL = "A1 12700 21600"
 CTRL_C, CTRL_Z, CTRL_BACKSLASH, CTRL_D = "\x03", "\x1a", "\x1c", "\x04"
@@ -19,9 +20,9 @@ def press(key):
     return lambda job: job.press(key)
 
 
-def start(shop, keyboard, **steps):
+def scan_a1(shop, keyboard, **steps):
     """A1 is filled to 30,200 g, unless a step prevents it."""
-    job = shop.start("RTU-4", "R-410A", SlowRig(**steps), keyboard=keyboard)
+    job = shop.start(SlowRig(**steps), keyboard=keyboard)
     job.rig.end = 30_200
     job.swap(LABEL, 12_700)
     return job
@@ -29,13 +30,13 @@ def start(shop, keyboard, **steps):
 
 def ctrl_c_does_not_lose_a_flag():
     shop = Shop()
-    job = start(shop, Terminal(), starting=[f"{LABEL} R-22", press(CTRL_C)])
+    job = scan_a1(shop, Terminal(), starting=[f"{LABEL} R-22", press(CTRL_C)])
     code, record, _ = job.finish()
     assert code == 1 and record.endswith(" 0 g\n\nFLAGGED: A1 already holds R-22.\n"), record
     assert job.rig.openings == 0
 
-    job = shop.start("RTU-4", "R-410A", SlowRig())
-    expect_refusal(job, LABEL, 12_700, "it already holds R-22")
+    job = shop.start(SlowRig())
+    job.expect_refusal(LABEL, 12_700, "it already holds R-22")
     job.type("done")
     assert job.finish()[0] == 0
 
@@ -43,7 +44,7 @@ def ctrl_c_does_not_lose_a_flag():
 def each_key_does_as_kill_does(stage, line):
     def ended_by(stop):
         """The exit code, and the record from its reason on."""
-        code, record, _ = start(Shop(), Terminal(), **{stage: [line, stop]}).finish()
+        code, record, _ = scan_a1(Shop(), Terminal(), **{stage: [line, stop]}).finish()
         return code, record.partition("UTC, ")[2]
 
     expected = ended_by(lambda job: job.process.send_signal(signal.SIGINT))
@@ -55,7 +56,7 @@ def each_key_does_as_kill_does(stage, line):
 
 def a_correction_counts_after_ctrl_d():
     steps = [press(CTRL_D), press(CTRL_D), press(CTRL_D), "A1 12700 10000"]
-    code, record, _ = start(Shop(), Terminal(), closing=steps).finish()
+    code, record, _ = scan_a1(Shop(), Terminal(), closing=steps).finish()
     assert code == 1 and "CHECK: A1 12700 10000 was scanned while A1" in record, record
 
 
@@ -64,11 +65,11 @@ def the_terminal_is_left_as_it_was_found(local_modes, last_key):
     found = termios.tcgetattr(keyboard.device)
     found[3] ^= local_modes
     termios.tcsetattr(keyboard.device, termios.TCSANOW, found)
-    assert start(shop, keyboard, closing=[press(last_key)]).finish()[0] == (last_key != "done\n")
+    assert scan_a1(shop, keyboard, closing=[press(last_key)]).finish()[0] == (last_key != "done\n")
     assert termios.tcgetattr(keyboard.device) == found
 
     shop.logbook.write_text("nonsense")
-    assert shop.start("RTU-4", "R-410A", SlowRig(), keyboard=keyboard).finish()[0] == 2
+    assert shop.start(SlowRig(), keyboard=keyboard).finish()[0] == 2
     assert termios.tcgetattr(keyboard.device) == found
 
 

@@ -10,7 +10,8 @@ import sys
 import time
 
 sys.dont_write_bytecode = True
-from rig import Job, Rig, ScriptedRig, Shop, Terminal, undated
+from rig import Rig, ScriptedRig, Terminal
+from shop import Shop, undated
 
 
 def rig_with(grams):
@@ -18,10 +19,8 @@ def rig_with(grams):
     return Rig(unit_grams=grams, grams_per_request=3500)
 
 
-def finish_when_empty(job):
-    assert job.rig.is_unit_empty.wait(60), job.said
-    job.type("done")
-    code, record, said = job.finish()
+def record_when_empty(job):
+    code, record, said = job.finish_when_empty()
     assert code == 0, said
     return record
 
@@ -29,22 +28,22 @@ def finish_when_empty(job):
 def three_jobs_are_kept(shop):
     assert shop.report("--history") == "No fills.\n" and os.listdir(shop.home) == []
 
-    job = shop.start("RTU-4", "R-410A", rig_with(21_500))
+    job = shop.start(rig_with(21_500))
     job.swap("A1 12700 21600", 12_700)
     job.swap("A2 12700 21600", 12_700)
-    first = finish_when_empty(job)
+    first = record_when_empty(job)
     assert first.startswith("Refrigerant recovery record\nJob:          1\nUnit:  "), first
 
     broken = Rig()
     broken.scale = "/dev/null"
-    assert shop.start("RTU-9", "R-22", broken).finish()[0] == 2
+    assert shop.start(broken, unit="RTU-9", refrigerant="R-22").finish()[0] == 2
 
-    job = shop.start("CH-1", "R-134a", rig_with(2431))
+    job = shop.start(rig_with(2431), unit="CH-1", refrigerant="R-134a")
     job.swap("B1 7600 11900", 7600)
-    finish_when_empty(job)
-    job = shop.start("rtu-4", "R-410A", rig_with(1000))
+    record_when_empty(job)
+    job = shop.start(rig_with(1000), unit="rtu-4")
     job.swap("A2 12700 21600", 16_700)
-    finish_when_empty(job)
+    record_when_empty(job)
 
     assert shop.report("--job", "1") == first
     assert shop.ask("--job", "4").returncode == 2
@@ -71,7 +70,7 @@ Total                     R-134a                             2,431 g
 
 
 def a_killed_job_is_kept(shop):
-    job = shop.start("RTU-5", "R-410A", rig_with(18_000))
+    job = shop.start(rig_with(18_000), unit="RTU-5")
     job.swap("C1 12700 21600", 12_700)
     job.swap("C2 12700 21600", 12_700)
     assert job.rig.is_unit_empty.wait(60)
@@ -94,25 +93,25 @@ Total                                                    17,500 g
 
 
 def a_changed_label_has_to_be_scanned_twice(shop):
-    job = shop.start("RTU-6", "R-410A", rig_with(500))
+    job = shop.start(rig_with(500), unit="RTU-6")
     for capacity in [216_000, 21_500]:
         job.swap(f"A2 12700 {capacity}", 17_700)
         job.wait_for(f"A2 can't be filled: its label says 12700 {capacity}, but it was 12700 21600")
     job.swap("A2 12700 21500", 17_700)
     job.wait_for("A2 may hold 18,060 g")
-    record = finish_when_empty(job)
+    record = record_when_empty(job)
     assert record.endswith(" 500 g\n\nCHECK: A2 was 12700 21600 in job 3.\n"), record
     assert shop.report("--job", "5") == record
 
-    job = shop.start("RTU-6", "R-410A", rig_with(500))
+    job = shop.start(rig_with(500), unit="RTU-6")
     job.swap("A2 12700 21600", 18_200)
     job.wait_for("A2 can't be filled")
     job.swap("A2 12700 21500", 18_200)
-    assert "CHECK" not in finish_when_empty(job)
+    assert "CHECK" not in record_when_empty(job)
 
 
 def a_late_flag_is_kept_and_a_failed_logbook_stops_the_job(shop):
-    job = shop.start("RTU-7", "R-410A", rig_with(10**9))
+    job = shop.start(rig_with(10**9), unit="RTU-7")
     job.swap("D1 12700 21600\nD1 12700 21600 R-22", 12_700)
     job.swap("E1 12700 21600", 12_700)
     job.wait_for_prompt()
@@ -134,14 +133,14 @@ FLAGGED: D1 already holds R-22.
     # The next job doesn't start, but it still closes an inlet that was left open.
     rig = Rig()
     rig.valve = "OPEN"
-    code, record, said = shop.start("RTU-8", "R-410A", rig).finish()
+    code, record, said = shop.start(rig, unit="RTU-8").finish()
     assert code == 2 and record == "" and "logbook.json is damaged" in said, said
     assert shop.logbook.read_text() == "nonsense"
 
 
 def an_ending_that_cannot_be_kept_fails_the_job():
     shop = Shop()
-    job = shop.start("RTU-4", "R-410A", Rig())
+    job = shop.start(Rig())
     job.wait_for_prompt()
     shop.logbook.unlink()
     job.type("done")
@@ -152,7 +151,7 @@ def an_ending_that_cannot_be_kept_fails_the_job():
 
 def a_busy_logbook_holds_up_neither_the_inlet_nor_a_report():
     shop = Shop()
-    job = shop.start("RTU-4", "R-410A", rig_with(400))
+    job = shop.start(rig_with(400))
     job.swap("A1 12700 21600", 12_700)
     assert job.rig.is_unit_empty.wait(60)
     lock = os.open(shop.folder, os.O_RDONLY)
@@ -170,7 +169,7 @@ def a_busy_logbook_holds_up_neither_the_inlet_nor_a_report():
 
 def a_weight_is_kept_while_the_terminal_is_paused():
     shop, terminal = Shop(), Terminal()
-    job = shop.start("RTU-4", "R-410A", ScriptedRig(["D 13100"], ["S 13100"]), terminal=terminal)
+    job = shop.start(ScriptedRig(["D 13100"], ["S 13100"]), terminal=terminal)
     job.swap("A1 12700 21600", 12_700)
     assert job.rig.has_flowed.wait(60)
     terminal.pause()
@@ -187,9 +186,9 @@ def jobs_that_run_at_once_are_each_kept():
     shop = Shop()
 
     def run(number):
-        job = shop.start(f"U{number}\t\udcff é", "R-410A", rig_with(100))
+        job = shop.start(rig_with(100), unit=f"U{number}\t\udcff é")
         job.swap(f"C{number} 12700 21600", 12_700)
-        return finish_when_empty(job)
+        return record_when_empty(job)
 
     with concurrent.futures.ThreadPoolExecutor(8) as pool:
         records = list(pool.map(run, range(8)))
@@ -216,7 +215,7 @@ def ten_thousand_jobs_do_not_delay_a_prompt(fills_each=10):
         fields = pathlib.Path(f"/proc/{job.process.pid}/stat").read_text().rpartition(")")[2].split()
         return (int(fields[11]) + int(fields[12])) / os.sysconf("SC_CLK_TCK")
 
-    job = shop.start("RTU-4", "R-410A", rig_with(10**9))
+    job = shop.start(rig_with(10**9))
     used = [0]
     for line, message in [
         (None, "Connect"),

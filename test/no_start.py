@@ -8,18 +8,19 @@ import termios
 import time
 
 sys.dont_write_bytecode = True
-from rig import Job, Rig, Shop
+from rig import Rig
+from shop import Job, Shop
 
 
 def a_job_that_cannot_start_closes_the_inlet():
     shop, rig = Shop(), Rig(unit_grams=400)
-    job = shop.start("RTU-4", "R-410A", rig)
+    job = shop.start(rig)
     job.swap("A1 12700 21600", 12_700)
     assert rig.has_flowed.wait(60)
     scale, rig.scale = rig.scale, "/dev/unplugged"
 
     # While the first job is filling, its controller is left alone.
-    second = Job(rig, "CH-1", "R-22", "--pump-baud", "2400").process
+    second = shop.start(rig, "--pump-baud", "2400", unit="CH-1", refrigerant="R-22").process
     assert second.wait(60) == 2 and rig.valve == "OPEN" and rig.speed_of(rig.pump) == 9600
     assert job.process.poll() is None
     job.process.kill()
@@ -28,7 +29,7 @@ def a_job_that_cannot_start_closes_the_inlet():
 
     def expect_closed(message, **options):
         rig.valve = "OPEN"
-        code, record, said = Job(rig, "RTU-4", "R-410A", **options).finish()
+        code, record, said = shop.start(rig, **options).finish()
         assert code == 2 and record == "" and message in said and said.count("\n") == 1, said
         fcntl.ioctl(rig.terminals[rig.pump], termios.TIOCNXCL)
 
@@ -38,7 +39,7 @@ def a_job_that_cannot_start_closes_the_inlet():
     rig.scale = scale
     expect_closed("set HOME", settings={"HOME": ""})
     expect_closed("is a relative path", settings={"XDG_DATA_HOME": "data"})
-    (shop.folder / "cylinders.json").write_text("nonsense")
+    shop.register.write_text("nonsense")
     expect_closed("cylinders.json is damaged")
     assert len(json.loads(shop.logbook.read_text())["jobs"]) == 1
 
@@ -46,7 +47,7 @@ def a_job_that_cannot_start_closes_the_inlet():
 def it_raises_the_alarm_and_a_signal_does_not_stop_it():
     rig = Rig()
     rig.scale, rig.valve, rig.closes_to_lose = "/dev/unplugged", "OPEN", 10**6
-    job = Job(rig, "RTU-4", "R-410A")
+    job = Shop().start(rig)
     job.wait_for("ALARM: the inlet hasn't reported closed")
     job.process.send_signal(signal.SIGINT)
     rig.closes_to_lose = 1
@@ -58,7 +59,7 @@ def it_says_so_if_the_inlet_never_closes():
     shop, rig = Shop(), Rig()
     rig.scale, rig.valve, rig.closes_to_lose = "/dev/unplugged", "OPEN", 10**6
     started = time.monotonic()
-    job = shop.start("RTU-4", "R-410A", rig)
+    job = shop.start(rig)
     job.wait_for("ALARM: the inlet hasn't reported closed")
     job.wait_for("THE INLET DID NOT REPORT CLOSED, and may still be open.")
     assert time.monotonic() - started >= 30
@@ -71,7 +72,7 @@ def a_wrong_command_line_touches_no_device():
     rig = Rig()
     rig.valve = "OPEN"
     for arguments in [["RTU-4", "R-448A"], ["RTU-4"], ["RTU-4", "R-410A", "--margin", "0"]]:
-        assert Job(rig, *arguments).process.wait(60) == 2 and rig.valve == "OPEN"
+        assert Job(Shop(), rig, *arguments).process.wait(60) == 2 and rig.valve == "OPEN"
 
 
 a_job_that_cannot_start_closes_the_inlet()

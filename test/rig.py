@@ -1,13 +1,8 @@
-"""A scale and a pump controller on pseudo-terminals, and the built logger running against them."""
+"""A scale and a pump controller on pseudo-terminals, and a terminal."""
 import fcntl
 import os
-import pathlib
 import pty
-import re
-import select
 import struct
-import subprocess
-import tempfile
 import termios
 import threading
 
@@ -29,7 +24,7 @@ class Rig:
         self.has_closed = threading.Event()  # Set once the valve has closed after a flow.
         self.has_flowed = threading.Event()
         self.is_unit_empty = threading.Event()
-        self.home = tempfile.mkdtemp(dir=".")
+        self.job = None  # It's the job that was last started on this rig.
         self.terminals = {}
         self.scale = self.plug_in(self.answer_scale)
         self.pump = self.plug_in(self.answer_pump)
@@ -139,7 +134,6 @@ class SlowRig(SteppedRig):
     def __init__(self, starting=(), closing=(), settling=()):
         super().__init__()
         self.starting, self.closing, self.settling = list(starting), list(closing), list(settling)
-        self.job = None
 
     def take_step(self, steps):
         step = steps.pop(0)
@@ -171,105 +165,3 @@ class Terminal:
 
     def resume(self):
         termios.tcflow(self.device, termios.TCOON)
-
-
-def take_terminal():
-    fcntl.ioctl(0, termios.TIOCSCTTY, 0)
-
-
-class Job:
-    """`terminal` shows its messages. `keyboard` is a Terminal whose keys can send it signals."""
-
-    def __init__(self, rig, *arguments, stdout=subprocess.PIPE, terminal=None, keyboard=None,
-                 settings=None):
-        self.rig = rig
-        self.said = []
-        self.process = subprocess.Popen(
-            [os.environ["PROGRAM"], *arguments, "--scale", rig.scale, "--pump", rig.pump],
-            env={"HOME": os.path.abspath(rig.home), **(settings or {})},
-            stdin=keyboard.device if keyboard else subprocess.PIPE, stdout=stdout, bufsize=0,
-            stderr=terminal.device if terminal else subprocess.PIPE,
-            start_new_session=bool(keyboard), preexec_fn=take_terminal if keyboard else None,
-        )
-        self.input = keyboard.screen if keyboard else self.process.stdin
-        self.messages = terminal.screen if terminal else self.process.stderr
-
-    def wait_for_prompt(self):
-        self.wait_for("Connect a cylinder")
-
-    def wait_for(self, start):
-        while True:
-            assert select.select([self.messages], [], [], 60)[0], self.said
-            line = self.messages.readline().decode()
-            assert line, self.said
-            self.said.append(line)
-            if line.startswith(start):
-                return
-
-    def type(self, line):
-        self.press(f"{line}\n")
-
-    def press(self, keys):
-        os.write(self.input.fileno(), keys.encode())
-
-    def swap(self, label, gross):
-        self.wait_for_prompt()
-        assert self.rig.valve == "CLOSED"
-        self.rig.gross = gross
-        self.type(label)
-
-    def finish(self):
-        """Returns the exit code, the record and the messages."""
-        code = self.process.wait(60)
-        assert self.rig.valve == "CLOSED"
-        record = self.process.stdout.read().decode() if self.process.stdout else ""
-        unread = self.process.stderr.read().decode() if self.process.stderr else ""
-        return code, record, "".join(self.said) + unread
-
-
-class Shop:
-    """One user's register and logbook."""
-
-    def __init__(self):
-        self.home = os.path.abspath(tempfile.mkdtemp(dir="."))
-        self.folder = pathlib.Path(self.home, ".local/share/recovery-logger")
-        self.logbook = self.folder / "logbook.json"
-
-    def start(self, unit, refrigerant, rig, **options):
-        rig.home = self.home
-        rig.job = Job(rig, unit, refrigerant, **options)
-        return rig.job
-
-    def ask(self, *arguments, stdout=subprocess.PIPE):
-        return subprocess.run(
-            [os.environ["PROGRAM"], *arguments],
-            env={"HOME": self.home}, stdout=stdout, stderr=subprocess.PIPE, text=True, timeout=60,
-        )
-
-    def report(self, *arguments):
-        result = self.ask(*arguments)
-        assert result.returncode == 0 and result.stderr == "", result
-        return result.stdout
-
-    def history(self, *filters):
-        """The lines below the heading, without their dates or padding."""
-        lines = undated(self.report("--history", *filters)).splitlines()[1:]
-        return [" ".join(line.replace("YYYY-MM-DD", "").split()) for line in lines]
-
-
-def undated(text):
-    return re.sub(r"\d{4}-\d\d-\d\d", "YYYY-MM-DD", text)
-
-
-def expect_refusal(job, label, gross, reason):
-    job.swap(label, gross)
-    job.wait_for(f"{label.split()[0]} ")
-    assert job.said[-1].startswith(f"{label.split()[0]} can't be filled: {reason}"), job.said
-
-
-def start_scripted(filling, settling, *options):
-    """Starts to fill A1, and returns once the scale has given all the readings in `filling`."""
-    job = Job(ScriptedRig(filling, settling), "RTU-4", "R-410A", *options)
-    job.swap("A1 12700 21600", 12_700)
-    assert job.rig.has_given_last.wait(20), job.rig.read_while_open
-    return job

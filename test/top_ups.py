@@ -3,34 +3,23 @@
 import sys
 
 sys.dont_write_bytecode = True
-from rig import Shop, SteppedRig, expect_refusal
+from rig import SteppedRig
+from shop import Shop
 
 HEADING = "Cylinder      Tare  Water capacity     Limit     Holds  Recovered\n"
-
-
-def start():
-    shop = Shop()
-    return shop, shop.start("RTU-4", "R-410A", SteppedRig())
-
-
-def begin_fill(job, cylinder, gross, end, is_knocked=False):
-    job.wait_for_prompt()
-    job.rig.gross, job.rig.end, job.rig.has_knock = gross, end, is_knocked
-    job.rig.has_flowed.clear()
-    job.type(f"{cylinder} 12700 21600")
-    job.wait_for(f"{cylinder.upper()} may hold 18,144 g. Filling until the scale reads 29,936 g.")
-    assert job.rig.has_flowed.wait(60), job.said
+LIMITS = "may hold 18,144 g. Filling until the scale reads 29,936 g."
 
 
 def fill(job, cylinder, gross, end, is_knocked=False, then_done=False):
-    begin_fill(job, cylinder, gross, end, is_knocked)
+    assert LIMITS in job.begin_fill(f"{cylinder} 12700 21600", gross, end, is_knocked), job.said
     if then_done:
         job.type("done")
     job.wait_for(f"{cylinder.upper()}: {end - gross:,} g recovered.")
 
 
 def a_knocked_cylinder_is_topped_up_straight_away():
-    shop, job = start()
+    shop = Shop()
+    job = shop.start(SteppedRig())
     fill(job, "A1", 12_700, 13_100, is_knocked=True)
     fill(job, "A1", 13_100, 30_200)
     fill(job, "A2", 12_700, 16_700, then_done=True)
@@ -50,12 +39,12 @@ Total                                                    21,500 g
 
 
 def a_cylinder_comes_back_within_200_grams_of_its_weight():
-    _, job = start()
+    job = Shop().start(SteppedRig())
     fill(job, "B1", 12_700, 14_700, is_knocked=True)
     fill(job, "B2", 12_700, 30_200)
     for gross in [14_499, 14_901]:
         reason = f"the scale reads {gross:,} g, but its last fill ended at 14,700 g"
-        expect_refusal(job, "B1 12700 21600", gross, reason)
+        job.expect_refusal("B1 12700 21600", gross, reason)
     fill(job, "b1", 14_500, 16_500, is_knocked=True)
     fill(job, "B1", 16_500, 19_500, then_done=True)
     code, record, said = job.finish()
@@ -68,25 +57,24 @@ Total                                                    24,500 g
 
 
 def the_other_refusals_and_flags_still_apply():
-    _, job = start()
+    job = Shop().start(SteppedRig())
     fill(job, "C1", 12_700, 30_200)
-    expect_refusal(job, "C1 12700 21600", 30_200, "it holds 17,500 g, and its limit is 18,144 g")
+    job.expect_refusal("C1 12700 21600", 30_200, "it holds 17,500 g, and its limit is 18,144 g")
     fill(job, "C2", 12_700, 13_700, is_knocked=True)
     for label, reason in [
         ("C3 12700 21600 R-410A", "the scale still reads the last cylinder's weight"),
         ("C2 12700 21600 R-22", "it already holds R-22, and has been flagged"),
         ("C2 12700 21600", "it already holds R-22, and has been flagged"),
     ]:
-        expect_refusal(job, label, 13_700, reason)
-    job.wait_for_prompt()
-    job.type("done")
-    code, record, said = job.finish()
+        job.expect_refusal(label, 13_700, reason)
+    code, record, said = job.finish_at_prompt()
     assert code == 0 and job.rig.openings == 2, said
     assert record.endswith(" 18,500 g\n\nFLAGGED: C2 already holds R-22.\n"), record
 
 
 def a_top_up_that_passes_the_limit_stops_the_job():
-    shop, job = start()
+    shop = Shop()
+    job = shop.start(SteppedRig())
     fill(job, "D1", 12_700, 13_100, is_knocked=True)
     fill(job, "D1", 13_100, 31_000)
     code, record, said = job.finish()
@@ -103,9 +91,10 @@ Total                                                    18,300 g
 
 
 def a_job_that_is_killed_in_a_top_up_keeps_the_earlier_fill():
-    shop, job = start()
+    shop = Shop()
+    job = shop.start(SteppedRig())
     fill(job, "E1", 12_700, 13_100, is_knocked=True)
-    begin_fill(job, "E1", 13_100, 14_000)
+    assert LIMITS in job.begin_fill("E1 12700 21600", 13_100, 14_000), job.said
     job.process.kill()
     job.process.wait()
     record = shop.report("--job", "1")
@@ -122,12 +111,11 @@ Total                                                    400 g
 
 
 def a_cylinder_is_topped_up_many_times():
-    shop, job = start()
+    shop = Shop()
+    job = shop.start(SteppedRig())
     for gross in range(12_700, 29_700, 500):
         fill(job, "F1", gross, gross + 500, is_knocked=True)
-    job.wait_for_prompt()
-    job.type("done")
-    code, record, said = job.finish()
+    code, record, said = job.finish_at_prompt()
     assert code == 0 and record.endswith(HEADING + """\
 F1        12,700 g        21,600 g  18,144 g  17,000 g   17,000 g
 Total                                                    17,000 g

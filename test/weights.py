@@ -3,7 +3,7 @@
 import sys
 
 sys.dont_write_bytecode = True
-from rig import start_scripted
+from shop import Shop
 
 
 def unsteady(*weights):
@@ -12,7 +12,7 @@ def unsteady(*weights):
 
 def a_short_knock_does_not_stop_a_fill():
     readings = unsteady(12_800, 12_900, 13_500, 13_600, 13_200, 13_300)
-    job = start_scripted([*readings, "S 13400"], ["S 13400"])
+    job = Shop().start_scripted([*readings, "S 13400"], ["S 13400"])
     job.type("done")
     code, record, said = job.finish()
     assert code == 0 and "18,144 g  700 g      700 g\n" in record, record
@@ -20,7 +20,7 @@ def a_short_knock_does_not_stop_a_fill():
 
 def a_longer_knock_stops_the_job():
     readings = unsteady(12_800, 13_500, 13_500, 13_500, 13_299)
-    job = start_scripted(list(readings), ["S 13299"])
+    job = Shop().start_scripted(list(readings), ["S 13299"])
     code, record, said = job.finish()
     assert job.rig.read_while_open == readings, job.rig.read_while_open
     assert code == 1 and "the weight fell" in said and "UNCONFIRMED" in record, record
@@ -29,10 +29,8 @@ def a_longer_knock_stops_the_job():
 def a_knock_that_closes_the_inlet_is_not_recorded():
     for knock in [45_000, 12_000]:
         readings = unsteady(12_800, 12_900, 13_000, knock)
-        job = start_scripted(list(readings), ["S 13100"])
-        job.wait_for_prompt()
-        job.type("done")
-        code, record, said = job.finish()
+        job = Shop().start_scripted(list(readings), ["S 13100"])
+        code, record, said = job.finish_at_prompt()
         assert job.rig.read_while_open == readings, job.rig.read_while_open
         assert code == 0 and "18,144 g  400 g      400 g\n" in record, record
 
@@ -40,7 +38,7 @@ def a_knock_that_closes_the_inlet_is_not_recorded():
 def start_leaking(final):
     """The scale is read five times a second, so this gains 50 g a second."""
     settling = [*unsteady(*range(27_300, final + 1, 10)), f"S {final}"]
-    return start_scripted(["D 27300"], settling, "--margin", "20")
+    return Shop().start_scripted(["D 27300"], settling, "--margin", "20")
 
 
 def a_leak_raises_the_alarm_and_ends_the_job():
@@ -55,9 +53,7 @@ def a_leak_raises_the_alarm_and_ends_the_job():
 
 def a_gain_of_200_grams_is_not_a_leak():
     job = start_leaking(27_500)
-    job.wait_for_prompt()
-    job.type("done")
-    code, record, said = job.finish()
+    code, record, said = job.finish_at_prompt()
     assert code == 0 and "ALARM" not in said and record.endswith(" 14,800 g\n"), said
 
 

@@ -36,6 +36,35 @@ def expect_done(job, *remarks):
     return expect_end(job, 0, *remarks)
 
 
+def a_correction_closes_the_inlet_and_ends_the_job():
+    for label, flag in [
+        ("A1 12700 10000", ""),
+        ("A1 12700 21600 R-22", "FLAGGED: A1 already holds R-22.\n"),
+    ]:
+        job = Shop().start_scripted(["D 14700"], ["S 14800"])
+        job.type(label)
+        assert job.rig.has_closed.wait(20), "the inlet was kept open"
+        code, record, said = job.finish()
+        assert code == 1 and "stopped: a different label was scanned during a fill" in said, said
+        assert "18,144 g  2,100 g    2,100 g\n" in record, record
+        check = f"CHECK: {label} was scanned while A1 was filling.\n"
+        assert record.endswith(f" 2,100 g\n\n{check}{flag}"), record
+
+
+def a_correction_counts_until_the_valve_reports_closed():
+    job = Shop().start(SlowRig(as_it_closes=[f"hello\n{RIGHT}"]))
+    job.begin_fill(WRONG, 12_700, 30_700)
+    expect_end(job, 1, WAS_SCANNED)
+
+
+def other_scans_do_not_stop_a_fill():
+    job = Shop().start_scripted(["S 15700"], ["S 15700"])
+    for scan in ["a1 12700 21600", "A1 12700 21600 R-410A", "hello", "done"]:
+        job.type(scan)
+    code, record, said = job.finish()
+    assert code == 0 and record.endswith(" 3,000 g\n") and "CHECK" not in record, record
+
+
 def correct_after_a_knock(shop, gross):
     job = shop.start(SlowRig())
     job.begin_fill(WRONG, 12_700, gross, is_knocked=True)
@@ -177,6 +206,9 @@ def a_cylinder_that_may_be_mixed_is_flagged_for_both():
     fill_y1_as_x1("Z1 12700 21600")
 
 
+a_correction_closes_the_inlet_and_ends_the_job()
+a_correction_counts_until_the_valve_reports_closed()
+other_scans_do_not_stop_a_fill()
 a_correction_that_shows_an_overfill_stops_the_job()
 a_correction_counts_though_nothing_is_then_filled()
 a_correction_counts_until_the_cylinder_is_next_filled()

@@ -1,12 +1,11 @@
 #!/usr/bin/env python3
 """Runs whole jobs through the built program, over real serial lines."""
 import json
-import pathlib
 import signal
 import sys
 
 sys.dont_write_bytecode = True
-from rig import Rig, Terminal
+from rig import Rig, SlowRig, Terminal
 from shop import Shop
 
 
@@ -137,46 +136,6 @@ def a_paused_terminal_does_not_keep_the_inlet_open():
     assert code == 0 and record.endswith(" 400 g\n"), record
 
 
-def a_correction_closes_the_inlet_and_ends_the_job():
-    for label, flag in [
-        ("A1 12700 10000", ""),
-        ("A1 12700 21600 R-22", "FLAGGED: A1 already holds R-22.\n"),
-    ]:
-        job = Shop().start_scripted(["D 14700"], ["S 14800"])
-        job.type(label)
-        assert job.rig.has_closed.wait(20), "the inlet was kept open"
-        code, record, said = job.finish()
-        assert code == 1 and "stopped: a different label was scanned during a fill" in said, said
-        assert "18,144 g  2,100 g    2,100 g\n" in record, record
-        check = f"CHECK: {label} was scanned while A1 was filling.\n"
-        assert record.endswith(f" 2,100 g\n\n{check}{flag}"), record
-
-
-class LateScanRig(Rig):
-    """A label is scanned just before the valve first reports closed after a fill."""
-
-    def answer_pump(self, request):
-        if request == "CLOSE" and self.valve == "MOVING":
-            self.job.type("hello\nA1 12700 10000")
-        return super().answer_pump(request)
-
-
-def a_correction_counts_until_the_valve_reports_closed():
-    rig = LateScanRig(grams_per_request=6000)
-    rig.job = Shop().start(rig)
-    rig.job.swap("A1 12700 21600", 12_700)
-    code, record, said = rig.job.finish()
-    assert code == 1 and "CHECK: A1 12700 10000 was scanned while A1" in record, record
-
-
-def other_scans_do_not_stop_a_fill():
-    job = Shop().start_scripted(["S 15700"], ["S 15700"])
-    for scan in ["a1 12700 21600", "A1 12700 21600 R-410A", "hello", "done"]:
-        job.type(scan)
-    code, record, said = job.finish()
-    assert code == 0 and record.endswith(" 3,000 g\n") and "CHECK" not in record, record
-
-
 def run_later_job(shop, refrigerant, swaps):
     """Returns the record. A cylinder that's accepted takes 400 g."""
     rig = Rig(unit_grams=400)
@@ -221,24 +180,12 @@ def a_cylinder_that_is_flagged_while_it_fills_is_never_filled_again():
         assert record.endswith(f" 0 g\n\nFLAGGED: A1 already holds {other}.\n"), record
 
 
-class SwingingRig(Rig):
-    """The scale settles only once the label has been followed by two more, and by a signal."""
-
-    weighings = 0
-
-    def answer_scale(self, request):
-        self.weighings += 1
-        if self.weighings == 1:
-            self.job.type("A1 12700 21600 R-22\nB2 12700 21600 R-32")
-            self.job.process.send_signal(signal.SIGTERM)
-        return "S D 12700 g" if self.weighings < 3 else super().answer_scale(request)
-
-
 def a_signal_does_not_lose_the_flags_of_labels_that_are_waiting():
-    rig = SwingingRig()
-    rig.job = Shop().start(rig)
-    rig.job.swap("A1 12700 21600", 12_700)
-    code, record, said = rig.job.finish()
+    labels = "A1 12700 21600 R-22\nB2 12700 21600 R-32"
+    rig = SlowRig(starting=[labels, lambda job: job.process.send_signal(signal.SIGTERM)])
+    job = Shop().start(rig)
+    job.swap("A1 12700 21600", 12_700)
+    code, record, said = job.finish()
     both = " 0 g\n\nFLAGGED: A1 already holds R-22.\nFLAGGED: B2 already holds R-32.\n"
     assert code == 1 and record.endswith(both) and not rig.has_flowed.is_set(), record
 
@@ -261,50 +208,16 @@ def each_line_is_set_to_its_speed_and_kept_from_others():
     assert job.finish()[0] == 0
 
 
-def a_second_job_cannot_use_the_same_devices():
-    shop, rig = Shop(), Rig()
-    job = shop.start(rig)
-    job.wait_for_prompt()
-    second = shop.start(rig, unit="CH-1", refrigerant="R-22")
-    second.process.stdin.close()
-    code, record, said = second.finish()
-    assert code == 2 and record == "" and f"scale at {rig.scale}: it's busy" in said, said
-    job.type("done")
-    assert job.finish()[0] == 0
-
-
-def a_register_that_depends_on_the_working_folder_is_refused():
-    for name in ["XDG_DATA_HOME", "HOME"]:
-        job = Shop().start(Rig(), settings={name: "data"})
-        job.process.stdin.close()
-        code, record, said = job.finish()
-        assert code == 2 and record == "" and "is a relative path" in said, said
-        assert not pathlib.Path("data").exists()
-
-
-def only_a_serial_port_will_do():
-    rig = Rig()
-    rig.pump = "/dev/null"
-    code, record, said = Shop().start(rig).finish()
-    assert code == 2 and record == "" and "/dev/null: it isn't a serial port" in said, said
-
-
-a_register_that_depends_on_the_working_folder_is_refused()
 the_job_in_the_readme()
 the_largest_cylinders_and_a_large_register()
 the_margin_sets_where_the_inlet_closes()
 an_overfill_stops_the_job()
 each_line_is_set_to_its_speed_and_kept_from_others()
-a_second_job_cannot_use_the_same_devices()
-only_a_serial_port_will_do()
 a_signal_closes_the_inlet_and_prints_the_record()
 a_silent_scale_closes_the_inlet()
 a_late_answer_does_not_pass_for_a_closed_valve()
 a_paused_terminal_does_not_keep_the_inlet_open()
 a_record_that_cannot_be_written_goes_to_the_terminal()
-a_correction_closes_the_inlet_and_ends_the_job()
-a_correction_counts_until_the_valve_reports_closed()
-other_scans_do_not_stop_a_fill()
 flags_are_remembered()
 a_cylinder_that_is_flagged_while_it_fills_is_never_filled_again()
 a_signal_does_not_lose_the_flags_of_labels_that_are_waiting()

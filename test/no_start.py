@@ -1,7 +1,8 @@
 #!/usr/bin/env python3
-"""Runs jobs that can't start while the inlet is open, through the built program."""
+"""Runs jobs that can't start, which may find the inlet open, through the built program."""
 import fcntl
 import json
+import pathlib
 import signal
 import sys
 import termios
@@ -68,6 +69,34 @@ def it_says_so_if_the_inlet_never_closes():
     assert job.process.stdout.read() == b"" and not shop.logbook.exists()
 
 
+def a_second_job_cannot_use_the_same_devices():
+    shop, rig = Shop(), Rig()
+    job = shop.start(rig)
+    job.wait_for_prompt()
+    second = shop.start(rig, unit="CH-1", refrigerant="R-22")
+    second.process.stdin.close()
+    code, record, said = second.finish()
+    assert code == 2 and record == "" and f"scale at {rig.scale}: it's busy" in said, said
+    job.type("done")
+    assert job.finish()[0] == 0
+
+
+def a_register_that_depends_on_the_working_folder_is_refused():
+    for name in ["XDG_DATA_HOME", "HOME"]:
+        job = Shop().start(Rig(), settings={name: "data"})
+        job.process.stdin.close()
+        code, record, said = job.finish()
+        assert code == 2 and record == "" and "is a relative path" in said, said
+        assert not pathlib.Path("data").exists()
+
+
+def only_a_serial_port_will_do():
+    rig = Rig()
+    rig.pump = "/dev/null"
+    code, record, said = Shop().start(rig).finish()
+    assert code == 2 and record == "" and "/dev/null: it isn't a serial port" in said, said
+
+
 def a_wrong_command_line_touches_no_device():
     rig = Rig()
     rig.valve = "OPEN"
@@ -78,4 +107,7 @@ def a_wrong_command_line_touches_no_device():
 a_job_that_cannot_start_closes_the_inlet()
 it_raises_the_alarm_and_a_signal_does_not_stop_it()
 it_says_so_if_the_inlet_never_closes()
+a_second_job_cannot_use_the_same_devices()
+a_register_that_depends_on_the_working_folder_is_refused()
+only_a_serial_port_will_do()
 a_wrong_command_line_touches_no_device()

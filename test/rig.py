@@ -128,12 +128,14 @@ class SteppedRig(Rig):
 class SlowRig(SteppedRig):
     """The first weighing, the valve's closing and the final weighing last while steps are taken.
 
-    A step is a line to type or a function to call with the job. One is taken at each request.
+    A step is a line to type or a function to call with the job. One is taken at each request. The
+    one that's `as_it_closes` is taken just before the valve reports closed, and doesn't delay that.
     """
 
-    def __init__(self, starting=(), closing=(), settling=()):
+    def __init__(self, starting=(), closing=(), as_it_closes=(), settling=()):
         super().__init__()
-        self.starting, self.closing, self.settling = list(starting), list(closing), list(settling)
+        self.starting, self.closing = list(starting), list(closing)
+        self.as_it_closes, self.settling = list(as_it_closes), list(settling)
 
     def take_step(self, steps):
         step = steps.pop(0)
@@ -147,10 +149,12 @@ class SlowRig(SteppedRig):
         return f"S D {self.gross} g"
 
     def answer_pump(self, request):
-        if self.valve != "MOVING" or not self.closing:
-            return super().answer_pump(request)
-        self.take_step(self.closing)
-        return "VALVE MOVING"
+        if self.valve == "MOVING" and self.closing:
+            self.take_step(self.closing)
+            return "VALVE MOVING"
+        if self.valve == "MOVING" and self.as_it_closes:
+            self.take_step(self.as_it_closes)
+        return super().answer_pump(request)
 
 
 class Terminal:

@@ -25,14 +25,12 @@ def record_when_empty(job):
     return record
 
 
-def three_jobs_are_kept(shop):
-    assert shop.report("--history") == "No fills.\n" and os.listdir(shop.home) == []
-
+def run_three_jobs(shop):
+    """Returns the first one's record. After it comes one that can't start, and so isn't kept."""
     job = shop.start(rig_with(21_500))
     job.swap("A1 12700 21600", 12_700)
     job.swap("A2 12700 21600", 12_700)
     first = record_when_empty(job)
-    assert first.startswith("Refrigerant recovery record\nJob:          1\nUnit:  "), first
 
     broken = Rig()
     broken.scale = "/dev/null"
@@ -44,7 +42,15 @@ def three_jobs_are_kept(shop):
     job = shop.start(rig_with(1000), unit="rtu-4")
     job.swap("A2 12700 21600", 16_700)
     record_when_empty(job)
+    return first
 
+
+def three_jobs_are_kept():
+    shop = Shop()
+    assert shop.report("--history") == "No fills.\n" and os.listdir(shop.home) == []
+
+    first = run_three_jobs(shop)
+    assert first.startswith("Refrigerant recovery record\nJob:          1\nUnit:  "), first
     assert shop.report("--job", "1") == first
     assert shop.ask("--job", "4").returncode == 2
     history = shop.report("--history")
@@ -69,7 +75,9 @@ Total                     R-134a                             2,431 g
     assert shop.report("--history", "--from", "9999-01-08") == "No fills.\n"
 
 
-def a_killed_job_is_kept(shop):
+def a_killed_job_is_kept():
+    shop = Shop()
+    run_three_jobs(shop)
     job = shop.start(rig_with(18_000), unit="RTU-5")
     job.swap("C1 12700 21600", 12_700)
     job.swap("C2 12700 21600", 12_700)
@@ -91,8 +99,16 @@ Total                                                    17,500 g
     ]
     assert shop.history("--cylinder", "C1") == [c1, "Total R-410A 17,500 g"]
 
+    # The next job follows on from it.
+    job = shop.start(rig_with(500))
+    job.swap("A2 12700 21600", 17_700)
+    assert record_when_empty(job) == shop.report("--job", "5")
+    assert shop.report("--job", "4") == running
 
-def a_changed_label_has_to_be_scanned_twice(shop):
+
+def a_changed_label_has_to_be_scanned_twice():
+    shop = Shop()
+    run_three_jobs(shop)
     job = shop.start(rig_with(500), unit="RTU-6")
     for capacity in [216_000, 21_500]:
         job.swap(f"A2 12700 {capacity}", 17_700)
@@ -101,7 +117,7 @@ def a_changed_label_has_to_be_scanned_twice(shop):
     job.wait_for("A2 may hold 18,060 g")
     record = record_when_empty(job)
     assert record.endswith(" 500 g\n\nCHECK: A2 was 12700 21600 in job 3.\n"), record
-    assert shop.report("--job", "5") == record
+    assert shop.report("--job", "4") == record
 
     job = shop.start(rig_with(500), unit="RTU-6")
     job.swap("A2 12700 21600", 18_200)
@@ -110,12 +126,14 @@ def a_changed_label_has_to_be_scanned_twice(shop):
     assert "CHECK" not in record_when_empty(job)
 
 
-def a_late_flag_is_kept_and_a_failed_logbook_stops_the_job(shop):
+def a_late_flag_is_kept_and_a_failed_logbook_stops_the_job():
+    shop = Shop()
+    run_three_jobs(shop)
     job = shop.start(rig_with(10**9), unit="RTU-7")
     job.swap("D1 12700 21600\nD1 12700 21600 R-22", 12_700)
     job.swap("E1 12700 21600", 12_700)
     job.wait_for_prompt()
-    assert shop.history("--unit", "RTU-7")[:-1] == ["7 RTU-7 R-410A E1 17,500 g 17,500 g"]
+    assert shop.history("--unit", "RTU-7")[:-1] == ["4 RTU-7 R-410A E1 17,500 g 17,500 g"]
     shop.logbook.write_text("nonsense")
     job.rig.gross = 12_700
     job.type("E2 12700 21600")
@@ -212,7 +230,8 @@ def ten_thousand_jobs_do_not_delay_a_prompt(fills_each=10):
 
     # This goes by the logger's processor time, so that a busy machine can't fail it.
     def seconds_used():
-        fields = pathlib.Path(f"/proc/{job.process.pid}/stat").read_text().rpartition(")")[2].split()
+        stat = pathlib.Path(f"/proc/{job.process.pid}/stat").read_text()
+        fields = stat.rpartition(")")[2].split()
         return (int(fields[11]) + int(fields[12])) / os.sysconf("SC_CLK_TCK")
 
     job = shop.start(rig_with(10**9))
@@ -236,11 +255,10 @@ def ten_thousand_jobs_do_not_delay_a_prompt(fills_each=10):
     assert shop.history()[-1] == f"Total R-410A {17_500 * (10_000 * fills_each + 1):,} g"
 
 
-one_shop = Shop()
-three_jobs_are_kept(one_shop)
-a_killed_job_is_kept(one_shop)
-a_changed_label_has_to_be_scanned_twice(one_shop)
-a_late_flag_is_kept_and_a_failed_logbook_stops_the_job(one_shop)
+three_jobs_are_kept()
+a_killed_job_is_kept()
+a_changed_label_has_to_be_scanned_twice()
+a_late_flag_is_kept_and_a_failed_logbook_stops_the_job()
 an_ending_that_cannot_be_kept_fails_the_job()
 a_busy_logbook_holds_up_neither_the_inlet_nor_a_report()
 a_weight_is_kept_while_the_terminal_is_paused()

@@ -9,7 +9,7 @@ from rig import Rig, SlowRig, Terminal
 from shop import Shop
 
 
-def the_job_in_the_readme():
+def a_job_is_recorded_and_a_later_one_remembers_its_cylinders():
     shop = Shop()
     job = shop.start(Rig(unit_grams=21_500, grams_per_request=700))
     job.swap("C-17 12700 21600", 12_700)
@@ -208,7 +208,7 @@ def each_line_is_set_to_its_speed_and_kept_from_others():
     assert job.finish()[0] == 0
 
 
-the_job_in_the_readme()
+a_job_is_recorded_and_a_later_one_remembers_its_cylinders()
 the_largest_cylinders_and_a_large_register()
 the_margin_sets_where_the_inlet_closes()
 an_overfill_stops_the_job()

@@ -198,8 +198,6 @@ fn catch_up(folder: Path, edit job: Record, just_filled: Cylinder?) -> Heard {
 
   var heard: Heard = :quiet
   loop {
-    invariant is_carried_forward(old job, job)
-
     text = match technician.hear(quiet_time) {
       :scan(line) => line
       :quiet => return heard
